@@ -1,0 +1,48 @@
+# Notes
+
+## Open questions
+The brief is silent on these. Each has the answer that the app gives today.
+- **Where does tight end and vague begin?** A range of up to 100 years is tight. Whoever reads the chart can choose another limit, since what's vague for Roman coins is tight for flint.
+- **What is a box's vagueness?** It's how many vaguely dated objects the box puts into the chosen half century, so all the boxes together make up the vague part of that bar.
+- **How far back does the timeline go?** To 10,000 BC. Older finds are refused, since a chart by half century says nothing about them.
+- **May a curator date finds?** No. Someone who does both jobs needs two accounts.
+
+## Who may do what
+Nobody gets in without a curator's invitation, and a visitor sees only the sign-in form.
+
+| | Reader | Specialist | Curator |
+|-|-|-|-|
+| See the chart, the excavations, the boxes, the finds and every dating | yes | yes | yes |
+| See which shelf a box is on | | yes | yes |
+| Report a group of finds, and offer a second dating | | yes | |
+| Correct or remove a group | | their own, until it has a second dating | any, but never its dates |
+| Withdraw a second dating that's waiting | their own | their own | their own |
+| Accept or decline a second dating | | | yes, unless it's their own |
+| List, edit and remove excavations and boxes | | | yes |
+| Invite people, give roles, and see email addresses | | | yes |
+
+## Rules that always hold
+1. Every group adds exactly its count to the timeline, no more and no less.
+2. A group's count is spread evenly over its years, and none of it falls outside them.
+3. There is no year zero: 1 BC is followed by AD 1.
+4. No dating ends before it begins.
+5. A second dating changes the chart only when a curator accepts it.
+6. Nobody decides on their own dating.
+7. A second dating is never reworded, and a decision on it is final. Both stay on record for as long as the group does, and so does the first dating.
+8. Only specialists report and date finds, and only in their own name.
+9. Only a curator changes the list of excavations and boxes.
+10. Nothing is left dangling: every box has its excavation, every group its box, and every second dating its group.
+11. Readers never learn which shelf a box is on.
+
+## Other rules that you'd notice
+- A range includes both of its years, so 25 BC to AD 25 is 50 years.
+- Half centuries run 100–51 BC, 50–1 BC, AD 1–50, AD 51–100 and so on.
+- A year is typed as "50 BC", "50 BCE" or "-50", or as "AD 120", "120 CE" or "120". It can't be later than this year.
+- A group has from 1 to 100,000 objects.
+- Figures on screen are rounded to a tenth, so they may not add up to the total. The downloaded sheet's do.
+- Any bar can be chosen as the peak. Until one is, it's the busiest, or the earliest of those that tie.
+- No two excavations share a site code, no two boxes of an excavation share a label, and no two groups in a box share a material and a description. Capitals and outer spaces don't count, in those or in a region's name.
+- An excavation can't be removed while it has boxes, nor a box while it has finds.
+- A second dating needs a reason, and dates that differ from those in the chart. A specialist can have one waiting for each group.
+- Once a group has a second dating, even a declined one, its reporter changes its dates as anyone else would, by offering another.
+- Accepting one second dating leaves any others for that group waiting.
