@@ -1,0 +1,16 @@
+// The tests that every change to the saved data has to pass, whichever mutation made it. Each
+// compares the State before the change with the State after it. state.stet names and applies them.
+import ./roles { Role }
+import ./state { State }
+
+// The person who is making the change.
+pub data Actor { id: Text, role: Role }
+
+pub fn names_are_protected(before: State, after: State, actor: Actor) -> Bool {
+  actor.role is :curator or after.names.all_changes(before.names, (id, _, _) => id == actor.id)
+}
+
+pub fn catalog_is_protected(before: State, after: State, actor: Actor) -> Bool {
+  is_curator = actor.role is :curator
+  after.excavations.all_changes(before.excavations, (_, _, _) => is_curator)
+}
