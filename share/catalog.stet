@@ -10,3 +10,5 @@ pub type Code = Text
 pub type Note = Text where it.char_count() <= 1_000, "Keep this to 1,000 characters."
 
 pub data ExcavationDetails { name: Name, code: Code, region: Name, note: Note = "" }
+
+pub type Count = Int where 1 <= it <= 100_000, "Enter a count from 1 to 100,000."

@@ -1,0 +1,82 @@
+// Years, ranges of years and half centuries, in a calendar that goes from 1 BC straight to AD 1.
+
+pub const first_year = -10_000
+pub const last_year = 9_999
+
+// A year BC is negative, so -1 is 1 BC and 1 is AD 1.
+pub type YearNumber = Int where first_year <= it <= last_year and it != 0
+
+pub data Year { number: YearNumber }
+
+// Numbers the years with no gap, so that they can be subtracted. 1 BC is at -1, and AD 1 is at 0.
+pub fn Year.position(self) -> Int {
+  if @number > 0 { @number - 1 } else { @number }
+}
+
+pub Year is Shown {
+  fn text(self) -> Text {
+    if @number < 0 { "{-@number} BC" } else { "AD {@number}" }
+  }
+}
+
+pub Year is FromText {
+  misfit = "Enter a year such as 50 BC or AD 120, from 10000 BC on. There is no year 0."
+
+  fn read(text: Str) -> Year? {
+    word = text.upper_ascii().replace("B.C.E.", "BCE").replace("B.C.", "BC").replace("A.D.", "AD")
+    Year { number: try YearNumber.of(try read_number(word.trim())) }
+  }
+}
+
+fn read_number(text: Str) -> Int? {
+  before_christ = text.strip_suffix("BCE") else text.strip_suffix("BC") else text.strip_prefix("-")
+  if before_christ is some(digits) { return -(try read_digits(digits)) }
+  read_digits(
+    text.strip_prefix("AD") else text.strip_suffix("AD") else text.strip_suffix("CE") else text
+  )
+}
+
+fn read_digits(text: Str) -> Int? { text.trim().parse_digits(10) }
+
+// The years in which something may have been made. Both ends count.
+pub data DateRange { earliest: Year, latest: Year }
+  where earliest.number <= latest.number, "The latest date can't be before the earliest."
+
+// The position of its first year.
+pub fn DateRange.start(self) -> Int { @earliest.position() }
+
+// The position just after its last year.
+pub fn DateRange.end(self) -> Int { @latest.position() + 1 }
+
+pub fn DateRange.years(self) -> Int {
+  // A range that crosses from BC to AD has one year fewer than its numbers suggest.
+  spec missing_zero = if @earliest.number < 0 < @latest.number { 1 } else { 0 }
+  claim result == @latest.number - @earliest.number + 1 - missing_zero
+  claim result >= 1
+
+  @end() - @start()
+}
+
+pub fn DateRange.label(self) -> Text {
+  if @earliest == @latest { return "{@earliest}" }
+  if @latest.number < 0 { return "{-@earliest.number}–{@latest}" }
+  if @earliest.number > 0 { return "{@earliest}–{@latest.number}" }
+  "{@earliest}–{@latest}"
+}
+
+pub const period_years = 50
+
+// A half century. Period 0 is AD 1–50, period 1 is AD 51–100, and period -1 is 50–1 BC.
+pub type Period = Int where -200 <= it < 200
+
+pub fn Year.period(self) -> Period {
+  claim if @number > 0 { 50 * result + 1 <= @number <= 50 * result + 50 }
+  claim if @number < 0 { 50 * result <= @number <= 50 * result + 49 }
+
+  @position().floor_div(period_years)
+}
+
+pub fn period_label(period: Period) -> Text {
+  (start, end) = (period * period_years, (period + 1) * period_years)
+  if period < 0 { "{-start}–{1 - end} BC" } else { "AD {start + 1}–{end}" }
+}

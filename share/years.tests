@@ -1,0 +1,36 @@
+pub fn between(earliest: YearNumber, latest: YearNumber) -> DateRange {
+  DateRange { earliest: Year { number: earliest }, latest: Year { number: latest } }
+}
+
+test "a year is read however it's usually written" {
+  expect Year.read(each("50 BC", "50bc", " 50 BCE ", "50 B.C.", "-50"))?.number == -50
+  expect Year.read(each("AD 120", "ad120", "120 AD", "120 CE", "A.D. 120", "120"))?.number == 120
+}
+
+test "there's no year zero, and nothing doubtful is taken for a year" {
+  text =
+    each("0", "0 BC", "AD 0", "-0", "", "BC", "-50 BC", "AD -5", "AD 5 BC", "1.5", "50-100", "1 20")
+  expect Year.read(text) is none
+}
+
+expect Year.read("10000 BC")?.number == first_year
+expect Year.read("10001 BC") is none
+expect Year.read("99999999999999999999999") is none
+
+test "a year reads back as it's printed" (year: Year) { expect Year.read("{year}") == year }
+
+expect between(-1, 1).years() == 2
+expect between(-25, 25).years() == 50
+expect between(-100, -1).years() == 100
+expect between(79, 79).years() == 1
+
+expect between(-100, -51).label() == "100–51 BC"
+expect between(-25, 25).label() == "25 BC–AD 25"
+expect between(43, 410).label() == "AD 43–410"
+expect between(-44, -44).label() == "44 BC"
+
+expect [-51, -50, -1, 1, 50, 51].map(number => Int(Year { number }.period()))
+  == [-2, -1, -1, 0, 0, 1]
+
+expect [-2, -1, 0, 1].map(period => period_label(period))
+  == ["100–51 BC", "50–1 BC", "AD 1–50", "AD 51–100"]

@@ -1,0 +1,92 @@
+// Spreads groups of finds over time, which archaeologists call aoristic analysis.
+//
+// Objects are counted in whole parts, and not in floating point, so that rounding can move a part
+// to the next half century but can never make or lose one.
+import ../share/catalog { Count }
+import ../share/years { DateRange, Period, period_years }
+
+pub const parts_per_object = 1_000_000_000
+
+// What the chart needs to know of a group of finds.
+pub data Evidence { count: Count, range: DateRange }
+
+// How many of its parts fall before a period begins.
+fn Evidence.parts_before(self, period: Int) -> Int {
+  require -200 <= period <= 200
+  claim never panics
+
+  years_gone = period * period_years - @range.start()
+  if years_gone <= 0 { return 0 }
+  parts = @count * parts_per_object
+  if years_gone >= @range.years() { parts } else { parts * years_gone / @range.years() }
+}
+
+// How many of its parts fall in a period.
+pub fn Evidence.share(self, period: Period) -> Int {
+  // The share is in proportion to the years that the range has in the period, to within one part.
+  spec exact = @count * parts_per_object * years_in_common(@range, period)
+  claim (result - 1) * @range.years() < exact < (result + 1) * @range.years()
+
+  // Nothing is charted outside a group's dates, and no period inside them is left empty.
+  claim result >= 0
+  claim (result > 0) == (@range.earliest.period() <= period <= @range.latest.period())
+
+  @parts_before(period + 1) - @parts_before(period)
+}
+
+// This goes by the years as they're written, so that it doesn't share the code's positions.
+spec fn years_in_common(range: DateRange, period: Int) -> Int {
+  first = if period < 0 { 50 * period } else { 50 * period + 1 }
+  max(0, min(range.latest.number, first + 49) - max(range.earliest.number, first) + 1)
+}
+
+pub fn Evidence.is_vague(self, tight_years: Int) -> Bool { @range.years() > tight_years }
+
+// The parts that fall in one period.
+pub data Bar { period: Period, tight: Int, vague: Int }
+
+pub fn Bar.total(self) -> Int { @tight + @vague }
+
+pub fn bar(groups: [Evidence], period: Period, tight_years: Int) -> Bar {
+  claim result.period == period
+  claim result.tight + result.vague == groups.sum(group => group.share(period))
+  claim result.vague
+    == groups.sum(group => if group.range.years() > tight_years { group.share(period) } else { 0 })
+
+  var tight = 0, vague = 0
+  for group in groups {
+    if group.is_vague(tight_years) {
+      vague += group.share(period)
+    } else {
+      tight += group.share(period)
+    }
+  }
+
+  Bar { period, tight, vague }
+}
+
+// Returns a bar for each period, from the first that any group reaches to the last.
+pub fn chart(groups: [Evidence], tight_years: Int) -> List<Bar> {
+  // The chart holds exactly the objects that were counted.
+  claim result.sum(it => it.tight + it.vague) == groups.sum(group => group.count * parts_per_object)
+  claim every it in result { it == bar(groups, it.period, tight_years) }
+
+  first = groups.map(group => group.range.earliest.period()).min() else return []
+  last = groups.map(group => group.range.latest.period()).max() else return []
+  var bars = List<Bar>()
+  for period in first..last + 1 {
+    invariant bars.sum(it => it.tight + it.vague) == groups.sum(group => group.parts_before(period))
+
+    proof shares_add_up(groups, period)
+    bars.push(bar(groups, period, tight_years))
+  }
+
+  bars
+}
+
+proof fn shares_add_up(groups: [Evidence], period: Period) {
+  claim groups.sum(group => group.parts_before(period)) + groups.sum(group => group.share(period))
+    == groups.sum(group => group.parts_before(period + 1))
+
+  if groups.size > 0 { shares_add_up(groups[..groups.size - 1], period) }
+}
