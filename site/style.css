@@ -11,7 +11,7 @@
 .brand { font-family: var(--font-heading) }
 .short-form { max-width: 28rem }
 .form-dialog { width: 36rem }
-.capitalized { text-transform: capitalize }
+.note { max-width: 46rem; white-space: pre-line; overflow-wrap: anywhere }
 .account-link { display: flex; align-items: center; gap: 0.5rem; color: inherit; text-decoration: none }
 
 /* Fields that sit side by side while there's room. */

@@ -3,6 +3,7 @@
 import calls
 import server/backend { User }
 import ./roles { Role }
+import ./state { Excavation, State }
 
 pub type Duty = curate | examine
 
@@ -21,4 +22,11 @@ pub fn may(user: User, duty: Duty) -> Bool {
 
 pub fn permit(user: User, duty: Duty) {
   if duty_refusal(roles.with_rank(user.role), duty) is some(reason) { fail calls.forbidden(reason) }
+}
+
+// ## Rows
+// Everyone with an account may read these.
+
+pub fn excavation(db: State, id: Str) -> Excavation {
+  db.excavations.get(id) else fail calls.not_found("That excavation isn't in the archive.")
 }

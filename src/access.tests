@@ -13,6 +13,7 @@ test "each route keeps users apart" with scenarios {
   access_test.run(play, set_up_users, [
     :shared("/_calls/account/join"),
     :shared("/_calls/reset/*"),
+    :shared("/_calls/excavations/*"),
   ])
 }
 
@@ -32,6 +33,12 @@ test "only a curator can tell what a member's email address is" with scenarios {
   })
 }
 
+// What a role may use is listed after `except`, so that a route that's added later is refused too.
+const only_for_curators = """
+  /_calls/excavations/*
+  except /_calls/excavations/list /_calls/excavations/one /_calls/excavations/regions
+  """
+
 // This is called for each of two users, on one server. If the test can't make an export work, it
 // prints a line to add here, and a release waits for that.
 fn set_up_users(name: Str) -> Customer {
@@ -40,10 +47,10 @@ fn set_up_users(name: Str) -> Customer {
   expect signed_out.post("/_calls/sign_out", "").status() == 204
   (leaver, leaver_id) = invited("left-{name}", :curator)
   Customer {
-    people: [specialist],
+    people: [copy specialist],
     staff: [copy curator],
-    staff_only: ["/_calls/people/*", "/_calls/excavations/add"],
-    refused: [(signed_out, "/_calls/account/me")],
+    staff_only: ["/_calls/people/*"],
+    refused: [(signed_out, "/_calls/account/me"), (specialist, only_for_curators)],
     leavers: [(leaver, curator.new_call(Server.people.set_disabled(leaver_id, true)))],
   }
 }

@@ -1,10 +1,41 @@
 // The excavations whose finds the archive holds.
-import calls
+import calls { Edit, Seen }
+import fields
 import unicode
+import extra/text_order
 import server/backend { Tx, User }
 import ../share/catalog { ExcavationDetails }
 import ./access
 import ./state { Excavation, State }
+
+pub data ExcavationRow { key id: Text, name: Text, code: Text, region: Text }
+
+pub ExcavationRow is fields.Fields
+
+pub data ShownExcavation { key id: Text, details: ExcavationDetails }
+
+export query list(_: User, db: State) -> List<ExcavationRow> {
+  db.excavations.all().map(row => {
+    ExcavationDetails { name, code, region, .. } = row.value().details
+    ExcavationRow { id: row.key(), name, code, region }
+  })
+}
+
+export query one(_: User, db: State, id: Text) -> ShownExcavation {
+  ShownExcavation { id, details: access.excavation(db, id).details }
+}
+
+// Lists each region once, as its first excavation spells it.
+export query regions(_: User, db: State) -> List<Text> {
+  var seen = Set<Text>(), names = List<Text>()
+  for excavation in db.excavations.all().values() {
+    region = excavation.details.region
+    if seen.add(unicode.name_key(region)) { names.push(unicode.trim(region)) }
+  }
+
+  text_order.sort_by(edit names, name => name)
+  names
+}
 
 export mutation add(user: User, edit db: State, edit tx: Tx, details: ExcavationDetails) -> Text {
   access.permit(user, :curate)
@@ -12,6 +43,26 @@ export mutation add(user: User, edit db: State, edit tx: Tx, details: Excavation
   check_code_is_free(db, id, details.code)
   db.excavations.insert(id, Excavation { details })
   id
+}
+
+export mutation update(
+  user: User,
+  edit db: State,
+  id: Text,
+  change: Edit<ExcavationDetails>,
+) -> ExcavationDetails {
+  access.permit(user, :curate)
+  details = change.over(access.excavation(db, id).details)
+  check_code_is_free(db, id, details.code)
+  db.excavations.put(id, Excavation { details })
+  details
+}
+
+export mutation remove(user: User, edit db: State, seen: Seen<ShownExcavation>) {
+  access.permit(user, :curate)
+  id = seen.value.id
+  seen.check_unchanged(ShownExcavation { id, details: access.excavation(db, id).details })
+  db.excavations.remove(id)
 }
 
 fn check_code_is_free(db: State, id: Str, code: Str) {

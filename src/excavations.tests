@@ -1,3 +1,4 @@
+import test_tabs { BrowserTab, css }
 import server/scenarios { TestClient }
 import ./account { signed_in }
 import ./main { play }
@@ -7,6 +8,13 @@ with scenarios
 
 pub fn add_excavation(curator: TestClient, name: Str, code: Str, region: Str = "Kent") -> Text {
   curator.send(Server.excavations.add(ExcavationDetails { name, code, region }))
+}
+
+// Returns each row of the screen's table, with " | " between its cells.
+pub fn table_rows(tab: BrowserTab) -> List<Text> {
+  List.filled_by(tab.count(css("tbody tr")), i => {
+    tab.texts(css("tbody tr:nth-child({i + 1}) > *")).join(" | ")
+  })
 }
 
 test "only a curator lists an excavation" {
@@ -23,5 +31,55 @@ test "a site code is only used once, however it's typed" {
     _ = add_excavation(curator, "Mill Lane", "ML84")
     expect add_excavation(curator, "Marsh Lock", " ml84") fails e
       and e.message == "Mill Lane already has that site code."
+  })
+}
+
+test "a curator lists an excavation, edits it and removes it" with test_tabs {
+  play(() => {
+    tab = signed_in("curator").open_tab("/")
+    tab.click("Add an excavation")
+    tab.type("Name", "Mill Lane")
+    tab.type("Site code", "ML84")
+    tab.type(css("dialog [role=combobox]"), "Kent")
+    tab.click("Add excavation")
+    expect tab.texts(css("h1")) == ["Mill Lane"]
+
+    tab.click("Edit excavation")
+    tab.type("Name", "Mill Lane Villa")
+    tab.click("Save")
+    tab.click(css("nav a", text: "Excavations"))
+    expect table_rows(tab) == ["Mill Lane Villa | ML84 | Kent"]
+
+    tab.click("Mill Lane Villa")
+    tab.click("Remove excavation")
+    tab.click("Remove")
+    expect tab.is_visible("No excavations have been listed yet.")
+  })
+}
+
+test "a region is listed once, however it's typed" {
+  play(() => {
+    curator = signed_in("curator")
+    for i, region in ["Kent", "Essex", " kent"] {
+      _ = add_excavation(curator, "Dig", "D{i}", region)
+    }
+
+    expect curator.send(Server.excavations.regions()) == ["Essex", "Kent"]
+  })
+}
+
+test "a curator whose screen is behind can't undo or remove another's edit" {
+  play(() => {
+    (first, (second, _)) = (signed_in("curator"), invited("cy", :curator))
+    id = add_excavation(first, "Mill Lane", "ML84")
+    seen = second.send(Server.excavations.one(id))
+    renamed = ExcavationDetails { ..seen.details, name: "Mill Lane Villa" }
+    _ = first.send(Server.excavations.update(id, Edit.of(seen.details, renamed)))
+
+    moved = ExcavationDetails { ..seen.details, region: "Essex" }
+    expect second.send(Server.excavations.update(id, Edit.of(seen.details, moved))) fails e
+      and e.code == "changed_elsewhere"
+    expect second.send(Server.excavations.remove(Seen.of(seen))) fails e
+      and e.code == "changed_elsewhere"
   })
 }

@@ -4,6 +4,7 @@ import calls { CallError }
 import site
 import ./layout { Doorstep }
 import ./account_screen
+import ./excavation_screen
 import ./excavations_screen
 import ./people_screen
 import ./reset_screens

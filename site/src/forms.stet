@@ -19,3 +19,8 @@ pub view FormButtons(submit: Str, on.cancel) {
     <button class="primary">{submit}</button>
   </footer>
 }
+
+// Asks before something is removed for good.
+pub fn confirm_removal(name: Str, detail: Str = "This can't be undone.") -> Bool {
+  await dialog.confirm("Remove {name}?", detail: detail, accept: "Remove", is_destructive: true)
+}

@@ -1,0 +1,37 @@
+// One excavation.
+import calls
+import router
+import ../../src/account
+import ../../src/excavations
+import ./excavation_forms { EditExcavationDialog }
+import ./forms { confirm_removal }
+import ./layout { Shell }
+
+view ExcavationScreen(id: Text) at "/excavations/{id}" in Shell {
+  live me = await Server.account.me()
+  live excavation = await Server.excavations.one(id)
+  live details = @excavation.details
+  live decision = calls.deciding_on(@excavation)
+  var is_editing = false
+
+  action remove() {
+    skip if running
+
+    if not await confirm_removal(@details.name) { return }
+    await Server.excavations.remove(@decision.seen)
+    router.replace("/")
+  }
+
+  <title>{@details.name}</title>
+  <header>
+    <hgroup><h1>{@details.name}</h1><p>"{@details.code} · {@details.region}"</p></hgroup>
+    if @me.may_curate {
+      <button class="ghost" on.click={remove()}>"Remove excavation"</button>
+      <button on.click={@is_editing = true}>"Edit excavation"</button>
+    }
+  </header>
+  if not @details.note.is_blank() { <p class="note">{@details.note}</p> }
+  if @is_editing {
+    <EditExcavationDialog excavation={@excavation} on.close={@is_editing = false}/>
+  }
+}
