@@ -11,4 +11,8 @@ pub type Note = Text where it.char_count() <= 1_000, "Keep this to 1,000 charact
 
 pub data ExcavationDetails { name: Name, code: Code, region: Name, note: Note = "" }
 
+pub type Phrase = Text where it.char_count() <= 100, "Keep this to 100 characters."
+
+pub data BoxDetails { label: Code, contents: Phrase = "", shelf: Phrase = "" }
+
 pub type Count = Int where 1 <= it <= 100_000, "Enter a count from 1 to 100,000."

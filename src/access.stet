@@ -2,8 +2,10 @@
 // The page is sent the same answers, so it offers only what the server would allow.
 import calls
 import server/backend { User }
+import server/private_rows
+import ../share/catalog { Phrase }
 import ./roles { Role }
-import ./state { Excavation, State }
+import ./state { Excavation, State, StoredBox }
 
 pub type Duty = curate | examine
 
@@ -25,8 +27,21 @@ pub fn permit(user: User, duty: Duty) {
 }
 
 // ## Rows
-// Everyone with an account may read these.
+// Everyone with an account may read every row but a shelf.
 
 pub fn excavation(db: State, id: Str) -> Excavation {
   db.excavations.get(id) else fail calls.not_found("That excavation isn't in the archive.")
+}
+
+pub fn box(db: State, id: Str) -> StoredBox {
+  db.boxes.get(id) else fail calls.not_found("That box isn't in the archive.")
+}
+
+// Returns where a box is kept, or a blank to someone who doesn't handle boxes.
+pub fn shelf(db: State, user: User, box_id: Str) -> Phrase {
+  claim if user.role == Role.reader.rank() { result == "" }
+
+  if not (may(user, :curate) or may(user, :examine)) { return "" }
+  stored = db.shelves.get(box_id) else return ""
+  stored.read(private_rows.read_as(stored.owner)) else ""
 }

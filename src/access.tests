@@ -2,8 +2,11 @@ import server/access_test { Customer }
 import server/scenarios { anonymous }
 import server/two_worlds
 import ./account { joined, signed_in }
+import ../share/catalog { BoxDetails }
+import ./excavations { add_excavation }
 import ./main { play }
 import ./people { invited }
+import ./boxes
 
 // This fails if a user can see or change what's another's, or use what's only for staff. It finds
 // each export by itself, so keep it when you replace the example. If the app is meant to share
@@ -14,12 +17,12 @@ test "each route keeps users apart" with scenarios {
     :shared("/_calls/account/join"),
     :shared("/_calls/reset/*"),
     :shared("/_calls/excavations/*"),
+    :shared("/_calls/boxes/*"),
   ])
 }
 
 // The test above lets a `:shared` route send anything. This one plays a scene twice, changing only
-// a secret, and fails if any route then sends an outsider something different. Copy it for each
-// thing that your app hides, such as a private title or a bid.
+// a secret, and fails if any route then sends an outsider something different.
 test "only a curator can tell what a member's email address is" with scenarios {
   set_time_limit(5m)
   two_worlds.run(play, worlds => {
@@ -33,10 +36,25 @@ test "only a curator can tell what a member's email address is" with scenarios {
   })
 }
 
+test "a reader can't tell which shelf a box is on" with scenarios {
+  set_time_limit(5m)
+  two_worlds.run(play, worlds => {
+    (curator, (reader, _)) = (signed_in("curator"), invited("rae", :reader))
+    dig = add_excavation(curator, "Mill Lane", "ML84")
+    _ = worlds.secretly_either(
+      owner: curator,
+      outsiders: [reader, anonymous()],
+      () => curator.post_call(Server.boxes.add(dig, BoxDetails { label: "1", shelf: "Safe" })),
+      () => curator.post_call(Server.boxes.add(dig, BoxDetails { label: "1", shelf: "Loft" })),
+    )
+  })
+}
+
 // What a role may use is listed after `except`, so that a route that's added later is refused too.
 const only_for_curators = """
-  /_calls/excavations/*
+  /_calls/excavations/* /_calls/boxes/*
   except /_calls/excavations/list /_calls/excavations/one /_calls/excavations/regions
+  /_calls/boxes/list /_calls/boxes/one
   """
 
 // This is called for each of two users, on one server. If the test can't make an export work, it

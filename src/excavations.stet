@@ -8,7 +8,7 @@ import ../share/catalog { ExcavationDetails }
 import ./access
 import ./state { Excavation, State }
 
-pub data ExcavationRow { key id: Text, name: Text, code: Text, region: Text }
+pub data ExcavationRow { key id: Text, name: Text, code: Text, region: Text, boxes: Int }
 
 pub ExcavationRow is fields.Fields
 
@@ -17,7 +17,8 @@ pub data ShownExcavation { key id: Text, details: ExcavationDetails }
 export query list(_: User, db: State) -> List<ExcavationRow> {
   db.excavations.all().map(row => {
     ExcavationDetails { name, code, region, .. } = row.value().details
-    ExcavationRow { id: row.key(), name, code, region }
+    boxes = db.boxes.count_by(it => it.excavation, row.key())
+    ExcavationRow { id: row.key(), name, code, region, boxes }
   })
 }
 
@@ -62,6 +63,10 @@ export mutation remove(user: User, edit db: State, seen: Seen<ShownExcavation>) 
   access.permit(user, :curate)
   id = seen.value.id
   seen.check_unchanged(ShownExcavation { id, details: access.excavation(db, id).details })
+  if db.boxes.count_by(it => it.excavation, id) > 0 {
+    fail calls.invalid("This excavation still has boxes, so it can't be removed.")
+  }
+
   db.excavations.remove(id)
 }
 

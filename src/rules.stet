@@ -13,4 +13,17 @@ pub fn names_are_protected(before: State, after: State, actor: Actor) -> Bool {
 pub fn catalog_is_protected(before: State, after: State, actor: Actor) -> Bool {
   is_curator = actor.role is :curator
   after.excavations.all_changes(before.excavations, (_, _, _) => is_curator)
+    and after.boxes.all_changes(before.boxes, (_, _, _) => is_curator)
+    and after.shelves.all_changes(before.shelves, (_, _, _) => is_curator)
+}
+
+// ## References
+// Each can be broken from either end, by saving a row or by removing the one that it refers to.
+
+pub fn boxes_have_excavations(before: State, after: State) -> Bool {
+  State { excavations, boxes, .. } = after
+  boxes.all_new_values(before.boxes, box => box.excavation_id, id => excavations.has(id))
+    and excavations.all_changes(before.excavations, (id, _, _) => {
+      excavations.has(id) or boxes.count_by(it => it.excavation, id) == 0
+    })
 }

@@ -2,9 +2,10 @@
 // the reply is sent.
 import unicode
 import server/members
+import server/private_rows { Private }
 import server/saved_state
 import server/store
-import ../share/catalog { ExcavationDetails, Name }
+import ../share/catalog { Code, ExcavationDetails, Name, Phrase }
 import ./roles { Role }
 import ./rules
 
@@ -17,11 +18,24 @@ pub ExcavationIndexes is store.Indexes<Text, Excavation> {
   }
 }
 
+pub data StoredBox { excavation_id: Text, label: Code, contents: Phrase }
+pub data BoxIndexes { excavation: store.Index<Text>, label: store.Index<(Text, Text)> }
+
+pub BoxIndexes is store.Indexes<Text, StoredBox> {
+  fn add_keys(edit self, _id: Text, box: StoredBox) {
+    @excavation.add(box.excavation_id)
+    @label.add_unique((box.excavation_id, unicode.name_key(box.label)))
+  }
+}
+
 // Each table's key is its row's id, unless it says otherwise.
 pub type State {
   // By user id. These are shown to others, and email addresses aren't.
   pub names: store.Table<Text, Name> = store.Table(),
   pub excavations: store.Table<Text, Excavation, store.InMemory, ExcavationIndexes> = store.Table(),
+  pub boxes: store.Table<Text, StoredBox, store.InMemory, BoxIndexes> = store.Table(),
+  // By box id. These would tell a thief where the coins are, so only `access.shelf` can read them.
+  pub shelves: store.Table<Text, Private<Phrase>> = store.Table(),
 }
 
 pub State is store.Tables
@@ -46,7 +60,7 @@ pub State is saved_state.Stored {
   // has the prover show that no mutation ever breaks that rule.
   fn rules(before: State, after: State, edit tx: saved_state.Tx) {
     // A new table won't compile until it's listed here, as a reminder to give it a rule.
-    State { names: _, excavations: _ } = after
+    State { names: _, excavations: _, boxes: _, shelves: _ } = after
     actor = rules.Actor { id: tx.user_id, role: roles.with_rank(tx.role) }
 
     tx.guard_rule(
@@ -59,5 +73,12 @@ pub State is saved_state.Stored {
       rules.catalog_is_protected(before, after, actor),
     )
     proved require kept_catalog
+  }
+
+  // These are also tested on the rows that a new release starts with.
+  fn invariants(before: State, after: State, edit checks: saved_state.Checks) {
+    kept_boxes =
+      checks.keeps_rule("every box has its excavation", rules.boxes_have_excavations(before, after))
+    proved require kept_boxes
   }
 }

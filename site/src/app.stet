@@ -4,6 +4,8 @@ import calls { CallError }
 import site
 import ./layout { Doorstep }
 import ./account_screen
+import ./box_screen
+import ./boxes_screen
 import ./excavation_screen
 import ./excavations_screen
 import ./people_screen

@@ -12,6 +12,7 @@ view ExcavationsScreen() at "/" in Shell {
     column("name", "Excavation"),
     column("code", "Code"),
     column("region", "Region", filter: true),
+    column("boxes", "Boxes"),
   ]
   live table = data_table.table(@rows, row => row.id, @columns, default_sort: "name")
   var is_adding = false

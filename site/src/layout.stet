@@ -36,6 +36,9 @@ pub view Shell(children: view()) in Layout {
         <a href="/" aria-current={if @section == "" { "page" }}>
           <Icon name={icons.shovel}/>"Excavations"
         </a>
+        <a href="/boxes" aria-current={if @section == "boxes" { "page" }}>
+          <Icon name={icons.archive}/>"Boxes"
+        </a>
         if @me.may_curate {
           <a href="/people" aria-current={if @section == "people" { "page" }}>
             <Icon name={icons.users}/>"People"

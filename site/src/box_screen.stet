@@ -1,0 +1,44 @@
+// One box.
+import calls
+import router
+import ../../src/account
+import ../../src/boxes
+import ./box_forms { EditBoxDialog }
+import ./forms { confirm_removal }
+import ./layout { Shell }
+
+view BoxScreen(id: Text) at "/boxes/{id}" in Shell {
+  live me = await Server.account.me()
+  live box = await Server.boxes.one(id)
+  live details = @box.details
+  live decision = calls.deciding_on(@box)
+  var is_editing = false
+
+  action remove() {
+    skip if running
+
+    if not await confirm_removal("box {@details.label}") { return }
+    excavation_id = copy @box.excavation_id
+    await Server.boxes.remove(@decision.seen)
+    router.replace("/excavations/{excavation_id}")
+  }
+
+  <title>"Box {@details.label}, {@box.excavation}"</title>
+  <header>
+    <hgroup>
+      <h1>"Box {@details.label}"</h1>
+      <p>
+        <a href="/excavations/{@box.excavation_id}">{@box.excavation}</a>
+        if not @details.contents.is_blank() { " · {@details.contents}" }
+        if not @details.shelf.is_blank() { " · Shelf: {@details.shelf}" }
+      </p>
+    </hgroup>
+    if @me.may_curate {
+      <button class="ghost" on.click={remove()}>"Remove box"</button>
+      <button on.click={@is_editing = true}>"Edit box"</button>
+    }
+  </header>
+  if @is_editing {
+    <EditBoxDialog box={@box} on.close={@is_editing = false}/>
+  }
+}

@@ -1,0 +1,29 @@
+// A table of boxes, for the whole archive or for one excavation.
+import extra/data_table { DataTable, column }
+import ../../src/boxes { BoxRow }
+
+pub view BoxTable(rows: List<BoxRow>, shows_excavation: Bool, shows_shelf: Bool) {
+  live all_columns = [
+    column("label", "Box"),
+    column("excavation", "Excavation", filter: true),
+    column("contents", "Contents", cell_class: "wrap"),
+    column("shelf", "Shelf"),
+  ]
+  live columns = @all_columns.filter(it => match it.field {
+    "excavation" => shows_excavation
+    "shelf" => shows_shelf
+    else => true
+  })
+
+  live order = if shows_excavation { "excavation,label" } else { "label" }
+  live table = data_table.table(rows, row => row.id, @columns, default_sort: @order)
+
+  <DataTable table={@table} label="Boxes" empty="No boxes have been listed yet.">
+    view cell(row, field) {
+      match field {
+        "label" => <a class="row-link" href="/boxes/{row.id}">"Box {row.label}"</a>
+        else => "{@table.cell_text(row, field)}"
+      }
+    }
+  </DataTable>
+}

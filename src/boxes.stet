@@ -1,0 +1,89 @@
+// The boxes in which each excavation's finds are stored.
+import calls { Edit, Seen }
+import fields
+import unicode
+import server/backend { Tx, User }
+import server/private_rows { Private }
+import ../share/catalog { BoxDetails }
+import ./access
+import ./state { State, StoredBox }
+
+pub data BoxRow { key id: Text, label: Text, excavation: Text, contents: Text, shelf: Text }
+
+pub BoxRow is fields.Fields
+
+pub data ShownBox { key id: Text, excavation_id: Text, excavation: Text, details: BoxDetails }
+
+fn shown(db: State, user: User, id: Str) -> ShownBox {
+  StoredBox { excavation_id, label, contents } = access.box(db, id)
+  ShownBox {
+    id,
+    excavation_id,
+    excavation: access.excavation(db, excavation_id).details.name,
+    details: BoxDetails { label, contents, shelf: access.shelf(db, user, id) },
+  }
+}
+
+fn row(db: State, user: User, id: Str) -> BoxRow {
+  box = shown(db, user, id)
+  BoxDetails { label, contents, shelf } = box.details
+  BoxRow { id, label, excavation: box.excavation, contents, shelf }
+}
+
+// Lists one excavation's boxes, or else the whole archive's.
+export query list(user: User, db: State, excavation_id: Text?) -> List<BoxRow> {
+  ids = match excavation_id {
+    some(id) => db.boxes.all_with_key(it => it.excavation, id).keys()
+    none => db.boxes.all().keys()
+  }
+
+  ids.map(id => row(db, user, id))
+}
+
+export query one(user: User, db: State, id: Text) -> ShownBox { shown(db, user, id) }
+
+export mutation add(
+  user: User,
+  edit db: State,
+  edit tx: Tx,
+  excavation_id: Text,
+  details: BoxDetails,
+) -> Text {
+  access.permit(user, :curate)
+  _ = access.excavation(db, excavation_id)
+  id = tx.new_id()
+  save(edit db, id, excavation_id, details)
+  id
+}
+
+export mutation update(
+  user: User,
+  edit db: State,
+  id: Text,
+  change: Edit<BoxDetails>,
+) -> BoxDetails {
+  access.permit(user, :curate)
+  box = shown(db, user, id)
+  details = change.over(box.details)
+  save(edit db, id, box.excavation_id, details)
+  details
+}
+
+fn save(edit db: State, id: Str, excavation_id: Str, details: BoxDetails) {
+  BoxDetails { label, contents, shelf } = details
+  namesake = db.boxes.find(it => it.label, (excavation_id, unicode.name_key(label)))
+  if namesake is some((other_id, _)) and other_id != id {
+    fail calls.invalid("This excavation already has a box with that label.", field: "label")
+  }
+
+  db.boxes.put(id, StoredBox { excavation_id, label, contents })
+  db.shelves.put(id, Private(excavation_id, shelf))
+}
+
+export mutation remove(user: User, edit db: State, seen: Seen<ShownBox>) {
+  access.permit(user, :curate)
+  id = seen.value.id
+  seen.check_unchanged(shown(db, user, id))
+  db.boxes.remove(id)
+  db.shelves.remove(id)
+}

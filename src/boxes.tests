@@ -1,0 +1,84 @@
+import test_tabs { css }
+import server/scenarios { TestClient }
+import ./account { signed_in }
+import ./excavations { add_excavation, table_rows }
+import ./main { play }
+import ./people { invited }
+import ./roles { Role }
+
+with scenarios
+
+pub fn add_box(curator: TestClient, excavation_id: Str, label: Str) -> Text {
+  details = BoxDetails { label, contents: "Mixed finds", shelf: "Bay 4" }
+  curator.send(Server.boxes.add(excavation_id, details))
+}
+
+test "a curator adds boxes one after another, edits one and removes it" with test_tabs {
+  play(() => {
+    curator = signed_in("curator")
+    tab = curator.open_tab("/excavations/{add_excavation(curator, "Mill Lane", "ML84")}")
+    tab.click("Add boxes")
+    for label in ["10", "9"] {
+      tab.type("Label", label)
+      tab.type("Shelf (optional)", "Bay {label}")
+      tab.click("Add box")
+    }
+
+    tab.click("Done")
+    expect table_rows(tab) == ["Box 9 |  | Bay 9", "Box 10 |  | Bay 10"]
+
+    tab.click("Box 9")
+    tab.click("Edit box")
+    tab.type("Contents (optional)", "Coins")
+    tab.click("Save")
+    expect tab.texts(css("hgroup p")) == ["Mill Lane · Coins · Shelf: Bay 9"]
+    tab.click("Remove box")
+    tab.click("Remove")
+    expect table_rows(tab) == ["Box 10 |  | Bay 10"]
+  })
+}
+
+test "a label is used once in each excavation" {
+  play(() => {
+    curator = signed_in("curator")
+    mill_lane = add_excavation(curator, "Mill Lane", "ML84")
+    _ = add_box(curator, mill_lane, "A1")
+    _ = add_box(curator, add_excavation(curator, "Old Quay", "OQ91"), "A1")
+    expect add_box(curator, mill_lane, "a1 ") fails e
+      and e.message == "This excavation already has a box with that label."
+  })
+}
+
+test "a box is never left without its excavation" {
+  play(() => {
+    curator = signed_in("curator")
+    dig = add_excavation(curator, "Mill Lane", "ML84")
+    removal = Server.excavations.remove(Seen.of(curator.send(Server.excavations.one(dig))))
+    box = add_box(curator, dig, "1")
+    expect curator.send(removal) fails e and e.message.contains("still has boxes")
+
+    curator.send(Server.boxes.remove(Seen.of(curator.send(Server.boxes.one(box)))))
+    curator.send(removal)
+    expect add_box(curator, dig, "2") fails e
+      and e.message == "That excavation isn't in the archive."
+  })
+}
+
+test "a specialist sees the shelf, a reader doesn't, and neither changes a box" with test_tabs {
+  play(() => {
+    (curator, role) = (signed_in("curator"), each(Role.reader, Role.specialist))
+    dig = add_excavation(curator, "Mill Lane", "ML84")
+    (box, (other, _)) = (add_box(curator, dig, "1"), invited("ann", role))
+    tab = other.open_tab("/boxes")
+    expect tab.screen().contains("Bay 4") == (role is :specialist)
+    tab.click("Box 1")
+    expect tab.screen().contains("Bay 4") == (role is :specialist)
+    expect not tab.is_visible("Edit box") and not tab.is_visible("Remove box")
+
+    seen = other.send(Server.boxes.one(box))
+    change = Edit.of(seen.details, BoxDetails { label: "2" })
+    expect add_box(other, dig, "2") fails e and e.kind is :forbidden
+    expect other.send(Server.boxes.update(box, change)) fails e and e.kind is :forbidden
+    expect other.send(Server.boxes.remove(Seen.of(seen))) fails e and e.kind is :forbidden
+  })
+}
