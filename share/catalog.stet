@@ -14,5 +14,3 @@ pub data ExcavationDetails { name: Name, code: Code, region: Name, note: Note = 
 pub type Phrase = Text where it.char_count() <= 100, "Keep this to 100 characters."
 
 pub data BoxDetails { label: Code, contents: Phrase = "", shelf: Phrase = "" }
-
-pub type Count = Int where 1 <= it <= 100_000, "Enter a count from 1 to 100,000."

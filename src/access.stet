@@ -5,7 +5,7 @@ import server/backend { User }
 import server/private_rows
 import ../share/catalog { Phrase }
 import ./roles { Role }
-import ./state { Excavation, State, StoredBox }
+import ./state { Excavation, Group, State, StoredBox }
 
 pub type Duty = curate | examine
 
@@ -44,4 +44,28 @@ pub fn shelf(db: State, user: User, box_id: Str) -> Phrase {
   if not (may(user, :curate) or may(user, :examine)) { return "" }
   stored = db.shelves.get(box_id) else return ""
   stored.read(private_rows.read_as(stored.owner)) else ""
+}
+
+// ## Groups
+
+pub type GroupAction = correct | amend | remove
+
+// The first row that matches wins.
+table group_rules(action: GroupAction, role: Role, is_reporter: Bool) -> Str? {
+  :amend or :remove | :curator    | _     => none
+  :amend            | _           | _     => "Only a curator can do that."
+  _                 | :specialist | true  => none
+  _                 | :specialist | false => "Someone else reported that group."
+  _                 | _           | _     => "Only a specialist can report or date finds."
+}
+
+// Returns why `user` may not do `action` to a group, or none if they may.
+pub fn group_refusal(user: User, saved: Group, action: GroupAction) -> Str? {
+  group_rules(action, roles.with_rank(user.role), is_reporter: saved.first.author_id == user.id)
+}
+
+pub fn group(db: State, user: User, id: Str, action: GroupAction) -> Group {
+  saved = db.groups.get(id) else fail calls.not_found("That group has been removed.")
+  if group_refusal(user, saved, action) is some(reason) { fail calls.forbidden(reason) }
+  saved
 }

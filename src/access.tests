@@ -1,24 +1,20 @@
+import calls { Edit, Seen }
 import server/access_test { Customer }
-import server/scenarios { anonymous }
+import server/scenarios { TestClient, anonymous }
 import server/two_worlds
 import ./account { joined, signed_in }
 import ../share/catalog { BoxDetails }
 import ./excavations { add_excavation }
 import ./main { play }
 import ./people { invited }
-import ./boxes
+import ./boxes { add_box }
+import ./groups { report }
 
-// This fails if a user can see or change what's another's, or use what's only for staff. It finds
-// each export by itself, so keep it when you replace the example. If the app is meant to share
-// something, list that here.
-test "each route keeps users apart" with scenarios {
+// Everyone works on the same archive, so this only keeps the roles apart. It finds each export by
+// itself, and fails if a visitor can see the archive, or if a role can use what isn't meant for it.
+test "each route refuses the roles that may not use it" with scenarios {
   set_time_limit(5m)
-  access_test.run(play, set_up_users, [
-    :shared("/_calls/account/join"),
-    :shared("/_calls/reset/*"),
-    :shared("/_calls/excavations/*"),
-    :shared("/_calls/boxes/*"),
-  ])
+  access_test.run(play, set_up_users, [:shared("/*")])
 }
 
 // The test above lets a `:shared` route send anything. This one plays a scene twice, changing only
@@ -47,28 +43,56 @@ test "a reader can't tell which shelf a box is on" with scenarios {
       () => curator.post_call(Server.boxes.add(dig, BoxDetails { label: "1", shelf: "Safe" })),
       () => curator.post_call(Server.boxes.add(dig, BoxDetails { label: "1", shelf: "Loft" })),
     )
+    expect remove_excavation(reader, dig) fails e and e.kind is :forbidden
   })
 }
 
 // What a role may use is listed after `except`, so that a route that's added later is refused too.
-const only_for_curators = """
-  /_calls/excavations/* /_calls/boxes/*
-  except /_calls/excavations/list /_calls/excavations/one /_calls/excavations/regions
-  /_calls/boxes/list /_calls/boxes/one
+const not_for_readers = """
+  /_calls/* except /_calls/account/* /_calls/reset/* /_calls/session /_calls/sign_out
+  /_calls/excavations/list /_calls/excavations/one /_calls/excavations/regions
+  /_calls/boxes/list /_calls/boxes/one /_calls/groups/in_box
+  """
+
+const not_for_specialists = """
+  {not_for_readers}
+  /_calls/groups/add /_calls/groups/correct /_calls/groups/remove
   """
 
 // This is called for each of two users, on one server. If the test can't make an export work, it
 // prints a line to add here, and a release waits for that.
 fn set_up_users(name: Str) -> Customer {
   ((specialist, _), curator) = (invited(name, :specialist), signed_in("curator"))
-  signed_out = joined("old-{name}")
+  (reader, signed_out) = (joined("reader-{name}"), joined("old-{name}"))
   expect signed_out.post("/_calls/sign_out", "").status() == 204
   (leaver, leaver_id) = invited("left-{name}", :curator)
+  curator.send(Server.people.set_disabled(leaver_id, true))
+  add_records(name, curator, specialist)
   Customer {
-    people: [copy specialist],
-    staff: [copy curator],
+    people: [copy specialist, copy reader],
+    staff: [curator],
     staff_only: ["/_calls/people/*"],
-    refused: [(signed_out, "/_calls/account/me"), (specialist, only_for_curators)],
-    leavers: [(leaver, curator.new_call(Server.people.set_disabled(leaver_id, true)))],
+    refused: [
+      (signed_out, "/_calls/account/me"),
+      (leaver, "/_calls/boxes/*"),
+      (reader, not_for_readers),
+      (specialist, not_for_specialists),
+    ],
   }
+}
+
+// Leaves something for each export to work on.
+fn add_records(name: Str, curator: TestClient, specialist: TestClient) {
+  dig = add_excavation(curator, "Dig of {name}", name)
+  box = add_box(curator, dig, name)
+  (jars, recounted) = (report("Jars of {name}", 60, 1, 300), report("Jars of {name}", 61, 1, 300))
+  group = specialist.send(Server.groups.add(box, jars))
+  _ = specialist.send(Server.groups.correct(group, Edit.of(jars, recounted)))
+  _ = curator.send(Server.groups.amend(group, Edit.of(recounted.finds, jars.finds)))
+  _ = add_box(curator, dig, "empty-{name}")
+  remove_excavation(curator, add_excavation(curator, "Empty dig of {name}", "empty-{name}"))
+}
+
+fn remove_excavation(client: TestClient, id: Str) {
+  client.send(Server.excavations.remove(Seen.of(client.send(Server.excavations.one(id)))))
 }

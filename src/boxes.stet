@@ -84,6 +84,10 @@ export mutation remove(user: User, edit db: State, seen: Seen<ShownBox>) {
   access.permit(user, :curate)
   id = seen.value.id
   seen.check_unchanged(shown(db, user, id))
+  if db.groups.count_by(it => it.box, id) > 0 {
+    fail calls.invalid("This box still has finds, so it can't be removed.")
+  }
+
   db.boxes.remove(id)
   db.shelves.remove(id)
 }

@@ -3,10 +3,13 @@
 import server/private_rows { Private }
 import server/saved_state
 import ../share/catalog { ExcavationDetails }
-import ./state { Excavation, StoredBox }
+import ../share/finds { Dating, Finds }
+import ../share/years { between }
+import ./state { Excavation, SignedDating, StoredBox }
 
 const curator = Actor { id: "cy", role: :curator }
 const ann = Actor { id: "ann", role: :specialist }
+const bo = Actor { id: "bo", role: :specialist }
 const reader = Actor { id: "rae", role: :reader }
 
 const mill_lane = Excavation {
@@ -19,6 +22,23 @@ fn with_box() -> State {
   var db = State {}
   db.excavations.put("dig", mill_lane)
   db.boxes.put("box", first_box)
+  db
+}
+
+fn signed(author_id: Str, earliest: Int, latest: Int) -> SignedDating {
+  dating = Dating { range: between(earliest, latest), reason: "Rim form" }
+  SignedDating { author_id, at: Moment.epoch(), dating }
+}
+
+const anns_jars = Group {
+  box_id: "box",
+  finds: Finds { description: "Jars", count: 60 },
+  first: signed("ann", 1, 300),
+}
+
+fn with_group() -> State {
+  var db = with_box()
+  db.groups.put("jars", anns_jars)
   db
 }
 
@@ -46,4 +66,25 @@ test "only a curator changes the list of excavations and boxes" {
 test "every box has its excavation" {
   expect not is_allowed(State {}, curator, db => db.boxes.put("box", first_box))
   expect not is_allowed(with_box(), curator, db => db.excavations.remove("dig"))
+}
+
+test "only a specialist reports a group, and only in their own name" {
+  actor = each(curator, ann, bo, reader)
+  own_jars = Group { ..anns_jars, first: signed(actor.id, 1, 300) }
+  expect is_allowed(with_box(), actor, db => db.groups.put("jars", anns_jars)) == (actor == ann)
+  expect is_allowed(with_box(), actor, db => db.groups.put("jars", own_jars))
+    == (actor.role is :specialist)
+}
+
+test "only its reporter changes a first dating, though a curator can remove the group" {
+  actor = each(curator, ann, bo, reader)
+  redated = Group { ..anns_jars, first: signed(each("ann", actor.id), 1, 50) }
+  expect is_allowed(with_group(), actor, db => db.groups.put("jars", redated)) == (actor == ann)
+  expect is_allowed(with_group(), actor, db => db.groups.remove("jars"))
+    == (actor == ann or actor == curator)
+}
+
+test "every group has its box" {
+  expect not is_allowed(State {}, ann, db => db.groups.put("jars", anns_jars))
+  expect not is_allowed(with_group(), curator, db => db.boxes.remove("box"))
 }

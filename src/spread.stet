@@ -2,7 +2,7 @@
 //
 // Objects are counted in whole parts, and not in floating point, so that rounding can move a part
 // to the next half century but can never make or lose one.
-import ../share/catalog { Count }
+import ../share/finds { Count }
 import ../share/years { DateRange, Period, period_years }
 
 pub const parts_per_object = 1_000_000_000

@@ -6,6 +6,8 @@ import server/private_rows { Private }
 import server/saved_state
 import server/store
 import ../share/catalog { Code, ExcavationDetails, Name, Phrase }
+import ../share/finds { Dating, Finds }
+import ../share/years { DateRange }
 import ./roles { Role }
 import ./rules
 
@@ -28,6 +30,31 @@ pub BoxIndexes is store.Indexes<Text, StoredBox> {
   }
 }
 
+pub data SignedDating { author_id: Text, at: Moment, dating: Dating }
+
+pub data Group {
+  box_id: Text,
+  finds: Finds,
+  first: SignedDating,       // Its author is the specialist who reported the group.
+  amended_by: Text? = none,  // This is the curator's id, if `finds` was last written by one.
+}
+
+pub fn Group.charted_range(self) -> DateRange { @first.dating.range }
+
+// No two groups may have the same one of these.
+pub fn Group.name_key(self) -> (Text, Text, Text) {
+  (@box_id, @finds.material.name, unicode.name_key(@finds.description))
+}
+
+pub data GroupIndexes { box: store.Index<Text>, name: store.Index<(Text, Text, Text)> }
+
+pub GroupIndexes is store.Indexes<Text, Group> {
+  fn add_keys(edit self, _id: Text, group: Group) {
+    @box.add(group.box_id)
+    @name.add_unique(group.name_key())
+  }
+}
+
 // Each table's key is its row's id, unless it says otherwise.
 pub type State {
   // By user id. These are shown to others, and email addresses aren't.
@@ -36,6 +63,7 @@ pub type State {
   pub boxes: store.Table<Text, StoredBox, store.InMemory, BoxIndexes> = store.Table(),
   // By box id. These would tell a thief where the coins are, so only `access.shelf` can read them.
   pub shelves: store.Table<Text, Private<Phrase>> = store.Table(),
+  pub groups: store.Table<Text, Group, store.InMemory, GroupIndexes> = store.Table(),
 }
 
 pub State is store.Tables
@@ -60,7 +88,7 @@ pub State is saved_state.Stored {
   // has the prover show that no mutation ever breaks that rule.
   fn rules(before: State, after: State, edit tx: saved_state.Tx) {
     // A new table won't compile until it's listed here, as a reminder to give it a rule.
-    State { names: _, excavations: _, boxes: _, shelves: _ } = after
+    State { names: _, excavations: _, boxes: _, shelves: _, groups: _ } = after
     actor = rules.Actor { id: tx.user_id, role: roles.with_rank(tx.role) }
 
     tx.guard_rule(
@@ -73,6 +101,12 @@ pub State is saved_state.Stored {
       rules.catalog_is_protected(before, after, actor),
     )
     proved require kept_catalog
+
+    kept_reports = tx.keeps_rule(
+      "a group is only changed by its reporter or a curator",
+      rules.reports_are_protected(before, after, actor),
+    )
+    proved require kept_reports
   }
 
   // These are also tested on the rows that a new release starts with.
@@ -80,5 +114,9 @@ pub State is saved_state.Stored {
     kept_boxes =
       checks.keeps_rule("every box has its excavation", rules.boxes_have_excavations(before, after))
     proved require kept_boxes
+
+    kept_groups =
+      checks.keeps_rule("every group has its box", rules.groups_have_boxes(before, after))
+    proved require kept_groups
   }
 }

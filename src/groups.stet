@@ -1,0 +1,116 @@
+// The groups of finds that specialists report from a box.
+import calls { Edit, Seen }
+import time
+import server/backend { Tx, User }
+import ../share/finds { Dating, Finds, Report }
+import ../share/years { DateRange }
+import ./access
+import ./account
+import ./state { Group, SignedDating, State }
+
+// A group as someone saw it when they chose to act on it. `range` is the one in the chart.
+pub data GroupSummary { key id: Text, finds: Finds, range: DateRange }
+
+pub data ShownDating { author: Text, at: Moment, dating: Dating }
+
+pub data ShownGroup {
+  summary: GroupSummary,
+  first: ShownDating,
+  amended_by: Text?,
+  may_correct: Bool,
+  may_amend: Bool,
+  may_remove: Bool,
+}
+
+pub fn GroupSummary.new(id: Str, group: Group) -> GroupSummary {
+  GroupSummary { id, finds: group.finds, range: group.charted_range() }
+}
+
+pub fn ShownDating.new(db: State, signed: SignedDating) -> ShownDating {
+  ShownDating {
+    author: account.name_of(db, signed.author_id),
+    at: signed.at,
+    dating: signed.dating,
+  }
+}
+
+export query in_box(user: User, db: State, box_id: Text) -> List<ShownGroup> {
+  db.groups.all_with_key(it => it.box, box_id).map(row => shown(db, user, row.key(), row.value()))
+}
+
+fn shown(db: State, user: User, id: Str, group: Group) -> ShownGroup {
+  ShownGroup {
+    summary: GroupSummary(id, group),
+    first: ShownDating(db, group.first),
+    amended_by: group.amended_by.map(curator_id => account.name_of(db, curator_id)),
+    may_correct: access.group_refusal(user, group, :correct) is none,
+    may_amend: access.group_refusal(user, group, :amend) is none,
+    may_remove: access.group_refusal(user, group, :remove) is none,
+  }
+}
+
+// This is where the report form shows a year that hasn't come yet.
+const latest_year_field = "dating.range.latest"
+
+export mutation add(user: User, edit db: State, edit tx: Tx, box_id: Text, report: Report) -> Text {
+  access.permit(user, :examine)
+  _ = access.box(db, box_id)
+  id = tx.new_id()
+  group = Group { box_id, finds: report.finds, first: sign(tx, report.dating, latest_year_field) }
+  check_is_distinct(db, id, group)
+  db.groups.insert(id, group)
+  id
+}
+
+// Lets a specialist put right their own report.
+export mutation correct(
+  user: User,
+  edit db: State,
+  edit tx: Tx,
+  id: Text,
+  change: Edit<Report>,
+) -> Report {
+  var group = access.group(db, user, id, :correct)
+  Report { finds, dating } = change.over(Report { finds: group.finds, dating: group.first.dating })
+  if dating != group.first.dating { group.first = sign(tx, dating, latest_year_field) }
+  if finds != group.finds { group = Group { ..group, finds, amended_by: none } }
+  check_is_distinct(db, id, group)
+  db.groups.put(id, group)
+  Report { finds, dating }
+}
+
+// Lets a curator put right what a group is and how many it has, but not its dates.
+export mutation amend(user: User, edit db: State, id: Text, change: Edit<Finds>) -> Finds {
+  saved = access.group(db, user, id, :amend)
+  finds = change.over(saved.finds)
+  if finds == saved.finds { return finds }
+  group = Group { ..saved, finds, amended_by: user.id }
+  check_is_distinct(db, id, group)
+  db.groups.put(id, group)
+  finds
+}
+
+export mutation remove(user: User, edit db: State, seen: Seen<GroupSummary>) {
+  id = seen.value.id
+  seen.check_unchanged(GroupSummary(id, access.group(db, user, id, :remove)))
+  db.groups.remove(id)
+}
+
+// Puts a dating in the caller's name. `latest_field` is where the form shows a date that's too
+// late.
+pub fn sign(tx: Tx, dating: Dating, latest_field: Str) -> SignedDating {
+  if dating.range.latest.number > time.date(tx.now).year {
+    fail calls.invalid("That year hasn't come yet. Did you mean BC?", field: latest_field)
+  }
+
+  SignedDating { author_id: tx.user_id, at: tx.now, dating }
+}
+
+// Two specialists who examine the same box might otherwise have the same objects counted twice.
+fn check_is_distinct(db: State, id: Str, group: Group) {
+  if db.groups.find(it => it.name, group.name_key()) is some((other_id, _)) and other_id != id {
+    fail calls.invalid(
+      "This box already has that group. To date it differently, offer a second dating. If these are other objects, describe them differently."
+    )
+  }
+}

@@ -1,0 +1,138 @@
+import tasks
+import server/scenarios { TestClient, kill, start }
+import ../share/finds { Material }
+import ../share/years { between }
+import ./account { signed_in }
+import ./boxes { add_box }
+import ./excavations { add_excavation }
+import ./main { play }
+import ./people { invited }
+
+with scenarios
+
+// A curator, two specialists, and one excavation with one empty box.
+pub data Archive { curator: TestClient, ann: TestClient, bo: TestClient, dig: Text, box: Text }
+
+pub fn small_archive() -> Archive {
+  curator = signed_in("curator")
+  dig = add_excavation(curator, "Mill Lane", "ML84")
+  box = add_box(curator, dig, "1")
+  Archive {
+    curator,
+    ann: invited("ann", :specialist).0,
+    bo: invited("bo", :specialist).0,
+    dig,
+    box,
+  }
+}
+
+pub fn report(
+  description: Str,
+  count: Int,
+  earliest: Int,
+  latest: Int,
+  material: Material = :pottery,
+) -> Report {
+  Report {
+    finds: Finds { description, material, count },
+    dating: Dating { range: between(earliest, latest) },
+  }
+}
+
+pub const jars = report("Jars", 60, 1, 300)
+
+pub fn first_group(client: TestClient, box: Str) -> ShownGroup {
+  copy client.send(Server.groups.in_box(box))[0]
+}
+
+test "only a specialist reports finds" {
+  play(() => {
+    (box, (other, _)) = (small_archive().box, invited("cy", each(:reader, :curator)))
+    expect other.send(Server.groups.add(box, jars)) fails e
+      and e.message == "Only a specialist can report or date finds."
+  })
+}
+
+test "each person is offered just what the server lets them do to a group" {
+  play(() => {
+    Archive { curator, ann, bo, box, .. } = small_archive()
+    id = ann.send(Server.groups.add(box, jars))
+    (client, expected) = match each("ann", "bo", "curator", "reader") {
+      "ann" => (ann, (true, false, true))
+      "bo" => (bo, (false, false, false))
+      "curator" => (curator, (false, true, true))
+      else => (invited("rae", :reader).0, (false, false, false))
+    }
+
+    seen = first_group(client, box)
+    expect (seen.may_correct, seen.may_amend, seen.may_remove) == expected
+    corrects = not (client.send(Server.groups.correct(id, Edit.of(jars, jars))) fails _)
+    amends = not (client.send(Server.groups.amend(id, Edit.of(jars.finds, jars.finds))) fails _)
+    removes = not (client.send(Server.groups.remove(Seen.of(seen.summary))) fails _)
+    expect (corrects, amends, removes) == expected
+  })
+}
+
+test "a dating may reach this year, but not the next" {
+  play(() => {
+    Archive { ann, box, .. } = small_archive()
+    (cans, too_late) = (report("Cans", 2, 1950, 2027), report("Cans", 2, 1950, 2028))
+    expect ann.send(Server.groups.add(box, too_late)) fails e
+      and e.message.contains("hasn't come yet")
+    id = ann.send(Server.groups.add(box, cans))
+    expect ann.send(Server.groups.correct(id, Edit.of(cans, too_late))) fails e
+      and e.message.contains("hasn't come yet")
+  })
+}
+
+test "a call that's written by hand can't save a year zero, a backward range or no objects" {
+  play(() => {
+    Archive { ann, box, .. } = small_archive()
+    good = `{"box_id":"BOX","report":{"finds":{"description":"Jars","count":7},"dating":{"range":{"earliest":"5 BC","latest":"AD 5"}}}}`
+    for (from, to) in [("5 BC", "0"), ("AD 5", "6 BC"), ("7", "0")] {
+      expect ann.post("/_calls/groups/add", good.replace(from, to).replace("BOX", box)).status()
+        == 400
+    }
+
+    expect ann.post("/_calls/groups/add", good.replace("BOX", box)).status() == 200
+  })
+}
+
+test "two specialists report the same objects at once, and they're counted once" {
+  play(() => {
+    Archive { ann, bo, box, .. } = small_archive()
+    specialists = [copy ann, bo]
+    simulate(only: [], () => {
+      replies = tasks.map_index(2, i => specialists[i].post_call(Server.groups.add(box, jars)))
+      expect replies.count(reply => reply.contains("already has that group")) == 1
+    })
+
+    expect ann.send(Server.groups.in_box(box)).size == 1
+  })
+}
+
+test "a report is saved once, even if it's sent again after the server is killed" {
+  play(() => {
+    Archive { ann, box, .. } = small_archive()
+    same_call = ann.with_header("idempotency-key", "k1")
+    id = same_call.send(Server.groups.add(box, jars))
+    kill()
+    start([])
+    expect same_call.send(Server.groups.add(box, jars)) == id
+    expect ann.send(Server.groups.in_box(box)).map(it => it.summary.range) == [between(1, 300)]
+  })
+}
+
+test "a group is never left without its box" {
+  play(() => {
+    Archive { curator, ann, box, .. } = small_archive()
+    removal = Server.boxes.remove(Seen.of(curator.send(Server.boxes.one(box))))
+    _ = ann.send(Server.groups.add(box, jars))
+    expect curator.send(removal) fails e and e.message.contains("still has finds")
+
+    ann.send(Server.groups.remove(Seen.of(first_group(ann, box).summary)))
+    curator.send(removal)
+    expect ann.send(Server.groups.add(box, jars)) fails e
+      and e.message == "That box isn't in the archive."
+  })
+}
