@@ -57,6 +57,22 @@ pub fn DateRange.years(self) -> Int {
   @end() - @start()
 }
 
+// A range that's longer than this is vague, unless the chart's reader chooses another limit.
+pub const usual_tight_years = 100
+
+pub fn DateRange.is_vague(self, tight_years: Int) -> Bool { @years() > tight_years }
+
+// Returns the shortest range that covers this one and all the others.
+pub fn DateRange.widened_to(self, others: [DateRange]) -> DateRange {
+  var earliest = @earliest, latest = @latest
+  for other in others {
+    if other.earliest.number < earliest.number { earliest = other.earliest }
+    if other.latest.number > latest.number { latest = other.latest }
+  }
+
+  DateRange { earliest, latest }
+}
+
 pub fn DateRange.label(self) -> Text {
   if @earliest == @latest { return "{@earliest}" }
   if @latest.number < 0 { return "{-@earliest.number}–{@latest}" }

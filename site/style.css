@@ -6,6 +6,9 @@
 :root {
   --font-heading: "Iowan Old Style", "Palatino Linotype", Palatino, Charter, Georgia, serif;
   --radius: 6px;
+  --tight: light-dark(#a4432a, #e58a6b);
+  --vague: light-dark(#f3e3c8, #453827);
+  --hatch: light-dark(#b98f52, #a3834f);
 }
 
 .brand { font-family: var(--font-heading) }
@@ -24,3 +27,24 @@
 .sign-in-again > .row { order: -1 }
 .sign-in-again::backdrop { background: var(--background) }
 fieldset[name=code] { display: contents }
+
+/* Tight evidence is solid and vague evidence is hatched, so they differ by more than color. */
+.tight, .vague { print-color-adjust: exact }
+.tight { background: var(--tight) }
+.vague { background: repeating-linear-gradient(135deg, var(--hatch) 0 1.5px, var(--vague) 1.5px 6px) }
+
+/* A box's groups, with the report form beside them where there's room. */
+.workbench { display: grid; gap: 1.5rem; align-items: start; grid-template-columns: minmax(0, 1fr) }
+@media (min-width: 60rem) {
+  .workbench:has(.report-form) { grid-template-columns: minmax(0, 1fr) 23rem }
+  .report-form { position: sticky; top: 4.5rem }
+}
+
+.range-fields { display: grid; gap: 0.4rem; margin: 0; padding: 0; border: 0 }
+.range-fields output { font-size: 0.85rem }
+.group > header { align-items: start }
+.group > header h2 { font-size: 1.15rem; overflow-wrap: anywhere }
+.group > header .row { --gap: 0.25rem }
+.dating { display: grid; gap: 0.3rem }
+.track { margin-block: 0.3rem; border-radius: 3px; background: var(--muted); overflow: hidden }
+.track > div { height: 0.65rem; min-width: 3px; border-radius: 3px }

@@ -8,7 +8,19 @@ import ../share/catalog { BoxDetails }
 import ./access
 import ./state { State, StoredBox }
 
-pub data BoxRow { key id: Text, label: Text, excavation: Text, contents: Text, shelf: Text }
+// A box has been examined once any of its finds have been reported.
+pub type Progress = not_examined | examined
+
+pub data BoxRow {
+  key id: Text,
+  label: Text,
+  excavation: Text,
+  contents: Text,
+  shelf: Text,
+  progress: Progress,
+  groups: Int,
+  objects: Int,
+}
 
 pub BoxRow is fields.Fields
 
@@ -27,7 +39,22 @@ fn shown(db: State, user: User, id: Str) -> ShownBox {
 fn row(db: State, user: User, id: Str) -> BoxRow {
   box = shown(db, user, id)
   BoxDetails { label, contents, shelf } = box.details
-  BoxRow { id, label, excavation: box.excavation, contents, shelf }
+  counts = group_counts(db, id)
+  BoxRow {
+    id,
+    label,
+    excavation: box.excavation,
+    contents,
+    shelf,
+    progress: if counts.is_empty() { :not_examined } else { :examined },
+    groups: counts.size,
+    objects: counts.sum(),
+  }
+}
+
+// Returns how many objects each of a box's groups has.
+pub fn group_counts(db: State, box_id: Str) -> List<Int> {
+  db.groups.all_with_key(it => it.box, box_id).map(group => Int(group.value().finds.count))
 }
 
 // Lists one excavation's boxes, or else the whole archive's.

@@ -25,7 +25,8 @@ test "a curator adds boxes one after another, edits one and removes it" with tes
     }
 
     tab.click("Done")
-    expect table_rows(tab) == ["Box 9 |  | Bay 9", "Box 10 |  | Bay 10"]
+    expect table_rows(tab)
+      == ["Box 9 |  | Bay 9 | Not examined | 0 | 0", "Box 10 |  | Bay 10 | Not examined | 0 | 0"]
 
     tab.click("Box 9")
     tab.click("Edit box")
@@ -34,7 +35,7 @@ test "a curator adds boxes one after another, edits one and removes it" with tes
     expect tab.texts(css("hgroup p")) == ["Mill Lane · Coins · Shelf: Bay 9"]
     tab.click("Remove box")
     tab.click("Remove")
-    expect table_rows(tab) == ["Box 10 |  | Bay 10"]
+    expect table_rows(tab) == ["Box 10 |  | Bay 10 | Not examined | 0 | 0"]
   })
 }
 

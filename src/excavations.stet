@@ -6,20 +6,40 @@ import extra/text_order
 import server/backend { Tx, User }
 import ../share/catalog { ExcavationDetails }
 import ./access
+import ./boxes
 import ./state { Excavation, State }
 
-pub data ExcavationRow { key id: Text, name: Text, code: Text, region: Text, boxes: Int }
+pub data ExcavationRow {
+  key id: Text,
+  name: Text,
+  code: Text,
+  region: Text,
+  boxes: Int,
+  examined: Int,
+  objects: Int,
+}
 
 pub ExcavationRow is fields.Fields
 
 pub data ShownExcavation { key id: Text, details: ExcavationDetails }
 
 export query list(_: User, db: State) -> List<ExcavationRow> {
-  db.excavations.all().map(row => {
-    ExcavationDetails { name, code, region, .. } = row.value().details
-    boxes = db.boxes.count_by(it => it.excavation, row.key())
-    ExcavationRow { id: row.key(), name, code, region, boxes }
-  })
+  db.excavations.all().keys().map(id => row(db, id))
+}
+
+fn row(db: State, id: Str) -> ExcavationRow {
+  ExcavationDetails { name, code, region, .. } = access.excavation(db, id).details
+  box_ids = db.boxes.all_with_key(it => it.excavation, id).keys()
+  totals = box_ids.map(box_id => boxes.group_counts(db, box_id).sum())
+  ExcavationRow {
+    id,
+    name,
+    code,
+    region,
+    boxes: totals.size,
+    examined: totals.count(total => total > 0),
+    objects: totals.sum(),
+  }
 }
 
 export query one(_: User, db: State, id: Text) -> ShownExcavation {

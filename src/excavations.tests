@@ -48,7 +48,7 @@ test "a curator lists an excavation, edits it and removes it" with test_tabs {
     tab.type("Name", "Mill Lane Villa")
     tab.click("Save")
     tab.click(css("nav a", text: "Excavations"))
-    expect table_rows(tab) == ["Mill Lane Villa | ML84 | Kent | 0"]
+    expect table_rows(tab) == ["Mill Lane Villa | ML84 | Kent | 0 | 0 | 0"]
 
     tab.click("Mill Lane Villa")
     tab.click("Remove excavation")

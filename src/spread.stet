@@ -40,8 +40,6 @@ spec fn years_in_common(range: DateRange, period: Int) -> Int {
   max(0, min(range.latest.number, first + 49) - max(range.earliest.number, first) + 1)
 }
 
-pub fn Evidence.is_vague(self, tight_years: Int) -> Bool { @range.years() > tight_years }
-
 // The parts that fall in one period.
 pub data Bar { period: Period, tight: Int, vague: Int }
 
@@ -55,7 +53,7 @@ pub fn bar(groups: [Evidence], period: Period, tight_years: Int) -> Bar {
 
   var tight = 0, vague = 0
   for group in groups {
-    if group.is_vague(tight_years) {
+    if group.range.is_vague(tight_years) {
       vague += group.share(period)
     } else {
       tight += group.share(period)

@@ -1,15 +1,19 @@
-// One box.
+// One box, and the groups of finds that have been reported from it.
 import calls
 import router
 import ../../src/account
 import ../../src/boxes
 import ./box_forms { EditBoxDialog }
 import ./forms { confirm_removal }
+import ../../src/groups { ShownGroup }
+import ./group_card { GroupCard }
+import ./group_forms { ReportForm }
 import ./layout { Shell }
 
 view BoxScreen(id: Text) at "/boxes/{id}" in Shell {
   live me = await Server.account.me()
   live box = await Server.boxes.one(id)
+  live reported = await Server.groups.in_box(id)
   live details = @box.details
   live decision = calls.deciding_on(@box)
   var is_editing = false
@@ -34,11 +38,29 @@ view BoxScreen(id: Text) at "/boxes/{id}" in Shell {
       </p>
     </hgroup>
     if @me.may_curate {
-      <button class="ghost" on.click={remove()}>"Remove box"</button>
+      if @reported.is_empty() {
+        <button class="ghost" on.click={remove()}>"Remove box"</button>
+      }
       <button on.click={@is_editing = true}>"Edit box"</button>
     }
   </header>
+  <div class="workbench">
+    <GroupList reported={@reported}/>
+    if @me.may_examine { <ReportForm box_id={id}/> }
+  </div>
   if @is_editing {
     <EditBoxDialog box={@box} on.close={@is_editing = false}/>
   }
+}
+
+view GroupList(reported: List<ShownGroup>) {
+  live ranges = reported.map(group => group.summary.range)
+
+  <div class="stack" tabindex="-1">
+    if @ranges.first()?.widened_to(@ranges) is some(scale) {
+      for group in reported key group.summary.id { <GroupCard group={group} scale={scale}/> }
+    } else {
+      <p class="empty">"Nobody has reported on this box yet."</p>
+    }
+  </div>
 }

@@ -8,6 +8,9 @@ pub view BoxTable(rows: List<BoxRow>, shows_excavation: Bool, shows_shelf: Bool)
     column("excavation", "Excavation", filter: true),
     column("contents", "Contents", cell_class: "wrap"),
     column("shelf", "Shelf"),
+    column("progress", "Status", filter: true),
+    column("groups", "Groups"),
+    column("objects", "Objects"),
   ]
   live columns = @all_columns.filter(it => match it.field {
     "excavation" => shows_excavation
@@ -22,6 +25,9 @@ pub view BoxTable(rows: List<BoxRow>, shows_excavation: Bool, shows_shelf: Bool)
     view cell(row, field) {
       match field {
         "label" => <a class="row-link" href="/boxes/{row.id}">"Box {row.label}"</a>
+        "progress" => <span class="status" class.success={row.progress is :examined}>
+          "{@table.cell_text(row, field)}"
+        </span>
         else => "{@table.cell_text(row, field)}"
       }
     }

@@ -13,6 +13,8 @@ view ExcavationsScreen() at "/" in Shell {
     column("code", "Code"),
     column("region", "Region", filter: true),
     column("boxes", "Boxes"),
+    column("examined", "Examined"),
+    column("objects", "Objects"),
   ]
   live table = data_table.table(@rows, row => row.id, @columns, default_sort: "name")
   var is_adding = false

@@ -1,0 +1,26 @@
+// Draws a range of years as a bar, so that several can be compared at a glance.
+import ../../share/years { DateRange, usual_tight_years }
+
+// `scale` is the years that the whole strip stands for.
+pub view RangeStrip(range: DateRange, scale: DateRange) {
+  live is_vague = range.is_vague(usual_tight_years)
+  live left = percent(range.start() - scale.start(), scale)
+  live width = percent(range.years(), scale)
+
+  <div class="range">
+    <strong>{range.label()}</strong>
+    <span class="muted">
+      " {range.years().with_noun("year", "years")}, "
+      if @is_vague { "vague" } else { "tight" }
+    </span>
+    <div class="track" aria-hidden="true">
+      <div
+        class={if @is_vague { "vague" } else { "tight" }}
+        style.margin-left="{@left}%"
+        style.width="{@width}%"
+      ></div>
+    </div>
+  </div>
+}
+
+fn percent(years: Int, scale: DateRange) -> F64 { F64(years * 100) / F64(scale.years()) }

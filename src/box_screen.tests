@@ -1,0 +1,105 @@
+// Scenes on a box's screen.
+import test_tabs { BrowserTab, css }
+import server/scenarios { becomes_true, wait }
+import ./boxes { add_box }
+import ./excavations { table_rows }
+import ./groups { Archive, jars, report, small_archive }
+import ./main { play }
+
+with scenarios, test_tabs
+
+fn fill_report(tab: BrowserTab, count: Str, earliest: Str, latest: Str) {
+  tab.type("Description", "Amphorae")
+  tab.type("Count", count)
+  tab.type("Earliest date", earliest)
+  tab.type("Latest date", latest)
+}
+
+test "a specialist reports a group, corrects it and removes it" {
+  play(() => {
+    Archive { ann, box, .. } = small_archive()
+    tab = ann.open_tab("/boxes/{box}")
+    fill_report(tab, "1200", "25 bc", "25")
+    expect tab.is_visible("25 BC–AD 25 is 50 years, as there's no year zero.")
+    tab.click("Add to the box")
+    expect tab.texts(css(".group hgroup p")) == ["1,200 objects · Pottery"]
+    expect tab.texts(css(".range")) == ["25 BC–AD 25 50 years, tight"]
+    expect tab.value("Description") == "" and tab.is_focused("Description")
+
+    tab.click("Correct Amphorae")
+    tab.type("Latest date", "AD 76")
+    tab.click("Save")
+    expect tab.texts(css(".range")) == ["25 BC–AD 76 101 years, vague"]
+
+    tab.click("Remove Amphorae")
+    tab.click("Remove")
+    expect tab.is_visible("Nobody has reported on this box yet.")
+  })
+}
+
+test "each mistake in a report is explained, and what was typed stays" {
+  play(() => {
+    Archive { ann, box, .. } = small_archive()
+    tab = ann.open_tab("/boxes/{box}")
+    for (count, earliest, latest, message) in [
+      ("0", "1", "50", "Enter a count from 1 to 100,000."),
+      ("5", "0", "50", "There is no year 0."),
+      ("5", "50 BC", "100 BC", "The latest date can't be before the earliest."),
+      ("5", "2500", "4000", "That year hasn't come yet. Did you mean BC?"),
+    ] {
+      fill_report(tab, count, earliest, latest)
+      tab.click("Add to the box")
+      expect tab.has_text(css(".field-error"), message) and tab.value("Latest date") == latest
+    }
+
+    expect tab.count(css(".group")) == 0
+  })
+}
+
+test "a report is saved once whatever the network does, and others see it arrive" {
+  play(() => {
+    Archive { curator, ann, box, .. } = small_archive()
+    (tab, watcher) = (ann.open_tab("/boxes/{box}"), curator.open_tab("/boxes/{box}"))
+    expect not watcher.is_visible("Add to the box")
+    fill_report(tab, "5", "1", "50")
+    tab.set_network(each(:lost_request(1), :lost_reply(1), :repeat(5s)))
+    tab.click("Add to the box")
+    wait(45s)
+    expect tab.value("Description") == ""
+    expect becomes_true(15s, () => watcher.texts(css(".group h2")) == ["Amphorae"])
+  })
+}
+
+test "a curator's correction of a count carries their name" {
+  play(() => {
+    Archive { curator, ann, box, .. } = small_archive()
+    _ = ann.send(Server.groups.add(box, jars))
+    tab = curator.open_tab("/boxes/{box}")
+    tab.click("Correct Jars")
+    tab.type("Count", "6")
+    tab.click("Save")
+    expect tab.is_visible("6 objects · Pottery · corrected by Cora Vance")
+  })
+}
+
+test "a box's ranges are drawn to one scale, and the lists add up its objects" {
+  play(() => {
+    Archive { curator, ann, box, dig, .. } = small_archive()
+    _ = add_box(curator, dig, "2")
+    for group in [jars, report("Beakers", 7, -100, -1)] {
+      _ = ann.send(Server.groups.add(box, group))
+    }
+
+    tab = ann.open_tab("/boxes/{box}")
+    expect tab.attribute(css(".track .vague"), "style") == "margin-left: 25%; width: 75%;"
+    expect tab.attribute(css(".track .tight"), "style") == "margin-left: 0%; width: 25%;"
+
+    tab.visit("/boxes")
+    expect table_rows(tab) == [
+      "Box 1 | Mill Lane | Mixed finds | Bay 4 | Examined | 2 | 67",
+      "Box 2 | Mill Lane | Mixed finds | Bay 4 | Not examined | 0 | 0",
+    ]
+    tab.click(css("nav a", text: "Excavations"))
+    expect table_rows(tab) == ["Mill Lane | ML84 | Kent | 2 | 1 | 67"]
+  })
+}
