@@ -5,7 +5,10 @@ import server/backend { User }
 import server/private_rows
 import ../share/catalog { Phrase }
 import ./roles { Role }
-import ./state { Excavation, Group, State, StoredBox }
+import ./state { Excavation, Group, Proposal, State, StoredBox }
+
+const only_curators = "Only a curator can do that."
+const only_specialists = "Only a specialist can report or date finds."
 
 pub type Duty = curate | examine
 
@@ -13,9 +16,9 @@ pub type Duty = curate | examine
 // replace a dating.
 table duty_refusal(role: Role, duty: Duty) -> Str? {
   :curator    | :curate  => none
-  _           | :curate  => "Only a curator can do that."
+  _           | :curate  => only_curators
   :specialist | :examine => none
-  _           | :examine => "Only a specialist can report or date finds."
+  _           | :examine => only_specialists
 }
 
 pub fn may(user: User, duty: Duty) -> Bool {
@@ -48,24 +51,87 @@ pub fn shelf(db: State, user: User, box_id: Str) -> Phrase {
 
 // ## Groups
 
-pub type GroupAction = correct | amend | remove
+pub type GroupAction = read | correct | amend | remove | redate
+
+const out_of_reporters_hands =
+  "That group has a second dating, so only a curator can change it now."
 
 // The first row that matches wins.
-table group_rules(action: GroupAction, role: Role, is_reporter: Bool) -> Str? {
-  :amend or :remove | :curator    | _     => none
-  :amend            | _           | _     => "Only a curator can do that."
-  _                 | :specialist | true  => none
-  _                 | :specialist | false => "Someone else reported that group."
-  _                 | _           | _     => "Only a specialist can report or date finds."
+table group_rules(action: GroupAction, role: Role, is_reporter: Bool, is_redated: Bool) -> Str? {
+  :read             | _                   | _     | _     => none
+  :amend or :remove | :curator            | _     | _     => none
+  :amend            | _                   | _     | _     => only_curators
+  _                 | :reader or :curator | _     | _     => only_specialists
+  :redate           | _                   | true  | false => "You can still correct it yourself."
+  :redate           | _                   | _     | _     => none
+  _                 | _                   | false | _     => "Someone else reported that group."
+  _                 | _                   | true  | true  => out_of_reporters_hands
+  _                 | _                   | true  | false => none
 }
 
 // Returns why `user` may not do `action` to a group, or none if they may.
-pub fn group_refusal(user: User, saved: Group, action: GroupAction) -> Str? {
-  group_rules(action, roles.with_rank(user.role), is_reporter: saved.first.author_id == user.id)
+pub fn group_refusal(db: State, user: User, id: Str, saved: Group, action: GroupAction) -> Str? {
+  role = roles.with_rank(user.role)
+  if action is :redate and role is :specialist and has_one_waiting(db, user, id) {
+    return "You already have a dating waiting for that group. Withdraw it to offer another."
+  }
+
+  group_rules(
+    action,
+    role,
+    is_reporter: saved.first.author_id == user.id,
+    is_redated: db.proposals.count_by(it => it.group, id) > 0,
+  )
+}
+
+fn has_one_waiting(db: State, user: User, group_id: Str) -> Bool {
+  offered = db.proposals.all_with_key(it => it.group, group_id).values()
+  offered.any(it => it.decision is none and it.offered.author_id == user.id)
 }
 
 pub fn group(db: State, user: User, id: Str, action: GroupAction) -> Group {
   saved = db.groups.get(id) else fail calls.not_found("That group has been removed.")
-  if group_refusal(user, saved, action) is some(reason) { fail calls.forbidden(reason) }
+  if group_refusal(db, user, id, saved, action) is some(reason) { fail calls.forbidden(reason) }
+  saved
+}
+
+// ## Second datings
+
+pub type ProposalAction = read | decide | withdraw
+
+table proposal_rules(
+  action: ProposalAction,
+  role: Role,
+  is_author: Bool,
+  is_decided: Bool,
+) -> Str? {
+  :read     | _        | _     | _    => none
+  _         | _        | _     | true => "That dating has already been decided."
+  :decide   | :curator | false | _    => none
+  :decide   | :curator | true  | _    => "Another curator has to decide on your own dating."
+  :decide   | _        | _     | _    => only_curators
+  :withdraw | _        | true  | _    => none
+  :withdraw | _        | false | _    => "Only its author can withdraw a dating."
+}
+
+pub fn proposal_refusal(user: User, saved: Proposal, action: ProposalAction) -> Str? {
+  // The rules in state.stet would all hold if nothing could ever be accepted, so this says that it
+  // can.
+  claim if action is :decide and user.role == Role.curator.rank() {
+    (result is none) == (saved.decision is none and saved.offered.author_id != user.id)
+  }
+
+  proposal_rules(
+    action,
+    roles.with_rank(user.role),
+    is_author: saved.offered.author_id == user.id,
+    is_decided: saved.decision is not none,
+  )
+}
+
+pub fn proposal(db: State, user: User, id: Str, action: ProposalAction) -> Proposal {
+  saved = db.proposals.get(id)
+    else fail calls.not_found("That dating has been withdrawn, or its group has been removed.")
+  if proposal_refusal(user, saved, action) is some(reason) { fail calls.forbidden(reason) }
   saved
 }

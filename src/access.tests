@@ -7,8 +7,9 @@ import ../share/catalog { BoxDetails }
 import ./excavations { add_excavation }
 import ./main { play }
 import ./people { invited }
+import ./proposals { decide_oldest, redate }
 import ./boxes { add_box }
-import ./groups { report }
+import ./groups { first_group, report }
 
 // Everyone works on the same archive, so this only keeps the roles apart. It finds each export by
 // itself, and fails if a visitor can see the archive, or if a role can use what isn't meant for it.
@@ -52,11 +53,13 @@ const not_for_readers = """
   /_calls/* except /_calls/account/* /_calls/reset/* /_calls/session /_calls/sign_out
   /_calls/excavations/list /_calls/excavations/one /_calls/excavations/regions
   /_calls/boxes/list /_calls/boxes/one /_calls/groups/in_box
+  /_calls/proposals/in_box /_calls/proposals/list /_calls/proposals/waiting_count
   """
 
 const not_for_specialists = """
   {not_for_readers}
   /_calls/groups/add /_calls/groups/correct /_calls/groups/remove
+  /_calls/proposals/offer /_calls/proposals/withdraw
   """
 
 // This is called for each of two users, on one server. If the test can't make an export work, it
@@ -89,7 +92,14 @@ fn add_records(name: Str, curator: TestClient, specialist: TestClient) {
   group = specialist.send(Server.groups.add(box, jars))
   _ = specialist.send(Server.groups.correct(group, Edit.of(jars, recounted)))
   _ = curator.send(Server.groups.amend(group, Edit.of(recounted.finds, jars.finds)))
-  _ = add_box(curator, dig, "empty-{name}")
+  _ = redate(invited("second-{name}", :specialist).0, box, 1, 50)
+  decide_oldest(curator, true)
+  specialist.send(Server.proposals.withdraw(redate(specialist, box, 1, 90)))
+  _ = redate(specialist, box, 1, 100)
+
+  spare_box = add_box(curator, dig, "spare-{name}")
+  _ = specialist.send(Server.groups.add(spare_box, jars))
+  specialist.send(Server.groups.remove(Seen.of(first_group(specialist, spare_box).summary)))
   remove_excavation(curator, add_excavation(curator, "Empty dig of {name}", "empty-{name}"))
 }
 

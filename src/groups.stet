@@ -20,6 +20,7 @@ pub data ShownGroup {
   may_correct: Bool,
   may_amend: Bool,
   may_remove: Bool,
+  may_redate: Bool,
 }
 
 pub fn GroupSummary.new(id: Str, group: Group) -> GroupSummary {
@@ -43,9 +44,10 @@ fn shown(db: State, user: User, id: Str, group: Group) -> ShownGroup {
     summary: GroupSummary(id, group),
     first: ShownDating(db, group.first),
     amended_by: group.amended_by.map(curator_id => account.name_of(db, curator_id)),
-    may_correct: access.group_refusal(user, group, :correct) is none,
-    may_amend: access.group_refusal(user, group, :amend) is none,
-    may_remove: access.group_refusal(user, group, :remove) is none,
+    may_correct: access.group_refusal(db, user, id, group, :correct) is none,
+    may_amend: access.group_refusal(db, user, id, group, :amend) is none,
+    may_remove: access.group_refusal(db, user, id, group, :remove) is none,
+    may_redate: access.group_refusal(db, user, id, group, :redate) is none,
   }
 }
 
@@ -94,6 +96,21 @@ export mutation remove(user: User, edit db: State, seen: Seen<GroupSummary>) {
   id = seen.value.id
   seen.check_unchanged(GroupSummary(id, access.group(db, user, id, :remove)))
   db.groups.remove(id)
+  remove_proposals(edit db, id)
+}
+
+fn remove_proposals(edit db: State, group_id: Str) {
+  for id in db.proposals.all_with_key(it => it.group, group_id).keys() {
+    invariant every key: Text {
+      identical(db.proposals.row(key), (old db.proposals).row(key))
+        or (db.proposals.row(key) is none and (old db.proposals).row(key)?.group_id == group_id)
+    }
+
+    db.proposals.remove(id)
+  }
+
+  // The prover can't tell that the loop reached them all, so that's checked here.
+  if db.proposals.count_by(it => it.group, group_id) > 0 { panic("a dating was left behind") }
 }
 
 // Puts a dating in the caller's name. `latest_field` is where the form shows a date that's too

@@ -1,7 +1,7 @@
 // The tests that every change to the saved data has to pass, whichever mutation made it. Each
 // compares the State before the change with the State after it. state.stet names and applies them.
 import ./roles { Role }
-import ./state { Group, State }
+import ./state { Group, Proposal, State }
 
 // The person who is making the change.
 pub data Actor { id: Text, role: Role }
@@ -29,6 +29,50 @@ fn is_own_or_absent(group: Group?, actor: Actor) -> Bool {
   group is none or group?.first.author_id == actor.id
 }
 
+pub fn charted_dates_are_protected(before: State, after: State, actor: Actor) -> Bool {
+  after.groups.all_changes(before.groups, (id, old_group, new_group) => {
+    // Otherwise a reporter could get round the curator by rewriting the group, or starting it
+    // afresh.
+    has_second_dating = before.proposals.count_by(it => it.group, id) > 0
+    if old_group is not none and has_second_dating and actor.role is not :curator { return false }
+
+    group = new_group else return true
+    group.accepted == old_group?.accepted
+      or (actor.role is :curator and is_acceptance(before, after, id, group))
+  })
+}
+
+// Whether the group's dates are those of one of its own second datings, which this change accepts.
+fn is_acceptance(before: State, after: State, id: Str, group: Group) -> Bool {
+  accepted = group.accepted else return false
+  proposal = before.proposals.get(accepted.proposal_id) else return false
+  proposal.group_id == id
+    and proposal.offered.dating.range == accepted.range
+    and proposal.decision is none
+    and after.proposals.get(accepted.proposal_id)?.decision?.is_accepted == true
+}
+
+pub fn proposals_are_protected(before: State, after: State, actor: Actor) -> Bool {
+  after.proposals.all_changes(before.proposals, (_, old_row, new_row) => match (old_row, new_row) {
+    (none, none) => true
+    (none, some(added)) => actor.role is :specialist and is_own_and_waiting(added, actor)
+    (some(removed), none) =>
+      is_own_and_waiting(removed, actor) or not after.groups.has(removed.group_id)
+    (some(was), some(now)) => was == now or is_decision(was, now, actor)
+  })
+}
+
+fn is_own_and_waiting(proposal: Proposal, actor: Actor) -> Bool {
+  proposal.offered.author_id == actor.id and proposal.decision is none
+}
+
+fn is_decision(was: Proposal, now: Proposal, actor: Actor) -> Bool {
+  actor.role is :curator
+    and was.offered.author_id != actor.id
+    and now.decision?.curator_id == actor.id
+    and was == Proposal { ..now, decision: none }
+}
+
 // ## References
 // Each can be broken from either end, by saving a row or by removing the one that it refers to.
 
@@ -45,5 +89,13 @@ pub fn groups_have_boxes(before: State, after: State) -> Bool {
   groups.all_new_values(before.groups, group => group.box_id, id => boxes.has(id))
     and boxes.all_changes(before.boxes, (id, _, _) => {
       boxes.has(id) or groups.count_by(it => it.box, id) == 0
+    })
+}
+
+pub fn proposals_have_groups(before: State, after: State) -> Bool {
+  State { groups, proposals, .. } = after
+  proposals.all_new_values(before.proposals, proposal => proposal.group_id, id => groups.has(id))
+    and groups.all_changes(before.groups, (id, _, _) => {
+      groups.has(id) or proposals.count_by(it => it.group, id) == 0
     })
 }

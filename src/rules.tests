@@ -5,7 +5,7 @@ import server/saved_state
 import ../share/catalog { ExcavationDetails }
 import ../share/finds { Dating, Finds }
 import ../share/years { between }
-import ./state { Excavation, SignedDating, StoredBox }
+import ./state { AcceptedDating, Decision, Excavation, SignedDating, StoredBox }
 
 const curator = Actor { id: "cy", role: :curator }
 const ann = Actor { id: "ann", role: :specialist }
@@ -87,4 +87,77 @@ test "only its reporter changes a first dating, though a curator can remove the 
 test "every group has its box" {
   expect not is_allowed(State {}, ann, db => db.groups.put("jars", anns_jars))
   expect not is_allowed(with_group(), curator, db => db.boxes.remove("box"))
+}
+
+// ## Second datings
+
+const bos_dating = Proposal { group_id: "jars", offered: signed("bo", 1, 50) }
+
+fn with_proposal() -> State {
+  var db = with_group()
+  db.proposals.put("second", bos_dating)
+  db
+}
+
+fn decide(edit db: State, curator_id: Str, is_accepted: Bool, proposal: Proposal = bos_dating) {
+  decision = Decision { is_accepted, curator_id, at: Moment.epoch(), note: "" }
+  db.proposals.put("second", Proposal { ..proposal, decision })
+}
+
+fn use_dates(edit db: State, latest: Int = 50) {
+  accepted = AcceptedDating { proposal_id: "second", range: between(1, latest) }
+  db.groups.put("jars", Group { ..anns_jars, accepted })
+}
+
+test "a second dating changes the chart only when a curator accepts those very dates" {
+  (actor, is_accepted, latest) = (each(curator, ann, bo), each(true, false), each(50, 51))
+  expect not is_allowed(with_proposal(), actor, db => use_dates(edit db))
+  allowed = is_allowed(with_proposal(), actor, db => {
+    decide(edit db, actor.id, is_accepted)
+    use_dates(edit db, latest)
+  })
+
+  expect allowed == (actor == curator and is_accepted and latest == 50)
+}
+
+test "a new group has no accepted dating" {
+  expect not is_allowed(with_box(), ann, db => use_dates(edit db))
+}
+
+test "a group that has a second dating is out of its reporter's hands" {
+  redated = Group { ..anns_jars, first: signed("ann", 1, 60) }
+  expect not is_allowed(with_proposal(), ann, db => db.groups.put("jars", redated))
+
+  actor = each(ann, curator)
+  allowed = is_allowed(with_proposal(), actor, db => {
+    db.groups.remove("jars")
+    db.proposals.remove("second")
+  })
+
+  expect allowed == (actor == curator)
+}
+
+test "only its author offers or withdraws a second dating, and nobody rewords it" {
+  actor = each(curator, ann, bo, reader)
+  reworded = Proposal { ..bos_dating, offered: signed("bo", 1, 60) }
+  expect is_allowed(with_group(), actor, db => db.proposals.put("second", bos_dating))
+    == (actor == bo)
+  expect is_allowed(with_proposal(), actor, db => db.proposals.remove("second")) == (actor == bo)
+  expect not is_allowed(with_proposal(), actor, db => db.proposals.put("second", reworded))
+  expect not is_allowed(with_proposal(), actor, db => decide(edit db, actor.id, false, reworded))
+}
+
+test "nobody decides on their own second dating, and a decision is final" {
+  promoted = Actor { id: "bo", role: :curator }
+  expect not is_allowed(with_proposal(), promoted, db => decide(edit db, "bo", false))
+
+  var declined = with_proposal()
+  decide(edit declined, "cy", false)
+  expect not is_allowed(declined, curator, db => decide(edit db, "cy", true))
+  expect not is_allowed(declined, each(bo, curator), db => db.proposals.remove("second"))
+}
+
+test "every second dating has its group" {
+  expect not is_allowed(with_box(), bo, db => db.proposals.put("second", bos_dating))
+  expect not is_allowed(with_proposal(), curator, db => db.groups.remove("jars"))
 }

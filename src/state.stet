@@ -5,7 +5,7 @@ import server/members
 import server/private_rows { Private }
 import server/saved_state
 import server/store
-import ../share/catalog { Code, ExcavationDetails, Name, Phrase }
+import ../share/catalog { Code, ExcavationDetails, Name, Note, Phrase }
 import ../share/finds { Dating, Finds }
 import ../share/years { DateRange }
 import ./roles { Role }
@@ -32,14 +32,18 @@ pub BoxIndexes is store.Indexes<Text, StoredBox> {
 
 pub data SignedDating { author_id: Text, at: Moment, dating: Dating }
 
+// The second dating that a curator accepted most recently for a group.
+pub data AcceptedDating { proposal_id: Text, range: DateRange }
+
 pub data Group {
   box_id: Text,
   finds: Finds,
-  first: SignedDating,       // Its author is the specialist who reported the group.
+  first: SignedDating,  // Its author is the specialist who reported the group.
+  accepted: AcceptedDating? = none,
   amended_by: Text? = none,  // This is the curator's id, if `finds` was last written by one.
 }
 
-pub fn Group.charted_range(self) -> DateRange { @first.dating.range }
+pub fn Group.charted_range(self) -> DateRange { @accepted?.range else @first.dating.range }
 
 // No two groups may have the same one of these.
 pub fn Group.name_key(self) -> (Text, Text, Text) {
@@ -55,6 +59,27 @@ pub GroupIndexes is store.Indexes<Text, Group> {
   }
 }
 
+pub data Decision { is_accepted: Bool, curator_id: Text, at: Moment, note: Note }
+
+// A second dating. It's waiting until it has a decision.
+pub data Proposal { group_id: Text, offered: SignedDating, decision: Decision? = none }
+
+pub data ProposalIndexes {
+  group: store.Index<Text>,
+  waiting: store.Index<Moment>,
+  decided: store.Index<Moment>,
+}
+
+pub ProposalIndexes is store.Indexes<Text, Proposal> {
+  fn add_keys(edit self, _id: Text, proposal: Proposal) {
+    @group.add(proposal.group_id)
+    match proposal.decision {
+      some(decision) => @decided.add(decision.at)
+      none => @waiting.add(proposal.offered.at)
+    }
+  }
+}
+
 // Each table's key is its row's id, unless it says otherwise.
 pub type State {
   // By user id. These are shown to others, and email addresses aren't.
@@ -64,6 +89,7 @@ pub type State {
   // By box id. These would tell a thief where the coins are, so only `access.shelf` can read them.
   pub shelves: store.Table<Text, Private<Phrase>> = store.Table(),
   pub groups: store.Table<Text, Group, store.InMemory, GroupIndexes> = store.Table(),
+  pub proposals: store.Table<Text, Proposal, store.InMemory, ProposalIndexes> = store.Table(),
 }
 
 pub State is store.Tables
@@ -88,7 +114,7 @@ pub State is saved_state.Stored {
   // has the prover show that no mutation ever breaks that rule.
   fn rules(before: State, after: State, edit tx: saved_state.Tx) {
     // A new table won't compile until it's listed here, as a reminder to give it a rule.
-    State { names: _, excavations: _, boxes: _, shelves: _, groups: _ } = after
+    State { names: _, excavations: _, boxes: _, shelves: _, groups: _, proposals: _ } = after
     actor = rules.Actor { id: tx.user_id, role: roles.with_rank(tx.role) }
 
     tx.guard_rule(
@@ -107,6 +133,18 @@ pub State is saved_state.Stored {
       rules.reports_are_protected(before, after, actor),
     )
     proved require kept_reports
+
+    kept_dates = tx.keeps_rule(
+      "a second dating changes the chart only when a curator accepts it",
+      rules.charted_dates_are_protected(before, after, actor),
+    )
+    proved require kept_dates
+
+    kept_proposals = tx.keeps_rule(
+      "a second dating is never reworded, and someone else decides on it once",
+      rules.proposals_are_protected(before, after, actor),
+    )
+    proved require kept_proposals
   }
 
   // These are also tested on the rows that a new release starts with.
@@ -118,5 +156,11 @@ pub State is saved_state.Stored {
     kept_groups =
       checks.keeps_rule("every group has its box", rules.groups_have_boxes(before, after))
     proved require kept_groups
+
+    kept_proposals = checks.keeps_rule(
+      "every second dating has its group",
+      rules.proposals_have_groups(before, after),
+    )
+    proved require kept_proposals
   }
 }

@@ -1,0 +1,125 @@
+// Second datings. A specialist proposes one, and it waits until a curator accepts or declines it.
+import calls { Seen }
+import server/backend { Tx, User }
+import ../share/catalog { Note }
+import ../share/finds { Dating }
+import ./access
+import ./account
+import ./groups { GroupSummary, ShownDating }
+import ./state { AcceptedDating, Decision, Group, Proposal, State }
+
+// One that's `replaced` was accepted, and has since given way to another.
+pub type Standing = waiting | accepted | replaced | declined
+
+// All that a decision depends on. A proposal is never reworded, so its id stands for the rest of
+// it.
+pub data Question { key id: Text, group: GroupSummary }
+
+pub data ShownDecision { curator: Text, at: Moment, note: Text }
+
+pub data ShownProposal {
+  question: Question,
+  box_id: Text,
+  box_name: Text,
+  offered: ShownDating,
+  standing: Standing,
+  decision: ShownDecision?,
+  may_decide: Bool,
+  may_withdraw: Bool,
+}
+
+export query in_box(user: User, db: State, box_id: Text) -> List<ShownProposal> {
+  group_ids = db.groups.all_with_key(it => it.box, box_id).keys()
+  ids = group_ids.flat_map(id => db.proposals.all_with_key(it => it.group, id).keys())
+  ids.map(id => shown(db, user, id))
+}
+
+// Lists those that are waiting, or else those that have been decided, oldest first.
+export query list(user: User, db: State, is_waiting: Bool) -> List<ShownProposal> {
+  ids = if is_waiting {
+    db.proposals.all_by(it => it.waiting).keys()
+  } else {
+    db.proposals.all_by(it => it.decided).keys()
+  }
+
+  ids.map(id => shown(db, user, id))
+}
+
+export query waiting_count(_: User, db: State) -> Int {
+  db.proposals.all_by(it => it.waiting).count()
+}
+
+fn shown(db: State, user: User, id: Str) -> ShownProposal {
+  proposal = access.proposal(db, user, id, :read)
+  group = access.group(db, user, proposal.group_id, :read)
+  box = access.box(db, group.box_id)
+  ShownProposal {
+    question: Question { id, group: GroupSummary(proposal.group_id, group) },
+    box_id: group.box_id,
+    box_name: "{access.excavation(db, box.excavation_id).details.name}, box {box.label}",
+    offered: ShownDating(db, proposal.offered),
+    standing: standing(id, proposal, group),
+    decision: proposal.decision.map(it => ShownDecision {
+      curator: account.name_of(db, it.curator_id),
+      at: it.at,
+      note: it.note,
+    }),
+    may_decide: access.proposal_refusal(user, proposal, :decide) is none,
+    may_withdraw: access.proposal_refusal(user, proposal, :withdraw) is none,
+  }
+}
+
+fn standing(id: Str, proposal: Proposal, group: Group) -> Standing {
+  decision = proposal.decision else return :waiting
+  if not decision.is_accepted { return :declined }
+  if group.accepted?.proposal_id == id { :accepted } else { :replaced }
+}
+
+export mutation offer(
+  user: User,
+  edit db: State,
+  edit tx: Tx,
+  seen: Seen<GroupSummary>,
+  dating: Dating,
+) -> Text {
+  group_id = seen.value.id
+  group = access.group(db, user, group_id, :redate)
+  seen.check_unchanged(GroupSummary(group_id, group))
+  if dating.range == group.charted_range() {
+    fail calls.invalid("The chart already uses those dates.")
+  }
+
+  if dating.reason.is_blank() {
+    fail calls.invalid("Give your reasons, so that the curator can decide.", field: "reason")
+  }
+
+  id = tx.new_id()
+  db.proposals.insert(id, Proposal { group_id, offered: groups.sign(tx, dating, "range.latest") })
+  id
+}
+
+export mutation withdraw(user: User, edit db: State, id: Text) {
+  _ = access.proposal(db, user, id, :withdraw)
+  db.proposals.remove(id)
+}
+
+export mutation decide(
+  user: User,
+  edit db: State,
+  edit tx: Tx,
+  seen: Seen<Question>,
+  is_accepted: Bool,
+  note: Note,
+) {
+  id = seen.value.id
+  var proposal = access.proposal(db, user, id, :decide)
+  var group = access.group(db, user, proposal.group_id, :read)
+  seen.check_unchanged(Question { id, group: GroupSummary(proposal.group_id, group) })
+  if is_accepted {
+    group.accepted = AcceptedDating { proposal_id: id, range: proposal.offered.dating.range }
+    db.groups.put(proposal.group_id, group)
+  }
+
+  proposal.decision = Decision { is_accepted, curator_id: user.id, at: tx.now, note }
+  db.proposals.put(id, proposal)
+}
