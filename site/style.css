@@ -45,6 +45,15 @@ fieldset[name=code] { display: contents }
 .group > header { align-items: start }
 .group > header h2 { font-size: 1.15rem; overflow-wrap: anywhere }
 .group > header .row { --gap: 0.25rem }
-.dating { display: grid; gap: 0.3rem }
+.dating { position: relative; display: grid; gap: 0.3rem }
+.dating + .dating { padding-top: 1rem; border-top: 1px solid var(--border) }
+.dating > .badge { position: absolute; grid-row: 1; inset-inline-end: 0 }
+.set-aside .range { opacity: 0.65 }
 .track { margin-block: 0.3rem; border-radius: 3px; background: var(--muted); overflow: hidden }
 .track > div { height: 0.65rem; min-width: 3px; border-radius: 3px }
+
+/* The second datings that are waiting. */
+.queue { display: grid; grid-template-columns: repeat(auto-fill, minmax(min(28rem, 100%), 1fr)); gap: 1.25rem; align-items: start }
+.decision-form { display: flex; flex-flow: row wrap; justify-content: end; align-items: start; gap: 0.5rem; margin-top: 0.6rem }
+.decision-form textarea { flex: 1 1 12rem; min-height: 0 }
+.decision-form :is(.form-error, .field-error) { flex-basis: 100% }

@@ -6,6 +6,7 @@ import ./layout { Doorstep }
 import ./account_screen
 import ./box_screen
 import ./boxes_screen
+import ./datings_screen
 import ./excavation_screen
 import ./excavations_screen
 import ./people_screen

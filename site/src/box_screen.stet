@@ -3,6 +3,7 @@ import calls
 import router
 import ../../src/account
 import ../../src/boxes
+import ../../src/proposals { ShownProposal }
 import ./box_forms { EditBoxDialog }
 import ./forms { confirm_removal }
 import ../../src/groups { ShownGroup }
@@ -14,6 +15,7 @@ view BoxScreen(id: Text) at "/boxes/{id}" in Shell {
   live me = await Server.account.me()
   live box = await Server.boxes.one(id)
   live reported = await Server.groups.in_box(id)
+  live offered = await Server.proposals.in_box(id)
   live details = @box.details
   live decision = calls.deciding_on(@box)
   var is_editing = false
@@ -45,7 +47,7 @@ view BoxScreen(id: Text) at "/boxes/{id}" in Shell {
     }
   </header>
   <div class="workbench">
-    <GroupList reported={@reported}/>
+    <GroupList reported={@reported} offered={@offered}/>
     if @me.may_examine { <ReportForm box_id={id}/> }
   </div>
   if @is_editing {
@@ -53,12 +55,17 @@ view BoxScreen(id: Text) at "/boxes/{id}" in Shell {
   }
 }
 
-view GroupList(reported: List<ShownGroup>) {
-  live ranges = reported.map(group => group.summary.range)
+// Every dating in the box is drawn to the same scale.
+view GroupList(reported: List<ShownGroup>, offered: List<ShownProposal>) {
+  live ranges =
+    reported.map(it => it.first.dating.range) + offered.map(it => it.offered.dating.range)
 
   <div class="stack" tabindex="-1">
     if @ranges.first()?.widened_to(@ranges) is some(scale) {
-      for group in reported key group.summary.id { <GroupCard group={group} scale={scale}/> }
+      for group in reported key group.summary.id {
+        its_own = offered.filter(proposal => proposal.question.group.id == group.summary.id)
+        <GroupCard group={group} offered={its_own} scale={scale}/>
+      }
     } else {
       <p class="empty">"Nobody has reported on this box yet."</p>
     }

@@ -1,17 +1,43 @@
-// One group of finds on its box's screen.
+// One group of finds on its box's screen, with every dating that it has been given.
 import calls
-import locale
 import ../../share/years { DateRange }
 import ../../src/groups { ShownGroup }
+import ../../src/proposals { ShownProposal }
+import ./dating_views { DatingEntry, ProposalEntry }
 import ./forms { confirm_removal }
 import ./group_forms { AmendDialog, CorrectDialog }
-import ./range_strip { RangeStrip }
+import ./proposal_forms { OfferDialog }
 
-type OpenDialog = correct | amend
-
-pub view GroupCard(group: ShownGroup, scale: DateRange) {
+pub view GroupCard(group: ShownGroup, offered: List<ShownProposal>, scale: DateRange) {
   live finds = group.summary.finds
-  live name = @finds.description
+  live is_replaced = offered.any(proposal => proposal.standing is :accepted)
+
+  <article class="card stack group" tabindex="-1">
+    <header class="row">
+      <hgroup>
+        <h2>{@finds.description}</h2>
+        <p>
+          "{@finds.count.with_noun("object", "objects")} · {@finds.material.label}"
+          if group.amended_by is some(curator) { " · corrected by {curator}" }
+        </p>
+      </hgroup>
+      <GroupButtons group={group}/>
+    </header>
+    <DatingEntry
+      shown={group.first}
+      standing={if @is_replaced { :replaced } else { :accepted }}
+      scale={scale}
+    />
+    for proposal in offered key proposal.question.id {
+      <ProposalEntry proposal={proposal} scale={scale}/>
+    }
+  </article>
+}
+
+type OpenDialog = correct | amend | offer
+
+view GroupButtons(group: ShownGroup) {
+  live name = group.summary.finds.description
   live decision = calls.deciding_on(group.summary)
   var open_dialog: OpenDialog? = none
 
@@ -22,42 +48,34 @@ pub view GroupCard(group: ShownGroup, scale: DateRange) {
     if await confirm_removal(@name, detail: detail) { await Server.groups.remove(@decision.seen) }
   }
 
-  <article class="card stack group" tabindex="-1">
-    <header class="row">
-      <hgroup>
-        <h2>{@name}</h2>
-        <p>
-          "{@finds.count.with_noun("object", "objects")} · {@finds.material.label}"
-          if group.amended_by is some(curator) { " · corrected by {curator}" }
-        </p>
-      </hgroup>
-      <div class="row end">
-        if group.may_correct or group.may_amend {
-          <button
-            class="ghost small"
-            aria-label="Correct {@name}"
-            on.click={@open_dialog = if group.may_correct { :correct } else { :amend }}
-          >
-            "Correct"
-          </button>
-        }
-        if group.may_remove {
-          <button class="ghost small" aria-label="Remove {@name}" on.click={remove()}>
-            "Remove"
-          </button>
-        }
-      </div>
-    </header>
-    <div class="dating">
-      <RangeStrip range={group.first.dating.range} scale={scale}/>
-      <p class="note">{group.first.dating.reason}</p>
-      <small class="muted">"{group.first.author}, {locale.date_time(group.first.at)}"</small>
-    </div>
-    if @open_dialog == :correct {
-      <CorrectDialog group={group} on.close={@open_dialog = none}/>
+  <div class="row end">
+    if group.may_redate {
+      <button
+        class="small"
+        aria-label="Offer a second dating for {@name}"
+        on.click={@open_dialog = :offer}
+      >
+        "Offer a second dating"
+      </button>
     }
-    if @open_dialog == :amend {
-      <AmendDialog group={group} on.close={@open_dialog = none}/>
+    if group.may_correct or group.may_amend {
+      <button
+        class="ghost small"
+        aria-label="Correct {@name}"
+        on.click={@open_dialog = if group.may_correct { :correct } else { :amend }}
+      >
+        "Correct"
+      </button>
     }
-  </article>
+    if group.may_remove {
+      <button class="ghost small" aria-label="Remove {@name}" on.click={remove()}>"Remove"</button>
+    }
+  </div>
+  if @open_dialog is some(which) {
+    match which {
+      :correct => <CorrectDialog group={group} on.close={@open_dialog = none}/>
+      :amend => <AmendDialog group={group} on.close={@open_dialog = none}/>
+      :offer => <OfferDialog group={group.summary} on.close={@open_dialog = none}/>
+    }
+  }
 }

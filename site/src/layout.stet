@@ -5,6 +5,7 @@ import router
 import widgets/dialog
 import widgets/toasts
 import ../../src/account
+import ../../src/proposals
 import ./sign_in { SignInAgain }
 
 // Goes around every screen.
@@ -25,6 +26,7 @@ pub view Doorstep(children: view()) in Layout { <main class="flow narrow">childr
 // Goes around the screens that need an account.
 pub view Shell(children: view()) in Layout {
   live me = await Server.account.me()
+  live waiting = await Server.proposals.waiting_count()
   live section = router.segments().first() else ""
 
   task live { await Server.follow_changes() }
@@ -38,6 +40,12 @@ pub view Shell(children: view()) in Layout {
         </a>
         <a href="/boxes" aria-current={if @section == "boxes" { "page" }}>
           <Icon name={icons.archive}/>"Boxes"
+        </a>
+        <a href="/datings" aria-current={if @section == "datings" { "page" }}>
+          <Icon name={icons.scale}/>"Datings"
+          if @waiting > 0 {
+            <span class="badge warning" title="Waiting for a curator">"{@waiting}"</span>
+          }
         </a>
         if @me.may_curate {
           <a href="/people" aria-current={if @section == "people" { "page" }}>

@@ -1,0 +1,68 @@
+// The second datings that are waiting for a curator, and the record of those that have been
+// decided.
+import widgets/tabs
+import ../../src/proposals { ShownProposal }
+import ./dating_views { ProposalEntry, StandingBadge }
+import ./decided_table { DecidedTable }
+import ./layout { Shell }
+import ./range_strip { RangeStrip }
+
+table Tab | label: Str {
+  waiting | "Waiting"
+  decided | "Decided"
+}
+
+view DatingsScreen(edit show: Tab = :waiting) at "/datings" in Shell {
+  live listed = await Server.proposals.list(@show is :waiting)
+
+  <title>"Second datings"</title>
+  <header>
+    <hgroup>
+      <h1>"Second datings"</h1>
+      <p>"A second dating changes the chart only when a curator accepts it."</p>
+    </hgroup>
+  </header>
+  <tabs.Tabs
+    id="datings"
+    aria-label="Datings"
+    items={Tab.all}
+    selected={@show}
+    on.select={@show = value}
+  >
+    view label(tab) { {tab.label} }
+  </tabs.Tabs>
+  <tabs.Panel id="datings">
+    if @show is :decided {
+      <DecidedTable listed={@listed}/>
+    } else if @listed.is_empty() {
+      <p class="empty">"Nothing is waiting for a decision."</p>
+    } else {
+      <div class="queue">
+        for proposal in @listed key proposal.question.id { <WaitingCard proposal={proposal}/> }
+      </div>
+    }
+  </tabs.Panel>
+}
+
+// Puts the dates that were offered under those in the chart, to the same scale.
+view WaitingCard(proposal: ShownProposal) {
+  live group = proposal.question.group
+  live scale = @group.range.widened_to([proposal.offered.dating.range])
+
+  <article class="card stack group">
+    <header>
+      <hgroup>
+        <h2>{@group.finds.description}</h2>
+        <p>
+          "{@group.finds.count.with_noun("object", "objects")} · {@group.finds.material.label} · "
+          <a href="/boxes/{proposal.box_id}">{proposal.box_name}</a>
+        </p>
+      </hgroup>
+    </header>
+    <div class="dating">
+      <RangeStrip range={@group.range} scale={@scale}/>
+      <StandingBadge standing={:accepted}/>
+    </div>
+    <ProposalEntry proposal={proposal} scale={@scale}/>
+  </article>
+}

@@ -1,0 +1,72 @@
+// Scenes in which people offer second datings and decide on them.
+import calls { Edit }
+import test_tabs { css }
+import server/scenarios { becomes_true, wait }
+import ./excavations { table_rows }
+import ./groups { Archive, first_group, jars, report }
+import ./main { play }
+import ./proposals { archive_with_jars, redate }
+
+with scenarios, test_tabs
+
+test "a specialist offers a second dating, and sees what the curator decides" {
+  play(() => {
+    Archive { curator, ann, bo, box, .. } = archive_with_jars()
+    _ = ann.send(Server.groups.add(box, report("Lamps", 2, 1, 10)))
+    bench = bo.open_tab("/boxes/{box}")
+    bench.click("Offer a second dating for Jars")
+    bench.type("Earliest date", "10 BC")
+    bench.type("Latest date", "40")
+    bench.type("Your reasons", "Stamped by Ateius")
+    bench.click("Send to the curator")
+    expect bench.texts(css(".dating .badge")) == ["In the chart", "Waiting", "In the chart"]
+    expect not bench.is_visible("Accept") and not bench.is_visible("Offer a second dating for Jars")
+
+    office = curator.open_tab("/datings")
+    expect office.texts(css("nav .badge")) == ["1"]
+    expect office.texts(css(".range"))
+      == ["AD 1–300 300 years, vague", "10 BC–AD 40 50 years, tight"]
+    (button, verb, first, second) = each(
+      ("Accept", "Accepted", "Replaced", "In the chart"),
+      ("Decline", "Declined", "In the chart", "Declined"),
+    )
+    office.type("Note on bo's dating of Jars", "I've seen the stamp.")
+    office.click("{button} bo's dating of Jars")
+    expect office.is_visible("Nothing is waiting for a decision.")
+    expect office.count(css("nav .badge")) == 0 and office.has_text(css(".toast"), verb)
+
+    office.click("Decided")
+    wait(1s)
+    expect table_rows(office)[0]
+      .starts_with("Jars | Mill Lane, box 1 | 10 BC–AD 40 | bo | {second}")
+    expect becomes_true(15s, () => bench.is_visible("{verb} by Cora Vance: I've seen the stamp."))
+    expect bench.texts(css(".dating .badge")) == [first, second, "In the chart"]
+  })
+}
+
+test "withdrawing a second dating hands the group back to its reporter" {
+  play(() => {
+    Archive { ann, bo, box, .. } = archive_with_jars()
+    _ = redate(bo, box, 1, 50)
+    (reporter, author) = (ann.open_tab("/boxes/{box}"), bo.open_tab("/datings"))
+    expect not reporter.is_visible("Correct Jars") and not reporter.is_visible("Withdraw my dating")
+    author.click("Withdraw my dating")
+    author.click("Withdraw")
+    expect becomes_true(15s, () => reporter.is_visible("Correct Jars"))
+  })
+}
+
+test "Accept is stopped once if the group has changed under the curator's eyes" {
+  play(() => {
+    Archive { curator, bo, box, .. } = archive_with_jars()
+    _ = redate(bo, box, 1, 50)
+    tab = curator.open_tab("/datings")
+    recount = Edit.of(jars.finds, report("Jars", 6_000, 1, 300).finds)
+    _ = curator.send(Server.groups.amend(first_group(bo, box).summary.id, recount))
+    wait(15s)
+    tab.click("Accept bo's dating of Jars")
+    expect tab.has_text(css("body"), "has changed since") and tab.count(css(".group")) == 1
+    tab.click("Accept bo's dating of Jars")
+    expect tab.count(css(".group")) == 0
+  })
+}
