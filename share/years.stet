@@ -13,6 +13,10 @@ pub fn Year.position(self) -> Int {
   if @number > 0 { @number - 1 } else { @number }
 }
 
+fn year_at(position: Int) -> Year {
+  Year { number: if position < 0 { position } else { position + 1 } }
+}
+
 pub Year is Shown {
   fn text(self) -> Text {
     if @number < 0 { "{-@number} BC" } else { "AD {@number}" }
@@ -92,7 +96,16 @@ pub fn Year.period(self) -> Period {
   @position().floor_div(period_years)
 }
 
-pub fn period_label(period: Period) -> Text {
-  (start, end) = (period * period_years, (period + 1) * period_years)
-  if period < 0 { "{-start}–{1 - end} BC" } else { "AD {start + 1}–{end}" }
+// Returns the years from the start of one period to the end of another.
+pub fn years_of(first: Period, last: Period) -> DateRange {
+  require first <= last
+  claim result.earliest.period() == first and result.latest.period() == last
+  claim result.years() == 50 * (last - first + 1)
+
+  DateRange {
+    earliest: year_at(first * period_years),
+    latest: year_at((last + 1) * period_years - 1),
+  }
 }
+
+pub fn period_label(period: Period) -> Text { years_of(period, period).label() }

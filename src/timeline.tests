@@ -1,0 +1,84 @@
+import server/scenarios { TestClient }
+import ../share/years { between }
+import ./boxes { add_box }
+import ./excavations { add_excavation }
+import ./groups { Archive, report, small_archive }
+import ./main { play }
+import ./proposals { archive_with_jars, decide_oldest, redate }
+
+with scenarios
+
+// These were spread by hand. The figures in brackets are vague.
+//
+//                                50–1 BC   1–50   51–100   101–150   151–200   201–250   251–300
+//   Mill Lane 1, 60 jars                   (10)     (10)      (10)      (10)      (10)      (10)
+//   Mill Lane 1, 15 nails                   (5)      (5)       (5)
+//   Mill Lane 2, 50 coins             20     30
+//   Old Quay 7, 120 tiles                           (40)      (40)      (40)
+//   Old Quay 7, 9 bowls                                          9
+//   Old Quay 7, 2 beads                                                                       2
+pub fn worked_archive() -> Archive {
+  archive = archive_with_jars()
+  Archive { curator, ann, dig, box, .. } = archive
+  quay_box = add_box(curator, add_excavation(curator, "Old Quay", "OQ91", "Essex"), "7")
+  for (box_id, group) in [
+    (copy box, report("Nails", 15, 1, 150, :metal)),
+    (add_box(curator, dig, "2"), report("Denarii", 50, -20, 30, :coins)),
+    (copy quay_box, report("Tiles", 120, 51, 200, :building)),
+    (copy quay_box, report("Bowls", 9, 120, 140)),
+    (quay_box, report("Beads", 2, 300, 300, :glass)),
+  ] {
+    _ = ann.send(Server.groups.add(box_id, group))
+  }
+
+  _ = add_box(curator, dig, "3")
+  archive
+}
+
+fn heights(client: TestClient, wanted: Selection = Selection {}) -> List<Int> {
+  client.send(Server.timeline.show(wanted, none)).bars.map(bar => bar.total / one_object)
+}
+
+test "the filters narrow the chart, alone and together" {
+  play(() => {
+    Archive { ann, dig, .. } = worked_archive()
+    expect heights(ann) == [20, 45, 55, 64, 50, 10, 12]
+    expect heights(ann, Selection { region: "ESSEX" }) == [40, 49, 40, 0, 2]
+    expect heights(ann, Selection { excavation_id: dig }) == [20, 45, 15, 15, 10, 10, 10]
+    expect heights(ann, Selection { region: "Essex", material: :pottery }) == [9]
+    expect heights(ann, Selection { region: "Essex", excavation_id: dig }) == []
+  })
+}
+
+test "boxes are ranked by their vague objects in the chosen half century" {
+  play(() => {
+    ann = worked_archive().ann
+    busiest = ann.send(Server.timeline.show(Selection {}, each(none, some(2), some(40))))
+    expect busiest.chosen?.period == 2
+    expect busiest.vague_boxes.map(box => (box.name, box.vague))
+      == [("Old Quay, box 7", 40 * one_object), ("Mill Lane, box 1", 15 * one_object)]
+    expect ann.send(Server.timeline.show(Selection {}, -1)).vague_boxes == []
+  })
+}
+
+test "a second dating moves the chart only once it's accepted, and the total stays" {
+  play(() => {
+    Archive { curator, bo, box, .. } = archive_with_jars()
+    _ = redate(bo, box, -10, 20)
+    expect heights(bo) == [10, 10, 10, 10, 10, 10]
+    decide_oldest(curator, false)
+    expect heights(bo) == [10, 10, 10, 10, 10, 10]
+    _ = redate(bo, box, -10, 20)
+    decide_oldest(curator, true)
+    expect heights(bo) == [20, 40]
+  })
+}
+
+test "a count that doesn't divide evenly still makes one flat peak" {
+  play(() => {
+    Archive { ann, box, .. } = small_archive()
+    _ = ann.send(Server.groups.add(box, report("Jars", 100, 1, 150)))
+    expect ann.send(Server.timeline.show(Selection {}, none)).peaks
+      == [Peak { range: between(1, 150), height: 33_333_333 }]
+  })
+}
