@@ -57,3 +57,7 @@ fieldset[name=code] { display: contents }
 .decision-form { display: flex; flex-flow: row wrap; justify-content: end; align-items: start; gap: 0.5rem; margin-top: 0.6rem }
 .decision-form textarea { flex: 1 1 12rem; min-height: 0 }
 .decision-form :is(.form-error, .field-error) { flex-basis: 100% }
+
+/* The timeline. Its chart has a sheet of its own. */
+.peaks { --gap: 0.5rem; font-size: 0.875rem }
+.share { display: grid; grid-template-columns: minmax(5rem, 1fr) 3rem; gap: 0.5rem; align-items: center; text-align: end }

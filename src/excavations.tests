@@ -36,7 +36,7 @@ test "a site code is only used once, however it's typed" {
 
 test "a curator lists an excavation, edits it and removes it" with test_tabs {
   play(() => {
-    tab = signed_in("curator").open_tab("/")
+    tab = signed_in("curator").open_tab("/excavations")
     tab.click("Add an excavation")
     tab.type("Name", "Mill Lane")
     tab.type("Site code", "ML84")

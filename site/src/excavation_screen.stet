@@ -24,7 +24,7 @@ view ExcavationScreen(id: Text) at "/excavations/{id}" in Shell {
 
     if not await confirm_removal(@details.name) { return }
     await Server.excavations.remove(@decision.seen)
-    router.replace("/")
+    router.replace("/excavations")
   }
 
   <title>{@details.name}</title>

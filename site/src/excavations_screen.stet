@@ -5,7 +5,7 @@ import ../../src/excavations
 import ./excavation_forms { NewExcavationDialog }
 import ./layout { Shell }
 
-view ExcavationsScreen() at "/" in Shell {
+view ExcavationsScreen() at "/excavations" in Shell {
   live me = await Server.account.me()
   live rows = await Server.excavations.list()
   live columns = [

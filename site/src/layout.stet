@@ -4,6 +4,7 @@ import icons { Icon }
 import router
 import widgets/dialog
 import widgets/toasts
+import widgets/tooltips
 import ../../src/account
 import ../../src/proposals
 import ./sign_in { SignInAgain }
@@ -27,7 +28,6 @@ pub view Doorstep(children: view()) in Layout { <main class="flow narrow">childr
 pub view Shell(children: view()) in Layout {
   live me = await Server.account.me()
   live waiting = await Server.proposals.waiting_count()
-  live section = router.segments().first() else ""
 
   task live { await Server.follow_changes() }
 
@@ -35,22 +35,17 @@ pub view Shell(children: view()) in Layout {
     <header>
       <a class="brand" href="/"><Icon name={icons.amphora}/>"Storehouse"</a>
       <nav>
-        <a href="/" aria-current={if @section == "" { "page" }}>
-          <Icon name={icons.shovel}/>"Excavations"
-        </a>
-        <a href="/boxes" aria-current={if @section == "boxes" { "page" }}>
-          <Icon name={icons.archive}/>"Boxes"
-        </a>
-        <a href="/datings" aria-current={if @section == "datings" { "page" }}>
+        <NavLink section=""><Icon name={icons.chart_column}/>"Timeline"</NavLink>
+        <NavLink section="excavations"><Icon name={icons.shovel}/>"Excavations"</NavLink>
+        <NavLink section="boxes"><Icon name={icons.archive}/>"Boxes"</NavLink>
+        <NavLink section="datings">
           <Icon name={icons.scale}/>"Datings"
           if @waiting > 0 {
             <span class="badge warning" title="Waiting for a curator">"{@waiting}"</span>
           }
-        </a>
+        </NavLink>
         if @me.may_curate {
-          <a href="/people" aria-current={if @section == "people" { "page" }}>
-            <Icon name={icons.users}/>"People"
-          </a>
+          <NavLink section="people"><Icon name={icons.users}/>"People"</NavLink>
         }
       </nav>
       <div class="row">
@@ -65,4 +60,13 @@ pub view Shell(children: view()) in Layout {
   </div>
   <dialog.ConfirmDialog/>
   <toasts.ToastList/>
+  <tooltips.Tooltips delay={50ms}/>
+}
+
+view NavLink(section: Str, children: view()) {
+  live is_current = (router.segments().first() else "") == section
+
+  <a href="/{section}" aria-current={if @is_current { "page" }}>
+    children()
+  </a>
 }

@@ -1,0 +1,68 @@
+// The bar chart. Each bar is a radio button, so the arrow keys and screen readers work on it.
+import ../../share/amounts { Amount, amount_text, one_object }
+import ../../share/years { Period, period_label }
+import ../../src/timeline { ShownBar }
+import ./axes
+
+pub view Chart(bars: List<ShownBar>, chosen: Period, tight_years: Int, on.choose: Period) {
+  <div class="row legend">
+    <h2>"Objects per half century"</h2>
+    <span><i class="tight"></i>"Tight: within {tight_years.with_noun("year", "years")}"</span>
+    <span><i class="vague"></i>"Vague: a longer range"</span>
+  </div>
+  <Plot bars={bars} chosen={chosen} on.choose={on.choose(value)}/>
+}
+
+view Plot(bars: List<ShownBar>, chosen: Period, on.choose: Period) {
+  live lines = axes.gridlines(bars.map(bar => bar.total).max() else 0)
+  live top = (@lines.last() else 1) * one_object
+  live spacing = axes.date_spacing(bars.size)
+
+  <div class="plot" role="radiogroup" aria-label="Half centuries">
+    for objects in @lines {
+      <div
+        class="gridline"
+        aria-hidden="true"
+        style.bottom="{percent(objects * one_object, @top)}%"
+      >
+        <span>{objects.with_commas()}</span>
+      </div>
+    }
+    for bar in bars {
+      <label
+        class="bar"
+        class.chosen={bar.period == chosen}
+        class.first-ad={bar.period == 0}
+        data-tip={describe(bar)}
+      >
+        <input
+          type="radio"
+          name="period"
+          class="sr-only"
+          data-never-store=""
+          aria-label={describe(bar)}
+          checked={bar.period == chosen}
+          on.change={on.choose(bar.period)}
+        />
+        <span class="vague" style.height="{percent(bar.vague, @top)}%"></span>
+        <span class="tight" style.height="{percent(bar.tight, @top)}%"></span>
+        if bar.period % @spacing == 0 {
+          <span
+            class="edge"
+            class.wide-only={bar.period % (3 * @spacing) != 0 and bars.size > 4}
+            aria-hidden="true"
+          >
+            {axes.edge_label(bar.period)}
+          </span>
+        }
+      </label>
+    }
+  </div>
+}
+
+fn percent(amount: Amount, top: Amount) -> F64 { F64(amount) * 100.0 / F64(top) }
+
+fn describe(bar: ShownBar) -> Text {
+  parts = "{amount_text(bar.tight)} tight, {amount_text(bar.vague)} vague"
+  "{period_label(bar.period)}: {amount_text(bar.total)} objects ({parts})"
+}

@@ -1,0 +1,126 @@
+// The first screen: when the chosen finds were most plentiful, and how sure anyone can be of it.
+import ../../share/amounts { amount_text, percent_text }
+import ../../share/finds { Material }
+import ../../share/years { Period, usual_tight_years }
+import ../../src/excavations
+import ../../src/selection { Selection }
+import ../../src/timeline { Peak, Timeline }
+import ./chart { Chart }
+import ./layout { Shell }
+import ./peak_panel { PeakPanel }
+import ./timeline_filters { MaterialFilter, PlaceFilters, TightLimit }
+
+// The filters and the chosen half century are in the address, so a link shows the same chart.
+view TimelineScreen(
+  edit region: Text = "",
+  edit excavation: Text = "",
+  edit material: Material? = none,
+  edit tight: Int = usual_tight_years,
+  edit period: Period? = none,
+) at "/" in Shell {
+  live regions = await Server.excavations.regions()
+  live digs = await Server.excavations.list()
+  live shown = await Server.timeline.show(
+    Selection {
+      region: @region,
+      excavation_id: @excavation,
+      material: @material,
+      tight_years: @tight,
+    },
+    @period,
+  )
+  live place = @digs.first_where(dig => dig.id == @excavation)?.name else @region
+
+  <title>"Timeline"</title>
+  <header>
+    <hgroup>
+      <h1>
+        if @place == "" { "When were these places busiest?" } else { "When was {@place} busiest?" }
+      </h1>
+      <p>
+        "Each group's count is spread evenly over its possible dates, and added up by half century."
+      </p>
+    </hgroup>
+  </header>
+  <div class="field-row filters">
+    <PlaceFilters
+      regions={@regions}
+      digs={@digs}
+      region={edit @region}
+      excavation={edit @excavation}
+      on.move={@period = none}
+    />
+    <MaterialFilter material={edit @material}/>
+    <TightLimit years={edit @tight}/>
+  </div>
+  if @shown.chosen is some(chosen) {
+    <Headlines shown={@shown}/>
+    <div class="card stack">
+      <Chart
+        bars={@shown.bars}
+        chosen={chosen.period}
+        tight_years={@tight}
+        on.choose={@period = value}
+      />
+      <PeakButtons peaks={@shown.peaks} chosen={chosen.period} on.choose={@period = value}/>
+    </div>
+    <PeakPanel bar={chosen} boxes={@shown.vague_boxes}/>
+  } else if @place == "" and @material is none {
+    <p class="empty">
+      <span>
+        "There's nothing to chart yet. A curator lists "
+        <a href="/excavations">"excavations"</a>
+        " and their boxes, and then specialists report what's inside."
+      </span>
+    </p>
+  } else {
+    <p class="empty">"No finds have been reported that match those filters."</p>
+  }
+}
+
+view Headlines(shown: Timeline) {
+  live totals = shown.totals
+
+  <dl class="stats">
+    if shown.peaks.first() is some(top) {
+      <div>
+        <dt>
+          if shown.peaks.get(1)?.height == top.height { "Joint busiest" } else { "Busiest" }
+        </dt>
+        <dd>{top.range.label()}</dd>
+        <dd>"{amount_text(top.height)} objects per half century"</dd>
+      </div>
+    }
+    <div>
+      <dt>"Objects"</dt>
+      <dd>{@totals.objects.with_commas()}</dd>
+      <dd>"in {@totals.groups.with_noun("group", "groups")}"</dd>
+    </div>
+    <div>
+      <dt>"Tightly dated"</dt>
+      <dd>{percent_text(@totals.tight_objects, @totals.objects)}</dd>
+      <dd>{@totals.tight_objects.with_noun("object", "objects")}</dd>
+    </div>
+    <div>
+      <dt>"Boxes examined"</dt>
+      <dd>{@totals.examined_boxes.with_commas()}</dd>
+      <dd>"of {@totals.boxes.with_commas()}"</dd>
+    </div>
+  </dl>
+}
+
+view PeakButtons(peaks: List<Peak>, chosen: Period, on.choose: Period) {
+  <div class="row peaks" role="group" aria-label="Peaks">
+    <span class="muted">"Choose any bar, or a peak:"</span>
+    for peak in peaks key peak.range.start() {
+      first = peak.range.earliest.period()
+      <button
+        class="small"
+        aria-pressed={first <= chosen <= peak.range.latest.period()}
+        on.click={on.choose(first)}
+      >
+        {peak.range.label()}
+      </button>
+    }
+  </div>
+}

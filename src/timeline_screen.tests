@@ -1,0 +1,100 @@
+// Reads the timeline's screen back, and compares it with the table above `worked_archive`.
+import test_tabs { BrowserTab, css }
+import server/scenarios { becomes_true, wait }
+import ./excavations { table_rows }
+import ./groups { Archive, small_archive }
+import ./main { play }
+import ./people { invited }
+import ./proposals { decide_oldest, redate }
+import ./timeline { worked_archive }
+
+with scenarios, test_tabs
+
+fn headlines(tab: BrowserTab) -> Text { tab.texts(css(".stats dd")).join(" / ") }
+
+fn choose(tab: BrowserTab, filter: Str, option: Str) {
+  tab.type(filter, option)
+  wait(1s)
+}
+
+test "a reader sees the busiest half century, and the boxes that blur it" {
+  play(() => {
+    _ = worked_archive()
+    tab = invited("rae", :reader).0.open_tab("/")
+    expect headlines(tab)
+      == "AD 101–150 / 64.0 objects per half century / 256 / in 6 groups / 24% / 61 objects / 3 / of 4"
+    expect tab.texts(css(".peaks button")) == ["AD 101–150", "AD 251–300"]
+    expect tab.has_text(css(".peak"), "55.0 of its 64.0 objects (86%) are vaguely dated.")
+    expect table_rows(tab) == [
+      "Old Quay, box 7 | Tiles (120), AD 51–200 | 40.0 | 73%",
+      "Mill Lane, box 1 | Jars (60), AD 1–300 | 15.0 | 27%",
+    ]
+    tab.click("Old Quay, box 7")
+    expect tab.texts(css("h1")) == ["Box 7"]
+  })
+}
+
+test "the bars are drawn to the axes, with tight and vague apart" {
+  play(() => {
+    tab = worked_archive().ann.open_tab("/")
+    expect tab.texts(css(".gridline")) == ["0", "20", "40", "60", "80"]
+    expect tab.texts(css(".edge"))
+      == ["50 BC", "BC | AD", "AD 50", "AD 100", "AD 150", "AD 200", "AD 250"]
+    expect tab.attribute(css(".chosen .tight"), "style") == "height: 11.25%;"
+    expect tab.attribute(css(".chosen .vague"), "style") == "height: 68.75%;"
+  })
+}
+
+test "choosing a bar or a peak lists its boxes, and lasts through a reload" {
+  play(() => {
+    tab = worked_archive().ann.open_tab("/")
+    tab.click("AD 1–50: 45.0 objects (30.0 tight, 15.0 vague)")
+    wait(1s)
+    tab.reload()
+    expect tab.is_visible("What blurs AD 1–50")
+    expect table_rows(tab) == ["Mill Lane, box 1 | Jars (60), AD 1–300 | 15.0 | 100%"]
+
+    tab.click("AD 251–300")
+    expect becomes_true(2s, () => tab.has_text(css(".peak"), "10.0 of its 12.0 objects (83%)"))
+    tab.click("50–1 BC: 20.0 objects (20.0 tight, 0.0 vague)")
+    expect becomes_true(2s, () => tab.has_text(css(".peak"), "All of its 20.0 objects are tightly"))
+  })
+}
+
+test "each filter changes the figures, and a new region lets go of the excavation" {
+  play(() => {
+    tab = worked_archive().ann.open_tab("/")
+    choose(tab, "Tight means within", "200 years")
+    expect headlines(tab).contains("77% / 196 objects")
+    expect table_rows(tab) == ["Mill Lane, box 1 | Jars (60), AD 1–300 | 10.0 | 100%"]
+
+    choose(tab, "Excavation", "Mill Lane")
+    expect headlines(tab).starts_with("AD 1–50 / 45.0") and headlines(tab).ends_with("2 / of 3")
+    choose(tab, "Region", "Essex")
+    expect tab.is_visible("When was Essex busiest?")
+      and headlines(tab).contains("131 / in 3 groups")
+    choose(tab, "Material", "Brick and tile")
+    expect headlines(tab).starts_with("AD 51–200 / 40.0")
+    choose(tab, "Material", "Coins")
+    expect tab.is_visible("No finds have been reported that match those filters.")
+  })
+}
+
+test "an open chart flags a waiting dating, and moves once that's accepted" {
+  play(() => {
+    Archive { curator, ann, bo, box, .. } = worked_archive()
+    tab = ann.open_tab("/")
+    _ = redate(bo, box, 251, 300)
+    expect becomes_true(15s, () => tab.is_visible("Dating waiting"))
+    expect headlines(tab).starts_with("AD 101–150 / 64.0")
+    decide_oldest(curator, true)
+    expect becomes_true(15s, () => headlines(tab).starts_with("AD 251–300 / 62.0"))
+    expect headlines(tab).contains("256 / in 6 groups / 47%")
+  })
+}
+
+test "an archive with no finds says how to begin" {
+  play(() => {
+    expect small_archive().curator.open_tab("/").has_text(css(".empty"), "nothing to chart yet")
+  })
+}
