@@ -5,7 +5,7 @@ import server/scenarios { becomes_true, wait }
 import ./excavations { table_rows }
 import ./groups { Archive, first_group, jars, report }
 import ./main { play }
-import ./proposals { archive_with_jars, redate }
+import ./proposals { archive_with_jars, decide_oldest, redate }
 
 with scenarios, test_tabs
 
@@ -41,6 +41,16 @@ test "a specialist offers a second dating, and sees what the curator decides" {
       .starts_with("Jars | Mill Lane, box 1 | 10 BC–AD 40 | bo | {second}")
     expect becomes_true(15s, () => bench.is_visible("{verb} by Cora Vance: I've seen the stamp."))
     expect bench.texts(css(".dating .badge")) == [first, second, "In the chart"]
+  })
+}
+
+test "a waiting dating is shown against the one in the chart, with both sides' reasons" {
+  play(() => {
+    Archive { curator, ann, bo, box, .. } = archive_with_jars()
+    _ = redate(bo, box, 1, 50, "Early rims")
+    decide_oldest(curator, true)
+    _ = redate(ann, box, 51, 100, "Late rims")
+    expect curator.open_tab("/datings").texts(css(".dating p")) == ["Early rims", "Late rims"]
   })
 }
 

@@ -6,7 +6,7 @@ import ../share/finds { Dating }
 import ./access
 import ./account
 import ./groups { GroupSummary, ShownDating }
-import ./state { AcceptedDating, Decision, Group, Proposal, State }
+import ./state { AcceptedDating, Decision, Group, Proposal, SignedDating, State }
 
 // One that's `replaced` was accepted, and has since given way to another.
 pub type Standing = waiting | accepted | replaced | declined
@@ -21,6 +21,7 @@ pub data ShownProposal {
   question: Question,
   box_id: Text,
   box_name: Text,
+  charted: ShownDating,  // This is the dating that the chart uses for the group now.
   offered: ShownDating,
   standing: Standing,
   decision: ShownDecision?,
@@ -57,6 +58,7 @@ fn shown(db: State, user: User, id: Str) -> ShownProposal {
     question: Question { id, group: GroupSummary(proposal.group_id, group) },
     box_id: group.box_id,
     box_name: "{access.excavation(db, box.excavation_id).details.name}, box {box.label}",
+    charted: ShownDating(db, charted_dating(db, user, group)),
     offered: ShownDating(db, proposal.offered),
     standing: standing(id, proposal, group),
     decision: proposal.decision.map(it => ShownDecision {
@@ -67,6 +69,11 @@ fn shown(db: State, user: User, id: Str) -> ShownProposal {
     may_decide: access.proposal_refusal(user, proposal, :decide) is none,
     may_withdraw: access.proposal_refusal(user, proposal, :withdraw) is none,
   }
+}
+
+fn charted_dating(db: State, user: User, group: Group) -> SignedDating {
+  accepted = group.accepted else return group.first
+  access.proposal(db, user, accepted.proposal_id, :read).offered
 }
 
 fn standing(id: Str, proposal: Proposal, group: Group) -> Standing {

@@ -2,10 +2,9 @@
 // decided.
 import widgets/tabs
 import ../../src/proposals { ShownProposal }
-import ./dating_views { ProposalEntry, StandingBadge }
+import ./dating_views { DatingEntry, ProposalEntry }
 import ./decided_table { DecidedTable }
 import ./layout { Shell }
-import ./range_strip { RangeStrip }
 
 table Tab | label: Str {
   waiting | "Waiting"
@@ -59,10 +58,7 @@ view WaitingCard(proposal: ShownProposal) {
         </p>
       </hgroup>
     </header>
-    <div class="dating">
-      <RangeStrip range={@group.range} scale={@scale}/>
-      <StandingBadge standing={:accepted}/>
-    </div>
+    <DatingEntry shown={proposal.charted} standing={:accepted} scale={@scale}/>
     <ProposalEntry proposal={proposal} scale={@scale}/>
   </article>
 }
