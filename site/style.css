@@ -20,6 +20,8 @@
 /* Fields that sit side by side while there's room. */
 .field-row { display: grid; grid-template-columns: repeat(auto-fit, minmax(8rem, 1fr)); gap: 1rem; align-items: start }
 
+/* Signing in. */
+.doorstep { padding-block: 12vh 2rem }
 .sign-in { width: 100%; max-width: 24rem; margin-inline: auto }
 .signed-out { visibility: hidden }
 .sign-in-again { width: 26rem; border: 0; background: none; box-shadow: none }
@@ -37,27 +39,34 @@ fieldset[name=code] { display: contents }
 .workbench { display: grid; gap: 1.5rem; align-items: start; grid-template-columns: minmax(0, 1fr) }
 @media (min-width: 60rem) {
   .workbench:has(.report-form) { grid-template-columns: minmax(0, 1fr) 23rem }
+  .to-report-form { display: none }
   .report-form { position: sticky; top: 4.5rem }
 }
 
 .range-fields { display: grid; gap: 0.4rem; margin: 0; padding: 0; border: 0 }
 .range-fields output { font-size: 0.85rem }
-.group > header { align-items: start }
+.group > header { align-items: start; justify-content: space-between; margin: 0 }
 .group > header h2 { font-size: 1.15rem; overflow-wrap: anywhere }
 .group > header .row { --gap: 0.25rem }
 .dating { position: relative; display: grid; gap: 0.3rem }
+.dating > p { margin: 0 }
 .dating + .dating { padding-top: 1rem; border-top: 1px solid var(--border) }
 .dating > .badge { position: absolute; grid-row: 1; inset-inline-end: 0 }
-.set-aside .range { opacity: 0.65 }
+.range > p { margin: 0 5.5rem 0.45rem 0 }
+.set-aside .track { opacity: 0.45 }
+.set-aside strong { color: var(--muted-foreground); text-decoration: line-through }
 .track { margin-block: 0.3rem; border-radius: 3px; background: var(--muted); overflow: hidden }
 .track > div { height: 0.65rem; min-width: 3px; border-radius: 3px }
 
 /* The second datings that are waiting. */
 .queue { display: grid; grid-template-columns: repeat(auto-fill, minmax(min(28rem, 100%), 1fr)); gap: 1.25rem; align-items: start }
 .decision-form { display: flex; flex-flow: row wrap; justify-content: end; align-items: start; gap: 0.5rem; margin-top: 0.6rem }
-.decision-form textarea { flex: 1 1 12rem; min-height: 0 }
+.decision-form textarea { flex: 1 1 17rem; min-height: 0 }
 .decision-form :is(.form-error, .field-error) { flex-basis: 100% }
 
 /* The timeline. Its chart has a sheet of its own. */
+.filters, .headlines { margin-bottom: 1.75rem }
 .peaks { --gap: 0.5rem; font-size: 0.875rem }
+.peaks [aria-pressed=true] { background: var(--foreground); color: var(--background) }
+.peak h2 { font-family: var(--font-heading); font-size: 1.4rem }
 .share { display: grid; grid-template-columns: minmax(5rem, 1fr) 3rem; gap: 0.5rem; align-items: center; text-align: end }

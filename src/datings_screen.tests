@@ -50,7 +50,7 @@ test "a waiting dating is shown against the one in the chart, with both sides' r
     _ = redate(bo, box, 1, 50, "Early rims")
     decide_oldest(curator, true)
     _ = redate(ann, box, 51, 100, "Late rims")
-    expect curator.open_tab("/datings").texts(css(".dating p")) == ["Early rims", "Late rims"]
+    expect curator.open_tab("/datings").texts(css(".dating .note")) == ["Early rims", "Late rims"]
   })
 }
 

@@ -98,3 +98,13 @@ test "an archive with no finds says how to begin" {
     expect small_archive().curator.open_tab("/").has_text(css(".empty"), "nothing to chart yet")
   })
 }
+
+test "an excavation links to its own timeline" {
+  play(() => {
+    Archive { ann, dig, .. } = worked_archive()
+    tab = ann.open_tab("/excavations/{dig}")
+    tab.click("See its timeline")
+    expect tab.is_visible("When was Mill Lane busiest?")
+      and headlines(tab).contains("125 / in 3 groups")
+  })
+}

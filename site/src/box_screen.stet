@@ -39,6 +39,11 @@ view BoxScreen(id: Text) at "/boxes/{id}" in Shell {
         if not @details.shelf.is_blank() { " · Shelf: {@details.shelf}" }
       </p>
     </hgroup>
+    if @me.may_examine {
+      <button class="to-report-form" on.click={Window.focus("new-description")}>
+        "Report finds"
+      </button>
+    }
     if @me.may_curate {
       if @reported.is_empty() {
         <button class="ghost" on.click={remove()}>"Remove box"</button>

@@ -28,6 +28,7 @@ pub view BoxTable(rows: List<BoxRow>, shows_excavation: Bool, shows_shelf: Bool)
         "progress" => <span class="status" class.success={row.progress is :examined}>
           "{@table.cell_text(row, field)}"
         </span>
+        "objects" => "{row.objects.with_commas()}"
         else => "{@table.cell_text(row, field)}"
       }
     }

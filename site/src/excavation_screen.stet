@@ -30,6 +30,7 @@ view ExcavationScreen(id: Text) at "/excavations/{id}" in Shell {
   <title>{@details.name}</title>
   <header>
     <hgroup><h1>{@details.name}</h1><p>"{@details.code} · {@details.region}"</p></hgroup>
+    <a class="button ghost" href="/?excavation={id}">"See its timeline"</a>
     if @me.may_curate {
       if @rows.is_empty() {
         <button class="ghost" on.click={remove()}>"Remove excavation"</button>

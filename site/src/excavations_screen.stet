@@ -30,6 +30,7 @@ view ExcavationsScreen() at "/excavations" in Shell {
     view cell(row, field) {
       match field {
         "name" => <a class="row-link" href="/excavations/{row.id}">{row.name}</a>
+        "objects" => "{row.objects.with_commas()}"
         else => "{@table.cell_text(row, field)}"
       }
     }

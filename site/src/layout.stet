@@ -22,7 +22,9 @@ pub view Layout(children: view()) {
 }
 
 // Goes around the screens that a visitor can see.
-pub view Doorstep(children: view()) in Layout { <main class="flow narrow">children()</main> }
+pub view Doorstep(children: view()) in Layout {
+  <main class="flow narrow doorstep">children()</main>
+}
 
 // Goes around the screens that need an account.
 pub view Shell(children: view()) in Layout {

@@ -15,7 +15,7 @@ pub view PeakPanel(bar: ShownBar, boxes: List<VagueBox>) {
           "Nothing does. All of its {amount_text(bar.total)} objects are tightly dated."
         } else {
           "{amount_text(bar.vague)} of its {amount_text(bar.total)} objects ({percent_text(bar.vague, bar.total)}) are vaguely dated. "
-          "A closer look at the first of these boxes could sharpen it most."
+          "A closer look at these boxes could sharpen it."
         }
       </p>
     </hgroup>
@@ -29,7 +29,7 @@ view VagueBoxes(bar: ShownBar, boxes: List<VagueBox>) {
   var query = Query { page_size }
   live columns = [
     column("name", "Box", cell_class: "wrap"),
-    column("main_cause", "Largest cause", cell_class: "wrap"),
+    column("main_cause", "Largest cause", cell_class: "wrap wide-only"),
     column("vague", "Vague objects"),
     column("share", "Share of the vagueness", has_data: false),
   ]

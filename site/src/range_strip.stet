@@ -3,22 +3,17 @@ import ../../share/years { DateRange, usual_tight_years }
 
 // `scale` is the years that the whole strip stands for.
 pub view RangeStrip(range: DateRange, scale: DateRange) {
-  live is_vague = range.is_vague(usual_tight_years)
+  live kind: Literal = if range.is_vague(usual_tight_years) { "vague" } else { "tight" }
   live left = percent(range.start() - scale.start(), scale)
   live width = percent(range.years(), scale)
 
   <div class="range">
-    <strong>{range.label()}</strong>
-    <span class="muted">
-      " {range.years().with_noun("year", "years")}, "
-      if @is_vague { "vague" } else { "tight" }
-    </span>
+    <p>
+      <strong>{range.label()}</strong>
+      <span class="muted">" {range.years().with_noun("year", "years")}, {@kind}"</span>
+    </p>
     <div class="track" aria-hidden="true">
-      <div
-        class={if @is_vague { "vague" } else { "tight" }}
-        style.margin-left="{@left}%"
-        style.width="{@width}%"
-      ></div>
+      <div class={@kind} style.margin-left="{@left}%" style.width="{@width}%"></div>
     </div>
   </div>
 }

@@ -81,7 +81,7 @@ view TimelineScreen(
 view Headlines(shown: Timeline) {
   live totals = shown.totals
 
-  <dl class="stats">
+  <dl class="stats headlines">
     if shown.peaks.first() is some(top) {
       <div>
         <dt>
