@@ -2,7 +2,7 @@
 import test_tabs { BrowserTab, css }
 import server/scenarios { becomes_true, wait }
 import ./excavations { table_rows }
-import ./groups { Archive, small_archive }
+import ./groups { Archive, report, small_archive }
 import ./main { play }
 import ./people { invited }
 import ./proposals { decide_oldest, redate }
@@ -106,5 +106,19 @@ test "an excavation links to its own timeline" {
     tab.click("See its timeline")
     expect tab.is_visible("When was Mill Lane busiest?")
       and headlines(tab).contains("125 / in 3 groups")
+  })
+}
+
+test "a long timeline can be zoomed, which leaves the totals alone" {
+  play(() => {
+    Archive { ann, box, .. } = worked_archive()
+    _ = ann.send(Server.groups.add(box, report("Blades", 4, -8_000, -4_001, :stone)))
+    tab = ann.open_tab("/")
+    expect tab.count(css(".bar")) == 166
+    tab.type("First half century", "-1")
+    tab.type("Last half century", "1")
+    expect tab.texts(css(".edge")) == ["50 BC", "BC | AD", "AD 50"]
+      and tab.is_visible("3 of 166 bars")
+    expect headlines(tab).contains("260 / in 7 groups")
   })
 }

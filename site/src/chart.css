@@ -17,3 +17,6 @@
 
 .edge { position: absolute; top: 100%; left: 0; padding-top: 0.5rem; translate: -50%; white-space: nowrap; pointer-events: none }
 .edge::before { content: ""; position: absolute; top: 0; left: 50%; height: 0.4rem; border-left: 1px solid }
+
+.zoom { display: grid; grid-template-columns: auto minmax(0, 1fr) 6.5rem; gap: 0.75rem; align-items: center; font-size: 0.875rem }
+.zoom output { text-align: end }

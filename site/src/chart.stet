@@ -1,16 +1,52 @@
 // The bar chart. Each bar is a radio button, so the arrow keys and screen readers work on it.
+import widgets/range_slider { Range }
 import ../../share/amounts { Amount, amount_text, one_object }
 import ../../share/years { Period, period_label }
 import ../../src/timeline { ShownBar }
 import ./axes
 
+const most_bars_without_zoom = 24
+
 pub view Chart(bars: List<ShownBar>, chosen: Period, tight_years: Int, on.choose: Period) {
+  live first = bars.first()?.period else 0
+  live last = bars.last()?.period else 0
+
   <div class="row legend">
     <h2>"Objects per half century"</h2>
     <span><i class="tight"></i>"Tight: within {tight_years.with_noun("year", "years")}"</span>
     <span><i class="vague"></i>"Vague: a longer range"</span>
   </div>
-  <Plot bars={bars} chosen={chosen} on.choose={on.choose(value)}/>
+  if bars.size > most_bars_without_zoom {
+    <ZoomedPlot
+      key={(@first, @last)}
+      bars={bars}
+      whole={Range { low: @first, high: @last }}
+      chosen={chosen}
+      on.choose={on.choose(value)}
+    />
+  } else {
+    <Plot bars={bars} chosen={chosen} on.choose={on.choose(value)}/>
+  }
+}
+
+// One prehistoric flint can add a hundred bars, which squeeze the centuries with the most finds.
+view ZoomedPlot(bars: List<ShownBar>, whole: Range, chosen: Period, on.choose: Period) {
+  var window = whole
+  live visible = bars.filter(bar => @window.low <= bar.period <= @window.high)
+
+  <Plot bars={@visible} chosen={chosen} on.choose={on.choose(value)}/>
+  <div class="zoom">
+    <span class="muted">"Zoom"</span>
+    <range_slider.Slider
+      aria-label="Zoom"
+      low_label="First half century"
+      high_label="Last half century"
+      min={whole.low}
+      max={whole.high}
+      value={edit @window}
+    />
+    <output class="muted">"{@visible.size} of {bars.size} bars"</output>
+  </div>
 }
 
 view Plot(bars: List<ShownBar>, chosen: Period, on.choose: Period) {
