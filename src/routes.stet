@@ -1,6 +1,7 @@
 // The server's routes.
 import server/backend
 import server/http
+import server/verbs { Verbs }
 import ./account
 import ./account_mail
 import ./boxes
@@ -11,6 +12,7 @@ import ./proposals
 import ./reset
 import ./state { database }
 import ./timeline
+import ./timeline_sheet
 
 // To keep one user from filling the server, add `calls_per_tenant` (`stet doc OVERLOAD`).
 pub fn config() -> http.Config {
@@ -29,6 +31,7 @@ pub fn add(edit router: backend.Router) {
   proposals.add_routes(edit router)
   reset.add_routes(edit router)
   timeline.add_routes(edit router)
+  router.read("GET /timeline.csv", timeline_sheet.download)
   backend.add_sign_out(edit router, database)
   router.background(() => account_mail.send_codes(database))
   router.background(() => account_mail.send_links(database))

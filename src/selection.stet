@@ -1,8 +1,9 @@
 // Picks out the finds that someone wants charted.
 import unicode
+import server/http
+import ../share/catalog { ExcavationDetails }
 import ../share/finds { Material }
 import ../share/years { usual_tight_years }
-import ./access
 import ./spread { Evidence }
 import ./state { State }
 
@@ -14,24 +15,26 @@ pub data Selection {
   tight_years: Int = usual_tight_years,
 }
 
+pub Selection is http.Query
+
 pub data SelectedGroup { id: Text, description: Text, evidence: Evidence }
 
 // A box that has been examined has no `groups` if its finds are all of other materials.
 pub data SelectedBox { id: Text, name: Text, is_examined: Bool, groups: List<SelectedGroup> }
 
+fn Selection.includes(self, id: Str, details: ExcavationDetails) -> Bool {
+  (@excavation_id == "" or @excavation_id == id)
+    and (@region == "" or unicode.name_key(@region) == unicode.name_key(details.region))
+}
+
 pub fn selected_boxes(db: State, wanted: Selection) -> List<SelectedBox> {
   var found = List<SelectedBox>()
-  for row in db.excavations.all() {
-    (id, details) = (row.key(), row.value().details)
-    if wanted.excavation_id != "" and wanted.excavation_id != id { continue }
-    if wanted.region != "" and unicode.name_key(wanted.region) != unicode.name_key(details.region) {
-      continue
-    }
-
-    for box_id in db.boxes.all_with_key(it => it.excavation, id).keys() {
+  for (id, excavation) in db.excavations.all().to_list() {
+    if not wanted.includes(id, excavation.details) { continue }
+    for (box_id, box) in db.boxes.all_with_key(it => it.excavation, id).to_list() {
       found.push(SelectedBox {
         id: box_id,
-        name: "{details.name}, box {access.box(db, box_id).label}",
+        name: "{excavation.details.name}, box {box.label}",
         is_examined: db.groups.count_by(it => it.box, box_id) > 0,
         groups: selected_groups(db, box_id, wanted.material),
       })

@@ -1,4 +1,5 @@
 // The first screen: when the chosen finds were most plentiful, and how sure anyone can be of it.
+import icons { Icon }
 import ../../share/amounts { amount_text, percent_text }
 import ../../share/finds { Material }
 import ../../share/years { Period, usual_tight_years }
@@ -41,6 +42,15 @@ view TimelineScreen(
         "Each group's count is spread evenly over its possible dates, and added up by half century."
       </p>
     </hgroup>
+    if not @shown.bars.is_empty() {
+      <a
+        class="button ghost"
+        download="timeline.csv"
+        href="/timeline.csv?region={@region}&excavation_id={@excavation}&material={@material?.name else ""}&tight_years={@tight}"
+      >
+        <Icon name={icons.download}/>"Download the figures"
+      </a>
+    }
   </header>
   <div class="field-row filters">
     <PlaceFilters
