@@ -1,0 +1,117 @@
+#!/usr/bin/env python3
+"""Fills the built server with a large archive, and checks its chart against exact fractions."""
+import csv
+import http.client
+import json
+import os
+import random
+import re
+import subprocess
+import time
+import uuid
+from concurrent.futures import ThreadPoolExecutor
+from fractions import Fraction
+from pathlib import Path
+
+EXCAVATIONS, BOXES_EACH, GROUPS_EACH = 20, 100, 5
+PASSWORD = "a-long-test-password"
+LOG = Path("server.log")
+
+
+class Client:
+    def __init__(self):
+        self.cookie = ""
+
+    def request(self, method, path, body=None):
+        connection = http.client.HTTPConnection("127.0.0.1", os.environ["PORT"], timeout=60)
+        connection.request(method, path, body, {
+            "content-type": "application/json",
+            "cookie": self.cookie,
+            "idempotency-key": str(uuid.uuid4()),
+            "origin": os.environ["URL"],
+        })
+        reply = connection.getresponse()
+        text = reply.read().decode("utf-8-sig")
+        connection.close()
+        assert reply.status < 300, f"{path} got {reply.status}: {text}"
+        self.cookie = reply.getheader("set-cookie", self.cookie).split(";")[0]
+        return text
+
+    def call(self, name, /, **arguments):
+        return json.loads(self.request("POST", f"/_calls/{name}", json.dumps(arguments)) or "null")
+
+
+def wait_for_log(pattern):
+    for _ in range(600):
+        if found := re.search(pattern, LOG.read_text()):
+            return found
+        time.sleep(0.1)
+    raise TimeoutError(f"{pattern} isn't in the log:\n{LOG.read_text()}")
+
+
+def sign_in():
+    curator, specialist = Client(), Client()
+    curator.call("account/sign_in", email="cy@example.com", password=PASSWORD)
+    curator.call("people/invite", name="Ann", email="ann@example.com", role="specialist")
+    specialist.call("reset/set_password", code=wait_for_log(r"/reset#([\w.-]+)")[1], password=PASSWORD)
+    specialist.call("account/sign_in", email="ann@example.com", password=PASSWORD)
+    return curator, specialist
+
+
+def fill_excavation(curator, specialist, number):
+    """Returns the count, the earliest year and the latest year of each group that it reports."""
+    chance, groups = random.Random(number), []
+    details = {"name": f"Dig {number}", "code": f"D{number}", "region": "Kent"}
+    dig = curator.call("excavations/add", details=details)
+    for label in range(BOXES_EACH):
+        box = curator.call("boxes/add", excavation_id=dig, details={"label": str(label)})
+        for i in range(GROUPS_EACH):
+            count, earliest = chance.randint(1, 100_000), chance.randint(-10_000, 2_000) or -1
+            latest = min(2_000, earliest + chance.choice([0, 60, 99, 100, 700, 12_000])) or 1
+            specialist.call("groups/add", box_id=box, report={
+                "finds": {"description": f"Group {i}", "count": count},
+                "dating": {"range": {"earliest": str(earliest), "latest": str(latest)}},
+            })
+            groups.append((count, earliest, latest))
+    return groups
+
+
+def exact_height(groups, first, last):
+    height = Fraction(0)
+    for count, earliest, latest in groups:
+        years = latest - earliest + (0 if earliest < 0 < latest else 1)
+        if earliest <= last and first <= latest:
+            height += Fraction(count * (min(last, latest) - max(first, earliest) + 1), years)
+    return height
+
+
+def check(client, groups):
+    objects = sum(count for count, _, _ in groups)
+    rows = list(csv.DictReader(client.request("GET", "/timeline.csv").splitlines()))
+    assert sum(Fraction(row["Total"]) for row in rows) == objects
+    for row in rows:
+        exact = exact_height(groups, int(row["First year"]), int(row["Last year"]))
+        assert abs(Fraction(row["Total"]) - exact) < Fraction(len(groups), 10**9), row
+
+    started = time.monotonic()
+    assert client.call("timeline/show", wanted={})["totals"]["objects"] == objects
+    print(f"A chart of {len(groups):,} groups took {time.monotonic() - started:.2f} s.")
+    assert sum(box["objects"] for box in client.call("boxes/list")) == objects
+
+
+def main():
+    settings = {"PORT": os.environ["PORT"], "ADMIN_EMAIL": "cy@example.com", "ADMIN_PASSWORD": PASSWORD, "SMTP": "log"}
+    server = subprocess.Popen([os.environ["PROGRAM"]], env=settings, stdout=LOG.open("w"), stderr=subprocess.STDOUT)
+    try:
+        wait_for_log("listening")
+        curator, specialist = sign_in()
+        with ThreadPoolExecutor(10) as pool:
+            filled = pool.map(lambda n: fill_excavation(curator, specialist, n), range(EXCAVATIONS))
+            groups = [group for excavation in filled for group in excavation]
+        check(specialist, groups)
+    finally:
+        server.terminate()
+        server.wait()
+
+
+main()
