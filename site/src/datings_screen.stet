@@ -14,6 +14,9 @@ table Tab | label: Str {
 view DatingsScreen(edit show: Tab = :waiting) at "/datings" in Shell {
   live listed = await Server.proposals.list(@show is :waiting)
 
+  // Just after a change of tab, the list is still the other tab's.
+  live shown = @listed.filter(proposal => (proposal.standing is :waiting) == (@show is :waiting))
+
   <title>"Second datings"</title>
   <header>
     <hgroup>
@@ -32,12 +35,12 @@ view DatingsScreen(edit show: Tab = :waiting) at "/datings" in Shell {
   </tabs.Tabs>
   <tabs.Panel id="datings">
     if @show is :decided {
-      <DecidedTable listed={@listed}/>
-    } else if @listed.is_empty() {
+      <DecidedTable listed={@shown}/>
+    } else if @shown.is_empty() {
       <p class="empty">"Nothing is waiting for a decision."</p>
     } else {
       <div class="queue">
-        for proposal in @listed key proposal.question.id { <WaitingCard proposal={proposal}/> }
+        for proposal in @shown key proposal.question.id { <WaitingCard proposal={proposal}/> }
       </div>
     }
   </tabs.Panel>
