@@ -68,6 +68,7 @@ pub fn chart(groups: [Evidence], tight_years: Int) -> List<Bar> {
   // The chart holds exactly the objects that were counted.
   claim result.sum(it => it.tight + it.vague) == groups.sum(group => group.count * parts_per_object)
   claim every it in result { it == bar(groups, it.period, tight_years) }
+  claim every i in 0..result.size { result[i].period == result[0].period + i }
 
   first = groups.map(group => group.range.earliest.period()).min() else return []
   last = groups.map(group => group.range.latest.period()).max() else return []
