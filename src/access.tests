@@ -1,5 +1,6 @@
 import calls { Edit, Seen }
 import server/access_test { Customer }
+import server/request_search
 import server/scenarios { TestClient, anonymous }
 import server/two_worlds
 import ./account { joined, signed_in }
@@ -18,7 +19,13 @@ test "each route refuses the roles that may not use it" with scenarios {
   access_test.run(play, set_up_users, [:shared("/*")])
 }
 
-// The test above lets a `:shared` route send anything. This one plays a scene twice, changing only
+// A search takes about 25 seconds, so this has two seeds, and not the usual 128.
+test "no request breaks a rule or gets a 500" with scenarios {
+  set_time_limit(10m)
+  request_search.run(play, each(1, 2), set_up_users)
+}
+
+// The first test lets a `:shared` route send anything. This one plays a scene twice, changing only
 // a secret, and fails if any route then sends an outsider something different.
 test "only a curator can tell what a member's email address is" with scenarios {
   set_time_limit(5m)

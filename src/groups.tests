@@ -136,3 +136,15 @@ test "a group is never left without its box" {
       and e.message == "That box isn't in the archive."
   })
 }
+
+test "a screen that's behind can't overwrite or remove a group that has been corrected" {
+  play(() => {
+    Archive { curator, ann, box, .. } = small_archive()
+    id = ann.send(Server.groups.add(box, jars))
+    removal = Server.groups.remove(Seen.of(first_group(curator, box).summary))
+    _ = ann.send(Server.groups.correct(id, Edit.of(jars, report("Jars", 61, 1, 300, :glass))))
+    recount = Server.groups.amend(id, Edit.of(jars.finds, Finds { ..jars.finds, count: 6 }))
+    expect curator.send(recount) fails e and e.code == "changed_elsewhere"
+    expect curator.send(removal) fails e and e.code == "changed_elsewhere"
+  })
+}

@@ -1,6 +1,7 @@
 // Reads the timeline's screen back, and compares it with the table above `worked_archive`.
 import test_tabs { BrowserTab, css }
 import server/scenarios { becomes_true, wait }
+import ./boxes { add_box }
 import ./excavations { table_rows }
 import ./groups { Archive, report, small_archive }
 import ./main { play }
@@ -120,5 +121,32 @@ test "a long timeline can be zoomed, which leaves the totals alone" {
     expect tab.texts(css(".edge")) == ["50 BC", "BC | AD", "AD 50"]
       and tab.is_visible("3 of 166 bars")
     expect headlines(tab).contains("260 / in 7 groups")
+  })
+}
+
+test "a tie for the busiest is called one, and the gap between has nothing to blur" {
+  play(() => {
+    Archive { ann, box, .. } = small_archive()
+    for group in [report("Late", 5, 101, 150), report("Early", 5, 1, 50)] {
+      _ = ann.send(Server.groups.add(box, group))
+    }
+
+    tab = ann.open_tab("/?period=1")
+    expect tab.is_visible("Joint busiest") and headlines(tab).starts_with("AD 1–50 / 5.0")
+    expect tab.is_visible("No finds can be from this half century.")
+  })
+}
+
+test "the ten vaguest boxes come first" {
+  play(() => {
+    Archive { curator, ann, dig, .. } = small_archive()
+    for n in 2..=13 {
+      _ = ann.send(Server.groups.add(add_box(curator, dig, "{n}"), report("Tiles", 4 * n, 1, 200)))
+    }
+
+    rows = table_rows(ann.open_tab("/"))
+    expect rows.size == 10
+    expect rows[0] == "Mill Lane, box 13 | Tiles (52), AD 1–200 | 13.0 | 14%"
+    expect rows[9] == "Mill Lane, box 4 | Tiles (16), AD 1–200 | 4.0 | 4%"
   })
 }
