@@ -115,8 +115,7 @@ table proposal_rules(
 }
 
 pub fn proposal_refusal(user: User, saved: Proposal, action: ProposalAction) -> Str? {
-  // The rules in state.stet would all hold if nothing could ever be accepted, so this says that it
-  // can.
+  // The saved rules would hold even if every decision were refused. This says when one isn't.
   claim if action is :decide and user.role == Role.curator.rank() {
     (result is none) == (saved.decision is none and saved.offered.author_id != user.id)
   }

@@ -113,8 +113,7 @@ fn remove_proposals(edit db: State, group_id: Str) {
   if db.proposals.count_by(it => it.group, group_id) > 0 { panic("a dating was left behind") }
 }
 
-// Puts a dating in the caller's name. `latest_field` is where the form shows a date that's too
-// late.
+// Puts a dating in the caller's name. `latest_field` is where the form shows a refusal.
 pub fn sign(tx: Tx, dating: Dating, latest_field: Str) -> SignedDating {
   if dating.range.latest.number > time.date(tx.now).year {
     fail calls.invalid("That year hasn't come yet. Did you mean BC?", field: latest_field)

@@ -11,8 +11,7 @@ import ./state { AcceptedDating, Decision, Group, Proposal, SignedDating, State 
 // One that's `replaced` was accepted, and has since given way to another.
 pub type Standing = waiting | accepted | replaced | declined
 
-// All that a decision depends on. A proposal is never reworded, so its id stands for the rest of
-// it.
+// All that a decision depends on. A proposal is never reworded, so its id stands for all of it.
 pub data Question { key id: Text, group: GroupSummary }
 
 pub data ShownDecision { curator: Text, at: Moment, note: Text }

@@ -31,8 +31,7 @@ fn is_own_or_absent(group: Group?, actor: Actor) -> Bool {
 
 pub fn charted_dates_are_protected(before: State, after: State, actor: Actor) -> Bool {
   after.groups.all_changes(before.groups, (id, old_group, new_group) => {
-    // Otherwise a reporter could get round the curator by rewriting the group, or starting it
-    // afresh.
+    // Otherwise a reporter could get round the curator by rewriting or removing the group.
     has_second_dating = before.proposals.count_by(it => it.group, id) > 0
     if old_group is not none and has_second_dating and actor.role is not :curator { return false }
 

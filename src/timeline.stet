@@ -88,11 +88,12 @@ fn vagueness(db: State, box: SelectedBox, period: Period, tight_years: Int) -> V
     group => group.evidence.range.is_vague(tight_years) and group.evidence.share(period) > 0
   )
   worst = try causes.max_by(group => group.evidence.share(period))
+  Evidence { count, range } = worst.evidence
   VagueBox {
     id: box.id,
     name: box.name,
     vague: amount(causes.sum(group => group.evidence.share(period))),
-    main_cause: "{worst.description} ({worst.evidence.count.with_commas()}), {worst.evidence.range.label()}",
+    main_cause: "{worst.description} ({count.with_commas()}), {range.label()}",
     has_waiting: causes.any(group => has_waiting_dating(db, group.id)),
   }
 }

@@ -1,5 +1,4 @@
-// The second datings that are waiting for a curator, and the record of those that have been
-// decided.
+// The second datings that are waiting for a curator, and those that have been decided.
 import widgets/tabs
 import ../../src/proposals { ShownProposal }
 import ./dating_views { DatingEntry, ProposalEntry }

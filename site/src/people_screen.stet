@@ -1,5 +1,4 @@
-// The curators' list of accounts. For anyone else the query is refused, and they get the error
-// page.
+// The curators' list of accounts. Anyone else is refused, and gets the error page.
 import icons { Icon }
 import extra/data_table { DataTable, column }
 import widgets/menus
