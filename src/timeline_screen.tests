@@ -57,6 +57,7 @@ test "choosing a bar or a peak lists its boxes, and lasts through a reload" {
 
     tab.click("AD 251–300")
     expect becomes_true(2s, () => tab.has_text(css(".peak"), "10.0 of its 12.0 objects (83%)"))
+    expect tab.texts(css(".peaks [aria-pressed=true]")) == ["AD 251–300"]
     tab.click("50–1 BC: 20.0 objects (20.0 tight, 0.0 vague)")
     expect becomes_true(2s, () => tab.has_text(css(".peak"), "All of its 20.0 objects are tightly"))
   })
@@ -74,6 +75,7 @@ test "each filter changes the figures, and a new region lets go of the excavatio
     choose(tab, "Region", "Essex")
     expect tab.is_visible("When was Essex busiest?")
       and headlines(tab).contains("131 / in 3 groups")
+    expect tab.texts(css(".filters label:nth-child(2) option")) == ["All excavations", "Old Quay"]
     choose(tab, "Material", "Brick and tile")
     expect headlines(tab).starts_with("AD 51–200 / 40.0")
     choose(tab, "Material", "Coins")
@@ -88,6 +90,10 @@ test "an open chart flags a waiting dating, and moves once that's accepted" {
     _ = redate(bo, box, 251, 300)
     expect becomes_true(15s, () => tab.is_visible("Dating waiting"))
     expect headlines(tab).starts_with("AD 101–150 / 64.0")
+    decide_oldest(curator, false)
+    expect becomes_true(15s, () => not tab.is_visible("Dating waiting"))
+
+    _ = redate(bo, box, 251, 300)
     decide_oldest(curator, true)
     expect becomes_true(15s, () => headlines(tab).starts_with("AD 251–300 / 62.0"))
     expect headlines(tab).contains("256 / in 6 groups / 47%")
