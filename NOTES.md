@@ -26,7 +26,7 @@ Nobody gets in without a curator's invitation, and a visitor sees only the sign-
 2. A group's count is spread evenly over its years, and none of it falls outside them.
 3. There is no year zero: 1 BC is followed by AD 1.
 4. No dating ends before it begins.
-5. A second dating changes the chart only when a curator accepts it.
+5. A second dating changes the chart only when a curator accepts it, and then always does. A decision changes nothing else about the group, such as its count or its box.
 6. Nobody decides on their own second dating.
 7. A second dating is never reworded, and a decision on it is final. Both stay on record for as long as the group does, and so does the first dating.
 8. Only specialists report and date finds, and only in their own name.

@@ -1,7 +1,7 @@
 // The tests that every change to the saved data has to pass, whichever mutation made it. Each
 // compares the State before the change with the State after it. state.stet names and applies them.
 import ./roles { Role }
-import ./state { Group, Proposal, State }
+import ./state { AcceptedDating, Group, Proposal, State }
 
 // The person who is making the change.
 pub data Actor { id: Text, role: Role }
@@ -49,6 +49,21 @@ fn is_acceptance(before: State, after: State, id: Str, group: Group) -> Bool {
     and proposal.offered.dating.range == accepted.range
     and proposal.decision is none
     and after.proposals.get(accepted.proposal_id)?.decision?.is_accepted == true
+}
+
+// The rule above starts from a group whose dates change, and this one from a dating that's decided.
+pub fn decisions_are_carried_out(before: State, after: State) -> Bool {
+  after.proposals.all_changes(before.proposals, (id, old_row, new_row) => {
+    if old_row?.decision is not none { return true }
+    proposal = new_row else return true
+    decision = proposal.decision else return true
+    var expected = before.groups.get(proposal.group_id) else return false
+    if decision.is_accepted {
+      expected.accepted = AcceptedDating { proposal_id: id, range: proposal.offered.dating.range }
+    }
+
+    after.groups.get(proposal.group_id) == expected
+  })
 }
 
 pub fn proposals_are_protected(before: State, after: State, actor: Actor) -> Bool {

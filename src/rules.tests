@@ -120,6 +120,59 @@ test "a second dating changes the chart only when a curator accepts those very d
   expect allowed == (actor == curator and is_accepted and latest == 50)
 }
 
+fn accept(edit db: State) {
+  decide(edit db, "cy", true)
+  use_dates(edit db)
+}
+
+test "a dating isn't marked accepted while its group keeps the old dates" {
+  expect not is_allowed(with_proposal(), curator, db => decide(edit db, "cy", true))
+  expect not is_allowed(with_proposal(), curator, db => {
+    decide(edit db, "cy", true)
+    db.groups.put("jars", anns_jars)
+  })
+}
+
+test "two rival datings aren't accepted in one change, since the group can only use one" {
+  rival = Proposal { ..bos_dating, offered: signed("di", 1, 60) }
+  var before = with_proposal()
+  before.proposals.put("third", rival)
+  expect is_allowed(before, curator, db => accept(edit db))
+  expect not is_allowed(before, curator, db => {
+    accept(edit db)
+    db.proposals.put("third", Proposal { ..rival, decision: db.proposals.get("second")?.decision })
+  })
+}
+
+type SideEffect = recount | move | rename | reclassify
+
+fn cause(edit group: Group, side_effect: SideEffect) {
+  match side_effect {
+    :recount => group.finds.count = 61
+    :move => group.box_id = "spare"
+    :rename => group.finds.description = "Lamps"
+    :reclassify => group.finds.material = :glass
+  }
+
+  if side_effect is not :move { group.amended_by = "cy" }
+}
+
+test "a decision leaves the group's count, box, description and material alone" {
+  (is_accepted, side_effect) = (each(true, false), each(SideEffect.all))
+  var before = with_proposal()
+  before.boxes.put("spare", StoredBox { ..first_box, label: "2" })
+  for has_side_effect in [false, true] {
+    allowed = is_allowed(before, curator, db => {
+      if is_accepted { accept(edit db) } else { decide(edit db, "cy", false) }
+      if has_side_effect {
+        _ = db.groups.update("jars", group => cause(edit group, side_effect))
+      }
+    })
+
+    expect allowed == not has_side_effect
+  }
+}
+
 test "a new group has no accepted dating" {
   expect not is_allowed(with_box(), ann, db => use_dates(edit db))
 }
@@ -154,6 +207,7 @@ test "nobody decides on their own second dating, and a decision is final" {
   var declined = with_proposal()
   decide(edit declined, "cy", false)
   expect not is_allowed(declined, curator, db => decide(edit db, "cy", true))
+  expect not is_allowed(declined, curator, db => accept(edit db))
   expect not is_allowed(declined, each(bo, curator), db => db.proposals.remove("second"))
 }
 

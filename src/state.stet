@@ -140,6 +140,12 @@ pub State is saved_state.Stored {
     )
     proved require kept_dates
 
+    kept_decisions = tx.keeps_rule(
+      "accepting a dating gives its group those dates, and a decision does nothing else to it",
+      rules.decisions_are_carried_out(before, after),
+    )
+    proved require kept_decisions
+
     kept_proposals = tx.keeps_rule(
       "a second dating is never reworded, and someone else decides on it once",
       rules.proposals_are_protected(before, after, actor),
