@@ -29,7 +29,7 @@ Nobody gets in without a curator's invitation, and a visitor sees only the sign-
 5. A second dating changes the chart only when a curator accepts it, and then always does. A decision changes nothing else about the group, such as its count or its box.
 6. Nobody decides on their own second dating.
 7. A second dating is never reworded, and a decision on it is final. Both stay on record for as long as the group does, and so does the first dating.
-8. Only specialists report and date finds, and only in their own name.
+8. Only specialists report and date finds, and only in their own name. A curator's correction of a group is in the curator's name.
 9. Only a curator changes the list of excavations and boxes.
 10. Nothing is left dangling: every box has its excavation, every group its box, and every second dating its group.
 11. Readers never learn which shelf a box is on.

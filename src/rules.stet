@@ -29,6 +29,15 @@ fn is_own_or_absent(group: Group?, actor: Actor) -> Bool {
   group is none or group?.first.author_id == actor.id
 }
 
+// A group's finds are shown under its reporter's name, unless `amended_by` names a curator.
+pub fn finds_are_signed(before: State, after: State, actor: Actor) -> Bool {
+  after.groups.all_changes(before.groups, (_, old_group, new_group) => {
+    group = new_group else return true
+    if group.finds == old_group?.finds { return group.amended_by == old_group?.amended_by }
+    if actor.role is :curator { group.amended_by == actor.id } else { group.amended_by is none }
+  })
+}
+
 pub fn charted_dates_are_protected(before: State, after: State, actor: Actor) -> Bool {
   after.groups.all_changes(before.groups, (id, old_group, new_group) => {
     // Otherwise a reporter could get round the curator by rewriting or removing the group.

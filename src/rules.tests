@@ -84,6 +84,21 @@ test "only its reporter changes a first dating, though a curator can remove the 
     == (actor == ann or actor == curator)
 }
 
+test "a count is in the name of whoever last wrote it" {
+  (actor, amended_by) = (each(curator, ann), each<Text?>(none, "cy", "di"))
+  var before = with_box()
+  before.groups.put("jars", Group { ..anns_jars, amended_by: each<Text?>(none, "di") })
+  recounted = Group { ..anns_jars, finds: Finds { ..anns_jars.finds, count: 61 }, amended_by }
+  expect is_allowed(before, actor, db => db.groups.put("jars", recounted))
+    == if actor == curator { amended_by == "cy" } else { amended_by is none }
+}
+
+test "a group isn't said to have been amended when it hasn't" {
+  stamped = Group { ..anns_jars, amended_by: "cy" }
+  expect not is_allowed(with_box(), ann, db => db.groups.put("jars", stamped))
+  expect not is_allowed(with_group(), each(ann, curator), db => db.groups.put("jars", stamped))
+}
+
 test "every group has its box" {
   expect not is_allowed(State {}, ann, db => db.groups.put("jars", anns_jars))
   expect not is_allowed(with_group(), curator, db => db.boxes.remove("box"))
@@ -173,6 +188,25 @@ test "a decision leaves the group's count, box, description and material alone" 
   }
 }
 
+test "accepted dates aren't dropped, brought back or lent to another group" {
+  var accepted = with_proposal()
+  accept(edit accepted)
+  expect not is_allowed(accepted, curator, db => db.groups.put("jars", anns_jars))
+
+  var replaced = copy accepted
+  later = AcceptedDating { proposal_id: "third", range: between(1, 60) }
+  replaced.groups.put("jars", Group { ..anns_jars, accepted: later })
+  expect not is_allowed(replaced, curator, db => use_dates(edit db))
+
+  lamps = Group { ..anns_jars, finds: Finds { description: "Lamps", count: 2 } }
+  var with_lamps = with_proposal()
+  with_lamps.groups.put("lamps", lamps)
+  expect not is_allowed(with_lamps, curator, db => {
+    accept(edit db)
+    db.groups.put("lamps", Group { ..lamps, accepted: db.groups.get("jars")?.accepted })
+  })
+}
+
 test "a new group has no accepted dating" {
   expect not is_allowed(with_box(), ann, db => use_dates(edit db))
 }
@@ -200,6 +234,19 @@ test "only its author offers or withdraws a second dating, and nobody rewords it
   expect not is_allowed(with_proposal(), actor, db => decide(edit db, actor.id, false, reworded))
 }
 
+test "only a curator declines a second dating, and only in their own name" {
+  (actor, curator_id) = (each(curator, ann, reader), each("cy", "ann", "rae"))
+  expect is_allowed(with_proposal(), actor, db => decide(edit db, curator_id, false))
+    == (actor == curator and curator_id == "cy")
+}
+
+test "a second dating is offered by a specialist, and begins by waiting" {
+  actor = each(curator, bo, reader)
+  own = Proposal { ..bos_dating, offered: signed(actor.id, 1, 50) }
+  expect is_allowed(with_group(), actor, db => db.proposals.put("second", own)) == (actor == bo)
+  expect not is_allowed(with_group(), actor, db => decide(edit db, "cy", false, own))
+}
+
 test "nobody decides on their own second dating, and a decision is final" {
   promoted = Actor { id: "bo", role: :curator }
   expect not is_allowed(with_proposal(), promoted, db => decide(edit db, "bo", false))
@@ -208,6 +255,7 @@ test "nobody decides on their own second dating, and a decision is final" {
   decide(edit declined, "cy", false)
   expect not is_allowed(declined, curator, db => decide(edit db, "cy", true))
   expect not is_allowed(declined, curator, db => accept(edit db))
+  expect not is_allowed(declined, Actor { ..curator, id: "di" }, db => decide(edit db, "di", false))
   expect not is_allowed(declined, each(bo, curator), db => db.proposals.remove("second"))
 }
 

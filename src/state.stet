@@ -134,6 +134,12 @@ pub State is saved_state.Stored {
     )
     proved require kept_reports
 
+    kept_signatures = tx.keeps_rule(
+      "a group's finds are in the name of whoever last wrote them",
+      rules.finds_are_signed(before, after, actor),
+    )
+    proved require kept_signatures
+
     kept_dates = tx.keeps_rule(
       "a second dating changes the chart only when a curator accepts it",
       rules.charted_dates_are_protected(before, after, actor),
