@@ -5,7 +5,7 @@ import ../share/catalog { ExcavationDetails }
 import ../share/finds { Material }
 import ../share/years { usual_tight_years }
 import ./spread { Evidence }
-import ./state { State }
+import ./state { Group, State }
 
 // A filter that's blank, or none, lets everything through.
 pub data Selection {
@@ -28,25 +28,71 @@ fn Selection.includes(self, id: Str, details: ExcavationDetails) -> Bool {
 }
 
 pub fn selected_boxes(db: State, wanted: Selection) -> List<SelectedBox> {
+  // The chart is handed each saved group that matches the filters, once, and nothing else.
+  claim is_permutation(all_groups(result), wanted_groups(db, wanted))
+
+  // Each group is under its own box, and no box is there twice.
+  claim every box in result { is_filled(db, box, wanted.material) }
+  claim result.all_distinct(box => box.id)
+
+  excavations = db.excavations.all().to_list()
   var found = List<SelectedBox>()
-  for (id, excavation) in db.excavations.all().to_list() {
-    if not wanted.includes(id, excavation.details) { continue }
-    for (box_id, box) in db.boxes.all_with_key(it => it.excavation, id).to_list() {
-      found.push(SelectedBox {
-        id: box_id,
-        name: "{excavation.details.name}, box {box.label}",
-        is_examined: db.groups.count_by(it => it.box, box_id) > 0,
-        groups: selected_groups(db, box_id, wanted.material),
-      })
+  for done, (id, excavation) in excavations {
+    invariant lists_once(db, all_groups(found), (_, group) => {
+      is_wanted(db, wanted, group)
+        and excavations[..done].any(row => row.0 == db.boxes.row(group.box_id)?.excavation_id)
+    })
+
+    invariant every box in found {
+      excavations[..done].any(row => row.0 == db.boxes.row(box.id)?.excavation_id)
     }
+
+    if not wanted.includes(id, excavation.details) { continue }
+    found.append(boxes_of(db, id, excavation.details.name, wanted.material))
+  }
+
+  proof wanted_are_listed_once(db, wanted)
+  found
+}
+
+fn boxes_of(db: State, excavation_id: Str, name: Str, material: Material?) -> List<SelectedBox> {
+  claim lists_once(db, all_groups(result), (_, group) => {
+    is_made_of(group, material) and db.boxes.row(group.box_id)?.excavation_id == excavation_id
+  })
+
+  claim every box in result {
+    is_filled(db, box, material) and db.boxes.row(box.id)?.excavation_id == excavation_id
+  }
+
+  claim result.all_distinct(box => box.id)
+
+  boxes = db.boxes.all_with_key(it => it.excavation, excavation_id).to_list()
+  var found = List<SelectedBox>()
+  for done, (id, box) in boxes {
+    invariant lists_once(db, all_groups(found), (_, group) => {
+      is_made_of(group, material) and boxes[..done].any(row => row.0 == group.box_id)
+    })
+
+    found.push(SelectedBox {
+      id,
+      name: "{name}, box {box.label}",
+      is_examined: db.groups.count_by(it => it.box, id) > 0,
+      groups: selected_groups(db, id, material),
+    })
   }
 
   found
 }
 
 fn selected_groups(db: State, box_id: Str, material: Material?) -> List<SelectedGroup> {
+  claim lists_once(db, result, (_, group) => is_made_of(group, material) and group.box_id == box_id)
+
   var found = List<SelectedGroup>()
   for row in db.groups.all_with_key(it => it.box, box_id) {
+    invariant lists_once(db, found, (id, group) => {
+      is_made_of(group, material) and group.box_id == box_id and not _rest.rows_left().has(id)
+    })
+
     group = row.value()
     if material is not none and material != group.finds.material { continue }
     evidence = Evidence { count: group.finds.count, range: group.charted_range() }
@@ -57,5 +103,56 @@ fn selected_groups(db: State, box_id: Str, material: Material?) -> List<Selected
 }
 
 pub fn all_evidence(boxes: [SelectedBox]) -> List<Evidence> {
+  claim identical(result, all_groups(boxes).map(group => group.evidence))
+
   boxes.flat_map(box => box.groups.map(group => group.evidence))
+}
+
+// ## What should be charted
+// The code works down from the excavations by their indexes. This goes through every saved group
+// instead, and calls none of that code, so that one slip can't change both.
+
+pub spec fn wanted_groups(db: State, wanted: Selection) -> [SelectedGroup] {
+  db.groups.entries().filter(row => is_wanted(db, wanted, row.1)).map(row => as_saved(row.0, row.1))
+}
+
+spec fn is_wanted(db: State, wanted: Selection, group: Group) -> Bool {
+  box = db.boxes.row(group.box_id) else return false
+  region = db.excavations.row(box.excavation_id)?.details.region else return false
+  is_made_of(group, wanted.material)
+    and (wanted.excavation_id == "" or wanted.excavation_id == box.excavation_id)
+    and (wanted.region == "" or unicode.name_key(wanted.region) == unicode.name_key(region))
+}
+
+spec fn is_made_of(group: Group, material: Material?) -> Bool {
+  material is none or material == group.finds.material
+}
+
+// A group has its saved count, and its accepted dates in place of the first.
+spec fn as_saved(id: Text, group: Group) -> SelectedGroup {
+  range = if group.accepted is some(second) { second.range } else { group.first.dating.range }
+  evidence = Evidence { count: group.finds.count, range }
+  SelectedGroup { id, description: group.finds.description, evidence }
+}
+
+pub spec fn all_groups(boxes: [SelectedBox]) -> [SelectedGroup] {
+  boxes.flat_map(box => box.groups)
+}
+
+// Whether a list has each saved group that `belongs`, once and as it's saved, and nothing else.
+spec fn lists_once(db: State, listed: [SelectedGroup], belongs: fn(Text, Group) -> Bool) -> Bool {
+  every it: SelectedGroup {
+    is_due = db.groups.row(it.id) is some(group)
+      and belongs(it.id, group)
+      and identical(it, as_saved(it.id, group))
+    listed.count_of(it) == if is_due { 1 } else { 0 }
+  }
+}
+
+pub spec fn is_filled(db: State, box: SelectedBox, material: Material?) -> Bool {
+  lists_once(db, box.groups, (_, group) => is_made_of(group, material) and group.box_id == box.id)
+}
+
+proof fn wanted_are_listed_once(db: State, wanted: Selection) {
+  claim lists_once(db, wanted_groups(db, wanted), (_, group) => is_wanted(db, wanted, group))
 }

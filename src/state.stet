@@ -43,7 +43,12 @@ pub data Group {
   amended_by: Text? = none,  // This is the curator's id, if `finds` was last written by one.
 }
 
-pub fn Group.charted_range(self) -> DateRange { @accepted?.range else @first.dating.range }
+pub fn Group.charted_range(self) -> DateRange {
+  claim if @accepted is some(second) { result == second.range }
+  claim if @accepted is none { result == @first.dating.range }
+
+  @accepted?.range else @first.dating.range
+}
 
 // No two groups may have the same one of these.
 pub fn Group.name_key(self) -> (Text, Text, Text) {

@@ -74,6 +74,24 @@ test "a second dating moves the chart only once it's accepted, and the total sta
   })
 }
 
+test "an accepted dating is charted even if it's wider than the first, and under any filter" {
+  play(() => {
+    Archive { curator, bo, dig, box, .. } = archive_with_jars()
+    _ = redate(bo, box, -100, 400)
+    decide_oldest(curator, true)
+    for wanted in [
+      Selection {},
+      Selection { material: :pottery },
+      Selection { region: "Kent" },
+      Selection { excavation_id: dig },
+    ] {
+      expect heights(bo, wanted) == List.filled(10, 6)
+    }
+
+    expect heights(bo, Selection { material: :coins }) == []
+  })
+}
+
 test "a count that doesn't divide evenly still makes one flat peak" {
   play(() => {
     Archive { ann, box, .. } = small_archive()
