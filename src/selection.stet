@@ -4,7 +4,7 @@ import server/http
 import ../share/catalog { ExcavationDetails }
 import ../share/finds { Material }
 import ../share/years { usual_tight_years }
-import ./spread { Evidence }
+import ./spread { Bar, Evidence, parts_per_object }
 import ./state { Group, State }
 
 // A filter that's blank, or none, lets everything through.
@@ -102,6 +102,17 @@ fn selected_groups(db: State, box_id: Str, material: Material?) -> List<Selected
   found
 }
 
+// Returns the bars for someone who doesn't need the boxes.
+pub fn selected_chart(db: State, wanted: Selection) -> List<Bar> {
+  claim result.sum(bar => bar.tight + bar.vague)
+    == wanted_evidence(db, wanted).sum(group => group.count * parts_per_object)
+  claim every bar in result { bar.adds_up(wanted_evidence(db, wanted), wanted.tight_years) }
+
+  evidence = all_evidence(selected_boxes(db, wanted))
+  proof spread.order_is_ignored(evidence, wanted_evidence(db, wanted), wanted.tight_years)
+  spread.chart(evidence, wanted.tight_years)
+}
+
 pub fn all_evidence(boxes: [SelectedBox]) -> List<Evidence> {
   claim identical(result, all_groups(boxes).map(group => group.evidence))
 
@@ -112,7 +123,11 @@ pub fn all_evidence(boxes: [SelectedBox]) -> List<Evidence> {
 // The code works down from the excavations by their indexes. This goes through every saved group
 // instead, and calls none of that code, so that one slip can't change both.
 
-pub spec fn wanted_groups(db: State, wanted: Selection) -> [SelectedGroup] {
+pub spec fn wanted_evidence(db: State, wanted: Selection) -> [Evidence] {
+  wanted_groups(db, wanted).map(group => group.evidence)
+}
+
+spec fn wanted_groups(db: State, wanted: Selection) -> [SelectedGroup] {
   db.groups.entries().filter(row => is_wanted(db, wanted, row.1)).map(row => as_saved(row.0, row.1))
 }
 

@@ -45,11 +45,20 @@ pub data Bar { period: Period, tight: Int, vague: Int }
 
 pub fn Bar.total(self) -> Int { @tight + @vague }
 
+// Whether a bar is these groups' shares of its period, with the vague ones' kept apart.
+pub spec fn Bar.adds_up(self, groups: [Evidence], tight_years: Int) -> Bool {
+  @tight + @vague == groups.sum(group => group.share(@period))
+    and @vague == groups.sum(group => group.vague_share(@period, tight_years))
+}
+
+pub spec fn Evidence.vague_share(self, period: Period, tight_years: Int) -> Int {
+  if @range.years() > tight_years { @share(period) } else { 0 }
+}
+
 pub fn bar(groups: [Evidence], period: Period, tight_years: Int) -> Bar {
   claim result.period == period
-  claim result.tight + result.vague == groups.sum(group => group.share(period))
-  claim result.vague
-    == groups.sum(group => if group.range.years() > tight_years { group.share(period) } else { 0 })
+  claim result.adds_up(groups, tight_years)
+  claim result.tight >= 0 and result.vague >= 0
 
   var tight = 0, vague = 0
   for group in groups {
@@ -67,8 +76,16 @@ pub fn bar(groups: [Evidence], period: Period, tight_years: Int) -> Bar {
 pub fn chart(groups: [Evidence], tight_years: Int) -> List<Bar> {
   // The chart holds exactly the objects that were counted.
   claim result.sum(it => it.tight + it.vague) == groups.sum(group => group.count * parts_per_object)
-  claim every it in result { it == bar(groups, it.period, tight_years) }
+  claim every it in result {
+    it.adds_up(groups, tight_years) and it.tight >= 0 and it.vague >= 0
+  }
+
   claim every i in 0..result.size { result[i].period == result[0].period + i }
+  claim every group in groups {
+    result.first() is some(start)
+      and start.period <= group.range.earliest.period()
+      and group.range.latest.period() < start.period + result.size
+  }
 
   first = groups.map(group => group.range.earliest.period()).min() else return []
   last = groups.map(group => group.range.latest.period()).max() else return []
@@ -88,4 +105,9 @@ proof fn shares_add_up(groups: [Evidence], period: Period) {
     == groups.sum(group => group.parts_before(period + 1))
 
   if groups.size > 0 { shares_add_up(groups[..groups.size - 1], period) }
+}
+
+pub proof fn order_is_ignored(a: [Evidence], b: [Evidence], tight_years: Int) {
+  require is_permutation(a, b)
+  claim every it: Bar { it.adds_up(a, tight_years) == it.adds_up(b, tight_years) }
 }

@@ -4,7 +4,7 @@ import server/backend { User }
 import ../share/amounts { Amount, one_object }
 import ../share/years { DateRange, Period, years_of }
 import ./peaks
-import ./selection { SelectedBox, Selection, all_evidence, selected_boxes }
+import ./selection { SelectedBox, Selection, all_evidence, selected_boxes, wanted_evidence }
 import ./spread { Bar, Evidence, parts_per_object }
 import ./state { State }
 
@@ -32,8 +32,30 @@ const most_peaks = 4
 
 // If `period` is none, or isn't in the chart, the busiest half century is chosen.
 export query show(_: User, db: State, wanted: Selection, period: Period?) -> Timeline {
+  timeline_of(db, wanted, period)
+}
+
+fn timeline_of(db: State, wanted: Selection, period: Period?) -> Timeline {
+  spec saved = wanted_evidence(db, wanted)
+  spec limit = wanted.tight_years
+
+  // Each bar is what the saved groups put into its half century, and none of theirs is missing.
+  claim every bar in result.bars { bar.shows(saved, limit) }
+  claim every i in 0..result.bars.size { result.bars[i].period == result.bars[0].period + i }
+  claim every group in saved {
+    result.bars.first() is some(first)
+      and first.period <= group.range.earliest.period()
+      and group.range.latest.period() < first.period + result.bars.size
+  }
+
+  claim result.totals.groups == saved.size
+  claim result.totals.objects == saved.sum(group => group.count)
+  claim result.totals.tight_objects
+    == saved.sum(group => if group.range.years() <= limit { group.count } else { 0 })
+
   boxes = selected_boxes(db, wanted)
   evidence = all_evidence(boxes)
+  proof spread.order_is_ignored(evidence, saved, limit)
   bars = spread.chart(evidence, wanted.tight_years)
 
   // Each group's share of a bar may be out by up to a part, in either direction.
@@ -53,7 +75,18 @@ export query show(_: User, db: State, wanted: Selection, period: Period?) -> Tim
   }
 }
 
+// Whether an amount is a number of parts, to the nearest millionth of an object.
+spec fn is_rounded(shown: Int, parts: Int) -> Bool { -500 <= parts - 1_000 * shown < 500 }
+
+spec fn ShownBar.shows(self, groups: [Evidence], tight_years: Int) -> Bool {
+  total = groups.sum(group => group.share(@period))
+  vague = groups.sum(group => group.vague_share(@period, tight_years))
+  is_rounded(@total, total) and is_rounded(@vague, vague) and is_rounded(@tight, total - vague)
+}
+
 fn amount(parts: Int) -> Amount {
+  claim if parts >= 0 { is_rounded(result, parts) }
+
   step = parts_per_object / one_object
   (parts + step / 2) / step
 }
@@ -68,6 +101,9 @@ fn shown(bar: Bar) -> ShownBar {
 }
 
 fn totals(boxes: [SelectedBox], evidence: [Evidence], tight_years: Int) -> Totals {
+  claim result.tight_objects
+    == evidence.sum(group => if group.range.years() <= tight_years { group.count } else { 0 })
+
   tight = evidence.filter(group => not group.range.is_vague(tight_years))
   Totals {
     objects: evidence.sum(group => group.count),

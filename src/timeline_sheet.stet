@@ -4,7 +4,7 @@ import server/backend { Request }
 import server/http { SignedIn }
 import server/sheets
 import ../share/years { years_of }
-import ./selection { Selection, all_evidence, selected_boxes }
+import ./selection { Selection, selected_chart }
 import ./spread { parts_per_object }
 import ./state { database, State }
 
@@ -16,7 +16,7 @@ fn sheet(db: State, wanted: Selection) -> csv.Writer {
   var rows = csv.Writer.for_people(',')
   tight = "Tight (within {wanted.tight_years} years)"
   rows.write_row(["Half century", "First year", "Last year", tight, "Vague", "Total"])
-  for bar in spread.chart(all_evidence(selected_boxes(db, wanted)), wanted.tight_years) {
+  for bar in selected_chart(db, wanted) {
     range = years_of(bar.period, bar.period)
     rows.write_row([
       range.label(),
