@@ -28,12 +28,7 @@ fn Selection.includes(self, id: Str, details: ExcavationDetails) -> Bool {
 }
 
 pub fn selected_boxes(db: State, wanted: Selection) -> List<SelectedBox> {
-  // The chart is handed each saved group that matches the filters, once, and nothing else.
-  claim is_permutation(all_groups(result), wanted_groups(db, wanted))
-
-  // Each group is under its own box, and no box is there twice.
-  claim every box in result { is_filled(db, box, wanted.material) }
-  claim result.all_distinct(box => box.id)
+  claim are_as_saved(result, db, wanted)
 
   excavations = db.excavations.all().to_list()
   var found = List<SelectedBox>()
@@ -44,6 +39,14 @@ pub fn selected_boxes(db: State, wanted: Selection) -> List<SelectedBox> {
     })
 
     invariant every box in found {
+      lists_once(
+        db,
+        box.groups,
+        (_, group) => is_wanted(db, wanted, group) and group.box_id == box.id,
+      )
+    }
+
+    invariant every box in found {
       excavations[..done].any(row => row.0 == db.boxes.row(box.id)?.excavation_id)
     }
 
@@ -52,6 +55,8 @@ pub fn selected_boxes(db: State, wanted: Selection) -> List<SelectedBox> {
   }
 
   proof wanted_are_listed_once(db, wanted)
+  prove lists_once(db, all_groups(found), (_, group) => is_wanted(db, wanted, group))
+  prove is_permutation(all_groups(found), wanted_groups(db, wanted))
   found
 }
 
@@ -123,12 +128,24 @@ pub fn all_evidence(boxes: [SelectedBox]) -> List<Evidence> {
 // The code works down from the excavations by their indexes. This goes through every saved group
 // instead, and calls none of that code, so that one slip can't change both.
 
+// The boxes hold each saved group that matches the filters, once, and nothing else. Each group is
+// in its own box, and no box is there twice.
+pub spec fn are_as_saved(boxes: [SelectedBox], db: State, wanted: Selection) -> Bool {
+  is_permutation(all_groups(boxes), wanted_groups(db, wanted))
+    and boxes.all(box => is_permutation(box.groups, wanted_in_box(db, wanted, box.id)))
+    and boxes.all_distinct(box => box.id)
+}
+
 pub spec fn wanted_evidence(db: State, wanted: Selection) -> [Evidence] {
   wanted_groups(db, wanted).map(group => group.evidence)
 }
 
-spec fn wanted_groups(db: State, wanted: Selection) -> [SelectedGroup] {
+pub spec fn wanted_groups(db: State, wanted: Selection) -> [SelectedGroup] {
   db.groups.entries().filter(row => is_wanted(db, wanted, row.1)).map(row => as_saved(row.0, row.1))
+}
+
+pub spec fn wanted_in_box(db: State, wanted: Selection, box_id: Str) -> [SelectedGroup] {
+  wanted_groups(db, wanted).filter(it => db.groups.row(it.id)?.box_id == box_id)
 }
 
 spec fn is_wanted(db: State, wanted: Selection, group: Group) -> Bool {
@@ -164,10 +181,33 @@ spec fn lists_once(db: State, listed: [SelectedGroup], belongs: fn(Text, Group) 
   }
 }
 
-pub spec fn is_filled(db: State, box: SelectedBox, material: Material?) -> Bool {
+spec fn is_filled(db: State, box: SelectedBox, material: Material?) -> Bool {
   lists_once(db, box.groups, (_, group) => is_made_of(group, material) and group.box_id == box.id)
 }
 
 proof fn wanted_are_listed_once(db: State, wanted: Selection) {
   claim lists_once(db, wanted_groups(db, wanted), (_, group) => is_wanted(db, wanted, group))
+  claim every id: Text {
+    lists_once(
+      db,
+      wanted_in_box(db, wanted, id),
+      (_, group) => is_wanted(db, wanted, group) and group.box_id == id,
+    )
+  }
+}
+
+pub proof fn each_is_in_its_box(boxes: [SelectedBox], db: State, wanted: Selection) {
+  require are_as_saved(boxes, db, wanted)
+  claim every group in wanted_groups(db, wanted) {
+    any box in boxes {
+      db.groups.row(group.id)?.box_id == box.id and box.groups.any(it => identical(it, group))
+    }
+  }
+
+  permutation_has_same_items(all_groups(boxes), wanted_groups(db, wanted))
+  prove every box in boxes {
+    every it in box.groups { db.groups.row(it.id)?.box_id == box.id }
+  } by {
+    permutation_has_same_items(box.groups, wanted_in_box(db, wanted, box.id))
+  }
 }

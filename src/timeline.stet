@@ -4,7 +4,10 @@ import server/backend { User }
 import ../share/amounts { Amount, one_object }
 import ../share/years { DateRange, Period, years_of }
 import ./peaks
-import ./selection { SelectedBox, Selection, all_evidence, selected_boxes, wanted_evidence }
+import ./selection {
+  SelectedBox, SelectedGroup, Selection, all_evidence, selected_boxes, wanted_evidence,
+  wanted_groups, wanted_in_box,
+}
 import ./spread { Bar, Evidence, parts_per_object }
 import ./state { State }
 
@@ -53,6 +56,8 @@ fn timeline_of(db: State, wanted: Selection, period: Period?) -> Timeline {
   claim result.totals.tight_objects
     == saved.sum(group => if group.range.years() <= limit { group.count } else { 0 })
 
+  claim if result.chosen is some(bar) { is_ranking(result.vague_boxes, db, wanted, bar.period) }
+
   boxes = selected_boxes(db, wanted)
   evidence = all_evidence(boxes)
   proof spread.order_is_ignored(evidence, saved, limit)
@@ -71,7 +76,7 @@ fn timeline_of(db: State, wanted: Selection, period: Period?) -> Timeline {
       height: amount(peak.height),
     }),
     chosen: chosen.map(bar => shown(bar)),
-    vague_boxes: chosen.map(bar => vaguest(db, boxes, bar.period, wanted.tight_years)) else [],
+    vague_boxes: chosen.map(bar => vaguest(db, wanted, boxes, bar.period)) else [],
   }
 }
 
@@ -114,26 +119,129 @@ fn totals(boxes: [SelectedBox], evidence: [Evidence], tight_years: Int) -> Total
   }
 }
 
-fn vaguest(db: State, boxes: [SelectedBox], period: Period, tight_years: Int) -> List<VagueBox> {
-  boxes.filter_map(box => vagueness(db, box, period, tight_years)).sorted_by(box => -box.vague)
+// ## The boxes that blur a bar
+
+fn vaguest(db: State, wanted: Selection, boxes: [SelectedBox], period: Period) -> List<VagueBox> {
+  proved require selection.are_as_saved(boxes, db, wanted)
+  claim is_ranking(result, db, wanted, period)
+
+  limit = wanted.tight_years
+  var found = List<VagueBox>()
+  for done, box in boxes {
+    invariant every it in found { boxes[..done].any(earlier => earlier.id == it.id) }
+    invariant found.all_distinct(it => it.id)
+    invariant every it in found {
+      it.explains(db, wanted_in_box(db, wanted, it.id), period, limit)
+    }
+
+    invariant every earlier in boxes[..done] {
+      if earlier.groups.any(group => group.evidence.vague_share(period, limit) > 0) {
+        found.any(it => it.id == earlier.id)
+      }
+    }
+
+    row = vagueness(db, box, period, limit) else continue
+    proof order_is_ignored(row, db, box.groups, wanted_in_box(db, wanted, box.id), period, limit)
+    found.push(row)
+  }
+
+  proof selection.each_is_in_its_box(boxes, db, wanted)
+  prove every group in wanted_groups(db, wanted) {
+    if group.evidence.vague_share(period, limit) > 0 {
+      found.any(box => db.groups.row(group.id)?.box_id == box.id)
+    }
+  }
+
+  found.sort_by(it => -it.vague)
+  found
+}
+
+// Every box that blurs the bar is listed once, the vaguest first, and no other is.
+spec fn is_ranking(listed: [VagueBox], db: State, wanted: Selection, period: Period) -> Bool {
+  limit = wanted.tight_years
+  is_complete = every group in wanted_groups(db, wanted) {
+    if group.evidence.vague_share(period, limit) > 0 {
+      listed.any(box => db.groups.row(group.id)?.box_id == box.id)
+    }
+  }
+
+  is_complete
+    and listed.all_distinct(box => box.id)
+    and listed.all(box => box.explains(db, wanted_in_box(db, wanted, box.id), period, limit))
+    and every i in 1..listed.size { listed[i - 1].vague >= listed[i].vague }
+}
+
+// Whether a box's row says what these groups add to the vague part of a bar.
+spec fn VagueBox.explains(
+  self,
+  db: State,
+  groups: [SelectedGroup],
+  period: Period,
+  tight_years: Int,
+) -> Bool {
+  adds_up = is_rounded(@vague, groups.sum(group => group.evidence.vague_share(period, tight_years)))
+  names_largest = any cause in groups {
+    most = cause.evidence.vague_share(period, tight_years)
+    most > 0
+      and @main_cause == describe(cause)
+      and every other in groups { other.evidence.vague_share(period, tight_years) <= most }
+  }
+
+  is_waiting = any group in groups {
+    group.evidence.vague_share(period, tight_years) > 0 and is_awaiting_decision(db, group.id)
+  }
+
+  adds_up and names_largest and @has_waiting == is_waiting
+}
+
+proof fn order_is_ignored(
+  row: VagueBox,
+  db: State,
+  a: [SelectedGroup],
+  b: [SelectedGroup],
+  period: Period,
+  tight_years: Int,
+) {
+  require is_permutation(a, b), row.explains(db, a, period, tight_years)
+  claim row.explains(db, b, period, tight_years)
+
+  permutation_has_same_items(a, b)
+}
+
+spec fn is_awaiting_decision(db: State, group_id: Str) -> Bool {
+  any id: Text {
+    db.proposals.row(id) is some(it) and it.group_id == group_id and it.decision is none
+  }
 }
 
 // Returns none for a box that adds nothing vague to the period.
 fn vagueness(db: State, box: SelectedBox, period: Period, tight_years: Int) -> VagueBox? {
+  claim (result is not none)
+    == box.groups.any(group => group.evidence.vague_share(period, tight_years) > 0)
+  claim if result is some(it) {
+    it.id == box.id and it.explains(db, box.groups, period, tight_years)
+  }
+
   causes = box.groups.filter(
     group => group.evidence.range.is_vague(tight_years) and group.evidence.share(period) > 0
   )
   worst = try causes.max_by(group => group.evidence.share(period))
-  Evidence { count, range } = worst.evidence
   VagueBox {
     id: box.id,
     name: box.name,
     vague: amount(causes.sum(group => group.evidence.share(period))),
-    main_cause: "{worst.description} ({count.with_commas()}), {range.label()}",
+    main_cause: describe(worst),
     has_waiting: causes.any(group => has_waiting_dating(db, group.id)),
   }
 }
 
+fn describe(group: SelectedGroup) -> Text {
+  Evidence { count, range } = group.evidence
+  "{group.description} ({count.with_commas()}), {range.label()}"
+}
+
 fn has_waiting_dating(db: State, group_id: Str) -> Bool {
+  claim result == is_awaiting_decision(db, group_id)
+
   db.proposals.all_with_key(it => it.group, group_id).values().any(it => it.decision is none)
 }

@@ -1,4 +1,6 @@
+import calls { Seen }
 import server/scenarios { TestClient }
+import ../share/finds { Dating }
 import ../share/years { between }
 import ./boxes { add_box }
 import ./excavations { add_excavation }
@@ -58,6 +60,42 @@ test "boxes are ranked by their vague objects in the chosen half century" {
     expect busiest.vague_boxes.map(box => (box.name, box.vague))
       == [("Old Quay, box 7", 40 * one_object), ("Mill Lane, box 1", 15 * one_object)]
     expect ann.send(Server.timeline.show(Selection {}, -1)).vague_boxes == []
+  })
+}
+
+// In AD 1–50, this box has 10 of its jars, 15 of its tiles, 500 tight coins and none of its lamps.
+fn mixed_box() -> Archive {
+  archive = archive_with_jars()
+  for group in [
+    report("Tiles", 45, 1, 150),
+    report("Coins", 500, 1, 50),
+    report("Lamps", 900, 301, 450),
+  ] {
+    _ = archive.ann.send(Server.groups.add(archive.box, group))
+  }
+
+  archive
+}
+
+fn vaguest_box(client: TestClient, period: Period) -> VagueBox {
+  copy client.send(Server.timeline.show(Selection {}, period)).vague_boxes[0]
+}
+
+test "the largest cause puts the most into the chosen half century, whatever its count" {
+  play(() => {
+    ann = mixed_box().ann
+    expect vaguest_box(ann, 0).main_cause == "Tiles (45), AD 1–150"
+    expect vaguest_box(ann, 3).main_cause == "Jars (60), AD 1–300"
+  })
+}
+
+test "a dating is flagged as waiting only if its group blurs the chosen half century" {
+  play(() => {
+    Archive { bo, box, .. } = mixed_box()
+    (position, is_flagged) = each((0, true), (1, true), (2, false), (3, false))
+    seen = Seen.of(bo.send(Server.groups.in_box(box))[position].summary)
+    _ = bo.send(Server.proposals.offer(seen, Dating { range: between(1, 10), reason: "Stamp" }))
+    expect vaguest_box(bo, 0).has_waiting == is_flagged
   })
 }
 
