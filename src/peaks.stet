@@ -8,8 +8,26 @@ pub data Plateau { first: Period, last: Period, height: Int }
 // Returns up to `most` of the plateaus that stand above their neighbors, highest first, and
 // earliest first in a tie. Heights that differ by no more than `slack` count as the same.
 pub fn highest(bars: [Bar], slack: Int, most: Int) -> List<Plateau> {
+  require slack >= 0
+
+  // Each peak has the height of the bar that it begins at.
+  claim every peak in result { starts_at_bar(peak, bars) }
+
+  // A chart that begins with something has a peak, and no bar stands clearly above the first.
+  claim if most > 0 and bars.first() is some(start) and start.tight + start.vague > 0 {
+    result.first() is some(top) and bars.all(bar => bar.tight + bar.vague <= top.height + 2 * slack)
+  }
+
   var remaining = summits(plateaus(bars, slack)), found = List<Plateau>()
+  spec all = remaining
   while found.size < most {
+    invariant every peak in remaining { starts_at_bar(peak, bars) }
+    invariant every peak in found { starts_at_bar(peak, bars) }
+    invariant if found.is_empty() { identical(remaining, all) }
+    invariant if found.first() is some(first) {
+      all.all(peak => peak.height <= first.height + slack)
+    }
+
     top = remaining.map(peak => peak.height).max() else break
     at = remaining.find_where(peak => top - peak.height <= slack) else break
     found.push(remaining.remove(at))
@@ -18,9 +36,32 @@ pub fn highest(bars: [Bar], slack: Int, most: Int) -> List<Plateau> {
   found
 }
 
+pub spec fn starts_at_bar(run: Plateau, bars: [Bar]) -> Bool {
+  any bar in bars {
+    bar.period == run.first and bar.tight + bar.vague == run.height
+  }
+}
+
+spec fn is_stepped(runs: [Plateau]) -> Bool {
+  every i in 1..runs.size { runs[i - 1].height != runs[i].height }
+}
+
 fn plateaus(bars: [Bar], slack: Int) -> List<Plateau> {
+  require slack >= 0
+  claim every run in result { starts_at_bar(run, bars) }
+  claim every bar in bars {
+    result.any(run => bar.tight + bar.vague <= run.height + slack)
+  }
+
+  claim if bars.first() is some(start) { result.first()?.height == start.tight + start.vague }
+  claim is_stepped(result)
+
   var runs = List<Plateau>()
-  for bar in bars {
+  for done, bar in bars {
+    invariant every earlier in bars[..done] {
+      runs.any(run => earlier.tight + earlier.vague <= run.height + slack)
+    }
+
     if runs.last() is some(run) and (run.height - bar.total()).abs() <= slack {
       runs[runs.size - 1].last = bar.period
     } else {
@@ -32,8 +73,27 @@ fn plateaus(bars: [Bar], slack: Int) -> List<Plateau> {
 }
 
 fn summits(runs: [Plateau]) -> List<Plateau> {
+  proved require is_stepped(runs)
+  claim every peak in result { runs.has(peak) }
+  claim every run in runs {
+    run.height <= 0 or result.any(peak => run.height <= peak.height)
+  }
+
   var found = List<Plateau>()
   for i, run in runs {
+    // Each run so far is matched by a summit, unless the chart is still climbing past it.
+    invariant every earlier in runs[..i] {
+      earlier.height <= 0
+        or found.any(peak => earlier.height <= peak.height)
+        or (i < runs.size
+          and runs[i - 1].height < runs[i].height
+          and earlier.height < runs[i].height)
+    }
+
+    invariant if 0 < i < runs.size and runs[i].height < runs[i - 1].height {
+      runs[i].height <= 0 or found.any(peak => runs[i].height <= peak.height)
+    }
+
     neighbors = max(runs.get(i - 1)?.height else 0, runs.get(i + 1)?.height else 0)
     if run.height > neighbors { found.push(run) }
   }

@@ -80,6 +80,8 @@ pub fn chart(groups: [Evidence], tight_years: Int) -> List<Bar> {
     it.adds_up(groups, tight_years) and it.tight >= 0 and it.vague >= 0
   }
 
+  claim result.is_empty() == groups.is_empty()
+  claim if result.first() is some(start) { start.tight + start.vague > 0 }
   claim every i in 0..result.size { result[i].period == result[0].period + i }
   claim every group in groups {
     result.first() is some(start)

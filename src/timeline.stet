@@ -56,6 +56,19 @@ fn timeline_of(db: State, wanted: Selection, period: Period?) -> Timeline {
   claim result.totals.tight_objects
     == saved.sum(group => if group.range.years() <= limit { group.count } else { 0 })
 
+  // The chosen bar is the one that was asked for, or else the busiest, give or take rounding.
+  claim (result.chosen is none) == saved.is_empty()
+  claim if result.chosen is some(bar) {
+    result.bars.has(bar)
+      and if result.bars.any(it => period == it.period) {
+        period == bar.period
+      } else {
+        result.peaks.first()?.range.earliest.period() == bar.period
+          and result.peaks.first()?.height == bar.total
+          and result.bars.all(it => 1_000 * (it.total - bar.total) < 1_000 + 4 * saved.size)
+      }
+  }
+
   claim if result.chosen is some(bar) { is_ranking(result.vague_boxes, db, wanted, bar.period) }
 
   boxes = selected_boxes(db, wanted)
