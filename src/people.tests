@@ -1,5 +1,6 @@
+import tasks
 import test_tabs { open_tab }
-import server/scenarios { TestClient, anonymous, checkpoint }
+import server/scenarios { TestClient, anonymous, checkpoint, stored_rows }
 import ./account { mailed_code, signed_in }
 import ./main { play }
 import ./people
@@ -8,15 +9,29 @@ import ./roles { Role }
 
 // Returns someone whom the curator has invited, and their account's id.
 pub fn invited(name: Str, role: Role = :reader) -> (TestClient, Text) {
-  (curator, since) = (signed_in("curator"), checkpoint())
-  curator.send(Server.people.invite(name, "{name}@example.com", role))
-  anonymous().send(Server.reset.set_password(mailed_code(name, since), "a-password"))
-  (signed_in(name), id_of(curator, name))
+  (code, id) = left_waiting(name, role)
+  accept(code)
+  (signed_in(name), id)
 }
 
 fn id_of(staff: TestClient, name: Str) -> Text {
   everyone = staff.send(Server.people.list())
   copy (everyone.first_where(it => it.email == "{name}@example.com") else panic("not listed")).id
+}
+
+// Returns the code that they were mailed, which they haven't used, and their account's id.
+fn left_waiting(name: Str, role: Role = :reader) -> (Text, Text) {
+  (curator, since) = (signed_in("curator"), checkpoint())
+  curator.send(Server.people.invite(name, "{name}@example.com", role))
+  (mailed_code(name, since), id_of(curator, name))
+}
+
+fn accept(code: Str) {
+  anonymous().send(Server.reset.set_password(code, "a-password"))
+}
+
+fn listed_names(staff: TestClient) -> List<Text> {
+  staff.send(Server.people.list()).map(it => it.name).sorted()
 }
 
 test "a curator invites another, demotes them, and disables them" with scenarios, test_tabs {
@@ -59,5 +74,63 @@ test "a curator can disable another, even the first, but not themselves" with sc
     ann.send(Server.people.set_disabled(id_of(ann, "curator"), true))
     expect first.send(Server.people.list()) fails e and e.kind is :signed_out
     expect ann.send(Server.people.set_disabled(ann_id, true)) fails e and e.kind is :forbidden
+  })
+}
+
+test "a withdrawn invitation's link is dead, and its address is free" with scenarios, test_tabs {
+  play(() => {
+    ((old_code, _), (bos_code, _)) = (left_waiting("ann", :curator), left_waiting("bo"))
+    curator = signed_in("curator")
+    office = curator.open_tab("/people")
+    office.click("Change ann@example.com")
+    office.click("Withdraw the invitation")
+    expect not office.screen().contains("ann@example.com")
+    expect listed_names(curator) == ["Cora Vance", "bo"] and stored_rows("names").size == 2
+    expect accept(old_code) fails _
+    expect anonymous().send(Server.account.sign_in("ann@example.com", "a-password")) fails _
+
+    // A new invitation brings back neither the old link nor the old role.
+    (new_code, _) = left_waiting("ann", :reader)
+    expect accept(old_code) fails _
+    for code in [new_code, bos_code] { accept(code) }
+    expect signed_in("ann").send(Server.account.me()).role is :reader
+  })
+}
+
+test "only a curator withdraws an invitation, and not once it's accepted" with scenarios {
+  play(() => {
+    (code, id) = left_waiting("ann")
+    (other, _) = invited("bo", each(:reader, :specialist))
+    expect other.send(Server.people.withdraw(id)) fails e and e.kind is :forbidden
+
+    accept(code)
+    expect signed_in("curator").send(Server.people.withdraw(id)) fails e and e.code == "in_use"
+    expect signed_in("ann").send(Server.account.me()).name == "ann"
+  })
+}
+
+test "an invitation is withdrawn as it's accepted, and just one of those happens" with scenarios {
+  play(() => {
+    ((code, id), curator) = (left_waiting("ann"), signed_in("curator"))
+    simulate(only: [], () => {
+      replies = tasks.map_index(2, i => match i {
+        0 => anonymous().post_call(Server.reset.set_password(code, "a-password"))
+        else => curator.post_call(Server.people.withdraw(id))
+      })
+
+      (is_accepted, is_withdrawn) = (replies[0].status() < 300, replies[1].status() < 300)
+      expect is_accepted != is_withdrawn
+      expect listed_names(curator).has("ann") == is_accepted
+    })
+  })
+}
+
+test "an invitation can't be used to rename or promote someone who has joined" with scenarios {
+  play(() => {
+    (ann, _) = invited("ann")
+    again = Server.people.invite("Amy", each("ann@example.com", "ANN@example.com"), :curator)
+    expect signed_in("curator").send(again) fails e and e.code == "taken"
+    me = ann.send(Server.account.me())
+    expect me.name == "ann" and me.role is :reader
   })
 }
