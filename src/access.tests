@@ -55,6 +55,26 @@ test "a reader can't tell which shelf a box is on" with scenarios {
   })
 }
 
+test "a reader can't tell where a box has moved to, from its finds or datings either"
+    with scenarios {
+  set_time_limit(5m)
+  two_worlds.run(play, worlds => {
+    (curator, (reader, _)) = (signed_in("curator"), invited("rae", :reader))
+    details = BoxDetails { label: "1" }
+    box = curator.send(Server.boxes.add(add_excavation(curator, "Mill Lane", "ML84"), details))
+    _ = invited("ann", :specialist).0.send(Server.groups.add(box, report("Jars", 60, 1, 300)))
+    _ = redate(invited("bo", :specialist).0, box, 1, 50)
+    to_safe = Server.boxes.update(box, Edit.of(details, BoxDetails { ..details, shelf: "Safe" }))
+    to_loft = Server.boxes.update(box, Edit.of(details, BoxDetails { ..details, shelf: "Loft" }))
+    _ = worlds.secretly_either(
+      owner: curator,
+      outsiders: [reader, anonymous()],
+      () => curator.post_call(to_safe),
+      () => curator.post_call(to_loft),
+    )
+  })
+}
+
 // What a role may use is listed after `except`, so that a route that's added later is refused too.
 const not_for_readers = """
   /_calls/* except /_calls/account/* /_calls/reset/* /_calls/session /_calls/sign_out

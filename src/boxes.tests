@@ -1,5 +1,5 @@
 import test_tabs { css }
-import server/scenarios { TestClient }
+import server/scenarios { TestClient, stored_rows }
 import ./account { signed_in }
 import ./excavations { add_excavation, table_rows }
 import ./main { play }
@@ -48,6 +48,38 @@ test "each excavation has its own boxes, and uses a label once" {
     expect curator.send(Server.boxes.list(mill_lane)).map(it => it.excavation) == ["Mill Lane"]
     expect add_box(curator, mill_lane, "a1 ") fails e
       and e.message == "This excavation already has a box with that label."
+  })
+}
+
+test "a box can't be given another's label" {
+  play(() => {
+    curator = signed_in("curator")
+    dig = add_excavation(curator, "Mill Lane", "ML84")
+    (_, id) = (add_box(curator, dig, "A1"), add_box(curator, dig, "A2"))
+    details = curator.send(Server.boxes.one(id)).details
+    relabeling = Server.boxes.update(id, Edit.of(details, BoxDetails { ..details, label: " a1" }))
+    expect curator.send(relabeling) fails e
+      and e.message == "This excavation already has a box with that label."
+  })
+}
+
+test "a screen that's behind can't undo a box's move or remove it, and its shelf goes with it" {
+  play(() => {
+    curator = signed_in("curator")
+    id = add_box(curator, add_excavation(curator, "Mill Lane", "ML84"), "1")
+    seen = curator.send(Server.boxes.one(id))
+    moved = BoxDetails { ..seen.details, shelf: "Loft" }
+    _ = curator.send(Server.boxes.update(id, Edit.of(seen.details, moved)))
+
+    relabeled = BoxDetails { ..seen.details, label: "2" }
+    expect curator.send(Server.boxes.update(id, Edit.of(seen.details, relabeled))) fails e
+      and e.code == "changed_elsewhere"
+    expect curator.send(Server.boxes.remove(Seen.of(seen))) fails e
+      and e.code == "changed_elsewhere"
+
+    expect stored_rows("shelves").size == 1
+    curator.send(Server.boxes.remove(Seen.of(curator.send(Server.boxes.one(id)))))
+    expect stored_rows("shelves").is_empty()
   })
 }
 

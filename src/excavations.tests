@@ -31,6 +31,12 @@ test "a site code is only used once, however it's typed" {
     _ = add_excavation(curator, "Mill Lane", "ML84")
     expect add_excavation(curator, "Marsh Lock", " ml84") fails e
       and e.message == "Mill Lane already has that site code."
+
+    id = add_excavation(curator, "Marsh Lock", "ML85")
+    details = curator.send(Server.excavations.one(id)).details
+    recoded = ExcavationDetails { ..details, code: "ml84 " }
+    expect curator.send(Server.excavations.update(id, Edit.of(details, recoded))) fails e
+      and e.message == "Mill Lane already has that site code."
   })
 }
 

@@ -98,6 +98,23 @@ test "a call that's written by hand can't save a year zero, a backward range or 
   })
 }
 
+test "a box has one group for each material and description, however it's typed or edited" {
+  play(() => {
+    Archive { curator, ann, dig, box, .. } = small_archive()
+    (glass_jars, twin) = (report("Jars", 5, 1, 50, :glass), report(" JARS ", 5, 1, 50))
+    _ = ann.send(Server.groups.add(box, jars))
+    _ = ann.send(Server.groups.add(add_box(curator, dig, "2"), jars))
+    id = ann.send(Server.groups.add(box, glass_jars))
+    for reply in [
+      ann.post_call(Server.groups.add(box, twin)),
+      ann.post_call(Server.groups.correct(id, Edit.of(glass_jars, twin))),
+      curator.post_call(Server.groups.amend(id, Edit.of(glass_jars.finds, twin.finds))),
+    ] {
+      expect reply.contains("This box already has that group.")
+    }
+  })
+}
+
 test "two specialists report the same objects at once, and they're counted once" {
   play(() => {
     Archive { ann, bo, box, .. } = small_archive()

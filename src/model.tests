@@ -224,6 +224,10 @@ fn Model.check_records(self, viewer: Person) {
       == lots.flat_map(lot => lot.seconds.map(it => (it.id, it.range, it.standing)))
   }
 
+  for row in viewer.client.send(Server.excavations.list()) {
+    expect row.objects == @lots.filter(it => it.crate.dig == row.id).sum(it => it.finds.count)
+  }
+
   expect viewer.client.send(Server.proposals.waiting_count())
     == @lots.sum(lot => lot.seconds.count(it => it.standing is :waiting))
 }

@@ -1,6 +1,6 @@
-fn peaks_of(heights: [Int], slack: Int = 0) -> List<(Int, Int)> {
+fn peaks_of(heights: [Int], slack: Int = 0, most: Int = 3) -> List<(Int, Int)> {
   bars = List.filled_by(heights.size, i => Bar { period: i, tight: 0, vague: heights[i] })
-  highest(bars, slack, 3).map(peak => (Int(peak.first), Int(peak.last)))
+  highest(bars, slack, most).map(peak => (Int(peak.first), Int(peak.last)))
 }
 
 expect peaks_of([]) == []
@@ -16,4 +16,23 @@ test "only the highest are given, and the earlier wins a tie" {
 
 test "a part that rounding has moved doesn't make a peak, or break a tie" {
   expect peaks_of([333, 333, 334, 0, 334], slack: 1) == [(0, 2), (4, 4)]
+}
+
+type Height = Int where 0 <= it <= 4
+type Heights = List<Height> where it.size <= 20
+
+test "the peaks are the flat runs that have lower ground on both sides" (heights: Heights) {
+  var expected = List<(Int, Int)>()
+  for height in reverse 1..=4 {
+    for first in 0..heights.size {
+      for last in first..heights.size {
+        sides = [heights.get(first - 1) else 0, heights.get(last + 1) else 0]
+        if heights[first..last + 1].all(it => it == height) and sides.all(it => it < height) {
+          expected.push((first, last))
+        }
+      }
+    }
+  }
+
+  expect peaks_of(heights.map(it => Int(it)), most: 4) == expected[..min(4, expected.size)]
 }

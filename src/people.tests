@@ -77,6 +77,16 @@ test "a curator can disable another, even the first, but not themselves" with sc
   })
 }
 
+test "someone who is disabled can't sign in until they're enabled again" with scenarios {
+  play(() => {
+    ((_, id), curator) = (invited("ann", :specialist), signed_in("curator"))
+    curator.send(Server.people.set_disabled(id, true))
+    expect anonymous().send(Server.account.sign_in("ann@example.com", "a-password")) fails _
+    curator.send(Server.people.set_disabled(id, false))
+    expect signed_in("ann").send(Server.account.me()).role is :specialist
+  })
+}
+
 test "a withdrawn invitation's link is dead, and its address is free" with scenarios, test_tabs {
   play(() => {
     ((old_code, _), (bos_code, _)) = (left_waiting("ann", :curator), left_waiting("bo"))
