@@ -55,6 +55,13 @@ fn shown(db: State, user: User, id: Str, group: Group) -> ShownGroup {
 const latest_year_field = "dating.range.latest"
 
 export mutation add(user: User, edit db: State, edit tx: Tx, box_id: Text, report: Report) -> Text {
+  claim if succeeds {
+    db.groups.row(result) is some(saved)
+      and saved.box_id == box_id
+      and saved.finds == report.finds
+      and saved.first.dating == report.dating
+  }
+
   access.permit(user, :examine)
   _ = access.box(db, box_id)
   id = tx.new_id()

@@ -88,6 +88,12 @@ export mutation offer(
   seen: Seen<GroupSummary>,
   dating: Dating,
 ) -> Text {
+  claim if succeeds {
+    db.proposals.row(result) is some(saved)
+      and saved.group_id == seen.value.id
+      and saved.offered.dating == dating
+  }
+
   group_id = seen.value.id
   group = access.group(db, user, group_id, :redate)
   seen.check_unchanged(GroupSummary(group_id, group))
@@ -117,6 +123,11 @@ export mutation decide(
   is_accepted: Bool,
   note: Note,
 ) {
+  // The saved rules can't see the request, so they'd let Decline be saved as an acceptance.
+  claim if succeeds {
+    db.proposals.row(seen.value.id)?.decision?.is_accepted == is_accepted
+  }
+
   id = seen.value.id
   var proposal = access.proposal(db, user, id, :decide)
   var group = access.group(db, user, proposal.group_id, :read)
