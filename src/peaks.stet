@@ -22,7 +22,6 @@ pub fn highest(bars: [Bar], slack: Int, most: Int) -> List<Plateau> {
   spec all = remaining
   while found.size < most {
     invariant every peak in remaining { starts_at_bar(peak, bars) }
-    invariant every peak in found { starts_at_bar(peak, bars) }
     invariant if found.is_empty() { identical(remaining, all) }
     invariant if found.first() is some(first) {
       all.all(peak => peak.height <= first.height + slack)
@@ -36,7 +35,7 @@ pub fn highest(bars: [Bar], slack: Int, most: Int) -> List<Plateau> {
   found
 }
 
-pub spec fn starts_at_bar(run: Plateau, bars: [Bar]) -> Bool {
+spec fn starts_at_bar(run: Plateau, bars: [Bar]) -> Bool {
   any bar in bars {
     bar.period == run.first and bar.tight + bar.vague == run.height
   }
@@ -57,11 +56,7 @@ fn plateaus(bars: [Bar], slack: Int) -> List<Plateau> {
   claim is_stepped(result)
 
   var runs = List<Plateau>()
-  for done, bar in bars {
-    invariant every earlier in bars[..done] {
-      runs.any(run => earlier.tight + earlier.vague <= run.height + slack)
-    }
-
+  for bar in bars {
     if runs.last() is some(run) and (run.height - bar.total()).abs() <= slack {
       runs[runs.size - 1].last = bar.period
     } else {
@@ -88,10 +83,6 @@ fn summits(runs: [Plateau]) -> List<Plateau> {
         or (i < runs.size
           and runs[i - 1].height < runs[i].height
           and earlier.height < runs[i].height)
-    }
-
-    invariant if 0 < i < runs.size and runs[i].height < runs[i - 1].height {
-      runs[i].height <= 0 or found.any(peak => runs[i].height <= peak.height)
     }
 
     neighbors = max(runs.get(i - 1)?.height else 0, runs.get(i + 1)?.height else 0)

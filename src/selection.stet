@@ -167,9 +167,7 @@ spec fn as_saved(id: Text, group: Group) -> SelectedGroup {
   SelectedGroup { id, description: group.finds.description, evidence }
 }
 
-pub spec fn all_groups(boxes: [SelectedBox]) -> [SelectedGroup] {
-  boxes.flat_map(box => box.groups)
-}
+spec fn all_groups(boxes: [SelectedBox]) -> [SelectedGroup] { boxes.flat_map(box => box.groups) }
 
 // Whether a list has each saved group that `belongs`, once and as it's saved, and nothing else.
 spec fn lists_once(db: State, listed: [SelectedGroup], belongs: fn(Text, Group) -> Bool) -> Bool {
@@ -207,7 +205,5 @@ pub proof fn each_is_in_its_box(boxes: [SelectedBox], db: State, wanted: Selecti
   permutation_has_same_items(all_groups(boxes), wanted_groups(db, wanted))
   prove every box in boxes {
     every it in box.groups { db.groups.row(it.id)?.box_id == box.id }
-  } by {
-    permutation_has_same_items(box.groups, wanted_in_box(db, wanted, box.id))
   }
 }

@@ -69,6 +69,7 @@ fn timeline_of(db: State, wanted: Selection, period: Period?) -> Timeline {
       }
   }
 
+  // The boxes that are listed are those that blur it.
   claim if result.chosen is some(bar) { is_ranking(result.vague_boxes, db, wanted, bar.period) }
 
   boxes = selected_boxes(db, wanted)
@@ -217,8 +218,6 @@ proof fn order_is_ignored(
 ) {
   require is_permutation(a, b), row.explains(db, a, period, tight_years)
   claim row.explains(db, b, period, tight_years)
-
-  permutation_has_same_items(a, b)
 }
 
 spec fn is_awaiting_decision(db: State, group_id: Str) -> Bool {
