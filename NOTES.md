@@ -42,7 +42,9 @@ Nobody gets in without a curator's invitation, and a visitor sees only the sign-
 - Figures on screen are rounded to a tenth, so they may not add up to the total. The downloaded sheet's do.
 - Any bar can be chosen as the peak. Until one is, it's the busiest, or the earliest of those that tie.
 - No two excavations share a site code, no two boxes of an excavation share a label, and no two groups in a box share a material and a description. Capitals and outer spaces don't count, in those or in a region's name.
+- A box's "Largest cause" is the vaguely dated group that puts the most into the chosen half century. "Dating waiting" is shown only if a group that blurs that half century has one.
 - An excavation can't be removed while it has boxes, nor a box while it has finds.
 - A second dating needs a reason, and dates that differ from those in the chart. A specialist can have one waiting for each group.
 - Once a group has a second dating, even a declined one, its reporter changes its dates as anyone else would, by offering another.
 - Accepting one second dating leaves any others for that group waiting.
+- A curator can withdraw an invitation until it's accepted. Its link then stops working, and the address can be invited again.
