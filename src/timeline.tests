@@ -1,12 +1,14 @@
 import calls { Seen }
 import server/scenarios { TestClient }
-import ../share/finds { Dating }
+import ../share/catalog { ExcavationDetails }
+import ../share/finds { Dating, Finds }
 import ../share/years { between }
 import ./boxes { add_box }
 import ./excavations { add_excavation }
 import ./groups { Archive, report, small_archive }
 import ./main { play }
 import ./proposals { archive_with_jars, decide_oldest, redate }
+import ./state { Excavation, Group, SignedDating, StoredBox }
 
 with scenarios
 
@@ -137,4 +139,32 @@ test "a count that doesn't divide evenly still makes one flat peak" {
     expect ann.send(Server.timeline.show(Selection {}, none)).peaks
       == [Peak { range: between(1, 150), height: 33_333_333 }]
   })
+}
+
+// An archive with one box, for more groups than a scene has time to report.
+fn holding(groups: [Evidence]) -> State {
+  var db = State {}
+  details = ExcavationDetails { name: "Mill Lane", code: "ML84", region: "Kent" }
+  db.excavations.put("dig", Excavation { details })
+  db.boxes.put("box", StoredBox { excavation_id: "dig", label: "1", contents: "" })
+  for i, group in groups {
+    dating = Dating { range: group.range }
+    db.groups.put("{i}", Group {
+      box_id: "box",
+      finds: Finds { description: "Lot {i}", count: group.count },
+      first: SignedDating { author_id: "ann", at: Moment.epoch(), dating },
+    })
+  }
+
+  db
+}
+
+test "a half century with ten billion objects is charted" {
+  set_time_limit(2m)
+  db = holding(List.filled(100_000, Evidence { count: 100_000, range: between(1, 50) }))
+  shown = timeline_of(db, Selection { tight_years: 25 }, none)
+  all = 10_000_000_000 * one_object
+  expect shown.bars == [ShownBar { period: 0, tight: 0, vague: all, total: all }]
+  expect shown.peaks.map(it => it.height) == [all]
+    and shown.vague_boxes.map(it => it.vague) == [all]
 }
