@@ -59,6 +59,7 @@ pub fn bar(groups: [Evidence], period: Period, tight_years: Int) -> Bar {
   claim result.period == period
   claim result.adds_up(groups, tight_years)
   claim result.tight >= 0 and result.vague >= 0
+  claim never panics
 
   var tight = 0, vague = 0
   for group in groups {
@@ -74,6 +75,9 @@ pub fn bar(groups: [Evidence], period: Period, tight_years: Int) -> Bar {
 
 // Returns a bar for each period, from the first that any group reaches to the last.
 pub fn chart(groups: [Evidence], tight_years: Int) -> List<Bar> {
+  // However many groups are reported, there's still a chart.
+  claim never panics
+
   // The chart holds exactly the objects that were counted.
   claim result.sum(it => it.tight + it.vague) == groups.sum(group => group.count * parts_per_object)
   claim every it in result {
