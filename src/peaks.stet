@@ -3,7 +3,7 @@ import ../share/years { Period }
 import ./spread { Bar }
 
 // A run of bars that are all the same height, which is in parts.
-pub data Plateau { first: Period, last: Period, height: Int }
+pub data Plateau { first: Period, last: Period, height: i128 }
 
 // Returns up to `most` of the plateaus that stand above their neighbors, highest first, and
 // earliest first in a tie. Heights that differ by no more than `slack` count as the same.

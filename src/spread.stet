@@ -40,10 +40,10 @@ spec fn years_in_common(range: DateRange, period: Int) -> Int {
   max(0, min(range.latest.number, first + 49) - max(range.earliest.number, first) + 1)
 }
 
-// The parts that fall in one period.
-pub data Bar { period: Period, tight: Int, vague: Int }
+// The parts that fall in one period. An Int would hold only nine billion objects.
+pub data Bar { period: Period, tight: i128, vague: i128 }
 
-pub fn Bar.total(self) -> Int { @tight + @vague }
+pub fn Bar.total(self) -> i128 { @tight + @vague }
 
 // Whether a bar is these groups' shares of its period, with the vague ones' kept apart.
 pub spec fn Bar.adds_up(self, groups: [Evidence], tight_years: Int) -> Bool {
@@ -61,7 +61,7 @@ pub fn bar(groups: [Evidence], period: Period, tight_years: Int) -> Bar {
   claim result.tight >= 0 and result.vague >= 0
   claim never panics
 
-  var tight = 0, vague = 0
+  var tight: i128 = 0, vague: i128 = 0
   for group in groups {
     if group.range.is_vague(tight_years) {
       vague += group.share(period)

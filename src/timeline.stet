@@ -103,11 +103,11 @@ spec fn ShownBar.shows(self, groups: [Evidence], tight_years: Int) -> Bool {
   is_rounded(@total, total) and is_rounded(@vague, vague) and is_rounded(@tight, total - vague)
 }
 
-fn amount(parts: Int) -> Amount {
+fn amount(parts: i128) -> Amount {
   claim if parts >= 0 { is_rounded(result, parts) }
 
   step = parts_per_object / one_object
-  (parts + step / 2) / step
+  Int((parts + step / 2) / step)
 }
 
 fn shown(bar: Bar) -> ShownBar {
@@ -241,7 +241,7 @@ fn vagueness(db: State, box: SelectedBox, period: Period, tight_years: Int) -> V
   VagueBox {
     id: box.id,
     name: box.name,
-    vague: amount(causes.sum(group => group.evidence.share(period))),
+    vague: amount(causes.sum(group => i128(group.evidence.share(period)))),
     main_cause: describe(worst),
     has_waiting: causes.any(group => has_waiting_dating(db, group.id)),
   }

@@ -32,6 +32,6 @@ fn sheet(db: State, wanted: Selection) -> csv.Writer {
 }
 
 // Every part is kept, so that a column adds up to a whole number of objects.
-fn unrounded(parts: Int) -> Text {
-  "{parts / parts_per_object}.{(parts % parts_per_object).zero_pad(9)}"
+fn unrounded(parts: i128) -> Text {
+  "{parts / parts_per_object}.{Int(parts % parts_per_object).zero_pad(9)}"
 }
