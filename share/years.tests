@@ -34,3 +34,8 @@ expect [-51, -50, -1, 1, 50, 51].map(number => Int(Year { number }.period()))
 
 expect [-2, -1, 0, 1].map(period => period_label(period))
   == ["100–51 BC", "50–1 BC", "AD 1–50", "AD 51–100"]
+
+test "the first and last half centuries have names" {
+  expect period_label(Year { number: first_year }.period()) == "10000–9951 BC"
+  expect period_label(Year { number: last_year }.period()) == "AD 9951–10000"
+}
