@@ -101,6 +101,7 @@ pub fn years_of(first: Period, last: Period) -> DateRange {
   require first <= last
   claim result.earliest.period() == first and result.latest.period() == last
   claim result.years() == 50 * (last - first + 1)
+  claim never panics
 
   DateRange {
     earliest: year_at(first * period_years),
