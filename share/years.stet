@@ -96,17 +96,16 @@ pub fn Year.period(self) -> Period {
   @position().floor_div(period_years)
 }
 
-// Returns the years from the start of one period to the end of another.
+// Returns the years from the start of one period to the end of another. The calendar ends a year
+// before its last period would.
 pub fn years_of(first: Period, last: Period) -> DateRange {
   require first <= last
   claim result.earliest.period() == first and result.latest.period() == last
-  claim result.years() == 50 * (last - first + 1)
+  claim result.years() == 50 * (last - first + 1) - if last == 199 { 1 } else { 0 }
   claim never panics
 
-  DateRange {
-    earliest: year_at(first * period_years),
-    latest: year_at((last + 1) * period_years - 1),
-  }
+  end = min((last + 1) * period_years, last_year)
+  DateRange { earliest: year_at(first * period_years), latest: year_at(end - 1) }
 }
 
 pub fn period_label(period: Period) -> Text { years_of(period, period).label() }

@@ -37,5 +37,5 @@ expect [-2, -1, 0, 1].map(period => period_label(period))
 
 test "the first and last half centuries have names" {
   expect period_label(Year { number: first_year }.period()) == "10000–9951 BC"
-  expect period_label(Year { number: last_year }.period()) == "AD 9951–10000"
+  expect period_label(Year { number: last_year }.period()) == "AD 9951–9999"
 }
