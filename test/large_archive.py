@@ -14,6 +14,8 @@ from fractions import Fraction
 from pathlib import Path
 
 EXCAVATIONS, BOXES_EACH, GROUPS_EACH = 20, 100, 5
+EMPTY_EXCAVATIONS = 2_000
+LONG_TEXT = "E\u0301" * 120_000  # Accents are the slowest to compare, and this nearly fills a request.
 PASSWORD = "a-long-test-password"
 LOG = Path("server.log")
 
@@ -99,6 +101,15 @@ def check(client, groups):
     assert sum(box["objects"] for box in client.call("boxes/list")) == objects
 
 
+def check_costs(curator, client):
+    for n in range(EMPTY_EXCAVATIONS):
+        curator.call("excavations/add", details={"name": "Empty", "code": f"E{n}", "region": "Kent"})
+    started = time.monotonic()
+    client.call("timeline/show", wanted={"region": LONG_TEXT})
+    seconds = time.monotonic() - started
+    assert seconds < 2, f"a long region took {seconds:.1f} s"
+
+
 def main():
     settings = {"PORT": os.environ["PORT"], "ADMIN_EMAIL": "cy@example.com", "ADMIN_PASSWORD": PASSWORD, "SMTP": "log"}
     server = subprocess.Popen([os.environ["PROGRAM"]], env=settings, stdout=LOG.open("w"), stderr=subprocess.STDOUT)
@@ -109,6 +120,7 @@ def main():
             filled = pool.map(lambda n: fill_excavation(curator, specialist, n), range(EXCAVATIONS))
             groups = [group for excavation in filled for group in excavation]
         check(specialist, groups)
+        check_costs(curator, specialist)
     finally:
         server.terminate()
         server.wait()
