@@ -24,7 +24,7 @@ class Client:
     def __init__(self):
         self.cookie = ""
 
-    def request(self, method, path, body=None):
+    def request(self, method, path, body=None, refusal=None):
         connection = http.client.HTTPConnection("127.0.0.1", os.environ["PORT"], timeout=60)
         connection.request(method, path, body, {
             "content-type": "application/json",
@@ -35,7 +35,8 @@ class Client:
         reply = connection.getresponse()
         text = reply.read().decode("utf-8-sig")
         connection.close()
-        assert reply.status < 300, f"{path} got {reply.status}: {text}"
+        is_expected = reply.status == refusal if refusal else reply.status < 300
+        assert is_expected, f"{path} got {reply.status}: {text}"
         self.cookie = reply.getheader("set-cookie", self.cookie).split(";")[0]
         return text
 
@@ -102,12 +103,22 @@ def check(client, groups):
 
 
 def check_costs(curator, client):
+    """No text that a reader sends is worked through again for each row."""
     for n in range(EMPTY_EXCAVATIONS):
         curator.call("excavations/add", details={"name": "Empty", "code": f"E{n}", "region": "Kent"})
-    started = time.monotonic()
-    client.call("timeline/show", wanted={"region": LONG_TEXT})
-    seconds = time.monotonic() - started
-    assert seconds < 2, f"a long region took {seconds:.1f} s"
+    for name, arguments, refusal in [
+        ("timeline/show", {"wanted": {"region": LONG_TEXT}}, None),
+        ("timeline/show", {"wanted": {"excavation_id": LONG_TEXT}}, None),
+        ("excavations/one", {"id": LONG_TEXT}, 404),
+        ("boxes/one", {"id": LONG_TEXT}, 404),
+        ("boxes/list", {"excavation_id": LONG_TEXT}, None),
+        ("groups/in_box", {"box_id": LONG_TEXT}, None),
+        ("proposals/in_box", {"box_id": LONG_TEXT}, None),
+    ]:
+        started = time.monotonic()
+        client.request("POST", f"/_calls/{name}", json.dumps(arguments), refusal)
+        seconds = time.monotonic() - started
+        assert seconds < 2, f"{name} took {seconds:.1f} s"
 
 
 def main():
