@@ -22,14 +22,16 @@ pub data SelectedGroup { id: Text, description: Text, evidence: Evidence }
 // A box that has been examined has no `groups` if its finds are all of other materials.
 pub data SelectedBox { id: Text, name: Text, is_examined: Bool, groups: List<SelectedGroup> }
 
-fn Selection.includes(self, id: Str, details: ExcavationDetails) -> Bool {
+// `region_key` is the key of `region`, which is made only once since a caller chooses its length.
+fn Selection.includes(self, region_key: Str, id: Str, details: ExcavationDetails) -> Bool {
   (@excavation_id == "" or @excavation_id == id)
-    and (@region == "" or unicode.name_key(@region) == unicode.name_key(details.region))
+    and (@region == "" or region_key == unicode.name_key(details.region))
 }
 
 pub fn selected_boxes(db: State, wanted: Selection) -> List<SelectedBox> {
   claim are_as_saved(result, db, wanted)
 
+  region_key = unicode.name_key(wanted.region)
   excavations = db.excavations.all().to_list()
   var found = List<SelectedBox>()
   for done, (id, excavation) in excavations {
@@ -50,7 +52,7 @@ pub fn selected_boxes(db: State, wanted: Selection) -> List<SelectedBox> {
       excavations[..done].any(row => row.0 == db.boxes.row(box.id)?.excavation_id)
     }
 
-    if not wanted.includes(id, excavation.details) { continue }
+    if not wanted.includes(region_key, id, excavation.details) { continue }
     found.append(boxes_of(db, id, excavation.details.name, wanted.material))
   }
 
