@@ -5,6 +5,7 @@ import ./boxes { add_box }
 import ./excavations { table_rows }
 import ./groups { Archive, jars, report, small_archive }
 import ./main { play }
+import ./proposals { archive_with_jars, redate }
 
 with scenarios, test_tabs
 
@@ -101,5 +102,16 @@ test "a box's ranges are drawn to one scale, and the lists add up its objects" {
     ]
     tab.click(css("nav a", text: "Excavations"))
     expect table_rows(tab) == ["Mill Lane | ML84 | Kent | 2 | 1 | 67"]
+  })
+}
+
+test "Remove doesn't take along a second dating that the curator hasn't seen" {
+  play(() => {
+    Archive { curator, bo, box, .. } = archive_with_jars()
+    tab = curator.open_tab("/boxes/{box}")
+    tab.click("Remove Jars")
+    _ = redate(bo, box, 1, 50)
+    tab.click("Remove")
+    expect bo.send(Server.proposals.in_box(box)).size == 1
   })
 }
