@@ -1,11 +1,14 @@
 // Scenes on a box's screen.
+import calls { Edit }
 import test_tabs { BrowserTab, css }
 import server/scenarios { becomes_true, wait }
+import ../share/finds { Dating, Report }
 import ./boxes { add_box }
 import ./excavations { table_rows }
-import ./groups { Archive, jars, report, small_archive }
+import ./groups { Archive, first_group, jars, report, small_archive }
 import ./main { play }
-import ./proposals { archive_with_jars, redate }
+import ./people { invited }
+import ./proposals { archive_with_jars, decide_oldest, redate }
 
 with scenarios, test_tabs
 
@@ -113,5 +116,60 @@ test "Remove doesn't take along a second dating that the curator hasn't seen" {
     _ = redate(bo, box, 1, 50)
     tab.click("Remove")
     expect bo.send(Server.proposals.in_box(box)).size == 1
+  })
+}
+
+// Everything that can happen to a group, in an order in which it all can.
+type Event =
+  | explain
+  | redate_own
+  | recount
+  | offer
+  | swap_offer
+  | withdraw
+  | rival
+  | decline
+  | third
+  | accept
+
+fn make_happen(event: Event, archive: Archive) {
+  Archive { curator, ann, bo, box, .. } = archive
+  shown = first_group(ann, box)
+  (id, was) = (shown.summary.id, Report { finds: shown.summary.finds, dating: shown.first.dating })
+  match event {
+    :explain => {
+      explained = Report { ..was, dating: Dating { ..was.dating, reason: "Fabric" } }
+      _ = ann.send(Server.groups.correct(id, Edit.of(was, explained)))
+    }
+    :redate_own => _ = ann.send(Server.groups.correct(id, Edit.of(was, report("Jars", 60, 1, 200))))
+    :recount =>
+      _ = curator.send(Server.groups.amend(id, Edit.of(was.finds, report("Jars", 6, 1, 1).finds)))
+    :offer | :rival | :third => _ = redate(bo, box, 1, 50)
+    :withdraw | :swap_offer => {
+      bo.send(Server.proposals.withdraw(bo.send(Server.proposals.list(true))[0].question.id))
+      if event is :swap_offer { _ = redate(bo, box, 1, 60) }
+    }
+    :decline | :accept => decide_oldest(curator, event is :accept)
+  }
+}
+
+test "whatever happens to a group as it's being removed, Remove is stopped once" {
+  set_time_limit(2m)
+  play(() => {
+    (archive, unseen) = (archive_with_jars(), each(Event.all))
+    for event in Event.all[..Int(unseen)] { make_happen(event, archive) }
+    tab = invited("cy", :curator).0.open_tab("/boxes/{archive.box}")
+    tab.click("Remove Jars")
+    make_happen(unseen, archive)
+
+    // The screen may or may not have caught up.
+    wait(each(0s, 15s))
+    tab.click("Remove")
+    expect archive.ann.send(Server.groups.in_box(archive.box)).size == 1
+
+    wait(15s)
+    tab.click("Remove Jars")
+    tab.click("Remove")
+    expect archive.ann.send(Server.groups.in_box(archive.box)).is_empty()
   })
 }
