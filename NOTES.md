@@ -44,6 +44,7 @@ Nobody gets in without a curator's invitation, and a visitor sees only the sign-
 - No two excavations share a site code, no two boxes of an excavation share a label, and no two groups in a box share a material and a description. Capitals and outer spaces don't count, in those or in a region's name.
 - A box's "Largest cause" is the vaguely dated group that puts the most into the chosen half century. "Dating waiting" is shown only if a group that blurs that half century has one.
 - An excavation can't be removed while it has boxes, nor a box while it has finds.
+- Removing a group is stopped once if its finds or any of its datings have changed since the screen showed them.
 - A second dating needs a reason, and dates that differ from those in the chart. A specialist can have one waiting for each group.
 - Once a group has a second dating, even a declined one, its reporter changes its dates as anyone else would, by offering another.
 - Accepting one second dating leaves any others for that group waiting.

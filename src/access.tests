@@ -126,7 +126,7 @@ fn add_records(name: Str, curator: TestClient, specialist: TestClient) {
 
   spare_box = add_box(curator, dig, "spare-{name}")
   _ = specialist.send(Server.groups.add(spare_box, jars))
-  specialist.send(Server.groups.remove(Seen.of(first_group(specialist, spare_box).summary)))
+  specialist.send(Server.groups.remove(Seen.of(first_group(specialist, spare_box).record)))
   remove_excavation(curator, add_excavation(curator, "Empty dig of {name}", "empty-{name}"))
 }
 

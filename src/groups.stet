@@ -11,10 +11,15 @@ import ./state { Group, SignedDating, State }
 // A group as someone saw it when they chose to act on it. `range` is the one in the chart.
 pub data GroupSummary { key id: Text, finds: Finds, range: DateRange }
 
+// All that's lost if a group is removed. A second dating is never reworded, and stays once it's
+// decided, so those that are waiting go by their ids and the rest by their number.
+pub data GroupRecord { summary: GroupSummary, first: Dating, waiting_ids: List<Text>, decided: Int }
+
 pub data ShownDating { author: Text, at: Moment, dating: Dating }
 
 pub data ShownGroup {
   summary: GroupSummary,
+  record: GroupRecord,
   first: ShownDating,
   amended_by: Text?,
   may_correct: Bool,
@@ -25,6 +30,17 @@ pub data ShownGroup {
 
 pub fn GroupSummary.new(id: Str, group: Group) -> GroupSummary {
   GroupSummary { id, finds: group.finds, range: group.charted_range() }
+}
+
+fn GroupRecord.new(db: State, id: Str, group: Group) -> GroupRecord {
+  seconds = db.proposals.all_with_key(it => it.group, id).to_list()
+  waiting_ids = seconds.filter(row => row.1.decision is none).map(row => copy row.0)
+  GroupRecord {
+    summary: GroupSummary(id, group),
+    first: group.first.dating,
+    decided: seconds.size - waiting_ids.size,
+    waiting_ids,
+  }
 }
 
 pub fn ShownDating.new(db: State, signed: SignedDating) -> ShownDating {
@@ -42,6 +58,7 @@ export query in_box(user: User, db: State, box_id: Text) -> List<ShownGroup> {
 fn shown(db: State, user: User, id: Str, group: Group) -> ShownGroup {
   ShownGroup {
     summary: GroupSummary(id, group),
+    record: GroupRecord(db, id, group),
     first: ShownDating(db, group.first),
     amended_by: group.amended_by.map(curator_id => account.name_of(db, curator_id)),
     may_correct: access.group_refusal(db, user, id, group, :correct) is none,
@@ -99,9 +116,9 @@ export mutation amend(user: User, edit db: State, id: Text, change: Edit<Finds>)
   finds
 }
 
-export mutation remove(user: User, edit db: State, seen: Seen<GroupSummary>) {
-  id = seen.value.id
-  seen.check_unchanged(GroupSummary(id, access.group(db, user, id, :remove)))
+export mutation remove(user: User, edit db: State, seen: Seen<GroupRecord>) {
+  id = seen.value.summary.id
+  seen.check_unchanged(GroupRecord(db, id, access.group(db, user, id, :remove)))
   db.groups.remove(id)
   remove_proposals(edit db, id)
 }

@@ -68,7 +68,7 @@ test "each person is offered just what the server lets them do to a group" {
     expect (seen.may_correct, seen.may_amend, seen.may_remove) == expected
     corrects = not (client.send(Server.groups.correct(id, Edit.of(jars, jars))) fails _)
     amends = not (client.send(Server.groups.amend(id, Edit.of(jars.finds, jars.finds))) fails _)
-    removes = not (client.send(Server.groups.remove(Seen.of(seen.summary))) fails _)
+    removes = not (client.send(Server.groups.remove(Seen.of(seen.record))) fails _)
     expect (corrects, amends, removes) == expected
   })
 }
@@ -147,7 +147,7 @@ test "a group is never left without its box" {
     _ = ann.send(Server.groups.add(box, jars))
     expect curator.send(removal) fails e and e.message.contains("still has finds")
 
-    ann.send(Server.groups.remove(Seen.of(first_group(ann, box).summary)))
+    ann.send(Server.groups.remove(Seen.of(first_group(ann, box).record)))
     curator.send(removal)
     expect ann.send(Server.groups.add(box, jars)) fails e
       and e.message == "That box isn't in the archive."
@@ -158,7 +158,7 @@ test "a screen that's behind can't overwrite or remove a group that has been cor
   play(() => {
     Archive { curator, ann, box, .. } = small_archive()
     id = ann.send(Server.groups.add(box, jars))
-    removal = Server.groups.remove(Seen.of(first_group(curator, box).summary))
+    removal = Server.groups.remove(Seen.of(first_group(curator, box).record))
     _ = ann.send(Server.groups.correct(id, Edit.of(jars, report("Jars", 61, 1, 300, :glass))))
     recount = Server.groups.amend(id, Edit.of(jars.finds, Finds { ..jars.finds, count: 6 }))
     expect curator.send(recount) fails e and e.code == "changed_elsewhere"

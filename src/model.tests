@@ -8,7 +8,7 @@ import ../share/years { DateRange, between }
 import ./account { signed_in }
 import ./boxes { add_box }
 import ./excavations { add_excavation }
-import ./groups { GroupSummary }
+import ./groups { GroupRecord, GroupSummary }
 import ./main { play }
 import ./people { invited }
 import ./proposals { Question, Standing }
@@ -54,6 +54,15 @@ fn Lot.range(self) -> DateRange {
 }
 
 fn Lot.summary(self) -> GroupSummary { GroupSummary { id: @id, finds: @finds, range: @range() } }
+
+fn Lot.record(self) -> GroupRecord {
+  GroupRecord {
+    summary: @summary(),
+    first: Dating { range: @first },
+    waiting_ids: @seconds.filter(it => it.standing is :waiting).map(it => it.id),
+    decided: @seconds.count(it => it.standing is not :waiting),
+  }
+}
 
 fn Lot.report(self) -> Report { Report { finds: @finds, dating: Dating { range: @first } } }
 
@@ -147,7 +156,7 @@ fn Lot.amend(edit self, edit dice: random.Rng, people: [Person], finds: Finds) {
 }
 
 fn Lot.remove(self, edit dice: random.Rng, people: [Person]) -> Bool {
-  call = Server.groups.remove(Seen.of(@summary()))
+  call = Server.groups.remove(Seen.of(@record()))
   person = turn_away(
     edit dice,
     people,

@@ -103,8 +103,8 @@ test "a reporter can't get round a second dating by correcting or removing the g
       decide_oldest(curator, is_accepted)
     }
 
-    seen = first_group(ann, box).summary
-    correction = Server.groups.correct(seen.id, Edit.of(jars, report("Jars", 1, 200, 300)))
+    seen = first_group(ann, box).record
+    correction = Server.groups.correct(seen.summary.id, Edit.of(jars, report("Jars", 1, 200, 300)))
     expect ann.send(correction) fails e and e.message.contains("has a second dating")
     expect ann.send(Server.groups.remove(Seen.of(seen))) fails e and e.kind is :forbidden
 

@@ -38,7 +38,7 @@ type OpenDialog = correct | amend | offer
 
 view GroupButtons(group: ShownGroup) {
   live name = group.summary.finds.description
-  live decision = calls.deciding_on(group.summary)
+  live decision = calls.deciding_on(group.record)
   var open_dialog: OpenDialog? = none
 
   action remove() {
