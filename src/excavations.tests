@@ -89,3 +89,17 @@ test "a curator whose screen is behind can't undo or remove another's edit" {
       and e.code == "changed_elsewhere"
   })
 }
+
+test "the list's filter finds all of a region, however each was typed" with test_tabs {
+  play(() => {
+    curator = signed_in("curator")
+    for i, region in ["Kent", "Essex", "KENT"] {
+      _ = add_excavation(curator, "Dig {i}", "D{i}", region)
+    }
+
+    tab = curator.open_tab("/excavations")
+    tab.click("Filter by Region")
+    tab.click("Kent")
+    expect tab.texts(css("tbody a")) == ["Dig 0", "Dig 2"]
+  })
+}
