@@ -1,8 +1,11 @@
 import test_tabs { BrowserTab, css }
 import server/scenarios { TestClient }
 import ./account { signed_in }
+import ./boxes { add_box }
 import ./main { play }
 import ./people { invited }
+import ./selection { Selection }
+import ./timeline
 
 with scenarios
 
@@ -101,5 +104,40 @@ test "the list's filter finds all of a region, however each was typed" with test
     tab.click("Filter by Region")
     tab.click("Kent")
     expect tab.texts(css("tbody a")) == ["Dig 0", "Dig 2"]
+  })
+}
+
+// Each region has four spellings.
+const spellings: List<Text> = [
+  "Kent",
+  "KENT",
+  " kent",
+  "Kent\u{a0}",
+  "Côte",
+  "CÔTE",
+  "Co\u{302}te",
+  " côte ",
+]
+
+type Spelling = Int where 0 <= it < 8
+type Spellings = List<Spelling> where it.size <= 6
+
+test "the list and the chart agree on what each region is called, and what's in it" (
+  typed: Spellings,
+) {
+  play(() => {
+    curator = signed_in("curator")
+    for i, spelling in typed {
+      _ = add_box(curator, add_excavation(curator, "Dig", "D{i}", spellings[spelling]), "1")
+    }
+
+    (rows, regions) =
+      (curator.send(Server.excavations.list()), curator.send(Server.excavations.regions()))
+    for i, row in rows {
+      neighbors = typed.count(spelling => spelling / 4 == typed[i] / 4)
+      expect regions.has(row.region) and rows.count(it => it.region == row.region) == neighbors
+      expect curator.send(Server.timeline.show(Selection { region: row.region }, none)).totals.boxes
+        == neighbors
+    }
   })
 }
