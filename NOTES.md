@@ -41,7 +41,7 @@ Nobody gets in without a curator's invitation, and a visitor sees only the sign-
 - A group has from 1 to 100,000 objects.
 - Figures on screen are rounded to a tenth, so they may not add up to the total. The downloaded sheet's do.
 - Any bar can be chosen as the peak. Until one is, it's the busiest, or the earliest of those that tie.
-- No two excavations share a site code, no two boxes of an excavation share a label, and no two groups in a box share a material and a description. Capitals and outer spaces don't count, in those or in a region's name.
+- No two excavations share a site code, no two boxes of an excavation share a label, and no two groups in a box share a material and a description. Capitals and outer spaces don't count, in those or in a region's name. Lists and filters spell a region as its first excavation does.
 - A box's "Largest cause" is the vaguely dated group that puts the most into the chosen half century. "Dating waiting" is shown only if a group that blurs that half century has one.
 - An excavation can't be removed while it has boxes, nor a box while it has finds.
 - Removing a group is stopped once if its finds or any of its datings have changed since the screen showed them.

@@ -24,10 +24,24 @@ pub ExcavationRow is fields.Fields
 pub data ShownExcavation { key id: Text, details: ExcavationDetails }
 
 export query list(_: User, db: State) -> List<ExcavationRow> {
-  db.excavations.all().keys().map(id => row(db, id))
+  names = region_names(db)
+  db.excavations.all().keys().map(id => row(db, names, id))
 }
 
-fn row(db: State, id: Str) -> ExcavationRow {
+// Gives each region's name as its first excavation spells it, by the key that all its spellings
+// have.
+fn region_names(db: State) -> Map<Text, Text> {
+  var names = Map<Text, Text>()
+  for excavation in db.excavations.all().values() {
+    region = excavation.details.region
+    key = unicode.name_key(region)
+    if not names.has(key) { names[key] = unicode.trim(region) }
+  }
+
+  names
+}
+
+fn row(db: State, names: Map<Text, Text>, id: Str) -> ExcavationRow {
   ExcavationDetails { name, code, region, .. } = access.excavation(db, id).details
   box_ids = db.boxes.all_with_key(it => it.excavation, id).keys()
   totals = box_ids.map(box_id => boxes.group_counts(db, box_id).sum())
@@ -35,7 +49,7 @@ fn row(db: State, id: Str) -> ExcavationRow {
     id,
     name,
     code,
-    region,
+    region: names.get(unicode.name_key(region)) else panic("every region has a name"),
     boxes: totals.size,
     examined: totals.count(total => total > 0),
     objects: totals.sum(),
@@ -46,14 +60,8 @@ export query one(_: User, db: State, id: Text) -> ShownExcavation {
   ShownExcavation { id, details: access.excavation(db, id).details }
 }
 
-// Lists each region once, as its first excavation spells it.
 export query regions(_: User, db: State) -> List<Text> {
-  var seen = Set<Text>(), names = List<Text>()
-  for excavation in db.excavations.all().values() {
-    region = excavation.details.region
-    if seen.add(unicode.name_key(region)) { names.push(unicode.trim(region)) }
-  }
-
+  var names = region_names(db).values()
   text_order.sort_by(edit names, name => name)
   names
 }
