@@ -1,8 +1,9 @@
 // Reads the timeline's screen back, and compares it with the table above `worked_archive`.
+import calls { Seen }
 import test_tabs { BrowserTab, css }
 import server/scenarios { becomes_true, wait }
 import ./boxes { add_box }
-import ./excavations { table_rows }
+import ./excavations { add_excavation, table_rows }
 import ./groups { Archive, report, small_archive }
 import ./main { play }
 import ./people { invited }
@@ -154,5 +155,17 @@ test "the ten vaguest boxes come first" {
     expect rows.size == 10
     expect rows[0] == "Mill Lane, box 13 | Tiles (52), AD 1–200 | 13.0 | 14%"
     expect rows[9] == "Mill Lane, box 4 | Tiles (16), AD 1–200 | 4.0 | 4%"
+  })
+}
+
+test "a link to an excavation that has been removed doesn't call the archive empty" {
+  play(() => {
+    Archive { curator, ann, .. } = worked_archive()
+    id = add_excavation(curator, "Marsh Lock", "ML85")
+    curator.send(Server.excavations.remove(Seen.of(curator.send(Server.excavations.one(id)))))
+    tab = ann.open_tab("/?excavation={id}")
+    expect tab.texts(css(".empty")) == ["No finds have been reported that match those filters."]
+    choose(tab, "Excavation", "All excavations")
+    expect headlines(tab).contains("256 / in 6 groups")
   })
 }
