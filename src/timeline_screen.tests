@@ -169,3 +169,17 @@ test "a link to an excavation that has been removed doesn't call the archive emp
     expect headlines(tab).contains("256 / in 6 groups")
   })
 }
+
+// A link can outlive a region's spelling, the region itself, or an excavation's place in it.
+test "whatever a link asks for, each filter shows what the chart is using" {
+  set_time_limit(2m)
+  play(() => {
+    Archive { ann, dig, .. } = worked_archive()
+    (region, shown_region) = each(("", ""), ("KENT", "Kent"), ("Essex", "Essex"), ("Fife", "Fife"))
+    (excavation, tight) = (each("", copy dig, "gone"), each("100", "75"))
+    tab = ann.open_tab("/?region={region}&excavation={excavation}&tight={tight}")
+    expect ["Region", "Excavation", "Tight means within"].map(filter => tab.value(filter))
+      == [shown_region, excavation, tight]
+    expect not tab.screen().contains("nothing to chart yet")
+  })
+}
