@@ -1,4 +1,5 @@
-// The controls that say which finds are charted, and how.
+// The controls that say which finds are charted, and how. A link may ask for something that they
+// wouldn't offer, and each then adds it as an option, so that no filter applies unseen.
 import locale
 import unicode
 import ../../share/finds { Material }
@@ -13,20 +14,25 @@ pub view PlaceFilters(
   on.move,
 ) {
   live region_key = unicode.name_key(@region)
+  live spelled = regions.first_where(name => unicode.name_key(name) == @region_key) else @region
   live offered =
-    by_name(digs.filter(dig => @region == "" or unicode.name_key(dig.region) == @region_key))
+    by_name(digs.filter(dig => @region == "" or dig.region == @spelled or dig.id == @excavation))
 
   <label>
     "Region"
     <select
-      value={edit @region}
+      value={@spelled}
       on.change={
+        @region = value
         @excavation = ""
         on.move()
       }
     >
       <option value="">"All regions"</option>
       for name in regions { <option value={name}>{name}</option> }
+      if @region != "" and not regions.has(@spelled) {
+        <option value={@spelled}>{@spelled}</option>
+      }
     </select>
   </label>
   <label>
@@ -34,6 +40,9 @@ pub view PlaceFilters(
     <select value={edit @excavation} on.change={on.move()}>
       <option value="">"All excavations"</option>
       for dig in @offered { <option value={dig.id}>{dig.name}</option> }
+      if @excavation != "" and not digs.any(dig => dig.id == @excavation) {
+        <option value={@excavation}>"One that has been removed"</option>
+      }
     </select>
   </label>
 }
@@ -53,11 +62,15 @@ pub view MaterialFilter(edit material: Material?) {
   </label>
 }
 
+const usual_limits: List<Int> = [25, 50, 100, 200, 500, 1_000]
+
 pub view TightLimit(edit years: Int) {
+  live limits = if usual_limits.has(@years) { usual_limits } else { usual_limits + [@years] }
+
   <label>
     "Tight means within"
     <select value={edit @years}>
-      for limit in [25, 50, 100, 200, 500, 1_000] {
+      for limit in @limits {
         <option value="{limit}">"{limit.with_commas()} years"</option>
       }
     </select>

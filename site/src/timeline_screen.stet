@@ -75,7 +75,7 @@ view TimelineScreen(
       <PeakButtons peaks={@shown.peaks} chosen={chosen.period} on.choose={@period = value}/>
     </div>
     <PeakPanel bar={chosen} boxes={@shown.vague_boxes}/>
-  } else if @place == "" and @material is none {
+  } else if @region == "" and @excavation == "" and @material is none {
     <p class="empty">
       <span>
         "There's nothing to chart yet. A curator lists "
