@@ -183,3 +183,17 @@ test "whatever a link asks for, each filter shows what the chart is using" {
     expect not tab.screen().contains("nothing to chart yet")
   })
 }
+
+// Each half century has 6.576728499… of the tiles, which is on the edge of a millionth.
+test "a tie is called one even if its two bars round differently" {
+  play(() => {
+    Archive { ann, box, .. } = small_archive()
+    for group in [
+      report("Tiles", 78, 1, 593), report("Early", 5, 1, 50), report("Late", 5, 301, 350),
+    ] {
+      _ = ann.send(Server.groups.add(box, group))
+    }
+
+    expect ann.open_tab("/").is_visible("Joint busiest")
+  })
+}
