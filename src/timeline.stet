@@ -22,11 +22,12 @@ pub VagueBox is fields.Fields
 
 pub data Totals { objects: Int, tight_objects: Int, groups: Int, boxes: Int, examined_boxes: Int }
 
-// `chosen` is only none if there are no bars.
+// `chosen` is only none if there are no bars. `is_tie` says that the first two peaks are level.
 pub data Timeline {
   totals: Totals,
   bars: List<ShownBar>,
   peaks: List<Peak>,
+  is_tie: Bool,
   chosen: ShownBar?,
   vague_boxes: List<VagueBox>,
 }
@@ -89,6 +90,7 @@ fn timeline_of(db: State, wanted: Selection, period: Period?) -> Timeline {
       range: years_of(peak.first, peak.last),
       height: amount(peak.height),
     }),
+    is_tie: highest is [first, second, ..] and amount(first.height) == amount(second.height),
     chosen: chosen.map(bar => shown(bar)),
     vague_boxes: chosen.map(bar => vaguest(db, wanted, boxes, bar.period)) else [],
   }

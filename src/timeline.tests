@@ -1,7 +1,7 @@
 import calls { Seen }
 import server/scenarios { TestClient }
 import ../share/catalog { ExcavationDetails }
-import ../share/finds { Dating, Finds }
+import ../share/finds { Count, Dating, Finds }
 import ../share/years { between }
 import ./boxes { add_box }
 import ./excavations { add_excavation }
@@ -167,4 +167,26 @@ test "a half century with ten billion objects is charted" {
   expect shown.bars == [ShownBar { period: 0, tight: 0, vague: all, total: all }]
   expect shown.peaks.map(it => it.height) == [all]
     and shown.vague_boxes.map(it => it.vague) == [all]
+}
+
+type LateYear = Int where 51 <= it <= 2_000
+type Copies = Int where 1 <= it <= 600
+
+// Each copy rounds the same way, so many of them can move a bar by over a millionth.
+test "a chart that's the same BC as AD is a tie, until one object is added" (
+  count: Count,
+  a: LateYear,
+  b: LateYear,
+  copies: Copies,
+) {
+  set_time_limit(2m)
+  (first, last) = (min(a, b), max(a, b))
+  var groups = List.filled(copies, Evidence { count, range: between(first, last) })
+    + List.filled(copies, Evidence { count, range: between(-last, -first) })
+  level = timeline_of(holding(groups), Selection {}, none)
+  expect level.is_tie
+
+  year = level.peaks[1].range.earliest
+  groups.push(Evidence { count: 1, range: DateRange { earliest: year, latest: year } })
+  expect not timeline_of(holding(groups), Selection {}, none).is_tie
 }

@@ -95,7 +95,7 @@ view Headlines(shown: Timeline) {
     if shown.peaks.first() is some(top) {
       <div>
         <dt>
-          if shown.peaks.get(1)?.height == top.height { "Joint busiest" } else { "Busiest" }
+          if shown.is_tie { "Joint busiest" } else { "Busiest" }
         </dt>
         <dd>{top.range.label()}</dd>
         <dd>"{amount_text(top.height)} objects per half century"</dd>
