@@ -79,7 +79,8 @@ fn timeline_of(db: State, wanted: Selection, period: Period?) -> Timeline {
   bars = spread.chart(evidence, wanted.tight_years)
 
   // Each group's share of a bar may be out by up to a part, in either direction.
-  highest = peaks.highest(bars, slack: 2 * evidence.size, most: most_peaks)
+  slack = 2 * evidence.size
+  highest = peaks.highest(bars, slack, most: most_peaks)
   chosen = bars.first_where(bar => period == bar.period)
     else bars.first_where(bar => highest.first()?.first == bar.period)
 
@@ -90,7 +91,7 @@ fn timeline_of(db: State, wanted: Selection, period: Period?) -> Timeline {
       range: years_of(peak.first, peak.last),
       height: amount(peak.height),
     }),
-    is_tie: highest is [first, second, ..] and amount(first.height) == amount(second.height),
+    is_tie: highest is [first, second, ..] and (first.height - second.height).abs() <= slack,
     chosen: chosen.map(bar => shown(bar)),
     vague_boxes: chosen.map(bar => vaguest(db, wanted, boxes, bar.period)) else [],
   }
