@@ -1,6 +1,6 @@
 // Scenes in which people offer second datings and decide on them.
 import calls { Edit }
-import test_tabs { css }
+import test_tabs { css, role }
 import server/scenarios { becomes_true, wait }
 import ./excavations { table_rows }
 import ./groups { Archive, first_group, jars, report }
@@ -78,5 +78,21 @@ test "Accept is stopped once if the group has changed under the curator's eyes" 
     expect tab.has_text(css("body"), "has changed since") and tab.count(css(".group")) == 1
     tab.click("Accept bo's dating of Jars")
     expect tab.count(css(".group")) == 0
+  })
+}
+
+test "a curator's note is still there after a look at earlier decisions" {
+  play(() => {
+    Archive { curator, bo, box, .. } = archive_with_jars()
+    _ = redate(bo, box, 1, 50)
+    tab = curator.open_tab("/datings")
+    tab.type("Note on bo's dating of Jars", "I've seen the stamp.")
+    for label in ["Decided", "Waiting"] {
+      tab.click(role(:tab, label))
+      wait(1s)
+    }
+
+    tab.click("Accept bo's dating of Jars")
+    expect bo.send(Server.proposals.list(false))[0].decision?.note == "I've seen the stamp."
   })
 }
