@@ -96,3 +96,38 @@ test "a curator's note is still there after a look at earlier decisions" {
     expect bo.send(Server.proposals.list(false))[0].decision?.note == "I've seen the stamp."
   })
 }
+
+type Interruption = others_work | reload | other_screen | other_tabs
+
+// Stet puts typing back in its field, or else quotes it in a notice.
+test "reasons and notes outlast anything that isn't a Cancel" {
+  set_time_limit(2m)
+  play(() => {
+    Archive { curator, ann, bo, box, .. } = archive_with_jars()
+    _ = redate(bo, box, 1, 50)
+    (person, address, field) = each(
+      (copy curator, Text("/datings"), "Note on bo's dating of Jars"),
+      (curator, "/boxes/{box}", "Note on bo's dating of Jars"),
+      (bo, "/boxes/{box}", "What the dates rest on (optional)"),
+    )
+    tab = person.open_tab(address)
+    tab.type(field, "Stamped by Ateius")
+    wait(2s)
+    match each(Interruption.all) {
+      :others_work =>
+        _ = (redate(ann, box, 51, 100), ann.send(Server.groups.add(box, report("Lamps", 2, 1, 10))))
+      :reload => tab.reload()
+      :other_screen => {
+        tab.click(css("nav a", text: "Excavations"))
+        tab.back()
+      }
+      :other_tabs => for label in tab.texts(role(:tab)).reversed() {
+        tab.click(role(:tab, label))
+        wait(1s)
+      }
+    }
+
+    wait(15s)
+    expect tab.value(field) == "Stamped by Ateius" or tab.screen().contains("Stamped by Ateius")
+  })
+}
