@@ -11,10 +11,7 @@ table Tab | label: Str {
 }
 
 view DatingsScreen(edit show: Tab = :waiting) at "/datings" in Shell {
-  live listed = await Server.proposals.list(@show is :waiting)
-
-  // Just after a change of tab, the list is still the other tab's.
-  live shown = @listed.filter(proposal => (proposal.standing is :waiting) == (@show is :waiting))
+  live waiting = await Server.proposals.list(true)
 
   <title>"Second datings"</title>
   <header>
@@ -33,15 +30,18 @@ view DatingsScreen(edit show: Tab = :waiting) at "/datings" in Shell {
     view label(tab) { {tab.label} }
   </tabs.Tabs>
   <tabs.Panel id="datings">
-    if @show is :decided {
-      <DecidedTable listed={@shown}/>
-    } else if @shown.is_empty() {
-      <p class="empty">"Nothing is waiting for a decision."</p>
-    } else {
-      <div class="queue">
-        for proposal in @shown key proposal.question.id { <WaitingCard proposal={proposal}/> }
-      </div>
-    }
+    if @show is :decided { <DecidedTable/> }
+
+    // This is hidden and not removed, so that a note that's being written stays.
+    <div hidden={@show is :decided}>
+      if @waiting.is_empty() {
+        <p class="empty">"Nothing is waiting for a decision."</p>
+      } else {
+        <div class="queue">
+          for proposal in @waiting key proposal.question.id { <WaitingCard proposal={proposal}/> }
+        </div>
+      }
+    </div>
   </tabs.Panel>
 }
 

@@ -32,8 +32,9 @@ fn DecidedRow.new(proposal: ShownProposal) -> DecidedRow {
   }
 }
 
-pub view DecidedTable(listed: List<ShownProposal>) {
-  live rows = listed.map(proposal => DecidedRow(proposal))
+pub view DecidedTable() {
+  live decided = Server.proposals.list(false)
+  live rows = @decided.map(listed => listed.map(proposal => DecidedRow(proposal)))
   live columns = [
     column("description", "Group", cell_class: "wrap"),
     column("box_name", "Box", cell_class: "wrap"),
