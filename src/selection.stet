@@ -115,6 +115,9 @@ pub fn selected_chart(db: State, wanted: Selection) -> List<Bar> {
     == wanted_evidence(db, wanted).sum(group => group.count * parts_per_object)
   claim every bar in result { bar.adds_up(wanted_evidence(db, wanted), wanted.tight_years) }
 
+  // Otherwise one bar could stand in for another of the same height.
+  claim every i in 0..result.size { result[i].period == result[0].period + i }
+
   evidence = all_evidence(selected_boxes(db, wanted))
   proof spread.order_is_ignored(evidence, wanted_evidence(db, wanted), wanted.tight_years)
   spread.chart(evidence, wanted.tight_years)

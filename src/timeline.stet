@@ -70,6 +70,13 @@ fn timeline_of(db: State, wanted: Selection, period: Period?) -> Timeline {
       }
   }
 
+  // Whichever bar is chosen, the first peak begins at the busiest.
+  claim (result.peaks.first() is none) == saved.is_empty()
+  claim if result.peaks.first() is some(top) {
+    result.bars.any(it => it.period == top.range.earliest.period() and it.total == top.height)
+      and result.bars.all(it => 1_000 * (it.total - top.height) < 1_000 + 4 * saved.size)
+  }
+
   // The boxes that are listed are those that blur it.
   claim if result.chosen is some(bar) { is_ranking(result.vague_boxes, db, wanted, bar.period) }
 
