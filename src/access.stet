@@ -45,8 +45,8 @@ pub fn shelf(db: State, user: User, box_id: Str) -> Phrase {
   claim if user.role == Role.reader.rank() { result == "" }
 
   if not (may(user, :curate) or may(user, :examine)) { return "" }
-  stored = db.shelves.get(box_id) else return ""
-  stored.read(private_rows.read_as(stored.owner)) else ""
+  stored = db.shelves.get(box_id) else panic("a box is saved with its shelf")
+  stored.read(private_rows.read_as(stored.owner)) else panic("a row's owner can read it")
 }
 
 // ## Groups
