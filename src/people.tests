@@ -77,6 +77,23 @@ test "a curator can disable another, even the first, but not themselves" with sc
   })
 }
 
+test "two curators turn each other out at once, and one is left" with scenarios {
+  play(() => {
+    ((ann, ann_id), first) = (invited("ann", :curator), signed_in("curator"))
+    (first_id, is_demotion) = (id_of(ann, "curator"), each(true, false))
+    expect ann.send(Server.people.set_role(ann_id, :reader)) fails e and e.kind is :forbidden
+    simulate(only: [], () => {
+      replies = tasks.map_index(2, i => match i {
+        0 if is_demotion => ann.post_call(Server.people.set_role(first_id, :reader))
+        0 => ann.post_call(Server.people.set_disabled(first_id, true))
+        else => first.post_call(Server.people.set_disabled(ann_id, true))
+      })
+
+      expect replies.count(reply => reply.status() < 300) == 1
+    })
+  })
+}
+
 test "someone who is disabled can't sign in until they're enabled again" with scenarios {
   play(() => {
     ((_, id), curator) = (invited("ann", :specialist), signed_in("curator"))
