@@ -5,7 +5,13 @@ The brief is silent on these. Each has the answer that the app gives today.
 - **Where does tight end and vague begin?** A range of up to 100 years is tight. Whoever reads the chart can choose another limit, since what's vague for Roman coins is tight for flint.
 - **What is a box's vagueness?** It's how many vaguely dated objects the box puts into the chosen half century, so all the boxes together make up the vague part of that bar.
 - **How far back does the timeline go?** To 10,000 BC. Older finds are refused, since a chart by half century says nothing about them.
-- **May a curator date finds?** No. Someone who does both jobs needs two accounts.
+- **May a curator date finds?** No. Someone who does both jobs needs two accounts, and can then accept their own second dating, since the rules go by account.
+- **May a reporter who becomes a curator decide on a rival to their own first dating?** Yes, so they can decline every challenge to it. Forbidding that would leave such datings waiting in an archive with one curator.
+- **Does an invitation outlive the curator who sent it?** Yes, for its week. So a curator who is about to be disabled can come back under another address, unless someone withdraws that invitation under People. It could be withdrawn for them.
+- **May two excavations have the same name?** Yes, if their site codes differ. Their boxes then look alike in the lists, as two of "Mill Lane, box 1", and finds could be reported from the wrong one. Names could be unique, or be shown with the code.
+- **Do spaces inside a name count?** Yes, and so do invisible characters. A doubled space makes a second region that looks like the first, or lets the same objects be reported twice. Ignoring them would mean merging any such rows that are already saved.
+- **Which boxes blur a flat peak that's several half centuries wide?** Its button chooses the first half century, and lists that one's boxes. So it can say that nothing blurs AD 1–50 while the rest of the peak is vague. The list could cover the whole peak.
+- **Should "2,500 BC" be read as a year?** It's refused, and so are "120 C.E." and a pasted year with a no-break space. Years are saved as text by the same code, so reading more forms is a change to saved data, which may stop an earlier release from starting.
 
 ## Who may do what
 Nobody gets in without a curator's invitation, and a visitor sees only the sign-in form.
@@ -47,5 +53,6 @@ Nobody gets in without a curator's invitation, and a visitor sees only the sign-
 - Removing a group is stopped once if its finds or any of its datings have changed since the screen showed them.
 - A second dating needs a reason, and dates that differ from those in the chart. A specialist can have one waiting for each group.
 - Once a group has a second dating, even a declined one, its reporter changes its dates as anyone else would, by offering another.
-- Accepting one second dating leaves any others for that group waiting.
+- Accepting one second dating leaves any others for that group waiting. The next press on each of those is stopped once, since the dates that it would replace have changed.
+- Escape closes a dialog as Cancel does, and drops what was typed in it.
 - A curator can withdraw an invitation until it's accepted. Its link then stops working, and the address can be invited again.

@@ -12,8 +12,8 @@ const only_specialists = "Only a specialist can report or date finds."
 
 pub type Duty = curate | examine
 
-// A curator isn't a senior specialist. Keeping the duties apart means that it takes two people to
-// replace a dating.
+// A curator isn't a senior specialist. Keeping the duties apart means that it takes two accounts
+// to replace a dating.
 table duty_refusal(role: Role, duty: Duty) -> Str? {
   :curator    | :curate  => none
   _           | :curate  => only_curators
