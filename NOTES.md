@@ -2,11 +2,6 @@
 
 ## Open questions
 The brief is silent on these. Each has the answer that the app gives today.
-- **Where does tight end and vague begin?** A range of up to 100 years is tight. Whoever reads the chart can choose another limit, since what's vague for Roman coins is tight for flint.
-- **What is a box's vagueness?** It's how many vaguely dated objects the box puts into the chosen half century, so all the boxes together make up the vague part of that bar.
-- **How far back does the timeline go?** To 10,000 BC. Older finds are refused, since a chart by half century says nothing about them.
-- **May a curator date finds?** No. Someone who does both jobs needs two accounts, and can then accept their own second dating, since the rules go by account.
-- **May a reporter who becomes a curator decide on a rival to their own first dating?** Yes, so they can decline every challenge to it. Forbidding that would leave such datings waiting in an archive with one curator.
 - **Does an invitation outlive the curator who sent it?** Yes, for its week. So a curator who is about to be disabled can come back under another address, unless someone withdraws that invitation under People. It could be withdrawn for them.
 - **May two excavations have the same name?** Yes, if their site codes differ. Their boxes then look alike in the lists, as two of "Mill Lane, box 1", and finds could be reported from the wrong one. Names could be unique, or be shown with the code.
 - **Do spaces inside a name count?** Yes, and so do invisible characters. A doubled space makes a second region that looks like the first, or lets the same objects be reported twice. Ignoring them would mean merging any such rows that are already saved.
@@ -41,6 +36,14 @@ Nobody gets in without a curator's invitation, and a visitor sees only the sign-
 11. Readers never learn which shelf a box is on.
 
 ## Other rules that you'd notice
+The owner has settled these:
+- A dating is tight when its latest year is no more than the limit after its earliest, counting no year zero. The limit is 100 years unless the chart's reader chooses another, so AD 100–200 and 50 BC–AD 51 are tight. The count is still spread over all of the years, with both ends.
+- A box's vagueness is its number of vague objects.
+- The timeline begins at 10,000 BC, and older finds are refused.
+- Curators don't date finds. A reporter who becomes a curator may decide on a rival to their own first dating.
+- The rules go by account, so someone who has two can accept their own second dating.
+
+The rest:
 - A range includes both of its years, so 25 BC to AD 25 is 50 years.
 - Half centuries run 100–51 BC, 50–1 BC, AD 1–50, AD 51–100 and so on.
 - A year is typed as "50 BC", "50 BCE" or "-50", or as "AD 120", "120 CE" or "120". It can't be later than this year.
