@@ -61,10 +61,13 @@ pub fn DateRange.years(self) -> Int {
   @end() - @start()
 }
 
-// A range that's longer than this is vague, unless the chart's reader chooses another limit.
+// The limit on a tight range, unless the chart's reader chooses another.
 pub const usual_tight_years = 100
 
-pub fn DateRange.is_vague(self, tight_years: Int) -> Bool { @years() > tight_years }
+// People write round dates, so AD 100–200 is within 100 years, though it has 101.
+pub fn DateRange.is_vague(self, tight_years: Int) -> Bool {
+  @latest.position() - @earliest.position() > tight_years
+}
 
 // Returns the shortest range that covers this one and all the others.
 pub fn DateRange.widened_to(self, others: [DateRange]) -> DateRange {

@@ -24,6 +24,13 @@ expect between(-25, 25).years() == 50
 expect between(-100, -1).years() == 100
 expect between(79, 79).years() == 1
 
+test "a range is tight if it ends no more than the limit after it begins" {
+  (earliest, last_tight, limit) =
+    each((100, 200, 100), (-50, 51, 100), (-200, -100, 100), (70, 120, 50))
+  expect not between(earliest, last_tight).is_vague(limit)
+  expect between(earliest, last_tight + 1).is_vague(limit)
+}
+
 expect between(-100, -51).label() == "100–51 BC"
 expect between(-25, 25).label() == "25 BC–AD 25"
 expect between(43, 410).label() == "AD 43–410"

@@ -33,7 +33,12 @@ test "a specialist reports a group, corrects it and removes it" {
     tab.click("Correct Amphorae")
     tab.type("Latest date", "AD 76")
     tab.click("Save")
-    expect tab.texts(css(".range")) == ["25 BC–AD 76 101 years, vague"]
+    expect tab.texts(css(".range")) == ["25 BC–AD 76 101 years, tight"]
+
+    tab.click("Correct Amphorae")
+    tab.type("Latest date", "AD 77")
+    tab.click("Save")
+    expect tab.texts(css(".range")) == ["25 BC–AD 77 102 years, vague"]
 
     tab.click("Remove Amphorae")
     tab.click("Remove")

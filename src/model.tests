@@ -258,7 +258,10 @@ fn Lot.share(self, period: Int) -> Int {
   periods.count(it => it == period) * @finds.count * 1_000_000 / periods.size
 }
 
-fn Lot.is_vague(self, wanted: Selection) -> Bool { @periods_by_year().size > wanted.tight_years }
+// Each year after the earliest counts toward the limit.
+fn Lot.is_vague(self, wanted: Selection) -> Bool {
+  @periods_by_year()[1..].size > wanted.tight_years
+}
 
 fn plain_bars(lots: [Lot], wanted: Selection) -> List<ShownBar> {
   reached = lots.flat_map(lot => lot.periods_by_year())
@@ -343,7 +346,7 @@ test "the server agrees with a plain model of the archive" (seed: u32) {
         region: pick(edit dice, ["", "", "Kent", "Essex"]),
         excavation_id: pick(edit dice, ["", "", model.crates[0].dig]),
         material: pick(edit dice, [none, some(Material.pottery), some(Material.coins)]),
-        tight_years: pick(edit dice, [50, 100, 200]),
+        tight_years: pick(edit dice, [48, 49, 50, 98, 99, 100, 200]),
       }
 
       model.check_timeline(viewer, wanted, dice.below(10) - 4)

@@ -52,7 +52,7 @@ pub spec fn Bar.adds_up(self, groups: [Evidence], tight_years: Int) -> Bool {
 }
 
 pub spec fn Evidence.vague_share(self, period: Period, tight_years: Int) -> Int {
-  if @range.years() > tight_years { @share(period) } else { 0 }
+  if @range.years() - 1 > tight_years { @share(period) } else { 0 }
 }
 
 pub fn bar(groups: [Evidence], period: Period, tight_years: Int) -> Bar {

@@ -17,8 +17,8 @@ test "a range that crosses from BC to AD skips the year zero" {
 }
 
 test "a range is tight up to the limit, and vague beyond it" {
-  expect chart([finds(10, 1, 100), finds(101, 1, 101)], 100)
-    == [objects(0, 5, 50), objects(1, 5, 50), objects(2, 0, 1)]
+  expect chart([finds(10, 1, 100), finds(101, 1, 101), finds(102, 1, 102)], 100)
+    == [objects(0, 55, 50), objects(1, 55, 50), objects(2, 1, 2)]
 }
 
 test "a gap between groups has empty bars" {

@@ -55,7 +55,7 @@ fn timeline_of(db: State, wanted: Selection, period: Period?) -> Timeline {
   claim result.totals.groups == saved.size
   claim result.totals.objects == saved.sum(group => group.count)
   claim result.totals.tight_objects
-    == saved.sum(group => if group.range.years() <= limit { group.count } else { 0 })
+    == saved.sum(group => if group.range.years() - 1 <= limit { group.count } else { 0 })
 
   // The chosen bar is the one that was asked for, or else the busiest, give or take rounding.
   claim (result.chosen is none) == saved.is_empty()
@@ -131,7 +131,7 @@ fn shown(bar: Bar) -> ShownBar {
 
 fn totals(boxes: [SelectedBox], evidence: [Evidence], tight_years: Int) -> Totals {
   claim result.tight_objects
-    == evidence.sum(group => if group.range.years() <= tight_years { group.count } else { 0 })
+    == evidence.sum(group => if group.range.years() - 1 <= tight_years { group.count } else { 0 })
 
   tight = evidence.filter(group => not group.range.is_vague(tight_years))
   Totals {

@@ -1,6 +1,6 @@
-import test_tabs
+import test_tabs { css }
 import server/scenarios { anonymous }
-import ./groups { Archive, report }
+import ./groups { Archive, report, small_archive }
 import ./main { play }
 import ./timeline { worked_archive }
 
@@ -26,5 +26,22 @@ test "the sheet has the chart that's on the screen, unrounded" with scenarios, t
     tab.visit("/")
     unfiltered = tab.attribute("Download the figures", "href") else panic("there's no link")
     expect ann.get(unfiltered).contains("AD 101–150,101,150,9.000000000,55.000000000,64.000000000")
+  })
+}
+
+test "round dates are tight, and spread over both of their ends" with scenarios, test_tabs {
+  play(() => {
+    Archive { ann, box, .. } = small_archive()
+    _ = ann.send(Server.groups.add(box, report("Jars", 101, 100, 200)))
+    tab = ann.open_tab("/")
+    expect tab.count(css(".bar")) == 3
+    expect tab.is_visible("AD 51–100: 1.0 objects (1.0 tight, 0.0 vague)")
+    expect tab.is_visible("AD 101–150: 50.0 objects (50.0 tight, 0.0 vague)")
+    expect tab.is_visible("AD 151–200: 50.0 objects (50.0 tight, 0.0 vague)")
+    expect ann.get("/timeline.csv").body.replace("\"", "").lines()[1..] == [
+      "AD 51–100,51,100,1.000000000,0.000000000,1.000000000",
+      "AD 101–150,101,150,50.000000000,0.000000000,50.000000000",
+      "AD 151–200,151,200,50.000000000,0.000000000,50.000000000",
+    ]
   })
 }
