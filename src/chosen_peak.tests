@@ -2,6 +2,7 @@
 import test_tabs { BrowserTab, css }
 import server/scenarios { wait }
 import ../share/finds { Report }
+import ../share/years { between }
 import ./boxes { add_box }
 import ./excavations { add_excavation, table_rows }
 import ./groups { Archive, report, small_archive }
@@ -52,5 +53,57 @@ test "the largest cause and a waiting dating go by all of the chosen half centur
 
     press(tab, "AD 1–50: 70.0 objects (0.0 tight, 70.0 vague)")
     expect table_rows(tab) == ["Mill Lane, box A | Jars (120), AD 1–150 | 70.0 | 100%"]
+  })
+}
+
+// A lot has a box to itself, and puts ten objects into each of its half centuries, so most peaks
+// are flat. One that has more than two is vague.
+type Start = Int where 0 <= it <= 9
+type Width = Int where 1 <= it <= 5
+data Lot { start: Start, width: Width }
+type Lots = List<Lot> where 1 <= it.size <= 6
+
+fn Lot.objects_in(self, first: Int, last: Int) -> Int {
+  10 * max(0, min(last + 1, @start + @width) - max(first, @start))
+}
+
+fn expect_panel(tab: BrowserTab, lots: [Lot], first: Int, last: Int) {
+  var rows = List<Text>(), vague = 0
+  for i, lot in lots {
+    objects = lot.objects_in(first, last)
+    if lot.width <= 2 or objects == 0 { continue }
+    rows.push("Mill Lane, box L{i}: {objects}.0")
+    vague += objects
+  }
+
+  shown = table_rows(tab).map(row => row.split_text(" | ").list()).map(it => "{it[0]}: {it[2]}")
+  expect shown.sorted() == rows
+
+  total = lots.sum(lot => lot.objects_in(first, last))
+  summary = if vague == 0 { "All of its {total}.0" } else { "{vague}.0 of its {total}.0" }
+  expect tab.has_text(css(".peak"), summary)
+  expect heading(tab) == "What blurs {between(50 * first + 1, 50 * last + 50).label()}"
+  expect tab.count(css(".bar.chosen")) == last - first + 1
+}
+
+test "each peak's button explains all of the years that it names" (lots: Lots) {
+  set_time_limit(2m)
+  play(() => {
+    Archive { curator, ann, dig, .. } = small_archive()
+    for i, lot in lots {
+      group = report("Tiles", 10 * lot.width, 50 * lot.start + 1, 50 * (lot.start + lot.width))
+      _ = ann.send(Server.groups.add(add_box(curator, dig, "L{i}"), group))
+    }
+
+    tab = ann.open_tab("/")
+    for i, label in tab.texts(css(".peaks button")) {
+      years =
+        label.replace("AD ", "").split_text("–").list().map(it => it.to_int() else panic("{it}"))
+      (first, last) = (years[0] / 50, years[1] / 50 - 1)
+      if i == 0 { expect_panel(tab, lots, first, last) }
+      press(tab, label)
+      expect_panel(tab, lots, first, last)
+      expect tab.texts(css(".peaks [aria-pressed=true]")) == [label]
+    }
   })
 }

@@ -80,6 +80,15 @@ fn timeline_of(db: State, wanted: Selection, period: Period?) -> Timeline {
   // The boxes that are listed are those that blur it.
   claim if result.chosen is some(bar) { is_ranking(result.vague_boxes, db, wanted, bar.period) }
 
+  // Until something is picked, no vague find that may be from the first peak's years goes unlisted.
+  claim if period is none and result.peaks.first() is some(top) {
+    every group in wanted_groups(db, wanted) {
+      if blurs(group.evidence.range, top.range, limit) {
+        result.vague_boxes.any(box => db.groups.row(group.id)?.box_id == box.id)
+      }
+    }
+  }
+
   boxes = selected_boxes(db, wanted)
   evidence = all_evidence(boxes)
   proof spread.order_is_ignored(evidence, saved, limit)
@@ -102,6 +111,12 @@ fn timeline_of(db: State, wanted: Selection, period: Period?) -> Timeline {
     chosen: chosen.map(bar => shown(bar)),
     vague_boxes: chosen.map(bar => vaguest(db, wanted, boxes, bar.period)) else [],
   }
+}
+
+spec fn blurs(dating: DateRange, peak: DateRange, tight_years: Int) -> Bool {
+  dating.years() - 1 > tight_years
+    and dating.earliest.number <= peak.latest.number
+    and peak.earliest.number <= dating.latest.number
 }
 
 // Whether an amount is a number of parts, to the nearest millionth of an object.
