@@ -5,7 +5,6 @@ The brief is silent on these. Each has the answer that the app gives today.
 - **Does an invitation outlive the curator who sent it?** Yes, for its week. So a curator who is about to be disabled can come back under another address, unless someone withdraws that invitation under People. It could be withdrawn for them.
 - **May two excavations have the same name?** Yes, if their site codes differ. Their boxes then look alike in the lists, as two of "Mill Lane, box 1", and finds could be reported from the wrong one. Names could be unique, or be shown with the code.
 - **Do spaces inside a name count?** Yes, and so do invisible characters. A doubled space makes a second region that looks like the first, or lets the same objects be reported twice. Ignoring them would mean merging any such rows that are already saved.
-- **Which boxes blur a flat peak that's several half centuries wide?** Its button chooses the first half century, and lists that one's boxes. So it can say that nothing blurs AD 1–50 while the rest of the peak is vague. The list could cover the whole peak.
 - **Should "2,500 BC" be read as a year?** It's refused, and so are "120 C.E." and a pasted year with a no-break space. Years are saved as text by the same code, so reading more forms is a change to saved data, which may stop an earlier release from starting.
 
 ## Who may do what
@@ -34,6 +33,7 @@ Nobody gets in without a curator's invitation, and a visitor sees only the sign-
 9. Only a curator changes the list of excavations and boxes.
 10. Nothing is left dangling: every box has its excavation, every group its box, and every second dating its group.
 11. Readers never learn which shelf a box is on.
+12. The listed boxes together make up exactly the vague part of the chosen half centuries.
 
 ## Other rules that you'd notice
 The owner has settled these:
@@ -49,9 +49,10 @@ The rest:
 - A year is typed as "50 BC", "50 BCE" or "-50", or as "AD 120", "120 CE" or "120". It can't be later than this year.
 - A group has from 1 to 100,000 objects.
 - Figures on screen are rounded to a tenth, so they may not add up to the total. The downloaded sheet's do.
-- Any bar can be chosen as the peak. Until one is, it's the busiest, or the earliest of those that tie.
+- A peak's button chooses all of its half centuries, and a bar chooses itself alone. Until something is picked, the first peak is chosen. That's the busiest, or the earliest of those that tie.
+- The address keeps what was picked. If new finds or any filter change the chart, those half centuries that are still in it stay chosen, or the first peak if none is.
 - No two excavations share a site code, no two boxes of an excavation share a label, and no two groups in a box share a material and a description. Capitals and outer spaces don't count, in those or in a region's name. Lists and filters spell a region as its first excavation does.
-- A box's "Largest cause" is the vaguely dated group that puts the most into the chosen half century. "Dating waiting" is shown only if a group that blurs that half century has one.
+- A box's "Largest cause" is the vaguely dated group that puts the most into the chosen half centuries together. "Dating waiting" is shown only if a group that blurs one of them has one.
 - An excavation can't be removed while it has boxes, nor a box while it has finds.
 - Removing a group is stopped once if its finds or any of its datings have changed since the screen showed them.
 - A second dating needs a reason, and dates that differ from those in the chart. A specialist can have one waiting for each group.

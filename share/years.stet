@@ -112,3 +112,13 @@ pub fn years_of(first: Period, last: Period) -> DateRange {
 }
 
 pub fn period_label(period: Period) -> Text { years_of(period, period).label() }
+
+// A run of half centuries. Both ends count.
+pub data Span { first: Period, last: Period } where first <= last
+
+pub fn Span.has(self, period: Period) -> Bool { @first <= period <= @last }
+
+pub fn Span.label(self) -> Text { years_of(@first, @last).label() }
+
+// The half centuries that a range reaches into.
+pub fn DateRange.span(self) -> Span { Span { first: @earliest.period(), last: @latest.period() } }

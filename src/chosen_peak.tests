@@ -39,6 +39,86 @@ test "a wide peak lists a box that blurs only its later half centuries" {
   })
 }
 
+// The bars from 50 BC have 10, 10, 100, 100, 100 and 100 objects.
+fn late_peak() -> Archive {
+  in_a = [report("Jars", 30, -50, 100), report("Coins", 90, 51, 100, :coins)]
+  two_boxes(in_a, [report("Tiles", 300, 101, 250, :building)]).0
+}
+
+test "the first peak is chosen until a bar is, and its button and its address bring it back" {
+  play(() => {
+    ann = late_peak().ann
+    tab = ann.open_tab("/")
+    both: List<Text> = [
+      "Quay, box B | Tiles (300), AD 101–250 | 300.0 | 97%",
+      "Mill Lane, box A | Jars (30), 50 BC–AD 100 | 10.0 | 3%",
+    ]
+    expect heading(tab) == "What blurs AD 51–250" and table_rows(tab) == both
+    expect tab.has_text(css(".peak"), "310.0 of its 400.0 objects (78%) are vaguely dated.")
+    expect tab.texts(css(".chosen .edge")) == ["AD 50", "AD 100", "AD 150", "AD 200"]
+    expect tab.count(css(".bar [aria-current=true]")) == 4
+
+    press(tab, "AD 51–100: 100.0 objects (90.0 tight, 10.0 vague)")
+    expect table_rows(tab) == ["Mill Lane, box A | Jars (30), 50 BC–AD 100 | 10.0 | 100%"]
+    expect tab.address() == "/?period=1" and tab.count(css(".peaks [aria-pressed=true]")) == 0
+
+    press(tab, "AD 51–250")
+    expect table_rows(tab) == both and tab.address() == "/?period=1&through=4"
+    expect table_rows(ann.open_tab(tab.address())) == both
+  })
+}
+
+test "a link chooses those of its half centuries that are in the chart, or else the first peak" {
+  play(() => {
+    (query, years) = each(
+      ("period=1", "AD 51–100"),
+      ("period=-1&through=1", "50 BC–AD 100"),
+      ("period=-9&through=0", "50 BC–AD 50"),
+      ("period=4&through=199", "AD 201–250"),
+      ("period=5&through=9", "AD 51–250"),
+      ("period=3&through=2", "AD 51–250"),
+      ("through=0", "AD 51–250"),
+    )
+    expect heading(late_peak().ann.open_tab("/?{query}")) == "What blurs {years}"
+  })
+}
+
+test "whichever filter changes the chart, the half centuries that are still in it stay chosen" {
+  play(() => {
+    tab = late_peak().ann.open_tab("/?period=0&through=2")
+    (filter, option, years) = each(
+      ("Region", "Essex", "AD 101–150"),
+      ("Excavation", "Mill Lane", "AD 1–100"),
+      ("Material", "Coins", "AD 51–100"),
+    )
+    tab.type(filter, option)
+    wait(1s)
+    expect heading(tab) == "What blurs {years}"
+  })
+}
+
+test "a bar that's all that's left of a choice can still be chosen alone" {
+  play(() => {
+    tab = late_peak().ann.open_tab("/?material=coins&period=0&through=2")
+    press(tab, "AD 51–100: 90.0 objects (90.0 tight, 0.0 vague)")
+    tab.type("Material", "All materials")
+    wait(1s)
+    expect heading(tab) == "What blurs AD 51–100"
+  })
+}
+
+test "new finds move the choice to the first peak, until something is picked" {
+  play(() => {
+    Archive { ann, box, .. } = late_peak()
+    (following, picking) = (ann.open_tab("/"), ann.open_tab("/"))
+    press(picking, "AD 51–250")
+    _ = ann.send(Server.groups.add(box, report("Nails", 1_000, 301, 400)))
+    wait(15s)
+    expect heading(following) == "What blurs AD 301–400"
+    expect heading(picking) == "What blurs AD 51–250"
+  })
+}
+
 test "the largest cause and a waiting dating go by all of the chosen half centuries" {
   play(() => {
     in_a = [report("Jars", 120, 1, 150), report("Bowls", 180, 1, 300)]

@@ -4,7 +4,7 @@ import calls { Edit, Seen }
 import random
 import server/scenarios { TestClient, kill, start }
 import ../share/finds { Dating, Finds, Material, Report }
-import ../share/years { DateRange, between }
+import ../share/years { DateRange, Span, between }
 import ./account { signed_in }
 import ./boxes { add_box }
 import ./excavations { add_excavation }
@@ -14,7 +14,7 @@ import ./people { invited }
 import ./proposals { Question, Standing }
 import ./roles { Role }
 import ./selection { Selection }
-import ./timeline { ShownBar, Totals, VagueBox }
+import ./timeline { Chosen, ShownBar, Totals, VagueBox }
 
 with scenarios
 
@@ -258,6 +258,8 @@ fn Lot.share(self, period: Int) -> Int {
   periods.count(it => it == period) * @finds.count * 1_000_000 / periods.size
 }
 
+fn Lot.share_of(self, bars: [ShownBar]) -> Int { bars.sum(bar => @share(bar.period)) }
+
 // Each year after the earliest counts toward the limit.
 fn Lot.is_vague(self, wanted: Selection) -> Bool {
   @periods_by_year()[1..].size > wanted.tight_years
@@ -275,7 +277,23 @@ fn plain_bars(lots: [Lot], wanted: Selection) -> List<ShownBar> {
   bars
 }
 
-fn Model.check_timeline(self, viewer: Person, wanted: Selection, period: Int?) {
+// The picked bars that the chart has, or else the earliest run of the tallest.
+fn plain_choice(bars: [ShownBar], picked: Span?) -> List<ShownBar> {
+  kept = bars.filter(bar => picked is some(span) and span.first <= bar.period <= span.last)
+  if not kept.is_empty() { return kept }
+  var peak = List<ShownBar>()
+  for bar in bars {
+    if bars.all(it => it.total <= bar.total) {
+      peak.push(bar)
+    } else if not peak.is_empty() {
+      break
+    }
+  }
+
+  peak
+}
+
+fn Model.check_timeline(self, viewer: Person, wanted: Selection, picked: Span?) {
   crates = @crates.filter(it => {
     ["", it.region].has(wanted.region) and ["", it.dig].has(wanted.excavation_id)
   })
@@ -283,7 +301,7 @@ fn Model.check_timeline(self, viewer: Person, wanted: Selection, period: Int?) {
   lots = @lots.filter(
     it => crates.has(it.crate) and (wanted.material else it.finds.material) == it.finds.material
   )
-  shown = viewer.client.send(Server.timeline.show(wanted, period))
+  shown = viewer.client.send(Server.timeline.show(wanted, picked))
   expect shown.totals == Totals {
     objects: lots.sum(it => it.finds.count),
     tight_objects: lots.filter(it => not it.is_vague(wanted)).sum(it => it.finds.count),
@@ -293,24 +311,27 @@ fn Model.check_timeline(self, viewer: Person, wanted: Selection, period: Int?) {
   }
 
   bars = plain_bars(lots, wanted)
-  busiest = bars.first_where(bar => bars.all(other => other.total <= bar.total))
   expect shown.bars == bars
-  expect shown.chosen == (bars.first_where(bar => period == bar.period) else busiest)
+  chosen = plain_choice(bars, picked)
+  expect shown.chosen == chosen.first().map(first => Chosen {
+    span: Span { first: first.period, last: chosen[chosen.size - 1].period },
+    vague: chosen.sum(bar => bar.vague),
+    total: chosen.sum(bar => bar.total),
+  })
 
-  chosen = shown.chosen else return
-  causes = lots.filter(it => it.is_vague(wanted) and it.share(chosen.period) > 0)
-  expect shown.vague_boxes.sum(box => box.vague) == chosen.vague
+  causes = lots.filter(it => it.is_vague(wanted) and it.share_of(chosen) > 0)
+  expect shown.vague_boxes.sum(box => box.vague) == chosen.sum(bar => bar.vague)
   expect shown.vague_boxes.size == crates.count(crate => causes.any(it => it.crate == crate))
   expect shown.vague_boxes == shown.vague_boxes.sorted_by(box => -box.vague)
   for box in shown.vague_boxes {
-    check_row(box, causes.filter(it => it.crate.id == box.id), chosen.period)
+    check_row(box, causes.filter(it => it.crate.id == box.id), chosen)
   }
 }
 
-fn check_row(box: VagueBox, causes: [Lot], period: Int) {
+fn check_row(box: VagueBox, causes: [Lot], chosen: [ShownBar]) {
   named = causes.first_where(it => box.main_cause.starts_with("{it.finds.description} ("))
-  expect named?.share(period) == causes.map(it => it.share(period)).max()
-  expect box.vague == causes.sum(it => it.share(period))
+  expect named?.share_of(chosen) == causes.map(it => it.share_of(chosen)).max()
+  expect box.vague == causes.sum(it => it.share_of(chosen))
   expect box.has_waiting == causes.any(lot => lot.seconds.any(it => it.standing is :waiting))
 }
 
@@ -349,7 +370,9 @@ test "the server agrees with a plain model of the archive" (seed: u32) {
         tight_years: pick(edit dice, [48, 49, 50, 98, 99, 100, 200]),
       }
 
-      model.check_timeline(viewer, wanted, dice.below(10) - 4)
+      first = dice.below(14) - 6
+      last = first + pick(edit dice, [0, 0, 1, 3, 12])
+      model.check_timeline(viewer, wanted, Span { first, last })
     }
   })
 }

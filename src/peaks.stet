@@ -10,8 +10,8 @@ pub data Plateau { first: Period, last: Period, height: i128 }
 pub fn highest(bars: [Bar], slack: Int, most: Int) -> List<Plateau> {
   require slack >= 0
 
-  // Each peak has the height of the bar that it begins at.
-  claim every peak in result { starts_at_bar(peak, bars) }
+  // Each peak begins and ends at a bar, and has the height of the first.
+  claim every peak in result { lies_on_bars(peak, bars) }
 
   // A chart that begins with something has a peak, and no bar stands clearly above the first.
   claim if most > 0 and bars.first() is some(start) and start.tight + start.vague > 0 {
@@ -21,7 +21,7 @@ pub fn highest(bars: [Bar], slack: Int, most: Int) -> List<Plateau> {
   var remaining = summits(plateaus(bars, slack)), found = List<Plateau>()
   spec all = remaining
   while found.size < most {
-    invariant every peak in remaining { starts_at_bar(peak, bars) }
+    invariant every peak in remaining { lies_on_bars(peak, bars) }
     invariant if found.is_empty() { identical(remaining, all) }
     invariant if found.first() is some(first) {
       all.all(peak => peak.height <= first.height + slack)
@@ -35,10 +35,9 @@ pub fn highest(bars: [Bar], slack: Int, most: Int) -> List<Plateau> {
   found
 }
 
-spec fn starts_at_bar(run: Plateau, bars: [Bar]) -> Bool {
-  any bar in bars {
-    bar.period == run.first and bar.tight + bar.vague == run.height
-  }
+spec fn lies_on_bars(run: Plateau, bars: [Bar]) -> Bool {
+  bars.any(bar => bar.period == run.first and bar.tight + bar.vague == run.height)
+    and bars.any(bar => bar.period == run.last)
 }
 
 spec fn is_stepped(runs: [Plateau]) -> Bool {
@@ -47,7 +46,7 @@ spec fn is_stepped(runs: [Plateau]) -> Bool {
 
 fn plateaus(bars: [Bar], slack: Int) -> List<Plateau> {
   require slack >= 0
-  claim every run in result { starts_at_bar(run, bars) }
+  claim every run in result { lies_on_bars(run, bars) }
   claim every bar in bars {
     result.any(run => bar.tight + bar.vague <= run.height + slack)
   }

@@ -172,7 +172,9 @@ spec fn as_saved(id: Text, group: Group) -> SelectedGroup {
   SelectedGroup { id, description: group.finds.description, evidence }
 }
 
-spec fn all_groups(boxes: [SelectedBox]) -> [SelectedGroup] { boxes.flat_map(box => box.groups) }
+pub spec fn all_groups(boxes: [SelectedBox]) -> [SelectedGroup] {
+  boxes.flat_map(box => box.groups)
+}
 
 // Whether a list has each saved group that `belongs`, once and as it's saved, and nothing else.
 spec fn lists_once(db: State, listed: [SelectedGroup], belongs: fn(Text, Group) -> Bool) -> Bool {

@@ -3,7 +3,7 @@
 // Objects are counted in whole parts, and not in floating point, so that rounding can move a part
 // to the next half century but can never make or lose one.
 import ../share/finds { Count }
-import ../share/years { DateRange, Period, period_years }
+import ../share/years { DateRange, Period, Span, period_years }
 
 pub const parts_per_object = 1_000_000_000
 
@@ -34,6 +34,24 @@ pub fn Evidence.share(self, period: Period) -> Int {
   @parts_before(period + 1) - @parts_before(period)
 }
 
+// How many of its parts fall in a run of periods.
+pub fn Evidence.share_in(self, span: Span) -> Int {
+  claim result == @shares_up_to(span.first, span.last)
+  claim result >= 0
+  claim (result > 0)
+    == (@range.earliest.period() <= span.last and span.first <= @range.latest.period())
+
+  @parts_before(span.last + 1) - @parts_before(span.first)
+}
+
+// What it puts into each of those periods' bars, added up.
+spec fn Evidence.shares_up_to(self, first: Period, last: Period) -> Int {
+  decreases last - first
+  claim if first <= last { result == @parts_before(last + 1) - @parts_before(first) }
+
+  @share(last) + if last <= first { 0 } else { @shares_up_to(first, last - 1) }
+}
+
 // This goes by the years as they're written, so that it doesn't share the code's positions.
 spec fn years_in_common(range: DateRange, period: Int) -> Int {
   first = if period < 0 { 50 * period } else { 50 * period + 1 }
@@ -53,6 +71,10 @@ pub spec fn Bar.adds_up(self, groups: [Evidence], tight_years: Int) -> Bool {
 
 pub spec fn Evidence.vague_share(self, period: Period, tight_years: Int) -> Int {
   if @range.years() - 1 > tight_years { @share(period) } else { 0 }
+}
+
+pub spec fn Evidence.vague_share_in(self, span: Span, tight_years: Int) -> Int {
+  if @range.years() - 1 > tight_years { @share_in(span) } else { 0 }
 }
 
 pub fn bar(groups: [Evidence], period: Period, tight_years: Int) -> Bar {

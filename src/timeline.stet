@@ -1,8 +1,8 @@
-// The chart, its peaks, and the boxes that make a chosen half century vague.
+// The chart, its peaks, and the boxes that make the chosen half centuries vague.
 import fields
 import server/backend { User }
 import ../share/amounts { Amount, one_object }
-import ../share/years { DateRange, Period, years_of }
+import ../share/years { DateRange, Period, Span, years_of }
 import ./peaks
 import ./selection {
   SelectedBox, SelectedGroup, Selection, all_evidence, selected_boxes, wanted_evidence,
@@ -14,7 +14,10 @@ import ./state { State }
 pub data ShownBar { key period: Period, tight: Amount, vague: Amount, total: Amount }
 pub data Peak { range: DateRange, height: Amount }
 
-// `vague` is what the box adds to the vague part of the chosen bar, and `main_cause` describes the
+// The chosen half centuries, and what their bars add up to.
+pub data Chosen { span: Span, vague: Amount, total: Amount }
+
+// `vague` is what the box adds to the vague part of the chosen bars, and `main_cause` describes the
 // group that adds the most of that.
 pub data VagueBox { key id: Text, name: Text, vague: Amount, main_cause: Text, has_waiting: Bool }
 
@@ -28,18 +31,18 @@ pub data Timeline {
   bars: List<ShownBar>,
   peaks: List<Peak>,
   is_tie: Bool,
-  chosen: ShownBar?,
+  chosen: Chosen?,
   vague_boxes: List<VagueBox>,
 }
 
 const most_peaks = 4
 
-// If `period` is none, or isn't in the chart, the busiest half century is chosen.
-export query show(_: User, db: State, wanted: Selection, period: Period?) -> Timeline {
-  timeline_of(db, wanted, period)
+// Chooses those of the `picked` half centuries that are in the chart, or else the first peak.
+export query show(_: User, db: State, wanted: Selection, picked: Span?) -> Timeline {
+  timeline_of(db, wanted, picked)
 }
 
-fn timeline_of(db: State, wanted: Selection, period: Period?) -> Timeline {
+fn timeline_of(db: State, wanted: Selection, picked: Span?) -> Timeline {
   spec saved = wanted_evidence(db, wanted)
   spec limit = wanted.tight_years
 
@@ -57,31 +60,33 @@ fn timeline_of(db: State, wanted: Selection, period: Period?) -> Timeline {
   claim result.totals.tight_objects
     == saved.sum(group => if group.range.years() - 1 <= limit { group.count } else { 0 })
 
-  // The chosen bar is the one that was asked for, or else the busiest, give or take rounding.
+  // The chosen bars are those that were picked, or the whole first peak if the chart has none.
   claim (result.chosen is none) == saved.is_empty()
-  claim if result.chosen is some(bar) {
-    result.bars.has(bar)
-      and if result.bars.any(it => period == it.period) {
-        period == bar.period
+  claim if result.chosen is some(chosen) {
+    result.bars.any(it => it.period == chosen.span.first)
+      and result.bars.any(it => it.period == chosen.span.last)
+      and if picked is some(span) and result.bars.any(it => span.has(it.period)) {
+        result.bars.all(it => chosen.span.has(it.period) == span.has(it.period))
       } else {
-        result.peaks.first()?.range.earliest.period() == bar.period
-          and result.peaks.first()?.height == bar.total
-          and result.bars.all(it => 1_000 * (it.total - bar.total) < 1_000 + 4 * saved.size)
+        result.peaks.first()?.range.span() == chosen.span
       }
   }
 
-  // Whichever bar is chosen, the first peak begins at the busiest.
+  claim if result.chosen is some(chosen) { chosen.shows(saved, limit) }
+
+  // Whichever bars are chosen, the first peak begins at the busiest.
   claim (result.peaks.first() is none) == saved.is_empty()
   claim if result.peaks.first() is some(top) {
     result.bars.any(it => it.period == top.range.earliest.period() and it.total == top.height)
       and result.bars.all(it => 1_000 * (it.total - top.height) < 1_000 + 4 * saved.size)
   }
 
-  // The boxes that are listed are those that blur it.
-  claim if result.chosen is some(bar) { is_ranking(result.vague_boxes, db, wanted, bar.period) }
+  // The boxes that are listed are those that blur the chosen bars, and make up all that's vague.
+  claim if result.chosen is some(it) { is_ranking(result.vague_boxes, db, wanted, it.span) }
+  claim if result.chosen is some(it) { is_whole(result.vague_boxes, db, wanted, it.span) }
 
   // Until something is picked, no vague find that may be from the first peak's years goes unlisted.
-  claim if period is none and result.peaks.first() is some(top) {
+  claim if picked is none and result.peaks.first() is some(top) {
     every group in wanted_groups(db, wanted) {
       if blurs(group.evidence.range, top.range, limit) {
         result.vague_boxes.any(box => db.groups.row(group.id)?.box_id == box.id)
@@ -97,8 +102,8 @@ fn timeline_of(db: State, wanted: Selection, period: Period?) -> Timeline {
   // Each group's share of a bar may be out by up to a part, in either direction.
   slack = 2 * evidence.size
   highest = peaks.highest(bars, slack, most: most_peaks)
-  chosen = bars.first_where(bar => period == bar.period)
-    else bars.first_where(bar => highest.first()?.first == bar.period)
+  chosen = charted_part(picked, bars)
+    else highest.first().map(peak => Span { first: peak.first, last: peak.last })
 
   Timeline {
     totals: totals(boxes, evidence, wanted.tight_years),
@@ -108,9 +113,22 @@ fn timeline_of(db: State, wanted: Selection, period: Period?) -> Timeline {
       height: amount(peak.height),
     }),
     is_tie: highest is [first, second, ..] and (first.height - second.height).abs() <= slack,
-    chosen: chosen.map(bar => shown(bar)),
-    vague_boxes: chosen.map(bar => vaguest(db, wanted, boxes, bar.period)) else [],
+    chosen: chosen.map(span => added_up(evidence, span, wanted.tight_years)),
+    vague_boxes: chosen.map(span => vaguest(db, wanted, boxes, span)) else [],
   }
+}
+
+fn charted_part(picked: Span?, bars: [Bar]) -> Span? {
+  claim (result is not none) == (picked is some(span) and bars.any(it => span.has(it.period)))
+  claim if result is some(kept) and picked is some(span) {
+    bars.any(it => it.period == kept.first)
+      and bars.any(it => it.period == kept.last)
+      and bars.all(it => kept.has(it.period) == span.has(it.period))
+  }
+
+  span = try picked
+  periods = bars.map(bar => bar.period).filter(period => span.has(period))
+  Span { first: try periods.min(), last: try periods.max() }
 }
 
 spec fn blurs(dating: DateRange, peak: DateRange, tight_years: Int) -> Bool {
@@ -126,6 +144,11 @@ spec fn ShownBar.shows(self, groups: [Evidence], tight_years: Int) -> Bool {
   total = groups.sum(group => group.share(@period))
   vague = groups.sum(group => group.vague_share(@period, tight_years))
   is_rounded(@total, total) and is_rounded(@vague, vague) and is_rounded(@tight, total - vague)
+}
+
+spec fn Chosen.shows(self, groups: [Evidence], tight_years: Int) -> Bool {
+  is_rounded(@total, groups.sum(group => group.share_in(@span)))
+    and is_rounded(@vague, groups.sum(group => group.vague_share_in(@span, tight_years)))
 }
 
 fn amount(parts: i128) -> Amount {
@@ -144,6 +167,17 @@ fn shown(bar: Bar) -> ShownBar {
   }
 }
 
+fn added_up(evidence: [Evidence], span: Span, tight_years: Int) -> Chosen {
+  claim result.span == span and result.shows(evidence, tight_years)
+
+  vague = evidence.filter(group => group.range.is_vague(tight_years))
+  Chosen {
+    span,
+    vague: amount(vague.sum(group => i128(group.share_in(span)))),
+    total: amount(evidence.sum(group => i128(group.share_in(span)))),
+  }
+}
+
 fn totals(boxes: [SelectedBox], evidence: [Evidence], tight_years: Int) -> Totals {
   claim result.tight_objects
     == evidence.sum(group => if group.range.years() - 1 <= tight_years { group.count } else { 0 })
@@ -158,11 +192,12 @@ fn totals(boxes: [SelectedBox], evidence: [Evidence], tight_years: Int) -> Total
   }
 }
 
-// ## The boxes that blur a bar
+// ## The boxes that blur the chosen half centuries
 
-fn vaguest(db: State, wanted: Selection, boxes: [SelectedBox], period: Period) -> List<VagueBox> {
+fn vaguest(db: State, wanted: Selection, boxes: [SelectedBox], span: Span) -> List<VagueBox> {
   proved require selection.are_as_saved(boxes, db, wanted)
-  claim is_ranking(result, db, wanted, period)
+  claim is_ranking(result, db, wanted, span)
+  claim is_whole(result, db, wanted, span)
 
   limit = wanted.tight_years
   var found = List<VagueBox>()
@@ -170,23 +205,26 @@ fn vaguest(db: State, wanted: Selection, boxes: [SelectedBox], period: Period) -
     invariant every it in found { boxes[..done].any(earlier => earlier.id == it.id) }
     invariant found.all_distinct(it => it.id)
     invariant every it in found {
-      it.explains(db, wanted_in_box(db, wanted, it.id), period, limit)
+      it.explains(db, wanted_in_box(db, wanted, it.id), span, limit)
     }
 
+    invariant found.sum(it => vague_parts(wanted_in_box(db, wanted, it.id), span, limit))
+      == vague_parts(selection.all_groups(boxes[..done]), span, limit)
+
     invariant every earlier in boxes[..done] {
-      if earlier.groups.any(group => group.evidence.vague_share(period, limit) > 0) {
+      if earlier.groups.any(group => group.evidence.vague_share_in(span, limit) > 0) {
         found.any(it => it.id == earlier.id)
       }
     }
 
-    row = vagueness(db, box, period, limit) else continue
-    proof order_is_ignored(row, db, box.groups, wanted_in_box(db, wanted, box.id), period, limit)
+    row = vagueness(db, box, span, limit) else continue
+    proof order_is_ignored(row, db, box.groups, wanted_in_box(db, wanted, box.id), span, limit)
     found.push(row)
   }
 
   proof selection.each_is_in_its_box(boxes, db, wanted)
   prove every group in wanted_groups(db, wanted) {
-    if group.evidence.vague_share(period, limit) > 0 {
+    if group.evidence.vague_share_in(span, limit) > 0 {
       found.any(box => db.groups.row(group.id)?.box_id == box.id)
     }
   }
@@ -195,39 +233,49 @@ fn vaguest(db: State, wanted: Selection, boxes: [SelectedBox], period: Period) -
   found
 }
 
-// Every box that blurs the bar is listed once, the vaguest first, and no other is.
-spec fn is_ranking(listed: [VagueBox], db: State, wanted: Selection, period: Period) -> Bool {
+// Every box that blurs the span is listed once, the vaguest first, and no other is.
+spec fn is_ranking(listed: [VagueBox], db: State, wanted: Selection, span: Span) -> Bool {
   limit = wanted.tight_years
   is_complete = every group in wanted_groups(db, wanted) {
-    if group.evidence.vague_share(period, limit) > 0 {
+    if group.evidence.vague_share_in(span, limit) > 0 {
       listed.any(box => db.groups.row(group.id)?.box_id == box.id)
     }
   }
 
   is_complete
     and listed.all_distinct(box => box.id)
-    and listed.all(box => box.explains(db, wanted_in_box(db, wanted, box.id), period, limit))
+    and listed.all(box => box.explains(db, wanted_in_box(db, wanted, box.id), span, limit))
     and every i in 1..listed.size { listed[i - 1].vague >= listed[i].vague }
 }
 
-// Whether a box's row says what these groups add to the vague part of a bar.
+// Whether these boxes' vague parts add up to those of the whole selection, before any rounding.
+spec fn is_whole(listed: [VagueBox], db: State, wanted: Selection, span: Span) -> Bool {
+  listed.sum(box => vague_parts(wanted_in_box(db, wanted, box.id), span, wanted.tight_years))
+    == wanted_evidence(db, wanted).sum(group => group.vague_share_in(span, wanted.tight_years))
+}
+
+spec fn vague_parts(groups: [SelectedGroup], span: Span, tight_years: Int) -> Int {
+  groups.sum(group => group.evidence.vague_share_in(span, tight_years))
+}
+
+// Whether a box's row says what these groups add to the vague part of a span.
 spec fn VagueBox.explains(
   self,
   db: State,
   groups: [SelectedGroup],
-  period: Period,
+  span: Span,
   tight_years: Int,
 ) -> Bool {
-  adds_up = is_rounded(@vague, groups.sum(group => group.evidence.vague_share(period, tight_years)))
+  adds_up = is_rounded(@vague, vague_parts(groups, span, tight_years))
   names_largest = any cause in groups {
-    most = cause.evidence.vague_share(period, tight_years)
+    most = cause.evidence.vague_share_in(span, tight_years)
     most > 0
       and @main_cause == describe(cause)
-      and every other in groups { other.evidence.vague_share(period, tight_years) <= most }
+      and every other in groups { other.evidence.vague_share_in(span, tight_years) <= most }
   }
 
   is_waiting = any group in groups {
-    group.evidence.vague_share(period, tight_years) > 0 and is_awaiting_decision(db, group.id)
+    group.evidence.vague_share_in(span, tight_years) > 0 and is_awaiting_decision(db, group.id)
   }
 
   adds_up and names_largest and @has_waiting == is_waiting
@@ -238,11 +286,11 @@ proof fn order_is_ignored(
   db: State,
   a: [SelectedGroup],
   b: [SelectedGroup],
-  period: Period,
+  span: Span,
   tight_years: Int,
 ) {
-  require is_permutation(a, b), row.explains(db, a, period, tight_years)
-  claim row.explains(db, b, period, tight_years)
+  require is_permutation(a, b), row.explains(db, a, span, tight_years)
+  claim row.explains(db, b, span, tight_years)
 }
 
 spec fn is_awaiting_decision(db: State, group_id: Str) -> Bool {
@@ -251,22 +299,22 @@ spec fn is_awaiting_decision(db: State, group_id: Str) -> Bool {
   }
 }
 
-// Returns none for a box that adds nothing vague to the period.
-fn vagueness(db: State, box: SelectedBox, period: Period, tight_years: Int) -> VagueBox? {
+// Returns none for a box that adds nothing vague to the span.
+fn vagueness(db: State, box: SelectedBox, span: Span, tight_years: Int) -> VagueBox? {
   claim (result is not none)
-    == box.groups.any(group => group.evidence.vague_share(period, tight_years) > 0)
+    == box.groups.any(group => group.evidence.vague_share_in(span, tight_years) > 0)
   claim if result is some(it) {
-    it.id == box.id and it.explains(db, box.groups, period, tight_years)
+    it.id == box.id and it.explains(db, box.groups, span, tight_years)
   }
 
   causes = box.groups.filter(
-    group => group.evidence.range.is_vague(tight_years) and group.evidence.share(period) > 0
+    group => group.evidence.range.is_vague(tight_years) and group.evidence.share_in(span) > 0
   )
-  worst = try causes.max_by(group => group.evidence.share(period))
+  worst = try causes.max_by(group => group.evidence.share_in(span))
   VagueBox {
     id: box.id,
     name: box.name,
-    vague: amount(causes.sum(group => i128(group.evidence.share(period)))),
+    vague: amount(causes.sum(group => i128(group.evidence.share_in(span)))),
     main_cause: describe(worst),
     has_waiting: causes.any(group => has_waiting_dating(db, group.id)),
   }

@@ -39,6 +39,8 @@ pub fn worked_archive() -> Archive {
   archive
 }
 
+fn only(period: Period) -> Span { Span { first: period, last: period } }
+
 fn heights(client: TestClient, wanted: Selection = Selection {}) -> List<Int> {
   client.send(Server.timeline.show(wanted, none)).bars.map(bar => bar.total / one_object)
 }
@@ -57,11 +59,12 @@ test "the filters narrow the chart, alone and together" {
 test "boxes are ranked by their vague objects in the chosen half century" {
   play(() => {
     ann = worked_archive().ann
-    busiest = ann.send(Server.timeline.show(Selection {}, each(none, some(2), some(40))))
-    expect busiest.chosen?.period == 2
+    busiest =
+      ann.send(Server.timeline.show(Selection {}, each(none, some(only(2)), some(only(40)))))
+    expect busiest.chosen?.span == only(2)
     expect busiest.vague_boxes.map(box => (box.name, box.vague))
       == [("Old Quay, box 7", 40 * one_object), ("Mill Lane, box 1", 15 * one_object)]
-    expect ann.send(Server.timeline.show(Selection {}, -1)).vague_boxes == []
+    expect ann.send(Server.timeline.show(Selection {}, only(-1))).vague_boxes == []
   })
 }
 
@@ -80,7 +83,7 @@ fn mixed_box() -> Archive {
 }
 
 fn vaguest_box(client: TestClient, period: Period) -> VagueBox {
-  copy client.send(Server.timeline.show(Selection {}, period)).vague_boxes[0]
+  copy client.send(Server.timeline.show(Selection {}, only(period))).vague_boxes[0]
 }
 
 test "the largest cause puts the most into the chosen half century, whatever its count" {
@@ -167,6 +170,7 @@ test "a half century with ten billion objects is charted" {
   expect shown.bars == [ShownBar { period: 0, tight: 0, vague: all, total: all }]
   expect shown.peaks.map(it => it.height) == [all]
     and shown.vague_boxes.map(it => it.vague) == [all]
+  expect shown.chosen == Chosen { span: only(0), vague: all, total: all }
 }
 
 type LateYear = Int where 51 <= it <= 2_000

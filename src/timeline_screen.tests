@@ -153,8 +153,8 @@ test "the ten vaguest boxes come first" {
 
     rows = table_rows(ann.open_tab("/"))
     expect rows.size == 10
-    expect rows[0] == "Mill Lane, box 13 | Tiles (52), AD 1–200 | 13.0 | 14%"
-    expect rows[9] == "Mill Lane, box 4 | Tiles (16), AD 1–200 | 4.0 | 4%"
+    expect rows[0] == "Mill Lane, box 13 | Tiles (52), AD 1–200 | 52.0 | 14%"
+    expect rows[9] == "Mill Lane, box 4 | Tiles (16), AD 1–200 | 16.0 | 4%"
   })
 }
 

@@ -1,13 +1,13 @@
 // The bar chart. Each bar is a radio button, so the arrow keys and screen readers work on it.
 import widgets/range_slider { Range }
 import ../../share/amounts { Amount, amount_text, one_object }
-import ../../share/years { Period, period_label }
+import ../../share/years { Period, Span, period_label }
 import ../../src/timeline { ShownBar }
 import ./axes
 
 const most_bars_without_zoom = 24
 
-pub view Chart(bars: List<ShownBar>, chosen: Period, tight_years: Int, on.choose: Period) {
+pub view Chart(bars: List<ShownBar>, chosen: Span, tight_years: Int, on.choose: Period) {
   live first = bars.first()?.period else 0
   live last = bars.last()?.period else 0
 
@@ -30,7 +30,7 @@ pub view Chart(bars: List<ShownBar>, chosen: Period, tight_years: Int, on.choose
 }
 
 // One prehistoric flint can add a hundred bars, which squeeze the centuries with the most finds.
-view ZoomedPlot(bars: List<ShownBar>, whole: Range, chosen: Period, on.choose: Period) {
+view ZoomedPlot(bars: List<ShownBar>, whole: Range, chosen: Span, on.choose: Period) {
   var window = whole
   live visible = bars.filter(bar => @window.low <= bar.period <= @window.high)
 
@@ -49,7 +49,7 @@ view ZoomedPlot(bars: List<ShownBar>, whole: Range, chosen: Period, on.choose: P
   </div>
 }
 
-view Plot(bars: List<ShownBar>, chosen: Period, on.choose: Period) {
+view Plot(bars: List<ShownBar>, chosen: Span, on.choose: Period) {
   live lines = axes.gridlines(bars.map(bar => bar.total).max() else 0)
   live top = (@lines.last() else 1) * one_object
   live spacing = axes.date_spacing(bars.size)
@@ -67,18 +67,20 @@ view Plot(bars: List<ShownBar>, chosen: Period, on.choose: Period) {
     for bar in bars {
       <label
         class="bar"
-        class.chosen={bar.period == chosen}
+        class.chosen={chosen.has(bar.period)}
         class.first-ad={bar.period == 0}
         data-tip={describe(bar)}
       >
+        // This hears a click, which the arrow keys send too, since a checked bar has no change.
         <input
           type="radio"
           name="period"
           class="sr-only"
           data-never-store=""
           aria-label={describe(bar)}
-          checked={bar.period == chosen}
-          on.change={on.choose(bar.period)}
+          aria-current={if chosen.has(bar.period) { "true" }}
+          checked={chosen.first == bar.period == chosen.last}
+          on.click={on.choose(bar.period)}
         />
         <span class="vague" style.height="{percent(bar.vague, @top)}%"></span>
         <span class="tight" style.height="{percent(bar.tight, @top)}%"></span>

@@ -1,31 +1,34 @@
-// The chosen half century, and the boxes that contribute the most vagueness to it.
+// The chosen half centuries, and the boxes that contribute the most vagueness to them.
 import extra/data_table { Query, column }
 import ../../share/amounts { amount_text, percent_text }
-import ../../share/years { period_label }
-import ../../src/timeline { ShownBar, VagueBox }
+import ../../src/timeline { Chosen, VagueBox }
 
-pub view PeakPanel(bar: ShownBar, boxes: List<VagueBox>) {
+pub view PeakPanel(chosen: Chosen, boxes: List<VagueBox>) {
   <section class="peak">
     <hgroup>
-      <h2>"What blurs {period_label(bar.period)}"</h2>
+      <h2>"What blurs {chosen.span.label()}"</h2>
       <p>
-        if bar.total == 0 {
+        if chosen.total == 0 and chosen.span.first == chosen.span.last {
           "No finds can be from this half century."
+        } else if chosen.total == 0 {
+          "No finds can be from these half centuries."
         } else if boxes.is_empty() {
-          "Nothing does. All of its {amount_text(bar.total)} objects are tightly dated."
+          "Nothing does. All of its {amount_text(chosen.total)} objects are tightly dated."
         } else {
-          "{amount_text(bar.vague)} of its {amount_text(bar.total)} objects ({percent_text(bar.vague, bar.total)}) are vaguely dated. "
+          "{amount_text(chosen.vague)} of its {amount_text(chosen.total)} objects ({percent_text(chosen.vague, chosen.total)}) are vaguely dated. "
           "A closer look at these boxes could sharpen it."
         }
       </p>
     </hgroup>
-    if not boxes.is_empty() { <VagueBoxes key={bar.period} bar={bar} boxes={boxes}/> }
+    if not boxes.is_empty() {
+      <VagueBoxes key={(chosen.span.first, chosen.span.last)} chosen={chosen} boxes={boxes}/>
+    }
   </section>
 }
 
 const page_size = 10
 
-view VagueBoxes(bar: ShownBar, boxes: List<VagueBox>) {
+view VagueBoxes(chosen: Chosen, boxes: List<VagueBox>) {
   var query = Query { page_size }
   live columns = [
     column("name", "Box", cell_class: "wrap"),
@@ -50,7 +53,7 @@ view VagueBoxes(bar: ShownBar, boxes: List<VagueBox>) {
           if box.has_waiting { " " <span class="badge warning">"Dating waiting"</span> }
         }
         "vague" => "{amount_text(box.vague)}"
-        "share" => <ShareBar part={box.vague} whole={bar.vague}/>
+        "share" => <ShareBar part={box.vague} whole={chosen.vague}/>
         else => "{box.main_cause}"
       }
     }

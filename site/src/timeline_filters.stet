@@ -5,13 +5,11 @@ import unicode
 import ../../share/finds { Material }
 import ../../src/excavations { ExcavationRow }
 
-// `on.move` is sent when either of these is changed.
 pub view PlaceFilters(
   regions: List<Text>,
   digs: List<ExcavationRow>,
   edit region: Text,
   edit excavation: Text,
-  on.move,
 ) {
   live region_key = unicode.name_key(@region)
   live spelled = regions.first_where(name => unicode.name_key(name) == @region_key) else @region
@@ -25,7 +23,6 @@ pub view PlaceFilters(
       on.change={
         @region = value
         @excavation = ""
-        on.move()
       }
     >
       <option value="">"All regions"</option>
@@ -37,7 +34,7 @@ pub view PlaceFilters(
   </label>
   <label>
     "Excavation"
-    <select value={edit @excavation} on.change={on.move()}>
+    <select value={edit @excavation}>
       <option value="">"All excavations"</option>
       for dig in @offered { <option value={dig.id}>{dig.name}</option> }
       if @excavation != "" and not digs.any(dig => dig.id == @excavation) {

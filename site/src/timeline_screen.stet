@@ -2,7 +2,7 @@
 import icons { Icon }
 import ../../share/amounts { amount_text, percent_text }
 import ../../share/finds { Material }
-import ../../share/years { Period, usual_tight_years }
+import ../../share/years { Period, Span, usual_tight_years }
 import ../../src/excavations
 import ../../src/selection { Selection }
 import ../../src/timeline { Peak, Timeline }
@@ -11,13 +11,15 @@ import ./layout { Shell }
 import ./peak_panel { PeakPanel }
 import ./timeline_filters { MaterialFilter, PlaceFilters, TightLimit }
 
-// The filters and the chosen half century are in the address, so a link shows the same chart.
+// The filters and the chosen half centuries are in the address, so a link shows the same chart.
+// Those run from `period` to `through`, which is left out if there's only one.
 view TimelineScreen(
   edit region: Text = "",
   edit excavation: Text = "",
   edit material: Material? = none,
   edit tight: Int = usual_tight_years,
   edit period: Period? = none,
+  edit through: Period? = none,
 ) at "/" in Shell {
   live regions = await Server.excavations.regions()
   live digs = await Server.excavations.list()
@@ -28,9 +30,14 @@ view TimelineScreen(
       material: @material,
       tight_years: @tight,
     },
-    @period,
+    picked(@period, @through),
   )
   live place = @digs.first_where(dig => dig.id == @excavation)?.name else @region
+
+  fn choose(span: Span) {
+    @period = span.first
+    @through = if span.last == span.first { none } else { span.last }
+  }
 
   <title>"Timeline"</title>
   <header>
@@ -58,7 +65,6 @@ view TimelineScreen(
       digs={@digs}
       region={edit @region}
       excavation={edit @excavation}
-      on.move={@period = none}
     />
     <MaterialFilter material={edit @material}/>
     <TightLimit years={edit @tight}/>
@@ -68,13 +74,13 @@ view TimelineScreen(
     <div class="card stack">
       <Chart
         bars={@shown.bars}
-        chosen={chosen.period}
+        chosen={chosen.span}
         tight_years={@tight}
-        on.choose={@period = value}
+        on.choose={choose(Span { first: value, last: value })}
       />
-      <PeakButtons peaks={@shown.peaks} chosen={chosen.period} on.choose={@period = value}/>
+      <PeakButtons peaks={@shown.peaks} chosen={chosen.span} on.choose={choose(value)}/>
     </div>
-    <PeakPanel bar={chosen} boxes={@shown.vague_boxes}/>
+    <PeakPanel chosen={chosen} boxes={@shown.vague_boxes}/>
   } else if @region == "" and @excavation == "" and @material is none {
     <p class="empty">
       <span>
@@ -86,6 +92,12 @@ view TimelineScreen(
   } else {
     <p class="empty">"No finds have been reported that match those filters."</p>
   }
+}
+
+fn picked(period: Period?, through: Period?) -> Span? {
+  first = try period
+  last = through else first
+  if first <= last { Span { first, last } } else { none }
 }
 
 view Headlines(shown: Timeline) {
@@ -119,16 +131,12 @@ view Headlines(shown: Timeline) {
   </dl>
 }
 
-view PeakButtons(peaks: List<Peak>, chosen: Period, on.choose: Period) {
+view PeakButtons(peaks: List<Peak>, chosen: Span, on.choose: Span) {
   <div class="row peaks" role="group" aria-label="Peaks">
     <span class="muted">"Choose any bar, or a peak:"</span>
     for peak in peaks key peak.range.start() {
-      first = peak.range.earliest.period()
-      <button
-        class="small"
-        aria-pressed={first <= chosen <= peak.range.latest.period()}
-        on.click={on.choose(first)}
-      >
+      span = peak.range.span()
+      <button class="small" aria-pressed={span == chosen} on.click={on.choose(span)}>
         {peak.range.label()}
       </button>
     }
