@@ -161,3 +161,22 @@ test "an invitation can't be used to rename or promote someone who has joined" w
     expect me.name == "ann" and me.role is :reader
   })
 }
+
+// ## Invitations whose sender has gone
+
+// Returns the code that `sender` has mailed to them.
+pub fn invite_by(sender: TestClient, name: Str, role: Role) -> Text {
+  since = checkpoint()
+  sender.send(Server.people.invite(name, "{name}@example.com", role))
+  mailed_code(name, since)
+}
+
+test "a curator who is turned out can't come back by an invitation of their own" with scenarios {
+  play(() => {
+    ((ed, ed_id), cy) = (invited("ed", :curator), signed_in("curator"))
+    code = invite_by(ed, "eddie", :curator)
+    cy.send(each(Server.people.set_disabled(ed_id, true), Server.people.set_role(ed_id, :reader)))
+    expect accept(code) fails _
+    expect listed_names(cy) == ["Cora Vance", "ed"]
+  })
+}
