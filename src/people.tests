@@ -14,7 +14,7 @@ pub fn invited(name: Str, role: Role = :reader) -> (TestClient, Text) {
   (signed_in(name), id)
 }
 
-fn id_of(staff: TestClient, name: Str) -> Text {
+pub fn id_of(staff: TestClient, name: Str) -> Text {
   everyone = staff.send(Server.people.list())
   copy (everyone.first_where(it => it.email == "{name}@example.com") else panic("not listed")).id
 }
@@ -26,7 +26,7 @@ fn left_waiting(name: Str, role: Role = :reader) -> (Text, Text) {
   (mailed_code(name, since), id_of(curator, name))
 }
 
-fn accept(code: Str) {
+pub fn accept(code: Str) {
   anonymous().send(Server.reset.set_password(code, "a-password"))
 }
 
