@@ -2,7 +2,6 @@
 
 ## Open questions
 The brief is silent on these. Each has the answer that the app gives today.
-- **Does an invitation outlive the curator who sent it?** Yes, for its week. So a curator who is about to be disabled can come back under another address, unless someone withdraws that invitation under People. It could be withdrawn for them.
 - **May two excavations have the same name?** Yes, if their site codes differ. Their boxes then look alike in the lists, as two of "Mill Lane, box 1", and finds could be reported from the wrong one. Names could be unique, or be shown with the code.
 - **Do spaces inside a name count?** Yes, and so do invisible characters. A doubled space makes a second region that looks like the first, or lets the same objects be reported twice. Ignoring them would mean merging any such rows that are already saved.
 - **Should "2,500 BC" be read as a year?** It's refused, and so are "120 C.E." and a pasted year with a no-break space. Years are saved as text by the same code, so reading more forms is a change to saved data, which may stop an earlier release from starting.
@@ -34,6 +33,7 @@ Nobody gets in without a curator's invitation, and a visitor sees only the sign-
 10. Nothing is left dangling: every box has its excavation, every group its box, and every second dating its group.
 11. Readers never learn which shelf a box is on.
 12. The listed boxes together make up exactly the vague part of the chosen half centuries.
+13. An invitation works only while its sender is an enabled curator, unless it was sent before senders were recorded.
 
 ## Other rules that you'd notice
 The owner has settled these:
@@ -60,3 +60,4 @@ The rest:
 - Accepting one second dating leaves any others for that group waiting. The next press on each of those is stopped once, since the dates that it would replace have changed.
 - Escape closes a dialog as Cancel does, and drops what was typed in it.
 - A curator can withdraw an invitation until it's accepted. Its link then stops working, and the address can be invited again.
+- When a curator is disabled or given another role, every unaccepted invitation that they were the last to send is withdrawn in the same step. Restoring them doesn't restore it. People shows who sent each waiting invitation.

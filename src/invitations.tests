@@ -88,6 +88,8 @@ fn Model.check(self) {
   expected = @accounts.sorted_by(it => it.id[..])
   expect listed.map(it => (it.email, it.role, it.is_disabled, it.is_invited))
     == expected.map(it => ("{it.name}@example.com", it.role, it.is_disabled, it.link is not none))
+  expect listed.map(it => it.invited_by)
+    == expected.map(it => it.link?.sender.replace("curator", "Cora Vance"))
 }
 
 test "an invitation works just while its last sender has been a curator throughout" (seed: u32) {

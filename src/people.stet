@@ -14,7 +14,7 @@ import ../share/catalog { Name }
 import ./account_mail
 import ./roles
 import ./roles { Role }
-import ./state { database, State }
+import ./state { database, SentInvitation, State }
 
 // If the role went to whoever joined first, a stranger could take over a new server. If no curator
 // can sign in, a new ADMIN_EMAIL adds another, who can then disable the old ones.
@@ -37,6 +37,7 @@ pub data Person {
   email: Text,
   role: Role,
   is_invited: Bool,
+  invited_by: Text?,
   is_disabled: Bool,
   may_change: Bool,
 }
@@ -44,12 +45,14 @@ pub data Person {
 pub Person is fields.Fields
 
 export query list(staff: Staff) -> List<Person> {
+  db = database.state()
   database.members().list().items.map(member => Person {
     id: member.id,
-    name: account.name_of(database.state(), member.id),
+    name: account.name_of(db, member.id),
     email: member.name,
     role: roles.with_rank(member.role),
     is_invited: member.invited,
+    invited_by: db.invitations.get(member.id).map(it => account.name_of(db, it.sender_id)),
     is_disabled: member.disabled,
     may_change: member.id != staff.id,
   })
@@ -70,29 +73,44 @@ Invitation is backend.Change {
     member = password_reset.invite(edit tx, @email, members.as_staff(staff), database)
     members.set_role(edit tx, member.id, @role.rank(), members.as_staff(staff), database)
     db.names.put(member.id, @name)
+    db.invitations.put(member.id, SentInvitation { sender_id: tx.user_id })
   }
 }
 
-// Removes someone who hasn't accepted, which ends their link and frees their address.
 export mutation withdraw(staff: Staff, edit db: State, edit tx: Tx, id: Text) {
-  members.withdraw_invitation(edit tx, id, members.as_staff(staff), database)
-  db.names.remove(id)
+  remove_invited(staff, edit db, edit tx, id)
 }
 
-export mutation set_role(staff: Staff, edit _db: State, edit tx: Tx, id: Text, role: Role) {
+// Removes someone who hasn't accepted, which ends their link and frees their address.
+fn remove_invited(staff: Staff, edit db: State, edit tx: Tx, id: Str) {
+  members.withdraw_invitation(edit tx, id, members.as_staff(staff), database)
+  db.names.remove(id)
+  db.invitations.remove(id)
+}
+
+// Otherwise a curator who is turned out could come back under another address.
+fn withdraw_all_from(staff: Staff, edit db: State, edit tx: Tx, sender_id: Str) {
+  for id in db.invitations.all_with_key(it => it.sender, sender_id).keys() {
+    remove_invited(staff, edit db, edit tx, id)
+  }
+}
+
+export mutation set_role(staff: Staff, edit db: State, edit tx: Tx, id: Text, role: Role) {
   members.set_role(edit tx, id, role.rank(), members.as_staff(staff), database)
+  if role is not :curator { withdraw_all_from(staff, edit db, edit tx, id) }
 }
 
 // For someone who has left. They're signed out and can't sign in, and their rows stay.
 export mutation set_disabled(
   staff: Staff,
-  edit _db: State,
+  edit db: State,
   edit tx: Tx,
   id: Text,
   is_disabled: Bool,
 ) {
   if is_disabled {
     members.disable(edit tx, id, members.as_staff(staff), database)
+    withdraw_all_from(staff, edit db, edit tx, id)
   } else {
     members.enable(edit tx, id, members.as_staff(staff), database)
   }

@@ -1,6 +1,6 @@
 import tasks
-import test_tabs { open_tab }
-import server/scenarios { TestClient, anonymous, checkpoint, stored_rows }
+import test_tabs { css, open_tab }
+import server/scenarios { TestClient, anonymous, checkpoint, kill, start, stored_rows, wait }
 import ./account { mailed_code, signed_in }
 import ./main { play }
 import ./people
@@ -178,5 +178,81 @@ test "a curator who is turned out can't come back by an invitation of their own"
     cy.send(each(Server.people.set_disabled(ed_id, true), Server.people.set_role(ed_id, :reader)))
     expect accept(code) fails _
     expect listed_names(cy) == ["Cora Vance", "ed"]
+  })
+}
+
+test "a curator's waiting invitations go with them for good, and no others do"
+    with scenarios, test_tabs {
+  play(() => {
+    ((ed, ed_id), cy, role) = (invited("ed", :curator), signed_in("curator"), each(Role.all))
+    accept(invite_by(ed, "fay", role))
+    (guss_code, _) = (invite_by(ed, "gus", role), invite_by(ed, "hal", role))
+    hals_code = invite_by(cy, "hal", role)
+    expect cy.open_tab("/people").texts(css("tbody tr > :first-child"))
+      == ["Cora Vance", "ed", "fay", "gus Invited by ed", "hal Invited by Cora Vance"]
+
+    kill()
+    start([])
+    for change in each(
+      [Server.people.set_disabled(ed_id, true), Server.people.set_disabled(ed_id, false)],
+      [Server.people.set_role(ed_id, :specialist), Server.people.set_role(ed_id, :curator)],
+    ) {
+      cy.send(change)
+      expect accept(guss_code) fails _
+      expect listed_names(cy) == ["Cora Vance", "ed", "fay", "hal"]
+    }
+
+    accept(hals_code)
+    accept(invite_by(cy, "gus", role))
+    for name in ["fay", "gus", "hal"] {
+      expect signed_in(name).send(Server.account.me()).role == role
+    }
+
+    expect stored_rows("invitations").is_empty()
+  })
+}
+
+test "asking for a lost link doesn't free an invitation from its sender" with scenarios {
+  play(() => {
+    (ed, ed_id) = invited("ed", :curator)
+    _ = invite_by(ed, "eddie", :curator)
+    wait(11m)
+    since = checkpoint()
+    anonymous().send(Server.reset.send_link("eddie@example.com"))
+    code = mailed_code("eddie", since)
+    signed_in("curator").send(Server.people.set_disabled(ed_id, true))
+    expect accept(code) fails _
+  })
+}
+
+test "an invitation that's sent as its sender is turned out doesn't outlast them" with scenarios {
+  play(() => {
+    ((ed, ed_id), cy) = (invited("ed", :curator), signed_in("curator"))
+    removal = each(Server.people.set_disabled(ed_id, true), Server.people.set_role(ed_id, :reader))
+    simulate(only: [], () => {
+      replies = tasks.map_index(2, i => match i {
+        0 => ed.post_call(Server.people.invite("eddie", "eddie@example.com", :curator))
+        else => cy.post_call(removal)
+      })
+
+      expect replies[0].status() < 500 and replies[1].status() < 300
+      expect listed_names(cy) == ["Cora Vance", "ed"]
+    })
+  })
+}
+
+test "someone who accepts as their sender is disabled is either in or gone" with scenarios {
+  play(() => {
+    ((ed, ed_id), cy) = (invited("ed", :curator), signed_in("curator"))
+    code = invite_by(ed, "gus", :reader)
+    simulate(only: [], () => {
+      replies = tasks.map_index(2, i => match i {
+        0 => anonymous().post_call(Server.reset.set_password(code, "a-password"))
+        else => cy.post_call(Server.people.set_disabled(ed_id, true))
+      })
+
+      expect replies[0].status() < 500 and replies[1].status() < 300
+      expect listed_names(cy).has("gus") == (replies[0].status() < 300)
+    })
   })
 }

@@ -1,5 +1,6 @@
 // The tests that every change to the saved data has to pass, whichever mutation made it. Each
 // compares the State before the change with the State after it. state.stet names and applies them.
+import server/members { Member }
 import ./roles { Role }
 import ./state { AcceptedDating, Group, Proposal, State }
 
@@ -8,6 +9,18 @@ pub data Actor { id: Text, role: Role }
 
 pub fn names_are_protected(before: State, after: State, actor: Actor) -> Bool {
   actor.role is :curator or after.names.all_changes(before.names, (id, _, _) => id == actor.id)
+}
+
+// The State doesn't show whose account has changed, so this looks at each sender, once.
+pub fn senders_are_curators(after: State, account_of: fn(Str) -> Member?) -> Bool {
+  var next = after.invitations.all_by(it => it.sender).limit(1).values()
+  while next.pop() is some(invitation) {
+    sender = account_of(invitation.sender_id) else return false
+    if sender.disabled or roles.with_rank(sender.role) is not :curator { return false }
+    next = after.invitations.all_by(it => it.sender).after(invitation.sender_id).limit(1).values()
+  }
+
+  true
 }
 
 pub fn catalog_is_protected(before: State, after: State, actor: Actor) -> Bool {

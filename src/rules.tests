@@ -5,7 +5,7 @@ import server/saved_state
 import ../share/catalog { ExcavationDetails }
 import ../share/finds { Dating, Finds }
 import ../share/years { between }
-import ./state { AcceptedDating, Decision, Excavation, SignedDating, StoredBox }
+import ./state { AcceptedDating, Decision, Excavation, SentInvitation, SignedDating, StoredBox }
 
 const curator = Actor { id: "cy", role: :curator }
 const ann = Actor { id: "ann", role: :specialist }
@@ -52,6 +52,25 @@ fn is_allowed(before: State, actor: Actor, make_edit: fn(edit State)) -> Bool {
 test "only a curator sets someone else's name" {
   actor = each(curator, ann, reader)
   expect is_allowed(State {}, actor, db => db.names.put("ann", "Ann")) == (actor != reader)
+}
+
+test "no invitation waits unless its sender is an enabled curator" {
+  expect not is_allowed(State {}, curator, db => db.invitations.put("gus", SentInvitation {
+    sender_id: "ed",
+  }))
+
+  var db = State {}
+  for i, sender_id in ["cy", "ed", "di", "cy", "di", "ed"] {
+    db.invitations.put("{i}", SentInvitation { sender_id })
+  }
+
+  (changed, role, disabled) = (each("cy", "di", "ed"), each(Role.all), each(true, false))
+  is_kept = senders_are_curators(db, id => {
+    member = Member { id, name: id, role: Role.curator.rank() }
+    if id == changed { Member { ..member, role: role.rank(), disabled } } else { member }
+  })
+
+  expect is_kept == (role is :curator and not disabled)
 }
 
 test "only a curator changes the list of excavations and boxes" {

@@ -85,10 +85,22 @@ pub ProposalIndexes is store.Indexes<Text, Proposal> {
   }
 }
 
+// The curator who was the last to send an invitation that hasn't been accepted.
+pub data SentInvitation { sender_id: Text }
+pub data InvitationIndexes { sender: store.Index<Text> }
+
+pub InvitationIndexes is store.Indexes<Text, SentInvitation> {
+  fn add_keys(edit self, _id: Text, invitation: SentInvitation) {
+    @sender.add(invitation.sender_id)
+  }
+}
+
 // Each table's key is its row's id, unless it says otherwise.
 pub type State {
   // By user id. These are shown to others, and email addresses aren't.
   pub names: store.Table<Text, Name> = store.Table(),
+  // By the invited user's id. One that was sent before senders were recorded has no row.
+  pub invitations: store.Table<Text, SentInvitation, store.InMemory, InvitationIndexes> = store.Table(),
   pub excavations: store.Table<Text, Excavation, store.InMemory, ExcavationIndexes> = store.Table(),
   pub boxes: store.Table<Text, StoredBox, store.InMemory, BoxIndexes> = store.Table(),
   // By box id. These would tell a thief where the coins are, so only `access.shelf` can read them.
@@ -119,12 +131,17 @@ pub State is saved_state.Stored {
   // has the prover show that no mutation ever breaks that rule.
   fn rules(before: State, after: State, edit tx: saved_state.Tx) {
     // A new table won't compile until it's listed here, as a reminder to give it a rule.
-    State { names: _, excavations: _, boxes: _, shelves: _, groups: _, proposals: _ } = after
+    State { names: _, invitations: _, excavations: _, boxes: _, shelves: _, groups: _, proposals: _ } = after
     actor = rules.Actor { id: tx.user_id, role: roles.with_rank(tx.role) }
 
     tx.guard_rule(
       "only a curator sets someone else's name",
       rules.names_are_protected(before, after, actor),
+    )
+
+    tx.guard_rule(
+      "an invitation waits only while its sender is an enabled curator",
+      rules.senders_are_curators(after, id => tx.members.get(id)),
     )
 
     kept_catalog = tx.keeps_rule(

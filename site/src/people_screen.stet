@@ -38,7 +38,11 @@ view PeopleScreen() at "/people" in Shell {
 
 view PersonName(person: Person) {
   "{person.name} "
-  if person.is_invited { <span class="badge">"Invited"</span> }
+  if person.invited_by is some(sender) {
+    <span class="badge">"Invited by {sender}"</span>
+  } else if person.is_invited {
+    <span class="badge">"Invited"</span>
+  }
   if person.is_disabled { <span class="badge danger">"Disabled"</span> }
 }
 
