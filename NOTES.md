@@ -2,7 +2,6 @@
 
 ## Open questions
 The brief is silent on these. Each has the answer that the app gives today.
-- **May two excavations have the same name?** Yes, if their site codes differ. Their boxes then look alike in the lists, as two of "Mill Lane, box 1", and finds could be reported from the wrong one. Names could be unique, or be shown with the code.
 - **Do spaces inside a name count?** Yes, and so do invisible characters. A doubled space makes a second region that looks like the first, or lets the same objects be reported twice. Ignoring them would mean merging any such rows that are already saved.
 - **Should "2,500 BC" be read as a year?** It's refused, and so are "120 C.E." and a pasted year with a no-break space. Years are saved as text by the same code, so reading more forms is a change to saved data, which may stop an earlier release from starting.
 
@@ -52,6 +51,7 @@ The rest:
 - A peak's button chooses all of its half centuries, and a bar chooses itself alone. Until something is picked, the first peak is chosen. That's the busiest, or the earliest of those that tie.
 - The address keeps what was picked. If new finds or any filter change the chart, those half centuries that are still in it stay chosen, or the first peak if none is.
 - No two excavations share a site code, no two boxes of an excavation share a label, and no two groups in a box share a material and a description. Capitals and outer spaces don't count, in those or in a region's name. Lists and filters spell a region as its first excavation does.
+- Excavations may share a name. While they do, each has its code wherever it's named without one, as in "Mill Lane (ML98), box 1". That goes by the whole archive, whatever the filters.
 - A box's "Largest cause" is the vaguely dated group that puts the most into the chosen half centuries together. "Dating waiting" is shown only if a group that blurs one of them has one.
 - An excavation can't be removed while it has boxes, nor a box while it has finds.
 - Removing a group is stopped once if its finds or any of its datings have changed since the screen showed them.

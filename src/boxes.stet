@@ -6,6 +6,7 @@ import server/backend { Tx, User }
 import server/private_rows { Private }
 import ../share/catalog { BoxDetails }
 import ./access
+import ./excavations
 import ./state { State, StoredBox }
 
 // A box has been examined once any of its finds have been reported.
@@ -31,7 +32,7 @@ fn shown(db: State, user: User, id: Str) -> ShownBox {
   ShownBox {
     id,
     excavation_id,
-    excavation: access.excavation(db, excavation_id).details.name,
+    excavation: excavations.title(db, access.excavation(db, excavation_id).details),
     details: BoxDetails { label, contents, shelf: access.shelf(db, user, id) },
   }
 }

@@ -12,6 +12,7 @@ import ./state { Excavation, State }
 pub data ExcavationRow {
   key id: Text,
   name: Text,
+  title: Text,
   code: Text,
   region: Text,
   boxes: Int,
@@ -21,7 +22,16 @@ pub data ExcavationRow {
 
 pub ExcavationRow is fields.Fields
 
-pub data ShownExcavation { key id: Text, details: ExcavationDetails }
+pub data ShownExcavation { key id: Text, title: Text, details: ExcavationDetails }
+
+// What to call a saved excavation wherever its code isn't shown, so that no two look alike.
+pub fn title(db: State, details: ExcavationDetails) -> Text {
+  if db.excavations.count_by(it => it.name, unicode.name_key(details.name)) <= 1 {
+    return details.name
+  }
+
+  "{unicode.trim(details.name)} ({unicode.trim(details.code)})"
+}
 
 export query list(_: User, db: State) -> List<ExcavationRow> {
   names = region_names(db)
@@ -42,12 +52,14 @@ fn region_names(db: State) -> Map<Text, Text> {
 }
 
 fn row(db: State, names: Map<Text, Text>, id: Str) -> ExcavationRow {
-  ExcavationDetails { name, code, region, .. } = access.excavation(db, id).details
+  details = access.excavation(db, id).details
+  ExcavationDetails { name, code, region, .. } = details
   box_ids = db.boxes.all_with_key(it => it.excavation, id).keys()
   totals = box_ids.map(box_id => boxes.group_counts(db, box_id).sum())
   ExcavationRow {
     id,
     name,
+    title: title(db, details),
     code,
     region: names.get(unicode.name_key(region)) else panic("every region has a name"),
     boxes: totals.size,
@@ -56,8 +68,11 @@ fn row(db: State, names: Map<Text, Text>, id: Str) -> ExcavationRow {
   }
 }
 
-export query one(_: User, db: State, id: Text) -> ShownExcavation {
-  ShownExcavation { id, details: access.excavation(db, id).details }
+export query one(_: User, db: State, id: Text) -> ShownExcavation { shown(db, id) }
+
+fn shown(db: State, id: Str) -> ShownExcavation {
+  details = access.excavation(db, id).details
+  ShownExcavation { id, title: title(db, details), details }
 }
 
 export query regions(_: User, db: State) -> List<Text> {
@@ -90,7 +105,7 @@ export mutation update(
 export mutation remove(user: User, edit db: State, seen: Seen<ShownExcavation>) {
   access.permit(user, :curate)
   id = seen.value.id
-  seen.check_unchanged(ShownExcavation { id, details: access.excavation(db, id).details })
+  seen.check_unchanged(shown(db, id))
   if db.boxes.count_by(it => it.excavation, id) > 0 {
     fail calls.invalid("This excavation still has boxes, so it can't be removed.")
   }
@@ -101,6 +116,6 @@ export mutation remove(user: User, edit db: State, seen: Seen<ShownExcavation>) 
 fn check_code_is_free(db: State, id: Str, code: Str) {
   (holder_id, holder) = db.excavations.find(it => it.code, unicode.name_key(code)) else return
   if holder_id != id {
-    fail calls.invalid("{holder.details.name} already has that site code.", field: "code")
+    fail calls.invalid("{title(db, holder.details)} already has that site code.", field: "code")
   }
 }

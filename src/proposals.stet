@@ -5,6 +5,7 @@ import ../share/catalog { Note }
 import ../share/finds { Dating }
 import ./access
 import ./account
+import ./excavations
 import ./groups { GroupSummary, ShownDating }
 import ./state { AcceptedDating, Decision, Group, Proposal, SignedDating, State }
 
@@ -53,10 +54,11 @@ fn shown(db: State, user: User, id: Str) -> ShownProposal {
   proposal = access.proposal(db, user, id, :read)
   group = access.group(db, user, proposal.group_id, :read)
   box = access.box(db, group.box_id)
+  excavation = excavations.title(db, access.excavation(db, box.excavation_id).details)
   ShownProposal {
     question: Question { id, group: GroupSummary(proposal.group_id, group) },
     box_id: group.box_id,
-    box_name: "{access.excavation(db, box.excavation_id).details.name}, box {box.label}",
+    box_name: "{excavation}, box {box.label}",
     charted: ShownDating(db, charted_dating(db, user, group)),
     offered: ShownDating(db, proposal.offered),
     standing: standing(id, proposal, group),

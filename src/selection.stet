@@ -4,6 +4,7 @@ import server/http
 import ../share/catalog { ExcavationDetails }
 import ../share/finds { Material }
 import ../share/years { usual_tight_years }
+import ./excavations { title }
 import ./spread { Bar, Evidence, parts_per_object }
 import ./state { Group, State }
 
@@ -53,7 +54,7 @@ pub fn selected_boxes(db: State, wanted: Selection) -> List<SelectedBox> {
     }
 
     if not wanted.includes(region_key, id, excavation.details) { continue }
-    found.append(boxes_of(db, id, excavation.details.name, wanted.material))
+    found.append(boxes_of(db, id, title(db, excavation.details), wanted.material))
   }
 
   proof wanted_are_listed_once(db, wanted)

@@ -12,11 +12,12 @@ import ./roles { Role }
 import ./rules
 
 pub data Excavation { details: ExcavationDetails }
-pub data ExcavationIndexes { code: store.Index<Text> }
+pub data ExcavationIndexes { code: store.Index<Text>, name: store.Index<Text> }
 
 pub ExcavationIndexes is store.Indexes<Text, Excavation> {
   fn add_keys(edit self, _id: Text, excavation: Excavation) {
     @code.add_unique(unicode.name_key(excavation.details.code))
+    @name.add(unicode.name_key(excavation.details.name))
   }
 }
 

@@ -28,7 +28,7 @@ pub view NewExcavationDialog(on.close) {
 pub view EditExcavationDialog(excavation: ShownExcavation, on.close) {
   var draft = Draft.of(excavation.details)
 
-  <FormDialog title="Edit {excavation.details.name}" on.close={on.close()}>
+  <FormDialog title="Edit {excavation.title}" on.close={on.close()}>
     <form
       edits={edit @draft}
       key={excavation.id}

@@ -22,12 +22,12 @@ view ExcavationScreen(id: Text) at "/excavations/{id}" in Shell {
   action remove() {
     skip if running
 
-    if not await confirm_removal(@details.name) { return }
+    if not await confirm_removal(@excavation.title) { return }
     await Server.excavations.remove(@decision.seen)
     router.replace("/excavations")
   }
 
-  <title>{@details.name}</title>
+  <title>{@excavation.title}</title>
   <header>
     <hgroup><h1>{@details.name}</h1><p>"{@details.code} · {@details.region}"</p></hgroup>
     <a class="button ghost" href="/?excavation={id}">"See its timeline"</a>

@@ -36,7 +36,7 @@ pub view PlaceFilters(
     "Excavation"
     <select value={edit @excavation}>
       <option value="">"All excavations"</option>
-      for dig in @offered { <option value={dig.id}>{dig.name}</option> }
+      for dig in @offered { <option value={dig.id}>{dig.title}</option> }
       if @excavation != "" and not digs.any(dig => dig.id == @excavation) {
         <option value={@excavation}>"One that has been removed"</option>
       }
@@ -45,7 +45,7 @@ pub view PlaceFilters(
 }
 
 fn by_name(take digs: List<ExcavationRow>) -> List<ExcavationRow> {
-  locale.sort_by(edit digs, dig => dig.name)
+  locale.sort_by(edit digs, dig => dig.title)
   digs
 }
 

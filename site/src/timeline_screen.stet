@@ -32,7 +32,7 @@ view TimelineScreen(
     },
     picked(@period, @through),
   )
-  live place = @digs.first_where(dig => dig.id == @excavation)?.name else @region
+  live place = @digs.first_where(dig => dig.id == @excavation)?.title else @region
 
   fn choose(span: Span) {
     @period = span.first
