@@ -1,10 +1,15 @@
 // Scenes in which the same words are typed with other spaces, or with characters that don't show.
+import calls { Edit }
+import random
 import test_tabs { css }
 import server/scenarios { wait }
+import ../share/catalog { BoxDetails, ExcavationDetails }
 import ./boxes { add_box }
 import ./excavations { add_excavation }
-import ./groups { Archive, report, small_archive }
+import ./groups { Archive, jars, report, small_archive }
 import ./main { play }
+import ./selection { Selection }
+import ./timeline
 
 with scenarios, test_tabs
 
@@ -36,5 +41,91 @@ test "a stray space doesn't let a group be reported twice" {
     expect ann.send(Server.groups.add(box, again)) fails e
       and e.message.starts_with("This box already has that group.")
     _ = ann.send(Server.groups.add(box, report("Greyware", 10, 1, 50)))
+  })
+}
+
+// ## Drawn spellings
+
+const spaces: List<Text> = [" ", "\u{a0}", "\t", "\n", "\u{202f}", "\u{2003}", "\u{3000}", "\u{85}"]
+const unseen: List<Text> = ["\u{200b}", "\u{2060}", "\u{feff}", "\u{ad}"]
+
+fn some_of(edit dice: random.Rng, choices: [Text]) -> Text {
+  var text = ""
+  for _ in 0..dice.below(3) { text.add(choices[dice.below(choices.size)]) }
+  text
+}
+
+// Returns the same words with other capitals and spaces, and with unseen characters anywhere.
+fn mistyped(edit dice: random.Rng, words: Str) -> Text {
+  var text = some_of(edit dice, spaces + unseen)
+  for c in words.chars {
+    if c == ' ' {
+      text.add(some_of(edit dice, spaces + unseen))
+      text.add(spaces[dice.below(spaces.size)])
+    } else {
+      text.add(if dice.below(2) == 0 { "{c}".upper_ascii() } else { "{c}" })
+    }
+
+    text.add(some_of(edit dice, unseen))
+  }
+
+  text + some_of(edit dice, spaces + unseen)
+}
+
+// No two of these are the same name.
+const wordings: List<Text> = ["ab c", "a bc", "abc", "ab-c"]
+
+test "texts are the same just when their words are, wherever they're compared" (seed: u32) {
+  set_time_limit(5m)
+  play(() => {
+    Archive { curator, ann, dig, box, .. } = small_archive()
+    var dice = random.new(seed), typed = List<Text>()
+    for i in 0..10 {
+      words = wordings[dice.below(wordings.size)]
+      (text, is_repeat) = (mistyped(edit dice, words), typed.has(words))
+      typed.push(words)
+      expect (add_excavation(curator, "Dig {i}", text) fails _) == is_repeat
+      expect (add_box(curator, dig, text) fails _) == is_repeat
+      expect (ann.send(Server.groups.add(box, report(text, 1, 1, 50))) fails _) == is_repeat
+
+      id = add_excavation(curator, text, "D{i}", text)
+      _ = add_box(curator, id, "1")
+      expect curator.send(Server.excavations.one(id)).title.ends_with("(D{i})") == is_repeat
+      wanted = Selection { region: mistyped(edit dice, words) }
+      expect ann.send(Server.timeline.show(wanted, none)).totals.boxes
+        == typed.count(it => it == words)
+
+      // Kent is the other one.
+      expect ann.send(Server.excavations.regions()).size == Set.of(typed).size + 1
+    }
+  })
+}
+
+test "no new text is saved that has nothing to see in it" {
+  play(() => {
+    Archive { curator, ann, dig, box, .. } = small_archive()
+    blank = each("\u{ad}", " \u{ad}\u{200b}\u{a0}\u{2060}\u{feff}", "\u{ad}\u{200d}")
+    details = curator.send(Server.excavations.one(dig)).details
+    for new in [
+      ExcavationDetails { ..details, code: "Q1", name: blank },
+      ExcavationDetails { ..details, code: blank },
+      ExcavationDetails { ..details, code: "Q1", region: blank },
+    ] {
+      expect curator.send(Server.excavations.add(new)) fails e and e.kind is :invalid
+      expect curator.send(Server.excavations.update(dig, Edit.of(details, new))) fails e
+        and e.kind is :invalid
+    }
+
+    labeled = curator.send(Server.boxes.one(box)).details
+    relabeling = Server.boxes.update(box, Edit.of(labeled, BoxDetails { ..labeled, label: blank }))
+    expect add_box(curator, dig, blank) fails e and e.kind is :invalid
+    expect curator.send(relabeling) fails e and e.kind is :invalid
+
+    (id, nameless) = (ann.send(Server.groups.add(box, jars)), report(blank, 60, 1, 300))
+    expect ann.send(Server.groups.add(box, nameless)) fails e and e.kind is :invalid
+    expect ann.send(Server.groups.correct(id, Edit.of(jars, nameless))) fails e
+      and e.kind is :invalid
+    expect curator.send(Server.groups.amend(id, Edit.of(jars.finds, nameless.finds))) fails e
+      and e.kind is :invalid
   })
 }
