@@ -1,0 +1,72 @@
+// Scenes that start on the data in test/first_release. The built server saved that before it
+// ignored spaces inside names, or recorded who sent an invitation. It has:
+// - the curator Cy, the specialist Ann, and an invitation to Gus that Cy sent
+// - Mill Lane and Quay, whose codes are "ML 98" and regions "East Kent", but Quay's with two spaces
+// - two boxes "A 1" at Mill Lane, the second with a no-break space
+// - in the first box, 10 "Grey ware" of 50 BC–AD 100, and 20 with two spaces of AD 1–200
+// - an excavation and a box whose name, code, region and label are each just a soft hyphen
+import calls { Edit, Seen }
+import server/scenarios { TestClient }
+import ../share/amounts { one_object }
+import ../share/finds { Dating, Finds }
+import ../share/years { between }
+import ./account { signed_in }
+import ./groups { report }
+import ./main { play_on }
+import ./people { id_of, invited }
+import ./proposals { decide_oldest }
+import ./selection { Selection }
+import ./timeline
+import ./boxes
+
+with scenarios
+
+const state_0: [u8] = embed "../test/first_release/state.0"
+const state_1: [u8] = embed "../test/first_release/state.1"
+const state_end: [u8] = embed "../test/first_release/state.end"
+
+// The scene's own curator is added beside Cy.
+fn play_on_old_data(scene: fn(TestClient)) {
+  files: [(Str, [u8])] = [
+    ("data/state.0", state_0),
+    ("data/state.1", state_1),
+    ("data/state.end", state_end),
+  ]
+  play_on(files, () => scene(signed_in("curator")))
+}
+
+fn objects_and_groups(client: TestClient) -> (Int, Int) {
+  shown = client.send(Server.timeline.show(Selection {}, none))
+  expect (shown.bars.sum(bar => bar.total) - shown.totals.objects * one_object).abs() <= 2
+  (shown.totals.objects, shown.totals.groups)
+}
+
+test "groups that were saved under one name are charted, and can be changed, but gain no third" {
+  play_on_old_data(curator => {
+    (bo, box) = (invited("bo", :specialist).0, curator.send(Server.boxes.list(none))[0].id)
+    expect objects_and_groups(bo) == (30, 2)
+    saved = bo.send(Server.groups.in_box(box)).map(it => it.summary)
+    expect saved.map(it => (it.finds.description, it.range))
+      == [("Grey ware", between(-50, 100)), ("Grey  ware", between(1, 200))]
+
+    recount = Edit.of(saved[1].finds, Finds { ..saved[1].finds, count: 25 })
+    _ = curator.send(Server.groups.amend(saved[1].id, recount))
+    seen = Seen.of(bo.send(Server.groups.in_box(box))[1].summary)
+    _ = bo.send(Server.proposals.offer(seen, Dating { range: between(1, 50), reason: "Rim form" }))
+    decide_oldest(curator, true)
+    expect objects_and_groups(bo) == (35, 2)
+    expect bo.send(Server.groups.add(box, report("Grey ware", 5, 1, 50))) fails e
+      and e.message.starts_with("This box already has that group.")
+
+    curator.send(Server.groups.remove(Seen.of(bo.send(Server.groups.in_box(box))[0].record)))
+    expect objects_and_groups(bo) == (25, 1)
+  })
+}
+
+test "an invitation from before senders were recorded outlasts its sender" {
+  play_on_old_data(curator => {
+    curator.send(Server.people.set_disabled(id_of(curator, "cy"), true))
+    waiting = curator.send(Server.people.list()).filter(it => it.is_invited)
+    expect waiting.map(it => (it.name, it.invited_by)) == [("Gus", none)]
+  })
+}

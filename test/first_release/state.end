@@ -1,0 +1,2 @@
+
+3640798356 14192 23 2 5121
