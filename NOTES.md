@@ -2,7 +2,6 @@
 
 ## Open questions
 The brief is silent on these. Each has the answer that the app gives today.
-- **Do spaces inside a name count?** Yes, and so do invisible characters. A doubled space makes a second region that looks like the first, or lets the same objects be reported twice. Ignoring them would mean merging any such rows that are already saved.
 - **Should "2,500 BC" be read as a year?** It's refused, and so are "120 C.E." and a pasted year with a no-break space. Years are saved as text by the same code, so reading more forms is a change to saved data, which may stop an earlier release from starting.
 
 ## Who may do what
@@ -33,6 +32,8 @@ Nobody gets in without a curator's invitation, and a visitor sees only the sign-
 11. Readers never learn which shelf a box is on.
 12. The listed boxes together make up exactly the vague part of the chosen half centuries.
 13. An invitation works only while its sender is an enabled curator, unless it was sent before senders were recorded.
+14. No change makes a new clash of site codes, of box labels in an excavation, or of groups in a box.
+15. No saved find is lost, merged or recounted because its name has come to clash with another.
 
 ## Other rules that you'd notice
 The owner has settled these:
@@ -50,7 +51,9 @@ The rest:
 - Figures on screen are rounded to a tenth, so they may not add up to the total. The downloaded sheet's do.
 - A peak's button chooses all of its half centuries, and a bar chooses itself alone. Until something is picked, the first peak is chosen. That's the busiest, or the earliest of those that tie.
 - The address keeps what was picked. If new finds or any filter change the chart, those half centuries that are still in it stay chosen, or the first peak if none is.
-- No two excavations share a site code, no two boxes of an excavation share a label, and no two groups in a box share a material and a description. Capitals and outer spaces don't count, in those or in a region's name. Lists and filters spell a region as its first excavation does.
+- Two excavations clash if they share a site code, two boxes of an excavation if they share a label, and two groups in a box if they share a material and a description. Saved rows that clash all stay and are charted, and can be edited, dated and removed. One that's renamed out of a clash can't go back.
+- Wherever regions, excavation names, site codes, labels or descriptions are compared, capitals and outer spaces don't count, and any run of white space is one space. Zero-width spaces, word joiners, byte order marks and soft hyphens count as nothing. Each text is saved as it was typed, and lists and filters spell a region as its first excavation does.
+- A newly typed one that has nothing but those is blank, and is refused. One that's already saved may stay.
 - Excavations may share a name. While they do, each has its code wherever it's named without one, as in "Mill Lane (ML98), box 1". That goes by the whole archive, whatever the filters.
 - A box's "Largest cause" is the vaguely dated group that puts the most into the chosen half centuries together. "Dating waiting" is shown only if a group that blurs one of them has one.
 - An excavation can't be removed while it has boxes, nor a box while it has finds.

@@ -1,12 +1,12 @@
 // The boxes in which each excavation's finds are stored.
 import calls { Edit, Seen }
 import fields
-import unicode
 import server/backend { Tx, User }
 import server/private_rows { Private }
 import ../share/catalog { BoxDetails }
 import ./access
 import ./excavations
+import ./names { check_is_not_blank }
 import ./state { State, StoredBox }
 
 // A box has been examined once any of its finds have been reported.
@@ -99,12 +99,14 @@ export mutation update(
 
 fn save(edit db: State, id: Str, excavation_id: Str, details: BoxDetails) {
   BoxDetails { label, contents, shelf } = details
-  namesake = db.boxes.find(it => it.label, (excavation_id, unicode.name_key(label)))
-  if namesake is some((other_id, _)) and other_id != id {
+  (box, saved) = (StoredBox { excavation_id, label, contents }, db.boxes.get(id))
+  check_is_not_blank(label, saved?.label, "label")
+  key = box.label_key()
+  if saved?.label_key() != key and db.boxes.count_by(it => it.label, key) > 0 {
     fail calls.invalid("This excavation already has a box with that label.", field: "label")
   }
 
-  db.boxes.put(id, StoredBox { excavation_id, label, contents })
+  db.boxes.put(id, box)
   db.shelves.put(id, Private(excavation_id, shelf))
 }
 

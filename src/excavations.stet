@@ -5,8 +5,10 @@ import unicode
 import extra/text_order
 import server/backend { Tx, User }
 import ../share/catalog { ExcavationDetails }
+import ../share/spelling { name_key }
 import ./access
 import ./boxes
+import ./names { check_is_not_blank }
 import ./state { Excavation, State }
 
 pub data ExcavationRow {
@@ -26,9 +28,7 @@ pub data ShownExcavation { key id: Text, title: Text, details: ExcavationDetails
 
 // What to call a saved excavation wherever its code isn't shown, so that no two look alike.
 pub fn title(db: State, details: ExcavationDetails) -> Text {
-  if db.excavations.count_by(it => it.name, unicode.name_key(details.name)) <= 1 {
-    return details.name
-  }
+  if db.excavations.count_by(it => it.name, name_key(details.name)) <= 1 { return details.name }
 
   "{unicode.trim(details.name)} ({unicode.trim(details.code)})"
 }
@@ -44,7 +44,7 @@ fn region_names(db: State) -> Map<Text, Text> {
   var names = Map<Text, Text>()
   for excavation in db.excavations.all().values() {
     region = excavation.details.region
-    key = unicode.name_key(region)
+    key = name_key(region)
     if not names.has(key) { names[key] = unicode.trim(region) }
   }
 
@@ -61,7 +61,7 @@ fn row(db: State, names: Map<Text, Text>, id: Str) -> ExcavationRow {
     name,
     title: title(db, details),
     code,
-    region: names.get(unicode.name_key(region)) else panic("every region has a name"),
+    region: names.get(name_key(region)) else panic("every region has a name"),
     boxes: totals.size,
     examined: totals.count(total => total > 0),
     objects: totals.sum(),
@@ -84,7 +84,7 @@ export query regions(_: User, db: State) -> List<Text> {
 export mutation add(user: User, edit db: State, edit tx: Tx, details: ExcavationDetails) -> Text {
   access.permit(user, :curate)
   id = tx.new_id()
-  check_code_is_free(db, id, details.code)
+  check_details(db, details, none)
   db.excavations.insert(id, Excavation { details })
   id
 }
@@ -96,8 +96,9 @@ export mutation update(
   change: Edit<ExcavationDetails>,
 ) -> ExcavationDetails {
   access.permit(user, :curate)
-  details = change.over(access.excavation(db, id).details)
-  check_code_is_free(db, id, details.code)
+  saved = access.excavation(db, id).details
+  details = change.over(saved)
+  check_details(db, details, saved)
   db.excavations.put(id, Excavation { details })
   details
 }
@@ -113,9 +114,14 @@ export mutation remove(user: User, edit db: State, seen: Seen<ShownExcavation>) 
   db.excavations.remove(id)
 }
 
-fn check_code_is_free(db: State, id: Str, code: Str) {
-  (holder_id, holder) = db.excavations.find(it => it.code, unicode.name_key(code)) else return
-  if holder_id != id {
+fn check_details(db: State, details: ExcavationDetails, saved: ExcavationDetails?) {
+  check_is_not_blank(details.name, saved?.name, "name")
+  check_is_not_blank(details.code, saved?.code, "code")
+  check_is_not_blank(details.region, saved?.region, "region")
+
+  key = name_key(details.code)
+  if saved is some(was) and name_key(was.code) == key { return }
+  if db.excavations.all_with_key(it => it.code, key).values().first() is some(holder) {
     fail calls.invalid("{title(db, holder.details)} already has that site code.", field: "code")
   }
 }

@@ -6,6 +6,7 @@ import ../share/finds { Dating, Finds, Report }
 import ../share/years { DateRange }
 import ./access
 import ./account
+import ./names { check_is_not_blank }
 import ./state { Group, SignedDating, State }
 
 // A group as someone saw it when they chose to act on it. `range` is the one in the chart.
@@ -68,8 +69,9 @@ fn shown(db: State, user: User, id: Str, group: Group) -> ShownGroup {
   }
 }
 
-// This is where the report form shows a year that hasn't come yet.
+// These are where the report form shows a year that hasn't come yet, and a blank description.
 const latest_year_field = "dating.range.latest"
+const description_field = "finds.description"
 
 export mutation add(user: User, edit db: State, edit tx: Tx, box_id: Text, report: Report) -> Text {
   claim if succeeds {
@@ -83,7 +85,7 @@ export mutation add(user: User, edit db: State, edit tx: Tx, box_id: Text, repor
   _ = access.box(db, box_id)
   id = tx.new_id()
   group = Group { box_id, finds: report.finds, first: sign(tx, report.dating, latest_year_field) }
-  check_is_distinct(db, id, group)
+  check_description(db, id, group, description_field)
   db.groups.insert(id, group)
   id
 }
@@ -100,7 +102,7 @@ export mutation correct(
   Report { finds, dating } = change.over(Report { finds: group.finds, dating: group.first.dating })
   if dating != group.first.dating { group.first = sign(tx, dating, latest_year_field) }
   if finds != group.finds { group = Group { ..group, finds, amended_by: none } }
-  check_is_distinct(db, id, group)
+  check_description(db, id, group, description_field)
   db.groups.put(id, group)
   Report { finds, dating }
 }
@@ -111,7 +113,7 @@ export mutation amend(user: User, edit db: State, id: Text, change: Edit<Finds>)
   finds = change.over(saved.finds)
   if finds == saved.finds { return finds }
   group = Group { ..saved, finds, amended_by: user.id }
-  check_is_distinct(db, id, group)
+  check_description(db, id, group, "description")
   db.groups.put(id, group)
   finds
 }
@@ -146,9 +148,13 @@ pub fn sign(tx: Tx, dating: Dating, latest_field: Str) -> SignedDating {
   SignedDating { author_id: tx.user_id, at: tx.now, dating }
 }
 
-// Two specialists who examine the same box might otherwise have the same objects counted twice.
-fn check_is_distinct(db: State, id: Str, group: Group) {
-  if db.groups.find(it => it.name, group.name_key()) is some((other_id, _)) and other_id != id {
+fn check_description(db: State, id: Str, group: Group, field: Str) {
+  saved = db.groups.get(id)
+  check_is_not_blank(group.finds.description, saved?.finds.description, field)
+
+  // Two specialists who examine the same box might otherwise have the same objects counted twice.
+  key = group.name_key()
+  if saved?.name_key() != key and db.groups.count_by(it => it.name, key) > 0 {
     fail calls.invalid(
       "This box already has that group. To date it differently, offer a second dating. If these are other objects, describe them differently."
     )

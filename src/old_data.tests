@@ -6,8 +6,10 @@
 // - in the first box, 10 "Grey ware" of 50 BC–AD 100, and 20 with two spaces of AD 1–200
 // - an excavation and a box whose name, code, region and label are each just a soft hyphen
 import calls { Edit, Seen }
+import test_tabs
 import server/scenarios { TestClient }
 import ../share/amounts { one_object }
+import ../share/catalog { BoxDetails, ExcavationDetails }
 import ../share/finds { Dating, Finds }
 import ../share/years { between }
 import ./account { signed_in }
@@ -18,6 +20,7 @@ import ./proposals { decide_oldest }
 import ./selection { Selection }
 import ./timeline
 import ./boxes
+import ./excavations
 
 with scenarios
 
@@ -60,6 +63,45 @@ test "groups that were saved under one name are charted, and can be changed, but
 
     curator.send(Server.groups.remove(Seen.of(bo.send(Server.groups.in_box(box))[0].record)))
     expect objects_and_groups(bo) == (25, 1)
+  })
+}
+
+test "a saved code may go on clashing, but can't come back to the clash once it has left" {
+  play_on_old_data(curator => {
+    rows = curator.send(Server.excavations.list())
+    expect rows[..2].map(it => it.region) == ["East Kent", "East Kent"]
+    id = rows[each(0, 1)].id
+    saved = curator.send(Server.excavations.one(id)).details
+    respelled = ExcavationDetails { ..saved, code: "ml 98", note: "Check the code." }
+    recoded = ExcavationDetails { ..saved, code: "Q1" }
+    _ = curator.send(Server.excavations.update(id, Edit.of(saved, respelled)))
+    _ = curator.send(Server.excavations.update(id, Edit.of(respelled, recoded)))
+    expect curator.send(Server.excavations.update(id, Edit.of(recoded, saved))) fails e
+      and e.message.ends_with("already has that site code.")
+  })
+}
+
+test "a saved label may go on clashing, but can't come back to the clash once it has left" {
+  play_on_old_data(curator => {
+    id = curator.send(Server.boxes.list(none))[each(0, 1)].id
+    saved = curator.send(Server.boxes.one(id)).details
+    (moved, relabeled) = (BoxDetails { ..saved, shelf: "Loft" }, BoxDetails { label: "A 2" })
+    _ = curator.send(Server.boxes.update(id, Edit.of(saved, moved)))
+    _ = curator.send(Server.boxes.update(id, Edit.of(moved, relabeled)))
+    expect curator.send(Server.boxes.update(id, Edit.of(relabeled, saved))) fails e
+      and e.message == "This excavation already has a box with that label."
+  })
+}
+
+test "a saved text that's now blank can stay, and isn't taken for all regions" with test_tabs {
+  play_on_old_data(curator => {
+    box = curator.send(Server.boxes.one(curator.send(Server.boxes.list(none))[2].id))
+    moved = Edit.of(box.details, BoxDetails { ..box.details, shelf: "Loft" })
+    expect curator.send(Server.boxes.update(box.id, moved)).label == "\u{ad}"
+    saved = curator.send(Server.excavations.one(box.excavation_id)).details
+    noted = Edit.of(saved, ExcavationDetails { ..saved, note: "Whose is this?" })
+    expect curator.send(Server.excavations.update(box.excavation_id, noted)).name == "\u{ad}"
+    expect curator.open_tab("/").value("Region") == ""
   })
 }
 

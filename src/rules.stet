@@ -1,6 +1,7 @@
 // The tests that every change to the saved data has to pass, whichever mutation made it. Each
 // compares the State before the change with the State after it. state.stet names and applies them.
 import server/members { Member }
+import ../share/spelling { name_key }
 import ./roles { Role }
 import ./state { AcceptedDating, Group, Proposal, State }
 
@@ -28,6 +29,26 @@ pub fn catalog_is_protected(before: State, after: State, actor: Actor) -> Bool {
   after.excavations.all_changes(before.excavations, (_, _, _) => is_curator)
     and after.boxes.all_changes(before.boxes, (_, _, _) => is_curator)
     and after.shelves.all_changes(before.shelves, (_, _, _) => is_curator)
+}
+
+// A row may keep a key that it shares, but one that takes a key has to have it to itself.
+pub fn makes_no_new_clash(before: State, after: State) -> Bool {
+  State { excavations, boxes, groups, .. } = after
+  excavations.all_new_values(
+    before.excavations,
+    excavation => name_key(excavation.details.code),
+    key => excavations.count_by(it => it.code, key) <= 1,
+  )
+    and boxes.all_new_values(
+      before.boxes,
+      box => box.label_key(),
+      key => boxes.count_by(it => it.label, key) <= 1,
+    )
+    and groups.all_new_values(
+      before.groups,
+      group => group.name_key(),
+      key => groups.count_by(it => it.name, key) <= 1,
+    )
 }
 
 pub fn reports_are_protected(before: State, after: State, actor: Actor) -> Bool {

@@ -123,6 +123,19 @@ test "every group has its box" {
   expect not is_allowed(with_group(), curator, db => db.boxes.remove("box"))
 }
 
+test "a row may keep a name that it shares, but none may take one" {
+  var before = with_group()
+  twin = Group { ..anns_jars, finds: Finds { description: "JARS\u{200b}", count: 5 } }
+  expect not is_allowed(before, ann, db => db.groups.put("twin", twin))
+  expect not is_allowed(before, curator, db => db.boxes.put("twin", first_box))
+  expect not is_allowed(before, curator, db => db.excavations.put("twin", mill_lane))
+
+  before.groups.put("twin", twin)
+  before.groups.put("lamps", Group { ..twin, finds: Finds { description: "Lamps", count: 5 } })
+  expect is_allowed(before, ann, db => db.groups.put("twin", anns_jars))
+  expect not is_allowed(before, ann, db => db.groups.put("lamps", anns_jars))
+}
+
 // ## Second datings
 
 const bos_dating = Proposal { group_id: "jars", offered: signed("bo", 1, 50) }

@@ -1,8 +1,8 @@
 // Picks out the finds that someone wants charted.
-import unicode
 import server/http
 import ../share/catalog { ExcavationDetails }
 import ../share/finds { Material }
+import ../share/spelling { name_key }
 import ../share/years { usual_tight_years }
 import ./excavations { title }
 import ./spread { Bar, Evidence, parts_per_object }
@@ -26,13 +26,13 @@ pub data SelectedBox { id: Text, name: Text, is_examined: Bool, groups: List<Sel
 // `region_key` is the key of `region`, which is made only once since a caller chooses its length.
 fn Selection.includes(self, region_key: Str, id: Str, details: ExcavationDetails) -> Bool {
   (@excavation_id == "" or @excavation_id == id)
-    and (@region == "" or region_key == unicode.name_key(details.region))
+    and (@region == "" or region_key == name_key(details.region))
 }
 
 pub fn selected_boxes(db: State, wanted: Selection) -> List<SelectedBox> {
   claim are_as_saved(result, db, wanted)
 
-  region_key = unicode.name_key(wanted.region)
+  region_key = name_key(wanted.region)
   excavations = db.excavations.all().to_list()
   var found = List<SelectedBox>()
   for done, (id, excavation) in excavations {
@@ -159,7 +159,7 @@ spec fn is_wanted(db: State, wanted: Selection, group: Group) -> Bool {
   region = db.excavations.row(box.excavation_id)?.details.region else return false
   is_made_of(group, wanted.material)
     and (wanted.excavation_id == "" or wanted.excavation_id == box.excavation_id)
-    and (wanted.region == "" or unicode.name_key(wanted.region) == unicode.name_key(region))
+    and (wanted.region == "" or name_key(wanted.region) == name_key(region))
 }
 
 spec fn is_made_of(group: Group, material: Material?) -> Bool {

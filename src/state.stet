@@ -1,33 +1,38 @@
 // What the server saves. Rows are held in memory, and each change is synced to a log on disk before
 // the reply is sent.
-import unicode
 import server/members
 import server/private_rows { Private }
 import server/saved_state
 import server/store
 import ../share/catalog { Code, ExcavationDetails, Name, Note, Phrase }
 import ../share/finds { Dating, Finds }
+import ../share/spelling { name_key }
 import ../share/years { DateRange }
 import ./roles { Role }
 import ./rules
+
+// The keys of codes, labels and groups aren't unique in their indexes, since rows that were saved
+// when more spellings counted as different may share one. A rule stops any new clash.
 
 pub data Excavation { details: ExcavationDetails }
 pub data ExcavationIndexes { code: store.Index<Text>, name: store.Index<Text> }
 
 pub ExcavationIndexes is store.Indexes<Text, Excavation> {
   fn add_keys(edit self, _id: Text, excavation: Excavation) {
-    @code.add_unique(unicode.name_key(excavation.details.code))
-    @name.add(unicode.name_key(excavation.details.name))
+    @code.add(name_key(excavation.details.code))
+    @name.add(name_key(excavation.details.name))
   }
 }
 
 pub data StoredBox { excavation_id: Text, label: Code, contents: Phrase }
+pub fn StoredBox.label_key(self) -> (Text, Text) { (@excavation_id, name_key(@label)) }
+
 pub data BoxIndexes { excavation: store.Index<Text>, label: store.Index<(Text, Text)> }
 
 pub BoxIndexes is store.Indexes<Text, StoredBox> {
   fn add_keys(edit self, _id: Text, box: StoredBox) {
     @excavation.add(box.excavation_id)
-    @label.add_unique((box.excavation_id, unicode.name_key(box.label)))
+    @label.add(box.label_key())
   }
 }
 
@@ -51,9 +56,9 @@ pub fn Group.charted_range(self) -> DateRange {
   @accepted?.range else @first.dating.range
 }
 
-// No two groups may have the same one of these.
+// Two groups clash if they have the same one of these.
 pub fn Group.name_key(self) -> (Text, Text, Text) {
-  (@box_id, @finds.material.name, unicode.name_key(@finds.description))
+  (@box_id, @finds.material.name, name_key(@finds.description))
 }
 
 pub data GroupIndexes { box: store.Index<Text>, name: store.Index<(Text, Text, Text)> }
@@ -61,7 +66,7 @@ pub data GroupIndexes { box: store.Index<Text>, name: store.Index<(Text, Text, T
 pub GroupIndexes is store.Indexes<Text, Group> {
   fn add_keys(edit self, _id: Text, group: Group) {
     @box.add(group.box_id)
-    @name.add_unique(group.name_key())
+    @name.add(group.name_key())
   }
 }
 
@@ -150,6 +155,12 @@ pub State is saved_state.Stored {
       rules.catalog_is_protected(before, after, actor),
     )
     proved require kept_catalog
+
+    kept_names = tx.keeps_rule(
+      "no change makes a new clash of site codes, box labels or groups",
+      rules.makes_no_new_clash(before, after),
+    )
+    proved require kept_names
 
     kept_reports = tx.keeps_rule(
       "a group is only changed by its reporter or a curator",

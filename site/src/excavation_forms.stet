@@ -4,6 +4,7 @@ import router
 import text_search
 import widgets/combobox { Combobox }
 import ../../share/catalog { ExcavationDetails }
+import ../../share/spelling { tidied }
 import ../../src/excavations { ShownExcavation }
 import ./forms { Field, FormButtons, FormDialog }
 
@@ -46,7 +47,7 @@ pub view EditExcavationDialog(excavation: ShownExcavation, on.close) {
 view ExcavationFields(edit details: Draft<ExcavationDetails>) {
   live regions = Server.excavations.regions()
   live typed = @details.region.text()
-  live matches = (@regions else []).filter(region => text_search.contains(region, @typed))
+  live matches = (@regions else []).filter(region => text_search.contains(tidied(region), tidied(@typed)))
 
   <Field label="Name" value={edit @details.name} required autofocus/>
   <div class="field-row">

@@ -1,8 +1,8 @@
 // The controls that say which finds are charted, and how. A link may ask for something that they
 // wouldn't offer, and each then adds it as an option, so that no filter applies unseen.
 import locale
-import unicode
 import ../../share/finds { Material }
+import ../../share/spelling { name_key }
 import ../../src/excavations { ExcavationRow }
 
 pub view PlaceFilters(
@@ -11,8 +11,10 @@ pub view PlaceFilters(
   edit region: Text,
   edit excavation: Text,
 ) {
-  live region_key = unicode.name_key(@region)
-  live spelled = regions.first_where(name => unicode.name_key(name) == @region_key) else @region
+  live region_key = name_key(@region)
+
+  // A region may have been saved whose key is empty, and that isn't "All regions".
+  live spelled = regions.first_where(name => @region != "" and name_key(name) == @region_key) else @region
   live offered =
     by_name(digs.filter(dig => @region == "" or dig.region == @spelled or dig.id == @excavation))
 

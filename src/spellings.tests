@@ -129,3 +129,27 @@ test "no new text is saved that has nothing to see in it" {
       and e.kind is :invalid
   })
 }
+
+test "a form says which field is blank, and suggests a region however it's spaced" {
+  play(() => {
+    Archive { curator, ann, box, .. } = small_archive()
+    _ = add_excavation(curator, "Quay", "Q1", "East\u{a0}Ke\u{ad}nt")
+    office = curator.open_tab("/excavations")
+    office.click("Add an excavation")
+    office.type("Name", "Marsh Lock")
+    office.type("Site code", "ML85")
+    office.type(css("dialog [role=combobox]"), "east  kent")
+    wait(1s)
+    expect office.count(css("[role=option]")) == 1
+    office.type(css("dialog [role=combobox]"), "\u{ad}")
+    office.press_in("Site code", "enter")
+    expect office.texts(css(".field-error")) == ["This can't be blank."]
+
+    _ = ann.send(Server.groups.add(box, jars))
+    tab = each(ann, curator).open_tab("/boxes/{box}")
+    tab.click("Correct Jars")
+    tab.type(css("#description"), "\u{ad}")
+    tab.click("Save")
+    expect tab.texts(css(".field-error")) == ["This can't be blank."]
+  })
+}
