@@ -8,6 +8,7 @@ import ./boxes { add_box }
 import ./excavations { add_excavation }
 import ./groups { Archive, jars, report, small_archive }
 import ./main { play }
+import ./proposals { decide_oldest, redate }
 import ./selection { Selection }
 import ./timeline
 
@@ -151,5 +152,30 @@ test "a form says which field is blank, and suggests a region however it's space
     tab.type(css("#description"), "\u{ad}")
     tab.click("Save")
     expect tab.texts(css(".field-error")) == ["This can't be blank."]
+  })
+}
+
+test "a table's search finds a text however either was typed" (seed: u32) {
+  set_time_limit(2m)
+  play(() => {
+    Archive { curator, ann, bo, .. } = small_archive()
+    var dice = random.new(seed)
+    texts =
+      ["old quay", "oq 91", "west sussex", "xy 7", "grey ware"].map(it => mistyped(edit dice, it))
+    box = add_box(curator, add_excavation(curator, texts[0], texts[1], texts[2]), texts[3])
+    _ = ann.send(Server.groups.add(box, report(texts[4], 1, 1, 50)))
+    _ = redate(bo, box, 1, 10)
+    decide_oldest(curator, true)
+
+    for (address, words) in [
+      ("/excavations", "old quay oq 91 west sussex"),
+      ("/boxes", "old quay xy 7"),
+      ("/datings?show=decided", "old quay xy 7 grey ware"),
+    ] {
+      tab = ann.open_tab(address)
+      tab.type(css("input[type=search]"), mistyped(edit dice, words).replace("\n", " "))
+      wait(2s)
+      expect tab.count(css("tbody a")) == 1
+    }
   })
 }
