@@ -1,6 +1,8 @@
 // A table of boxes, for the whole archive or for one excavation.
-import extra/data_table { DataTable, column }
+import extra/data_table { DataTable, Query, column }
+import ../../share/spelling { without_unseen }
 import ../../src/boxes { BoxRow }
+import ./table_search { with_plain_search }
 
 pub view BoxTable(rows: List<BoxRow>, shows_excavation: Bool, shows_shelf: Bool) {
   live all_columns = [
@@ -18,8 +20,14 @@ pub view BoxTable(rows: List<BoxRow>, shows_excavation: Bool, shows_shelf: Bool)
     else => true
   })
 
+  live plain_rows = rows.map(row => BoxRow {
+    ..row,
+    label: without_unseen(row.label),
+    excavation: without_unseen(row.excavation),
+  })
+  var query = Query {}
   live order = if shows_excavation { "excavation,label" } else { "label" }
-  live table = data_table.table(rows, row => row.id, @columns, default_sort: @order)
+  live table = data_table.table(@plain_rows, row => row.id, @columns, @query, default_sort: @order, on.query: @query = with_plain_search(value))
 
   <DataTable table={@table} label="Boxes" empty="No boxes have been listed yet.">
     view cell(row, field) {

@@ -1,8 +1,10 @@
 // The record of the curators' decisions, newest first.
 import fields
-import extra/data_table { DataTable, column }
+import extra/data_table { DataTable, Query, column }
+import ../../share/spelling { without_unseen }
 import ../../src/proposals { ShownProposal, Standing }
 import ./dating_views { StandingBadge }
+import ./table_search { with_plain_search }
 
 data DecidedRow {
   id: Text,
@@ -22,8 +24,8 @@ fn DecidedRow.new(proposal: ShownProposal) -> DecidedRow {
   DecidedRow {
     id: proposal.question.id,
     box_id: proposal.box_id,
-    box_name: proposal.box_name,
-    description: proposal.question.group.finds.description,
+    box_name: without_unseen(proposal.box_name),
+    description: without_unseen(proposal.question.group.finds.description),
     start: proposal.offered.dating.range.start(),
     dates: proposal.offered.dating.range.label(),
     author: proposal.offered.author,
@@ -35,6 +37,7 @@ fn DecidedRow.new(proposal: ShownProposal) -> DecidedRow {
 pub view DecidedTable() {
   live decided = Server.proposals.list(false)
   live rows = @decided.map(listed => listed.map(proposal => DecidedRow(proposal)))
+  var query = Query {}
   live columns = [
     column("description", "Group", cell_class: "wrap"),
     column("box_name", "Box", cell_class: "wrap"),
@@ -43,7 +46,7 @@ pub view DecidedTable() {
     column("standing", "Outcome", filter: true),
     column("decided_at", "Decided"),
   ]
-  live table = data_table.table(@rows, row => row.id, @columns, default_sort: "-decided_at")
+  live table = data_table.table(@rows, row => row.id, @columns, @query, default_sort: "-decided_at", on.query: @query = with_plain_search(value))
 
   <DataTable table={@table} label="Decided datings" empty="Nothing has been decided yet.">
     view cell(row, field) {

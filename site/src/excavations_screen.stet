@@ -1,13 +1,22 @@
 // The list of excavations.
-import extra/data_table { DataTable, column }
+import extra/data_table { DataTable, Query, column }
+import ../../share/spelling { without_unseen }
 import ../../src/account
-import ../../src/excavations
+import ../../src/excavations { ExcavationRow }
 import ./excavation_forms { NewExcavationDialog }
 import ./layout { Shell }
+import ./table_search { with_plain_search }
 
 view ExcavationsScreen() at "/excavations" in Shell {
   live me = await Server.account.me()
   live rows = await Server.excavations.list()
+  live plain_rows = @rows.map(row => ExcavationRow {
+    ..row,
+    name: without_unseen(row.name),
+    code: without_unseen(row.code),
+    region: without_unseen(row.region),
+  })
+  var query = Query {}
   live columns = [
     column("name", "Excavation"),
     column("code", "Code"),
@@ -16,7 +25,7 @@ view ExcavationsScreen() at "/excavations" in Shell {
     column("examined", "Examined"),
     column("objects", "Objects"),
   ]
-  live table = data_table.table(@rows, row => row.id, @columns, default_sort: "name")
+  live table = data_table.table(@plain_rows, row => row.id, @columns, @query, default_sort: "name", on.query: @query = with_plain_search(value))
   var is_adding = false
 
   <title>"Excavations"</title>
