@@ -7,6 +7,19 @@ test "a year is read however it's usually written" {
   expect Year.read(each("AD 120", "ad120", "120 AD", "120 CE", "A.D. 120", "120"))?.number == 120
 }
 
+test "a year is read as it's printed in a book" {
+  (text, number) = each(
+    ("2,500 BC", -2_500),
+    ("10,000 BC", -10_000),
+    ("120 C.E.", 120),
+    ("−50", -50),
+    ("50\u{a0}BC", -50),
+  )
+  expect Year.read(text)?.number == number
+}
+
+expect Year.read(each("25,00 BC", "2,5 BC", "10,001 BC", "0,000", "−0", "c. 50")) is none
+
 test "there's no year zero, and nothing doubtful is taken for a year" {
   text =
     each("0", "0 BC", "AD 0", "-0", "", "BC", "-50 BC", "AD -5", "AD 5 BC", "1.5", "50-100", "1 20")

@@ -46,6 +46,16 @@ test "a specialist reports a group, corrects it and removes it" {
   })
 }
 
+test "a year that's pasted from a book is saved, and shown as any other" {
+  play(() => {
+    Archive { ann, box, .. } = small_archive()
+    tab = ann.open_tab("/boxes/{box}")
+    fill_report(tab, "5", "2,500\u{a0}BC", "120 C.E.")
+    tab.click("Add to the box")
+    expect tab.texts(css(".range strong")) == ["2500 BC–AD 120"]
+  })
+}
+
 test "each mistake in a report is explained, and what was typed stays" {
   play(() => {
     Archive { ann, box, .. } = small_archive()
