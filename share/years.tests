@@ -20,6 +20,38 @@ test "a year is read as it's printed in a book" {
 
 expect Year.read(each("25,00 BC", "2,5 BC", "10,001 BC", "0,000", "−0", "c. 50")) is none
 
+// N stands for the digits, and _ for where a space may be.
+const bc_forms: List<Text> = ["N_BC", "N_B.C.", "N_BCE", "N_B.C.E.", "-_N", "−_N"]
+const ad_forms: List<Text> = ["N", "AD_N", "A.D._N", "N_AD", "N_A.D.", "N_CE", "N_C.E."]
+
+type Gap = Int where 0 <= it < 6
+const gaps: List<Text> = ["", " ", "\u{a0}", "\u{202f}", "\u{2007}", " \u{a0}"]
+
+test "any year is read in every form, with any spaces" (year: Year, inner: Gap, outer: Gap) {
+  size = Int(year.number).abs()
+  for form in if year.number < 0 { bc_forms } else { ad_forms } {
+    for digits in ["{size}", size.with_commas()] {
+      text = gaps[outer] + form.replace("N", digits).replace("_", gaps[inner]) + gaps[outer]
+      expect Year.read(text) == year and Year.read(text.lower_ascii()) == year
+    }
+  }
+}
+
+test "a comma only sets off the last three digits, and no space goes among them" (year: Year) {
+  digits = Text("{Int(year.number).abs()}")
+  for at in 0..=digits.size {
+    (head, tail) = (digits[..at], digits[at..])
+    expect (Year.read("{head},{tail} BC") is not none) == (head != "" and tail.size == 3)
+    expect Year.read("{head},,{tail} BC") is none and Year.read("0,{head},{tail} BC") is none
+    if head == "" or tail == "" { continue }
+    for gap in gaps[1..] {
+      for middle in ["{gap}", ",{gap}", "{gap},"] {
+        expect Year.read("{head}{middle}{tail} BC") is none
+      }
+    }
+  }
+}
+
 test "there's no year zero, and nothing doubtful is taken for a year" {
   text =
     each("0", "0 BC", "AD 0", "-0", "", "BC", "-50 BC", "AD -5", "AD 5 BC", "1.5", "50-100", "1 20")
