@@ -1,8 +1,7 @@
 # Notes
 
 ## Open questions
-The brief is silent on these. Each has the answer that the app gives today.
-- **Should "2,500 BC" be read as a year?** It's refused, and so are "120 C.E." and a pasted year with a no-break space. Years are saved as text by the same code, so reading more forms is a change to saved data, which may stop an earlier release from starting.
+None.
 
 ## Who may do what
 Nobody gets in without a curator's invitation, and a visitor sees only the sign-in form.
@@ -46,7 +45,7 @@ The owner has settled these:
 The rest:
 - A range includes both of its years, so 25 BC to AD 25 is 50 years.
 - Half centuries run 100–51 BC, 50–1 BC, AD 1–50, AD 51–100 and so on.
-- A year is typed as "50 BC", "50 BCE" or "-50", or as "AD 120", "120 CE" or "120". It can't be later than this year.
+- A year is typed as "50 BC", "50 BCE", "-50" or "−50", or as "AD 120", "120 CE" or "120". The letters may have full stops, and a space may be a no-break one. A comma must set off the last three digits, as in "2,500 BC". A year can't be later than this one.
 - A group has from 1 to 100,000 objects.
 - Figures on screen are rounded to a tenth, so they may not add up to the total. The downloaded sheet's do.
 - A peak's button chooses all of its half centuries, and a bar chooses itself alone. Until something is picked, the first peak is chosen. That's the busiest, or the earliest of those that tie.

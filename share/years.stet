@@ -27,10 +27,23 @@ pub Year is FromText {
   misfit = "Enter a year such as 50 BC or AD 120, from 10000 BC on. There is no year 0."
 
   fn read(text: Str) -> Year? {
-    word = text.upper_ascii().replace("B.C.E.", "BCE").replace("B.C.", "BC").replace("A.D.", "AD")
+    var word = text.upper_ascii()
+    for (written, plain) in plain_forms { word = word.replace(written, plain) }
     Year { number: try YearNumber.of(try read_number(word.trim())) }
   }
 }
+
+// These are replaced in order. The last three are the no-break spaces.
+const plain_forms: [(Str, Str)] = [
+  ("B.C.E.", "BCE"),
+  ("B.C.", "BC"),
+  ("A.D.", "AD"),
+  ("C.E.", "CE"),
+  ("−", "-"),
+  ("\u{a0}", " "),
+  ("\u{202f}", " "),
+  ("\u{2007}", " "),
+]
 
 fn read_number(text: Str) -> Int? {
   before_christ = text.strip_suffix("BCE") else text.strip_suffix("BC") else text.strip_prefix("-")
@@ -40,7 +53,12 @@ fn read_number(text: Str) -> Int? {
   )
 }
 
-fn read_digits(text: Str) -> Int? { text.trim().parse_digits(10) }
+// A comma may set off the last three digits.
+fn read_digits(text: Str) -> Int? {
+  (head, some(tail)) = text.trim().cut(',') else return text.trim().parse_digits(10)
+  if head.is_empty() or tail.size != 3 { return none }
+  "{head}{tail}".parse_digits(10)
+}
 
 // The years in which something may have been made. Both ends count.
 pub data DateRange { earliest: Year, latest: Year }

@@ -62,7 +62,12 @@ expect Year.read("10000 BC")?.number == first_year
 expect Year.read("10001 BC") is none
 expect Year.read("99999999999999999999999") is none
 
-test "a year reads back as it's printed" (year: Year) { expect Year.read("{year}") == year }
+// Years are saved as they're printed, so this tries them all.
+test "a year reads back as it's printed" {
+  for number in first_year..=last_year {
+    if number != 0 { expect Year.read("{Year { number }}")?.number == number }
+  }
+}
 
 expect between(-1, 1).years() == 2
 expect between(-25, 25).years() == 50
