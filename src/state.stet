@@ -106,7 +106,8 @@ pub type State {
   // By user id. These are shown to others, and email addresses aren't.
   pub names: store.Table<Text, Name> = store.Table(),
   // By the invited user's id. One that was sent before senders were recorded has no row.
-  pub invitations: store.Table<Text, SentInvitation, store.InMemory, InvitationIndexes> = store.Table(),
+  pub invitations: store.Table<Text, SentInvitation, store.InMemory, InvitationIndexes> =
+    store.Table(),
   pub excavations: store.Table<Text, Excavation, store.InMemory, ExcavationIndexes> = store.Table(),
   pub boxes: store.Table<Text, StoredBox, store.InMemory, BoxIndexes> = store.Table(),
   // By box id. These would tell a thief where the coins are, so only `access.shelf` can read them.
@@ -137,7 +138,16 @@ pub State is saved_state.Stored {
   // has the prover show that no mutation ever breaks that rule.
   fn rules(before: State, after: State, edit tx: saved_state.Tx) {
     // A new table won't compile until it's listed here, as a reminder to give it a rule.
-    State { names: _, invitations: _, excavations: _, boxes: _, shelves: _, groups: _, proposals: _ } = after
+    State {
+      names: _,
+      invitations: _,
+      excavations: _,
+      boxes: _,
+      shelves: _,
+      groups: _,
+      proposals: _,
+    } = after
+
     actor = rules.Actor { id: tx.user_id, role: roles.with_rank(tx.role) }
 
     tx.guard_rule(

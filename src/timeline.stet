@@ -65,8 +65,11 @@ fn timeline_of(db: State, wanted: Selection, picked: Span?) -> Timeline {
   claim if result.chosen is some(chosen) {
     result.bars.any(it => it.period == chosen.span.first)
       and result.bars.any(it => it.period == chosen.span.last)
-      and if picked is some(span) and result.bars.any(it => span.has(it.period)) {
-        result.bars.all(it => chosen.span.has(it.period) == span.has(it.period))
+      and if picked is some(span) and result.bars.any(it => span.first <= it.period <= span.last) {
+        every it in result.bars {
+          (chosen.span.first <= it.period <= chosen.span.last)
+            == (span.first <= it.period <= span.last)
+        }
       } else {
         result.peaks.first()?.range.span() == chosen.span
       }

@@ -25,9 +25,17 @@ pub view BoxTable(rows: List<BoxRow>, shows_excavation: Bool, shows_shelf: Bool)
     label: without_unseen(row.label),
     excavation: without_unseen(row.excavation),
   })
+
   var query = Query {}
   live order = if shows_excavation { "excavation,label" } else { "label" }
-  live table = data_table.table(@plain_rows, row => row.id, @columns, @query, default_sort: @order, on.query: @query = with_plain_search(value))
+  live table = data_table.table(
+    @plain_rows,
+    row => row.id,
+    @columns,
+    @query,
+    default_sort: @order,
+    on.query: @query = with_plain_search(value),
+  )
 
   <DataTable table={@table} label="Boxes" empty="No boxes have been listed yet.">
     view cell(row, field) {

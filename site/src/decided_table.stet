@@ -46,7 +46,14 @@ pub view DecidedTable() {
     column("standing", "Outcome", filter: true),
     column("decided_at", "Decided"),
   ]
-  live table = data_table.table(@rows, row => row.id, @columns, @query, default_sort: "-decided_at", on.query: @query = with_plain_search(value))
+  live table = data_table.table(
+    @rows,
+    row => row.id,
+    @columns,
+    @query,
+    default_sort: "-decided_at",
+    on.query: @query = with_plain_search(value),
+  )
 
   <DataTable table={@table} label="Decided datings" empty="Nothing has been decided yet.">
     view cell(row, field) {

@@ -47,7 +47,8 @@ pub view EditExcavationDialog(excavation: ShownExcavation, on.close) {
 view ExcavationFields(edit details: Draft<ExcavationDetails>) {
   live regions = Server.excavations.regions()
   live typed = @details.region.text()
-  live matches = (@regions else []).filter(region => text_search.contains(tidied(region), tidied(@typed)))
+  live matches =
+    (@regions else []).filter(region => text_search.contains(tidied(region), tidied(@typed)))
 
   <Field label="Name" value={edit @details.name} required autofocus/>
   <div class="field-row">

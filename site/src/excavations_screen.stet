@@ -16,6 +16,7 @@ view ExcavationsScreen() at "/excavations" in Shell {
     code: without_unseen(row.code),
     region: without_unseen(row.region),
   })
+
   var query = Query {}
   live columns = [
     column("name", "Excavation"),
@@ -25,7 +26,14 @@ view ExcavationsScreen() at "/excavations" in Shell {
     column("examined", "Examined"),
     column("objects", "Objects"),
   ]
-  live table = data_table.table(@plain_rows, row => row.id, @columns, @query, default_sort: "name", on.query: @query = with_plain_search(value))
+  live table = data_table.table(
+    @plain_rows,
+    row => row.id,
+    @columns,
+    @query,
+    default_sort: "name",
+    on.query: @query = with_plain_search(value),
+  )
   var is_adding = false
 
   <title>"Excavations"</title>

@@ -14,7 +14,8 @@ pub view PlaceFilters(
   live region_key = name_key(@region)
 
   // A region may have been saved whose key is empty, and that isn't "All regions".
-  live spelled = regions.first_where(name => @region != "" and name_key(name) == @region_key) else @region
+  live spelled =
+    regions.first_where(name => @region != "" and name_key(name) == @region_key) else @region
   live offered =
     by_name(digs.filter(dig => @region == "" or dig.region == @spelled or dig.id == @excavation))
 
