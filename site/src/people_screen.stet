@@ -27,7 +27,7 @@ view PeopleScreen() at "/people" in Shell {
   <DataTable table={@table} label="People">
     view cell(person, field) {
       match field {
-        "name" => <PersonName person={person}/>
+        "name" => <span><PersonName person={person}/></span>
         "actions" => if person.may_change { <PersonMenu person={person}/> }
         else => "{@table.cell_text(person, field)}"
       }
