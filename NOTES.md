@@ -1,7 +1,8 @@
 # Notes
 
 ## Open questions
-None.
+This has the answer that the app gives today.
+- **Should a role that a curator gave to someone else's waiting invitation outlast that curator?** It does, since an invitation goes only with the curator who last sent it. So if Cy invites an address that Ed controls, and Ed makes it a curator, its link still works once Ed is disabled. Giving a role could count as sending.
 
 ## Who may do what
 Nobody gets in without a curator's invitation, and a visitor sees only the sign-in form.
@@ -29,7 +30,7 @@ Nobody gets in without a curator's invitation, and a visitor sees only the sign-
 9. Only a curator changes the list of excavations and boxes.
 10. Nothing is left dangling: every box has its excavation, every group its box, and every second dating its group.
 11. Readers never learn which shelf a box is on.
-12. The listed boxes together make up exactly the vague part of the chosen half centuries.
+12. The listed boxes together make up exactly the vague part of the chosen half centuries, before rounding.
 13. An invitation works only while its sender is an enabled curator, unless it was sent before senders were recorded.
 14. No change makes a new clash of site codes, of box labels in an excavation, or of groups in a box.
 15. No saved find is lost, merged or recounted because its name has come to clash with another.
