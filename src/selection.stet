@@ -53,6 +53,8 @@ pub fn selected_boxes(db: State, wanted: Selection) -> List<SelectedBox> {
       excavations[..done].any(row => row.0 == db.boxes.row(box.id)?.excavation_id)
     }
 
+    invariant found.all_distinct(box => box.id)
+
     if not wanted.includes(region_key, id, excavation.details) { continue }
     found.append(boxes_of(db, id, title(db, excavation.details), wanted.material))
   }
