@@ -80,6 +80,7 @@ def fill_excavation(curator, specialist, number):
 
 
 def exact_height(groups, first, last):
+    """`first` and `last` have to be both BC or both AD."""
     height = Fraction(0)
     for count, earliest, latest in groups:
         years = latest - earliest + (0 if earliest < 0 < latest else 1)
@@ -95,7 +96,7 @@ def is_vague(earliest, latest):
 def check_choice(client, vague_groups):
     """The boxes make up the vague part of nearly the whole chart, give or take each one's rounding."""
     shown = client.call("timeline/show", wanted={}, picked={"first": -190, "last": 30})
-    exact = exact_height(vague_groups, -9_500, 1_550) * 10**6
+    exact = (exact_height(vague_groups, -9_500, -1) + exact_height(vague_groups, 1, 1_550)) * 10**6
     assert abs(shown["chosen"]["vague"] - exact) < 1 + Fraction(len(vague_groups), 1_000)
     boxes = shown["vague_boxes"]
     assert abs(sum(box["vague"] for box in boxes) - shown["chosen"]["vague"]) <= (len(boxes) + 1) / 2
