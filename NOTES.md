@@ -1,8 +1,9 @@
 # Notes
 
 ## Open questions
-This has the answer that the app gives today.
-- **Should a role that a curator gave to someone else's waiting invitation outlast that curator?** It does, since an invitation goes only with the curator who last sent it. So if Cy invites an address that Ed controls, and Ed makes it a curator, its link still works once Ed is disabled. Giving a role could count as sending.
+Each has the answer that the app gives today.
+- **Should a row that runs past the last heading be imported?** It's a problem, unless the extra cells are blank. Other columns are ignored, but this is the only sign of a count such as 1,200 that's missing its quotes, which would put each later value under the wrong heading.
+- **Should a row be imported if two saved excavations share its site code, and only one has its box?** It's a problem, as for any other clash, until a curator changes one of the codes.
 
 ## Who may do what
 Nobody gets in without a curator's invitation, and a visitor sees only the sign-in form.
@@ -12,10 +13,12 @@ Nobody gets in without a curator's invitation, and a visitor sees only the sign-
 | See the chart, the excavations, the boxes, the finds and every dating | yes | yes | yes |
 | See which shelf a box is on | | yes | yes |
 | Report a group of finds, and offer a second dating | | yes | |
+| Preview and import a sheet of finds | | yes | |
 | Correct or remove a group | | their own, until it has a second dating | any, but never its dates |
 | Withdraw a second dating that's waiting | their own | their own | their own |
 | Accept or decline a second dating | | | yes, unless it's their own |
 | List, edit and remove excavations and boxes | | | yes |
+| Preview and import a sheet of boxes | | | yes |
 | Invite people, give roles, and see email addresses | | | yes |
 
 ## Rules that always hold
@@ -34,6 +37,9 @@ Nobody gets in without a curator's invitation, and a visitor sees only the sign-
 13. An invitation works only while its sender is an enabled curator, unless it was sent before senders were recorded.
 14. No change makes a new clash of site codes, of box labels in an excavation, or of groups in a box.
 15. No saved find is lost, merged or recounted because its name has come to clash with another.
+16. An import saves exactly what its preview showed, or nothing. A preview saves nothing.
+17. Importing the same sheet again straight away changes nothing.
+18. An import does nothing that its importer couldn't do through the forms.
 
 ## Other rules that you'd notice
 The owner has settled these:
@@ -42,6 +48,7 @@ The owner has settled these:
 - The timeline begins at 10,000 BC, and older finds are refused.
 - Curators don't date finds. A reporter who becomes a curator may decide on a rival to their own first dating.
 - The rules go by account, so someone who has two can accept their own second dating.
+- A curator who changes a waiting invitation's role becomes its sender. Its link stays the same, and no mail goes out.
 
 The rest:
 - A range includes both of its years, so 25 BC to AD 25 is 50 years.
@@ -63,4 +70,17 @@ The rest:
 - Accepting one second dating leaves any others for that group waiting. The next press on each of those is stopped once, since the dates that it would replace have changed.
 - Escape closes a dialog as Cancel does, and drops what was typed in it.
 - A curator can withdraw an invitation until it's accepted. Its link then stops working, and the address can be invited again.
-- When a curator is disabled or given another role, every unaccepted invitation that they were the last to send is withdrawn in the same step. Restoring them doesn't restore it. People shows who sent each waiting invitation.
+- When a curator is disabled or given another role, every unaccepted invitation whose sender they are is withdrawn in the same step. Restoring them doesn't restore it. People shows each waiting invitation's sender, who is the last to have sent it or changed its role.
+- The date strips in a box share one scale, and each shows the years at its ends. So do those of a waiting dating.
+
+Importing a sheet, whose columns and limits are in README.md:
+- The headings are in the first row that isn't blank, and show whether commas, semicolons or tabs separate the cells. Headings and materials are compared as names are, and a material goes by the form's word for it.
+- A required heading that's missing, a known one that's repeated, or a quote that's left open refuses the whole sheet.
+- Other columns, blank rows and outer spaces are ignored. So is a row that's blank but for other columns. Blank rows keep their numbers, and don't count toward the limit.
+- Every value has its form's rules, and a count may have a comma, as a year may. A line break is read as a space, except in a reason, since the forms' other fields have one line.
+- An unknown site code lists a new excavation, whose first row must give Excavation and Region. Elsewhere those may be blank, and otherwise must agree with the excavation's.
+- A box that's already listed takes the row's contents and shelf, even if only their capitals differ. A blank cell leaves what's saved, and the label keeps its spelling.
+- A row of finds needs its box to be listed. If the box has that group, a different count is a problem. Otherwise the row is already here if any dating on the group's record has its dates, and its reason is then ignored, however long. Otherwise it offers a second dating, or is a problem if the form would refuse that.
+- A row is a problem if an earlier one names the same box (for boxes) or group (for finds), or if it matches several saved ones that clash.
+- The preview lists the rows that have problems first, with every problem. While there's any, nothing can be saved.
+- Confirming saves the whole sheet in one step. If any row's preview would now differ, it saves nothing and shows the fresh preview. Other changes to the archive don't stop it.
