@@ -69,6 +69,9 @@ fn Model.change(edit self, client: TestClient, actor: Str, was: Account, step: S
     :give_role => {
       client.send(Server.people.set_role(was.id, role))
       now.role = role
+      if role != was.role {
+        now.link = was.link.map(link => Link { ..link, sender: actor })
+      }
     }
     else => {
       client.send(Server.people.set_disabled(was.id, step is :disable))
@@ -76,7 +79,7 @@ fn Model.change(edit self, client: TestClient, actor: Str, was: Account, step: S
     }
   }
 
-  if was.link is some(link) and now.link != link { @dead_codes.push(link.code) }
+  if was.link is some(link) and now.link?.code != link.code { @dead_codes.push(link.code) }
   @accounts = @accounts.map(it => if it.id == was.id { now } else { it })
   if step is :withdraw { @withdraw_where(it => it.id == was.id) }
   if not now.is_in_charge() { @withdraw_where(it => it.link?.sender == was.name) }

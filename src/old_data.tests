@@ -112,3 +112,11 @@ test "an invitation from before senders were recorded outlasts its sender" {
     expect waiting.map(it => (it.name, it.invited_by)) == [("Gus", none)]
   })
 }
+
+test "an invitation from before senders were recorded gains one with a new role" {
+  play_on_old_data(curator => {
+    curator.send(Server.people.set_role(id_of(curator, "gus"), :specialist))
+    waiting = curator.send(Server.people.list()).filter(it => it.is_invited)
+    expect waiting.map(it => it.invited_by) == ["Cora Vance"]
+  })
+}

@@ -95,8 +95,14 @@ fn withdraw_all_from(staff: Staff, edit db: State, edit tx: Tx, sender_id: Str) 
   }
 }
 
+// Whoever changes a waiting invitation's role becomes its sender, so the role can't outlast them.
 export mutation set_role(staff: Staff, edit db: State, edit tx: Tx, id: Text, role: Role) {
+  was = tx.members.get(id)
   members.set_role(edit tx, id, role.rank(), members.as_staff(staff), database)
+  if was is some(member) and member.invited and member.role != role.rank() {
+    db.invitations.put(id, SentInvitation { sender_id: tx.user_id })
+  }
+
   if role is not :curator { withdraw_all_from(staff, edit db, edit tx, id) }
 }
 

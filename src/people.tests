@@ -212,6 +212,46 @@ test "a curator's waiting invitations go with them for good, and no others do"
   })
 }
 
+test "a curator who changes a waiting invitation's role becomes its sender"
+    with scenarios, test_tabs {
+  play(() => {
+    ((ed, ed_id), cy) = (invited("ed", :curator), signed_in("curator"))
+    (code, since) = (invite_by(cy, "gus", :reader), checkpoint())
+    ed.send(Server.people.set_role(id_of(ed, "gus"), :reader))
+    expect cy.open_tab("/people").is_visible("Invited by Cora Vance")
+    ed.send(Server.people.set_role(id_of(ed, "gus"), :curator))
+    expect cy.open_tab("/people").is_visible("Invited by ed")
+    wait(1m)
+    expect since.outgoing_calls("MAIL").is_empty()
+
+    if each(true, false) {
+      accept(code)
+      expect signed_in("gus").send(Server.account.me()).role is :curator
+    } else {
+      cy.send(Server.people.set_disabled(ed_id, true))
+      expect accept(code) fails _
+      expect listed_names(cy) == ["Cora Vance", "ed"]
+    }
+  })
+}
+
+test "a role that's given as its giver is disabled doesn't outlast them" with scenarios {
+  play(() => {
+    ((ed, ed_id), cy) = (invited("ed", :curator), signed_in("curator"))
+    (_, gus_id) = left_waiting("gus")
+    simulate(only: [], () => {
+      replies = tasks.map_index(2, i => match i {
+        0 => ed.post_call(Server.people.set_role(gus_id, :curator))
+        else => cy.post_call(Server.people.set_disabled(ed_id, true))
+      })
+
+      expect replies[0].status() < 500 and replies[1].status() < 300
+      waiting = cy.send(Server.people.list()).filter(it => it.is_invited).map(it => it.role)
+      expect if replies[0].status() < 300 { waiting.is_empty() } else { waiting == [:reader] }
+    })
+  })
+}
+
 test "asking for a lost link doesn't free an invitation from its sender" with scenarios {
   play(() => {
     (ed, ed_id) = invited("ed", :curator)

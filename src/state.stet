@@ -91,7 +91,7 @@ pub ProposalIndexes is store.Indexes<Text, Proposal> {
   }
 }
 
-// The curator who was the last to send an invitation that hasn't been accepted.
+// The curator who was the last to send a waiting invitation, or to change its role.
 pub data SentInvitation { sender_id: Text }
 pub data InvitationIndexes { sender: store.Index<Text> }
 
