@@ -15,7 +15,16 @@
 .short-form { max-width: 28rem }
 .form-dialog { width: 36rem }
 .note { max-width: 46rem; white-space: pre-line; overflow-wrap: anywhere }
-.account-link { display: flex; align-items: center; gap: 0.5rem; color: inherit; text-decoration: none }
+
+/* In a narrow window the header's links lose their icons, and a name that doesn't fit is cut short. */
+.shell > header > .account { flex: 0 1 auto; flex-wrap: nowrap; min-width: 0 }
+.account > button { flex: none }
+.account-link { display: flex; align-items: center; gap: 0.5rem; min-width: 0; color: inherit; text-decoration: none }
+.account-name { overflow: hidden; text-overflow: ellipsis; white-space: nowrap }
+.shell > header > nav { flex-shrink: 0 }
+@media (48rem < width <= 64rem) {
+  .shell > header > nav svg { display: none }
+}
 
 /* Fields that sit side by side while there's room. */
 .field-row { display: grid; grid-template-columns: repeat(auto-fit, minmax(8rem, 1fr)); gap: 1rem; align-items: start }
