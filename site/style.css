@@ -66,6 +66,7 @@ fieldset[name=code] { display: contents }
 .set-aside strong { color: var(--muted-foreground); text-decoration: line-through }
 .track { margin-block: 0.3rem; border-radius: 3px; background: var(--muted); overflow: hidden }
 .track > div { height: 0.65rem; min-width: 3px; border-radius: 3px }
+.scale { display: flex; justify-content: space-between; margin-top: -0.45rem; font-size: 0.75rem }
 
 /* The second datings that are waiting. */
 .queue { display: grid; grid-template-columns: repeat(auto-fill, minmax(min(28rem, 100%), 1fr)); gap: 1.25rem; align-items: start }

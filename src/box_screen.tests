@@ -112,6 +112,7 @@ test "a box's ranges are drawn to one scale, and the lists add up its objects" {
     tab = ann.open_tab("/boxes/{box}")
     expect tab.attribute(css(".track .vague"), "style") == "margin-left: 25%; width: 75%;"
     expect tab.attribute(css(".track .tight"), "style") == "margin-left: 0%; width: 25%;"
+    expect tab.texts(css(".scale > *")) == ["100 BC", "AD 300", "100 BC", "AD 300"]
 
     tab.visit("/boxes")
     expect table_rows(tab) == [

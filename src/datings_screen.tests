@@ -26,6 +26,7 @@ test "a specialist offers a second dating, and sees what the curator decides" {
     expect office.texts(css("nav .badge")) == ["1"]
     expect office.texts(css(".range"))
       == ["AD 1–300 300 years, vague", "10 BC–AD 40 50 years, tight"]
+    expect office.texts(css(".scale > *")) == ["10 BC", "AD 300", "10 BC", "AD 300"]
     (button, verb, first, second) = each(
       ("Accept", "Accepted", "Replaced", "In the chart"),
       ("Decline", "Declined", "In the chart", "Declined"),

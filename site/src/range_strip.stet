@@ -16,6 +16,10 @@ pub view RangeStrip(range: DateRange, scale: DateRange) {
       <div class={@kind} style.margin-left="{@left}%" style.width="{@width}%"></div>
     </div>
   </div>
+  <div class="scale muted" aria-hidden="true">
+    <span>"{scale.earliest}"</span>
+    <span>"{scale.latest}"</span>
+  </div>
 }
 
 fn percent(years: Int, scale: DateRange) -> F64 { F64(years * 100) / F64(scale.years()) }
