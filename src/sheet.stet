@@ -1,0 +1,145 @@
+// Reads a CSV file or pasted cells into rows, or refuses the whole sheet. It doesn't judge values.
+import calls
+import csv
+import unicode
+import ../share/sheet_layout { Column, SheetKind, headings_of, max_rows }
+import ../share/spelling { name_key, tidied }
+
+// `number` is the one that a spreadsheet shows beside the row. `cells` has those that aren't blank.
+pub data Row { number: Int, cells: Map<Column, Text>, runs_past_headings: Bool }
+
+pub fn Row.cell(self, column: Column) -> Text { @cells.get(column) else "" }
+
+// `columns` has the known ones that the sheet has, in their usual order.
+pub data Sheet { columns: List<Column>, ignored: List<Text>, rows: List<Row> }
+
+const not_utf8 = "That file isn't CSV in UTF-8. In Excel, use Save As and choose “CSV UTF-8”. In LibreOffice, save it as Text CSV with the character set “Unicode (UTF-8)”. Or copy its cells, and paste them here."
+
+pub fn read(kind: SheetKind, bytes: [u8]) -> Sheet {
+  file = bytes.utf8() else fail calls.invalid(not_utf8)
+
+  // UTF-16 with no byte order mark can pass for UTF-8, but for its zeros.
+  if bytes.has(0) { fail calls.invalid(not_utf8) }
+
+  text = file.strip_prefix("\u{feff}") else file
+  separator =
+    separators.max_by(it => count_known_headings(kind, text, it)) else panic("there are separators")
+  strict = repaired(text, separator)
+  var reader = csv.reader_with_blank_lines(strict, separator)
+  var rows_read = 0
+  if not next_filled_row(edit reader, edit rows_read) { fail calls.invalid("That sheet is empty.") }
+  headings = copy reader.row
+  places = find_columns(kind, headings)
+
+  var rows = List<Row>(), is_filled = List.filled(headings.size, false)
+  while next_filled_row(edit reader, edit rows_read) {
+    for place, cell in reader.row[..min(reader.row.size, headings.size)] {
+      if not is_blank(cell) { is_filled[place] = true }
+    }
+
+    row = Row(rows_read, reader.row, places, headings.size)
+    if row.cells.is_empty() and not row.runs_past_headings { continue }
+    if rows.size == max_rows {
+      fail calls.invalid(
+        "That sheet has more than {max_rows.with_commas()} rows under its headings. Split it, and import each part."
+      )
+    }
+
+    rows.push(row)
+  }
+
+  Sheet { columns: places.keys(), ignored: ignored_columns(headings, places, is_filled), rows }
+}
+
+// ## Splitting the text
+
+const separators: [csv.Separator] = [',', ';', '\t']
+
+// A spreadsheet doesn't quote a cell such as 5" nails when it's copied.
+fn repaired(text: Str, separator: csv.Separator) -> Text {
+  csv.repair(text, separator, csv.Leniency { quotes: :allow_stray, trim_around_quotes: true })
+}
+
+// Only the heading row chooses the separator, since the values may be full of the others.
+fn count_known_headings(kind: SheetKind, text: Str, separator: csv.Separator) -> Int {
+  strict = repaired(text, separator)
+  var reader = csv.reader_with_blank_lines(strict, separator)
+  var rows_read = 0
+  _ = next_filled_row(edit reader, edit rows_read) catch _ { return 0 }
+  keys = reader.row.map(heading => name_key(heading))
+  kind.columns().count(column => keys.has(name_key(column.heading)))
+}
+
+// Moves to the next row that isn't blank, or returns false if there's none.
+fn next_filled_row(edit reader: csv.Reader, edit rows_read: Int) -> Bool {
+  loop {
+    has_row = reader.next() catch e {
+      fail calls.invalid("Row {rows_read + 1} can't be read: {e.kind.message()}.")
+    }
+
+    if not has_row { return false }
+    rows_read += 1
+    if not reader.row.all(cell => is_blank(cell)) { return true }
+  }
+}
+
+fn is_blank(cell: Str) -> Bool { cell.is_blank() or tidied(cell).is_blank() }
+
+// ## Headings
+
+// Returns the place in a row of each known column that the sheet has.
+fn find_columns(kind: SheetKind, headings: [Text]) -> Map<Column, Int> {
+  keys = headings.map(heading => name_key(heading))
+  var places = Map<Column, Int>()
+  for column in kind.columns() {
+    key = name_key(column.heading)
+    if keys.count(it => it == key) > 1 {
+      fail calls.invalid("That sheet has the heading {column.heading} more than once.")
+    }
+
+    if keys.find(key) is some(place) { places[column] = place }
+  }
+
+  missing = kind.required().filter(column => not places.has(column))
+  if not missing.is_empty() {
+    fail calls.invalid("That sheet has no heading for {headings_of(missing)}.")
+  }
+
+  places
+}
+
+// A column with no heading is only named if there's something in it.
+fn ignored_columns(headings: [Text], places: Map<Column, Int>, is_filled: [Bool]) -> List<Text> {
+  known = places.values()
+  var names = List<Text>()
+  for place, heading in headings {
+    if known.has(place) { continue }
+    if not is_blank(heading) {
+      names.push(tidied(heading))
+    } else if is_filled[place] {
+      names.push("column {place + 1} (no heading)")
+    }
+  }
+
+  names
+}
+
+// ## Cells
+
+fn Row.new(number: Int, written: [Text], places: Map<Column, Int>, width: Int) -> Row {
+  var cells = Map<Column, Text>()
+  for column, place in places {
+    if written.get(place) is some(cell) and not is_blank(cell) {
+      cells[column] = as_typed(column, cell)
+    }
+  }
+
+  runs_past_headings = written[min(width, written.size)..].any(cell => not is_blank(cell))
+  Row { number, cells, runs_past_headings }
+}
+
+// Returns what the column's field would hold. Only a reason's has room for several lines.
+fn as_typed(column: Column, cell: Str) -> Text {
+  lines = unicode.trim(cell).replace("\r\n", "\n").replace("\r", "\n")
+  if column is :reason { lines } else { lines.replace("\n", " ") }
+}

@@ -1,0 +1,101 @@
+import random
+
+// Returns each row's number and cells, with "|" between them.
+fn rows_of(kind: SheetKind, text: Str) -> List<Text> {
+  sheet = read(kind, text)
+  sheet.rows.map(row => "{row.number}|{sheet.columns.map(it => row.cell(it)).join("|")}")
+}
+
+fn refusal(kind: SheetKind, bytes: [u8]) -> Text {
+  _ = read(kind, bytes) catch e { return e.message }
+  ""
+}
+
+const finds_headings = "Site code,Box,Description,Material,Count,Earliest,Latest"
+
+test "headings come in any order and spelling, and the rest are named" {
+  text = "Weight, sHELF ,,BOX,Site\u{a0} co\u{ad}de,,Count\n4,Bay 9,,1,ML98,x,3"
+  expect rows_of(:boxes, text) == ["2|ML98|1|Bay 9"]
+  expect read(:boxes, text).ignored == ["Weight", "column 6 (no heading)", "Count"]
+}
+
+test "the heading row alone chooses the separator" {
+  expect rows_of(:boxes, "Site code;Box;A,b,c,d\nML98;1,2,3,4\n") == ["2|ML98|1,2,3,4"]
+  expect rows_of(:boxes, "Site code\tBox\na,b;c\td,e;f\n") == ["2|a,b;c|d,e;f"]
+  expect rows_of(:boxes, ";;\n\n\"Site code\";\"Box\"\nML98;1") == ["4|ML98|1"]
+}
+
+test "rows are numbered as in a spreadsheet, and blank ones are left out" {
+  end = each("\n", "\r\n", "\r")
+  lines = ["\u{feff}\"Site code\",Box,Weight", "A,\"1\n2\"", "", " ,\u{200b},", ",,12", "B", ""]
+  expect rows_of(:boxes, lines.join(end)) == ["2|A|1 2", "6|B|"]
+}
+
+test "only a reason keeps its line breaks" {
+  text = "{finds_headings},Reason\r\nA,1,\"Grey\r\nware\",Pottery,1,1,1,\" Rim\r\nforms\r\n\""
+  expect rows_of(:finds, text) == ["2|A|1|Grey ware|Pottery|1|1|1|Rim\nforms"]
+}
+
+test "spaces round a quoted cell, and quotes inside a bare one, are allowed" {
+  expect rows_of(:boxes, "Site code,Box,Contents\nA, \"1,2\" ,5\" nails") == ["2|A|1,2|5\" nails"]
+  expect rows_of(:boxes, "Site code\tBox\tContents\nA\t\t\"Best\" tile") == ["2|A||\"Best\" tile"]
+}
+
+test "a row that runs past the headings is marked, unless the rest of it is blank" {
+  sheet = read(:boxes, "Site code,Box\nA,1,, \nA,1,200\n,,x")
+  expect sheet.rows.map(it => it.runs_past_headings) == [false, true, true]
+}
+
+test "a sheet that can't be read is refused, with the reason" {
+  (text, message) = each(
+    ("", "That sheet is empty."),
+    (",,\n\n", "That sheet is empty."),
+    ("Site code,Box,Description,Material,Earliest,Latest", "That sheet has no heading for Count."),
+    ("Site code;Material;Count;Earliest;Latest", "That sheet has no heading for Box, Description."),
+    ("{finds_headings},Reason,reason", "That sheet has the heading Reason more than once."),
+    ("{finds_headings}\n\"a\nb\"\n\nML98,\"1\n", "Row 4 can't be read: a quote isn't closed."),
+  )
+  expect refusal(:finds, text) == message
+}
+
+test "a file in another encoding is refused, with how to save it" {
+  windows_1252 = concat(["Site code,Box\nC", [0xf4], "te,1"])
+  utf16 = "Site code,Box".bytes.flat_map(byte => [byte, 0])
+  expect refusal(:boxes, each(windows_1252, utf16, concat([[0xff, 0xfe], utf16])))
+    .contains("choose “CSV UTF-8”")
+}
+
+test "a sheet may have 10,000 rows that aren't blank, and no more" {
+  full = "Site code,Box\n" + "A,1\n,\n".repeat(10_000)
+  expect read(:boxes, full).rows.size == 10_000
+  expect refusal(:boxes, "{full}A,2").starts_with("That sheet has more than 10,000 rows")
+}
+
+test "whatever a spreadsheet writes is read back" (seed: u32) {
+  var dice = random.new(seed)
+  pieces = ["a", "é", ",", ";", "\t", "\"", " ", "Box"]
+  var columns = SheetKind.boxes.columns()
+  dice.shuffle(edit columns)
+  var file = csv.Writer.for_programs(separators[dice.below(3)])
+  file.write_row(columns.map(it => Text(it.heading)))
+
+  var expected = List<(Int, List<Text>)>()
+  for number in 2..8 {
+    var cells = List.filled(columns.size, Text(""))
+    for edit cell in cells {
+      for _ in 0..dice.below(4) { cell.add(pieces[dice.below(pieces.size)]) }
+    }
+
+    file.write_row(cells)
+    if cells.any(it => not it.is_blank()) {
+      expected.push((number, cells.map(it => Text(it.trim()))))
+    }
+  }
+
+  rows = read(:boxes, file.take_text()).rows
+  expect rows.map(row => (row.number, columns.map(it => row.cell(it)))) == expected
+}
+
+test "anything under the headings is read or refused" (rest: List<u8>) {
+  _ = refusal(:boxes, concat(["Site code,Box\n", rest]))
+}
