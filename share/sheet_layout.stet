@@ -7,18 +7,18 @@ pub const max_bytes = 5_000_000
 pub type SheetKind = boxes | finds
 
 pub table Column | heading: Str {
-  site_code   | "Site code"
-  box         | "Box"
-  contents    | "Contents"
-  shelf       | "Shelf"
-  excavation  | "Excavation"
-  region      | "Region"
-  description | "Description"
-  material    | "Material"
-  count       | "Count"
-  earliest    | "Earliest"
-  latest      | "Latest"
-  reason      | "Reason"
+  site_code      | "Site code"
+  box            | "Box"
+  contents       | "Contents"
+  shelf          | "Shelf"
+  excavation     | "Excavation"
+  region         | "Region"
+  description    | "Description"
+  material       | "Material"
+  count          | "Count"
+  earliest       | "Earliest"
+  latest         | "Latest"
+  reason         | "Reason"
 }
 
 pub fn SheetKind.required(self) -> List<Column> {

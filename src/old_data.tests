@@ -13,9 +13,11 @@ import ../share/catalog { BoxDetails, ExcavationDetails }
 import ../share/finds { Dating, Finds }
 import ../share/years { between }
 import ./account { signed_in }
+import ./box_import { preview_boxes }
 import ./groups { report }
 import ./main { play_on }
 import ./people { id_of, invited }
+import ./preview { verdicts }
 import ./proposals { decide_oldest }
 import ./selection { Selection }
 import ./timeline
@@ -118,5 +120,28 @@ test "an invitation from before senders were recorded gains one with a new role"
     curator.send(Server.people.set_role(id_of(curator, "gus"), :specialist))
     waiting = curator.send(Server.people.list()).filter(it => it.is_invited)
     expect waiting.map(it => it.invited_by) == ["Cora Vance"]
+  })
+}
+
+// Gives Quay a code of its own, which leaves "ML 98" to Mill Lane.
+fn recode_quay(curator: TestClient) {
+  id = curator.send(Server.excavations.list())[1].id
+  saved = curator.send(Server.excavations.one(id)).details
+  _ = curator.send(Server.excavations.update(id, Edit.of(saved, ExcavationDetails {
+    ..saved,
+    code: "Q1",
+  })))
+}
+
+test "an imported box is a problem if its site code or its label is in a clash" {
+  play_on_old_data(curator => {
+    text = "Site code,Box,Shelf\nML 98,A 1,Loft\nML 98,B,Loft"
+    clash = "Problem, Site code: Several excavations have that site code. A curator has to change one first."
+    expect verdicts(preview_boxes(curator, text)) == ["2 {clash}", "3 {clash}"]
+    recode_quay(curator)
+    expect verdicts(preview_boxes(curator, text)) == [
+      "2 Problem, Box: Several boxes there have that label. A curator has to change one first.",
+      "3 New",
+    ]
   })
 }

@@ -53,7 +53,9 @@ pub view Shell(children: view()) in Layout {
       <div class="row account">
         <a class="account-link" href="/account" aria-label="Your account">
           <Avatar name={@me.name}/>
-          <span class="wide-only account-name">{@me.name} <span class="muted">" · {@me.role.name}"</span></span>
+          <span class="wide-only account-name">
+            {@me.name} <span class="muted">" · {@me.role.name}"</span>
+          </span>
         </a>
         <button class="ghost" on.click={Server.sign_out("/")}>"Sign out"</button>
       </div>
