@@ -9,6 +9,7 @@ import ./excavations { add_excavation }
 import ./main { play }
 import ./people { invited }
 import ./proposals { decide_oldest, redate }
+import ./box_import { import_boxes }
 import ./boxes { add_box }
 import ./groups { first_group, report }
 
@@ -128,6 +129,7 @@ fn add_records(name: Str, curator: TestClient, specialist: TestClient) {
   _ = specialist.send(Server.groups.add(spare_box, jars))
   specialist.send(Server.groups.remove(Seen.of(first_group(specialist, spare_box).record)))
   remove_excavation(curator, add_excavation(curator, "Empty dig of {name}", "empty-{name}"))
+  import_boxes(curator, "Site code,Box\n{name},imported-{name}")
 }
 
 fn remove_excavation(client: TestClient, id: Str) {

@@ -1,11 +1,13 @@
 import calls { Edit }
+import tasks
 import server/scenarios { TestClient, stored_rows }
 import ../share/catalog { BoxDetails, ExcavationDetails }
+import ./boxes { add_box }
+import ./excavations { add_excavation }
 import ./groups { Archive }
 import ./main { play }
 import ./people { invited }
 import ./preview { file_of, mill_lane, verdicts }
-import ./boxes
 
 with scenarios
 
@@ -29,6 +31,24 @@ pub const three_slips = """
 
 pub fn preview_boxes(client: TestClient, text: Str) -> ShownPreview {
   client.send(Server.box_import.preview(file_of(text)))
+}
+
+pub fn confirm_boxes(client: TestClient, text: Str, shown: ShownPreview) {
+  client.send(Server.box_import.confirm(file_of(text), shown.fingerprint))
+}
+
+pub fn import_boxes(client: TestClient, text: Str) {
+  confirm_boxes(client, text, preview_boxes(client, text))
+}
+
+fn listed(client: TestClient) -> List<Text> {
+  client.send(Server.boxes.list(none))
+    .map(it => "{it.excavation}|{it.label}|{it.contents}|{it.shelf}")
+}
+
+fn edit_box(curator: TestClient, id: Str, contents: Str, shelf: Str) {
+  was = curator.send(Server.boxes.one(id)).details
+  _ = curator.send(Server.boxes.update(id, Edit.of(was, BoxDetails { ..was, contents, shelf })))
 }
 
 test "a preview says what each row would do, and saves nothing" {
@@ -98,17 +118,90 @@ test "a cell that has only unseen characters is blank" {
 test "capitals in a box's contents are a change, and outer spaces aren't" {
   play(() => {
     Archive { curator, box, .. } = mill_lane()
-    was = curator.send(Server.boxes.one(box)).details
-    _ = curator.send(Server.boxes.update(box, Edit.of(was, BoxDetails { ..was, shelf: " Bay 4 " })))
+    edit_box(curator, box, "Pottery", " Bay 4 ")
     expect verdicts(preview_boxes(curator, "Site code,Box,Contents,Shelf\nML98,1,POTTERY,Bay 4"))
       == ["2 Changed, Contents: Pottery > POTTERY"]
   })
 }
 
-test "only a curator previews boxes, whatever the sheet" {
+test "confirming saves the sheet, and importing it again changes nothing" {
   play(() => {
+    curator = mill_lane().curator
+    for _ in 0..2 {
+      import_boxes(curator, four_boxes)
+      expect listed(curator) == [
+        "Mill Lane|1|Pottery|Bay 9",
+        "Mill Lane|2|Coins, nails|Bay 9",
+        "Quay|1|Tile|Bay 2",
+        "Quay|01|Tile|Bay 2",
+      ]
+      expect curator.send(Server.excavations.list()).map(it => "{it.code}|{it.region}")
+        == ["ML98|East Kent", "Q1|Essex"]
+      expect verdicts(preview_boxes(curator, four_boxes))
+        == [2, 3, 5, 6].map(number => "{number} Already here")
+    }
+  })
+}
+
+test "nothing is saved while a row has a problem" {
+  play(() => {
+    curator = mill_lane().curator
+    expect import_boxes(curator, three_slips) fails e
+      and e.message == "Nothing can be saved while the sheet has problems."
+    expect listed(curator) == ["Mill Lane|1|Pottery|Bay 4"]
+  })
+}
+
+test "nothing is saved if the preview would now differ, or is another sheet's" {
+  play(() => {
+    Archive { curator, dig, box, .. } = mill_lane()
+    var shown = preview_boxes(curator, four_boxes)
+    match each("moved", "listed", "dug", "other sheet") {
+      "moved" => edit_box(curator, box, "Pottery", "Loft")
+      "listed" => _ = add_box(curator, dig, "2")
+      "dug" => _ = add_excavation(curator, "Quay", "Q1", "Essex")
+      else => shown = preview_boxes(curator, four_boxes.replace("Tile", "Slate"))
+    }
+
+    before = listed(curator)
+    expect confirm_boxes(curator, four_boxes, shown) fails e and e.code == "preview_changed"
+    expect listed(curator) == before
+  })
+}
+
+test "a change that the preview doesn't show neither stops an import nor is undone by it" {
+  play(() => {
+    Archive { curator, dig, box, .. } = mill_lane()
+    shown = preview_boxes(curator, four_boxes)
+    edit_box(curator, box, "Samian", "Bay 4")
+    _ = add_box(curator, dig, "3")
+    confirm_boxes(curator, four_boxes, shown)
+    expect listed(curator)[0] == "Mill Lane|1|Samian|Bay 9" and listed(curator).size == 5
+  })
+}
+
+test "two curators confirm one sheet at once, and it's saved once" {
+  play(() => {
+    curators = [mill_lane().curator, invited("ed", :curator).0]
+    call = Server.box_import.confirm(
+      file_of(four_boxes),
+      preview_boxes(curators[0], four_boxes).fingerprint,
+    )
+    simulate(only: [], () => {
+      replies = tasks.map_index(2, i => curators[i].post_call(call))
+      expect replies.count(it => it.status() < 300) == 1
+      expect replies.count(it => it.contains("preview_changed")) == 1
+    })
+
+    expect listed(curators[0]).size == 4
+  })
+}
+
+test "only a curator previews or imports boxes, whatever the sheet" {
+  play(() => {
+    (shown, text) = (preview_boxes(mill_lane().curator, four_boxes), each(four_boxes, ""))
     (other, _) = invited("cy", each(:reader, :specialist))
-    expect preview_boxes(other, each(four_boxes, "")) fails e
-      and e.message == "Only a curator can do that."
+    expect preview_boxes(other, text) fails e and e.message == "Only a curator can do that."
+    expect confirm_boxes(other, text, shown) fails e and e.message == "Only a curator can do that."
   })
 }
