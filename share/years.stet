@@ -60,6 +60,10 @@ fn read_digits(text: Str) -> Int? {
   "{head}{tail}".parse_digits(10)
 }
 
+// Reads a number that may have a comma, as a year may. Saved years depend on `read_digits`, so
+// even making that public would count as a change to the saved types.
+pub fn read_with_comma(text: Str) -> Int? { read_digits(text) }
+
 // The years in which something may have been made. Both ends count.
 pub data DateRange { earliest: Year, latest: Year }
   where earliest.number <= latest.number, "The latest date can't be before the earliest."

@@ -6,7 +6,7 @@ import ../share/sheet_layout { Column }
 import ../share/spelling { name_key }
 import ./access
 import ./preview { Difference, Preview, PreviewRow, Problem }
-import ./row_check { FirstRows, RowCheck, boxes_labeled, excavations_coded }
+import ./row_check { FirstRows, RowCheck, accepted, boxes_labeled, excavations_coded }
 import ./sheet { Row, Sheet }
 import ./state { State }
 
@@ -54,20 +54,18 @@ fn outcome(db: State, user: User, row: Row, edit earlier: Earlier) -> Outcome {
   if saved.size > 1 { check.refuse(:box, row_check.labels_clash) }
   if not check.problems.is_empty() { return :problem(check.problems) }
 
-  (some(site_code), some(box), some(its_contents), some(its_shelf)) =
-    (code, label, contents, shelf) else panic("a value that's refused is a problem")
-  (id, stored) = saved.first()
-    else return :new(site_code, BoxDetails { label: box, contents: its_contents, shelf: its_shelf })
-  was = BoxDetails {
-    label: stored.label,
-    contents: stored.contents,
-    shelf: access.shelf(db, user, id),
+  typed = BoxDetails {
+    label: accepted(label),
+    contents: accepted(contents),
+    shelf: accepted(shelf),
   }
 
+  (id, box) = saved.first() else return :new(accepted(code), typed)
+  was = BoxDetails { label: box.label, contents: box.contents, shelf: access.shelf(db, user, id) }
   now = BoxDetails {
     ..was,
-    contents: over(was.contents, its_contents),
-    shelf: over(was.shelf, its_shelf),
+    contents: over(was.contents, typed.contents),
+    shelf: over(was.shelf, typed.shelf),
   }
 
   if now == was { :already_here } else { :changed(id, was, now) }

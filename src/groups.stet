@@ -3,7 +3,7 @@ import calls { Edit, Seen }
 import time
 import server/backend { Tx, User }
 import ../share/finds { Dating, Finds, Report }
-import ../share/years { DateRange }
+import ../share/years { DateRange, Year }
 import ./access
 import ./account
 import ./names { check_is_not_blank }
@@ -139,10 +139,14 @@ fn remove_proposals(edit db: State, group_id: Str) {
   if db.proposals.count_by(it => it.group, group_id) > 0 { panic("a dating was left behind") }
 }
 
+pub const year_to_come = "That year hasn't come yet. Did you mean BC?"
+
+pub fn is_to_come(year: Year, now: Moment) -> Bool { year.number > time.date(now).year }
+
 // Puts a dating in the caller's name. `latest_field` is where the form shows a refusal.
 pub fn sign(tx: Tx, dating: Dating, latest_field: Str) -> SignedDating {
-  if dating.range.latest.number > time.date(tx.now).year {
-    fail calls.invalid("That year hasn't come yet. Did you mean BC?", field: latest_field)
+  if is_to_come(dating.range.latest, tx.now) {
+    fail calls.invalid(year_to_come, field: latest_field)
   }
 
   SignedDating { author_id: tx.user_id, at: tx.now, dating }

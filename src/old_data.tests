@@ -14,6 +14,7 @@ import ../share/finds { Dating, Finds }
 import ../share/years { between }
 import ./account { signed_in }
 import ./box_import { preview_boxes }
+import ./find_import { preview_finds, sheet_of }
 import ./groups { report }
 import ./main { play_on }
 import ./people { id_of, invited }
@@ -143,5 +144,18 @@ test "an imported box is a problem if its site code or its label is in a clash" 
       "2 Problem, Box: Several boxes there have that label. A curator has to change one first.",
       "3 New",
     ]
+  })
+}
+
+test "an imported group is a problem if its site code, its box or its name is in a clash" {
+  play_on_old_data(curator => {
+    bo = invited("bo", :specialist).0
+    text = sheet_of(["ML 98,A 1,Grey ware,Pottery,10,50 BC,100"])
+    expect verdicts(preview_finds(bo, text))[0].starts_with("2 Problem, Site code: Several")
+    recode_quay(curator)
+    expect verdicts(preview_finds(bo, text))[0].starts_with("2 Problem, Box: Several")
+    twin = curator.send(Server.boxes.list(none))[1].id
+    curator.send(Server.boxes.remove(Seen.of(curator.send(Server.boxes.one(twin)))))
+    expect verdicts(preview_finds(bo, text))[0].starts_with("2 Problem, Description: Several")
   })
 }

@@ -5,6 +5,7 @@ import json { Json }
 import sha256
 import ../share/catalog { ExcavationDetails }
 import ../share/sheet_layout { Column }
+import ../share/years { DateRange }
 
 pub table Verdict | label: Str {
   new             | "New"
@@ -26,12 +27,16 @@ pub data PreviewRow {
   differences: List<Difference> = [],
 }
 
+// The new groups together. `span` runs from their earliest year to their latest.
+pub data NewFinds { objects: Int, span: DateRange }
+
 // This has nothing that isn't shown, such as an id, so that no unseen change can stop an import.
 pub data Preview {
   columns: List<Column>,
   ignored: List<Text>,
   rows: List<PreviewRow>,
   new_excavations: List<ExcavationDetails> = [],
+  new_finds: NewFinds? = none,
 }
 
 Preview is Json

@@ -83,6 +83,8 @@ fn standing(id: Str, proposal: Proposal, group: Group) -> Standing {
   if group.accepted?.proposal_id == id { :accepted } else { :replaced }
 }
 
+pub const reason_needed = "Give your reasons, so that the curator can decide."
+
 export mutation offer(
   user: User,
   edit db: State,
@@ -103,9 +105,7 @@ export mutation offer(
     fail calls.invalid("The chart already uses those dates.")
   }
 
-  if dating.reason.is_blank() {
-    fail calls.invalid("Give your reasons, so that the curator can decide.", field: "reason")
-  }
+  if dating.reason.is_blank() { fail calls.invalid(reason_needed, field: "reason") }
 
   id = tx.new_id()
   db.proposals.insert(id, Proposal { group_id, offered: groups.sign(tx, dating, "range.latest") })

@@ -7,6 +7,7 @@ import ./account_mail
 import ./box_import
 import ./boxes
 import ./excavations
+import ./find_import
 import ./groups
 import ./people
 import ./proposals
@@ -28,6 +29,7 @@ pub fn add(edit router: backend.Router) {
   box_import.add_routes(edit router)
   boxes.add_routes(edit router)
   excavations.add_routes(edit router)
+  find_import.add_routes(edit router)
   groups.add_routes(edit router)
   people.add_routes(edit router)
   proposals.add_routes(edit router)

@@ -1,0 +1,124 @@
+import server/scenarios { TestClient, stored_rows }
+import ../share/years { between }
+import ./groups { Archive, jars }
+import ./main { play }
+import ./people { invited }
+import ./preview { NewFinds, file_of, mill_lane, verdicts }
+import ./proposals { decide_oldest, redate }
+
+with scenarios
+
+pub const anns_file = "\u{feff}BOX;Site code;Description;Material;Count;Earliest;Latest\r\n1;ML98;Grey ware;pottery;1200;AD 1;200\r\n1;ML98;\"Denarii; worn\";Coins;50;-25;AD 25\r\n"
+
+pub const anns_cells = "BOX\tSite code\tDescription\tMaterial\tCount\tEarliest\tLatest\n1\tML98\tGrey ware\tpottery\t1,200\tAD 1\t200\n1\tML98\tDenarii; worn\tCoins\t50\t-25\tAD 25"
+
+pub fn sheet_of(rows: [Text]) -> Text {
+  "Site code,Box,Description,Material,Count,Earliest,Latest,Reason\n{rows.join("\n")}"
+}
+
+pub const seven_slips = sheet_of([
+  "ML98,1,Jars,Pottery,5,1,50,\"Rim\nforms\"",
+  "ML98,8,Bowls,Pottery,5,1,50,",
+  "ML98,1,Pegs,Wood,5,1,50,",
+  "ML98,1,Cups,Pottery,0,1,50,",
+  "ML98,1,Lamps,Pottery,5,0,50,",
+  "ML98,1,Lids,Pottery,5,AD 200,AD 100,",
+  "ML98,1,Flasks,Pottery,5,1,2999,",
+  "ML98,1, ,Pottery,5,1,50,",
+])
+
+pub fn preview_finds(client: TestClient, text: Str) -> ShownPreview {
+  client.send(Server.find_import.preview(file_of(text)))
+}
+
+fn verdict_on(client: TestClient, row: Str) -> Text {
+  verdicts(preview_finds(client, sheet_of([row]))).join("")
+}
+
+test "a preview shows each row as it was read, with the new objects and years, and saves nothing" {
+  play(() => {
+    (ann, before) = (mill_lane().ann, stored_rows())
+    shown = preview_finds(ann, each(anns_file, anns_cells))
+    expect verdicts(shown) == ["2 New", "3 New"]
+    expect shown.preview.rows.map(it => it.cells.join("|"))
+      == ["ML98|1|Grey ware|Pottery|1,200|AD 1|AD 200", "ML98|1|Denarii; worn|Coins|50|25 BC|AD 25"]
+    expect shown.preview.new_finds == NewFinds { objects: 1_250, span: between(-25, 200) }
+    expect stored_rows() == before
+  })
+}
+
+test "each slip is listed with its row and its column" {
+  play(() => {
+    expect verdicts(preview_finds(mill_lane().ann, seven_slips)) == [
+      "2 New",
+      "3 Problem, Box: That excavation has no such box. A curator has to list it first.",
+      "4 Problem, Material: Enter one of these: Pottery, Coins, Metalwork, Glass, Worked bone, Flint and stone, Brick and tile, Other.",
+      "5 Problem, Count: Enter a count from 1 to 100,000.",
+      "6 Problem, Earliest: Enter a year such as 50 BC or AD 120, from 10000 BC on. There is no year 0.",
+      "7 Problem, Latest: The latest date can't be before the earliest.",
+      "8 Problem, Latest: That year hasn't come yet. Did you mean BC?",
+      "9 Problem, Description: Describe the objects in up to 100 characters.",
+    ]
+  })
+}
+
+test "values may reach their forms' limits, and a row that passes them all has every problem" {
+  play(() => {
+    (description, reason) = ("é".repeat(100), "é".repeat(1_000))
+    text = sheet_of([
+      "ML98,1,{description},worked  BONE,\"100,000\",\"10,000 BC\",2027,{reason}",
+      "ZZ9,1,{description}s,bone,100001,10001 BC,2028,{reason}s,x",
+      "ML98,1,Jars,Pottery,\"1,20\",1.5,,",
+    ])
+    rows = preview_finds(mill_lane().ann, text).preview.rows
+    expect rows.map(row => row.problems.map(it => it.column?.name else "row").join(" ")) == [
+      "",
+      "row site_code description material count earliest latest reason",
+      "count earliest latest",
+    ]
+  })
+}
+
+test "a count whose comma isn't quoted doesn't pass for a year" {
+  play(() => {
+    text =
+      "Site code,Box,Description,Material,Count,Earliest,Latest\nML98,1,Jars,Pottery,1,200,300,400"
+    expect verdicts(preview_finds(mill_lane().ann, text))[0].contains("more cells than")
+  })
+}
+
+test "a group is named once, even if its first row has a problem" {
+  play(() => {
+    text = sheet_of([
+      "ML98,1,Grey ware,Pottery,,1,50",
+      "ML98,1,Grey ware,Glass,5,1,50",
+      "ml98,1,GREY  wa\u{ad}re,pottery,5,1,50",
+    ])
+    expect verdicts(preview_finds(mill_lane().ann, text))[1..]
+      == ["3 New", "4 Problem, row: Row 2 names the same group."]
+  })
+}
+
+test "any dating on a group's record is already here, whatever the reason, but not one withdrawn" {
+  play(() => {
+    Archive { curator, ann, bo, box, .. } = mill_lane()
+    _ = ann.send(Server.groups.add(box, jars))
+    bo.send(Server.proposals.withdraw(redate(bo, box, 1, 5)))
+    for (latest, is_accepted) in [(10, true), (20, true), (30, false)] {
+      _ = redate(bo, box, 1, latest)
+      decide_oldest(curator, is_accepted)
+    }
+
+    _ = redate(bo, box, 1, 40)
+    for latest in [300, 10, 20, 30, 40] {
+      for reason in ["", "x".repeat(1_001)] {
+        expect verdict_on(bo, "ML98,1,JARS,Pottery,60,1,{latest},{reason}") == "2 Already here"
+      }
+    }
+
+    withdrawn = "ML98,1,Jars,Pottery,60,1,5,Rims"
+    expect verdict_on(ann, withdrawn) == "2 Second dating, Dates: AD 1–20 > AD 1–5"
+    expect verdict_on(bo, withdrawn).contains("You already have a dating waiting")
+    expect preview_finds(ann, sheet_of([withdrawn])).preview.new_finds is none
+  })
+}
