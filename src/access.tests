@@ -6,6 +6,7 @@ import server/two_worlds
 import ./account { joined, signed_in }
 import ../share/catalog { BoxDetails }
 import ./excavations { add_excavation }
+import ./find_import { import_finds, sheet_of }
 import ./main { play }
 import ./people { invited }
 import ./proposals { decide_oldest, redate }
@@ -20,10 +21,11 @@ test "each route refuses the roles that may not use it" with scenarios {
   access_test.run(play, set_up_users, [:shared("/*")])
 }
 
-// A search takes about 25 seconds, so this has two seeds, and not the usual 128.
+// A search takes about a minute, so this has two seeds, and not the usual 128.
 test "no request breaks a rule or gets a 500" with scenarios {
   set_time_limit(10m)
-  request_search.run(play, each(1, 2), set_up_users)
+  never_save: [Str] = ["POST /_calls/box_import/preview", "POST /_calls/find_import/preview"]
+  request_search.run(play, each(1, 2), set_up_users, except: never_save)
 }
 
 // The first test lets a `:shared` route send anything. This one plays a scene twice, changing only
@@ -53,6 +55,9 @@ test "a reader can't tell which shelf a box is on" with scenarios {
       () => curator.post_call(Server.boxes.add(dig, BoxDetails { label: "1", shelf: "Loft" })),
     )
     expect remove_excavation(reader, dig) fails e and e.kind is :forbidden
+
+    // A preview of this would show the box's shelf beside the new one.
+    expect import_boxes(reader, "Site code,Box,Shelf\nML84,1,Safe") fails e and e.kind is :forbidden
   })
 }
 
@@ -87,7 +92,7 @@ const not_for_readers = """
 const not_for_specialists = """
   {not_for_readers}
   /_calls/groups/add /_calls/groups/correct /_calls/groups/remove
-  /_calls/proposals/offer /_calls/proposals/withdraw
+  /_calls/proposals/offer /_calls/proposals/withdraw /_calls/find_import/*
   """
 
 // This is called for each of two users, on one server. If the test can't make an export work, it
@@ -130,6 +135,7 @@ fn add_records(name: Str, curator: TestClient, specialist: TestClient) {
   specialist.send(Server.groups.remove(Seen.of(first_group(specialist, spare_box).record)))
   remove_excavation(curator, add_excavation(curator, "Empty dig of {name}", "empty-{name}"))
   import_boxes(curator, "Site code,Box\n{name},imported-{name}")
+  import_finds(specialist, sheet_of(["{name},imported-{name},Lamps of {name},Pottery,2,1,50"]))
 }
 
 fn remove_excavation(client: TestClient, id: Str) {

@@ -1,10 +1,14 @@
-import server/scenarios { TestClient, stored_rows }
+import tasks
+import server/scenarios { TestClient, kill, start, stored_rows }
+import ../share/amounts { one_object }
 import ../share/years { between }
-import ./groups { Archive, jars }
+import ./groups { Archive, jars, report }
 import ./main { play }
-import ./people { invited }
+import ./people { id_of, invited }
 import ./preview { NewFinds, file_of, mill_lane, verdicts }
 import ./proposals { decide_oldest, redate }
+import ./selection { Selection }
+import ./timeline
 
 with scenarios
 
@@ -30,6 +34,22 @@ pub const seven_slips = sheet_of([
 pub fn preview_finds(client: TestClient, text: Str) -> ShownPreview {
   client.send(Server.find_import.preview(file_of(text)))
 }
+
+pub fn confirm_finds(client: TestClient, text: Str, shown: ShownPreview) {
+  client.send(Server.find_import.confirm(file_of(text), shown.fingerprint))
+}
+
+pub fn import_finds(client: TestClient, text: Str) {
+  confirm_finds(client, text, preview_finds(client, text))
+}
+
+// Returns each half century that has any objects, with how many.
+pub fn chart(client: TestClient) -> List<(Int, Int)> {
+  bars = client.send(Server.timeline.show(Selection {}, none)).bars.filter(bar => bar.total > 0)
+  bars.map(bar => (Int(bar.period), bar.total / one_object))
+}
+
+pub const anns_chart: List<(Int, Int)> = [(-1, 25), (0, 325), (1, 300), (2, 300), (3, 300)]
 
 fn verdict_on(client: TestClient, row: Str) -> Text {
   verdicts(preview_finds(client, sheet_of([row]))).join("")
@@ -120,5 +140,128 @@ test "any dating on a group's record is already here, whatever the reason, but n
     expect verdict_on(ann, withdrawn) == "2 Second dating, Dates: AD 1–20 > AD 1–5"
     expect verdict_on(bo, withdrawn).contains("You already have a dating waiting")
     expect preview_finds(ann, sheet_of([withdrawn])).preview.new_finds is none
+  })
+}
+
+// ## Confirming
+
+test "confirming reports each group in the importer's name" {
+  play(() => {
+    Archive { ann, box, .. } = mill_lane()
+    import_finds(ann, each(anns_file, anns_cells))
+    expect ann.send(Server.groups.in_box(box))
+        .map(it => (it.summary.finds.description, it.first.author, it.may_correct))
+      == [("Grey ware", "ann", true), ("Denarii; worn", "ann", true)]
+    expect chart(ann) == anns_chart
+  })
+}
+
+test "nothing is saved while a row has a problem" {
+  play(() => {
+    ann = mill_lane().ann
+    expect import_finds(ann, seven_slips) fails e and e.message.contains("has problems")
+    expect chart(ann).is_empty()
+  })
+}
+
+const bos_file = sheet_of(["ML98,1,grey ware,pottery,1200,51,100,Rim forms"])
+
+fn expect_both_are_here(ann: TestClient, bo: TestClient) {
+  before = (stored_rows("groups"), stored_rows("proposals"))
+  expect verdicts(preview_finds(ann, anns_file)) == ["2 Already here", "3 Already here"]
+  expect verdicts(preview_finds(bo, bos_file)) == ["2 Already here"]
+  import_finds(ann, anns_file)
+  import_finds(bo, bos_file)
+  expect (stored_rows("groups"), stored_rows("proposals")) == before
+}
+
+test "other dates for a saved group wait for a curator, and are then already here" {
+  play(() => {
+    Archive { curator, ann, bo, .. } = mill_lane()
+    import_finds(ann, anns_file)
+    expect verdicts(preview_finds(bo, bos_file)) == ["2 Second dating, Dates: AD 1–200 > AD 51–100"]
+    import_finds(bo, bos_file)
+    expect chart(ann) == anns_chart
+    expect curator.send(Server.proposals.list(true))
+        .map(it => (it.offered.author, it.offered.dating.reason))
+      == [("bo", "Rim forms")]
+    expect_both_are_here(ann, bo)
+
+    is_accepted = each(true, false)
+    decide_oldest(curator, is_accepted)
+    expect chart(ann) == if is_accepted { [(-1, 25), (0, 25), (1, 1_200)] } else { anns_chart }
+    expect_both_are_here(ann, bo)
+  })
+}
+
+test "a second dating needs a reason, the same count, and a group that its author can't correct" {
+  play(() => {
+    Archive { ann, bo, .. } = mill_lane()
+    import_finds(ann, anns_file)
+    expect verdict_on(bo, "ML98,1,grey ware,pottery,1200,51,100,")
+      == "2 Problem, Reason: The box already has this group, dated AD 1–200. Give your reasons, so that the curator can decide."
+    for dates in ["51,100", "1,200"] {
+      expect verdict_on(bo, "ML98,1,grey ware,pottery,1100,{dates},Rim forms")
+        == "2 Problem, Count: The box already has this group, with a count of 1,200."
+    }
+
+    expect verdict_on(ann, "ML98,1,Denarii; worn,Coins,50,1,25,Mint marks")
+      == "2 Problem, row: The box already has this group, dated 25 BC–AD 25. You can still correct it yourself."
+  })
+}
+
+test "a second dating is stopped if the dates that it showed beside its own have been replaced" {
+  play(() => {
+    Archive { curator, ann, bo, box, .. } = mill_lane()
+    import_finds(ann, anns_file)
+    shown = preview_finds(bo, bos_file)
+    _ = redate(invited("di", :specialist).0, box, 1, 50)
+    is_accepted = each(true, false)
+    decide_oldest(curator, is_accepted)
+    expect (confirm_finds(bo, bos_file, shown) fails e and e.code == "preview_changed")
+      == is_accepted
+    expect bo.send(Server.proposals.waiting_count()) == if is_accepted { 0 } else { 1 }
+  })
+}
+
+test "an import is saved once, even if it's sent again after the server is killed" {
+  play(() => {
+    ann = mill_lane().ann
+    (shown, same_call) = (preview_finds(ann, anns_file), ann.with_header("idempotency-key", "k1"))
+    confirm_finds(same_call, anns_file, shown)
+    kill()
+    start([])
+    confirm_finds(same_call, anns_file, shown)
+    expect chart(ann) == anns_chart
+  })
+}
+
+test "an import races a report of one of its groups, and just one of them is saved" {
+  play(() => {
+    Archive { ann, bo, box, .. } = mill_lane()
+    shown = preview_finds(ann, anns_file)
+    simulate(only: [], () => {
+      replies = tasks.map_index(2, i => match i {
+        0 => ann.post_call(Server.find_import.confirm(file_of(anns_file), shown.fingerprint))
+        else => bo.post_call(Server.groups.add(box, report("Grey ware", 10, 1, 50)))
+      })
+
+      expect replies.count(it => it.status() < 300) == 1 and replies.all(it => it.status() < 500)
+      expect chart(ann) == if replies[0].status() < 300 { anns_chart } else { [(0, 10)] }
+    })
+  })
+}
+
+test "only someone who is a specialist at the time previews or imports finds" {
+  play(() => {
+    Archive { curator, ann, .. } = mill_lane()
+    (shown, text) = (preview_finds(ann, anns_file), each(anns_file, ""))
+    curator.send(Server.people.set_role(id_of(curator, "ann"), :reader))
+    for other in [copy curator, copy ann, invited("rae", :reader).0] {
+      expect preview_finds(other, text) fails e and e.kind is :forbidden
+      expect confirm_finds(other, text, shown) fails e and e.kind is :forbidden
+    }
+
+    expect chart(ann).is_empty()
   })
 }
