@@ -74,6 +74,14 @@ fieldset[name=code] { display: contents }
 .decision-form textarea { flex: 1 1 17rem; min-height: 0 }
 .decision-form :is(.form-error, .field-error) { flex-basis: 100% }
 
+/* Importing a sheet. */
+.sheet-chooser { max-width: 46rem }
+.sheet-chooser textarea { min-height: 7rem; max-height: 16rem }
+.fact { max-height: 8rem; overflow-y: auto; overflow-wrap: anywhere }
+#preview { outline: none; scroll-margin-top: 12rem }
+.result { padding-block: 0.35rem }
+.result p { min-width: 14rem; margin: 0.25rem 0 0 }
+
 /* The timeline. Its chart has a sheet of its own. */
 .filters, .headlines { margin-bottom: 1.75rem }
 .peaks { --gap: 0.5rem; font-size: 0.875rem }

@@ -9,6 +9,7 @@ import ./boxes_screen
 import ./datings_screen
 import ./excavation_screen
 import ./excavations_screen
+import ./import_screen
 import ./people_screen
 import ./reset_screens
 import ./sign_in { SignInForm }

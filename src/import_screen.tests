@@ -1,0 +1,206 @@
+// Scenes on the screen that imports a sheet.
+import test_tabs { BrowserTab, css }
+import server/scenarios { TestClient, becomes_true, wait }
+import ./box_import { four_boxes, three_slips }
+import ./excavations { table_rows }
+import ./find_import {
+  anns_cells, anns_chart, anns_file, chart, import_finds, seven_slips, sheet_of,
+}
+import ./groups { Archive, report }
+import ./main { play }
+import ./people { id_of, invited }
+import ./preview { mill_lane }
+import ./boxes
+
+with scenarios, test_tabs
+
+fn open_import(client: TestClient, link: Str) -> BrowserTab {
+  tab = client.open_tab("/boxes")
+  tab.click(link)
+  tab
+}
+
+fn choose_file(tab: BrowserTab, bytes: [u8]) {
+  tab.add_file("mine.csv", "text/csv", bytes)
+  tab.type("Choose a CSV file", "mine.csv")
+}
+
+fn paste_cells(tab: BrowserTab, cells: Str) {
+  tab.type("Or paste the cells, with their headings", cells)
+  tab.click("Preview")
+}
+
+fn counts(tab: BrowserTab) -> Text { tab.texts(css(".stats :is(dt, dd)")).join(" ") }
+
+fn row_numbers(tab: BrowserTab) -> Text { tab.texts(css("tbody tr > :first-child")).join(" ") }
+
+test "a curator previews a file of boxes, confirms it, and imports it again" {
+  play(() => {
+    curator = mill_lane().curator
+    tab = open_import(curator, "Import boxes")
+    choose_file(tab, four_boxes)
+    expect counts(tab) == "New 3 Changed 1 Already here 0 Problem 0"
+    expect tab.texts(css(".fact"))
+      == ["New excavations: Quay (Q1, Essex)", "Ignored columns: Weight"]
+    expect table_rows(tab) == [
+      "2 | Changed Shelf: Bay 4 → Bay 9 | ML98 | 1 |  | Bay 9 |  | ",
+      "3 | New | ml98 | 2 | Coins, nails | Bay 9 |  | east kent",
+      "5 | New | Q1 | 1 | Tile | Bay 2 | Quay | Essex",
+      "6 | New | Q1 | 01 | Tile | Bay 2 |  | ",
+    ]
+    expect curator.send(Server.boxes.list(none)).size == 1
+
+    tab.click("Confirm")
+    expect tab.has_text(css(".alert"), "Saved 1 new excavation, 3 new boxes, 1 changed box.")
+    expect curator.send(Server.boxes.list(none)).size == 4
+
+    choose_file(tab, four_boxes)
+    expect counts(tab) == "New 0 Changed 0 Already here 4 Problem 0"
+    expect tab.is_visible("There's nothing new to save.") and not tab.is_visible("Confirm")
+  })
+}
+
+test "problems come first, and the pasted cells are still there to put right" {
+  play(() => {
+    tab = open_import(mill_lane().curator, "Import boxes")
+    paste_cells(tab, three_slips)
+    expect row_numbers(tab) == "2 3 5 4 6"
+    expect tab.texts(css(".result p")) == [
+      "Excavation: This site code is new, so its first row needs the excavation.",
+      "Region: This site code's region is “East Kent”.",
+      "Row 4 names the same box.",
+    ]
+    expect tab.is_visible("Nothing can be saved, since 3 rows have problems.")
+    expect not tab.is_visible("Confirm")
+    tab.click("Choose another sheet")
+    expect tab.value("Or paste the cells, with their headings") == three_slips
+  })
+}
+
+test "a specialist imports finds from a chosen file, a dropped one or pasted cells" {
+  play(() => {
+    ann = mill_lane().ann
+    tab = open_import(ann, "Import finds")
+    match each("chosen", "dropped", "pasted") {
+      "chosen" => choose_file(tab, anns_file)
+      "dropped" => {
+        tab.add_file("mine.csv", "text/csv", anns_file)
+        tab.drop_files(css(".drop-zone"), ["mine.csv"])
+      }
+      else => paste_cells(tab, anns_cells)
+    }
+
+    expect counts(tab) == "New 2 Second dating 0 Already here 0 Problem 0"
+    expect tab.texts(css(".fact")) == ["The new groups have 1,250 objects, and span 25 BC–AD 200."]
+    expect table_rows(tab)[1] == "3 | New | ML98 | 1 | Denarii; worn | Coins | 50 | 25 BC | AD 25"
+    tab.click("Confirm")
+    expect tab.has_text(css(".alert"), "Saved 2 new groups.") and chart(ann) == anns_chart
+  })
+}
+
+test "a second dating shows the old dates beside the new" {
+  play(() => {
+    Archive { ann, bo, .. } = mill_lane()
+    import_finds(ann, anns_file)
+    tab = open_import(bo, "Import finds")
+    paste_cells(tab, sheet_of(["ML98,1,grey ware,pottery,1200,51,100,Rim forms"]))
+    expect tab.texts(css(".result > *")) == ["Second dating", "Dates: AD 1–200 → AD 51–100"]
+    tab.click("Confirm")
+    expect tab.has_text(css(".alert"), "Saved 1 second dating for a curator to decide on.")
+  })
+}
+
+test "every slip is listed before a good row, even from a later page" {
+  play(() => {
+    tab = open_import(mill_lane().ann, "Import finds")
+    choose_file(tab, seven_slips)
+    expect row_numbers(tab) == "3 4 5 6 7 8 9 2" and not tab.is_visible("Confirm")
+    tab.click("Choose another sheet")
+    rows = List.filled_by(100, i => "ML98,{if i + 2 == 90 { 8 } else { 1 }},Lot {i},Coins,3,1,50,")
+    choose_file(tab, sheet_of(rows))
+    expect row_numbers(tab).starts_with("90 2 3 ")
+  })
+}
+
+test "a sheet that's refused says why, and another can be chosen" {
+  play(() => {
+    tab = open_import(mill_lane().ann, "Import finds")
+    (bytes, message) = each(
+      (concat([anns_file.replace("Count", "Number")]), "That sheet has no heading for Count."),
+      (concat([sheet_of(["ML98,1,C"]), [0xf4], "te"]), "choose “CSV UTF-8”"),
+      (List.filled(5_000_001, u8(' ')), "That sheet is over 5 MB."),
+    )
+    choose_file(tab, bytes)
+    expect tab.has_text(css(".alert"), message)
+    choose_file(tab, anns_file)
+    expect tab.is_visible("Confirm") and tab.count(css(".alert")) == 0
+  })
+}
+
+test "a report that changes a row's preview stops the import, and the fresh preview is shown" {
+  play(() => {
+    Archive { ann, bo, box, .. } = mill_lane()
+    tab = open_import(ann, "Import finds")
+    choose_file(tab, anns_file)
+    _ = bo.send(Server.groups.add(box, report("Grey ware", 10, 1, 50)))
+    tab.click("Confirm")
+    expect tab.has_text(css(".alert"), "nothing was saved") and chart(ann) == [(0, 10)]
+    expect table_rows(tab)[0].starts_with("2 | Problem") and not tab.is_visible("Confirm")
+  })
+}
+
+test "a fresh preview that has no problem can be confirmed in its turn" {
+  play(() => {
+    Archive { ann, bo, box, .. } = mill_lane()
+    tab = open_import(ann, "Import finds")
+    choose_file(tab, anns_file)
+    _ = bo.send(Server.groups.add(box, report("Grey ware", 1_200, 1, 200)))
+    tab.click("Confirm")
+    expect counts(tab) == "New 1 Second dating 0 Already here 1 Problem 0"
+    wait(1s)
+    tab.click("Confirm")
+    expect tab.has_text(css(".alert"), "Saved 1 new group.") and chart(ann) == anns_chart
+  })
+}
+
+test "another report doesn't stop an import, which is saved once though its reply is lost" {
+  play(() => {
+    Archive { ann, bo, box, .. } = mill_lane()
+    tab = open_import(ann, "Import finds")
+    choose_file(tab, anns_file)
+    _ = bo.send(Server.groups.add(box, report("Nails", 10, 1, 50)))
+    tab.set_network(:lost_reply(1))
+    tab.click("Confirm")
+    expect becomes_true(2m, () => tab.screen().contains("Saved 2 new groups."))
+    expect ann.send(Server.groups.in_box(box)).map(it => it.summary.finds.count) == [10, 1_200, 50]
+  })
+}
+
+test "someone who is made a reader loses their preview" {
+  play(() => {
+    Archive { curator, ann, .. } = mill_lane()
+    tab = open_import(ann, "Import finds")
+    choose_file(tab, anns_file)
+    curator.send(Server.people.set_role(id_of(curator, "ann"), :reader))
+    expect becomes_true(5s, () => tab.is_visible("Only a specialist can import finds."))
+    expect not tab.is_visible("Confirm")
+  })
+}
+
+test "each role is offered its own import, and a blank sheet that can be filled in" {
+  play(() => {
+    Archive { curator, ann, .. } = mill_lane()
+    expect not invited("rae", :reader).0.open_tab("/boxes").screen().contains("Import")
+    (client, kind, other, row) = each(
+      (curator, "boxes", "finds", "Q1,1,Tile,Bay 2,Quay,Essex"),
+      (ann, "finds", "boxes", "ML98,1,Jars,Pottery,5,1,50,Rim forms"),
+    )
+    expect not client.open_tab("/boxes").is_visible("Import {other}")
+    tab = open_import(client, "Import {kind}")
+    tab.click("Download a blank sheet")
+    blank = copy tab.downloads()[0]
+    expect blank.name == "{kind}.csv"
+    choose_file(tab, concat([blank.body, row]))
+    expect table_rows(tab)[0].starts_with("2 | New") and not tab.screen().contains("Ignored")
+  })
+}
