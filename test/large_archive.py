@@ -1,64 +1,17 @@
 #!/usr/bin/env python3
 """Fills the built server with a large archive, and checks its chart against exact fractions."""
 import csv
-import http.client
 import json
-import os
 import random
-import re
-import subprocess
 import time
-import uuid
 from concurrent.futures import ThreadPoolExecutor
 from fractions import Fraction
-from pathlib import Path
+
+from support.archive import sign_in, start_server, wait_for_log
 
 EXCAVATIONS, BOXES_EACH, GROUPS_EACH = 20, 100, 5
 EMPTY_EXCAVATIONS = 2_000
 LONG_TEXT = "E\u0301" * 120_000  # Accents are the slowest to compare, and this nearly fills a request.
-PASSWORD = "a-long-test-password"
-LOG = Path("server.log")
-
-
-class Client:
-    def __init__(self):
-        self.cookie = ""
-
-    def request(self, method, path, body=None, refusal=None):
-        connection = http.client.HTTPConnection("127.0.0.1", os.environ["PORT"], timeout=60)
-        connection.request(method, path, body, {
-            "content-type": "application/json",
-            "cookie": self.cookie,
-            "idempotency-key": str(uuid.uuid4()),
-            "origin": os.environ["URL"],
-        })
-        reply = connection.getresponse()
-        text = reply.read().decode("utf-8-sig")
-        connection.close()
-        is_expected = reply.status == refusal if refusal else reply.status < 300
-        assert is_expected, f"{path} got {reply.status}: {text}"
-        self.cookie = reply.getheader("set-cookie", self.cookie).split(";")[0]
-        return text
-
-    def call(self, name, /, **arguments):
-        return json.loads(self.request("POST", f"/_calls/{name}", json.dumps(arguments)) or "null")
-
-
-def wait_for_log(pattern):
-    for _ in range(600):
-        if found := re.search(pattern, LOG.read_text()):
-            return found
-        time.sleep(0.1)
-    raise TimeoutError(f"{pattern} isn't in the log:\n{LOG.read_text()}")
-
-
-def sign_in():
-    curator, specialist = Client(), Client()
-    curator.call("account/sign_in", email="cy@example.com", password=PASSWORD)
-    curator.call("people/invite", name="Ann", email="ann@example.com", role="specialist")
-    specialist.call("reset/set_password", code=wait_for_log(r"/reset#([\w.-]+)")[1], password=PASSWORD)
-    specialist.call("account/sign_in", email="ann@example.com", password=PASSWORD)
-    return curator, specialist
 
 
 def fill_excavation(curator, specialist, number):
@@ -141,8 +94,7 @@ def check_costs(curator, client):
 
 
 def main():
-    settings = {"PORT": os.environ["PORT"], "ADMIN_EMAIL": "cy@example.com", "ADMIN_PASSWORD": PASSWORD, "SMTP": "log"}
-    server = subprocess.Popen([os.environ["PROGRAM"]], env=settings, stdout=LOG.open("w"), stderr=subprocess.STDOUT)
+    server = start_server()
     try:
         wait_for_log("listening")
         curator, specialist = sign_in()
