@@ -28,16 +28,20 @@ pub fn read(kind: SheetKind, bytes: [u8]) -> Sheet {
   var reader = csv.reader_with_blank_lines(strict, separator)
   var rows_read = 0
   if not next_filled_row(edit reader, edit rows_read) { fail calls.invalid("That sheet is empty.") }
-  headings = copy reader.row
-  places = find_columns(kind, headings)
+  places = find_columns(kind, reader.row)
+  var ignored = other_headings(reader.row, places)
+  is_unheaded = reader.row.map(heading => is_blank(heading))
 
-  var rows = List<Row>(), is_filled = List.filled(headings.size, false)
+  var rows = List<Row>()
   while next_filled_row(edit reader, edit rows_read) {
-    for place, cell in reader.row[..min(reader.row.size, headings.size)] {
-      if not is_blank(cell) { is_filled[place] = true }
+    // A column with no heading is only named if there's something in it.
+    for place, cell in reader.row {
+      if is_unheaded.get(place) == true and not is_blank(cell) {
+        ignored.add("column {place + 1} (no heading)")
+      }
     }
 
-    row = Row(rows_read, reader.row, places, headings.size)
+    row = Row(rows_read, reader.row, places, is_unheaded.size)
     if row.cells.is_empty() and not row.runs_past_headings { continue }
     if rows.size == max_rows {
       fail calls.invalid(
@@ -48,7 +52,8 @@ pub fn read(kind: SheetKind, bytes: [u8]) -> Sheet {
     rows.push(row)
   }
 
-  Sheet { columns: places.keys(), ignored: ignored_columns(headings, places, is_filled), rows }
+  columns = kind.columns().filter(column => places.has(column))
+  Sheet { columns, ignored: ignored.into_list(), rows }
 }
 
 // ## Splitting the text
@@ -66,8 +71,7 @@ fn count_known_headings(kind: SheetKind, text: Str, separator: csv.Separator) ->
   var reader = csv.reader_with_blank_lines(strict, separator)
   var rows_read = 0
   _ = next_filled_row(edit reader, edit rows_read) catch _ { return 0 }
-  keys = reader.row.map(heading => name_key(heading))
-  kind.columns().count(column => keys.has(name_key(column.heading)))
+  reader.row.count(heading => column_named(kind, heading) is not none)
 }
 
 // Moves to the next row that isn't blank, or returns false if there's none.
@@ -87,17 +91,23 @@ fn is_blank(cell: Str) -> Bool { cell.is_blank() or tidied(cell).is_blank() }
 
 // ## Headings
 
+const heading_keys = Column.all.map(column => name_key(column.heading))
+
+fn column_named(kind: SheetKind, heading: Str) -> Column? {
+  column = Column.all[try heading_keys.find(name_key(heading))]
+  if kind.columns().has(column) { column } else { none }
+}
+
 // Returns the place in a row of each known column that the sheet has.
 fn find_columns(kind: SheetKind, headings: [Text]) -> Map<Column, Int> {
-  keys = headings.map(heading => name_key(heading))
   var places = Map<Column, Int>()
-  for column in kind.columns() {
-    key = name_key(column.heading)
-    if keys.count(it => it == key) > 1 {
+  for place, heading in headings {
+    column = column_named(kind, heading) else continue
+    if places.has(column) {
       fail calls.invalid("That sheet has the heading {column.heading} more than once.")
     }
 
-    if keys.find(key) is some(place) { places[column] = place }
+    places[column] = place
   }
 
   missing = kind.required().filter(column => not places.has(column))
@@ -108,20 +118,14 @@ fn find_columns(kind: SheetKind, headings: [Text]) -> Map<Column, Int> {
   places
 }
 
-// A column with no heading is only named if there's something in it.
-fn ignored_columns(headings: [Text], places: Map<Column, Int>, is_filled: [Bool]) -> List<Text> {
+fn other_headings(headings: [Text], places: Map<Column, Int>) -> Set<Text> {
   known = places.values()
-  var names = List<Text>()
+  var others = Set<Text>()
   for place, heading in headings {
-    if known.has(place) { continue }
-    if not is_blank(heading) {
-      names.push(tidied(heading))
-    } else if is_filled[place] {
-      names.push("column {place + 1} (no heading)")
-    }
+    if not known.has(place) and not is_blank(heading) { others.add(tidied(heading)) }
   }
 
-  names
+  others
 }
 
 // ## Cells

@@ -16,7 +16,7 @@ const finds_headings = "Site code,Box,Description,Material,Count,Earliest,Latest
 test "headings come in any order and spelling, and the rest are named" {
   text = "Weight, sHELF ,,BOX,Site\u{a0} co\u{ad}de,,Count\n4,Bay 9,,1,ML98,x,3"
   expect rows_of(:boxes, text) == ["2|ML98|1|Bay 9"]
-  expect read(:boxes, text).ignored == ["Weight", "column 6 (no heading)", "Count"]
+  expect read(:boxes, text).ignored == ["Weight", "Count", "column 6 (no heading)"]
 }
 
 test "the heading row alone chooses the separator" {

@@ -18,8 +18,12 @@ view BoxesScreen() at "/boxes" in Shell {
         if @me.may_curate { " To add a box, open its excavation." }
       </p>
     </hgroup>
-    if @me.may_curate { <a class="button" href="/boxes/import/boxes">"Import boxes"</a> }
-    if @me.may_examine { <a class="button" href="/boxes/import/finds">"Import finds"</a> }
+    if @me.may_curate {
+      <a class="button" href="/boxes/import/boxes">"Import boxes"</a>
+    }
+    if @me.may_examine {
+      <a class="button" href="/boxes/import/finds">"Import finds"</a>
+    }
   </header>
   <BoxTable rows={@rows} shows_excavation={true} shows_shelf={@me.may_curate or @me.may_examine}/>
 }

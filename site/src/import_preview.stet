@@ -13,22 +13,33 @@ fn verdicts_of(kind: SheetKind) -> List<Verdict> {
 }
 
 table tone_of(verdict: Verdict) -> Literal {
-  :new => "success"
+  :new                       => "success"
   :changed or :second_dating => "warning"
-  :already_here => ""
-  :problem => "danger"
+  :already_here              => ""
+  :problem                   => "danger"
 }
 
 // Says what confirming saves, or returns none if it can't save anything.
 pub fn changes_in(kind: SheetKind, preview: Preview) -> Text? {
   if count_of(preview, :problem) > 0 { return none }
-  (one, several) = if kind is :boxes { ("new box", "new boxes") } else { ("new group", "new groups") }
+  (one, several) = if kind is :boxes {
+    ("new box", "new boxes")
+  } else {
+    ("new group", "new groups")
+  }
+
   parts = [
     (Int(preview.new_excavations.size), "new excavation", "new excavations"),
     (count_of(preview, :new), one, several),
     (count_of(preview, :changed), "changed box", "changed boxes"),
-    (count_of(preview, :second_dating), "second dating for a curator to decide on", "second datings for a curator to decide on"),
-  ].filter(it => it.0 > 0).map(it => it.0.with_noun(it.1, it.2))
+    (
+      count_of(preview, :second_dating),
+      "second dating for a curator to decide on",
+      "second datings for a curator to decide on",
+    ),
+  ]
+    .filter(it => it.0 > 0)
+    .map(it => it.0.with_noun(it.1, it.2))
   if parts.is_empty() { none } else { parts.join(", ") }
 }
 
@@ -82,11 +93,13 @@ data Line { index: Int, number: Int, verdict: Text }
 Line is fields.Fields
 
 view RowTable(preview: Preview) {
-  live lines = List.filled_by(preview.rows.size, index => Line {
-    index,
-    number: preview.rows[index].number,
-    verdict: preview.rows[index].verdict.label,
-  }).sorted_by(line => preview.rows[line.index].verdict is not :problem)
+  live lines = List
+    .filled_by(preview.rows.size, index => Line {
+      index,
+      number: preview.rows[index].number,
+      verdict: preview.rows[index].verdict.label,
+    })
+    .sorted_by(line => preview.rows[line.index].verdict is not :problem)
   live columns = [
     column("number", "Row", sortable: false),
     column("verdict", "Result", sortable: false, filter: true, cell_class: "wrap"),
@@ -100,7 +113,9 @@ view RowTable(preview: Preview) {
       match field {
         "number" => "{row.number}"
         "verdict" => <RowResult row={row}/>
-        else => if preview.columns.find_where(it => it.name == field) is some(at) { {row.cells[at]} }
+        else => if preview.columns.find_where(it => it.name == field) is some(at) {
+          {row.cells[at]}
+        }
       }
     }
   </data_table.Table>
@@ -109,7 +124,13 @@ view RowTable(preview: Preview) {
 
 fn cell_column(shown: Column) -> data_table.Column {
   is_prose = shown is :contents | :excavation | :description | :reason
-  column(shown.name, shown.heading, sortable: false, cell_class: if is_prose { "wrap" } else { none }, has_data: false)
+  column(
+    shown.name,
+    shown.heading,
+    sortable: false,
+    cell_class: if is_prose { "wrap" } else { none },
+    has_data: false,
+  )
 }
 
 view RowResult(row: PreviewRow) {

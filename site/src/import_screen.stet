@@ -81,7 +81,9 @@ view Import(kind: SheetKind) {
 // The file on the disk may be edited before it's confirmed, so both calls send a copy.
 fn held_copy(file: File) -> File {
   if Files.size(file) > max_bytes {
-    fail calls.invalid("That sheet is over {max_bytes / 1_000_000} MB. Split it, and import each part.")
+    fail calls.invalid(
+      "That sheet is over {max_bytes / 1_000_000} MB. Split it, and import each part."
+    )
   }
 
   bytes = await Files.read_bytes(file) else fail calls.invalid("That file couldn't be read.")

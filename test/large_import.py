@@ -1,0 +1,124 @@
+#!/usr/bin/env python3
+"""Imports the largest sheets into the built server, times each call, and kills it as it saves."""
+import http.client
+import json
+import threading
+import time
+from collections import Counter
+
+from support.archive import invite_specialist, sign_in, start_server, wait_for_log
+
+MAX_BYTES = 5_000_000
+FINDS = "Site code,Box,Description,Material,Count,Earliest,Latest,Reason"
+
+
+def upload(client, name, sheet, refusal=None, **arguments):
+    body = (
+        '--cut\r\nContent-Disposition: form-data; name="arguments"\r\n\r\n'
+        f'{json.dumps({"file": 1, **arguments})}\r\n'
+        '--cut\r\nContent-Disposition: form-data; name="file"; filename="sheet.csv"\r\n'
+        f"Content-Type: text/csv\r\n\r\n{sheet}\r\n--cut--\r\n"
+    ).encode()
+    started = time.monotonic()
+    reply = client.request("POST", f"/_calls/{name}", body, refusal, "multipart/form-data; boundary=cut")
+    seconds = time.monotonic() - started
+    print(f"{name} took {seconds:.2f} s for {len(sheet.encode()):,} bytes.")
+    assert seconds < 10
+    return json.loads(reply or "null")
+
+
+def verdicts(shown):
+    return Counter(row["verdict"] for row in shown["preview"]["rows"])
+
+
+def import_sheet(client, kind, sheet, expected):
+    shown = upload(client, f"{kind}_import/preview", sheet)
+    assert verdicts(shown) == expected, verdicts(shown)
+    upload(client, f"{kind}_import/confirm", sheet, fingerprint=shown["fingerprint"])
+
+
+def boxes_sheet(count, excavations, shelf):
+    rows = [f"D{n % excavations},{n},Dig {n % excavations},Kent,{shelf}" for n in range(count)]
+    return "\n".join(["Site code,Box,Excavation,Region,Shelf", *rows])
+
+
+def finds_sheet(count, dates="50 BC,AD 200", reason=""):
+    return "\n".join([FINDS, *(f"D{n % 20},{n % 2_000},Lot {n},Pottery,3,{dates},{reason}" for n in range(count))])
+
+
+def objects(client):
+    return client.call("timeline/show", wanted={})["totals"]["objects"]
+
+
+def check_limits(ann):
+    assert "more than 10,000 rows" in upload(ann, "find_import/preview", finds_sheet(10_001), 400)["message"]
+    assert "too large" in upload(ann, "find_import/preview", finds_sheet(1).ljust(MAX_BYTES + 1), 400)["message"]
+    one_slip = upload(ann, "find_import/preview", finds_sheet(10_000).replace("Lot 8998,Pottery", "Lot 8998,Wood"))
+    assert [row["number"] for row in one_slip["preview"]["rows"] if row["verdict"] == "problem"] == [9_000]
+
+
+def check_odd_sheets(ann):
+    """Each of these fills the 5 MB with whatever is costliest to read."""
+    good = finds_sheet(1)
+    for start, filler, expected in [
+        (good, "\n", {"new": 1}),
+        (good, ",", {"new": 1}),
+        (good, "\n\u00ad", {"new": 1}),
+        (FINDS, ",", {}),
+        (FINDS, ",x", {}),
+        (FINDS + "".join(f",{n:x}" for n in range(800_000)), ",", {}),
+        (f"{FINDS}{',' * 1_700_000}\n{',' * 7}", ",x", {}),
+        (f"{FINDS}\nD0,0,", "E\u0301", {"problem": 1}),
+    ]:
+        sheet = start + filler * ((MAX_BYTES - len(start)) // len(filler.encode()))
+        assert verdicts(upload(ann, "find_import/preview", sheet)) == expected
+
+
+def check_kills(servers, ann):
+    """Each try starts from the same data, and kills the server a little later, until the save gets in."""
+    sheet = finds_sheet(10_000)
+    fingerprint = upload(ann, "find_import/preview", sheet)["fingerprint"]
+    delay = 0.02
+    while objects(ann) == 0:
+        killer = threading.Timer(delay, servers[-1].kill)
+        killer.start()
+        try:
+            upload(ann, "find_import/confirm", sheet, fingerprint=fingerprint)
+            was_answered = True
+        except (OSError, http.client.HTTPException):
+            was_answered = False
+        killer.join()
+        servers[-1].wait()
+        servers.append(start_server())
+        wait_for_log("listening")
+        assert objects(ann) in ([30_000] if was_answered else [0, 30_000])
+        delay *= 1.3
+
+
+def main():
+    servers = [start_server()]
+    try:
+        wait_for_log("listening")
+        cy, ann = sign_in()
+        import_sheet(cy, "box", boxes_sheet(2_000, 20, "Bay 1"), {"new": 2_000})
+        check_limits(ann)
+        check_odd_sheets(ann)
+        check_kills(servers, ann)
+        import_sheet(ann, "find", finds_sheet(10_000), {"already_here": 10_000})
+        assert objects(ann) == 30_000
+
+        # Long reasons bring these sheets close to 5 MB.
+        bo = invite_specialist(cy, "bo")
+        import_sheet(bo, "find", finds_sheet(10_000, "1,50", "é" * 230), {"second_dating": 10_000})
+        assert cy.call("proposals/waiting_count") == 10_000 and objects(ann) == 30_000
+        import_sheet(bo, "find", finds_sheet(10_000, "1,50", "é" * 230).replace("Lot", "Bag"), {"new": 10_000})
+        assert objects(ann) == 60_000
+
+        import_sheet(cy, "box", boxes_sheet(10_000, 10_000, "Bay 2"), {"new": 9_980, "changed": 20})
+        import_sheet(cy, "box", boxes_sheet(10_000, 10_000, "Bay 3"), {"changed": 10_000})
+    finally:
+        servers[-1].terminate()
+        servers[-1].wait()
+
+
+main()
