@@ -236,6 +236,15 @@ test "an import is saved once, even if it's sent again after the server is kille
   })
 }
 
+test "an import is saved whole or not at all, even if the server crashes" {
+  play(() => {
+    ann = mill_lane().ann
+    call = Server.find_import.confirm(file_of(anns_file), preview_finds(ann, anns_file).fingerprint)
+    has_failed = simulate(() => ann.send(call) fails _)
+    expect chart(ann) == anns_chart or (chart(ann).is_empty() and has_failed)
+  })
+}
+
 test "an import races a report of one of its groups, and just one of them is saved" {
   play(() => {
     Archive { ann, bo, box, .. } = mill_lane()
