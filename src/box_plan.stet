@@ -10,9 +10,11 @@ import ./row_check { FirstRows, RowCheck, accepted, boxes_labeled, excavations_c
 import ./sheet { Row, Sheet }
 import ./state { State }
 
+pub data BoxChange { id: Text, was: BoxDetails, now: BoxDetails } where now.label == was.label
+
 pub type Outcome =
   | new(site_code: Code, details: BoxDetails)
-  | changed(id: Text, was: BoxDetails, now: BoxDetails)
+  | changed(BoxChange)
   | already_here
   | problem(List<Problem>)
 
@@ -68,7 +70,7 @@ fn outcome(db: State, user: User, row: Row, edit earlier: Earlier) -> Outcome {
     shelf: over(was.shelf, typed.shelf),
   }
 
-  if now == was { :already_here } else { :changed(id, was, now) }
+  if now == was { :already_here } else { :changed(BoxChange { id, was, now }) }
 }
 
 // A blank cell leaves what's saved, and so does one that only lacks its outer spaces.
@@ -137,7 +139,7 @@ fn PlannedRow.shown(self, columns: [Column]) -> PreviewRow {
   (number, cells) = (@row.number, columns.map(column => @row.cell(column)))
   match @outcome {
     :new(_, _) => PreviewRow { number, cells, verdict: :new }
-    :changed(_, was, now) => PreviewRow {
+    :changed(BoxChange { was, now, .. }) => PreviewRow {
       number,
       cells,
       verdict: :changed,

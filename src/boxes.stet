@@ -80,6 +80,7 @@ export mutation add(
   access.permit(user, :curate)
   _ = access.excavation(db, excavation_id)
   id = tx.new_id()
+  if db.boxes.has(id) { panic("a new id has no box") }
   save(edit db, id, excavation_id, details)
   id
 }
@@ -98,6 +99,14 @@ export mutation update(
 }
 
 fn save(edit db: State, id: Str, excavation_id: Str, details: BoxDetails) {
+  // An import saves many rows in one change, and its proofs go by this.
+  spec was = (old db.boxes).row(id)
+  claim if succeeds
+      and db.excavations.has(excavation_id)
+      and (was is none or (was?.label == details.label and was?.excavation_id == excavation_id)) {
+    keeps_boxes(old db, db) and every key: (Text, Text) { adds_no_clash(old db, db, key) }
+  }
+
   BoxDetails { label, contents, shelf } = details
   (box, saved) = (StoredBox { excavation_id, label, contents }, db.boxes.get(id))
   check_is_not_blank(label, saved?.label, "label")
@@ -120,4 +129,26 @@ export mutation remove(user: User, edit db: State, seen: Seen<ShownBox>) {
 
   db.boxes.remove(id)
   db.shelves.remove(id)
+}
+
+// ## For proofs
+
+// Whether every saved box keeps its excavation and its label, and any other took a free label.
+pub spec fn keeps_boxes(before: State, after: State) -> Bool {
+  every id: Text {
+    match (before.boxes.row(id), after.boxes.row(id)) {
+      (none, none) => true
+      (none, some(added)) => after.excavations.has(added.excavation_id)
+        and before.boxes.rows_with(it => it.label, added.label_key()).size() == 0
+      (some(was), some(now)) => now.excavation_id == was.excavation_id and now.label == was.label
+      (some(_), none) => false
+    }
+  }
+}
+
+// Whether a label has as many boxes as it had, or had none and now has one.
+pub spec fn adds_no_clash(before: State, after: State, key: (Text, Text)) -> Bool {
+  was = before.boxes.rows_with(it => it.label, key).size()
+  now = after.boxes.rows_with(it => it.label, key).size()
+  now == was or (was == 0 and now <= 1)
 }

@@ -82,6 +82,11 @@ export query regions(_: User, db: State) -> List<Text> {
 }
 
 export mutation add(user: User, edit db: State, edit tx: Tx, details: ExcavationDetails) -> Text {
+  // An import calls this for many rows in one change, and its proofs go by this.
+  claim if succeeds {
+    only_adds_excavations(old db, db) and every key: Text { adds_no_clash(old db, db, key) }
+  }
+
   access.permit(user, :curate)
   id = tx.new_id()
   check_details(db, details, none)
@@ -124,4 +129,24 @@ fn check_details(db: State, details: ExcavationDetails, saved: ExcavationDetails
   if db.excavations.all_with_key(it => it.code, key).values().first() is some(holder) {
     fail calls.invalid("{title(db, holder.details)} already has that site code.", field: "code")
   }
+}
+
+// ## For proofs
+
+// Whether every saved excavation is as it was, and any other has a site code that was free.
+pub spec fn only_adds_excavations(before: State, after: State) -> Bool {
+  every id: Text {
+    if before.excavations.row(id) is none and after.excavations.row(id) is some(added) {
+      before.excavations.rows_with(it => it.code, name_key(added.details.code)).size() == 0
+    } else {
+      identical(after.excavations.row(id), before.excavations.row(id))
+    }
+  }
+}
+
+// Whether a site code has as many excavations as it had, or had none and now has one.
+pub spec fn adds_no_clash(before: State, after: State, key: Text) -> Bool {
+  was = before.excavations.rows_with(it => it.code, key).size()
+  now = after.excavations.rows_with(it => it.code, key).size()
+  now == was or (was == 0 and now <= 1)
 }

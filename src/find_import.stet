@@ -40,13 +40,49 @@ export mutation confirm(
 
 // Each row is saved by the mutation that its form would call, so it meets the same checks.
 fn save(user: User, edit db: State, edit tx: Tx, plan: FindPlan) {
+  claim if succeeds {
+    only_adds_groups(old db, db, tx.user_id)
+      and every key: (Text, Text, Text) { groups.adds_no_clash(old db, db, key) }
+  }
+
+  claim if succeeds { only_adds_datings(old db, db, tx.user_id) }
+  claim if succeeds { tx.user_id == old tx.user_id and tx.role == old tx.role }
+
   for row in plan.rows {
+    invariant tx.user_id == old tx.user_id and tx.role == old tx.role
+    invariant every key: (Text, Text, Text) { groups.adds_no_clash(old db, db, key) }
+    invariant only_adds_groups(old db, db, tx.user_id)
+    invariant only_adds_datings(old db, db, tx.user_id)
+
     match row.outcome {
       :new(box_id, report) => _ = groups.add(user, edit db, edit tx, box_id, report)
       :second_dating(group, dating) =>
         _ = proposals.offer(user, edit db, edit tx, Seen.of(group), dating)
       :already_here => {}
       :problem(_) => panic("a sheet that has problems isn't saved")
+    }
+  }
+}
+
+// Whether every saved group is as it was, and any other is a fresh report with a name of its own.
+spec fn only_adds_groups(before: State, after: State, importer_id: Str) -> Bool {
+  every id: Text {
+    if before.groups.row(id) is none and after.groups.row(id) is some(group) {
+      groups.is_fresh_report(after, group, importer_id)
+        and before.groups.rows_with(it => it.name, group.name_key()).size() == 0
+    } else {
+      identical(after.groups.row(id), before.groups.row(id))
+    }
+  }
+}
+
+// Whether every saved second dating is as it was, and any other is the importer's and is waiting.
+spec fn only_adds_datings(before: State, after: State, importer_id: Str) -> Bool {
+  every id: Text {
+    if before.proposals.row(id) is none and after.proposals.row(id) is some(proposal) {
+      proposals.is_fresh_offer(after, proposal, importer_id)
+    } else {
+      identical(after.proposals.row(id), before.proposals.row(id))
     }
   }
 }

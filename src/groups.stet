@@ -81,6 +81,21 @@ export mutation add(user: User, edit db: State, edit tx: Tx, box_id: Text, repor
       and saved.first.dating == report.dating
   }
 
+  // An import calls this for many rows in one change, and its proofs go by this.
+  claim if succeeds {
+    (old db.groups).row(result) is none
+      and db.groups.differs_only_at(old db.groups, result)
+      and db.groups.row(result) is some(saved)
+      and is_fresh_report(db, saved, tx.user_id)
+      and (old db.groups).rows_with(it => it.name, saved.name_key()).size() == 0
+  }
+
+  claim if succeeds {
+    every key: (Text, Text, Text) { adds_no_clash(old db, db, key) }
+  }
+
+  claim tx.user_id == old tx.user_id and tx.role == old tx.role
+
   access.permit(user, :examine)
   _ = access.box(db, box_id)
   id = tx.new_id()
@@ -163,4 +178,20 @@ fn check_description(db: State, id: Str, group: Group, field: Str) {
       "This box already has that group. To date it differently, offer a second dating. If these are other objects, describe them differently."
     )
   }
+}
+
+// ## For proofs
+
+pub spec fn is_fresh_report(db: State, group: Group, reporter_id: Str) -> Bool {
+  group.first.author_id == reporter_id
+    and group.accepted is none
+    and group.amended_by is none
+    and db.boxes.has(group.box_id)
+}
+
+// Whether a name has as many groups as it had, or had none and now has one.
+pub spec fn adds_no_clash(before: State, after: State, key: (Text, Text, Text)) -> Bool {
+  was = before.groups.rows_with(it => it.name, key).size()
+  now = after.groups.rows_with(it => it.name, key).size()
+  now == was or (was == 0 and now <= 1)
 }

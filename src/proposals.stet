@@ -98,6 +98,16 @@ export mutation offer(
       and saved.offered.dating == dating
   }
 
+  // An import calls this for many rows in one change, and its proofs go by this.
+  claim if succeeds {
+    (old db.proposals).row(result) is none
+      and db.proposals.differs_only_at(old db.proposals, result)
+      and db.proposals.row(result) is some(saved)
+      and is_fresh_offer(db, saved, tx.user_id)
+  }
+
+  claim tx.user_id == old tx.user_id and tx.role == old tx.role
+
   group_id = seen.value.id
   group = access.group(db, user, group_id, :redate)
   seen.check_unchanged(GroupSummary(group_id, group))
@@ -110,6 +120,12 @@ export mutation offer(
   id = tx.new_id()
   db.proposals.insert(id, Proposal { group_id, offered: groups.sign(tx, dating, "range.latest") })
   id
+}
+
+pub spec fn is_fresh_offer(db: State, proposal: Proposal, author_id: Str) -> Bool {
+  proposal.offered.author_id == author_id
+    and proposal.decision is none
+    and db.groups.has(proposal.group_id)
 }
 
 export mutation withdraw(user: User, edit db: State, id: Text) {
