@@ -27,6 +27,12 @@ export mutation confirm(
   file: Upload<max_bytes>,
   fingerprint: Text,
 ) {
+  // It leaves the finds and their datings alone, and no box or excavation is lost or renamed.
+  claim identical(db.groups, old db.groups) and identical(db.proposals, old db.proposals)
+  claim if succeeds {
+    only_adds_excavations(old db, db) and keeps_boxes(old db, db)
+  }
+
   access.permit(user, :curate)
   cells = sheet.read(:boxes, file.bytes)
   plan = BoxPlan(db, user, cells)

@@ -3,7 +3,7 @@ import calls { Seen, Upload }
 import server/backend { Now, Request, Tx, User }
 import ../share/sheet_layout { max_bytes }
 import ./access
-import ./find_plan { FindPlan }
+import ./find_plan { FindPlan, Outcome, PlannedRow }
 import ./groups
 import ./preview { ShownPreview }
 import ./proposals
@@ -48,7 +48,16 @@ fn save(user: User, edit db: State, edit tx: Tx, plan: FindPlan) {
   claim if succeeds { only_adds_datings(old db, db, tx.user_id) }
   claim if succeeds { tx.user_id == old tx.user_id and tx.role == old tx.role }
 
-  for row in plan.rows {
+  // Each New row and each Second dating is saved as it was planned, and there are no others.
+  claim if succeeds {
+    every row in plan.rows { is_saved(db, row.outcome) }
+  }
+
+  claim if succeeds { grows_by(old db, db, plan.rows) }
+
+  for done, row in plan.rows {
+    invariant every earlier in plan.rows[..done] { is_saved(db, earlier.outcome) }
+    invariant grows_by(old db, db, plan.rows[..done])
     invariant tx.user_id == old tx.user_id and tx.role == old tx.role
     invariant every key: (Text, Text, Text) { groups.adds_no_clash(old db, db, key) }
     invariant only_adds_groups(old db, db, tx.user_id)
@@ -62,6 +71,32 @@ fn save(user: User, edit db: State, edit tx: Tx, plan: FindPlan) {
       :problem(_) => panic("a sheet that has problems isn't saved")
     }
   }
+}
+
+// ## For proofs
+
+spec fn is_saved(db: State, outcome: Outcome) -> Bool {
+  match outcome {
+    :new(box_id, report) => any id: Text {
+      db.groups.row(id) is some(group)
+        and group.box_id == box_id
+        and group.finds == report.finds
+        and group.first.dating == report.dating
+    }
+    :second_dating(group, dating) => any id: Text {
+      db.proposals.row(id) is some(second)
+        and second.group_id == group.id
+        and second.offered.dating == dating
+    }
+    :already_here => true
+    :problem(_) => false
+  }
+}
+
+spec fn grows_by(before: State, after: State, rows: [PlannedRow]) -> Bool {
+  after.groups.size() == before.groups.size() + rows.count(row => row.outcome is :new(_, _))
+    and after.proposals.size()
+      == before.proposals.size() + rows.count(row => row.outcome is :second_dating(_, _))
 }
 
 // Whether every saved group is as it was, and any other is a fresh report with a name of its own.
