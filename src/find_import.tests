@@ -99,6 +99,13 @@ test "values may reach their forms' limits, and a row that passes them all has e
   })
 }
 
+test "a count is read as its form reads it" {
+  play(() => {
+    (cell, verdict) = each(("+5", "New"), ("007", "New"), ("5.0", "Problem"), ("-5", "Problem"))
+    expect verdict_on(mill_lane().ann, "ML98,1,Jars,Pottery,{cell},1,50").starts_with("2 {verdict}")
+  })
+}
+
 test "a count whose comma isn't quoted doesn't pass for a year" {
   play(() => {
     text =

@@ -73,7 +73,7 @@ const material_keys = Material.all.map(it => name_key(it.label))
 
 fn read_material(cell: Str) -> Material? { Material.all[try material_keys.find(name_key(cell))] }
 
-fn read_count(cell: Str) -> Count? { Count.of(try read_with_comma(cell)) }
+fn read_count(cell: Str) -> Count? { Count.of(try (cell.to_int() else read_with_comma(cell))) }
 
 fn read_range(edit check: RowCheck, now: Moment) -> DateRange? {
   first = check.value(:earliest, Year.misfit, cell => Year.read(cell))

@@ -111,14 +111,16 @@ test "a second dating shows the old dates beside the new" {
 }
 
 test "every slip is listed before a good row, even from a later page" {
+  set_time_limit(2m)
   play(() => {
     tab = open_import(mill_lane().ann, "Import finds")
     choose_file(tab, seven_slips)
     expect row_numbers(tab) == "3 4 5 6 7 8 9 2" and not tab.is_visible("Confirm")
     tab.click("Choose another sheet")
-    rows = List.filled_by(100, i => "ML98,{if i + 2 == 90 { 8 } else { 1 }},Lot {i},Coins,3,1,50,")
+    rows =
+      List.filled_by(10_000, i => "ML98,{if i + 2 == 9_000 { 8 } else { 1 }},Lot {i},Coins,3,1,50,")
     choose_file(tab, sheet_of(rows))
-    expect row_numbers(tab).starts_with("90 2 3 ")
+    expect row_numbers(tab).starts_with("9000 2 3 ")
   })
 }
 
