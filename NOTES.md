@@ -75,7 +75,7 @@ The rest:
 
 Importing a sheet, whose columns and limits are in README.md:
 - The headings are in the first row that isn't blank, and show whether commas, semicolons or tabs separate the cells. Headings and materials are compared as names are, and a material goes by the form's word for it.
-- A required heading that's missing, a known one that's repeated, or a quote that's left open refuses the whole sheet.
+- A required heading that's missing, a known one that's repeated, or quoting that can't be read refuses the whole sheet.
 - Other columns, blank rows and outer spaces are ignored. So is a row that's blank but for other columns. Blank rows keep their numbers, and don't count toward the limit.
 - Every value has its form's rules, and a count may have a comma, as a year may. A line break is read as a space, except in a reason, since the forms' other fields have one line.
 - An unknown site code lists a new excavation, whose first row must give Excavation and Region. Elsewhere those may be blank, and otherwise must agree with the excavation's.
