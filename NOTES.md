@@ -1,9 +1,7 @@
 # Notes
 
 ## Open questions
-Each has the answer that the app gives today.
-- **Should a row that runs past the last heading be imported?** It's a problem, unless the extra cells are blank. Other columns are ignored, but this is the only sign of a count such as 1,200 that's missing its quotes, which would put each later value under the wrong heading.
-- **Should a row be imported if two saved excavations share its site code, and only one has its box?** It's a problem, as for any other clash, until a curator changes one of the codes.
+There are none.
 
 ## Who may do what
 Nobody gets in without a curator's invitation, and a visitor sees only the sign-in form.
@@ -17,6 +15,7 @@ Nobody gets in without a curator's invitation, and a visitor sees only the sign-
 | Correct or remove a group | | their own, until it has a second dating | any, but never its dates |
 | Withdraw a second dating that's waiting | their own | their own | their own |
 | Accept or decline a second dating | | | yes, unless it's their own |
+| Accept or decline all of one author's waiting datings | | | yes, unless they're their own |
 | List, edit and remove excavations and boxes | | | yes |
 | Preview and import a sheet of boxes | | | yes |
 | Invite people, give roles, and see email addresses | | | yes |
@@ -40,6 +39,8 @@ Nobody gets in without a curator's invitation, and a visitor sees only the sign-
 16. An import saves exactly what its preview showed, or nothing. A preview saves nothing.
 17. Importing the same sheet again straight away changes nothing.
 18. An import does nothing that its importer couldn't do through the forms.
+19. "Accept all" and "Decline all" decide all of one author's waiting datings, or none.
+20. They decide no dating that the curator wasn't asked about.
 
 ## Other rules that you'd notice
 The owner has settled these:
@@ -49,6 +50,7 @@ The owner has settled these:
 - Curators don't date finds. A reporter who becomes a curator may decide on a rival to their own first dating.
 - The rules go by account, so someone who has two can accept their own second dating.
 - A curator who changes a waiting invitation's role becomes its sender. Its link stays the same, and no mail goes out.
+- An imported row that has filled cells past the last heading is a problem. So is one whose site code two excavations share, even if only one has its box.
 
 The rest:
 - A range includes both of its years, so 25 BC to AD 25 is 50 years.
@@ -72,6 +74,13 @@ The rest:
 - A curator can withdraw an invitation until it's accepted. Its link then stops working, and the address can be invited again.
 - When a curator is disabled or given another role, every unaccepted invitation whose sender they are is withdrawn in the same step. Restoring them doesn't restore it. People shows each waiting invitation's sender, who is the last to have sent it or changed its role.
 - The date strips in a box share one scale, and each shows the years at its ends. So do those of a waiting dating.
+
+Waiting datings, and deciding one author's together:
+- Waiting shows 50 at a time, oldest first, and anyone can narrow it to one author. The address keeps the author and the page. A page past the end shows the last.
+- The choice lists everyone who has a dating waiting, with how many, even if they've been disabled or given another role. Those listed who share a name are numbered, as "Bo #1" and "Bo #2", since only curators may see email addresses.
+- "Accept all" and "Decline all" cover the chosen author's waiting datings on every page, and leave other people's waiting. Each asks first, naming the author and the numbers of datings and objects.
+- Each dating goes on record with the curator, the time and the one note, which is optional and has up to 1,000 characters. Waiting then shows everyone's again.
+- If the author's waiting datings, or their groups' finds or charted dates, are no longer as they were when the question was shown, none is decided. The note stays, and the curator is asked again with fresh figures, unless none is left. Other changes don't stop it, and nor does one that has been undone.
 
 Importing a sheet, whose columns and limits are in README.md:
 - The headings are in the first row that isn't blank, and show whether commas, semicolons or tabs separate the cells. Headings and materials are compared as names are, and a material goes by the form's word for it.
