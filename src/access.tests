@@ -86,7 +86,8 @@ const not_for_readers = """
   /_calls/* except /_calls/account/* /_calls/reset/* /_calls/session /_calls/sign_out
   /_calls/excavations/list /_calls/excavations/one /_calls/excavations/regions
   /_calls/boxes/list /_calls/boxes/one /_calls/groups/in_box /_calls/timeline/show
-  /_calls/proposals/in_box /_calls/proposals/list /_calls/proposals/waiting_count
+  /_calls/proposals/in_box /_calls/proposals/decided /_calls/proposals/waiting_count
+  /_calls/waiting/page
   """
 
 const not_for_specialists = """

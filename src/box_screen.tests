@@ -8,7 +8,7 @@ import ./excavations { table_rows }
 import ./groups { Archive, first_group, jars, report, small_archive }
 import ./main { play }
 import ./people { invited }
-import ./proposals { archive_with_jars, decide_oldest, redate }
+import ./proposals { all_waiting, archive_with_jars, decide_oldest, redate }
 
 with scenarios, test_tabs
 
@@ -162,7 +162,7 @@ fn make_happen(event: Event, archive: Archive) {
       _ = curator.send(Server.groups.amend(id, Edit.of(was.finds, report("Jars", 6, 1, 1).finds)))
     :offer | :rival | :third => _ = redate(bo, box, 1, 50)
     :withdraw | :swap_offer => {
-      bo.send(Server.proposals.withdraw(bo.send(Server.proposals.list(true))[0].question.id))
+      bo.send(Server.proposals.withdraw(all_waiting(bo)[0].question.id))
       if event is :swap_offer { _ = redate(bo, box, 1, 60) }
     }
     :decline | :accept => decide_oldest(curator, event is :accept)

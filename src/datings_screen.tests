@@ -94,7 +94,7 @@ test "a curator's note is still there after a look at earlier decisions" {
     }
 
     tab.click("Accept bo's dating of Jars")
-    expect bo.send(Server.proposals.list(false))[0].decision?.note == "I've seen the stamp."
+    expect bo.send(Server.proposals.decided())[0].decision?.note == "I've seen the stamp."
   })
 }
 

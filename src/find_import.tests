@@ -6,7 +6,7 @@ import ./groups { Archive, jars, report }
 import ./main { play }
 import ./people { id_of, invited }
 import ./preview { NewFinds, file_of, mill_lane, verdicts }
-import ./proposals { decide_oldest, redate }
+import ./proposals { all_waiting, decide_oldest, redate }
 import ./selection { Selection }
 import ./timeline
 
@@ -189,8 +189,7 @@ test "other dates for a saved group wait for a curator, and are then already her
     expect verdicts(preview_finds(bo, bos_file)) == ["2 Second dating, Dates: AD 1–200 > AD 51–100"]
     import_finds(bo, bos_file)
     expect chart(ann) == anns_chart
-    expect curator.send(Server.proposals.list(true))
-        .map(it => (it.offered.author, it.offered.dating.reason))
+    expect all_waiting(curator).map(it => (it.offered.author, it.offered.dating.reason))
       == [("bo", "Rim forms")]
     expect_both_are_here(ann, bo)
 

@@ -11,7 +11,7 @@ import ./find_import { confirm_finds, preview_finds, sheet_of }
 import ./groups { Archive }
 import ./main { play }
 import ./preview { ShownPreview, mill_lane, verdicts }
-import ./proposals { Standing }
+import ./proposals { all_waiting, Standing }
 
 with scenarios
 
@@ -261,7 +261,7 @@ fn archive_rows() -> List<scenarios.StoredRow> {
 }
 
 fn Model.settle_a_dating(edit self, edit dice: random.Rng, people: Archive) {
-  waiting = people.curator.send(Server.proposals.list(true))
+  waiting = all_waiting(people.curator)
   if waiting.is_empty() or dice.below(2) == 0 { return }
   chosen = waiting[dice.below(waiting.size)]
   box_at = people.curator.send(Server.boxes.list(none)).find_where(it => it.id == chosen.box_id)

@@ -35,22 +35,16 @@ export query in_box(user: User, db: State, box_id: Text) -> List<ShownProposal> 
   ids.map(id => shown(db, user, id))
 }
 
-// Lists those that are waiting, or else those that have been decided, oldest first.
-export query list(user: User, db: State, is_waiting: Bool) -> List<ShownProposal> {
-  ids = if is_waiting {
-    db.proposals.all_by(it => it.waiting).keys()
-  } else {
-    db.proposals.all_by(it => it.decided).keys()
-  }
-
-  ids.map(id => shown(db, user, id))
+// Lists those that have been decided, oldest first.
+export query decided(user: User, db: State) -> List<ShownProposal> {
+  db.proposals.all_by(it => it.decided).keys().map(id => shown(db, user, id))
 }
 
 export query waiting_count(_: User, db: State) -> Int {
   db.proposals.all_by(it => it.waiting).count()
 }
 
-fn shown(db: State, user: User, id: Str) -> ShownProposal {
+pub fn shown(db: State, user: User, id: Str) -> ShownProposal {
   proposal = access.proposal(db, user, id, :read)
   group = access.group(db, user, proposal.group_id, :read)
   box = access.box(db, group.box_id)

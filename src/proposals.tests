@@ -5,6 +5,7 @@ import ../share/years { DateRange, between }
 import ./groups { Archive, first_group, jars, report, small_archive }
 import ./main { play }
 import ./people { invited }
+import ./waiting
 
 with scenarios
 
@@ -27,8 +28,18 @@ pub fn redate(
   specialist.send(Server.proposals.offer(seen, Dating { range: between(earliest, latest), reason }))
 }
 
+// Returns every page of what's waiting.
+pub fn all_waiting(client: TestClient) -> List<ShownProposal> {
+  var found = List<ShownProposal>()
+  for number in 1..=client.send(Server.waiting.page(1)).page_count {
+    found += client.send(Server.waiting.page(number)).datings
+  }
+
+  found
+}
+
 pub fn oldest_question(client: TestClient) -> Seen<Question> {
-  Seen.of(client.send(Server.proposals.list(true))[0].question)
+  Seen.of(all_waiting(client)[0].question)
 }
 
 pub fn decide_oldest(curator: TestClient, is_accepted: Bool, note: Str = "") {
@@ -109,7 +120,7 @@ test "a reporter can't get round a second dating by correcting or removing the g
     expect ann.send(Server.groups.remove(Seen.of(seen))) fails e and e.kind is :forbidden
 
     curator.send(Server.groups.remove(Seen.of(seen)))
-    for is_waiting in [true, false] { expect bo.send(Server.proposals.list(is_waiting)).is_empty() }
+    expect all_waiting(bo).is_empty() and bo.send(Server.proposals.decided()).is_empty()
   })
 }
 
@@ -150,7 +161,7 @@ test "two curators accept rival datings at once, and only one goes through" {
     Archive { curator, ann, bo, box, .. } = archive_with_jars()
     curators = [curator, invited("cy", :curator).0]
     _ = (redate(bo, box, 1, 50), redate(ann, box, 51, 100))
-    rivals = ann.send(Server.proposals.list(true))
+    rivals = all_waiting(ann)
     simulate(only: [], () => {
       replies = tasks.map_index(2, i => {
         curators[i].post_call(Server.proposals.decide(Seen.of(rivals[i].question), true, ""))

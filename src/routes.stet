@@ -15,6 +15,7 @@ import ./reset
 import ./state { database }
 import ./timeline
 import ./timeline_sheet
+import ./waiting
 
 // To keep one user from filling the server, add `calls_per_tenant` (`stet doc OVERLOAD`).
 pub fn config() -> http.Config {
@@ -35,6 +36,7 @@ pub fn add(edit router: backend.Router) {
   proposals.add_routes(edit router)
   reset.add_routes(edit router)
   timeline.add_routes(edit router)
+  waiting.add_routes(edit router)
   router.read("GET /timeline.csv", timeline_sheet.download)
   backend.add_sign_out(edit router, database)
   router.background(() => account_mail.send_codes(database))

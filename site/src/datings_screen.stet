@@ -1,6 +1,8 @@
 // The second datings that are waiting for a curator, and those that have been decided.
+import extra/data_table/pagination { Pagination }
 import widgets/tabs
 import ../../src/proposals { ShownProposal }
+import ../../src/waiting
 import ./dating_views { DatingEntry, ProposalEntry }
 import ./decided_table { DecidedTable }
 import ./layout { Shell }
@@ -10,8 +12,13 @@ table Tab | label: Str {
   decided | "Decided"
 }
 
-view DatingsScreen(edit show: Tab = :waiting) at "/datings" in Shell {
-  live waiting = await Server.proposals.list(true)
+view DatingsScreen(edit show: Tab = :waiting, edit page: Int = 1) at "/datings" in Shell {
+  live shown = await Server.waiting.page(@page)
+
+  fn turn_to(number: Int) {
+    @page = number
+    Window.scroll("html", 0, 0)
+  }
 
   <title>"Second datings"</title>
   <header>
@@ -34,23 +41,58 @@ view DatingsScreen(edit show: Tab = :waiting) at "/datings" in Shell {
 
     // This is hidden and not removed, so that a note that's being written stays.
     <div hidden={@show is :decided}>
-      if @waiting.is_empty() {
+      if @shown.datings.is_empty() {
         <p class="empty">"Nothing is waiting for a decision."</p>
-      } else {
-        <div class="queue">
-          for proposal in @waiting key proposal.question.id { <WaitingCard proposal={proposal}/> }
-        </div>
+      }
+      <WaitingCards datings={@shown.datings}/>
+      if @shown.page_count > 1 {
+        <Pagination
+          page={@shown.number}
+          page_count={@shown.page_count}
+          label="Pages of waiting datings"
+          on.change={turn_to(value)}
+        />
       }
     </div>
   </tabs.Panel>
 }
 
-// Puts the dates that were offered under those in the chart, to the same scale.
-view WaitingCard(proposal: ShownProposal) {
+// A card whose note has been begun is hidden and not removed when it leaves the page, so that the
+// note is there if it comes back.
+view WaitingCards(datings: List<ShownProposal>) {
+  var begun: List<ShownProposal> = []
+  live ids = datings.map(it => it.question.id)
+  live drawn = datings + @begun.filter(it => not @ids.has(it.question.id))
+
+  <div class="queue">
+    for proposal in @drawn key proposal.question.id {
+      <WaitingCard
+        proposal={proposal}
+        hidden={not @ids.has(proposal.question.id)}
+        on.note={
+          @begun.retain(it => it.question.id != proposal.question.id)
+          if value { @begun.push(proposal) }
+        }
+      />
+    }
+  </div>
+}
+
+// Puts the dates that were offered under those in the chart, to the same scale. `on.note` says
+// whether it has a note that hasn't been sent.
+view WaitingCard(proposal: ShownProposal, on.note: Bool, ...article) {
+  var has_note = false
   live group = proposal.question.group
   live scale = @group.range.widened_to([proposal.offered.dating.range])
 
-  <article class="card stack group">
+  // If the field's own handler changed the list, Stet wouldn't put the note back after a reload.
+  task report_note {
+    restart on @has_note
+
+    on.note(@has_note)
+  }
+
+  <article class="card stack group" on.input={@has_note = true} on.submit={@has_note = false} ...>
     <header>
       <hgroup>
         <h2>{@group.finds.description}</h2>

@@ -35,7 +35,7 @@ fn DecidedRow.new(proposal: ShownProposal) -> DecidedRow {
 }
 
 pub view DecidedTable() {
-  live decided = Server.proposals.list(false)
+  live decided = Server.proposals.decided()
   live rows = @decided.map(listed => listed.map(proposal => DecidedRow(proposal)))
   var query = Query {}
   live columns = [
