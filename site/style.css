@@ -69,6 +69,8 @@ fieldset[name=code] { display: contents }
 .scale { display: flex; justify-content: space-between; margin-top: -0.45rem; font-size: 0.75rem }
 
 /* The second datings that are waiting. */
+.queue-tools { align-items: end }
+.queue-tools > label { min-width: 0; max-width: 22rem }
 .queue { display: grid; grid-template-columns: repeat(auto-fill, minmax(min(28rem, 100%), 1fr)); gap: 1.25rem; align-items: start }
 .decision-form { display: flex; flex-flow: row wrap; justify-content: end; align-items: start; gap: 0.5rem; margin-top: 0.6rem }
 .decision-form textarea { flex: 1 1 17rem; min-height: 0 }

@@ -87,7 +87,7 @@ const not_for_readers = """
   /_calls/excavations/list /_calls/excavations/one /_calls/excavations/regions
   /_calls/boxes/list /_calls/boxes/one /_calls/groups/in_box /_calls/timeline/show
   /_calls/proposals/in_box /_calls/proposals/decided /_calls/proposals/waiting_count
-  /_calls/waiting/page
+  /_calls/waiting/page /_calls/waiting/authors
   """
 
 const not_for_specialists = """

@@ -31,8 +31,8 @@ pub fn redate(
 // Returns every page of what's waiting.
 pub fn all_waiting(client: TestClient) -> List<ShownProposal> {
   var found = List<ShownProposal>()
-  for number in 1..=client.send(Server.waiting.page(1)).page_count {
-    found += client.send(Server.waiting.page(number)).datings
+  for number in 1..=client.send(Server.waiting.page(none, 1)).page_count {
+    found += client.send(Server.waiting.page(none, number)).datings
   }
 
   found

@@ -1,5 +1,7 @@
-// The second datings that are waiting for a curator, a page at a time.
+// The second datings that are waiting for a curator: whose they are, and a page of them at a time.
 import server/backend { User }
+import ../share/spelling { name_key }
+import ./account
 import ./proposals { ShownProposal }
 import ./state { State }
 
@@ -8,11 +10,49 @@ const page_size = 50
 // Pages are numbered from 1, and there's always one, even if it's empty.
 pub data WaitingPage { datings: List<ShownProposal>, number: Size, page_count: Size }
 
+// `title` is their name, with a number if another author has it too.
+pub data Author { key id: Text, title: Text, datings: Int }
+
 // The oldest come first. Decisions shorten the list, so a page past its end gives the last.
-export query page(user: User, db: State, wanted: Int) -> WaitingPage {
-  ids = db.proposals.all_by(it => it.waiting).keys()
+export query page(user: User, db: State, author_id: Text?, wanted: Int) -> WaitingPage {
+  ids = match author_id {
+    some(id) => ids_by(db, id)
+    none => db.proposals.all_by(it => it.waiting).keys()
+  }
+
   page_count = max(1, ids.size.ceil_div(page_size))
   number = wanted.clamp(1, page_count)
   on_page = ids[(number - 1) * page_size..min(number * page_size, ids.size)]
   WaitingPage { datings: on_page.map(id => proposals.shown(db, user, id)), number, page_count }
+}
+
+// Lists one author's, oldest first.
+pub fn ids_by(db: State, author_id: Str) -> List<Text> {
+  ids = db.proposals.all_by(it => it.waiting).keys()
+  ids.filter(id => db.proposals.get(id)?.offered.author_id == author_id)
+}
+
+// This goes by the datings, so it doesn't matter what has become of an author's account.
+export query authors(_: User, db: State) -> List<Author> {
+  var counts = Map<Text, Int>()
+  for row in db.proposals.all_by(it => it.waiting) {
+    counts.get_or_insert(row.value().offered.author_id, 0) += 1
+  }
+
+  // Only curators may see an email address, so namesakes are numbered in the order of their ids.
+  var by_name = Map<Text, List<Text>>()
+  for id in counts.keys().sorted() {
+    by_name.get_or_insert(name_key(account.name_of(db, id)), []).push(id)
+  }
+
+  var listed = List<Author>()
+  for _, ids in by_name {
+    for at, id in ids {
+      name = account.name_of(db, id)
+      title = if ids.size == 1 { name } else { "{name} #{at + 1}" }
+      listed.push(Author { id, title, datings: counts[id] })
+    }
+  }
+
+  listed
 }

@@ -1,11 +1,64 @@
+import calls { Seen }
 import test_tabs { BrowserTab, css }
-import server/scenarios { wait }
+import server/scenarios { TestClient, checkpoint, wait }
+import ../share/finds { Dating }
+import ../share/years { between }
+import ./account { mailed_code, signed_in }
 import ./find_import { import_finds, sheet_of }
-import ./groups { Archive }
+import ./groups { Archive, report }
 import ./main { play }
+import ./people { accept, id_of, invited }
 import ./preview { mill_lane }
 
 with scenarios, test_tabs
+
+// Ann has reported 400 Grey ware, 100 Samian and 50 Denarii. Bo has datings waiting for the first
+// two, and Di for the first.
+pub data Backlog {
+  cy: TestClient,
+  ann: TestClient,
+  bo: TestClient,
+  di: TestClient,
+  bo_id: Text,
+  di_id: Text,
+  box: Text,
+}
+
+pub fn backlog() -> Backlog {
+  Archive { ann, bo, box, curator, .. } = mill_lane()
+  (di, di_id) = invited("di", :specialist)
+  for reported in [
+    report("Grey ware", 400, 1, 200),
+    report("Samian", 100, 1, 100),
+    report("Denarii", 50, -25, 25, material: :coins),
+  ] {
+    _ = ann.send(Server.groups.add(box, reported))
+  }
+
+  _ = offer(bo, box, "Grey ware", 51, 100)
+  _ = offer(bo, box, "Samian", 1, 50)
+  _ = offer(di, box, "Grey ware", 101, 150)
+  Backlog { cy: invited("cy", :curator).0, ann, bo, di, bo_id: id_of(curator, "bo"), di_id, box }
+}
+
+pub fn group_named(client: TestClient, box: Str, name: Str) -> groups.GroupSummary {
+  listed = client.send(Server.groups.in_box(box))
+  copy (listed.first_where(it => it.summary.finds.description == name)
+    else panic("no such group")).summary
+}
+
+pub fn offer(author: TestClient, box: Str, name: Str, earliest: Int, latest: Int) -> Text {
+  dating = Dating { range: between(earliest, latest), reason: "Rim forms" }
+  author.send(Server.proposals.offer(Seen.of(group_named(author, box, name)), dating))
+}
+
+// Returns a second specialist called Bo.
+pub fn namesake(curator: TestClient, spelling: Str) -> TestClient {
+  since = checkpoint()
+  curator.send(Server.people.invite(spelling, "other-bo@example.com", :specialist))
+  accept(mailed_code("other-bo", since))
+  signed_in("other-bo")
+}
 
 // A sheet with a group of 3 objects for each number.
 pub fn lots(numbers: [Int], dates: Str) -> Text {
@@ -13,14 +66,16 @@ pub fn lots(numbers: [Int], dates: Str) -> Text {
 }
 
 // Ann has reported the lots below `count`, and Bo has redated them all, from the highest down.
-fn archive_with_lots(count: Size) -> Archive {
+pub fn archive_with_lots(count: Size) -> Archive {
   (archive, numbers) = (mill_lane(), List.filled_by(count, n => Int(n)))
   import_finds(archive.ann, lots(numbers, "1,200"))
   import_finds(archive.bo, lots(numbers.reversed(), "51,100"))
   archive
 }
 
-fn titles(tab: BrowserTab) -> List<Text> { tab.texts(css(".group h2")) }
+pub fn titles(tab: BrowserTab) -> List<Text> { tab.texts(css(".group h2")) }
+
+pub fn choices(tab: BrowserTab) -> List<Text> { tab.texts(css("select option")) }
 
 fn counting_down(from: Int, count: Size) -> List<Text> {
   List.filled_by(count, i => "Lot {from - i}")
@@ -30,9 +85,9 @@ test "a page has 50 datings, and one past either end is the nearest" {
   play(() => {
     (count, page_count, on_last) = each((0, 1, 0), (50, 1, 50), (51, 2, 1), (100, 2, 50))
     ann = archive_with_lots(count).ann
-    last = ann.send(Server.waiting.page(Int.max_value()))
+    last = ann.send(Server.waiting.page(none, Int.max_value()))
     expect (last.number, last.page_count, last.datings.size) == (page_count, page_count, on_last)
-    first = ann.send(Server.waiting.page(-1))
+    first = ann.send(Server.waiting.page(none, -1))
     expect (first.number, first.datings.size) == (1, min(count, 50))
   })
 }
@@ -84,5 +139,63 @@ test "a note goes back in its field after a reload or another screen" {
 
     wait(2s)
     expect tab.value("Note on bo's dating of Lot 1") == "I've seen the stamp."
+  })
+}
+
+test "anyone can narrow Waiting to one author, whatever has become of that author" {
+  set_time_limit(2m)
+  play(() => {
+    Backlog { cy, ann, bo_id, .. } = backlog()
+    viewer = each(copy cy, ann, invited("rae", :reader).0)
+    match each("specialist", "disabled", "reader") {
+      "disabled" => cy.send(Server.people.set_disabled(bo_id, true))
+      "reader" => cy.send(Server.people.set_role(bo_id, :reader))
+      else => {}
+    }
+
+    tab = viewer.open_tab("/datings")
+    expect choices(tab) == ["Everyone (3)", "bo (2)", "di (1)"]
+    tab.type("Author", "bo (2)")
+    expect titles(tab) == ["Grey ware", "Samian"]
+    tab.type("Author", "di (1)")
+    tab.reload()
+    expect titles(tab) == ["Grey ware"] and tab.screen().contains("AD 101–150")
+    tab.type("Author", "Everyone (3)")
+    expect titles(tab) == ["Grey ware", "Samian", "Grey ware"]
+  })
+}
+
+test "two authors who share a name are listed apart" {
+  play(() => {
+    Backlog { cy, ann, box, .. } = backlog()
+    spelling = each("bo", "B\u{ad}O")
+    _ = offer(namesake(cy, spelling), box, "Denarii", 1, 25)
+    tab = ann.open_tab("/datings")
+    expect choices(tab) == ["Everyone (4)", "bo #1 (2)", "{spelling} #2 (1)", "di (1)"]
+    tab.type("Author", "{spelling} #2 (1)")
+    expect titles(tab) == ["Denarii"]
+  })
+}
+
+test "one author's datings have pages of their own, which start from the first" {
+  set_time_limit(2m)
+  play(() => {
+    Archive { ann, .. } = archive_with_lots(60)
+    import_finds(invited("di", :specialist).0, lots(List.filled_by(51, n => Int(n)), "101,150"))
+    tab = ann.open_tab("/datings?page=2")
+    tab.type("Author", "di (51)")
+    expect titles(tab) == counting_down(49, 50).reversed()
+    wait(1s)
+    tab.click("Next page")
+    expect titles(tab) == ["Lot 50"]
+  })
+}
+
+test "a link to an author who has nothing waiting says so, and shows nobody else's" {
+  play(() => {
+    Backlog { cy, ann, .. } = backlog()
+    tab = ann.open_tab("/datings?author={each(id_of(cy, "ann"), "nobody")}")
+    expect titles(tab).is_empty() and tab.is_visible("That author has nothing waiting.")
+    expect choices(tab) == ["Everyone (3)", "bo (2)", "di (1)", "Someone who has none waiting"]
   })
 }

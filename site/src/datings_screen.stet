@@ -1,8 +1,9 @@
 // The second datings that are waiting for a curator, and those that have been decided.
+import locale
 import extra/data_table/pagination { Pagination }
 import widgets/tabs
 import ../../src/proposals { ShownProposal }
-import ../../src/waiting
+import ../../src/waiting { Author }
 import ./dating_views { DatingEntry, ProposalEntry }
 import ./decided_table { DecidedTable }
 import ./layout { Shell }
@@ -12,13 +13,20 @@ table Tab | label: Str {
   decided | "Decided"
 }
 
-view DatingsScreen(edit show: Tab = :waiting, edit page: Int = 1) at "/datings" in Shell {
-  live shown = await Server.waiting.page(@page)
+view DatingsScreen(
+  edit show: Tab = :waiting,
+  edit author: Text? = none,
+  edit page: Int = 1,
+) at "/datings" in Shell {
+  live authors = await Server.waiting.authors()
+  live shown = await Server.waiting.page(@author, @page)
 
   fn turn_to(number: Int) {
     @page = number
     Window.scroll("html", 0, 0)
   }
+
+  fn narrow_to(author_id: Text?) { (@author, @page) = (author_id, 1) }
 
   <title>"Second datings"</title>
   <header>
@@ -40,9 +48,16 @@ view DatingsScreen(edit show: Tab = :waiting, edit page: Int = 1) at "/datings" 
     if @show is :decided { <DecidedTable/> }
 
     // This is hidden and not removed, so that a note that's being written stays.
-    <div hidden={@show is :decided}>
-      if @shown.datings.is_empty() {
+    <div class="stack" hidden={@show is :decided}>
+      if not @authors.is_empty() {
+        <div class="row queue-tools">
+          <AuthorChoice authors={@authors} chosen={@author} on.choose={narrow_to(value)}/>
+        </div>
+      }
+      if @authors.is_empty() {
         <p class="empty">"Nothing is waiting for a decision."</p>
+      } else if @shown.datings.is_empty() {
+        <p class="empty">"That author has nothing waiting."</p>
       }
       <WaitingCards datings={@shown.datings}/>
       if @shown.page_count > 1 {
@@ -55,6 +70,27 @@ view DatingsScreen(edit show: Tab = :waiting, edit page: Int = 1) at "/datings" 
       }
     </div>
   </tabs.Panel>
+}
+
+// The chosen author may have none left, and is then still an option, so that no filter is unseen.
+view AuthorChoice(authors: List<Author>, chosen: Text?, on.choose: Text?) {
+  <label>
+    "Author"
+    <select value={chosen} on.change={on.choose(value)}>
+      <option value="">"Everyone ({authors.sum(it => it.datings).with_commas()})"</option>
+      for author in by_title(authors) {
+        <option value={author.id}>"{author.title} ({author.datings.with_commas()})"</option>
+      }
+      if chosen is some(id) and not authors.any(it => it.id == id) {
+        <option value={id}>"Someone who has none waiting"</option>
+      }
+    </select>
+  </label>
+}
+
+fn by_title(take authors: List<Author>) -> List<Author> {
+  locale.sort_by(edit authors, author => author.title)
+  authors
 }
 
 // A card whose note has been begun is hidden and not removed when it leaves the page, so that the
