@@ -134,3 +134,13 @@ pub fn proposal(db: State, user: User, id: Str, action: ProposalAction) -> Propo
   if proposal_refusal(user, saved, action) is some(reason) { fail calls.forbidden(reason) }
   saved
 }
+
+// Returns why `user` may not decide on an author's waiting datings together, or none if they may.
+pub fn batch_refusal(user: User, author_id: Str) -> Str? {
+  role = roles.with_rank(user.role)
+  proposal_rules(:decide, role, is_author: author_id == user.id, is_decided: false)
+}
+
+pub fn permit_batch(user: User, author_id: Str) {
+  if batch_refusal(user, author_id) is some(reason) { fail calls.forbidden(reason) }
+}

@@ -4,6 +4,7 @@ import server/request_search
 import server/scenarios { TestClient, anonymous }
 import server/two_worlds
 import ./account { joined, signed_in }
+import ./batch { decide_all }
 import ../share/catalog { BoxDetails }
 import ./excavations { add_excavation }
 import ./find_import { import_finds, sheet_of }
@@ -126,7 +127,10 @@ fn add_records(name: Str, curator: TestClient, specialist: TestClient) {
   group = specialist.send(Server.groups.add(box, jars))
   _ = specialist.send(Server.groups.correct(group, Edit.of(jars, recounted)))
   _ = curator.send(Server.groups.amend(group, Edit.of(recounted.finds, jars.finds)))
-  _ = redate(invited("second-{name}", :specialist).0, box, 1, 50)
+  (second, second_id) = invited("second-{name}", :specialist)
+  _ = redate(second, box, 1, 60)
+  _ = decide_all(curator, second_id, true)
+  _ = redate(second, box, 1, 50)
   decide_oldest(curator, true)
   specialist.send(Server.proposals.withdraw(redate(specialist, box, 1, 90)))
   _ = redate(specialist, box, 1, 100)

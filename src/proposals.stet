@@ -1,5 +1,6 @@
 // Second datings. A specialist proposes one, and it waits until a curator accepts or declines it.
 import calls { Seen }
+import json { Json }
 import server/backend { Tx, User }
 import ../share/catalog { Note }
 import ../share/finds { Dating }
@@ -14,6 +15,8 @@ pub type Standing = waiting | accepted | replaced | declined
 
 // All that a decision depends on. A proposal is never reworded, so its id stands for all of it.
 pub data Question { key id: Text, group: GroupSummary }
+
+pub Question is Json
 
 pub data ShownDecision { curator: Text, at: Moment, note: Text }
 

@@ -4,6 +4,7 @@ import server/http
 import server/verbs { Verbs }
 import ./account
 import ./account_mail
+import ./batch
 import ./box_import
 import ./boxes
 import ./excavations
@@ -27,6 +28,7 @@ pub fn config() -> http.Config {
 // A file's add_routes serves its queries and mutations.
 pub fn add(edit router: backend.Router) {
   account.add_routes(edit router)
+  batch.add_routes(edit router)
   box_import.add_routes(edit router)
   boxes.add_routes(edit router)
   excavations.add_routes(edit router)
