@@ -1,6 +1,7 @@
 // The second datings that are waiting for a curator: whose they are, and a page of them at a time.
 import server/backend { User }
 import ../share/spelling { name_key }
+import ./access
 import ./account
 import ./proposals { ShownProposal }
 import ./state { State }
@@ -11,7 +12,7 @@ const page_size = 50
 pub data WaitingPage { datings: List<ShownProposal>, number: Size, page_count: Size }
 
 // `title` is their name, with a number if another author has it too.
-pub data Author { key id: Text, title: Text, datings: Int }
+pub data Author { key id: Text, title: Text, datings: Int, may_decide: Bool }
 
 // The oldest come first. Decisions shorten the list, so a page past its end gives the last.
 export query page(user: User, db: State, author_id: Text?, wanted: Int) -> WaitingPage {
@@ -33,7 +34,7 @@ pub fn ids_by(db: State, author_id: Str) -> List<Text> {
 }
 
 // This goes by the datings, so it doesn't matter what has become of an author's account.
-export query authors(_: User, db: State) -> List<Author> {
+export query authors(user: User, db: State) -> List<Author> {
   var counts = Map<Text, Int>()
   for row in db.proposals.all_by(it => it.waiting) {
     counts.get_or_insert(row.value().offered.author_id, 0) += 1
@@ -50,7 +51,8 @@ export query authors(_: User, db: State) -> List<Author> {
     for at, id in ids {
       name = account.name_of(db, id)
       title = if ids.size == 1 { name } else { "{name} #{at + 1}" }
-      listed.push(Author { id, title, datings: counts[id] })
+      may_decide = access.batch_refusal(user, id) is none
+      listed.push(Author { id, title, datings: counts[id], may_decide })
     }
   }
 

@@ -1,17 +1,24 @@
 // The second datings that are waiting for a curator, and those that have been decided.
+import calls
 import locale
 import extra/data_table/pagination { Pagination }
 import widgets/tabs
+import ../../src/batch { Batch }
 import ../../src/proposals { ShownProposal }
 import ../../src/waiting { Author }
+import ./batch_dialog { BatchDialog }
 import ./dating_views { DatingEntry, ProposalEntry }
 import ./decided_table { DecidedTable }
 import ./layout { Shell }
+
+const none_waiting = "That author has nothing waiting."
 
 table Tab | label: Str {
   waiting | "Waiting"
   decided | "Decided"
 }
+
+data Asking { batch: Batch, is_accepted: Bool }
 
 view DatingsScreen(
   edit show: Tab = :waiting,
@@ -20,6 +27,7 @@ view DatingsScreen(
 ) at "/datings" in Shell {
   live authors = await Server.waiting.authors()
   live shown = await Server.waiting.page(@author, @page)
+  var asking: Asking? = none
 
   fn turn_to(number: Int) {
     @page = number
@@ -27,6 +35,11 @@ view DatingsScreen(
   }
 
   fn narrow_to(author_id: Text?) { (@author, @page) = (author_id, 1) }
+
+  fn ask(author_id: Text, is_accepted: Bool) {
+    batch = await Server.batch.ask(author_id) else fail calls.not_found(none_waiting)
+    @asking = Asking { batch, is_accepted }
+  }
 
   <title>"Second datings"</title>
   <header>
@@ -52,12 +65,18 @@ view DatingsScreen(
       if not @authors.is_empty() {
         <div class="row queue-tools">
           <AuthorChoice authors={@authors} chosen={@author} on.choose={narrow_to(value)}/>
+          if @authors.first_where(it => it.id == @author) is some(chosen) and chosen.may_decide {
+            <div class="row end">
+              <button on.click={await ask(chosen.id, false)}>"Decline all"</button>
+              <button on.click={await ask(chosen.id, true)}>"Accept all"</button>
+            </div>
+          }
         </div>
       }
       if @authors.is_empty() {
         <p class="empty">"Nothing is waiting for a decision."</p>
       } else if @shown.datings.is_empty() {
-        <p class="empty">"That author has nothing waiting."</p>
+        <p class="empty">{none_waiting}</p>
       }
       <WaitingCards datings={@shown.datings}/>
       if @shown.page_count > 1 {
@@ -70,6 +89,19 @@ view DatingsScreen(
       }
     </div>
   </tabs.Panel>
+
+  // This outlasts the buttons, which go as soon as the author has nothing waiting.
+  if @asking is some(open) {
+    <BatchDialog
+      first_asked={open.batch}
+      is_accepted={open.is_accepted}
+      on.decided={
+        @asking = none
+        narrow_to(none)
+      }
+      on.close={@asking = none}
+    />
+  }
 }
 
 // The chosen author may have none left, and is then still an option, so that no filter is unseen.

@@ -1,0 +1,185 @@
+// Scenes in which a curator presses "Accept all" or "Decline all".
+import test_tabs { BrowserTab, css }
+import server/scenarios { TestClient, becomes_true, wait }
+import ./batch { Meanwhile, bos_chart, decide_all, first_chart, make_happen, standings }
+import ./find_import { chart }
+import ./main { play }
+import ./people { invited }
+import ./waiting { archive_with_lots, backlog, choices, titles }
+import ./proposals
+
+with scenarios, test_tabs
+
+const note_field = "Note on each (optional)"
+
+fn narrowed_to(client: TestClient, choice: Str) -> BrowserTab {
+  tab = client.open_tab("/datings")
+  tab.type("Author", choice)
+  wait(1s)
+  tab
+}
+
+fn figures(tab: BrowserTab) -> List<Text> { tab.texts(css("dialog strong")) }
+
+fn confirm(tab: BrowserTab) { tab.click(css("dialog .primary")) }
+
+test "a curator accepts all of Bo's, whatever has become of him, and then all of Di's" {
+  set_time_limit(2m)
+  play(() => {
+    world = backlog()
+    match each("specialist", "disabled", "reader") {
+      "disabled" => world.cy.send(Server.people.set_disabled(world.bo_id, true))
+      "reader" => world.cy.send(Server.people.set_role(world.bo_id, :reader))
+      else => {}
+    }
+
+    tab = narrowed_to(world.cy, "bo (2)")
+    tab.click("Accept all")
+    expect tab.texts(css("dialog h2")) == ["Accept all of bo's waiting datings?"]
+    expect figures(tab) == ["2 datings", "500 objects"]
+    tab.click("Cancel")
+    expect tab.count(css("dialog")) == 0 and standings(world) == [:waiting, :waiting, :waiting]
+
+    tab.click("Accept all")
+    tab.type(note_field, "Rim forms agree")
+    tab.click("Accept 2 datings")
+    expect tab.is_visible("Accepted 2 datings by bo.") and chart(world.ann) == bos_chart
+    expect choices(tab) == ["Everyone (1)", "di (1)"] and titles(tab) == ["Grey ware"]
+    bench = world.ann.open_tab("/boxes/{world.box}")
+    expect bench.texts(css(".decision"))
+      == ["Accepted by cy: Rim forms agree", "Accepted by cy: Rim forms agree"]
+
+    tab.type("Author", "di (1)")
+    wait(1s)
+    tab.click("Accept all")
+    tab.click("Accept 1 dating")
+    expect chart(world.ann) == [(-1, 25), (0, 125), (2, 400)]
+    expect tab.is_visible("Nothing is waiting for a decision.")
+    bench.reload()
+    expect bench.texts(css(".dating .badge"))[..3] == ["Replaced", "Replaced", "In the chart"]
+    expect bench.texts(css(".decision"))[1] == "Accepted by cy"
+  })
+}
+
+test "a curator declines all of Bo's, once the note is short enough" {
+  play(() => {
+    world = backlog()
+    tab = narrowed_to(world.cy, "bo (2)")
+    tab.click("Decline all")
+    tab.type(note_field, "x".repeat(1_001))
+    tab.click("Decline 2 datings")
+    expect tab.has_text(css("dialog"), "Keep this to 1,000 characters.")
+    expect standings(world) == [:waiting, :waiting, :waiting]
+
+    tab.type(note_field, "x".repeat(1_000))
+    tab.click("Decline 2 datings")
+    expect tab.is_visible("Declined 2 datings by bo.")
+    expect chart(world.ann) == first_chart and standings(world) == [:declined, :waiting, :declined]
+  })
+}
+
+test "the buttons cover every page, from any page" {
+  set_time_limit(2m)
+  play(() => {
+    curator = archive_with_lots(60).curator
+    tab = narrowed_to(curator, "bo (60)")
+    tab.click("Next page")
+    wait(1s)
+    tab.click("Accept all")
+    expect figures(tab) == ["60 datings", "180 objects"]
+    confirm(tab)
+    expect chart(curator) == [(1, 180)]
+  })
+}
+
+test "a change under the question stops it, keeps the note and asks again" {
+  set_time_limit(5m)
+  play(() => {
+    (world, event) = (backlog(), each(Meanwhile.all))
+    tab = narrowed_to(world.cy, "bo (2)")
+    tab.click("Accept all")
+    tab.type(note_field, "Rim forms agree")
+    make_happen(event, world)
+    before = standings(world)
+
+    // The screen behind the question may or may not have caught up.
+    wait(each(0s, 15s))
+    confirm(tab)
+    if event.datings is some(datings) {
+      expect tab.has_text(css("dialog .alert"), "Nothing was decided")
+        and standings(world) == before
+      expect figures(tab) == [datings.with_noun("dating", "datings"), "{event.objects} objects"]
+      expect tab.value(note_field) == "Rim forms agree"
+      wait(1s)
+      confirm(tab)
+    }
+
+    decided = world.ann.send(Server.proposals.decided()).filter(it => it.decision?.curator == "cy")
+    expect decided.size == (event.datings else 2) and tab.count(css("dialog")) == 0
+    expect decided.all(it => it.standing is :accepted and it.decision?.note == "Rim forms agree")
+  })
+}
+
+test "a second click or key press doesn't confirm fresh figures unread" {
+  play(() => {
+    world = backlog()
+    tab = narrowed_to(world.cy, "bo (2)")
+    tab.click("Accept all")
+    make_happen(:ed_recounts, world)
+    if each(true, false) {
+      tab.double_click("Accept 2 datings")
+    } else {
+      tab.press_in("Accept 2 datings", "enter")
+      tab.press("enter")
+    }
+
+    wait(5s)
+    expect figures(tab) == ["2 datings", "490 objects"]
+    expect standings(world) == [:waiting, :waiting, :waiting]
+  })
+}
+
+test "if none is left, the curator is told, and isn't asked again" {
+  play(() => {
+    (world, ed) = (backlog(), invited("ed", :curator).0)
+    tab = narrowed_to(world.cy, "bo (2)")
+    tab.click("Accept all")
+    tab.type(note_field, "Rim forms agree")
+    _ = (decide_all(ed, world.bo_id, false), decide_all(ed, world.di_id, false))
+    wait(each(0s, 15s))
+    confirm(tab)
+    expect tab.has_text(css("dialog .alert"), "bo has none waiting now.")
+    expect tab.texts(css("dialog button")) == ["Close"]
+      and tab.value(note_field) == "Rim forms agree"
+    expect chart(ed) == first_chart
+  })
+}
+
+test "only a curator has the buttons, once someone else is chosen" {
+  play(() => {
+    world = backlog()
+    world.cy.send(Server.people.set_role(world.bo_id, :curator))
+    (viewer, choice, has_buttons) = each(
+      (copy world.ann, "bo (2)", false),
+      (invited("rae", :reader).0, "bo (2)", false),
+      (copy world.cy, "Everyone (3)", false),
+      (copy world.bo, "bo (2)", false),
+      (copy world.bo, "di (1)", true),
+    )
+    tab = narrowed_to(viewer, choice)
+    for label in ["Accept all", "Decline all"] { expect tab.is_visible(label) == has_buttons }
+  })
+}
+
+test "the curator is told how many were accepted, though the reply is lost" {
+  play(() => {
+    world = backlog()
+    if each(true, false) { _ = decide_all(world.cy, world.di_id, false) }
+    tab = narrowed_to(world.cy, "bo (2)")
+    tab.click("Accept all")
+    tab.set_network(:lost_reply(1))
+    confirm(tab)
+    expect becomes_true(2m, () => tab.is_visible("Accepted 2 datings by bo."))
+    expect chart(world.ann) == bos_chart and tab.count(css("dialog")) == 0
+  })
+}
