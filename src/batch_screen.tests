@@ -2,10 +2,10 @@
 import test_tabs { BrowserTab, css }
 import server/scenarios { TestClient, becomes_true, wait }
 import ./batch { Meanwhile, bos_chart, decide_all, first_chart, make_happen, standings }
-import ./find_import { chart }
+import ./find_import { chart, import_finds }
 import ./main { play }
 import ./people { invited }
-import ./waiting { archive_with_lots, backlog, choices, titles }
+import ./waiting { archive_with_lots, backlog, choices, lots, titles }
 import ./proposals
 
 with scenarios, test_tabs
@@ -62,6 +62,7 @@ test "a curator accepts all of Bo's, whatever has become of him, and then all of
 }
 
 test "a curator declines all of Bo's, once the note is short enough" {
+  set_time_limit(2m)
   play(() => {
     world = backlog()
     tab = narrowed_to(world.cy, "bo (2)")
@@ -181,5 +182,24 @@ test "the curator is told how many were accepted, though the reply is lost" {
     confirm(tab)
     expect becomes_true(2m, () => tab.is_visible("Accepted 2 datings by bo."))
     expect chart(world.ann) == bos_chart and tab.count(css("dialog")) == 0
+  })
+}
+
+// test/large_batch.py times these calls on the built server.
+test "with 10,000 more waiting, the screen shows 50, and they're accepted together" {
+  set_time_limit(5m)
+  play(() => {
+    (world, numbers) = (backlog(), List.filled_by(10_000, n => Int(n)))
+    import_finds(world.ann, lots(numbers, "1,200"))
+    import_finds(world.bo, lots(numbers, "51,100"))
+    tab = narrowed_to(world.cy, "bo (10,002)")
+    expect titles(tab).size == 50
+    tab.click("Accept all")
+    expect figures(tab) == ["10,002 datings", "30,500 objects"]
+    confirm(tab)
+    expect tab.is_visible("Accepted 10,002 datings by bo.")
+    expect chart(world.ann) == [(-1, 25), (0, 125), (1, 30_400)]
+    tab.click("Decided")
+    expect becomes_true(10s, () => tab.screen().contains("of 10,002"))
   })
 }

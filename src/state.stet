@@ -1,5 +1,6 @@
 // What the server saves. Rows are held in memory, and each change is synced to a log on disk before
 // the reply is sent.
+import system
 import server/members
 import server/private_rows { Private }
 import server/saved_state
@@ -127,6 +128,8 @@ pub const store_options: saved_state.Options = saved_state.Options {
     names: :confirmed_emails,
     top_role: Role.curator.rank(),  // This lets one curator remove another who has left.
   },
+  // One author's datings are decided in one change however many they are, and each saves the note.
+  max_change_bytes: system.no_limit,
 }
 
 pub State is saved_state.Stored {
