@@ -6,6 +6,7 @@ import server/scenarios { TestClient, kill, start }
 import ../share/finds { Dating, Finds, Material, Report }
 import ../share/years { DateRange, Span, between }
 import ./account { signed_in }
+import ./batch { Batch }
 import ./boxes { add_box }
 import ./excavations { add_excavation }
 import ./groups { GroupRecord, GroupSummary }
@@ -15,12 +16,21 @@ import ./proposals { Question, Standing }
 import ./roles { Role }
 import ./selection { Selection }
 import ./timeline { Chosen, ShownBar, Totals, VagueBox }
+import ./waiting
 
 with scenarios
 
 data Person { client: TestClient, id: Text, role: Role }
 data Crate { id: Text, dig: Text, region: Text }
-data Second { id: Text, author: Text, range: DateRange, standing: Standing = :waiting }
+
+// `offered_at` is the number of its step.
+data Second {
+  id: Text,
+  author: Text,
+  range: DateRange,
+  offered_at: Int,
+  standing: Standing = :waiting,
+}
 
 data Lot {
   id: Text,
@@ -31,7 +41,10 @@ data Lot {
   seconds: List<Second> = [],
 }
 
-data Model { people: List<Person>, crates: List<Crate>, lots: List<Lot> = [] }
+// A question that a curator has open, and the waiting datings and their groups when it was shown.
+data Asked { batch: Batch, about: List<(Text, GroupSummary)> }
+
+data Model { people: List<Person>, crates: List<Crate>, lots: List<Lot> = [], asked: Asked? = none }
 
 // Each length divides a million, so every figure can be compared exactly.
 const ranges = [
@@ -72,10 +85,22 @@ fn Lot.is_in_hands_of(self, person: Person) -> Bool {
 
 // ## The work
 
-type Step = report | correct | amend | remove | offer | withdraw | decide | change_role | crash
+type Step =
+  | report
+  | correct
+  | amend
+  | remove
+  | offer
+  | withdraw
+  | decide
+  | ask
+  | confirm
+  | change_role
+  | crash
 
 // The steps that build up a history come more often than those that tear it down.
-const steps: List<Step> = Step.all + [:report, :report, :offer, :offer, :offer, :decide, :decide]
+const steps: List<Step> =
+  Step.all + [:report, :report, :offer, :offer, :offer, :offer, :offer, :decide, :decide]
 
 // Has everyone who may not do something try it, and then returns someone who may.
 fn turn_away(
@@ -109,6 +134,9 @@ fn Model.take_step(edit self, edit dice: random.Rng, number: Int) {
     edit person = @people[3]
     person.role = pick(edit dice, Role.all)
     @people[0].client.send(Server.people.set_role(person.id, person.role))
+  } else if step is :ask | :confirm {
+    if @asked.take() is some(open) { @confirm(edit dice, open) }
+    if step is :ask { @ask(edit dice) }
   } else if step is :report or @lots.is_empty() {
     crate = pick(edit dice, @crates)
     call = Server.groups.add(crate.id, Report { finds, dating: Dating { range } })
@@ -131,7 +159,7 @@ fn Model.take_step(edit self, edit dice: random.Rng, number: Int) {
       :correct => @lots[at].correct(edit dice, @people, finds, range)
       :amend => @lots[at].amend(edit dice, @people, finds)
       :remove => if @lots[at].remove(edit dice, @people) { _ = @lots.remove(at) }
-      :offer => @lots[at].offer(edit dice, @people, range)
+      :offer => @lots[at].offer(edit dice, @people, range, number)
       :withdraw => @lots[at].withdraw(edit dice, @people)
       else => @lots[at].decide(edit dice, @people)
     }
@@ -172,14 +200,19 @@ fn Lot.may_be_redated_by(self, person: Person) -> Bool {
   person.role is :specialist and not @is_in_hands_of(person) and not has_one_waiting
 }
 
-fn Lot.offer(edit self, edit dice: random.Rng, people: [Person], range: DateRange) {
+fn Lot.offer(edit self, edit dice: random.Rng, people: [Person], range: DateRange, number: Int) {
   call = Server.proposals.offer(Seen.of(@summary()), Dating { range, reason: "Rim form" })
   person = turn_away(edit dice, people, it => @may_be_redated_by(it), it => { _ = it.send(call) })
     else return
   if range == @range() {
     expect person.client.send(call) fails e and e.kind is :invalid
   } else {
-    @seconds.push(Second { id: person.client.send(call), author: person.id, range })
+    @seconds.push(Second {
+      id: person.client.send(call),
+      author: person.id,
+      range,
+      offered_at: number,
+    })
   }
 }
 
@@ -209,15 +242,82 @@ fn Lot.decide(edit self, edit dice: random.Rng, people: [Person]) {
     it => it.send(call),
   ) else return
   person.client.send(call)
+  @settle(second.id, is_accepted)
+}
+
+fn Lot.settle(edit self, id: Str, is_accepted: Bool) {
   for edit it in @seconds {
     if is_accepted and it.standing is :accepted { it.standing = :replaced }
-    if it.id == second.id {
+    if it.id == id {
       it.standing = if is_accepted { :accepted } else { :declined }
     }
   }
 }
 
+fn Model.waiting_by(self, author: Str) -> List<(Text, GroupSummary)> {
+  @lots.flat_map(lot => {
+    own = lot.seconds.filter(it => it.author == author and it.standing is :waiting)
+    own.map(it => (it.id, lot.summary()))
+  })
+}
+
+fn Person.may_decide_for(self, author: Str) -> Bool { @role is :curator and @id != author }
+
+fn Model.ask(edit self, edit dice: random.Rng) {
+  author = pick(edit dice, @people[1..]).id
+  (call, about) = (Server.batch.ask(author), @waiting_by(author))
+  person = turn_away(
+    edit dice,
+    @people,
+    it => it.may_decide_for(author),
+    it => { _ = it.send(call) },
+  ) else return
+  shown = person.client.send(call)
+  expect (shown is none) == about.is_empty()
+  batch = shown else return
+  expect (batch.datings, batch.objects) == (about.size, about.sum(it => it.1.finds.count))
+  @asked = Asked { batch, about }
+}
+
+fn Model.confirm(edit self, edit dice: random.Rng, open: Asked) {
+  (author, is_accepted) = (open.batch.author_id, pick(edit dice, [true, true, false]))
+  call = Server.batch.decide(author, open.batch.fingerprint, is_accepted, "")
+  person = turn_away(
+    edit dice,
+    @people,
+    it => it.may_decide_for(author),
+    it => { _ = it.send(call) },
+  ) else return
+  if @waiting_by(author) != open.about {
+    expect person.client.send(call) fails e and e.code == "batch_changed"
+    return
+  }
+
+  expect person.client.send(call) == open.about.size
+  for (id, group) in open.about {
+    for edit lot in @lots {
+      if lot.id == group.id { lot.settle(id, is_accepted) }
+    }
+  }
+}
+
 // ## What everyone should then see
+
+fn Model.check_waiting(self, viewer: Person) {
+  all = @lots
+    .flat_map(lot => lot.seconds.filter(it => it.standing is :waiting))
+    .sorted_by(it => it.offered_at)
+  expect viewer.client.send(Server.waiting.page(none, 1)).datings.map(it => it.question.id)
+    == all.map(it => it.id)
+  listed = viewer.client.send(Server.waiting.authors())
+  expect listed.size == @people.count(person => all.any(it => it.author == person.id))
+  for author in listed {
+    own = all.filter(it => it.author == author.id).map(it => it.id)
+    expect (author.datings, author.may_decide) == (own.size, viewer.may_decide_for(author.id))
+    expect viewer.client.send(Server.waiting.page(author.id, 1)).datings.map(it => it.question.id)
+      == own
+  }
+}
 
 fn Model.check_records(self, viewer: Person) {
   for crate in @crates {
@@ -358,10 +458,11 @@ test "the server agrees with a plain model of the archive" (seed: u32) {
   set_time_limit(5m)
   play(() => {
     var model = new_model(), dice = random.new(seed)
-    for number in 0..50 {
+    for number in 0..60 {
       model.take_step(edit dice, number)
       viewer = pick(edit dice, model.people)
       model.check_records(viewer)
+      model.check_waiting(viewer)
       model.check_timeline(viewer, Selection {}, none)
       wanted = Selection {
         region: pick(edit dice, ["", "", "Kent", "Essex"]),
