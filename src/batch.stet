@@ -8,7 +8,7 @@ import ../share/catalog { Note }
 import ./access
 import ./groups { GroupSummary }
 import ./proposals { Question }
-import ./state { State }
+import ./state { Decision, State }
 import ./waiting
 
 // What a curator is asked. The page sends the fingerprint back, in place of thousands of datings.
@@ -38,6 +38,20 @@ export mutation decide(
   is_accepted: Bool,
   note: Note,
 ) -> Int {
+  // Every dating that the author had waiting is decided as the curator said, and no other changes.
+  spec decision = Decision { is_accepted, curator_id: user.id, at: (old tx).now, note }
+  claim if succeeds {
+    every id: Text {
+      if waiting.is_waiting_by(old db, id, author_id) {
+        proposals.is_decided(old db, db, id, decision)
+      } else {
+        db.proposals.row(id) == (old db.proposals).row(id)
+      }
+    }
+  }
+
+  claim if succeeds { changes_only_dates(old db, db, decision) }
+
   access.permit_batch(user, author_id)
   questions = questions_for(db, author_id)
   if fingerprint_of(questions) != fingerprint {
@@ -45,16 +59,53 @@ export mutation decide(
       .with_code("batch_changed")
   }
 
-  // Each is saved by the mutation that its own button would call, so it meets the same checks.
-  for question in questions {
+  save(user, edit db, edit tx, questions, is_accepted, note)
+  questions.size
+}
+
+// Each is saved by the mutation that its own button would call, so it meets the same checks.
+fn save(
+  user: User,
+  edit db: State,
+  edit tx: Tx,
+  questions: [Question],
+  is_accepted: Bool,
+  note: Note,
+) {
+  spec decision = Decision { is_accepted, curator_id: user.id, at: (old tx).now, note }
+  claim if succeeds { decides_just(old db, db, questions, decision) }
+  claim if succeeds { changes_only_dates(old db, db, decision) }
+  claim if succeeds { proposals.keeps_group_names(old db, db) }
+  claim if succeeds { tx.user_id == old tx.user_id and tx.role == old tx.role }
+
+  var group_ids = Set<Text>()
+  for done, question in questions {
+    invariant tx.user_id == old tx.user_id and tx.role == old tx.role and tx.now == old tx.now
+    invariant every earlier in questions[..done] {
+      (old db.proposals).row(earlier.id)?.group_id == earlier.group.id
+        and group_ids.has(earlier.group.id)
+    }
+
+    invariant every id: Text {
+      group_ids.has(id) or db.groups.row(id) == (old db.groups).row(id)
+    }
+
+    invariant decides_just(old db, db, questions[..done], decision)
+    invariant changes_only_dates(old db, db, decision)
+    invariant proposals.keeps_group_names(old db, db)
+
+    if group_ids.has(question.group.id) { panic("an author has one dating waiting for a group") }
+    group_ids.add(question.group.id)
     proposals.decide(user, edit db, edit tx, Seen.of(question), is_accepted, note)
   }
-
-  questions.size
 }
 
 // These have all that the decisions depend on and nothing else, so no other change stops them.
 fn questions_for(db: State, author_id: Str) -> List<Question> {
+  claim every id: Text {
+    waiting.is_waiting_by(db, id, author_id) == any it in result { it.id == id }
+  }
+
   waiting.ids_by(db, author_id).map(id => {
     proposal = db.proposals.get(id) else panic("it was just listed")
     group = db.groups.get(proposal.group_id) else panic("every second dating has its group")
@@ -64,4 +115,29 @@ fn questions_for(db: State, author_id: Str) -> List<Question> {
 
 fn fingerprint_of(questions: List<Question>) -> Text {
   codec.hex(sha256.sha256(json.encode(questions)))
+}
+
+// ## For proofs
+
+spec fn decides_just(
+  before: State,
+  after: State,
+  questions: [Question],
+  decision: Decision,
+) -> Bool {
+  (every question in questions { proposals.is_decided(before, after, question.id, decision) })
+    and every id: Text {
+      after.proposals.row(id) == before.proposals.row(id) or any it in questions { it.id == id }
+    }
+}
+
+// Whether each group is as it was, or has just taken the dates of its dating that was accepted.
+spec fn changes_only_dates(before: State, after: State, decision: Decision) -> Bool {
+  every id: Text {
+    after.groups.row(id) == before.groups.row(id)
+      or (decision.is_accepted
+        and after.groups.row(id)?.accepted is some(accepted)
+        and before.proposals.row(accepted.proposal_id)?.group_id == id
+        and proposals.is_decided(before, after, accepted.proposal_id, decision))
+  }
 }

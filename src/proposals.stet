@@ -143,6 +143,18 @@ export mutation decide(
     db.proposals.row(seen.value.id)?.decision?.is_accepted == is_accepted
   }
 
+  // A batch calls this for many datings in one change, and its proofs go by this.
+  spec decision = Decision { is_accepted, curator_id: user.id, at: (old tx).now, note }
+  claim if succeeds {
+    is_decided(old db, db, seen.value.id, decision)
+      and (old db.proposals).row(seen.value.id)?.group_id == seen.value.group.id
+      and db.proposals.differs_only_at(old db.proposals, seen.value.id)
+      and db.groups.differs_only_at(old db.groups, seen.value.group.id)
+  }
+
+  claim if succeeds { keeps_group_names(old db, db) }
+  claim tx.user_id == old tx.user_id and tx.role == old tx.role and tx.now == old tx.now
+
   id = seen.value.id
   var proposal = access.proposal(db, user, id, :decide)
   var group = access.group(db, user, proposal.group_id, :read)
@@ -154,4 +166,24 @@ export mutation decide(
 
   proposal.decision = Decision { is_accepted, curator_id: user.id, at: tx.now, note }
   db.proposals.put(id, proposal)
+}
+
+// Whether someone else's waiting dating has gained just that decision, and its group has taken its
+// dates if it was accepted, and is otherwise as it was.
+pub spec fn is_decided(before: State, after: State, id: Str, decision: Decision) -> Bool {
+  was = before.proposals.row(id) else return false
+  group = before.groups.row(was.group_id) else return false
+  accepted = AcceptedDating { proposal_id: id, range: was.offered.dating.range }
+  was.decision is none
+    and was.offered.author_id != decision.curator_id
+    and after.proposals.row(id) == Proposal { ..was, decision }
+    and after.groups.row(was.group_id)
+      == if decision.is_accepted { Group { ..group, accepted } } else { group }
+}
+
+pub spec fn keeps_group_names(before: State, after: State) -> Bool {
+  every key: (Text, Text, Text) {
+    after.groups.rows_with(it => it.name, key).size()
+      == before.groups.rows_with(it => it.name, key).size()
+  }
 }

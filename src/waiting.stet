@@ -29,8 +29,16 @@ export query page(user: User, db: State, author_id: Text?, wanted: Int) -> Waiti
 
 // Lists one author's, oldest first.
 pub fn ids_by(db: State, author_id: Str) -> List<Text> {
+  claim every id: Text { result.has(id) == is_waiting_by(db, id, author_id) }
+
   ids = db.proposals.all_by(it => it.waiting).keys()
   ids.filter(id => db.proposals.get(id)?.offered.author_id == author_id)
+}
+
+pub spec fn is_waiting_by(db: State, id: Str, author_id: Str) -> Bool {
+  db.proposals.row(id) is some(saved)
+    and saved.decision is none
+    and saved.offered.author_id == author_id
 }
 
 // This goes by the datings, so it doesn't matter what has become of an author's account.
