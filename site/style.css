@@ -14,6 +14,7 @@
 .brand { font-family: var(--font-heading) }
 .short-form { max-width: 28rem }
 .form-dialog { width: 36rem }
+.form-dialog :is(h2, p) { overflow-wrap: anywhere }
 .note { max-width: 46rem; white-space: pre-line; overflow-wrap: anywhere }
 
 /* In a narrow window the header's links lose their icons, and a name that doesn't fit is cut short. */

@@ -5,7 +5,7 @@ import ./batch { Meanwhile, bos_chart, decide_all, first_chart, make_happen, sta
 import ./find_import { chart, import_finds }
 import ./main { play }
 import ./people { invited }
-import ./waiting { archive_with_lots, backlog, choices, lots, titles }
+import ./waiting { archive_with_lots, backlog, choices, lots, namesake, offer, titles }
 import ./proposals
 
 with scenarios, test_tabs
@@ -182,6 +182,19 @@ test "the curator is told how many were accepted, though the reply is lost" {
     confirm(tab)
     expect becomes_true(2m, () => tab.is_visible("Accepted 2 datings by bo."))
     expect chart(world.ann) == bos_chart and tab.count(css("dialog")) == 0
+  })
+}
+
+test "the choice and the question fit a phone, however long the author's name is" {
+  set_time_limit(2m)
+  play(() => {
+    (world, name) = (backlog(), "W".repeat(100))
+    _ = offer(namesake(world.cy, name), world.box, "Denarii", 1, 25)
+    tab = narrowed_to(world.cy, "{name} (1)")
+    tab.resize(320, 700)
+    expect not tab.overflows_horizontally(css(".queue-tools"))
+    tab.click("Accept all")
+    expect not tab.overflows_horizontally(css("dialog"))
   })
 }
 
