@@ -77,6 +77,7 @@ The rest:
 
 Waiting datings, and deciding one author's together:
 - Waiting shows 50 at a time, oldest first, and anyone can narrow it to one author. The address keeps the author and the page. A page past the end shows the last.
+- A note that's being written on one dating is still there after a look at another page or author.
 - The choice lists everyone who has a dating waiting, with how many, even if they've been disabled or given another role. Those listed who share a name are numbered, as "Bo #1" and "Bo #2", since only curators may see email addresses.
 - "Accept all" and "Decline all" cover the chosen author's waiting datings on every page, and leave other people's waiting. Each asks first, naming the author and the numbers of datings and objects.
 - Each dating goes on record with the curator, the time and the one note, which is optional and has up to 1,000 characters. Waiting then shows everyone's again.

@@ -108,7 +108,7 @@ test "Waiting shows the oldest first, and steps back when its last page is decid
   })
 }
 
-test "a curator's note is still there after a look at another page" {
+test "a curator's note is still there after a look at another page or author" {
   set_time_limit(2m)
   play(() => {
     Archive { curator, bo, .. } = archive_with_lots(51)
@@ -118,6 +118,11 @@ test "a curator's note is still there after a look at another page" {
     expect titles(tab) == ["Lot 0"]
     wait(1s)
     tab.click("Previous page")
+    import_finds(invited("di", :specialist).0, lots([7], "101,150"))
+    wait(15s)
+    tab.type("Author", "di (1)")
+    expect titles(tab) == ["Lot 7"]
+    tab.type("Author", "bo (51)")
     wait(1s)
     tab.click("Accept bo's dating of Lot 50")
     expect bo.send(Server.proposals.decided())[0].decision?.note == "I've seen the stamp."
