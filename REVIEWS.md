@@ -53,3 +53,43 @@ By the link on a waiting card, it opened in about 45 seconds, and accepting one 
 - **Waiting:** odd pages and authors in the address, double clicks on Accept, and a note through narrowing after a refused press. With 10,000 waiting it opened in under a second.
 - **Imports:** odd counts and years, inch marks, a repeated heading row and short rows.
 - **Saved data:** the chart was the same after a kill. With its log cut short, the server started and said what it had set aside.
+
+## 2027-01-09, a second review, of 2743759
+The code is the same as above, so those three bugs still stand. I looked at what that review didn't: getting around, the forms, the tables, accounts, mail and storage. I ran the built server, by direct calls and in Chromium, and found three more bugs. Each starts from the ticket's cases, with boxes 1 and 2 in Mill Lane (ML98).
+
+### 4. The header's "Timeline" link does nothing
+**Input.** Sign in, press "Boxes" in the header, and then press "Timeline".
+
+**Right answer.** The chart, which is the app's main screen.
+
+**What it did.** It stayed on Boxes, with no message. The console had an uncaught error, "this link has data that doesn't fit in its address, such as an empty part of its path". The link has no address, so the keyboard can't follow it either. It was the same for a curator, a specialist and a reader, from Boxes, Excavations, Datings, a box and the account screen, and at a phone's width. The "Storehouse" logo does lead to the chart.
+
+### 5. Searching for a box by the name that's shown finds nothing
+**Input.** The Boxes screen has a row named "Box 2". Ann types `Box 2` into Search.
+
+**Right answer.** That row. It's what the table calls the box, and this is where a specialist finds the next one to examine.
+
+**What it did.** It said "No results", as if the box weren't listed. So did the same search on Mill Lane's screen. On Boxes, so did `Mill Lane box 1` and `Mill Lane, box 1`, which is how the timeline and Datings name a box. `2` alone found it.
+
+### 6. A slow import wipes the next sheet that has been pasted
+**Input.** The reply to `box_import/confirm` is held back by 4 seconds. Cy previews a sheet of boxes and presses "Confirm". While that waits, Cy presses "Choose another sheet", and pastes other cells in place of the first.
+
+**Right answer.** The first sheet is saved and the second stays in the field, or else Cy can't begin another until the first is done.
+
+**What it did.** When the reply came, the field was emptied, and the screen said "Saved 1 changed box". The second sheet was gone, unsaved, with no word about it. Nothing that was saved was harmed.
+
+### For the owner to decide
+- **Importing a sheet again after a correction counts objects twice.** Rule 17 only covers "straight away". Cy corrected "Denarii" to "Silver denarii", and Ann imported her three rows again. The Denarii were New, and the chart went from 550 objects to 600. In a long sheet that has real additions, one more New row is easy to miss. Should the preview warn when the box has a group with the same material, count and dates?
+- **One region's figures can stand under another's name.** With the reply held back, choosing Essex, which had no finds, showed "When was Essex busiest?" above Kent's 550 objects and chart. The only sign was a thin loading line. Offline, the old figures stayed, with a notice that the page couldn't be brought up to date. Should they be dimmed until the new ones come?
+- **Disabling an invitation ends its link for good.** Once it was enabled again, People showed it as "Invited by Cy" like any other, but its link was refused, and no new mail went out. Should People say that it has to be sent again?
+
+### What held
+- **Peaks:** 400 generated charts, 14 of them with a tie, matched an exact model in their peaks' ends and order.
+- **The timeline:** odd filters and half centuries in the address, the arrow keys on a slow connection, zooming, and the download.
+- **Forms:** typing ahead of a slow save, a reload, Escape, two people correcting one group, and a removal or withdrawal whose subject changed while its question was open.
+- **Accounts:** two curators demoting each other at once left one. A specialist who was made a reader lost the shelves from their open screen. Repeated invitations, odd addresses and changing a password worked. An invitation reached a mail relay that had been down, after the server was killed.
+- **Sheets:** old Mac line ends, quoted cells beside empty ones, 600,000 blank rows and 16,384 columns.
+- **Size:** with 100,000 groups in 20,000 boxes, and with 10,000 excavations of one name, the timeline, Boxes and Excavations each opened in about two seconds or less. Eight tabs of one box all followed a change.
+- **Saved data:** an import that met a limit on file size was refused whole, and a smaller one was then saved. A second server on the same folder waited, DATA_THERE refused an empty folder, and the first release's data opened.
+
+I couldn't try out/backup or the Dockerfile, since this copy of Stet lacks the tool that writes them.
