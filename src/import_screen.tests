@@ -139,6 +139,66 @@ test "a sheet that's refused says why, and another can be chosen" {
   })
 }
 
+// Four rows of 916 objects. The second and third end in `mark`.
+fn four_finds(separator: Str, last_heading: Str, mark: Str) -> Text {
+  """
+    Site code,Box,Description,Material,Count,Earliest,Latest,{last_heading}
+    ML98,1,Jars,Pottery,5,1,100,abraded
+    ML98,1,Bowls,Pottery,7,1,100,{mark}
+    ML98,1,Flagons,Pottery,900,1,100,{mark}
+    ML98,1,Lids,Pottery,4,1,100,
+    """.replace(",", separator)
+}
+
+fn is_refused_at(tab: BrowserTab, row: Int) -> Bool {
+  tab.has_text(css(".alert"), "Row {row} ")
+    and tab.has_text(css(".alert"), "ditto marks")
+    and not tab.is_visible("Confirm")
+}
+
+test "pasted finds that have ditto marks are refused, until those are written out or quoted" {
+  set_time_limit(2m)
+  play(() => {
+    (ann, heading) = (mill_lane().ann, each("Notes", "Reason"))
+    tab = open_import(ann, "Import finds")
+    paste_cells(tab, four_finds("\t", heading, `"`))
+    expect is_refused_at(tab, 3) and chart(ann).is_empty()
+
+    (separator, mark) = each(("\t", "abraded"), (",", `""""`))
+    choose_file(tab, four_finds(separator, heading, mark))
+    expect counts(tab) == "New 4 Second dating 0 Already here 0 Problem 0"
+    expect tab.has_text(css(".fact"), "916 objects")
+  })
+}
+
+test "pasted boxes that have ditto marks are refused, so no shelf ends up in Contents" {
+  play(() => {
+    tab = open_import(mill_lane().curator, "Import boxes")
+    (rows, refused_row) = each(
+      ("ML98\t2\tCoins\tBay 1\nML98\t3\t\"\tSafe 2\nML98\t4\t\"\tSafe 3", 3),
+      ("ML98\t2\t\"\t\"", 2),
+    )
+    paste_cells(tab, "Site code\tBox\tContents\tShelf\n{rows}")
+    expect is_refused_at(tab, refused_row)
+    expect invited("rae", :reader).0.send(Server.boxes.list(none)).map(it => it.label) == ["1"]
+  })
+}
+
+test "quotes that have no tab between them are read in pasted cells" {
+  play(() => {
+    tab = open_import(mill_lane().ann, "Import finds")
+    rows: List<Text> = [
+      `ML98,1,5" nails,Metalwork,5,1,100,`,
+      "ML98,1,\"Best\" tile,Pottery,7,1,100,\"Rim\nforms\"",
+    ]
+    paste_cells(tab, sheet_of(rows).replace(",", "\t"))
+    expect table_rows(tab) == [
+      `2 | New | ML98 | 1 | 5" nails | Metalwork | 5 | AD 1 | AD 100 | `,
+      `3 | New | ML98 | 1 | "Best" tile | Pottery | 7 | AD 1 | AD 100 | Rim forms`,
+    ]
+  })
+}
+
 test "a report that changes a row's preview stops the import, and the fresh preview is shown" {
   play(() => {
     Archive { ann, bo, box, .. } = mill_lane()
