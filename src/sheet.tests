@@ -96,6 +96,39 @@ test "whatever a spreadsheet writes is read back" (seed: u32) {
   expect rows.map(row => (row.number, columns.map(it => row.cell(it)))) == expected
 }
 
+// A spreadsheet doesn't quote a cell's own quotes when it's copied.
+test "each pasted row is read as its own, or the importer is told" (seed: u32) {
+  var dice = random.new(seed)
+  harmless: List<Text> = ["", "Coins", `5" nails`, `shut"`, `"Best" tile`]
+  texts = harmless + [`"`, `"`, `"`, ` " `, `""`, `"""`, `"open`]
+  var headings: List<Text> = ["Site code", "Box", "Contents", "Shelf", "Weight"]
+  dice.shuffle(edit headings)
+
+  var lines: List<Text> = [headings.join("\t")], is_harmless = true
+  var expected = List<(Int, Text, Text)>()
+  for number in 2..3 + dice.below(4) {
+    var cells = List<Text>()
+    for heading in headings {
+      is_marker = heading == "Box" or heading == "Shelf"
+      drawn = copy texts[dice.below(texts.size)]
+      if not is_marker and not harmless.has(drawn) { is_harmless = false }
+      cells.push(if is_marker { "{heading} {number}" } else { drawn })
+    }
+
+    lines.push(cells.join("\t"))
+    expected.push((number, "Box {number}", "Shelf {number}"))
+  }
+
+  rows = read(:boxes, lines.join(each("\n", "\r\n", "\r"))).rows catch _ {
+    expect not is_harmless
+    return
+  }
+
+  // Such a row is a problem, so nothing can be saved.
+  is_told = not is_harmless and rows.any(it => it.runs_past_headings)
+  expect is_told or rows.map(it => (it.number, it.cell(:box), it.cell(:shelf))) == expected
+}
+
 test "anything under the headings is read or refused" (rest: List<u8>) {
   _ = refusal(:boxes, concat(["Site code,Box\n", rest]))
 }
