@@ -1,7 +1,7 @@
 # Notes
 
 ## Open questions
-There are none.
+- Should a quoted cell that has nothing but a line break be refused too, where tabs separate the cells? A ditto mark that ends one row and another that begins the next make such a cell, with no tab in it. In copied cells the joined row runs past the headings, so it's a problem. But if the rows were written by hand, and are so short that the two fit under the headings together, the importer isn't told, against rule 21. It's read as before, since the owner asked for one simple rule.
 
 ## Who may do what
 Nobody gets in without a curator's invitation, and a visitor sees only the sign-in form.
@@ -41,6 +41,7 @@ Nobody gets in without a curator's invitation, and a visitor sees only the sign-
 18. An import does nothing that its importer couldn't do through the forms.
 19. "Accept all" and "Decline all" decide all of one author's waiting datings, or none.
 20. They decide no dating that the curator wasn't asked about.
+21. In a sheet that tabs separate, no row is swallowed by another without the importer being told.
 
 ## Other rules that you'd notice
 The owner has settled these:
@@ -85,7 +86,7 @@ Waiting datings, and deciding one author's together:
 
 Importing a sheet, whose columns and limits are in README.md:
 - The headings are in the first row that isn't blank, and show whether commas, semicolons or tabs separate the cells. Headings and materials are compared as names are, and a material goes by the form's word for it.
-- A required heading that's missing, a known one that's repeated, or quoting that can't be read refuses the whole sheet.
+- A required heading that's missing, a known one that's repeated, or quoting that can't be read refuses the whole sheet. Where tabs separate the cells, so does a quoted cell that has a tab, and either kind of bad quoting gets advice on ditto marks.
 - Other columns, blank rows and outer spaces are ignored. So is a row that's blank but for other columns. Blank rows keep their numbers, and don't count toward the limit.
 - Every value has its form's rules, and a count may have a comma, as a year may. A line break is read as a space, except in a reason, since the forms' other fields have one line.
 - An unknown site code lists a new excavation, whose first row must give Excavation and Region. Elsewhere those may be blank, and otherwise must agree with the excavation's.

@@ -27,13 +27,17 @@ pub fn read(kind: SheetKind, bytes: [u8]) -> Sheet {
   strict = repaired(text, separator)
   var reader = csv.reader_with_blank_lines(strict, separator)
   var rows_read = 0
-  if not next_filled_row(edit reader, edit rows_read) { fail calls.invalid("That sheet is empty.") }
+  refuses_tabs = separator == '\t'
+  if not next_filled_row(edit reader, edit rows_read, refuses_tabs) {
+    fail calls.invalid("That sheet is empty.")
+  }
+
   places = find_columns(kind, reader.row)
   var ignored = other_headings(reader.row, places)
   is_unheaded = reader.row.map(heading => is_blank(heading))
 
   var rows = List<Row>()
-  while next_filled_row(edit reader, edit rows_read) {
+  while next_filled_row(edit reader, edit rows_read, refuses_tabs) {
     // A column with no heading is only named if there's something in it.
     for place, cell in reader.row {
       if is_unheaded.get(place) == true and not is_blank(cell) {
@@ -70,19 +74,29 @@ fn count_known_headings(kind: SheetKind, text: Str, separator: csv.Separator) ->
   strict = repaired(text, separator)
   var reader = csv.reader_with_blank_lines(strict, separator)
   var rows_read = 0
-  _ = next_filled_row(edit reader, edit rows_read) catch _ { return 0 }
+  _ = next_filled_row(edit reader, edit rows_read, refuses_tabs: false) catch _ { return 0 }
   reader.row.count(heading => column_named(kind, heading) is not none)
 }
 
+const ditto_advice = `Write out any ditto marks ("), since they're read as quotes.`
+
 // Moves to the next row that isn't blank, or returns false if there's none.
-fn next_filled_row(edit reader: csv.Reader, edit rows_read: Int) -> Bool {
+//
+// A ditto mark in copied cells opens a quoted cell, which swallows everything up to the next one.
+// The tabs in between give that away, so a sheet that tabs separate `refuses_tabs` in a cell.
+fn next_filled_row(edit reader: csv.Reader, edit rows_read: Int, refuses_tabs: Bool) -> Bool {
   loop {
     has_row = reader.next() catch e {
-      fail calls.invalid("Row {rows_read + 1} can't be read: {e.kind.message()}.")
+      advice = if refuses_tabs and e.kind is not :bare_cr { " {ditto_advice}" } else { "" }
+      fail calls.invalid("Row {rows_read + 1} can't be read: {e.kind.message()}.{advice}")
     }
 
     if not has_row { return false }
     rows_read += 1
+    if refuses_tabs and reader.row.any(cell => cell.has('\t')) {
+      fail calls.invalid("Row {rows_read} has a quoted cell with a tab in it. {ditto_advice}")
+    }
+
     if not reader.row.all(cell => is_blank(cell)) { return true }
   }
 }

@@ -58,6 +58,31 @@ test "a sheet that can't be read is refused, with the reason" {
   expect refusal(:finds, text) == message
 }
 
+test "between tabs, the first quoted cell that has a tab refuses the sheet, wherever it is" {
+  (text, number) = each(
+    (`Site code|Box|"|"`, 1),
+    (`"|"/Site code|Box`, 1),
+    (`Site code|Box/A|1/"|"/A|"2|3"`, 3),
+    (`Site code|Box|Weight/A|"1/2"//A|3|"/A|4|"/A|5|"`, 4),
+    (`Site code|Box/A|1|"past|the headings"`, 2),
+    (`Site code|Box|Contents/A|"1|5" nails`, 2),
+  )
+  expect refusal(:boxes, text.replace("|", "\t").replace("/", "\n"))
+    == "Row {number} has a quoted cell with a tab in it. {ditto_advice}"
+}
+
+test "a ditto mark that has no partner gets the same advice" {
+  expect refusal(:boxes, "Site code\tBox\nA\t1\n\"\t2")
+    == "Row 3 can't be read: a quote isn't closed. {ditto_advice}"
+}
+
+test "between commas or semicolons, a quoted cell may have a tab, a separator and a line break" {
+  mark = each(",", ";")
+  text = "{finds_headings},Reason\nA,1,Jars,Pottery,1,1,1,\"Rims,\tlids\nand feet\""
+  expect rows_of(:finds, text.replace(",", mark))
+    == ["2|A|1|Jars|Pottery|1|1|1|Rims{mark}\tlids\nand feet"]
+}
+
 test "a file in another encoding is refused, with how to save it" {
   windows_1252 = concat(["Site code,Box\nC", [0xf4], "te,1"])
   utf16 = "Site code,Box".bytes.flat_map(byte => [byte, 0])
@@ -71,12 +96,15 @@ test "a sheet may have 10,000 rows that aren't blank, and no more" {
   expect refusal(:boxes, "{full}A,2").starts_with("That sheet has more than 10,000 rows")
 }
 
-test "whatever a spreadsheet writes is read back" (seed: u32) {
+test "whatever a spreadsheet writes is read back, but for a tab in a cell between tabs" (
+  seed: u32,
+) {
   var dice = random.new(seed)
   pieces = ["a", "é", ",", ";", "\t", "\"", " ", "Box"]
   var columns = SheetKind.boxes.columns()
   dice.shuffle(edit columns)
-  var file = csv.Writer.for_programs(separators[dice.below(3)])
+  separator = separators[dice.below(3)]
+  var file = csv.Writer.for_programs(separator)
   file.write_row(columns.map(it => Text(it.heading)))
 
   var expected = List<(Int, List<Text>)>()
@@ -84,6 +112,14 @@ test "whatever a spreadsheet writes is read back" (seed: u32) {
     var cells = List.filled(columns.size, Text(""))
     for edit cell in cells {
       for _ in 0..dice.below(4) { cell.add(pieces[dice.below(pieces.size)]) }
+    }
+
+    // The sheet so far is refused with that row, and the test goes on without its tabs.
+    if separator == '\t' and cells.any(it => it.has('\t')) {
+      var with_tab = copy file
+      with_tab.write_row(cells)
+      expect refusal(:boxes, with_tab.take_text()).starts_with("Row {number} has a quoted cell")
+      cells = cells.map(it => it.replace("\t", " "))
     }
 
     file.write_row(cells)
