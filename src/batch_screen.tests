@@ -140,6 +140,29 @@ test "a second click or key press doesn't confirm fresh figures unread" {
   })
 }
 
+// Chooses an author and presses a button, whose question takes `delay` to come.
+fn press_slowly(tab: BrowserTab, choice: Str, verb: Str, delay: Duration) {
+  tab.type("Author", choice)
+  tab.set_network(:late_reply(delay), only: "batch/ask")
+  tab.click("{verb} all")
+}
+
+test "on a slow connection, accepting Bo's doesn't turn into declining them" {
+  set_time_limit(2m)
+  play(() => {
+    (world, (first, second)) = (backlog(), each((3s, 4s), (4s, 1s)))
+    tab = world.cy.open_tab("/datings")
+    press_slowly(tab, "bo (2)", "Accept", first)
+    press_slowly(tab, "di (1)", "Decline", second)
+    expect becomes_true(5s, () => tab.count(css("dialog")) == 1)
+    expect tab.texts(css("dialog h2")) == ["Decline all of di's waiting datings?"]
+    wait(10s)
+    expect tab.texts(css("dialog h2")) == ["Decline all of di's waiting datings?"]
+    tab.click("Decline 1 dating")
+    expect standings(world) == [:waiting, :declined, :waiting]
+  })
+}
+
 test "if none is left, the curator is told, and isn't asked again" {
   play(() => {
     (world, ed) = (backlog(), invited("ed", :curator).0)
