@@ -1,4 +1,5 @@
 // Scenes in which a curator presses "Accept all" or "Decline all".
+import random
 import test_tabs { BrowserTab, css }
 import server/scenarios { TestClient, becomes_true, wait }
 import ./batch { Meanwhile, bos_chart, decide_all, first_chart, make_happen, standings }
@@ -6,7 +7,7 @@ import ./find_import { chart, import_finds }
 import ./main { play }
 import ./people { invited }
 import ./waiting { archive_with_lots, backlog, choices, lots, namesake, offer, titles }
-import ./proposals
+import ./proposals { Standing }
 
 with scenarios, test_tabs
 
@@ -160,6 +161,49 @@ test "on a slow connection, accepting Bo's doesn't turn into declining them" {
     expect tab.texts(css("dialog h2")) == ["Decline all of di's waiting datings?"]
     tab.click("Decline 1 dating")
     expect standings(world) == [:waiting, :declined, :waiting]
+  })
+}
+
+data Press { choice: Text, verb: Text, question: Text, outcome: List<Standing> }
+
+// Every press that Cy can make, with its question, and the backlog's standings once it's confirmed.
+fn possible_presses() -> List<Press> {
+  [("Accept", Standing.accepted), ("Decline", :declined)].flat_map(((verb, decided)) => [
+    Press {
+      choice: "bo (2)",
+      verb,
+      question: "{verb} all of bo's waiting datings?",
+      outcome: [decided, :waiting, decided],
+    },
+    Press {
+      choice: "di (1)",
+      verb,
+      question: "{verb} all of di's waiting datings?",
+      outcome: [:waiting, decided, :waiting],
+    },
+  ])
+}
+
+test "however presses and replies overlap, one press is asked about and carried out" (seed: u32) {
+  set_time_limit(5m)
+  play(() => {
+    (world, possible) = (backlog(), possible_presses())
+    tab = world.cy.open_tab("/datings")
+    var dice = random.new(seed), made = List<Press>()
+    while made.size < 4 and tab.count(css("dialog")) == 0 {
+      press = possible[dice.below(possible.size)]
+      press_slowly(tab, press.choice, press.verb, 300ms * (1 + dice.below(8)))
+      made.push(press)
+      wait(100ms * dice.below(8))
+    }
+
+    expect becomes_true(5s, () => tab.count(css("dialog")) == 1)
+    (shown, title) = (tab.texts(css("dialog")), tab.texts(css("dialog h2")))
+    asked = made.first_where(it => [it.question] == title) else panic("nobody chose {title[0]}")
+    expect not becomes_true(200ms * dice.below(15), () => tab.texts(css("dialog")) != shown)
+    confirm(tab)
+    expect not becomes_true(5s, () => tab.count(css("dialog")) > 0)
+    expect standings(world) == asked.outcome
   })
 }
 
