@@ -42,6 +42,7 @@ Nobody gets in without a curator's invitation, and a visitor sees only the sign-
 19. "Accept all" and "Decline all" decide all of one author's waiting datings, or none.
 20. They decide no dating that the curator wasn't asked about.
 21. In a sheet that tabs separate, no row is swallowed by another without the importer being told.
+22. Datings are only decided for the author, and in the way, that the curator chose together.
 
 ## Other rules that you'd notice
 The owner has settled these:
@@ -81,6 +82,7 @@ Waiting datings, and deciding one author's together:
 - A note that's being written on one dating is still there after a look at another page or author.
 - The choice lists everyone who has a dating waiting, with how many, even if they've been disabled or given another role. Those listed who share a name are numbered, as "Bo #1" and "Bo #2", since only curators may see email addresses.
 - "Accept all" and "Decline all" cover the chosen author's waiting datings on every page, and leave other people's waiting. Each asks first, naming the author and the numbers of datings and objects.
+- If several of those presses are made before a question opens, only the last is asked about. A question keeps its author and its choice while it's open.
 - Each dating goes on record with the curator, the time and the one note, which is optional and has up to 1,000 characters. Waiting then shows everyone's again.
 - If the author's waiting datings, or their groups' finds or charted dates, are no longer as they were when the question was shown, none is decided. The note stays, and the curator is asked again with fresh figures, unless none is left. Other changes don't stop it, and nor does one that has been undone.
 

@@ -72,6 +72,7 @@ fieldset[name=code] { display: contents }
 /* The second datings that are waiting. */
 .queue-tools { align-items: end }
 .queue-tools > label { min-width: 0; max-width: 22rem }
+.queue-tools > [aria-busy=true] { opacity: 0.6 }
 .queue { display: grid; grid-template-columns: repeat(auto-fill, minmax(min(28rem, 100%), 1fr)); gap: 1.25rem; align-items: start }
 .decision-form { display: flex; flex-flow: row wrap; justify-content: end; align-items: start; gap: 0.5rem; margin-top: 0.6rem }
 .decision-form textarea { flex: 1 1 17rem; min-height: 0 }

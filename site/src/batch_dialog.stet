@@ -4,15 +4,20 @@ import ../../share/catalog { Note }
 import ../../src/batch { Batch }
 import ./forms { FormDialog }
 
-// The figures don't follow other people's changes, so what's confirmed is what has been read.
-pub view BatchDialog(first_asked: Batch, is_accepted: Bool, on.decided, on.close) {
-  var asked: Batch? = first_asked  // This is none if the author turns out to have none left.
+// The author and the choice of one press.
+pub data Asking { batch: Batch, is_accepted: Bool }
+
+// This keeps the author, the choice and the figures that it opened with, and doesn't follow other
+// people's changes, so what's confirmed is what has been read.
+pub view BatchDialog(asking: Asking, on.decided, on.close) {
+  var first = asking
+  var asked: Batch? = asking.batch  // This is none if the author turns out to have none left.
   var was_stopped = false
-  live verb = if is_accepted { "Accept" } else { "Decline" }
-  live author = @asked?.author else first_asked.author
+  live verb = if @first.is_accepted { "Accept" } else { "Decline" }
+  live author = @asked?.author else @first.batch.author
 
   fn confirm(seen: Batch, note: Note) {
-    if await try_to_decide(seen, is_accepted, note) {
+    if await try_to_decide(seen, @first.is_accepted, note) {
       await on.decided()
     } else {
       @asked = await Server.batch.ask(seen.author_id)
@@ -33,7 +38,7 @@ pub view BatchDialog(first_asked: Batch, is_accepted: Bool, on.decided, on.close
         <p>
           "{seen.author} has " <strong>{seen.datings.with_noun("dating", "datings")}</strong>
           " waiting, for " <strong>{seen.objects.with_noun("object", "objects")}</strong> ". "
-          if is_accepted {
+          if @first.is_accepted {
             "The chart will use their dates."
           } else {
             "The chart will stay as it is."

@@ -3,10 +3,10 @@ import calls
 import locale
 import extra/data_table/pagination { Pagination }
 import widgets/tabs
-import ../../src/batch { Batch }
+import ../../src/batch
 import ../../src/proposals { ShownProposal }
 import ../../src/waiting { Author }
-import ./batch_dialog { BatchDialog }
+import ./batch_dialog { Asking, BatchDialog }
 import ./dating_views { DatingEntry, ProposalEntry }
 import ./decided_table { DecidedTable }
 import ./layout { Shell }
@@ -17,8 +17,6 @@ table Tab | label: Str {
   waiting | "Waiting"
   decided | "Decided"
 }
-
-data Asking { batch: Batch, is_accepted: Bool }
 
 view DatingsScreen(
   edit show: Tab = :waiting,
@@ -36,7 +34,10 @@ view DatingsScreen(
 
   fn narrow_to(author_id: Text?) { (@author, @page) = (author_id, 1) }
 
-  fn ask(author_id: Text, is_accepted: Bool) {
+  // Only the last press is asked about, so no late reply can open a second question.
+  action ask(author_id: Text, is_accepted: Bool) {
+    restart if running
+
     batch = await Server.batch.ask(author_id) else fail calls.not_found(none_waiting)
     @asking = Asking { batch, is_accepted }
   }
@@ -66,9 +67,9 @@ view DatingsScreen(
         <div class="row queue-tools">
           <AuthorChoice authors={@authors} chosen={@author} on.choose={narrow_to(value)}/>
           if @authors.first_where(it => it.id == @author) is some(chosen) and chosen.may_decide {
-            <div class="row end">
-              <button on.click={await ask(chosen.id, false)}>"Decline all"</button>
-              <button on.click={await ask(chosen.id, true)}>"Accept all"</button>
+            <div class="row end" aria-busy={ask.running}>
+              <button on.click={ask(chosen.id, false)}>"Decline all"</button>
+              <button on.click={ask(chosen.id, true)}>"Accept all"</button>
             </div>
           }
         </div>
@@ -93,8 +94,7 @@ view DatingsScreen(
   // This outlasts the buttons, which go as soon as the author has nothing waiting.
   if @asking is some(open) {
     <BatchDialog
-      first_asked={open.batch}
-      is_accepted={open.is_accepted}
+      asking={open}
       on.decided={
         @asking = none
         narrow_to(none)
