@@ -1,11 +1,12 @@
-// Measures the header in a real browser.
+// Follows the header's links, and measures it in a real browser.
 import test_tabs { css }
 import server/scenarios { checkpoint }
 import ./account { mailed_code, signed_in }
 import ./groups { Archive }
 import ./main { play }
-import ./people { accept }
+import ./people { accept, invited }
 import ./proposals { archive_with_jars, redate }
+import ./waiting { backlog }
 
 with scenarios, test_tabs
 
@@ -30,6 +31,23 @@ test "a curator's header fits at any width, however long their name is" {
       expect button.x + button.width <= F64(width - 16)
       for other in ["People", "Your account"] {
         expect not tab.bounding_box(other).overlaps(button)
+      }
+    }
+  })
+}
+
+test "everyone can open the chart from the header, by mouse or keyboard, at a desk or on a phone" {
+  set_time_limit(5m)
+  play(() => {
+    world = backlog()
+    tab = each(copy world.cy, copy world.ann, invited("rae", :reader).0).open_tab("/")
+    tab.resize(each(1_280, 390), 800)
+    link = css("header nav a", text: "Timeline")
+    for address in ["/excavations", "/boxes", "/datings", "/boxes/{world.box}", "/account"] {
+      for is_by_key in [false, true] {
+        tab.visit(address)
+        if is_by_key { tab.press_in(link, "enter") } else { tab.click(link) }
+        expect tab.address() == "/" and tab.has_text(css(".headlines"), "550")
       }
     }
   })
