@@ -5,8 +5,9 @@ import ./account { mailed_code, signed_in }
 import ./groups { Archive }
 import ./main { play }
 import ./people { accept, invited }
-import ./proposals { archive_with_jars, redate }
+import ./proposals { archive_with_jars, decide_oldest, redate }
 import ./waiting { backlog }
+import ./boxes
 
 with scenarios, test_tabs
 
@@ -48,6 +49,52 @@ test "everyone can open the chart from the header, by mouse or keyboard, at a de
         tab.visit(address)
         if is_by_key { tab.press_in(link, "enter") } else { tab.click(link) }
         expect tab.address() == "/" and tab.has_text(css(".headlines"), "550")
+      }
+    }
+  })
+}
+
+// Stet leaves the address off a link whose data doesn't fit it, and says nothing until it's
+// pressed.
+test "on every screen, each link has an address, and each in the header leads to its screen" {
+  set_time_limit(5m)
+  play(() => {
+    world = backlog()
+    decide_oldest(world.cy, true)
+    dig = world.cy.send(Server.boxes.one(world.box)).excavation_id
+    (viewer, is_curator) =
+      each((copy world.cy, true), (copy world.ann, false), (invited("rae", :reader).0, false))
+    var links: List<(Text, Text)> = [
+      (css(".brand"), "Timeline"),
+      (css("header nav a", text: "Timeline"), "Timeline"),
+      (css("header nav a", text: "Excavations"), "Excavations"),
+      (css("header nav a", text: "Boxes"), "Boxes"),
+      (css("header nav a", showing: "Datings"), "Second datings"),
+      ("Your account", "Your account"),
+    ]
+    if is_curator { links.push((css("header nav a", text: "People"), "People")) }
+
+    tab = viewer.open_tab("/")
+    for address in [
+      "/",
+      "/?material=coins",
+      "/excavations",
+      "/excavations/{dig}",
+      "/boxes",
+      "/boxes/{world.box}",
+      "/boxes/import/finds",
+      "/datings",
+      "/datings?show=decided",
+      "/account",
+      if is_curator { "/people" } else { "/boxes/import/boxes" },
+    ] {
+      tab.visit(address)
+      expect tab.texts(css("a:not([href])")) == []
+      expect tab.count(css(".shell > header a")) == links.size
+      for (link, title) in links {
+        tab.visit(address)
+        tab.click(link)
+        expect tab.title() == title
       }
     }
   })
