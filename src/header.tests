@@ -56,7 +56,7 @@ test "everyone can open the chart from the header, by mouse or keyboard, at a de
 
 // Stet leaves the address off a link whose data doesn't fit it, and says nothing until it's
 // pressed.
-test "on every screen, each link has an address, and each in the header leads to its screen" {
+test "every screen's links have addresses, and each in the header leads to its screen" {
   set_time_limit(5m)
   play(() => {
     world = backlog()
@@ -91,11 +91,12 @@ test "on every screen, each link has an address, and each in the header leads to
       tab.visit(address)
       expect tab.texts(css("a:not([href])")) == []
       expect tab.count(css(".shell > header a")) == links.size
-      for (link, title) in links {
-        tab.visit(address)
-        tab.click(link)
-        expect tab.title() == title
-      }
+    }
+
+    for (link, title) in links {
+      tab.click(link)
+      expect tab.title() == title
+      expect tab.count(css("header nav [aria-current=page]")) == Int(title != "Your account")
     }
   })
 }

@@ -37,17 +37,17 @@ pub view Shell(children: view()) in Layout {
     <header>
       <a class="brand" href="/"><Icon name={icons.amphora}/>"Storehouse"</a>
       <nav>
-        <NavLink section=""><Icon name={icons.chart_column}/>"Timeline"</NavLink>
-        <NavLink section="excavations"><Icon name={icons.shovel}/>"Excavations"</NavLink>
-        <NavLink section="boxes"><Icon name={icons.archive}/>"Boxes"</NavLink>
-        <NavLink section="datings">
+        <NavLink to="/"><Icon name={icons.chart_column}/>"Timeline"</NavLink>
+        <NavLink to="/excavations"><Icon name={icons.shovel}/>"Excavations"</NavLink>
+        <NavLink to="/boxes"><Icon name={icons.archive}/>"Boxes"</NavLink>
+        <NavLink to="/datings">
           <Icon name={icons.scale}/>"Datings"
           if @waiting > 0 {
             <span class="badge warning" title="Waiting for a curator">"{@waiting}"</span>
           }
         </NavLink>
         if @me.may_curate {
-          <NavLink section="people"><Icon name={icons.users}/>"People"</NavLink>
+          <NavLink to="/people"><Icon name={icons.users}/>"People"</NavLink>
         }
       </nav>
       <div class="row account">
@@ -67,10 +67,11 @@ pub view Shell(children: view()) in Layout {
   <tooltips.Tooltips delay={50ms}/>
 }
 
-view NavLink(section: Str, children: view()) {
-  live is_current = (router.segments().first() else "") == section
+// This takes a whole address, since a link has none if a hole in its path is empty.
+view NavLink(to: Href, children: view()) {
+  live is_current = "/{router.segments().first() else ""}" == "{to}"
 
-  <a href="/{section}" aria-current={if @is_current { "page" }}>
+  <a href={to} aria-current={if @is_current { "page" }}>
     children()
   </a>
 }
