@@ -2,8 +2,10 @@
 import test_tabs { BrowserTab, css }
 import server/scenarios { wait }
 import ./boxes { add_box }
-import ./excavations { add_excavation }
+import ./excavations { add_excavation, table_rows }
+import ./groups { report }
 import ./main { play }
+import ./proposals { decide_oldest }
 import ./waiting { backlog }
 
 with scenarios, test_tabs
@@ -37,5 +39,32 @@ test "a box is found by its name, on Boxes and on its excavation's screen" {
     for words in ["Mill Lane (ML98), box 2", "Mill Lane (ML98) box 2"] {
       expect search(tab, words) == ["Box 2"] and tab.has_text(css("tbody"), "(ML98)")
     }
+  })
+}
+
+// A table searches its rows' fields, so a cell that's drawn from them can show words that it
+// misses.
+test "in every table that has a search, whatever a cell shows finds its row" {
+  set_time_limit(5m)
+  play(() => {
+    world = backlog()
+    dig = world.cy.send(Server.boxes.one(world.box)).excavation_id
+    _ = add_box(world.cy, add_excavation(world.cy, "Mill Lane", "ML04"), "A 2")
+    _ = world.ann.send(Server.groups.add(world.box, report("Tiles", 12_000, -2_500, 300)))
+    for is_accepted in [true, false, true] { decide_oldest(world.cy, is_accepted) }
+
+    tab = world.cy.open_tab(
+      each(Text("/excavations"), "/excavations/{dig}", "/boxes", "/datings?show=decided", "/people")
+    )
+    var missed = List<Text>()
+    for row in table_rows(tab) {
+      for shown in row.split_text(" | ") {
+        // Stet's tables search a moment by its day, and not by its time.
+        _ = search(tab, shown.replace(", 9:00 AM", ""))
+        if not table_rows(tab).has(row) { missed.push(shown) }
+      }
+    }
+
+    expect missed == []
   })
 }
