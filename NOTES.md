@@ -66,6 +66,7 @@ The rest:
 - Wherever regions, excavation names, site codes, labels or descriptions are compared, capitals and outer spaces don't count, and any run of white space is one space. Zero-width spaces, word joiners, byte order marks and soft hyphens count as nothing. Each text is saved as it was typed, and lists and filters spell a region as its first excavation does.
 - A newly typed one that has nothing but those is blank, and is refused. One that's already saved may stay.
 - Excavations may share a name. While they do, each has its code wherever it's named without one, as in "Mill Lane (ML98), box 1". That goes by the whole archive, whatever the filters.
+- A table's search finds the rows that have every word of it. A box is found by "Box 2", and on Boxes also by the name that the timeline and Datings give it, with or without the comma. A decided dating is found by its outcome as it's shown. A decision's time of day and the badges on People aren't searched.
 - A box's "Largest cause" is the vaguely dated group that puts the most into the chosen half centuries together. "Dating waiting" is shown only if a group that blurs one of them has one.
 - An excavation can't be removed while it has boxes, nor a box while it has finds.
 - Removing a group is stopped once if its finds or any of its datings have changed since the screen showed them.

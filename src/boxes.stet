@@ -15,6 +15,7 @@ pub type Progress = not_examined | examined
 pub data BoxRow {
   key id: Text,
   label: Text,
+  name: Text,
   excavation: Text,
   contents: Text,
   shelf: Text,
@@ -26,6 +27,9 @@ pub data BoxRow {
 pub BoxRow is fields.Fields
 
 pub data ShownBox { key id: Text, excavation_id: Text, excavation: Text, details: BoxDetails }
+
+// What a box is called away from its excavation, which goes by its `excavations.title`.
+pub fn full_name(excavation: Str, label: Str) -> Text { "{excavation}, box {label}" }
 
 fn shown(db: State, user: User, id: Str) -> ShownBox {
   StoredBox { excavation_id, label, contents } = access.box(db, id)
@@ -44,6 +48,7 @@ fn row(db: State, user: User, id: Str) -> BoxRow {
   BoxRow {
     id,
     label,
+    name: full_name(box.excavation, label),
     excavation: box.excavation,
     contents,
     shelf,

@@ -6,6 +6,7 @@ import ../share/catalog { Note }
 import ../share/finds { Dating }
 import ./access
 import ./account
+import ./boxes
 import ./excavations
 import ./groups { GroupSummary, ShownDating }
 import ./state { AcceptedDating, Decision, Group, Proposal, SignedDating, State }
@@ -55,7 +56,7 @@ pub fn shown(db: State, user: User, id: Str) -> ShownProposal {
   ShownProposal {
     question: Question { id, group: GroupSummary(proposal.group_id, group) },
     box_id: group.box_id,
-    box_name: "{excavation}, box {box.label}",
+    box_name: boxes.full_name(excavation, box.label),
     charted: ShownDating(db, charted_dating(db, user, group)),
     offered: ShownDating(db, proposal.offered),
     standing: standing(id, proposal, group),

@@ -4,6 +4,7 @@ import ../share/catalog { ExcavationDetails }
 import ../share/finds { Material }
 import ../share/spelling { name_key }
 import ../share/years { usual_tight_years }
+import ./boxes { full_name }
 import ./excavations { title }
 import ./spread { Bar, Evidence, parts_per_object }
 import ./state { Group, State }
@@ -85,7 +86,7 @@ fn boxes_of(db: State, excavation_id: Str, name: Str, material: Material?) -> Li
 
     found.push(SelectedBox {
       id,
-      name: "{name}, box {box.label}",
+      name: full_name(name, box.label),
       is_examined: db.groups.count_by(it => it.box, id) > 0,
       groups: selected_groups(db, id, material),
     })

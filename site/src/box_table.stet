@@ -6,7 +6,7 @@ import ./table_search { with_plain_search }
 
 pub view BoxTable(rows: List<BoxRow>, shows_excavation: Bool, shows_shelf: Bool) {
   live all_columns = [
-    column("label", "Box"),
+    column("label", "Box", also_shows: ["name"]),
     column("excavation", "Excavation", filter: true),
     column("contents", "Contents", cell_class: "wrap"),
     column("shelf", "Shelf"),
@@ -20,9 +20,11 @@ pub view BoxTable(rows: List<BoxRow>, shows_excavation: Bool, shows_shelf: Bool)
     else => true
   })
 
+  // The search reads `name`, which has the excavation only if the table shows it.
   live plain_rows = rows.map(row => BoxRow {
     ..row,
     label: without_unseen(row.label),
+    name: without_unseen(if shows_excavation { row.name } else { "Box {row.label}" }),
     excavation: without_unseen(row.excavation),
   })
 

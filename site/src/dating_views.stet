@@ -7,13 +7,17 @@ import ../../src/proposals { ShownProposal, Standing }
 import ./proposal_forms { DecisionForm }
 import ./range_strip { RangeStrip }
 
+pub table badge_text(standing: Standing) -> Str {
+  :waiting  => "Waiting"
+  :accepted => "In the chart"
+  :replaced => "Replaced"
+  :declined => "Declined"
+}
+
 pub view StandingBadge(standing: Standing) {
-  match standing {
-    :waiting => <span class="badge warning">"Waiting"</span>
-    :accepted => <span class="badge success">"In the chart"</span>
-    :replaced => <span class="badge">"Replaced"</span>
-    :declined => <span class="badge">"Declined"</span>
-  }
+  <span class="badge" class.warning={standing is :waiting} class.success={standing is :accepted}>
+    {badge_text(standing)}
+  </span>
 }
 
 pub view DatingEntry(shown: ShownDating, standing: Standing, scale: DateRange, children: view()) {

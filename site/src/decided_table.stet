@@ -3,7 +3,7 @@ import fields
 import extra/data_table { DataTable, Query, column }
 import ../../share/spelling { without_unseen }
 import ../../src/proposals { ShownProposal, Standing }
-import ./dating_views { StandingBadge }
+import ./dating_views { StandingBadge, badge_text }
 import ./table_search { with_plain_search }
 
 data DecidedRow {
@@ -15,6 +15,7 @@ data DecidedRow {
   dates: Text,
   author: Text,
   standing: Standing,
+  badge: Text,
   decided_at: Moment?,
 }
 
@@ -30,6 +31,7 @@ fn DecidedRow.new(proposal: ShownProposal) -> DecidedRow {
     dates: proposal.offered.dating.range.label(),
     author: proposal.offered.author,
     standing: proposal.standing,
+    badge: badge_text(proposal.standing),
     decided_at: proposal.decision?.at,
   }
 }
@@ -43,7 +45,7 @@ pub view DecidedTable() {
     column("box_name", "Box", cell_class: "wrap"),
     column("start", "Dates offered", also_shows: ["dates"]),
     column("author", "Specialist", filter: true),
-    column("standing", "Outcome", filter: true),
+    column("standing", "Outcome", filter: true, also_shows: ["badge"]),
     column("decided_at", "Decided"),
   ]
   live table = data_table.table(
