@@ -43,6 +43,7 @@ Nobody gets in without a curator's invitation, and a visitor sees only the sign-
 20. They decide no dating that the curator wasn't asked about.
 21. In a sheet that tabs separate, no row is swallowed by another without the importer being told.
 22. Datings are only decided for the author, and in the way, that the curator chose together.
+23. Every group in a box is on exactly one of its pages.
 
 ## Other rules that you'd notice
 The owner has settled these:
@@ -76,7 +77,9 @@ The rest:
 - Escape closes a dialog as Cancel does, and drops what was typed in it.
 - A curator can withdraw an invitation until it's accepted. Its link then stops working, and the address can be invited again.
 - When a curator is disabled or given another role, every unaccepted invitation whose sender they are is withdrawn in the same step. Restoring them doesn't restore it. People shows each waiting invitation's sender, who is the last to have sent it or changed its role.
-- The date strips in a box share one scale, and each shows the years at its ends. So do those of a waiting dating.
+- A box shows its groups 50 at a time, in the order that they were reported, each with all of its datings. The address keeps the page, and a page past the end shows the last. With 50 or fewer, there are no pages to turn.
+- If a group leaves a box's page while something is being typed for it, as when the page is turned, that text is quoted in a notice.
+- The date strips in a box share one scale, on all of its pages, and each shows the years at its ends. So do those of a waiting dating.
 
 Waiting datings, and deciding one author's together:
 - Waiting shows 50 at a time, oldest first, and anyone can narrow it to one author. The address keeps the author and the page. A page past the end shows the last.

@@ -86,8 +86,8 @@ test "a reader can't tell where a box has moved to, from its finds or datings ei
 const not_for_readers = """
   /_calls/* except /_calls/account/* /_calls/reset/* /_calls/session /_calls/sign_out
   /_calls/excavations/list /_calls/excavations/one /_calls/excavations/regions
-  /_calls/boxes/list /_calls/boxes/one /_calls/groups/in_box /_calls/timeline/show
-  /_calls/proposals/in_box /_calls/proposals/decided /_calls/proposals/waiting_count
+  /_calls/boxes/list /_calls/boxes/one /_calls/box_page/show /_calls/timeline/show
+  /_calls/proposals/decided /_calls/proposals/waiting_count
   /_calls/waiting/page /_calls/waiting/authors
   """
 

@@ -2,6 +2,7 @@ import calls { Edit, Seen }
 import tasks
 import server/scenarios { TestClient, kill, start, stored_rows }
 import ../share/finds { Finds }
+import ./box_page { groups_in, offered_in }
 import ./find_import { chart }
 import ./groups { report }
 import ./main { play }
@@ -28,7 +29,7 @@ pub fn decide_all(curator: TestClient, author_id: Str, is_accepted: Bool, note: 
 
 // Bo's of the Grey ware comes first, then Di's, and then Bo's of the Samian.
 pub fn standings(world: Backlog) -> List<Standing> {
-  world.ann.send(Server.proposals.in_box(world.box)).map(it => it.standing)
+  offered_in(world.ann, world.box).map(it => it.standing)
 }
 
 test "all of one author's datings are accepted, each on record, and a rival's can replace one" {
@@ -105,8 +106,7 @@ pub fn make_happen(event: Meanwhile, world: Backlog) {
     :ed_accepts_dis | :ed_declines_dis =>
       ed.send(Server.proposals.decide(Seen.of(dis), event is :ed_accepts_dis, ""))
     :ed_declines_one => ed.send(Server.proposals.decide(Seen.of(bos_samian), false, ""))
-    :ed_removes_group =>
-      ed.send(Server.groups.remove(Seen.of(ed.send(Server.groups.in_box(box))[1].record)))
+    :ed_removes_group => ed.send(Server.groups.remove(Seen.of(groups_in(ed, box)[1].record)))
     :di_withdraws => di.send(Server.proposals.withdraw(dis.id))
     :di_offers => _ = offer(di, box, "Samian", 51, 100)
     :ed_recounts_other => amend(ed, group_named(ed, box, "Denarii"), "Denarii", 49)

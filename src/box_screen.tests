@@ -3,6 +3,7 @@ import calls { Edit }
 import test_tabs { BrowserTab, css }
 import server/scenarios { becomes_true, wait }
 import ../share/finds { Dating, Report }
+import ./box_page { groups_in, offered_in }
 import ./boxes { add_box }
 import ./excavations { table_rows }
 import ./groups { Archive, first_group, jars, report, small_archive }
@@ -131,7 +132,7 @@ test "Remove doesn't take along a second dating that the curator hasn't seen" {
     tab.click("Remove Jars")
     _ = redate(bo, box, 1, 50)
     tab.click("Remove")
-    expect bo.send(Server.proposals.in_box(box)).size == 1
+    expect offered_in(bo, box).size == 1
   })
 }
 
@@ -181,11 +182,11 @@ test "whatever happens to a group as it's being removed, Remove is stopped once"
     // The screen may or may not have caught up.
     wait(each(0s, 15s))
     tab.click("Remove")
-    expect archive.ann.send(Server.groups.in_box(archive.box)).size == 1
+    expect groups_in(archive.ann, archive.box).size == 1
 
     wait(15s)
     tab.click("Remove Jars")
     tab.click("Remove")
-    expect archive.ann.send(Server.groups.in_box(archive.box)).is_empty()
+    expect groups_in(archive.ann, archive.box).is_empty()
   })
 }

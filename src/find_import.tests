@@ -2,6 +2,7 @@ import tasks
 import server/scenarios { TestClient, kill, start, stored_rows }
 import ../share/amounts { one_object }
 import ../share/years { between }
+import ./box_page { groups_in }
 import ./groups { Archive, jars, report }
 import ./main { play }
 import ./people { id_of, invited }
@@ -156,7 +157,7 @@ test "confirming reports each group in the importer's name" {
   play(() => {
     Archive { ann, box, .. } = mill_lane()
     import_finds(ann, each(anns_file, anns_cells))
-    expect ann.send(Server.groups.in_box(box))
+    expect groups_in(ann, box)
         .map(it => (it.summary.finds.description, it.first.author, it.may_correct))
       == [("Grey ware", "ann", true), ("Denarii; worn", "ann", true)]
     expect chart(ann) == anns_chart

@@ -52,11 +52,8 @@ pub fn ShownDating.new(db: State, signed: SignedDating) -> ShownDating {
   }
 }
 
-export query in_box(user: User, db: State, box_id: Text) -> List<ShownGroup> {
-  db.groups.all_with_key(it => it.box, box_id).map(row => shown(db, user, row.key(), row.value()))
-}
-
-fn shown(db: State, user: User, id: Str, group: Group) -> ShownGroup {
+pub fn shown(db: State, user: User, id: Str) -> ShownGroup {
+  group = access.group(db, user, id, :read)
   ShownGroup {
     summary: GroupSummary(id, group),
     record: GroupRecord(db, id, group),

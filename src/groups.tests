@@ -3,6 +3,7 @@ import server/scenarios { TestClient, kill, start }
 import ../share/finds { Material }
 import ../share/years { between }
 import ./account { signed_in }
+import ./box_page { groups_in }
 import ./boxes { add_box }
 import ./excavations { add_excavation }
 import ./main { play }
@@ -41,9 +42,7 @@ pub fn report(
 
 pub const jars = report("Jars", 60, 1, 300)
 
-pub fn first_group(client: TestClient, box: Str) -> ShownGroup {
-  copy client.send(Server.groups.in_box(box))[0]
-}
+pub fn first_group(client: TestClient, box: Str) -> ShownGroup { copy groups_in(client, box)[0] }
 
 test "only a specialist reports finds" {
   play(() => {
@@ -124,7 +123,7 @@ test "two specialists report the same objects at once, and they're counted once"
       expect replies.count(reply => reply.contains("already has that group")) == 1
     })
 
-    expect ann.send(Server.groups.in_box(box)).size == 1
+    expect groups_in(ann, box).size == 1
   })
 }
 
@@ -136,7 +135,7 @@ test "a report is saved once, even if it's sent again after the server is killed
     kill()
     start([])
     expect same_call.send(Server.groups.add(box, jars)) == id
-    expect ann.send(Server.groups.in_box(box)).map(it => it.summary.range) == [between(1, 300)]
+    expect groups_in(ann, box).map(it => it.summary.range) == [between(1, 300)]
   })
 }
 

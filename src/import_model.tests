@@ -5,6 +5,7 @@ import random
 import server/scenarios { TestClient, stored_rows }
 import ../share/years { DateRange, between }
 import ./box_import { confirm_boxes, preview_boxes }
+import ./box_page { groups_in, offered_in }
 import ./boxes
 import ./excavations
 import ./find_import { confirm_finds, preview_finds, sheet_of }
@@ -265,7 +266,7 @@ fn Model.settle_a_dating(edit self, edit dice: random.Rng, people: Archive) {
   if waiting.is_empty() or dice.below(2) == 0 { return }
   chosen = waiting[dice.below(waiting.size)]
   box_at = people.curator.send(Server.boxes.list(none)).find_where(it => it.id == chosen.box_id)
-  lot_at = people.curator.send(Server.groups.in_box(chosen.box_id))
+  lot_at = groups_in(people.curator, chosen.box_id)
     .find_where(it => it.summary.id == chosen.question.group.id)
   edit lot = @crates[box_at else panic("it's listed")].lots[lot_at else panic("it's listed")]
   is_accepted = dice.below(2) == 0
@@ -298,7 +299,7 @@ fn Model.check(self, client: TestClient) {
 }
 
 fn Crate.check(self, client: TestClient, id: Str) {
-  groups = client.send(Server.groups.in_box(id))
+  groups = groups_in(client, id)
   expect groups.map(
     it => (it.first.author, it.first.dating.range, Text(it.first.dating.reason), it.summary.range)
   ) == @lots.map(it => (it.reporter, it.line.range, it.line.reason, it.range()))
@@ -308,7 +309,7 @@ fn Crate.check(self, client: TestClient, id: Str) {
     expect is_same(finds.material.label, lot.line.material)
   }
 
-  expect client.send(Server.proposals.in_box(id)).map(it => Second {
+  expect offered_in(client, id).map(it => Second {
     author: it.offered.author,
     range: it.offered.dating.range,
     reason: it.offered.dating.reason,

@@ -2,6 +2,7 @@
 import test_tabs { BrowserTab, css }
 import server/scenarios { TestClient, becomes_true, wait }
 import ./box_import { four_boxes, three_slips }
+import ./box_page { groups_in }
 import ./excavations { table_rows }
 import ./find_import {
   anns_cells, anns_chart, anns_file, chart, import_finds, seven_slips, sheet_of,
@@ -234,7 +235,7 @@ test "another report doesn't stop an import, which is saved once though its repl
     tab.set_network(:lost_reply(1))
     tab.click("Confirm")
     expect becomes_true(2m, () => tab.screen().contains("Saved 2 new groups."))
-    expect ann.send(Server.groups.in_box(box)).map(it => it.summary.finds.count) == [10, 1_200, 50]
+    expect groups_in(ann, box).map(it => it.summary.finds.count) == [10, 1_200, 50]
   })
 }
 

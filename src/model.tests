@@ -7,6 +7,7 @@ import ../share/finds { Dating, Finds, Material, Report }
 import ../share/years { DateRange, Span, between }
 import ./account { signed_in }
 import ./batch { Batch }
+import ./box_page { groups_in, offered_in }
 import ./boxes { add_box }
 import ./excavations { add_excavation }
 import ./groups { GroupRecord, GroupSummary }
@@ -322,13 +323,13 @@ fn Model.check_waiting(self, viewer: Person) {
 fn Model.check_records(self, viewer: Person) {
   for crate in @crates {
     lots = @lots.filter(lot => lot.crate == crate)
-    shown = viewer.client.send(Server.groups.in_box(crate.id))
+    shown = groups_in(viewer.client, crate.id)
     expect shown.map(it => (it.summary, it.first.dating.range, it.may_correct, it.may_redate))
       == lots.map(
         it => (it.summary(), it.first, it.is_in_hands_of(viewer), it.may_be_redated_by(viewer))
       )
 
-    offered = viewer.client.send(Server.proposals.in_box(crate.id))
+    offered = offered_in(viewer.client, crate.id)
     expect offered.map(it => (it.question.id, it.offered.dating.range, it.standing))
       == lots.flat_map(lot => lot.seconds.map(it => (it.id, it.range, it.standing)))
   }

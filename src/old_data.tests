@@ -14,6 +14,7 @@ import ../share/finds { Dating, Finds }
 import ../share/years { between }
 import ./account { signed_in }
 import ./box_import { preview_boxes }
+import ./box_page { groups_in }
 import ./find_import { preview_finds, sheet_of }
 import ./groups { report }
 import ./main { play_on }
@@ -51,20 +52,20 @@ test "groups that were saved under one name are charted, and can be changed, but
   play_on_old_data(curator => {
     (bo, box) = (invited("bo", :specialist).0, curator.send(Server.boxes.list(none))[0].id)
     expect objects_and_groups(bo) == (30, 2)
-    saved = bo.send(Server.groups.in_box(box)).map(it => it.summary)
+    saved = groups_in(bo, box).map(it => it.summary)
     expect saved.map(it => (it.finds.description, it.range))
       == [("Grey ware", between(-50, 100)), ("Grey  ware", between(1, 200))]
 
     recount = Edit.of(saved[1].finds, Finds { ..saved[1].finds, count: 25 })
     _ = curator.send(Server.groups.amend(saved[1].id, recount))
-    seen = Seen.of(bo.send(Server.groups.in_box(box))[1].summary)
+    seen = Seen.of(groups_in(bo, box)[1].summary)
     _ = bo.send(Server.proposals.offer(seen, Dating { range: between(1, 50), reason: "Rim form" }))
     decide_oldest(curator, true)
     expect objects_and_groups(bo) == (35, 2)
     expect bo.send(Server.groups.add(box, report("Grey ware", 5, 1, 50))) fails e
       and e.message.starts_with("This box already has that group.")
 
-    curator.send(Server.groups.remove(Seen.of(bo.send(Server.groups.in_box(box))[0].record)))
+    curator.send(Server.groups.remove(Seen.of(groups_in(bo, box)[0].record)))
     expect objects_and_groups(bo) == (25, 1)
   })
 }

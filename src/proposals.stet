@@ -33,12 +33,6 @@ pub data ShownProposal {
   may_withdraw: Bool,
 }
 
-export query in_box(user: User, db: State, box_id: Text) -> List<ShownProposal> {
-  group_ids = db.groups.all_with_key(it => it.box, box_id).keys()
-  ids = group_ids.flat_map(id => db.proposals.all_with_key(it => it.group, id).keys())
-  ids.map(id => shown(db, user, id))
-}
-
 // Lists those that have been decided, oldest first.
 export query decided(user: User, db: State) -> List<ShownProposal> {
   db.proposals.all_by(it => it.decided).keys().map(id => shown(db, user, id))

@@ -2,6 +2,7 @@ import calls { Edit }
 import tasks
 import server/scenarios { TestClient }
 import ../share/years { DateRange, between }
+import ./box_page { offered_in }
 import ./groups { Archive, first_group, jars, report, small_archive }
 import ./main { play }
 import ./people { invited }
@@ -49,7 +50,7 @@ pub fn decide_oldest(curator: TestClient, is_accepted: Bool, note: Str = "") {
 fn charted(client: TestClient, box: Str) -> DateRange { first_group(client, box).summary.range }
 
 fn standings(client: TestClient, box: Str) -> List<Standing> {
-  client.send(Server.proposals.in_box(box)).map(it => it.standing)
+  offered_in(client, box).map(it => it.standing)
 }
 
 test "the dates in use are those that a curator accepted last" {

@@ -6,6 +6,7 @@ import ./account
 import ./account_mail
 import ./batch
 import ./box_import
+import ./box_page
 import ./boxes
 import ./excavations
 import ./find_import
@@ -30,6 +31,7 @@ pub fn add(edit router: backend.Router) {
   account.add_routes(edit router)
   batch.add_routes(edit router)
   box_import.add_routes(edit router)
+  box_page.add_routes(edit router)
   boxes.add_routes(edit router)
   excavations.add_routes(edit router)
   find_import.add_routes(edit router)

@@ -22,7 +22,7 @@ fn grow(archive: Archive, from: Int) {
   import_finds(ann, lots(numbers, "1,200"))
   import_finds(bo, lots(numbers, "51,100"))
   _ = decide_all(curator, id_of(curator, "bo"), false)
-  import_finds(bo, lots(numbers, "101,150"))
+  import_finds(ann, lots(numbers, "101,150"))
 }
 
 test "no screen draws more when the archive's boxes, groups and datings have doubled" {

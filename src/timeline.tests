@@ -3,6 +3,7 @@ import server/scenarios { TestClient }
 import ../share/catalog { ExcavationDetails }
 import ../share/finds { Count, Dating, Finds }
 import ../share/years { between }
+import ./box_page { groups_in }
 import ./boxes { add_box }
 import ./excavations { add_excavation }
 import ./groups { Archive, report, small_archive }
@@ -98,7 +99,7 @@ test "a dating is flagged as waiting only if its group blurs the chosen half cen
   play(() => {
     Archive { bo, box, .. } = mixed_box()
     (position, is_flagged) = each((0, true), (1, true), (2, false), (3, false))
-    seen = Seen.of(bo.send(Server.groups.in_box(box))[position].summary)
+    seen = Seen.of(groups_in(bo, box)[position].summary)
     _ = bo.send(Server.proposals.offer(seen, Dating { range: between(1, 10), reason: "Stamp" }))
     expect vaguest_box(bo, 0).has_waiting == is_flagged
   })

@@ -3,28 +3,28 @@ import server/backend { User }
 import ../share/spelling { name_key }
 import ./access
 import ./account
+import ./paging
 import ./proposals { ShownProposal }
 import ./state { State }
 
-const page_size = 50
-
-// Pages are numbered from 1, and there's always one, even if it's empty.
 pub data WaitingPage { datings: List<ShownProposal>, number: Size, page_count: Size }
 
 // `title` is their name, with a number if another author has it too.
 pub data Author { key id: Text, title: Text, datings: Int, may_decide: Bool }
 
-// The oldest come first. Decisions shorten the list, so a page past its end gives the last.
+// The oldest come first.
 export query page(user: User, db: State, author_id: Text?, wanted: Int) -> WaitingPage {
   ids = match author_id {
     some(id) => ids_by(db, id)
     none => db.proposals.all_by(it => it.waiting).keys()
   }
 
-  page_count = max(1, ids.size.ceil_div(page_size))
-  number = wanted.clamp(1, page_count)
-  on_page = ids[(number - 1) * page_size..min(number * page_size, ids.size)]
-  WaitingPage { datings: on_page.map(id => proposals.shown(db, user, id)), number, page_count }
+  paging.Page { ids: on_page, number, count } = paging.page_of(ids, wanted)
+  WaitingPage {
+    datings: on_page.map(id => proposals.shown(db, user, id)),
+    number,
+    page_count: count,
+  }
 }
 
 // Lists one author's, oldest first.

@@ -4,6 +4,7 @@ import server/scenarios { TestClient, checkpoint, wait }
 import ../share/finds { Dating }
 import ../share/years { between }
 import ./account { mailed_code, signed_in }
+import ./box_page { groups_in }
 import ./find_import { import_finds, sheet_of }
 import ./groups { Archive, report }
 import ./main { play }
@@ -42,7 +43,7 @@ pub fn backlog() -> Backlog {
 }
 
 pub fn group_named(client: TestClient, box: Str, name: Str) -> groups.GroupSummary {
-  listed = client.send(Server.groups.in_box(box))
+  listed = groups_in(client, box)
   copy (listed.first_where(it => it.summary.finds.description == name)
     else panic("no such group")).summary
 }

@@ -1,24 +1,28 @@
 // One box, and the groups of finds that have been reported from it.
 import calls
 import router
+import extra/data_table/pagination { Pagination }
 import ../../src/account
+import ../../src/box_page { BoxPage }
 import ../../src/boxes
-import ../../src/proposals { ShownProposal }
 import ./box_forms { EditBoxDialog }
 import ./forms { confirm_removal }
-import ../../src/groups { ShownGroup }
 import ./group_card { GroupCard }
 import ./group_forms { ReportForm }
 import ./layout { Shell }
 
-view BoxScreen(id: Text) at "/boxes/{id}" in Shell {
+view BoxScreen(id: Text, edit page: Int = 1) at "/boxes/{id}" in Shell {
   live me = await Server.account.me()
   live box = await Server.boxes.one(id)
-  live reported = await Server.groups.in_box(id)
-  live offered = await Server.proposals.in_box(id)
+  live shown = await Server.box_page.show(id, @page)
   live details = @box.details
   live decision = calls.deciding_on(@box)
   var is_editing = false
+
+  fn turn_to(number: Int) {
+    @page = number
+    Window.scroll("html", 0, 0)
+  }
 
   action remove() {
     skip if running
@@ -45,14 +49,14 @@ view BoxScreen(id: Text) at "/boxes/{id}" in Shell {
       </button>
     }
     if @me.may_curate {
-      if @reported.is_empty() {
+      if @shown.groups.is_empty() {
         <button class="ghost" on.click={remove()}>"Remove box"</button>
       }
       <button on.click={@is_editing = true}>"Edit box"</button>
     }
   </header>
   <div class="workbench">
-    <GroupList reported={@reported} offered={@offered}/>
+    <GroupList shown={@shown} on.turn={turn_to(value)}/>
     if @me.may_examine { <ReportForm box_id={id}/> }
   </div>
   if @is_editing {
@@ -60,19 +64,24 @@ view BoxScreen(id: Text) at "/boxes/{id}" in Shell {
   }
 }
 
-// Every dating in the box is drawn to the same scale.
-view GroupList(reported: List<ShownGroup>, offered: List<ShownProposal>) {
-  live ranges =
-    reported.map(it => it.first.dating.range) + offered.map(it => it.offered.dating.range)
-
+// Every dating in the box is drawn to the same scale, whichever page it's on.
+view GroupList(shown: BoxPage, on.turn: Int) {
   <div class="stack" tabindex="-1">
-    if @ranges.first()?.widened_to(@ranges) is some(scale) {
-      for group in reported key group.summary.id {
-        its_own = offered.filter(proposal => proposal.question.group.id == group.summary.id)
+    if shown.scale is some(scale) {
+      for group in shown.groups key group.summary.id {
+        its_own = shown.offered.filter(proposal => proposal.question.group.id == group.summary.id)
         <GroupCard group={group} offered={its_own} scale={scale}/>
       }
     } else {
       <p class="empty">"Nobody has reported on this box yet."</p>
+    }
+    if shown.page_count > 1 {
+      <Pagination
+        page={shown.number}
+        page_count={shown.page_count}
+        label="Pages of groups"
+        on.change={on.turn(value)}
+      />
     }
   </div>
 }
