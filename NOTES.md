@@ -78,6 +78,7 @@ The rest:
 - A curator can withdraw an invitation until it's accepted. Its link then stops working, and the address can be invited again.
 - When a curator is disabled or given another role, every unaccepted invitation whose sender they are is withdrawn in the same step. Restoring them doesn't restore it. People shows each waiting invitation's sender, who is the last to have sent it or changed its role.
 - A box shows its groups 50 at a time, in the order that they were reported, each with all of its datings. The address keeps the page, and a page past the end shows the last. With 50 or fewer, there are no pages to turn.
+- A dating's link to its box, on Waiting or Decided, opens the page that has its group, or the first if the group has gone. Reporting a group shows the page that has it. The address then keeps that page, and doesn't follow the group.
 - If a group leaves a box's page while something is being typed for it, as when the page is turned, that text is quoted in a notice.
 - The date strips in a box share one scale, on all of its pages, and each shows the years at its ends. So do those of a waiting dating.
 

@@ -14,9 +14,12 @@ pub data BoxPage {
   page_count: Size,
 }
 
-// The groups are in the order that they were reported.
-export query show(user: User, db: State, box_id: Text, wanted: Int) -> BoxPage {
-  page = paging.page_of(db.groups.all_with_key(it => it.box, box_id).keys(), wanted)
+// The groups are in the order that they were reported. If the box has the group with `group_id`,
+// this is its page, and otherwise it's page `wanted`.
+export query show(user: User, db: State, box_id: Text, wanted: Int, group_id: Text?) -> BoxPage {
+  ids = db.groups.all_with_key(it => it.box, box_id).keys()
+  its_number = if group_id is some(id) { paging.number_with(ids, id) } else { none }
+  page = paging.page_of(ids, its_number else wanted)
   offered_ids = page.ids.flat_map(id => db.proposals.all_with_key(it => it.group, id).keys())
   BoxPage {
     groups: page.ids.map(id => groups.shown(db, user, id)),

@@ -1,7 +1,8 @@
 // A box's groups, a page at a time.
-import test_tabs { css }
+import calls { Seen }
+import test_tabs { BrowserTab, css, in_row }
 import server/scenarios
-import server/scenarios { TestClient }
+import server/scenarios { TestClient, becomes_true, wait }
 import ../share/years { between }
 import ./batch { decide_all }
 import ./boxes { add_box }
@@ -9,14 +10,14 @@ import ./find_import { import_finds }
 import ./groups { Archive, jars }
 import ./main { play }
 import ./people { id_of, invited }
-import ./waiting { archive_with_lots, lots, offer, titles }
+import ./waiting { archive_with_lots, backlog, lots, offer, titles }
 
 with scenarios, test_tabs
 
 fn all_pages(client: TestClient, box: Str) -> List<BoxPage> {
-  var pages: List<BoxPage> = [client.send(Server.box_page.show(box, 1))]
+  var pages: List<BoxPage> = [client.send(Server.box_page.show(box, 1, none))]
   for number in 2..=pages[0].page_count {
-    pages.push(client.send(Server.box_page.show(box, number)))
+    pages.push(client.send(Server.box_page.show(box, number, none)))
   }
 
   pages
@@ -71,8 +72,14 @@ test "each group is on one page, in order and with all of its datings, and no ot
         ])
     }
 
-    expect ann.send(Server.box_page.show(box, Int.min_value())) == pages[0]
-    expect ann.send(Server.box_page.show(box, Int.max_value())) == pages[pages.size - 1]
+    for page in pages {
+      for group in page.groups {
+        expect ann.send(Server.box_page.show(box, 2, group.summary.id)).number == page.number
+      }
+    }
+
+    expect ann.send(Server.box_page.show(box, Int.min_value(), none)) == pages[0]
+    expect ann.send(Server.box_page.show(box, Int.max_value(), none)) == pages[pages.size - 1]
   })
 }
 
@@ -108,5 +115,101 @@ test "a note that's being written isn't lost without a word when the page is tur
     tab.type("Note on bo's dating of Lot 50", "I've seen the stamp.")
     tab.click("Previous page")
     expect titles(tab) == lot_names(0, 50) and tab.screen().contains("I've seen the stamp.")
+  })
+}
+
+test "a dating's link opens the page that has its group, which stays when the group is removed" {
+  set_time_limit(2m)
+  play(() => {
+    Archive { curator, box, .. } = archive_with_lots(101)
+    is_decided = each(false, true)
+    if is_decided { _ = decide_all(curator, id_of(curator, "bo"), true) }
+    tab = curator.open_tab("/datings?show={if is_decided { "decided" } else { "waiting" }}")
+    if is_decided { tab.type(css("input[type=search]"), "Lot 75") }
+    wait(2s)
+    tab.click(if is_decided { "Lot 75" } else { in_row("Lot 75", "Mill Lane, box 1") })
+    expect titles(tab) == lot_names(50, 50) and tab.address() == "/boxes/{box}?page=2"
+
+    tab.click("Remove Lot 75")
+    tab.click("Remove")
+    expect titles(tab) == lot_names(50, 25) + lot_names(76, 25)
+    tab.back()
+    expect tab.title() == "Second datings"
+  })
+}
+
+test "an old link finds its group wherever it has moved to, or opens the box if it has gone" {
+  set_time_limit(2m)
+  play(() => {
+    Archive { curator, box, .. } = archive_with_lots(52)
+    listed = groups_in(curator, box)
+    curator.send(Server.groups.remove(Seen.of(listed[0].record)))
+    (linked, first) = each((0, "Lot 1"), (50, "Lot 1"), (51, "Lot 51"))
+    tab = curator.open_tab("/boxes/{box}?group={listed[linked].summary.id}")
+    expect titles(tab)[0] == first
+  })
+}
+
+fn report_by_form(tab: BrowserTab, description: Str) {
+  tab.type("Description", description)
+  tab.type("Count", "5")
+  tab.type("Earliest date", "1")
+  tab.type("Latest date", "50")
+  tab.click("Add to the box")
+}
+
+test "reporting a group shows the page that has it, and the form is ready for the next" {
+  set_time_limit(2m)
+  play(() => {
+    Archive { ann, box, .. } = archive_with_lots(99)
+    tab = ann.open_tab("/boxes/{box}")
+    if each(false, true) { tab.set_network(:lost_reply(1)) }
+    report_by_form(tab, "Nails")
+    expect becomes_true(1m, () => titles(tab) == lot_names(50, 49) + ["Nails"])
+    expect tab.address() == "/boxes/{box}?page=2"
+    expect tab.value("Description") == "" and tab.is_focused("Description")
+
+    wait(1s)
+    report_by_form(tab, "Pins")
+    expect titles(tab) == ["Pins"] and tab.address() == "/boxes/{box}?page=3"
+    wait(1s)
+    tab.click("Previous page")
+    expect titles(tab)[0] == "Lot 50"
+  })
+}
+
+// test/large_box.py times these calls on the built server.
+test "a box of 10,003 groups has 201 pages, on which they can be corrected and reported" {
+  set_time_limit(5m)
+  play(() => {
+    (world, numbers) = (backlog(), List.filled_by(10_000, n => n + 1))
+    import_finds(world.ann, lots(numbers, "1,200"))
+    import_finds(world.bo, lots(numbers, "51,100"))
+    tab = world.cy.open_tab("/boxes/{world.box}")
+    expect titles(tab) == ["Grey ware", "Samian", "Denarii"] + lot_names(1, 47)
+    tab.click("Page 201")
+    expect titles(tab) == lot_names(9_998, 3) and tab.is_disabled("Next page")
+    tab.visit("/boxes/{world.box}?page=999")
+    expect titles(tab) == lot_names(9_998, 3)
+
+    tab.visit("/datings?page=2")
+    tab.click(in_row("Lot 48", "Mill Lane, box 1"))
+    expect titles(tab) == lot_names(48, 50)
+    tab.click("Correct Lot 48")
+    tab.type("Count", "4")
+    tab.click("Save")
+    for _ in 0..2 {
+      expect titles(tab) == lot_names(48, 50) and tab.address() == "/boxes/{world.box}?page=2"
+      expect tab.texts(css(".group hgroup p"))[0] == "4 objects · Pottery · corrected by cy"
+      tab.reload()
+    }
+
+    tab.visit("/")
+    expect tab.has_text(css(".headlines"), "30,551")
+
+    bench = world.ann.open_tab("/boxes/{world.box}")
+    report_by_form(bench, "Nails")
+    expect titles(bench) == lot_names(9_998, 3) + ["Nails"]
+    expect bench.address() == "/boxes/{world.box}?page=201"
   })
 }

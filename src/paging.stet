@@ -11,3 +11,6 @@ pub fn page_of(ids: [Text], wanted: Int) -> Page {
   number = wanted.clamp(1, count)
   Page { ids: ids[(number - 1) * page_size..min(number * page_size, ids.size)], number, count }
 }
+
+// Returns the number of the page that has this id, or none if it isn't in the list.
+pub fn number_with(ids: [Text], id: Str) -> Int? { (try ids.find(id)) / page_size + 1 }

@@ -84,7 +84,7 @@ def check_costs(curator, client):
         ("excavations/one", {"id": LONG_TEXT}, 404),
         ("boxes/one", {"id": LONG_TEXT}, 404),
         ("boxes/list", {"excavation_id": LONG_TEXT}, None),
-        ("box_page/show", {"box_id": LONG_TEXT, "wanted": 1}, None),
+        ("box_page/show", {"box_id": LONG_TEXT, "wanted": 1, "group_id": LONG_TEXT}, None),
     ]:
         started = time.monotonic()
         client.request("POST", f"/_calls/{name}", json.dumps(arguments), refusal)

@@ -11,16 +11,24 @@ import ./group_card { GroupCard }
 import ./group_forms { ReportForm }
 import ./layout { Shell }
 
-view BoxScreen(id: Text, edit page: Int = 1) at "/boxes/{id}" in Shell {
+// `group` is the id of one whose page is wanted, whichever that is by now.
+view BoxScreen(id: Text, edit page: Int = 1, edit group: Text? = none) at "/boxes/{id}" in Shell {
   live me = await Server.account.me()
   live box = await Server.boxes.one(id)
-  live shown = await Server.box_page.show(id, @page)
+  live shown = await Server.box_page.show(id, @page, @group)
   live details = @box.details
   live decision = calls.deciding_on(@box)
   var is_editing = false
 
+  // Once the group's page has come, the address keeps that, so it stays if the group is removed.
+  task settle_on_page {
+    restart on @shown, @group
+
+    if @shown.groups.any(it => it.summary.id == @group) { (@page, @group) = (@shown.number, none) }
+  }
+
   fn turn_to(number: Int) {
-    @page = number
+    (@page, @group) = (number, none)
     Window.scroll("html", 0, 0)
   }
 
@@ -57,7 +65,7 @@ view BoxScreen(id: Text, edit page: Int = 1) at "/boxes/{id}" in Shell {
   </header>
   <div class="workbench">
     <GroupList shown={@shown} on.turn={turn_to(value)}/>
-    if @me.may_examine { <ReportForm box_id={id}/> }
+    if @me.may_examine { <ReportForm box_id={id} on.report={@group = value}/> }
   </div>
   if @is_editing {
     <EditBoxDialog box={@box} on.close={@is_editing = false}/>

@@ -166,7 +166,7 @@ view WaitingCard(proposal: ShownProposal, on.note: Bool, ...article) {
         <h2>{@group.finds.description}</h2>
         <p>
           "{@group.finds.count.with_noun("object", "objects")} · {@group.finds.material.label} · "
-          <a href="/boxes/{proposal.box_id}">{proposal.box_name}</a>
+          <a href="/boxes/{proposal.box_id}?group={@group.id}">{proposal.box_name}</a>
         </p>
       </hgroup>
     </header>

@@ -8,6 +8,7 @@ import ./table_search { with_plain_search }
 
 data DecidedRow {
   id: Text,
+  group_id: Text,
   box_id: Text,
   box_name: Text,
   description: Text,
@@ -24,6 +25,7 @@ DecidedRow is fields.Fields
 fn DecidedRow.new(proposal: ShownProposal) -> DecidedRow {
   DecidedRow {
     id: proposal.question.id,
+    group_id: proposal.question.group.id,
     box_id: proposal.box_id,
     box_name: without_unseen(proposal.box_name),
     description: without_unseen(proposal.question.group.finds.description),
@@ -60,7 +62,9 @@ pub view DecidedTable() {
   <DataTable table={@table} label="Decided datings" empty="Nothing has been decided yet.">
     view cell(row, field) {
       match field {
-        "description" => <a class="row-link" href="/boxes/{row.box_id}">{row.description}</a>
+        "description" => <a class="row-link" href="/boxes/{row.box_id}?group={row.group_id}">
+          {row.description}
+        </a>
         "start" => "{row.dates}"
         "standing" => <StandingBadge standing={row.standing}/>
         else => "{@table.cell_text(row, field)}"

@@ -6,7 +6,8 @@ import ./forms { Field, FormButtons, FormDialog }
 import ./range_fields { RangeFields }
 
 // This stays beside the box's list, since a specialist reports one group after another.
-pub view ReportForm(box_id: Text) {
+// `on.report` is given each new group's id.
+pub view ReportForm(box_id: Text, on.report: Text) {
   var draft = Draft<Report>.blank()
 
   <form
@@ -15,8 +16,9 @@ pub view ReportForm(box_id: Text) {
     edits={edit @draft}
     key={box_id}
     on.submit={
-      _ = await Server.groups.add(box_id, form)
+      id = await Server.groups.add(box_id, form)
       form.reset()
+      on.report(id)
       Window.focus("new-description")
     }
   >
