@@ -7,6 +7,16 @@ pub data Page { ids: List<Text>, number: Size, count: Size }
 
 // The list may have shrunk since `wanted` was chosen, so a page past its end gives the last.
 pub fn page_of(ids: [Text], wanted: Int) -> Page {
+  claim 1 <= result.number <= result.count
+
+  // An id that's listed once is once on the page for its place in the list, and on no other.
+  claim every id: Text {
+    if ids.count_of(id) <= 1 {
+      result.ids.count_of(id)
+        == if ids.find(id) is some(at) and at / 50 + 1 == result.number { 1 } else { 0 }
+    }
+  }
+
   count = max(1, ids.size.ceil_div(page_size))
   number = wanted.clamp(1, count)
   Page { ids: ids[(number - 1) * page_size..min(number * page_size, ids.size)], number, count }
