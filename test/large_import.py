@@ -27,6 +27,10 @@ def check_limits(ann):
     assert "too large" in upload(ann, "find_import/preview", finds_sheet(1).ljust(MAX_BYTES + 1), 400)["message"]
     one_slip = upload(ann, "find_import/preview", finds_sheet(10_000).replace("Lot 8998,Pottery", "Lot 8998,Wood"))
     assert [row["number"] for row in one_slip["preview"]["rows"] if row["verdict"] == "problem"] == [9_000]
+    pasted = finds_sheet(10_000, reason="x" * 440).replace(",", "\t")
+    assert verdicts(upload(ann, "find_import/preview", pasted)) == {"new": 10_000}
+    dittos = pasted.replace("Lot 9998", '"').replace("Lot 9999", '"')
+    assert upload(ann, "find_import/preview", dittos, 400)["message"].startswith("Row 10000 has a quoted cell")
 
 
 def check_odd_sheets(ann):
