@@ -1,4 +1,5 @@
 # Reviews
+Bugs 1 to 5 have since been fixed. README.md gives the other findings as limits.
 
 ## 2027-01-09, of 30c20bb
 I ran the built server, by direct calls and in Chromium, and found three bugs. Each starts from the ticket's cases: Ann has reported three groups in Mill Lane (ML98), box 1, Bo has two datings waiting, and Di has one.
