@@ -44,7 +44,10 @@ export query show(user: User, db: State, box_id: Text, wanted: Int, group_id: Te
     }
   }
 
-  claim if succeeds { result.groups.size <= 50 }
+  // Only an empty box has an empty page, so the count of pages isn't too high.
+  claim if succeeds {
+    1 <= result.groups.size <= 50 or (result.groups.is_empty() and result.page_count == 1)
+  }
 
   ids = ids_in(db, box_id)
   its_number = if group_id is some(id) { paging.number_with(ids, id) } else { none }
