@@ -141,9 +141,8 @@ test "a second click or key press doesn't confirm fresh figures unread" {
   })
 }
 
-// Chooses an author and presses a button, whose question takes `delay` to come.
-fn press_slowly(tab: BrowserTab, choice: Str, verb: Str, delay: Duration) {
-  tab.type("Author", choice)
+// Presses a button, whose question takes `delay` to come.
+fn press_slowly(tab: BrowserTab, verb: Str, delay: Duration) {
   tab.set_network(:late_reply(delay), only: "batch/ask")
   tab.click("{verb} all")
 }
@@ -152,9 +151,10 @@ test "on a slow connection, accepting Bo's doesn't turn into declining them" {
   set_time_limit(2m)
   play(() => {
     (world, (first, second)) = (backlog(), each((3s, 4s), (4s, 1s)))
-    tab = world.cy.open_tab("/datings")
-    press_slowly(tab, "bo (2)", "Accept", first)
-    press_slowly(tab, "di (1)", "Decline", second)
+    tab = narrowed_to(world.cy, "bo (2)")
+    press_slowly(tab, "Accept", first)
+    tab.type("Author", "di (1)")
+    press_slowly(tab, "Decline", second)
     expect becomes_true(5s, () => tab.count(css("dialog")) == 1)
     expect tab.texts(css("dialog h2")) == ["Decline all of di's waiting datings?"]
     wait(10s)
@@ -192,7 +192,11 @@ test "however presses and replies overlap, one press is asked about and carried 
     var dice = random.new(seed), made = List<Press>()
     while made.size < 4 and tab.count(css("dialog")) == 0 {
       press = possible[dice.below(possible.size)]
-      press_slowly(tab, press.choice, press.verb, 300ms * (1 + dice.below(8)))
+      tab.type("Author", press.choice)
+
+      // An earlier press's question may have opened meanwhile, and it covers the buttons.
+      if tab.count(css("dialog")) > 0 { break }
+      press_slowly(tab, press.verb, 300ms * (1 + dice.below(8)))
       made.push(press)
       wait(100ms * dice.below(8))
     }
