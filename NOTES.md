@@ -1,8 +1,5 @@
 # Notes
 
-## Open questions
-- Should a quoted cell that has nothing but a line break be refused too, where tabs separate the cells? A ditto mark that ends one row and another that begins the next make such a cell, with no tab in it. In copied cells the joined row runs past the headings, so it's a problem. But if the rows were written by hand, and are so short that the two fit under the headings together, the importer isn't told, against rule 21. It's read as before, since the owner asked for one simple rule.
-
 ## Who may do what
 Nobody gets in without a curator's invitation, and a visitor sees only the sign-in form.
 
@@ -41,7 +38,7 @@ Nobody gets in without a curator's invitation, and a visitor sees only the sign-
 18. An import does nothing that its importer couldn't do through the forms.
 19. "Accept all" and "Decline all" decide all of one author's waiting datings, or none.
 20. They decide no dating that the curator wasn't asked about.
-21. In a sheet that tabs separate, no row is swallowed by another without the importer being told.
+21. In a sheet that tabs separate, no row is swallowed by another without the importer being told. The one exception is a quoted cell that has only a line break, between short rows that were written by hand, which README.md gives as a limit.
 22. Datings are only decided for the author, and in the way, that the curator chose together.
 23. Every group in a box is on exactly one of its pages.
 
