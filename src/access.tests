@@ -3,17 +3,17 @@ import server/access_test { Customer }
 import server/request_search
 import server/scenarios { TestClient, anonymous }
 import server/two_worlds
-import ./account { joined, signed_in }
-import ./batch { decide_all }
 import ../share/catalog { BoxDetails }
-import ./excavations { add_excavation }
-import ./find_import { import_finds, sheet_of }
-import ./main { play }
-import ./people { invited }
-import ./proposals { decide_oldest, redate }
+import ./batch { decide_all }
 import ./box_import { import_boxes }
 import ./boxes { add_box }
+import ./excavations { add_excavation }
+import ./find_import { import_finds, sheet_of }
 import ./groups { first_group, report }
+import ./main { play }
+import ./people
+import ./proposals { decide_oldest, redate }
+import ./support/users { invited, signed_in }
 
 // Everyone works on the same archive, so this only keeps the roles apart. It finds each export by
 // itself, and fails if a visitor can see the archive, or if a role can use what isn't meant for it.
@@ -101,7 +101,7 @@ const not_for_specialists = """
 // prints a line to add here, and a release waits for that.
 fn set_up_users(name: Str) -> Customer {
   ((specialist, _), curator) = (invited(name, :specialist), signed_in("curator"))
-  (reader, signed_out) = (joined("reader-{name}"), joined("old-{name}"))
+  (reader, signed_out) = (invited("reader-{name}").0, invited("old-{name}").0)
   expect signed_out.post("/_calls/sign_out", "").status() == 204
   (leaver, leaver_id) = invited("left-{name}", :curator)
   curator.send(Server.people.set_disabled(leaver_id, true))

@@ -6,9 +6,10 @@ import ./box_page { groups_in, offered_in }
 import ./find_import { chart }
 import ./groups { report }
 import ./main { play }
-import ./people { invited }
+import ./people
 import ./proposals { Standing, all_waiting }
-import ./waiting { Backlog, backlog, group_named, namesake, offer }
+import ./waiting { Backlog, backlog, group_named, offer }
+import ./support/users { invited }
 
 with scenarios
 
@@ -144,7 +145,8 @@ test "only a change to the author's datings or their groups stops a batch, and t
 test "a question about one author decides nothing of another's, even a namesake's" {
   play(() => {
     world = backlog()
-    _ = offer(namesake(world.cy, "bo"), world.box, "Denarii", 1, 25)
+    (namesake, _) = invited("other-bo", :specialist, shown_as: "bo")
+    _ = offer(namesake, world.box, "Denarii", 1, 25)
     seen = asked(world.cy, world.bo_id)
     expect (seen.author, seen.datings) == ("bo #1", 2)
     expect confirm(world.cy, Batch { ..seen, author_id: world.di_id }, true) fails e

@@ -5,9 +5,10 @@ import server/scenarios { TestClient, becomes_true, wait }
 import ./batch { Meanwhile, bos_chart, decide_all, first_chart, make_happen, standings }
 import ./find_import { chart, import_finds }
 import ./main { play }
-import ./people { invited }
-import ./waiting { archive_with_lots, backlog, choices, lots, namesake, offer, titles }
+import ./people
 import ./proposals { Standing }
+import ./waiting { archive_with_lots, backlog, choices, lots, offer, titles }
+import ./support/users { invited }
 
 with scenarios, test_tabs
 
@@ -260,7 +261,7 @@ test "the choice and the question fit a phone, however long the author's name is
   set_time_limit(2m)
   play(() => {
     (world, name) = (backlog(), "W".repeat(100))
-    _ = offer(namesake(world.cy, name), world.box, "Denarii", 1, 25)
+    _ = offer(invited("w", :specialist, shown_as: name).0, world.box, "Denarii", 1, 25)
     tab = narrowed_to(world.cy, "{name} (1)")
     tab.resize(320, 700)
     expect not tab.overflows_horizontally(css(".queue-tools"))

@@ -6,8 +6,8 @@ import ./boxes { add_box }
 import ./excavations { add_excavation }
 import ./groups { Archive }
 import ./main { play }
-import ./people { invited }
 import ./preview { file_of, mill_lane, verdicts }
+import ./support/users { invited }
 
 with scenarios
 

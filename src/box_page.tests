@@ -9,8 +9,8 @@ import ./boxes { add_box }
 import ./find_import { import_finds }
 import ./groups { Archive, jars }
 import ./main { play }
-import ./people { id_of, invited }
 import ./waiting { archive_with_lots, backlog, lots, offer, titles }
+import ./support/users { id_of, invited }
 
 with scenarios, test_tabs
 

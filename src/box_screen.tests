@@ -8,8 +8,8 @@ import ./boxes { add_box }
 import ./excavations { table_rows }
 import ./groups { Archive, first_group, jars, report, small_archive }
 import ./main { play }
-import ./people { invited }
 import ./proposals { all_waiting, archive_with_jars, decide_oldest, redate }
+import ./support/users { invited }
 
 with scenarios, test_tabs
 

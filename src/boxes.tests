@@ -1,10 +1,9 @@
 import test_tabs { css }
 import server/scenarios { TestClient, stored_rows }
-import ./account { signed_in }
 import ./excavations { add_excavation, table_rows }
 import ./main { play }
-import ./people { invited }
 import ./roles { Role }
+import ./support/users { invited, signed_in }
 
 with scenarios
 

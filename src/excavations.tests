@@ -1,11 +1,10 @@
 import test_tabs { BrowserTab, css }
 import server/scenarios { TestClient }
-import ./account { signed_in }
 import ./boxes { add_box }
 import ./main { play }
-import ./people { invited }
 import ./selection { Selection }
 import ./timeline
+import ./support/users { invited, signed_in }
 
 with scenarios
 

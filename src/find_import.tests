@@ -5,11 +5,12 @@ import ../share/years { between }
 import ./box_page { groups_in }
 import ./groups { Archive, jars, report }
 import ./main { play }
-import ./people { id_of, invited }
+import ./people
 import ./preview { NewFinds, file_of, mill_lane, verdicts }
 import ./proposals { all_waiting, decide_oldest, redate }
 import ./selection { Selection }
 import ./timeline
+import ./support/users { id_of, invited }
 
 with scenarios
 

@@ -2,12 +2,11 @@ import tasks
 import server/scenarios { TestClient, kill, start }
 import ../share/finds { Material }
 import ../share/years { between }
-import ./account { signed_in }
 import ./box_page { groups_in }
 import ./boxes { add_box }
 import ./excavations { add_excavation }
 import ./main { play }
-import ./people { invited }
+import ./support/users { invited, signed_in }
 
 with scenarios
 

@@ -1,25 +1,22 @@
 // Follows the header's links, and measures it in a real browser.
 import test_tabs { css }
 import server/scenarios { checkpoint }
-import ./account { mailed_code, signed_in }
+import ./boxes
 import ./groups { Archive }
 import ./main { play }
-import ./people { accept, invited }
 import ./proposals { archive_with_jars, decide_oldest, redate }
 import ./waiting { backlog }
-import ./boxes
+import ./support/users { invited }
 
 with scenarios, test_tabs
 
 test "a curator's header fits at any width, however long their name is" {
   set_time_limit(5m)
   play(() => {
-    Archive { curator, bo, box, .. } = archive_with_jars()
+    Archive { bo, box, .. } = archive_with_jars()
     _ = redate(bo, box, 1, 50)
-    (name, since) = (each(Text("Ed Marsh"), "W".repeat(100)), checkpoint())
-    curator.send(Server.people.invite(name, "ed@example.com", :curator))
-    accept(mailed_code("ed", since))
-    tab = signed_in("ed").open_tab("/boxes")
+    (ed, _) = invited("ed", :curator, shown_as: each(Text("Ed Marsh"), "W".repeat(100)))
+    tab = ed.open_tab("/boxes")
 
     // The layout changes just above 768 and 1,024.
     for width in [280, 390, 768, 769, 900, 1_024, 1_025, 1_400] {

@@ -2,10 +2,10 @@
 // NOTES.md. People has to list the same accounts after each step, and old links have to stay dead.
 import random
 import server/scenarios { TestClient, kill, start, wait }
-import ./account { signed_in }
 import ./main { play }
-import ./people { accept, id_of, invite_by }
+import ./people
 import ./roles { Role }
+import ./support/users { accept, id_of, invite, invited, signed_in }
 
 with scenarios
 
@@ -33,7 +33,7 @@ fn Model.take_step(edit self, edit dice: random.Rng, new_name: Str) {
   (client, step) = (signed_in(actor.name), steps[dice.below(steps.size)])
   role = if dice.below(2) == 0 { Role.curator } else { Role.all[dice.below(3)] }
   if step is :invite {
-    link = Link { sender: actor.name, code: invite_by(client, new_name, role) }
+    link = Link { sender: actor.name, code: invite(client, new_name, role) }
     @accounts.push(Account { name: new_name, id: id_of(client, new_name), role, link })
   } else if step is :crash {
     kill()
@@ -58,7 +58,7 @@ fn Model.change(edit self, client: TestClient, actor: Str, was: Account, step: S
   var now = copy was
   match step {
     :resend => {
-      now.link = Link { sender: actor, code: invite_by(client, was.name, role) }
+      now.link = Link { sender: actor, code: invite(client, was.name, role) }
       now.role = role
     }
     :accept => {
@@ -101,8 +101,7 @@ test "an invitation works just while its last sender has been a curator througho
     first = Account { name: "curator", id: id_of(signed_in("curator"), "curator"), role: :curator }
     var model = Model { accounts: [first] }, dice = random.new(seed)
     for name in ["ed", "di"] {
-      accept(invite_by(signed_in("curator"), name, :curator))
-      model.accounts.push(Account { name, id: id_of(signed_in(name), name), role: :curator })
+      model.accounts.push(Account { name, id: invited(name, :curator).1, role: :curator })
     }
 
     for number in 0..40 {

@@ -1,6 +1,6 @@
 // Scenes run the real main on a simulated network, disk and clock. excavations.tests has examples.
 import server/scenarios
-import ./account { joined }  // so that stet eval has it
+import ./support/users { invited, signed_in }  // so that stet eval has them
 
 // Starts the server and runs a scene.
 pub fn play(scene: fn()) { play_on([], scene) }

@@ -5,19 +5,19 @@ import random
 import server/scenarios { TestClient, kill, start }
 import ../share/finds { Dating, Finds, Material, Report }
 import ../share/years { DateRange, Span, between }
-import ./account { signed_in }
 import ./batch { Batch }
 import ./box_page { groups_in, offered_in }
 import ./boxes { add_box }
 import ./excavations { add_excavation }
 import ./groups { GroupRecord, GroupSummary }
 import ./main { play }
-import ./people { invited }
+import ./people
 import ./proposals { Question, Standing }
 import ./roles { Role }
 import ./selection { Selection }
 import ./timeline { Chosen, ShownBar, Totals, VagueBox }
 import ./waiting
+import ./support/users { invited, signed_in }
 
 with scenarios
 

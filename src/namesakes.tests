@@ -3,13 +3,12 @@ import calls { Edit, Seen }
 import test_tabs { css, role }
 import server/scenarios { TestClient, wait }
 import ../share/catalog { ExcavationDetails }
-import ./account { signed_in }
 import ./boxes { add_box }
 import ./excavations { add_excavation }
 import ./groups { first_group, report }
 import ./main { play }
-import ./people { invited }
 import ./proposals { decide_oldest, redate }
+import ./support/users { invited, signed_in }
 
 with scenarios, test_tabs
 

@@ -12,19 +12,19 @@ import ../share/amounts { one_object }
 import ../share/catalog { BoxDetails, ExcavationDetails }
 import ../share/finds { Dating, Finds }
 import ../share/years { between }
-import ./account { signed_in }
 import ./box_import { preview_boxes }
 import ./box_page { groups_in }
+import ./boxes
+import ./excavations
 import ./find_import { preview_finds, sheet_of }
 import ./groups { report }
 import ./main { play_on }
-import ./people { id_of, invited }
+import ./people
 import ./preview { verdicts }
 import ./proposals { decide_oldest }
 import ./selection { Selection }
 import ./timeline
-import ./boxes
-import ./excavations
+import ./support/users { id_of, invited, signed_in }
 
 with scenarios
 

@@ -1,34 +1,11 @@
 import tasks
 import test_tabs { css, open_tab }
 import server/scenarios { TestClient, anonymous, checkpoint, kill, start, stored_rows, wait }
-import ./account { mailed_code, signed_in }
 import ./main { play }
 import ./people
 import ./reset
 import ./roles { Role }
-
-// Returns someone whom the curator has invited, and their account's id.
-pub fn invited(name: Str, role: Role = :reader) -> (TestClient, Text) {
-  (code, id) = left_waiting(name, role)
-  accept(code)
-  (signed_in(name), id)
-}
-
-pub fn id_of(staff: TestClient, name: Str) -> Text {
-  everyone = staff.send(Server.people.list())
-  copy (everyone.first_where(it => it.email == "{name}@example.com") else panic("not listed")).id
-}
-
-// Returns the code that they were mailed, which they haven't used, and their account's id.
-fn left_waiting(name: Str, role: Role = :reader) -> (Text, Text) {
-  (curator, since) = (signed_in("curator"), checkpoint())
-  curator.send(Server.people.invite(name, "{name}@example.com", role))
-  (mailed_code(name, since), id_of(curator, name))
-}
-
-pub fn accept(code: Str) {
-  anonymous().send(Server.reset.set_password(code, "a-password"))
-}
+import ./support/users { accept, id_of, invite, invited, mailed_code, signed_in }
 
 fn listed_names(staff: TestClient) -> List<Text> {
   staff.send(Server.people.list()).map(it => it.name).sorted()
@@ -43,7 +20,7 @@ test "a curator invites another, demotes them, and disables them" with scenarios
     office.type("Their email", "ann@example.com")
     office.type("Their role", "curator")
     office.click("Invite")
-    anonymous().send(Server.reset.set_password(mailed_code("ann", since), "a-password"))
+    accept(mailed_code("ann", since))
 
     ann = signed_in("ann")
     expect ann.send(Server.people.list()).size == 2
@@ -106,8 +83,8 @@ test "someone who is disabled can't sign in until they're enabled again" with sc
 
 test "a withdrawn invitation's link is dead, and its address is free" with scenarios, test_tabs {
   play(() => {
-    ((old_code, _), (bos_code, _)) = (left_waiting("ann", :curator), left_waiting("bo"))
     curator = signed_in("curator")
+    (old_code, bos_code) = (invite(curator, "ann", :curator), invite(curator, "bo"))
     office = curator.open_tab("/people")
     office.click("Change ann@example.com")
     office.click("Withdraw the invitation")
@@ -117,7 +94,7 @@ test "a withdrawn invitation's link is dead, and its address is free" with scena
     expect anonymous().send(Server.account.sign_in("ann@example.com", "a-password")) fails _
 
     // A new invitation brings back neither the old link nor the old role.
-    (new_code, _) = left_waiting("ann", :reader)
+    new_code = invite(curator, "ann", :reader)
     expect accept(old_code) fails _
     for code in [new_code, bos_code] { accept(code) }
     expect signed_in("ann").send(Server.account.me()).role is :reader
@@ -126,19 +103,21 @@ test "a withdrawn invitation's link is dead, and its address is free" with scena
 
 test "only a curator withdraws an invitation, and not once it's accepted" with scenarios {
   play(() => {
-    (code, id) = left_waiting("ann")
+    curator = signed_in("curator")
+    (code, id) = (invite(curator, "ann"), id_of(curator, "ann"))
     (other, _) = invited("bo", each(:reader, :specialist))
     expect other.send(Server.people.withdraw(id)) fails e and e.kind is :forbidden
 
     accept(code)
-    expect signed_in("curator").send(Server.people.withdraw(id)) fails e and e.code == "in_use"
+    expect curator.send(Server.people.withdraw(id)) fails e and e.code == "in_use"
     expect signed_in("ann").send(Server.account.me()).name == "ann"
   })
 }
 
 test "an invitation is withdrawn as it's accepted, and just one of those happens" with scenarios {
   play(() => {
-    ((code, id), curator) = (left_waiting("ann"), signed_in("curator"))
+    curator = signed_in("curator")
+    (code, id) = (invite(curator, "ann"), id_of(curator, "ann"))
     simulate(only: [], () => {
       replies = tasks.map_index(2, i => match i {
         0 => anonymous().post_call(Server.reset.set_password(code, "a-password"))
@@ -164,17 +143,10 @@ test "an invitation can't be used to rename or promote someone who has joined" w
 
 // ## Invitations whose sender has gone
 
-// Returns the code that `sender` has mailed to them.
-pub fn invite_by(sender: TestClient, name: Str, role: Role) -> Text {
-  since = checkpoint()
-  sender.send(Server.people.invite(name, "{name}@example.com", role))
-  mailed_code(name, since)
-}
-
 test "a curator who is turned out can't come back by an invitation of their own" with scenarios {
   play(() => {
     ((ed, ed_id), cy) = (invited("ed", :curator), signed_in("curator"))
-    code = invite_by(ed, "eddie", :curator)
+    code = invite(ed, "eddie", :curator)
     cy.send(each(Server.people.set_disabled(ed_id, true), Server.people.set_role(ed_id, :reader)))
     expect accept(code) fails _
     expect listed_names(cy) == ["Cora Vance", "ed"]
@@ -185,9 +157,9 @@ test "a curator's waiting invitations go with them for good, and no others do"
     with scenarios, test_tabs {
   play(() => {
     ((ed, ed_id), cy, role) = (invited("ed", :curator), signed_in("curator"), each(Role.all))
-    accept(invite_by(ed, "fay", role))
-    (guss_code, _) = (invite_by(ed, "gus", role), invite_by(ed, "hal", role))
-    hals_code = invite_by(cy, "hal", role)
+    accept(invite(ed, "fay", role))
+    (guss_code, _) = (invite(ed, "gus", role), invite(ed, "hal", role))
+    hals_code = invite(cy, "hal", role)
     expect cy.open_tab("/people").texts(css("tbody tr > :first-child"))
       == ["Cora Vance", "ed", "fay", "gus Invited by ed", "hal Invited by Cora Vance"]
 
@@ -203,7 +175,7 @@ test "a curator's waiting invitations go with them for good, and no others do"
     }
 
     accept(hals_code)
-    accept(invite_by(cy, "gus", role))
+    accept(invite(cy, "gus", role))
     for name in ["fay", "gus", "hal"] {
       expect signed_in(name).send(Server.account.me()).role == role
     }
@@ -216,7 +188,7 @@ test "a curator who changes a waiting invitation's role becomes its sender"
     with scenarios, test_tabs {
   play(() => {
     ((ed, ed_id), cy) = (invited("ed", :curator), signed_in("curator"))
-    (code, since) = (invite_by(cy, "gus", :reader), checkpoint())
+    (code, since) = (invite(cy, "gus", :reader), checkpoint())
     ed.send(Server.people.set_role(id_of(ed, "gus"), :reader))
     expect cy.open_tab("/people").is_visible("Invited by Cora Vance")
     ed.send(Server.people.set_role(id_of(ed, "gus"), :curator))
@@ -238,7 +210,8 @@ test "a curator who changes a waiting invitation's role becomes its sender"
 test "a role that's given as its giver is disabled doesn't outlast them" with scenarios {
   play(() => {
     ((ed, ed_id), cy) = (invited("ed", :curator), signed_in("curator"))
-    (_, gus_id) = left_waiting("gus")
+    _ = invite(cy, "gus")
+    gus_id = id_of(cy, "gus")
     simulate(only: [], () => {
       replies = tasks.map_index(2, i => match i {
         0 => ed.post_call(Server.people.set_role(gus_id, :curator))
@@ -255,7 +228,7 @@ test "a role that's given as its giver is disabled doesn't outlast them" with sc
 test "asking for a lost link doesn't free an invitation from its sender" with scenarios {
   play(() => {
     (ed, ed_id) = invited("ed", :curator)
-    _ = invite_by(ed, "eddie", :curator)
+    _ = invite(ed, "eddie", :curator)
     wait(11m)
     since = checkpoint()
     anonymous().send(Server.reset.send_link("eddie@example.com"))
@@ -284,7 +257,7 @@ test "an invitation that's sent as its sender is turned out doesn't outlast them
 test "someone who accepts as their sender is disabled is either in or gone" with scenarios {
   play(() => {
     ((ed, ed_id), cy) = (invited("ed", :curator), signed_in("curator"))
-    code = invite_by(ed, "gus", :reader)
+    code = invite(ed, "gus", :reader)
     simulate(only: [], () => {
       replies = tasks.map_index(2, i => match i {
         0 => anonymous().post_call(Server.reset.set_password(code, "a-password"))

@@ -2,11 +2,10 @@
 import calls { Upload }
 import ../share/catalog { BoxDetails }
 import ../share/sheet_layout { max_bytes }
-import ./account { signed_in }
+import ./boxes
 import ./excavations { add_excavation }
 import ./groups { Archive }
-import ./people { invited }
-import ./boxes
+import ./support/users { invited, signed_in }
 
 // Mill Lane (ML98, East Kent) has one box, "1", of "Pottery" in "Bay 4". It has no finds.
 pub fn mill_lane() -> Archive {

@@ -5,8 +5,9 @@ import ../share/years { DateRange, between }
 import ./box_page { offered_in }
 import ./groups { Archive, first_group, jars, report, small_archive }
 import ./main { play }
-import ./people { invited }
+import ./people
 import ./waiting
+import ./support/users { invited }
 
 with scenarios
 

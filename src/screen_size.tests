@@ -6,9 +6,9 @@ import ./box_import { import_boxes }
 import ./find_import { import_finds, sheet_of }
 import ./groups { Archive }
 import ./main { play }
-import ./people { id_of }
 import ./preview { mill_lane }
 import ./waiting { lots }
+import ./support/users { id_of }
 
 with scenarios, test_tabs
 

@@ -6,9 +6,9 @@ import ./boxes { add_box }
 import ./excavations { add_excavation, table_rows }
 import ./groups { Archive, report, small_archive }
 import ./main { play }
-import ./people { invited }
 import ./proposals { decide_oldest, redate }
 import ./timeline { worked_archive }
+import ./support/users { invited }
 
 with scenarios, test_tabs
 

@@ -3,13 +3,13 @@ import test_tabs { BrowserTab, css }
 import server/scenarios { TestClient, checkpoint, wait }
 import ../share/finds { Dating }
 import ../share/years { between }
-import ./account { mailed_code, signed_in }
 import ./box_page { groups_in }
 import ./find_import { import_finds, sheet_of }
 import ./groups { Archive, report }
 import ./main { play }
-import ./people { accept, id_of, invited }
+import ./people
 import ./preview { mill_lane }
+import ./support/users { id_of, invited }
 
 with scenarios, test_tabs
 
@@ -51,14 +51,6 @@ pub fn group_named(client: TestClient, box: Str, name: Str) -> groups.GroupSumma
 pub fn offer(author: TestClient, box: Str, name: Str, earliest: Int, latest: Int) -> Text {
   dating = Dating { range: between(earliest, latest), reason: "Rim forms" }
   author.send(Server.proposals.offer(Seen.of(group_named(author, box, name)), dating))
-}
-
-// Returns a second specialist called Bo.
-pub fn namesake(curator: TestClient, spelling: Str) -> TestClient {
-  since = checkpoint()
-  curator.send(Server.people.invite(spelling, "other-bo@example.com", :specialist))
-  accept(mailed_code("other-bo", since))
-  signed_in("other-bo")
 }
 
 // A sheet with a group of 3 objects for each number.
@@ -173,9 +165,10 @@ test "anyone can narrow Waiting to one author, whatever has become of that autho
 
 test "two authors who share a name are listed apart" {
   play(() => {
-    Backlog { cy, ann, box, .. } = backlog()
+    Backlog { ann, box, .. } = backlog()
     spelling = each("bo", "B\u{ad}O")
-    _ = offer(namesake(cy, spelling), box, "Denarii", 1, 25)
+    (namesake, _) = invited("other-bo", :specialist, shown_as: spelling)
+    _ = offer(namesake, box, "Denarii", 1, 25)
     tab = ann.open_tab("/datings")
     expect choices(tab) == ["Everyone (4)", "bo #1 (2)", "{spelling} #2 (1)", "di (1)"]
     tab.type("Author", "{spelling} #2 (1)")
