@@ -4,15 +4,17 @@ import server/request_search
 import server/scenarios { TestClient, anonymous }
 import server/two_worlds
 import ../share/catalog { BoxDetails }
-import ./batch { decide_all }
 import ./box_import { import_boxes }
-import ./boxes { add_box }
-import ./excavations { add_excavation }
+import ./boxes
+import ./excavations
 import ./find_import { import_finds, sheet_of }
-import ./groups { first_group, report }
+import ./groups
 import ./main { play }
 import ./people
-import ./proposals { decide_oldest, redate }
+import ./proposals
+import ./support/records {
+  add_box, add_excavation, decide_all, decide_oldest, group_named, offer, report,
+}
 import ./support/users { invited, signed_in }
 
 // Everyone works on the same archive, so this only keeps the roles apart. It finds each export by
@@ -70,7 +72,7 @@ test "a reader can't tell where a box has moved to, from its finds or datings ei
     details = BoxDetails { label: "1" }
     box = curator.send(Server.boxes.add(add_excavation(curator, "Mill Lane", "ML84"), details))
     _ = invited("ann", :specialist).0.send(Server.groups.add(box, report("Jars", 60, 1, 300)))
-    _ = redate(invited("bo", :specialist).0, box, 1, 50)
+    _ = offer(invited("bo", :specialist).0, box, "Jars", 1, 50)
     to_safe = Server.boxes.update(box, Edit.of(details, BoxDetails { ..details, shelf: "Safe" }))
     to_loft = Server.boxes.update(box, Edit.of(details, BoxDetails { ..details, shelf: "Loft" }))
     _ = worlds.secretly_either(
@@ -123,21 +125,24 @@ fn set_up_users(name: Str) -> Customer {
 fn add_records(name: Str, curator: TestClient, specialist: TestClient) {
   dig = add_excavation(curator, "Dig of {name}", name)
   box = add_box(curator, dig, name)
-  (jars, recounted) = (report("Jars of {name}", 60, 1, 300), report("Jars of {name}", 61, 1, 300))
+  described: Text = "Jars of {name}"
+  (jars, recounted) = (report(described, 60, 1, 300), report(described, 61, 1, 300))
   group = specialist.send(Server.groups.add(box, jars))
   _ = specialist.send(Server.groups.correct(group, Edit.of(jars, recounted)))
   _ = curator.send(Server.groups.amend(group, Edit.of(recounted.finds, jars.finds)))
   (second, second_id) = invited("second-{name}", :specialist)
-  _ = redate(second, box, 1, 60)
+  _ = offer(second, box, described, 1, 60)
   _ = decide_all(curator, second_id, true)
-  _ = redate(second, box, 1, 50)
+  _ = offer(second, box, described, 1, 50)
   decide_oldest(curator, true)
-  specialist.send(Server.proposals.withdraw(redate(specialist, box, 1, 90)))
-  _ = redate(specialist, box, 1, 100)
+  specialist.send(Server.proposals.withdraw(offer(specialist, box, described, 1, 90)))
+  _ = offer(specialist, box, described, 1, 100)
 
   spare_box = add_box(curator, dig, "spare-{name}")
   _ = specialist.send(Server.groups.add(spare_box, jars))
-  specialist.send(Server.groups.remove(Seen.of(first_group(specialist, spare_box).record)))
+  specialist.send(
+    Server.groups.remove(Seen.of(group_named(specialist, spare_box, described).record))
+  )
   remove_excavation(curator, add_excavation(curator, "Empty dig of {name}", "empty-{name}"))
   import_boxes(curator, "Site code,Box\n{name},imported-{name}")
   import_finds(specialist, sheet_of(["{name},imported-{name},Lamps of {name},Pottery,2,1,50"]))

@@ -2,31 +2,20 @@ import calls { Edit, Seen }
 import tasks
 import server/scenarios { TestClient, kill, start, stored_rows }
 import ../share/finds { Finds }
-import ./box_page { groups_in, offered_in }
-import ./find_import { chart }
-import ./groups { report }
 import ./main { play }
 import ./people
-import ./proposals { Standing, all_waiting }
-import ./waiting { Backlog, backlog, group_named, offer }
+import ./proposals { Standing }
+import ./waiting { Backlog, backlog }
+import ./support/records {
+  all_waiting, ask_about, chart, confirm_batch, decide_all, group_named, groups_in, offer,
+  offered_in, report,
+}
 import ./support/users { invited }
 
 with scenarios
 
 pub const first_chart: List<(Int, Int)> = [(-1, 25), (0, 175), (1, 150), (2, 100), (3, 100)]
 pub const bos_chart: List<(Int, Int)> = [(-1, 25), (0, 125), (1, 400)]
-
-fn asked(curator: TestClient, author_id: Str) -> Batch {
-  curator.send(Server.batch.ask(author_id)) else panic("nothing is waiting")
-}
-
-fn confirm(curator: TestClient, seen: Batch, is_accepted: Bool, note: Str = "") -> Int {
-  curator.send(Server.batch.decide(seen.author_id, seen.fingerprint, is_accepted, note))
-}
-
-pub fn decide_all(curator: TestClient, author_id: Str, is_accepted: Bool, note: Str = "") -> Int {
-  confirm(curator, asked(curator, author_id), is_accepted, note)
-}
 
 // Bo's of the Grey ware comes first, then Di's, and then Bo's of the Samian.
 pub fn standings(world: Backlog) -> List<Standing> {
@@ -36,13 +25,13 @@ pub fn standings(world: Backlog) -> List<Standing> {
 test "all of one author's datings are accepted, each on record, and a rival's can replace one" {
   play(() => {
     world = backlog()
-    seen = asked(world.cy, world.bo_id)
+    seen = ask_about(world.cy, world.bo_id)
     expect (seen.author, seen.datings, seen.objects) == ("bo", 2, 500)
     expect chart(world.ann) == first_chart
 
     scenarios.wait(1h)
     began = Clock.now()
-    expect confirm(world.cy, seen, true, "Rim forms agree") == 2
+    expect confirm_batch(world.cy, seen, true, "Rim forms agree") == 2
     expect chart(world.ann) == bos_chart and standings(world) == [:accepted, :waiting, :accepted]
     for shown in world.ann.send(Server.proposals.decided()) {
       decision = shown.decision else panic("it's decided")
@@ -60,7 +49,7 @@ test "all of one author's datings are accepted, each on record, and a rival's ca
 test "declining them all leaves the chart as it was, and takes a note of up to 1,000 characters" {
   play(() => {
     world = backlog()
-    fingerprint = asked(world.cy, world.bo_id).fingerprint
+    fingerprint = ask_about(world.cy, world.bo_id).fingerprint
     too_long = """
       \{"author_id": "{world.bo_id}", "fingerprint": "{fingerprint}", "is_accepted": false, "note": "{"é".repeat(1_001)}"}
       """
@@ -110,7 +99,7 @@ pub fn make_happen(event: Meanwhile, world: Backlog) {
     :ed_removes_group => ed.send(Server.groups.remove(Seen.of(groups_in(ed, box)[1].record)))
     :di_withdraws => di.send(Server.proposals.withdraw(dis.id))
     :di_offers => _ = offer(di, box, "Samian", 51, 100)
-    :ed_recounts_other => amend(ed, group_named(ed, box, "Denarii"), "Denarii", 49)
+    :ed_recounts_other => amend(ed, group_named(ed, box, "Denarii").summary, "Denarii", 49)
     :ann_reports => _ = ann.send(Server.groups.add(box, report("Lamps", 2, 1, 10)))
     :bo_is_disabled => ed.send(Server.people.set_disabled(world.bo_id, true))
   }
@@ -125,17 +114,17 @@ test "only a change to the author's datings or their groups stops a batch, and t
   set_time_limit(2m)
   play(() => {
     (world, event, is_accepted) = (backlog(), each(Meanwhile.all), each(true, false))
-    seen = asked(world.cy, world.bo_id)
+    seen = ask_about(world.cy, world.bo_id)
     make_happen(event, world)
     if event.datings is some(datings) {
       before = (stored_rows("groups"), stored_rows("proposals"))
-      expect confirm(world.cy, seen, is_accepted) fails e and e.code == "batch_changed"
+      expect confirm_batch(world.cy, seen, is_accepted) fails e and e.code == "batch_changed"
       expect (stored_rows("groups"), stored_rows("proposals")) == before
-      fresh = asked(world.cy, world.bo_id)
+      fresh = ask_about(world.cy, world.bo_id)
       expect (fresh.datings, fresh.objects) == (datings, event.objects)
-      expect confirm(world.cy, fresh, is_accepted) == datings
+      expect confirm_batch(world.cy, fresh, is_accepted) == datings
     } else {
-      expect confirm(world.cy, seen, is_accepted) == 2
+      expect confirm_batch(world.cy, seen, is_accepted) == 2
     }
 
     expect all_waiting(world.ann).all(it => it.offered.author == "di")
@@ -147,11 +136,11 @@ test "a question about one author decides nothing of another's, even a namesake'
     world = backlog()
     (namesake, _) = invited("other-bo", :specialist, shown_as: "bo")
     _ = offer(namesake, world.box, "Denarii", 1, 25)
-    seen = asked(world.cy, world.bo_id)
+    seen = ask_about(world.cy, world.bo_id)
     expect (seen.author, seen.datings) == ("bo #1", 2)
-    expect confirm(world.cy, Batch { ..seen, author_id: world.di_id }, true) fails e
+    expect confirm_batch(world.cy, Batch { ..seen, author_id: world.di_id }, true) fails e
       and e.code == "batch_changed"
-    expect confirm(world.cy, seen, true) == 2
+    expect confirm_batch(world.cy, seen, true) == 2
     expect standings(world) == [:accepted, :waiting, :accepted, :waiting]
   })
 }
@@ -159,15 +148,16 @@ test "a question about one author decides nothing of another's, even a namesake'
 test "only a curator decides a batch, and never their own" {
   play(() => {
     world = backlog()
-    seen = asked(world.cy, world.bo_id)
+    seen = ask_about(world.cy, world.bo_id)
     world.cy.send(Server.people.set_role(world.bo_id, :curator))
     for other in [copy world.ann, invited("rae", :reader).0, copy world.bo] {
       expect other.send(Server.batch.ask(world.bo_id)) fails e and e.kind is :forbidden
-      expect confirm(other, seen, each(true, false)) fails e and e.kind is :forbidden
+      expect confirm_batch(other, seen, each(true, false)) fails e and e.kind is :forbidden
     }
 
     expect standings(world) == [:waiting, :waiting, :waiting]
-    expect decide_all(world.bo, world.di_id, false) == 1 and confirm(world.cy, seen, true) == 2
+    expect decide_all(world.bo, world.di_id, false) == 1
+      and confirm_batch(world.cy, seen, true) == 2
   })
 }
 
@@ -175,12 +165,12 @@ test "a request that's sent again has the same answer, even after a restart" {
   play(() => {
     world = backlog()
     (seen, same_call) =
-      (asked(world.cy, world.bo_id), world.cy.with_header("idempotency-key", "k1"))
-    expect confirm(same_call, seen, true) == 2
+      (ask_about(world.cy, world.bo_id), world.cy.with_header("idempotency-key", "k1"))
+    expect confirm_batch(same_call, seen, true) == 2
     _ = offer(world.bo, world.box, "Denarii", 1, 25)
     kill()
     start([])
-    expect confirm(same_call, seen, true) == 2
+    expect confirm_batch(same_call, seen, true) == 2
     expect standings(world) == [:accepted, :waiting, :accepted, :waiting]
   })
 }
@@ -188,8 +178,8 @@ test "a request that's sent again has the same answer, even after a restart" {
 test "a batch is saved whole or not at all, even if the server crashes" {
   play(() => {
     world = backlog()
-    seen = asked(world.cy, world.bo_id)
-    has_failed = simulate(() => confirm(world.cy, seen, true) fails _)
+    seen = ask_about(world.cy, world.bo_id)
+    has_failed = simulate(() => confirm_batch(world.cy, seen, true) fails _)
     outcome = (chart(world.ann), standings(world))
     expect outcome == (bos_chart, [:accepted, :waiting, :accepted])
       or (has_failed and outcome == (first_chart, [:waiting, :waiting, :waiting]))
@@ -199,7 +189,7 @@ test "a batch is saved whole or not at all, even if the server crashes" {
 test "a batch races another curator's or a withdrawal, and just one of them is saved" {
   play(() => {
     (world, ed) = (backlog(), invited("ed", :curator).0)
-    (bos, dis) = (asked(ed, world.bo_id), asked(ed, world.di_id))
+    (bos, dis) = (ask_about(ed, world.bo_id), ask_about(ed, world.di_id))
     (rival, samian_id) =
       (each("decline", "accept Di's", "withdraw"), all_waiting(ed)[1].question.id)
     simulate(only: [], () => {

@@ -2,12 +2,13 @@
 import random
 import test_tabs { BrowserTab, css }
 import server/scenarios { TestClient, becomes_true, wait }
-import ./batch { Meanwhile, bos_chart, decide_all, first_chart, make_happen, standings }
-import ./find_import { chart, import_finds }
+import ./batch { Meanwhile, bos_chart, first_chart, make_happen, standings }
+import ./find_import { import_finds }
 import ./main { play }
 import ./people
 import ./proposals { Standing }
-import ./waiting { archive_with_lots, backlog, choices, lots, offer, titles }
+import ./waiting { archive_with_lots, backlog, choices, lots, titles }
+import ./support/records { chart, decide_all, offer }
 import ./support/users { invited }
 
 with scenarios, test_tabs

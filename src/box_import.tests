@@ -2,11 +2,10 @@ import calls { Edit }
 import tasks
 import server/scenarios { TestClient, stored_rows }
 import ../share/catalog { BoxDetails, ExcavationDetails }
-import ./boxes { add_box }
-import ./excavations { add_excavation }
 import ./groups { Archive }
 import ./main { play }
 import ./preview { file_of, mill_lane, verdicts }
+import ./support/records { add_box, add_excavation }
 import ./support/users { invited }
 
 with scenarios

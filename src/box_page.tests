@@ -4,32 +4,14 @@ import test_tabs { BrowserTab, css, in_row }
 import server/scenarios
 import server/scenarios { TestClient, becomes_true, wait }
 import ../share/years { between }
-import ./batch { decide_all }
-import ./boxes { add_box }
 import ./find_import { import_finds }
-import ./groups { Archive, jars }
+import ./groups { Archive }
 import ./main { play }
-import ./waiting { archive_with_lots, backlog, lots, offer, titles }
+import ./waiting { archive_with_lots, backlog, lots, titles }
+import ./support/records { add_box, all_pages, decide_all, groups_in, jars, offer }
 import ./support/users { id_of, invited }
 
 with scenarios, test_tabs
-
-fn all_pages(client: TestClient, box: Str) -> List<BoxPage> {
-  var pages: List<BoxPage> = [client.send(Server.box_page.show(box, 1, none))]
-  for number in 2..=pages[0].page_count {
-    pages.push(client.send(Server.box_page.show(box, number, none)))
-  }
-
-  pages
-}
-
-pub fn groups_in(client: TestClient, box: Str) -> List<ShownGroup> {
-  all_pages(client, box).flat_map(page => page.groups)
-}
-
-pub fn offered_in(client: TestClient, box: Str) -> List<ShownProposal> {
-  all_pages(client, box).flat_map(page => page.offered)
-}
 
 fn lot_names(from: Int, count: Size) -> List<Text> { List.filled_by(count, i => "Lot {from + i}") }
 

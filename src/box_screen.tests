@@ -3,12 +3,13 @@ import calls { Edit }
 import test_tabs { BrowserTab, css }
 import server/scenarios { becomes_true, wait }
 import ../share/finds { Dating, Report }
-import ./box_page { groups_in, offered_in }
-import ./boxes { add_box }
 import ./excavations { table_rows }
-import ./groups { Archive, first_group, jars, report, small_archive }
+import ./groups { Archive, small_archive }
 import ./main { play }
-import ./proposals { all_waiting, archive_with_jars, decide_oldest, redate }
+import ./proposals { archive_with_jars }
+import ./support/records {
+  add_box, all_waiting, decide_oldest, group_named, groups_in, jars, offer, offered_in, report,
+}
 import ./support/users { invited }
 
 with scenarios, test_tabs
@@ -130,7 +131,7 @@ test "Remove doesn't take along a second dating that the curator hasn't seen" {
     Archive { curator, bo, box, .. } = archive_with_jars()
     tab = curator.open_tab("/boxes/{box}")
     tab.click("Remove Jars")
-    _ = redate(bo, box, 1, 50)
+    _ = offer(bo, box, "Jars", 1, 50)
     tab.click("Remove")
     expect offered_in(bo, box).size == 1
   })
@@ -151,7 +152,7 @@ type Event =
 
 fn make_happen(event: Event, archive: Archive) {
   Archive { curator, ann, bo, box, .. } = archive
-  shown = first_group(ann, box)
+  shown = group_named(ann, box, "Jars")
   (id, was) = (shown.summary.id, Report { finds: shown.summary.finds, dating: shown.first.dating })
   match event {
     :explain => {
@@ -161,10 +162,10 @@ fn make_happen(event: Event, archive: Archive) {
     :redate_own => _ = ann.send(Server.groups.correct(id, Edit.of(was, report("Jars", 60, 1, 200))))
     :recount =>
       _ = curator.send(Server.groups.amend(id, Edit.of(was.finds, report("Jars", 6, 1, 1).finds)))
-    :offer | :rival | :third => _ = redate(bo, box, 1, 50)
+    :offer | :rival | :third => _ = offer(bo, box, "Jars", 1, 50)
     :withdraw | :swap_offer => {
       bo.send(Server.proposals.withdraw(all_waiting(bo)[0].question.id))
-      if event is :swap_offer { _ = redate(bo, box, 1, 60) }
+      if event is :swap_offer { _ = offer(bo, box, "Jars", 1, 60) }
     }
     :decline | :accept => decide_oldest(curator, event is :accept)
   }

@@ -1,16 +1,12 @@
 import test_tabs { css }
 import server/scenarios { TestClient, stored_rows }
-import ./excavations { add_excavation, table_rows }
+import ./excavations { table_rows }
 import ./main { play }
 import ./roles { Role }
+import ./support/records { add_box, add_excavation }
 import ./support/users { invited, signed_in }
 
 with scenarios
-
-pub fn add_box(curator: TestClient, excavation_id: Str, label: Str) -> Text {
-  details = BoxDetails { label, contents: "Mixed finds", shelf: "Bay 4" }
-  curator.send(Server.boxes.add(excavation_id, details))
-}
 
 test "a curator adds boxes one after another, edits one and removes it" with test_tabs {
   play(() => {

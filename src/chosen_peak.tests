@@ -3,11 +3,10 @@ import test_tabs { BrowserTab, css }
 import server/scenarios { wait }
 import ../share/finds { Report }
 import ../share/years { between }
-import ./boxes { add_box }
-import ./excavations { add_excavation, table_rows }
-import ./groups { Archive, report, small_archive }
+import ./excavations { table_rows }
+import ./groups { Archive, small_archive }
 import ./main { play }
-import ./proposals { redate }
+import ./support/records { add_box, add_excavation, offer, report }
 
 with scenarios, test_tabs
 
@@ -123,7 +122,7 @@ test "the largest cause and a waiting dating go by all of the chosen half centur
   play(() => {
     in_a = [report("Jars", 120, 1, 150), report("Bowls", 180, 1, 300)]
     (archive, b) = two_boxes(in_a, [report("Tiles", 120, 151, 300)])
-    _ = redate(archive.bo, b, 151, 200)
+    _ = offer(archive.bo, b, "Tiles", 151, 200)
     tab = archive.ann.open_tab("/")
     press(tab, "AD 1–300")
     expect table_rows(tab) == [

@@ -3,9 +3,10 @@ import calls { Edit }
 import test_tabs { css, role }
 import server/scenarios { becomes_true, wait }
 import ./excavations { table_rows }
-import ./groups { Archive, first_group, jars, report }
+import ./groups { Archive }
 import ./main { play }
-import ./proposals { archive_with_jars, decide_oldest, redate }
+import ./proposals { archive_with_jars }
+import ./support/records { decide_oldest, group_named, jars, offer, report }
 
 with scenarios, test_tabs
 
@@ -48,9 +49,9 @@ test "a specialist offers a second dating, and sees what the curator decides" {
 test "a waiting dating is shown against the one in the chart, with both sides' reasons" {
   play(() => {
     Archive { curator, ann, bo, box, .. } = archive_with_jars()
-    _ = redate(bo, box, 1, 50, "Early rims")
+    _ = offer(bo, box, "Jars", 1, 50, "Early rims")
     decide_oldest(curator, true)
-    _ = redate(ann, box, 51, 100, "Late rims")
+    _ = offer(ann, box, "Jars", 51, 100, "Late rims")
     expect curator.open_tab("/datings").texts(css(".dating .note")) == ["Early rims", "Late rims"]
   })
 }
@@ -58,7 +59,7 @@ test "a waiting dating is shown against the one in the chart, with both sides' r
 test "withdrawing a second dating hands the group back to its reporter" {
   play(() => {
     Archive { ann, bo, box, .. } = archive_with_jars()
-    _ = redate(bo, box, 1, 50)
+    _ = offer(bo, box, "Jars", 1, 50)
     (reporter, author) = (ann.open_tab("/boxes/{box}"), bo.open_tab("/datings"))
     expect not reporter.is_visible("Correct Jars") and not reporter.is_visible("Withdraw my dating")
     author.click("Withdraw my dating")
@@ -70,10 +71,10 @@ test "withdrawing a second dating hands the group back to its reporter" {
 test "Accept is stopped once if the group has changed under the curator's eyes" {
   play(() => {
     Archive { curator, bo, box, .. } = archive_with_jars()
-    _ = redate(bo, box, 1, 50)
+    _ = offer(bo, box, "Jars", 1, 50)
     tab = curator.open_tab("/datings")
     recount = Edit.of(jars.finds, report("Jars", 6_000, 1, 300).finds)
-    _ = curator.send(Server.groups.amend(first_group(bo, box).summary.id, recount))
+    _ = curator.send(Server.groups.amend(group_named(bo, box, "Jars").summary.id, recount))
     wait(15s)
     tab.click("Accept bo's dating of Jars")
     expect tab.has_text(css("body"), "has changed since") and tab.count(css(".group")) == 1
@@ -85,7 +86,7 @@ test "Accept is stopped once if the group has changed under the curator's eyes" 
 test "a curator's note is still there after a look at earlier decisions" {
   play(() => {
     Archive { curator, bo, box, .. } = archive_with_jars()
-    _ = redate(bo, box, 1, 50)
+    _ = offer(bo, box, "Jars", 1, 50)
     tab = curator.open_tab("/datings")
     tab.type("Note on bo's dating of Jars", "I've seen the stamp.")
     for label in ["Decided", "Waiting"] {
@@ -105,7 +106,7 @@ test "reasons and notes outlast anything that isn't a Cancel" {
   set_time_limit(2m)
   play(() => {
     Archive { curator, ann, bo, box, .. } = archive_with_jars()
-    _ = redate(bo, box, 1, 50)
+    _ = offer(bo, box, "Jars", 1, 50)
     (person, address, field) = each(
       (copy curator, Text("/datings"), "Note on bo's dating of Jars"),
       (curator, "/boxes/{box}", "Note on bo's dating of Jars"),
@@ -115,8 +116,10 @@ test "reasons and notes outlast anything that isn't a Cancel" {
     tab.type(field, "Stamped by Ateius")
     wait(2s)
     match each(Interruption.all) {
-      :others_work =>
-        _ = (redate(ann, box, 51, 100), ann.send(Server.groups.add(box, report("Lamps", 2, 1, 10))))
+      :others_work => _ = (
+        offer(ann, box, "Jars", 51, 100),
+        ann.send(Server.groups.add(box, report("Lamps", 2, 1, 10))),
+      )
       :reload => tab.reload()
       :other_screen => {
         tab.click(css("nav a", text: "Excavations"))

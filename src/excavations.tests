@@ -1,16 +1,12 @@
 import test_tabs { BrowserTab, css }
 import server/scenarios { TestClient }
-import ./boxes { add_box }
 import ./main { play }
 import ./selection { Selection }
 import ./timeline
+import ./support/records { add_box, add_excavation }
 import ./support/users { invited, signed_in }
 
 with scenarios
-
-pub fn add_excavation(curator: TestClient, name: Str, code: Str, region: Str = "Kent") -> Text {
-  curator.send(Server.excavations.add(ExcavationDetails { name, code, region }))
-}
 
 // Returns each row of the screen's table, with " | " between its cells.
 pub fn table_rows(tab: BrowserTab) -> List<Text> {

@@ -1,15 +1,11 @@
 import tasks
 import server/scenarios { TestClient, kill, start, stored_rows }
-import ../share/amounts { one_object }
 import ../share/years { between }
-import ./box_page { groups_in }
-import ./groups { Archive, jars, report }
+import ./groups { Archive }
 import ./main { play }
 import ./people
 import ./preview { NewFinds, file_of, mill_lane, verdicts }
-import ./proposals { all_waiting, decide_oldest, redate }
-import ./selection { Selection }
-import ./timeline
+import ./support/records { all_waiting, chart, decide_oldest, groups_in, jars, offer, report }
 import ./support/users { id_of, invited }
 
 with scenarios
@@ -43,12 +39,6 @@ pub fn confirm_finds(client: TestClient, text: Str, shown: ShownPreview) {
 
 pub fn import_finds(client: TestClient, text: Str) {
   confirm_finds(client, text, preview_finds(client, text))
-}
-
-// Returns each half century that has any objects, with how many.
-pub fn chart(client: TestClient) -> List<(Int, Int)> {
-  bars = client.send(Server.timeline.show(Selection {}, none)).bars.filter(bar => bar.total > 0)
-  bars.map(bar => (Int(bar.period), bar.total / one_object))
 }
 
 pub const anns_chart: List<(Int, Int)> = [(-1, 25), (0, 325), (1, 300), (2, 300), (3, 300)]
@@ -132,13 +122,13 @@ test "any dating on a group's record is already here, whatever the reason, but n
   play(() => {
     Archive { curator, ann, bo, box, .. } = mill_lane()
     _ = ann.send(Server.groups.add(box, jars))
-    bo.send(Server.proposals.withdraw(redate(bo, box, 1, 5)))
+    bo.send(Server.proposals.withdraw(offer(bo, box, "Jars", 1, 5)))
     for (latest, is_accepted) in [(10, true), (20, true), (30, false)] {
-      _ = redate(bo, box, 1, latest)
+      _ = offer(bo, box, "Jars", 1, latest)
       decide_oldest(curator, is_accepted)
     }
 
-    _ = redate(bo, box, 1, 40)
+    _ = offer(bo, box, "Jars", 1, 40)
     for latest in [300, 10, 20, 30, 40] {
       for reason in ["", "x".repeat(1_001)] {
         expect verdict_on(bo, "ML98,1,JARS,Pottery,60,1,{latest},{reason}") == "2 Already here"
@@ -223,7 +213,7 @@ test "a second dating is stopped if the dates that it showed beside its own have
     Archive { curator, ann, bo, box, .. } = mill_lane()
     import_finds(ann, anns_file)
     shown = preview_finds(bo, bos_file)
-    _ = redate(invited("di", :specialist).0, box, 1, 50)
+    _ = offer(invited("di", :specialist).0, box, "Grey ware", 1, 50)
     is_accepted = each(true, false)
     decide_oldest(curator, is_accepted)
     expect (confirm_finds(bo, bos_file, shown) fails e and e.code == "preview_changed")

@@ -2,10 +2,9 @@ import tasks
 import server/scenarios { TestClient, kill, start }
 import ../share/finds { Material }
 import ../share/years { between }
-import ./box_page { groups_in }
-import ./boxes { add_box }
-import ./excavations { add_excavation }
+import ./boxes
 import ./main { play }
+import ./support/records { add_box, add_excavation, group_named, groups_in, jars, report }
 import ./support/users { invited, signed_in }
 
 with scenarios
@@ -26,23 +25,6 @@ pub fn small_archive() -> Archive {
   }
 }
 
-pub fn report(
-  description: Str,
-  count: Int,
-  earliest: Int,
-  latest: Int,
-  material: Material = :pottery,
-) -> Report {
-  Report {
-    finds: Finds { description, material, count },
-    dating: Dating { range: between(earliest, latest) },
-  }
-}
-
-pub const jars = report("Jars", 60, 1, 300)
-
-pub fn first_group(client: TestClient, box: Str) -> ShownGroup { copy groups_in(client, box)[0] }
-
 test "only a specialist reports finds" {
   play(() => {
     (box, (other, _)) = (small_archive().box, invited("cy", each(:reader, :curator)))
@@ -62,7 +44,7 @@ test "each person is offered just what the server lets them do to a group" {
       else => (invited("rae", :reader).0, (false, false, false))
     }
 
-    seen = first_group(client, box)
+    seen = group_named(client, box, "Jars")
     expect (seen.may_correct, seen.may_amend, seen.may_remove) == expected
     corrects = not (client.send(Server.groups.correct(id, Edit.of(jars, jars))) fails _)
     amends = not (client.send(Server.groups.amend(id, Edit.of(jars.finds, jars.finds))) fails _)
@@ -145,7 +127,7 @@ test "a group is never left without its box" {
     _ = ann.send(Server.groups.add(box, jars))
     expect curator.send(removal) fails e and e.message.contains("still has finds")
 
-    ann.send(Server.groups.remove(Seen.of(first_group(ann, box).record)))
+    ann.send(Server.groups.remove(Seen.of(group_named(ann, box, "Jars").record)))
     curator.send(removal)
     expect ann.send(Server.groups.add(box, jars)) fails e
       and e.message == "That box isn't in the archive."
@@ -156,7 +138,7 @@ test "a screen that's behind can't overwrite or remove a group that has been cor
   play(() => {
     Archive { curator, ann, box, .. } = small_archive()
     id = ann.send(Server.groups.add(box, jars))
-    removal = Server.groups.remove(Seen.of(first_group(curator, box).record))
+    removal = Server.groups.remove(Seen.of(group_named(curator, box, "Jars").record))
     _ = ann.send(Server.groups.correct(id, Edit.of(jars, report("Jars", 61, 1, 300, :glass))))
     recount = Server.groups.amend(id, Edit.of(jars.finds, Finds { ..jars.finds, count: 6 }))
     expect curator.send(recount) fails e and e.code == "changed_elsewhere"

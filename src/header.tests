@@ -4,8 +4,9 @@ import server/scenarios { checkpoint }
 import ./boxes
 import ./groups { Archive }
 import ./main { play }
-import ./proposals { archive_with_jars, decide_oldest, redate }
+import ./proposals { archive_with_jars }
 import ./waiting { backlog }
+import ./support/records { decide_oldest, offer }
 import ./support/users { invited }
 
 with scenarios, test_tabs
@@ -14,7 +15,7 @@ test "a curator's header fits at any width, however long their name is" {
   set_time_limit(5m)
   play(() => {
     Archive { bo, box, .. } = archive_with_jars()
-    _ = redate(bo, box, 1, 50)
+    _ = offer(bo, box, "Jars", 1, 50)
     (ed, _) = invited("ed", :curator, shown_as: each(Text("Ed Marsh"), "W".repeat(100)))
     tab = ed.open_tab("/boxes")
 

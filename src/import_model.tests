@@ -5,14 +5,14 @@ import random
 import server/scenarios { TestClient, stored_rows }
 import ../share/years { DateRange, between }
 import ./box_import { confirm_boxes, preview_boxes }
-import ./box_page { groups_in, offered_in }
 import ./boxes
 import ./excavations
 import ./find_import { confirm_finds, preview_finds, sheet_of }
 import ./groups { Archive }
 import ./main { play }
 import ./preview { ShownPreview, mill_lane, verdicts }
-import ./proposals { all_waiting, Standing }
+import ./proposals { Standing }
+import ./support/records { all_waiting, groups_in, offered_in }
 
 with scenarios
 

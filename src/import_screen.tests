@@ -2,16 +2,14 @@
 import test_tabs { BrowserTab, css }
 import server/scenarios { TestClient, becomes_true, wait }
 import ./box_import { four_boxes, three_slips }
-import ./box_page { groups_in }
 import ./boxes
 import ./excavations { table_rows }
-import ./find_import {
-  anns_cells, anns_chart, anns_file, chart, import_finds, seven_slips, sheet_of,
-}
-import ./groups { Archive, report }
+import ./find_import { anns_cells, anns_chart, anns_file, import_finds, seven_slips, sheet_of }
+import ./groups { Archive }
 import ./main { play }
 import ./people
 import ./preview { mill_lane }
+import ./support/records { chart, groups_in, report }
 import ./support/users { id_of, invited }
 
 with scenarios, test_tabs

@@ -6,9 +6,7 @@ import server/scenarios { TestClient, kill, start }
 import ../share/finds { Dating, Finds, Material, Report }
 import ../share/years { DateRange, Span, between }
 import ./batch { Batch }
-import ./box_page { groups_in, offered_in }
-import ./boxes { add_box }
-import ./excavations { add_excavation }
+import ./excavations
 import ./groups { GroupRecord, GroupSummary }
 import ./main { play }
 import ./people
@@ -17,6 +15,7 @@ import ./roles { Role }
 import ./selection { Selection }
 import ./timeline { Chosen, ShownBar, Totals, VagueBox }
 import ./waiting
+import ./support/records { add_box, add_excavation, groups_in, offered_in }
 import ./support/users { invited, signed_in }
 
 with scenarios

@@ -3,11 +3,11 @@ import calls { Edit, Seen }
 import test_tabs { css, role }
 import server/scenarios { TestClient, wait }
 import ../share/catalog { ExcavationDetails }
-import ./boxes { add_box }
-import ./excavations { add_excavation }
-import ./groups { first_group, report }
+import ./boxes
+import ./excavations
+import ./groups
 import ./main { play }
-import ./proposals { decide_oldest, redate }
+import ./support/records { add_box, add_excavation, decide_oldest, group_named, offer, report }
 import ./support/users { invited, signed_in }
 
 with scenarios, test_tabs
@@ -22,7 +22,7 @@ fn add_digs(curator: TestClient, names_and_codes: [(Text, Text)]) -> List<Dig> {
     id = add_excavation(curator, name, code)
     box = add_box(curator, id, "1")
     _ = ann.send(Server.groups.add(box, report("Jars", 100 - i, 1, 200)))
-    _ = redate(bo, box, 1, 50)
+    _ = offer(bo, box, "Jars", 1, 50)
     digs.push(Dig { id, box })
   }
 
@@ -91,7 +91,7 @@ test "every screen gives the code with a shared name, and with no other" (typed:
       and e.message == "{name} already has that site code."
 
     // Its own screen has the code under the heading.
-    curator.send(Server.groups.remove(Seen.of(first_group(curator, box).record)))
+    curator.send(Server.groups.remove(Seen.of(group_named(curator, box, "Jars").record)))
     curator.send(Server.boxes.remove(Seen.of(curator.send(Server.boxes.one(box)))))
     tab.visit("/excavations/{id}")
     expect tab.title() == name and tab.has_text(css("hgroup"), "D0")

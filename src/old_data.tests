@@ -13,17 +13,16 @@ import ../share/catalog { BoxDetails, ExcavationDetails }
 import ../share/finds { Dating, Finds }
 import ../share/years { between }
 import ./box_import { preview_boxes }
-import ./box_page { groups_in }
 import ./boxes
 import ./excavations
 import ./find_import { preview_finds, sheet_of }
-import ./groups { report }
+import ./groups
 import ./main { play_on }
 import ./people
 import ./preview { verdicts }
-import ./proposals { decide_oldest }
 import ./selection { Selection }
 import ./timeline
+import ./support/records { decide_oldest, groups_in, offer, report }
 import ./support/users { id_of, invited, signed_in }
 
 with scenarios
@@ -58,8 +57,7 @@ test "groups that were saved under one name are charted, and can be changed, but
 
     recount = Edit.of(saved[1].finds, Finds { ..saved[1].finds, count: 25 })
     _ = curator.send(Server.groups.amend(saved[1].id, recount))
-    seen = Seen.of(groups_in(bo, box)[1].summary)
-    _ = bo.send(Server.proposals.offer(seen, Dating { range: between(1, 50), reason: "Rim form" }))
+    _ = offer(bo, box, "Grey  ware", 1, 50)
     decide_oldest(curator, true)
     expect objects_and_groups(bo) == (35, 2)
     expect bo.send(Server.groups.add(box, report("Grey ware", 5, 1, 50))) fails e

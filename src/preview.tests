@@ -3,8 +3,8 @@ import calls { Upload }
 import ../share/catalog { BoxDetails }
 import ../share/sheet_layout { max_bytes }
 import ./boxes
-import ./excavations { add_excavation }
 import ./groups { Archive }
+import ./support/records { add_excavation }
 import ./support/users { invited, signed_in }
 
 // Mill Lane (ML98, East Kent) has one box, "1", of "Pottery" in "Bay 4". It has no finds.

@@ -2,11 +2,12 @@ import calls { Edit }
 import tasks
 import server/scenarios { TestClient }
 import ../share/years { DateRange, between }
-import ./box_page { offered_in }
-import ./groups { Archive, first_group, jars, report, small_archive }
+import ./groups { Archive, small_archive }
 import ./main { play }
 import ./people
-import ./waiting
+import ./support/records {
+  all_waiting, decide_oldest, group_named, jars, offer, offered_in, oldest_question, report,
+}
 import ./support/users { invited }
 
 with scenarios
@@ -18,37 +19,9 @@ pub fn archive_with_jars() -> Archive {
   archive
 }
 
-// Offers a second dating for the box's first group.
-pub fn redate(
-  specialist: TestClient,
-  box: Str,
-  earliest: Int,
-  latest: Int,
-  reason: Str = "Rim form",
-) -> Text {
-  seen = Seen.of(first_group(specialist, box).summary)
-  specialist.send(Server.proposals.offer(seen, Dating { range: between(earliest, latest), reason }))
+fn charted(client: TestClient, box: Str) -> DateRange {
+  group_named(client, box, "Jars").summary.range
 }
-
-// Returns every page of what's waiting.
-pub fn all_waiting(client: TestClient) -> List<ShownProposal> {
-  var found = List<ShownProposal>()
-  for number in 1..=client.send(Server.waiting.page(none, 1)).page_count {
-    found += client.send(Server.waiting.page(none, number)).datings
-  }
-
-  found
-}
-
-pub fn oldest_question(client: TestClient) -> Seen<Question> {
-  Seen.of(all_waiting(client)[0].question)
-}
-
-pub fn decide_oldest(curator: TestClient, is_accepted: Bool, note: Str = "") {
-  curator.send(Server.proposals.decide(oldest_question(curator), is_accepted, note))
-}
-
-fn charted(client: TestClient, box: Str) -> DateRange { first_group(client, box).summary.range }
 
 fn standings(client: TestClient, box: Str) -> List<Standing> {
   offered_in(client, box).map(it => it.standing)
@@ -57,17 +30,17 @@ fn standings(client: TestClient, box: Str) -> List<Standing> {
 test "the dates in use are those that a curator accepted last" {
   play(() => {
     Archive { curator, ann, bo, box, .. } = archive_with_jars()
-    _ = redate(bo, box, 1, 50)
-    _ = redate(ann, box, 51, 100)
+    _ = offer(bo, box, "Jars", 1, 50)
+    _ = offer(ann, box, "Jars", 51, 100)
     expect charted(ann, box) == between(1, 300)
     decide_oldest(curator, true)
     expect charted(ann, box) == between(1, 50) and standings(ann, box) == [:accepted, :waiting]
     decide_oldest(curator, true)
-    _ = redate(bo, box, 1, 10)
+    _ = offer(bo, box, "Jars", 1, 10)
     decide_oldest(curator, false)
     expect charted(ann, box) == between(51, 100)
     expect standings(ann, box) == [:replaced, :accepted, :declined]
-    expect first_group(ann, box).first.dating == jars.dating
+    expect group_named(ann, box, "Jars").first.dating == jars.dating
   })
 }
 
@@ -76,10 +49,10 @@ test "only a specialist offers a second dating, and only a curator decides" {
     Archive { curator, ann, bo, box, .. } = archive_with_jars()
     (reader, _) = invited("rae", :reader)
     for client in [curator, copy reader] {
-      expect redate(client, box, 1, 50) fails e and e.kind is :forbidden
+      expect offer(client, box, "Jars", 1, 50) fails e and e.kind is :forbidden
     }
 
-    _ = redate(bo, box, 1, 50)
+    _ = offer(bo, box, "Jars", 1, 50)
     for client in [ann, bo, reader] {
       expect decide_oldest(client, true) fails e and e.message == "Only a curator can do that."
     }
@@ -90,7 +63,7 @@ test "a specialist who becomes a curator can't accept their own dating" {
   play(() => {
     Archive { curator, box, .. } = archive_with_jars()
     (cy, cy_id) = invited("cy", :specialist)
-    _ = redate(cy, box, 1, 50)
+    _ = offer(cy, box, "Jars", 1, 50)
     curator.send(Server.people.set_role(cy_id, :curator))
     expect decide_oldest(cy, true) fails e and e.message.contains("Another curator")
   })
@@ -99,24 +72,25 @@ test "a specialist who becomes a curator can't accept their own dating" {
 test "a second dating needs new dates, a reason, and no other of its author's waiting" {
   play(() => {
     Archive { ann, bo, box, .. } = archive_with_jars()
-    expect redate(ann, box, 1, 50) fails e and e.message.contains("correct it yourself")
-    expect redate(bo, box, 1, 300) fails e and e.message == "The chart already uses those dates."
-    expect redate(bo, box, 1, 50, " ") fails e and e.message.contains("Give your reasons")
-    expect redate(bo, box, 1, 3000) fails e and e.message.contains("hasn't come yet")
-    _ = redate(bo, box, 1, 50)
-    expect redate(bo, box, 1, 60) fails e and e.message.contains("already have")
+    expect offer(ann, box, "Jars", 1, 50) fails e and e.message.contains("correct it yourself")
+    expect offer(bo, box, "Jars", 1, 300) fails e
+      and e.message == "The chart already uses those dates."
+    expect offer(bo, box, "Jars", 1, 50, " ") fails e and e.message.contains("Give your reasons")
+    expect offer(bo, box, "Jars", 1, 3000) fails e and e.message.contains("hasn't come yet")
+    _ = offer(bo, box, "Jars", 1, 50)
+    expect offer(bo, box, "Jars", 1, 60) fails e and e.message.contains("already have")
   })
 }
 
 test "a reporter can't get round a second dating by correcting or removing the group" {
   play(() => {
     Archive { curator, ann, bo, box, .. } = archive_with_jars()
-    _ = redate(bo, box, 1, 50)
+    _ = offer(bo, box, "Jars", 1, 50)
     if each(none, some(true), some(false)) is some(is_accepted) {
       decide_oldest(curator, is_accepted)
     }
 
-    seen = first_group(ann, box).record
+    seen = group_named(ann, box, "Jars").record
     correction = Server.groups.correct(seen.summary.id, Edit.of(jars, report("Jars", 1, 200, 300)))
     expect ann.send(correction) fails e and e.message.contains("has a second dating")
     expect ann.send(Server.groups.remove(Seen.of(seen))) fails e and e.kind is :forbidden
@@ -129,7 +103,7 @@ test "a reporter can't get round a second dating by correcting or removing the g
 test "only its author withdraws a second dating, and a decision is final" {
   play(() => {
     Archive { curator, ann, bo, box, .. } = archive_with_jars()
-    withdrawal = Server.proposals.withdraw(redate(bo, box, 1, 50))
+    withdrawal = Server.proposals.withdraw(offer(bo, box, "Jars", 1, 50))
     too_late = Server.proposals.decide(oldest_question(curator), true, "")
     for other in [ann, copy curator] {
       expect other.send(withdrawal) fails e and e.kind is :forbidden
@@ -138,7 +112,7 @@ test "only its author withdraws a second dating, and a decision is final" {
     bo.send(withdrawal)
     expect curator.send(too_late) fails e and e.message.contains("withdrawn")
 
-    id = redate(bo, box, 1, 60)
+    id = offer(bo, box, "Jars", 1, 60)
     second_thoughts = Server.proposals.decide(oldest_question(curator), true, "")
     decide_oldest(curator, false)
     expect curator.send(second_thoughts) fails e and e.message.contains("already been decided")
@@ -150,7 +124,7 @@ test "only its author withdraws a second dating, and a decision is final" {
 test "a group that has changed since a specialist saw it isn't redated" {
   play(() => {
     Archive { ann, bo, box, .. } = archive_with_jars()
-    seen = first_group(bo, box).summary
+    seen = group_named(bo, box, "Jars").summary
     _ = ann.send(Server.groups.correct(seen.id, Edit.of(jars, report("Lamps", 60, 1, 300))))
     dating = Dating { range: between(1, 50), reason: "Rim form" }
     expect bo.send(Server.proposals.offer(Seen.of(seen), dating)) fails e
@@ -162,7 +136,7 @@ test "two curators accept rival datings at once, and only one goes through" {
   play(() => {
     Archive { curator, ann, bo, box, .. } = archive_with_jars()
     curators = [curator, invited("cy", :curator).0]
-    _ = (redate(bo, box, 1, 50), redate(ann, box, 51, 100))
+    _ = (offer(bo, box, "Jars", 1, 50), offer(ann, box, "Jars", 51, 100))
     rivals = all_waiting(ann)
     simulate(only: [], () => {
       replies = tasks.map_index(2, i => {
@@ -179,7 +153,7 @@ test "two curators accept rival datings at once, and only one goes through" {
 test "an acceptance is saved whole or not at all, even if the server crashes" {
   play(() => {
     Archive { curator, bo, box, .. } = archive_with_jars()
-    _ = redate(bo, box, 1, 50)
+    _ = offer(bo, box, "Jars", 1, 50)
     acceptance = Server.proposals.decide(oldest_question(curator), true, "")
     _ = simulate(() => curator.post_call(acceptance))
     is_accepted = standings(bo, box) == [:accepted]

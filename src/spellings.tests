@@ -4,13 +4,13 @@ import random
 import test_tabs { css }
 import server/scenarios { wait }
 import ../share/catalog { BoxDetails, ExcavationDetails }
-import ./boxes { add_box }
-import ./excavations { add_excavation }
-import ./groups { Archive, jars, report, small_archive }
+import ./boxes
+import ./excavations
+import ./groups { Archive, small_archive }
 import ./main { play }
-import ./proposals { decide_oldest, redate }
 import ./selection { Selection }
 import ./timeline
+import ./support/records { add_box, add_excavation, decide_oldest, jars, offer, report }
 
 with scenarios, test_tabs
 
@@ -164,7 +164,7 @@ test "a table's search finds a text however either was typed" (seed: u32) {
       ["old quay", "oq 91", "west sussex", "xy 7", "grey ware"].map(it => mistyped(edit dice, it))
     box = add_box(curator, add_excavation(curator, texts[0], texts[1], texts[2]), texts[3])
     _ = ann.send(Server.groups.add(box, report(texts[4], 1, 1, 50)))
-    _ = redate(bo, box, 1, 10)
+    _ = offer(bo, box, texts[4], 1, 10)
     decide_oldest(curator, true)
 
     for (address, words) in [

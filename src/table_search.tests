@@ -1,12 +1,12 @@
 // Scenes in which someone searches a table.
 import test_tabs { BrowserTab, css }
 import server/scenarios { wait }
-import ./boxes { add_box }
-import ./excavations { add_excavation, table_rows }
-import ./groups { report }
+import ./boxes
+import ./excavations { table_rows }
+import ./groups
 import ./main { play }
-import ./proposals { decide_oldest }
 import ./waiting { backlog }
+import ./support/records { add_box, add_excavation, decide_oldest, report }
 
 with scenarios, test_tabs
 

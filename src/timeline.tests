@@ -3,13 +3,11 @@ import server/scenarios { TestClient }
 import ../share/catalog { ExcavationDetails }
 import ../share/finds { Count, Dating, Finds }
 import ../share/years { between }
-import ./box_page { groups_in }
-import ./boxes { add_box }
-import ./excavations { add_excavation }
-import ./groups { Archive, report, small_archive }
+import ./groups { Archive, small_archive }
 import ./main { play }
-import ./proposals { archive_with_jars, decide_oldest, redate }
+import ./proposals { archive_with_jars }
 import ./state { Excavation, Group, SignedDating, StoredBox }
+import ./support/records { add_box, add_excavation, decide_oldest, offer, report }
 
 with scenarios
 
@@ -98,9 +96,8 @@ test "the largest cause puts the most into the chosen half century, whatever its
 test "a dating is flagged as waiting only if its group blurs the chosen half century" {
   play(() => {
     Archive { bo, box, .. } = mixed_box()
-    (position, is_flagged) = each((0, true), (1, true), (2, false), (3, false))
-    seen = Seen.of(groups_in(bo, box)[position].summary)
-    _ = bo.send(Server.proposals.offer(seen, Dating { range: between(1, 10), reason: "Stamp" }))
+    (name, is_flagged) = each(("Jars", true), ("Tiles", true), ("Coins", false), ("Lamps", false))
+    _ = offer(bo, box, name, 1, 10)
     expect vaguest_box(bo, 0).has_waiting == is_flagged
   })
 }
@@ -108,11 +105,11 @@ test "a dating is flagged as waiting only if its group blurs the chosen half cen
 test "a second dating moves the chart only once it's accepted, and the total stays" {
   play(() => {
     Archive { curator, bo, box, .. } = archive_with_jars()
-    _ = redate(bo, box, -10, 20)
+    _ = offer(bo, box, "Jars", -10, 20)
     expect heights(bo) == [10, 10, 10, 10, 10, 10]
     decide_oldest(curator, false)
     expect heights(bo) == [10, 10, 10, 10, 10, 10]
-    _ = redate(bo, box, -10, 20)
+    _ = offer(bo, box, "Jars", -10, 20)
     decide_oldest(curator, true)
     expect heights(bo) == [20, 40]
   })
@@ -121,7 +118,7 @@ test "a second dating moves the chart only once it's accepted, and the total sta
 test "an accepted dating is charted even if it's wider than the first, and under any filter" {
   play(() => {
     Archive { curator, bo, dig, box, .. } = archive_with_jars()
-    _ = redate(bo, box, -100, 400)
+    _ = offer(bo, box, "Jars", -100, 400)
     decide_oldest(curator, true)
     for wanted in [
       Selection {},

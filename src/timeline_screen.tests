@@ -2,12 +2,11 @@
 import calls { Seen }
 import test_tabs { BrowserTab, css }
 import server/scenarios { becomes_true, wait }
-import ./boxes { add_box }
-import ./excavations { add_excavation, table_rows }
-import ./groups { Archive, report, small_archive }
+import ./excavations { table_rows }
+import ./groups { Archive, small_archive }
 import ./main { play }
-import ./proposals { decide_oldest, redate }
 import ./timeline { worked_archive }
+import ./support/records { add_box, add_excavation, decide_oldest, offer, report }
 import ./support/users { invited }
 
 with scenarios, test_tabs
@@ -88,13 +87,13 @@ test "an open chart flags a waiting dating, and moves once that's accepted" {
   play(() => {
     Archive { curator, ann, bo, box, .. } = worked_archive()
     tab = ann.open_tab("/")
-    _ = redate(bo, box, 251, 300)
+    _ = offer(bo, box, "Jars", 251, 300)
     expect becomes_true(15s, () => tab.is_visible("Dating waiting"))
     expect headlines(tab).starts_with("AD 101–150 / 64.0")
     decide_oldest(curator, false)
     expect becomes_true(15s, () => not tab.is_visible("Dating waiting"))
 
-    _ = redate(bo, box, 251, 300)
+    _ = offer(bo, box, "Jars", 251, 300)
     decide_oldest(curator, true)
     expect becomes_true(15s, () => headlines(tab).starts_with("AD 251–300 / 62.0"))
     expect headlines(tab).contains("256 / in 6 groups / 47%")

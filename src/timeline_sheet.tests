@@ -1,8 +1,9 @@
 import test_tabs { css }
 import server/scenarios { anonymous }
-import ./groups { Archive, report, small_archive }
+import ./groups { Archive, small_archive }
 import ./main { play }
 import ./timeline { worked_archive }
+import ./support/records { report }
 
 test "the sheet has the chart that's on the screen, unrounded" with scenarios, test_tabs {
   play(() => {

@@ -1,14 +1,12 @@
 import calls { Seen }
 import test_tabs { BrowserTab, css }
 import server/scenarios { TestClient, checkpoint, wait }
-import ../share/finds { Dating }
-import ../share/years { between }
-import ./box_page { groups_in }
 import ./find_import { import_finds, sheet_of }
-import ./groups { Archive, report }
+import ./groups { Archive }
 import ./main { play }
 import ./people
 import ./preview { mill_lane }
+import ./support/records { offer, report }
 import ./support/users { id_of, invited }
 
 with scenarios, test_tabs
@@ -40,17 +38,6 @@ pub fn backlog() -> Backlog {
   _ = offer(bo, box, "Samian", 1, 50)
   _ = offer(di, box, "Grey ware", 101, 150)
   Backlog { cy: invited("cy", :curator).0, ann, bo, di, bo_id: id_of(curator, "bo"), di_id, box }
-}
-
-pub fn group_named(client: TestClient, box: Str, name: Str) -> groups.GroupSummary {
-  listed = groups_in(client, box)
-  copy (listed.first_where(it => it.summary.finds.description == name)
-    else panic("no such group")).summary
-}
-
-pub fn offer(author: TestClient, box: Str, name: Str, earliest: Int, latest: Int) -> Text {
-  dating = Dating { range: between(earliest, latest), reason: "Rim forms" }
-  author.send(Server.proposals.offer(Seen.of(group_named(author, box, name)), dating))
 }
 
 // A sheet with a group of 3 objects for each number.
