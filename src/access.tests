@@ -4,14 +4,13 @@ import server/request_search
 import server/scenarios { TestClient, anonymous }
 import server/two_worlds
 import ../share/catalog { BoxDetails }
-import ./box_import { import_boxes }
 import ./boxes
 import ./excavations
-import ./find_import { import_finds, sheet_of }
 import ./groups
 import ./main { play }
 import ./people
 import ./proposals
+import ./support/imports { import_boxes, import_finds, sheet_of }
 import ./support/records {
   add_box, add_excavation, decide_all, decide_oldest, group_named, offer, report,
 }
@@ -126,10 +125,10 @@ fn add_records(name: Str, curator: TestClient, specialist: TestClient) {
   dig = add_excavation(curator, "Dig of {name}", name)
   box = add_box(curator, dig, name)
   described: Text = "Jars of {name}"
-  (jars, recounted) = (report(described, 60, 1, 300), report(described, 61, 1, 300))
-  group = specialist.send(Server.groups.add(box, jars))
-  _ = specialist.send(Server.groups.correct(group, Edit.of(jars, recounted)))
-  _ = curator.send(Server.groups.amend(group, Edit.of(recounted.finds, jars.finds)))
+  (reported, recounted) = (report(described, 60, 1, 300), report(described, 61, 1, 300))
+  group = specialist.send(Server.groups.add(box, reported))
+  _ = specialist.send(Server.groups.correct(group, Edit.of(reported, recounted)))
+  _ = curator.send(Server.groups.amend(group, Edit.of(recounted.finds, reported.finds)))
   (second, second_id) = invited("second-{name}", :specialist)
   _ = offer(second, box, described, 1, 60)
   _ = decide_all(curator, second_id, true)
@@ -139,7 +138,7 @@ fn add_records(name: Str, curator: TestClient, specialist: TestClient) {
   _ = offer(specialist, box, described, 1, 100)
 
   spare_box = add_box(curator, dig, "spare-{name}")
-  _ = specialist.send(Server.groups.add(spare_box, jars))
+  _ = specialist.send(Server.groups.add(spare_box, reported))
   specialist.send(
     Server.groups.remove(Seen.of(group_named(specialist, spare_box, described).record))
   )

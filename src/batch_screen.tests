@@ -3,12 +3,13 @@ import random
 import test_tabs { BrowserTab, css }
 import server/scenarios { TestClient, becomes_true, wait }
 import ./batch { Meanwhile, bos_chart, first_chart, make_happen, standings }
-import ./find_import { import_finds }
 import ./main { play }
 import ./people
 import ./proposals { Standing }
-import ./waiting { archive_with_lots, backlog, choices, lots, titles }
+import ./waiting { archive_with_lots, backlog }
+import ./support/imports { import_finds, lots }
 import ./support/records { chart, decide_all, offer }
+import ./support/screens { author_choices, titles }
 import ./support/users { invited }
 
 with scenarios, test_tabs
@@ -47,7 +48,7 @@ test "a curator accepts all of Bo's, whatever has become of him, and then all of
     tab.type(note_field, "Rim forms agree")
     tab.click("Accept 2 datings")
     expect tab.is_visible("Accepted 2 datings by bo.") and chart(world.ann) == bos_chart
-    expect choices(tab) == ["Everyone (1)", "di (1)"] and titles(tab) == ["Grey ware"]
+    expect author_choices(tab) == ["Everyone (1)", "di (1)"] and titles(tab) == ["Grey ware"]
     bench = world.ann.open_tab("/boxes/{world.box}")
     expect bench.texts(css(".decision"))
       == ["Accepted by cy: Rim forms agree", "Accepted by cy: Rim forms agree"]

@@ -4,41 +4,14 @@ import server/scenarios { TestClient, stored_rows }
 import ../share/catalog { BoxDetails, ExcavationDetails }
 import ./groups { Archive }
 import ./main { play }
-import ./preview { file_of, mill_lane, verdicts }
+import ./preview { mill_lane }
+import ./support/imports {
+  confirm_boxes, file_of, four_boxes, import_boxes, preview_boxes, three_slips, verdicts,
+}
 import ./support/records { add_box, add_excavation }
 import ./support/users { invited }
 
 with scenarios
-
-pub const four_boxes = """
-  Site code,Box,Contents,Shelf,Excavation,Region,Weight
-  ML98,1,,Bay 9,,,4
-  ml98,2,"Coins, nails",Bay 9,,east  kent,1
-  ,,,,,,
-  Q1,1,Tile,Bay 2,Quay,Essex,9
-  Q1,01,Tile,Bay 2,,,7
-  """
-
-pub const three_slips = """
-  Site code,Box,Excavation,Region
-  ZZ9,1,,Essex
-  ML98,3,,Essex
-  ML98,A 1,,
-  ML98,a  1,,
-  ML98,4,,
-  """
-
-pub fn preview_boxes(client: TestClient, text: Str) -> ShownPreview {
-  client.send(Server.box_import.preview(file_of(text)))
-}
-
-pub fn confirm_boxes(client: TestClient, text: Str, shown: ShownPreview) {
-  client.send(Server.box_import.confirm(file_of(text), shown.fingerprint))
-}
-
-pub fn import_boxes(client: TestClient, text: Str) {
-  confirm_boxes(client, text, preview_boxes(client, text))
-}
 
 fn listed(client: TestClient) -> List<Text> {
   client.send(Server.boxes.list(none))

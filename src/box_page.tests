@@ -4,11 +4,12 @@ import test_tabs { BrowserTab, css, in_row }
 import server/scenarios
 import server/scenarios { TestClient, becomes_true, wait }
 import ../share/years { between }
-import ./find_import { import_finds }
 import ./groups { Archive }
 import ./main { play }
-import ./waiting { archive_with_lots, backlog, lots, titles }
+import ./waiting { archive_with_lots, backlog }
+import ./support/imports { import_finds, lots }
 import ./support/records { add_box, all_pages, decide_all, groups_in, jars, offer }
+import ./support/screens { fill_report, titles }
 import ./support/users { id_of, invited }
 
 with scenarios, test_tabs
@@ -132,27 +133,21 @@ test "an old link finds its group wherever it has moved to, or opens the box if 
   })
 }
 
-fn report_by_form(tab: BrowserTab, description: Str) {
-  tab.type("Description", description)
-  tab.type("Count", "5")
-  tab.type("Earliest date", "1")
-  tab.type("Latest date", "50")
-  tab.click("Add to the box")
-}
-
 test "reporting a group shows the page that has it, and the form is ready for the next" {
   set_time_limit(2m)
   play(() => {
     Archive { ann, box, .. } = archive_with_lots(99)
     tab = ann.open_tab("/boxes/{box}")
     if each(false, true) { tab.set_network(:lost_reply(1)) }
-    report_by_form(tab, "Nails")
+    fill_report(tab, "Nails", "5", "1", "50")
+    tab.click("Add to the box")
     expect becomes_true(1m, () => titles(tab) == lot_names(50, 49) + ["Nails"])
     expect tab.address() == "/boxes/{box}?page=2"
     expect tab.value("Description") == "" and tab.is_focused("Description")
 
     wait(1s)
-    report_by_form(tab, "Pins")
+    fill_report(tab, "Pins", "5", "1", "50")
+    tab.click("Add to the box")
     expect titles(tab) == ["Pins"] and tab.address() == "/boxes/{box}?page=3"
     wait(1s)
     tab.click("Previous page")
@@ -190,7 +185,8 @@ test "a box of 10,003 groups has 201 pages, on which they can be corrected and r
     expect tab.has_text(css(".headlines"), "30,551")
 
     bench = world.ann.open_tab("/boxes/{world.box}")
-    report_by_form(bench, "Nails")
+    fill_report(bench, "Nails", "5", "1", "50")
+    bench.click("Add to the box")
     expect titles(bench) == lot_names(9_998, 3) + ["Nails"]
     expect bench.address() == "/boxes/{world.box}?page=201"
   })

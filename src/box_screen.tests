@@ -3,29 +3,22 @@ import calls { Edit }
 import test_tabs { BrowserTab, css }
 import server/scenarios { becomes_true, wait }
 import ../share/finds { Dating, Report }
-import ./excavations { table_rows }
 import ./groups { Archive, small_archive }
 import ./main { play }
 import ./proposals { archive_with_jars }
 import ./support/records {
   add_box, all_waiting, decide_oldest, group_named, groups_in, jars, offer, offered_in, report,
 }
+import ./support/screens { fill_report, table_rows }
 import ./support/users { invited }
 
 with scenarios, test_tabs
-
-fn fill_report(tab: BrowserTab, count: Str, earliest: Str, latest: Str) {
-  tab.type("Description", "Amphorae")
-  tab.type("Count", count)
-  tab.type("Earliest date", earliest)
-  tab.type("Latest date", latest)
-}
 
 test "a specialist reports a group, corrects it and removes it" {
   play(() => {
     Archive { ann, box, .. } = small_archive()
     tab = ann.open_tab("/boxes/{box}")
-    fill_report(tab, "1200", "25 bc", "25")
+    fill_report(tab, "Amphorae", "1200", "25 bc", "25")
     expect tab.is_visible("25 BC–AD 25 is 50 years, as there's no year zero.")
     tab.click("Add to the box")
     expect tab.texts(css(".group hgroup p")) == ["1,200 objects · Pottery"]
@@ -52,7 +45,7 @@ test "a year that's pasted from a book is saved, and shown as any other" {
   play(() => {
     Archive { ann, box, .. } = small_archive()
     tab = ann.open_tab("/boxes/{box}")
-    fill_report(tab, "5", "2,500\u{a0}BC", "120 C.E.")
+    fill_report(tab, "Amphorae", "5", "2,500\u{a0}BC", "120 C.E.")
     tab.click("Add to the box")
     expect tab.texts(css(".range strong")) == ["2500 BC–AD 120"]
   })
@@ -68,7 +61,7 @@ test "each mistake in a report is explained, and what was typed stays" {
       ("5", "50 BC", "100 BC", "The latest date can't be before the earliest."),
       ("5", "2500", "4000", "That year hasn't come yet. Did you mean BC?"),
     ] {
-      fill_report(tab, count, earliest, latest)
+      fill_report(tab, "Amphorae", count, earliest, latest)
       tab.click("Add to the box")
       expect tab.has_text(css(".field-error"), message) and tab.value("Latest date") == latest
     }
@@ -82,7 +75,7 @@ test "a report is saved once whatever the network does, and others see it arrive
     Archive { curator, ann, box, .. } = small_archive()
     (tab, watcher) = (ann.open_tab("/boxes/{box}"), curator.open_tab("/boxes/{box}"))
     expect not watcher.is_visible("Add to the box")
-    fill_report(tab, "5", "1", "50")
+    fill_report(tab, "Amphorae", "5", "1", "50")
     tab.set_network(each(:lost_request(1), :lost_reply(1), :repeat(5s)))
     tab.click("Add to the box")
     wait(45s)

@@ -1,9 +1,9 @@
 import test_tabs { css }
 import server/scenarios { TestClient, stored_rows }
-import ./excavations { table_rows }
 import ./main { play }
 import ./roles { Role }
 import ./support/records { add_box, add_excavation }
+import ./support/screens { table_rows }
 import ./support/users { invited, signed_in }
 
 with scenarios

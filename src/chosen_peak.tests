@@ -3,10 +3,10 @@ import test_tabs { BrowserTab, css }
 import server/scenarios { wait }
 import ../share/finds { Report }
 import ../share/years { between }
-import ./excavations { table_rows }
 import ./groups { Archive, small_archive }
 import ./main { play }
 import ./support/records { add_box, add_excavation, offer, report }
+import ./support/screens { table_rows }
 
 with scenarios, test_tabs
 

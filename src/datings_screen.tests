@@ -2,11 +2,11 @@
 import calls { Edit }
 import test_tabs { css, role }
 import server/scenarios { becomes_true, wait }
-import ./excavations { table_rows }
 import ./groups { Archive }
 import ./main { play }
 import ./proposals { archive_with_jars }
 import ./support/records { decide_oldest, group_named, jars, offer, report }
+import ./support/screens { table_rows }
 
 with scenarios, test_tabs
 

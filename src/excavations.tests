@@ -4,16 +4,10 @@ import ./main { play }
 import ./selection { Selection }
 import ./timeline
 import ./support/records { add_box, add_excavation }
+import ./support/screens { table_rows }
 import ./support/users { invited, signed_in }
 
 with scenarios
-
-// Returns each row of the screen's table, with " | " between its cells.
-pub fn table_rows(tab: BrowserTab) -> List<Text> {
-  List.filled_by(tab.count(css("tbody tr")), i => {
-    tab.texts(css("tbody tr:nth-child({i + 1}) > *")).join(" | ")
-  })
-}
 
 test "only a curator lists an excavation" {
   play(() => {

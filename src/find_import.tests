@@ -4,44 +4,15 @@ import ../share/years { between }
 import ./groups { Archive }
 import ./main { play }
 import ./people
-import ./preview { NewFinds, file_of, mill_lane, verdicts }
+import ./preview { NewFinds, mill_lane }
+import ./support/imports {
+  anns_cells, anns_chart, anns_file, confirm_finds, file_of, import_finds, preview_finds,
+  seven_slips, sheet_of, verdicts,
+}
 import ./support/records { all_waiting, chart, decide_oldest, groups_in, jars, offer, report }
 import ./support/users { id_of, invited }
 
 with scenarios
-
-pub const anns_file = "\u{feff}BOX;Site code;Description;Material;Count;Earliest;Latest\r\n1;ML98;Grey ware;pottery;1200;AD 1;200\r\n1;ML98;\"Denarii; worn\";Coins;50;-25;AD 25\r\n"
-
-pub const anns_cells = "BOX\tSite code\tDescription\tMaterial\tCount\tEarliest\tLatest\n1\tML98\tGrey ware\tpottery\t1,200\tAD 1\t200\n1\tML98\tDenarii; worn\tCoins\t50\t-25\tAD 25"
-
-pub fn sheet_of(rows: [Text]) -> Text {
-  "Site code,Box,Description,Material,Count,Earliest,Latest,Reason\n{rows.join("\n")}"
-}
-
-pub const seven_slips = sheet_of([
-  "ML98,1,Jars,Pottery,5,1,50,\"Rim\nforms\"",
-  "ML98,8,Bowls,Pottery,5,1,50,",
-  "ML98,1,Pegs,Wood,5,1,50,",
-  "ML98,1,Cups,Pottery,0,1,50,",
-  "ML98,1,Lamps,Pottery,5,0,50,",
-  "ML98,1,Lids,Pottery,5,AD 200,AD 100,",
-  "ML98,1,Flasks,Pottery,5,1,2999,",
-  "ML98,1, ,Pottery,5,1,50,",
-])
-
-pub fn preview_finds(client: TestClient, text: Str) -> ShownPreview {
-  client.send(Server.find_import.preview(file_of(text)))
-}
-
-pub fn confirm_finds(client: TestClient, text: Str, shown: ShownPreview) {
-  client.send(Server.find_import.confirm(file_of(text), shown.fingerprint))
-}
-
-pub fn import_finds(client: TestClient, text: Str) {
-  confirm_finds(client, text, preview_finds(client, text))
-}
-
-pub const anns_chart: List<(Int, Int)> = [(-1, 25), (0, 325), (1, 300), (2, 300), (3, 300)]
 
 fn verdict_on(client: TestClient, row: Str) -> Text {
   verdicts(preview_finds(client, sheet_of([row]))).join("")

@@ -4,14 +4,15 @@ import calls { Seen }
 import random
 import server/scenarios { TestClient, stored_rows }
 import ../share/years { DateRange, between }
-import ./box_import { confirm_boxes, preview_boxes }
 import ./boxes
 import ./excavations
-import ./find_import { confirm_finds, preview_finds, sheet_of }
 import ./groups { Archive }
 import ./main { play }
-import ./preview { ShownPreview, mill_lane, verdicts }
+import ./preview { ShownPreview, mill_lane }
 import ./proposals { Standing }
+import ./support/imports {
+  confirm_boxes, confirm_finds, preview_boxes, preview_finds, sheet_of, verdicts,
+}
 import ./support/records { all_waiting, groups_in, offered_in }
 
 with scenarios

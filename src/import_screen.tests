@@ -1,15 +1,16 @@
 // Scenes on the screen that imports a sheet.
 import test_tabs { BrowserTab, css }
 import server/scenarios { TestClient, becomes_true, wait }
-import ./box_import { four_boxes, three_slips }
 import ./boxes
-import ./excavations { table_rows }
-import ./find_import { anns_cells, anns_chart, anns_file, import_finds, seven_slips, sheet_of }
 import ./groups { Archive }
 import ./main { play }
 import ./people
 import ./preview { mill_lane }
+import ./support/imports {
+  anns_cells, anns_chart, anns_file, four_boxes, import_finds, seven_slips, sheet_of, three_slips,
+}
 import ./support/records { chart, groups_in, report }
+import ./support/screens { table_rows }
 import ./support/users { id_of, invited }
 
 with scenarios, test_tabs

@@ -12,16 +12,14 @@ import ../share/amounts { one_object }
 import ../share/catalog { BoxDetails, ExcavationDetails }
 import ../share/finds { Dating, Finds }
 import ../share/years { between }
-import ./box_import { preview_boxes }
 import ./boxes
 import ./excavations
-import ./find_import { preview_finds, sheet_of }
 import ./groups
 import ./main { play_on }
 import ./people
-import ./preview { verdicts }
 import ./selection { Selection }
 import ./timeline
+import ./support/imports { preview_boxes, preview_finds, sheet_of, verdicts }
 import ./support/records { decide_oldest, groups_in, offer, report }
 import ./support/users { id_of, invited, signed_in }
 

@@ -1,12 +1,10 @@
 // A screen that draws something for each imported row freezes a tab once there are thousands.
 import test_tabs { css }
 import server/scenarios
-import ./box_import { import_boxes }
-import ./find_import { import_finds, sheet_of }
 import ./groups { Archive }
 import ./main { play }
 import ./preview { mill_lane }
-import ./waiting { lots }
+import ./support/imports { import_boxes, import_finds, lots, sheet_of }
 import ./support/records { decide_all }
 import ./support/users { id_of }
 

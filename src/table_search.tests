@@ -2,11 +2,11 @@
 import test_tabs { BrowserTab, css }
 import server/scenarios { wait }
 import ./boxes
-import ./excavations { table_rows }
 import ./groups
 import ./main { play }
 import ./waiting { backlog }
 import ./support/records { add_box, add_excavation, decide_oldest, report }
+import ./support/screens { table_rows }
 
 with scenarios, test_tabs
 

@@ -2,11 +2,12 @@
 import calls { Seen }
 import test_tabs { BrowserTab, css }
 import server/scenarios { becomes_true, wait }
-import ./excavations { table_rows }
+import ./excavations
 import ./groups { Archive, small_archive }
 import ./main { play }
 import ./timeline { worked_archive }
 import ./support/records { add_box, add_excavation, decide_oldest, offer, report }
+import ./support/screens { table_rows }
 import ./support/users { invited }
 
 with scenarios, test_tabs

@@ -1,12 +1,13 @@
 import calls { Seen }
 import test_tabs { BrowserTab, css }
 import server/scenarios { TestClient, checkpoint, wait }
-import ./find_import { import_finds, sheet_of }
 import ./groups { Archive }
 import ./main { play }
 import ./people
 import ./preview { mill_lane }
+import ./support/imports { import_finds, lots }
 import ./support/records { offer, report }
+import ./support/screens { author_choices, titles }
 import ./support/users { id_of, invited }
 
 with scenarios, test_tabs
@@ -40,11 +41,6 @@ pub fn backlog() -> Backlog {
   Backlog { cy: invited("cy", :curator).0, ann, bo, di, bo_id: id_of(curator, "bo"), di_id, box }
 }
 
-// A sheet with a group of 3 objects for each number.
-pub fn lots(numbers: [Int], dates: Str) -> Text {
-  sheet_of(numbers.map(n => "ML98,1,Lot {n},Pottery,3,{dates},Rim forms"))
-}
-
 // Ann has reported the lots below `count`, and Bo has redated them all, from the highest down.
 pub fn archive_with_lots(count: Size) -> Archive {
   (archive, numbers) = (mill_lane(), List.filled_by(count, n => Int(n)))
@@ -52,10 +48,6 @@ pub fn archive_with_lots(count: Size) -> Archive {
   import_finds(archive.bo, lots(numbers.reversed(), "51,100"))
   archive
 }
-
-pub fn titles(tab: BrowserTab) -> List<Text> { tab.texts(css(".group h2")) }
-
-pub fn choices(tab: BrowserTab) -> List<Text> { tab.texts(css("select option")) }
 
 fn counting_down(from: Int, count: Size) -> List<Text> {
   List.filled_by(count, i => "Lot {from - i}")
@@ -139,7 +131,7 @@ test "anyone can narrow Waiting to one author, whatever has become of that autho
     }
 
     tab = viewer.open_tab("/datings")
-    expect choices(tab) == ["Everyone (3)", "bo (2)", "di (1)"]
+    expect author_choices(tab) == ["Everyone (3)", "bo (2)", "di (1)"]
     tab.type("Author", "bo (2)")
     expect titles(tab) == ["Grey ware", "Samian"]
     tab.type("Author", "di (1)")
@@ -157,7 +149,7 @@ test "two authors who share a name are listed apart" {
     (namesake, _) = invited("other-bo", :specialist, shown_as: spelling)
     _ = offer(namesake, box, "Denarii", 1, 25)
     tab = ann.open_tab("/datings")
-    expect choices(tab) == ["Everyone (4)", "bo #1 (2)", "{spelling} #2 (1)", "di (1)"]
+    expect author_choices(tab) == ["Everyone (4)", "bo #1 (2)", "{spelling} #2 (1)", "di (1)"]
     tab.type("Author", "{spelling} #2 (1)")
     expect titles(tab) == ["Denarii"]
   })
@@ -182,6 +174,7 @@ test "a link to an author who has nothing waiting says so, and shows nobody else
     Backlog { cy, ann, .. } = backlog()
     tab = ann.open_tab("/datings?author={each(id_of(cy, "ann"), "nobody")}")
     expect titles(tab).is_empty() and tab.is_visible("That author has nothing waiting.")
-    expect choices(tab) == ["Everyone (3)", "bo (2)", "di (1)", "Someone who has none waiting"]
+    expect author_choices(tab)
+      == ["Everyone (3)", "bo (2)", "di (1)", "Someone who has none waiting"]
   })
 }
