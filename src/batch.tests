@@ -1,37 +1,26 @@
 import calls { Edit, Seen }
 import tasks
 import server/scenarios { TestClient, kill, start, stored_rows }
-import ../share/finds { Finds }
 import ./main { play }
 import ./people
 import ./proposals { Standing }
-import ./waiting { Backlog, backlog }
-import ./support/records {
-  all_waiting, ask_about, chart, confirm_batch, decide_all, group_named, groups_in, offer,
-  offered_in, report,
-}
+import ./support/archives { standings }
+import ./support/backlog { Meanwhile, backlog, bos_chart, first_chart, make_happen }
+import ./support/records { all_waiting, ask_about, chart, confirm_batch, decide_all, offer }
 import ./support/users { invited }
 
 with scenarios
 
-pub const first_chart: List<(Int, Int)> = [(-1, 25), (0, 175), (1, 150), (2, 100), (3, 100)]
-pub const bos_chart: List<(Int, Int)> = [(-1, 25), (0, 125), (1, 400)]
-
-// Bo's of the Grey ware comes first, then Di's, and then Bo's of the Samian.
-pub fn standings(world: Backlog) -> List<Standing> {
-  offered_in(world.ann, world.box).map(it => it.standing)
-}
-
 test "all of one author's datings are accepted, each on record, and a rival's can replace one" {
   play(() => {
     world = backlog()
-    seen = ask_about(world.cy, world.bo_id)
+    seen = ask_about(world.curator, world.bo_id)
     expect (seen.author, seen.datings, seen.objects) == ("bo", 2, 500)
     expect chart(world.ann) == first_chart
 
     scenarios.wait(1h)
     began = Clock.now()
-    expect confirm_batch(world.cy, seen, true, "Rim forms agree") == 2
+    expect confirm_batch(world.curator, seen, true, "Rim forms agree") == 2
     expect chart(world.ann) == bos_chart and standings(world) == [:accepted, :waiting, :accepted]
     for shown in world.ann.send(Server.proposals.decided()) {
       decision = shown.decision else panic("it's decided")
@@ -39,92 +28,45 @@ test "all of one author's datings are accepted, each on record, and a rival's ca
       expect began - 1ms <= decision.at <= Clock.now()
     }
 
-    expect decide_all(world.cy, world.di_id, true) == 1
+    expect decide_all(world.curator, world.di_id, true) == 1
     expect chart(world.ann) == [(-1, 25), (0, 125), (2, 400)]
     expect standings(world) == [:replaced, :accepted, :accepted]
-    expect world.cy.send(Server.batch.ask(world.bo_id)) is none
+    expect world.curator.send(Server.batch.ask(world.bo_id)) is none
   })
 }
 
 test "declining them all leaves the chart as it was, and takes a note of up to 1,000 characters" {
   play(() => {
     world = backlog()
-    fingerprint = ask_about(world.cy, world.bo_id).fingerprint
+    fingerprint = ask_about(world.curator, world.bo_id).fingerprint
     too_long = """
       \{"author_id": "{world.bo_id}", "fingerprint": "{fingerprint}", "is_accepted": false, "note": "{"é".repeat(1_001)}"}
       """
-    reply = world.cy.with_header("idempotency-key", "k1").post("/_calls/batch/decide", too_long)
+    reply =
+      world.curator.with_header("idempotency-key", "k1").post("/_calls/batch/decide", too_long)
     expect reply.status() == 400 and reply.contains("1,000 characters")
     expect standings(world) == [:waiting, :waiting, :waiting]
 
-    expect decide_all(world.cy, world.bo_id, false, "é".repeat(1_000)) == 2
+    expect decide_all(world.curator, world.bo_id, false, "é".repeat(1_000)) == 2
     expect chart(world.ann) == first_chart and standings(world) == [:declined, :waiting, :declined]
   })
-}
-
-// What may happen while Cy is being asked about Bo's datings, and the fresh figures if that stops
-// it.
-pub table Meanwhile | datings: Int? | objects: Int {
-  bo_withdraws      | 1             | 400
-  bo_offers         | 3             | 550
-  bo_swaps_an_offer | 2             | 500
-  ed_recounts       | 2             | 490
-  ed_renames        | 2             | 500
-  ed_accepts_dis    | 2             | 500
-  ed_declines_one   | 1             | 400
-  ed_removes_group  | 1             | 400
-  di_withdraws      | none          | 0
-  di_offers         | none          | 0
-  ed_declines_dis   | none          | 0
-  ed_recounts_other | none          | 0
-  ann_reports       | none          | 0
-  bo_is_disabled    | none          | 0
-}
-
-pub fn make_happen(event: Meanwhile, world: Backlog) {
-  Backlog { ann, bo, di, box, .. } = world
-  (ed, listed) = (invited("ed", :curator).0, all_waiting(ann))
-  (bos_samian, dis) = (listed[1].question, listed[2].question)
-  match event {
-    :bo_withdraws | :bo_swaps_an_offer => {
-      bo.send(Server.proposals.withdraw(bos_samian.id))
-      if event is :bo_swaps_an_offer { _ = offer(bo, box, "Samian", 51, 100) }
-    }
-    :bo_offers => _ = offer(bo, box, "Denarii", 1, 25)
-    :ed_recounts => amend(ed, bos_samian.group, "Samian", 90)
-    :ed_renames => amend(ed, bos_samian.group, "Arretine", 100)
-    :ed_accepts_dis | :ed_declines_dis =>
-      ed.send(Server.proposals.decide(Seen.of(dis), event is :ed_accepts_dis, ""))
-    :ed_declines_one => ed.send(Server.proposals.decide(Seen.of(bos_samian), false, ""))
-    :ed_removes_group => ed.send(Server.groups.remove(Seen.of(groups_in(ed, box)[1].record)))
-    :di_withdraws => di.send(Server.proposals.withdraw(dis.id))
-    :di_offers => _ = offer(di, box, "Samian", 51, 100)
-    :ed_recounts_other => amend(ed, group_named(ed, box, "Denarii").summary, "Denarii", 49)
-    :ann_reports => _ = ann.send(Server.groups.add(box, report("Lamps", 2, 1, 10)))
-    :bo_is_disabled => ed.send(Server.people.set_disabled(world.bo_id, true))
-  }
-}
-
-fn amend(curator: TestClient, group: GroupSummary, description: Str, count: Int) {
-  change = Edit.of(group.finds, Finds { ..group.finds, description, count })
-  _ = curator.send(Server.groups.amend(group.id, change))
 }
 
 test "only a change to the author's datings or their groups stops a batch, and then none is decided" {
   set_time_limit(2m)
   play(() => {
     (world, event, is_accepted) = (backlog(), each(Meanwhile.all), each(true, false))
-    seen = ask_about(world.cy, world.bo_id)
+    seen = ask_about(world.curator, world.bo_id)
     make_happen(event, world)
     if event.datings is some(datings) {
       before = (stored_rows("groups"), stored_rows("proposals"))
-      expect confirm_batch(world.cy, seen, is_accepted) fails e and e.code == "batch_changed"
+      expect confirm_batch(world.curator, seen, is_accepted) fails e and e.code == "batch_changed"
       expect (stored_rows("groups"), stored_rows("proposals")) == before
-      fresh = ask_about(world.cy, world.bo_id)
+      fresh = ask_about(world.curator, world.bo_id)
       expect (fresh.datings, fresh.objects) == (datings, event.objects)
-      expect confirm_batch(world.cy, fresh, is_accepted) == datings
+      expect confirm_batch(world.curator, fresh, is_accepted) == datings
     } else {
-      expect confirm_batch(world.cy, seen, is_accepted) == 2
+      expect confirm_batch(world.curator, seen, is_accepted) == 2
     }
 
     expect all_waiting(world.ann).all(it => it.offered.author == "di")
@@ -136,11 +78,11 @@ test "a question about one author decides nothing of another's, even a namesake'
     world = backlog()
     (namesake, _) = invited("other-bo", :specialist, shown_as: "bo")
     _ = offer(namesake, world.box, "Denarii", 1, 25)
-    seen = ask_about(world.cy, world.bo_id)
+    seen = ask_about(world.curator, world.bo_id)
     expect (seen.author, seen.datings) == ("bo #1", 2)
-    expect confirm_batch(world.cy, Batch { ..seen, author_id: world.di_id }, true) fails e
+    expect confirm_batch(world.curator, Batch { ..seen, author_id: world.di_id }, true) fails e
       and e.code == "batch_changed"
-    expect confirm_batch(world.cy, seen, true) == 2
+    expect confirm_batch(world.curator, seen, true) == 2
     expect standings(world) == [:accepted, :waiting, :accepted, :waiting]
   })
 }
@@ -148,8 +90,8 @@ test "a question about one author decides nothing of another's, even a namesake'
 test "only a curator decides a batch, and never their own" {
   play(() => {
     world = backlog()
-    seen = ask_about(world.cy, world.bo_id)
-    world.cy.send(Server.people.set_role(world.bo_id, :curator))
+    seen = ask_about(world.curator, world.bo_id)
+    world.curator.send(Server.people.set_role(world.bo_id, :curator))
     for other in [copy world.ann, invited("rae", :reader).0, copy world.bo] {
       expect other.send(Server.batch.ask(world.bo_id)) fails e and e.kind is :forbidden
       expect confirm_batch(other, seen, each(true, false)) fails e and e.kind is :forbidden
@@ -157,7 +99,7 @@ test "only a curator decides a batch, and never their own" {
 
     expect standings(world) == [:waiting, :waiting, :waiting]
     expect decide_all(world.bo, world.di_id, false) == 1
-      and confirm_batch(world.cy, seen, true) == 2
+      and confirm_batch(world.curator, seen, true) == 2
   })
 }
 
@@ -165,7 +107,7 @@ test "a request that's sent again has the same answer, even after a restart" {
   play(() => {
     world = backlog()
     (seen, same_call) =
-      (ask_about(world.cy, world.bo_id), world.cy.with_header("idempotency-key", "k1"))
+      (ask_about(world.curator, world.bo_id), world.curator.with_header("idempotency-key", "k1"))
     expect confirm_batch(same_call, seen, true) == 2
     _ = offer(world.bo, world.box, "Denarii", 1, 25)
     kill()
@@ -178,8 +120,8 @@ test "a request that's sent again has the same answer, even after a restart" {
 test "a batch is saved whole or not at all, even if the server crashes" {
   play(() => {
     world = backlog()
-    seen = ask_about(world.cy, world.bo_id)
-    has_failed = simulate(() => confirm_batch(world.cy, seen, true) fails _)
+    seen = ask_about(world.curator, world.bo_id)
+    has_failed = simulate(() => confirm_batch(world.curator, seen, true) fails _)
     outcome = (chart(world.ann), standings(world))
     expect outcome == (bos_chart, [:accepted, :waiting, :accepted])
       or (has_failed and outcome == (first_chart, [:waiting, :waiting, :waiting]))
@@ -194,7 +136,8 @@ test "a batch races another curator's or a withdrawal, and just one of them is s
       (each("decline", "accept Di's", "withdraw"), all_waiting(ed)[1].question.id)
     simulate(only: [], () => {
       replies = tasks.map_index(2, i => match (i, rival) {
-        (0, _) => world.cy.post_call(Server.batch.decide(world.bo_id, bos.fingerprint, true, ""))
+        (0, _) =>
+          world.curator.post_call(Server.batch.decide(world.bo_id, bos.fingerprint, true, ""))
         (_, "decline") => ed.post_call(Server.batch.decide(world.bo_id, bos.fingerprint, false, ""))
         (_, "withdraw") => world.bo.post_call(Server.proposals.withdraw(samian_id))
         else => ed.post_call(Server.batch.decide(world.di_id, dis.fingerprint, true, ""))

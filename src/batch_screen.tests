@@ -2,11 +2,11 @@
 import random
 import test_tabs { BrowserTab, css }
 import server/scenarios { TestClient, becomes_true, wait }
-import ./batch { Meanwhile, bos_chart, first_chart, make_happen, standings }
 import ./main { play }
 import ./people
 import ./proposals { Standing }
-import ./waiting { archive_with_lots, backlog }
+import ./support/archives { archive_with_lots, standings }
+import ./support/backlog { Meanwhile, backlog, bos_chart, first_chart, make_happen }
 import ./support/imports { import_finds, lots }
 import ./support/records { chart, decide_all, offer }
 import ./support/screens { author_choices, titles }
@@ -32,12 +32,12 @@ test "a curator accepts all of Bo's, whatever has become of him, and then all of
   play(() => {
     world = backlog()
     match each("specialist", "disabled", "reader") {
-      "disabled" => world.cy.send(Server.people.set_disabled(world.bo_id, true))
-      "reader" => world.cy.send(Server.people.set_role(world.bo_id, :reader))
+      "disabled" => world.curator.send(Server.people.set_disabled(world.bo_id, true))
+      "reader" => world.curator.send(Server.people.set_role(world.bo_id, :reader))
       else => {}
     }
 
-    tab = narrowed_to(world.cy, "bo (2)")
+    tab = narrowed_to(world.curator, "bo (2)")
     tab.click("Accept all")
     expect tab.texts(css("dialog h2")) == ["Accept all of bo's waiting datings?"]
     expect figures(tab) == ["2 datings", "500 objects"]
@@ -69,7 +69,7 @@ test "a curator declines all of Bo's, once the note is short enough" {
   set_time_limit(2m)
   play(() => {
     world = backlog()
-    tab = narrowed_to(world.cy, "bo (2)")
+    tab = narrowed_to(world.curator, "bo (2)")
     tab.click("Decline all")
     tab.type(note_field, "x".repeat(1_001))
     tab.click("Decline 2 datings")
@@ -101,7 +101,7 @@ test "a change under the question stops it, keeps the note and asks again" {
   set_time_limit(5m)
   play(() => {
     (world, event) = (backlog(), each(Meanwhile.all))
-    tab = narrowed_to(world.cy, "bo (2)")
+    tab = narrowed_to(world.curator, "bo (2)")
     tab.click("Accept all")
     tab.type(note_field, "Rim forms agree")
     make_happen(event, world)
@@ -128,7 +128,7 @@ test "a change under the question stops it, keeps the note and asks again" {
 test "a second click or key press doesn't confirm fresh figures unread" {
   play(() => {
     world = backlog()
-    tab = narrowed_to(world.cy, "bo (2)")
+    tab = narrowed_to(world.curator, "bo (2)")
     tab.click("Accept all")
     make_happen(:ed_recounts, world)
     if each(true, false) {
@@ -154,7 +154,7 @@ test "on a slow connection, accepting Bo's doesn't turn into declining them" {
   set_time_limit(2m)
   play(() => {
     (world, (first, second)) = (backlog(), each((3s, 4s), (4s, 1s)))
-    tab = narrowed_to(world.cy, "bo (2)")
+    tab = narrowed_to(world.curator, "bo (2)")
     press_slowly(tab, "Accept", first)
     tab.type("Author", "di (1)")
     press_slowly(tab, "Decline", second)
@@ -191,7 +191,7 @@ test "however presses and replies overlap, one press is asked about and carried 
   set_time_limit(5m)
   play(() => {
     (world, possible) = (backlog(), possible_presses())
-    tab = world.cy.open_tab("/datings")
+    tab = world.curator.open_tab("/datings")
     var dice = random.new(seed), made = List<Press>()
     while made.size < 4 and tab.count(css("dialog")) == 0 {
       press = possible[dice.below(possible.size)]
@@ -217,7 +217,7 @@ test "however presses and replies overlap, one press is asked about and carried 
 test "if none is left, the curator is told, and isn't asked again" {
   play(() => {
     (world, ed) = (backlog(), invited("ed", :curator).0)
-    tab = narrowed_to(world.cy, "bo (2)")
+    tab = narrowed_to(world.curator, "bo (2)")
     tab.click("Accept all")
     tab.type(note_field, "Rim forms agree")
     _ = (decide_all(ed, world.bo_id, false), decide_all(ed, world.di_id, false))
@@ -233,11 +233,11 @@ test "if none is left, the curator is told, and isn't asked again" {
 test "only a curator has the buttons, once someone else is chosen" {
   play(() => {
     world = backlog()
-    world.cy.send(Server.people.set_role(world.bo_id, :curator))
+    world.curator.send(Server.people.set_role(world.bo_id, :curator))
     (viewer, choice, has_buttons) = each(
       (copy world.ann, "bo (2)", false),
       (invited("rae", :reader).0, "bo (2)", false),
-      (copy world.cy, "Everyone (3)", false),
+      (copy world.curator, "Everyone (3)", false),
       (copy world.bo, "bo (2)", false),
       (copy world.bo, "di (1)", true),
     )
@@ -249,8 +249,8 @@ test "only a curator has the buttons, once someone else is chosen" {
 test "the curator is told how many were accepted, though the reply is lost" {
   play(() => {
     world = backlog()
-    if each(true, false) { _ = decide_all(world.cy, world.di_id, false) }
-    tab = narrowed_to(world.cy, "bo (2)")
+    if each(true, false) { _ = decide_all(world.curator, world.di_id, false) }
+    tab = narrowed_to(world.curator, "bo (2)")
     tab.click("Accept all")
     tab.set_network(:lost_reply(1))
     confirm(tab)
@@ -264,7 +264,7 @@ test "the choice and the question fit a phone, however long the author's name is
   play(() => {
     (world, name) = (backlog(), "W".repeat(100))
     _ = offer(invited("w", :specialist, shown_as: name).0, world.box, "Denarii", 1, 25)
-    tab = narrowed_to(world.cy, "{name} (1)")
+    tab = narrowed_to(world.curator, "{name} (1)")
     tab.resize(320, 700)
     expect not tab.overflows_horizontally(css(".queue-tools"))
     tab.click("Accept all")
@@ -279,7 +279,7 @@ test "with 10,000 more waiting, the screen shows 50, and they're accepted togeth
     (world, numbers) = (backlog(), List.filled_by(10_000, n => Int(n)))
     import_finds(world.ann, lots(numbers, "1,200"))
     import_finds(world.bo, lots(numbers, "51,100"))
-    tab = narrowed_to(world.cy, "bo (10,002)")
+    tab = narrowed_to(world.curator, "bo (10,002)")
     expect titles(tab).size == 50
     tab.click("Accept all")
     expect figures(tab) == ["10,002 datings", "30,500 objects"]

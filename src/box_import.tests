@@ -2,9 +2,8 @@ import calls { Edit }
 import tasks
 import server/scenarios { TestClient, stored_rows }
 import ../share/catalog { BoxDetails, ExcavationDetails }
-import ./groups { Archive }
 import ./main { play }
-import ./preview { mill_lane }
+import ./support/archives { Archive, mill_lane }
 import ./support/imports {
   confirm_boxes, file_of, four_boxes, import_boxes, preview_boxes, three_slips, verdicts,
 }

@@ -4,13 +4,12 @@ import test_tabs { BrowserTab, css, in_row }
 import server/scenarios
 import server/scenarios { TestClient, becomes_true, wait }
 import ../share/years { between }
-import ./groups { Archive }
 import ./main { play }
-import ./waiting { archive_with_lots, backlog }
+import ./support/archives { Archive, archive_with_lots }
+import ./support/backlog { backlog }
 import ./support/imports { import_finds, lots }
 import ./support/records { add_box, all_pages, decide_all, groups_in, jars, offer }
 import ./support/screens { fill_report, titles }
-import ./support/users { id_of, invited }
 
 with scenarios, test_tabs
 
@@ -36,11 +35,9 @@ test "each group is on one page, in order and with all of its datings, and no ot
   play(() => {
     (count, sizes) =
       each((0, "0"), (1, "1"), (50, "50"), (51, "50 1"), (100, "50 50"), (101, "50 50 1"))
-    Archive { curator, ann, bo, dig, box } = archive_with_lots(count)
+    Archive { curator, ann, bo, bo_id, dig, box, .. } = archive_with_lots(count)
     _ = ann.send(Server.groups.add(add_box(curator, dig, "2"), jars))
-    if count > 0 {
-      _ = decide_all(curator, id_of(curator, "bo"), each(true, false))
-    }
+    if count > 0 { _ = decide_all(curator, bo_id, each(true, false)) }
 
     import_finds(bo, lots(List.filled_by(count, n => Int(n)), "101,150"))
 
@@ -82,8 +79,7 @@ test "a box steps back when its last page is emptied, and has no pages to turn w
 test "every page of a box is drawn to the scale of all its datings" {
   set_time_limit(2m)
   play(() => {
-    Archive { ann, box, .. } = archive_with_lots(51)
-    di = invited("di", :specialist).0
+    Archive { ann, di, box, .. } = archive_with_lots(51)
     _ = (offer(di, box, "Lot 0", -100, 1), offer(di, box, "Lot 50", 1, 300))
     tab = ann.open_tab("/boxes/{box}?page={each(1, 2)}")
     expect Set.of(tab.texts(css(".scale > *"))).into_list() == ["100 BC", "AD 300"]
@@ -104,9 +100,9 @@ test "a note that's being written isn't lost without a word when the page is tur
 test "a dating's link opens the page that has its group, which stays when the group is removed" {
   set_time_limit(2m)
   play(() => {
-    Archive { curator, box, .. } = archive_with_lots(101)
+    Archive { curator, bo_id, box, .. } = archive_with_lots(101)
     is_decided = each(false, true)
-    if is_decided { _ = decide_all(curator, id_of(curator, "bo"), true) }
+    if is_decided { _ = decide_all(curator, bo_id, true) }
     tab = curator.open_tab("/datings?show={if is_decided { "decided" } else { "waiting" }}")
     if is_decided { tab.type(css("input[type=search]"), "Lot 75") }
     wait(2s)
@@ -162,7 +158,7 @@ test "a box of 10,003 groups has 201 pages, on which they can be corrected and r
     (world, numbers) = (backlog(), List.filled_by(10_000, n => n + 1))
     import_finds(world.ann, lots(numbers, "1,200"))
     import_finds(world.bo, lots(numbers, "51,100"))
-    tab = world.cy.open_tab("/boxes/{world.box}")
+    tab = world.curator.open_tab("/boxes/{world.box}")
     expect titles(tab) == ["Grey ware", "Samian", "Denarii"] + lot_names(1, 47)
     tab.click("Page 201")
     expect titles(tab) == lot_names(9_998, 3) and tab.is_disabled("Next page")

@@ -3,9 +3,10 @@ import calls { Edit }
 import test_tabs { BrowserTab, css }
 import server/scenarios { becomes_true, wait }
 import ../share/finds { Dating, Report }
-import ./groups { Archive, small_archive }
+import ./groups
 import ./main { play }
-import ./proposals { archive_with_jars }
+import ./proposals
+import ./support/archives { Archive, archive_with_jars, mill_lane }
 import ./support/records {
   add_box, all_waiting, decide_oldest, group_named, groups_in, jars, offer, offered_in, report,
 }
@@ -16,7 +17,7 @@ with scenarios, test_tabs
 
 test "a specialist reports a group, corrects it and removes it" {
   play(() => {
-    Archive { ann, box, .. } = small_archive()
+    Archive { ann, box, .. } = mill_lane()
     tab = ann.open_tab("/boxes/{box}")
     fill_report(tab, "Amphorae", "1200", "25 bc", "25")
     expect tab.is_visible("25 BC–AD 25 is 50 years, as there's no year zero.")
@@ -43,7 +44,7 @@ test "a specialist reports a group, corrects it and removes it" {
 
 test "a year that's pasted from a book is saved, and shown as any other" {
   play(() => {
-    Archive { ann, box, .. } = small_archive()
+    Archive { ann, box, .. } = mill_lane()
     tab = ann.open_tab("/boxes/{box}")
     fill_report(tab, "Amphorae", "5", "2,500\u{a0}BC", "120 C.E.")
     tab.click("Add to the box")
@@ -53,7 +54,7 @@ test "a year that's pasted from a book is saved, and shown as any other" {
 
 test "each mistake in a report is explained, and what was typed stays" {
   play(() => {
-    Archive { ann, box, .. } = small_archive()
+    Archive { ann, box, .. } = mill_lane()
     tab = ann.open_tab("/boxes/{box}")
     for (count, earliest, latest, message) in [
       ("0", "1", "50", "Enter a count from 1 to 100,000."),
@@ -72,7 +73,7 @@ test "each mistake in a report is explained, and what was typed stays" {
 
 test "a report is saved once whatever the network does, and others see it arrive" {
   play(() => {
-    Archive { curator, ann, box, .. } = small_archive()
+    Archive { curator, ann, box, .. } = mill_lane()
     (tab, watcher) = (ann.open_tab("/boxes/{box}"), curator.open_tab("/boxes/{box}"))
     expect not watcher.is_visible("Add to the box")
     fill_report(tab, "Amphorae", "5", "1", "50")
@@ -86,7 +87,7 @@ test "a report is saved once whatever the network does, and others see it arrive
 
 test "a curator's correction of a count carries their name" {
   play(() => {
-    Archive { curator, ann, box, .. } = small_archive()
+    Archive { curator, ann, box, .. } = mill_lane()
     _ = ann.send(Server.groups.add(box, jars))
     tab = curator.open_tab("/boxes/{box}")
     tab.click("Correct Jars")
@@ -98,7 +99,7 @@ test "a curator's correction of a count carries their name" {
 
 test "a box's ranges are drawn to one scale, and the lists add up its objects" {
   play(() => {
-    Archive { curator, ann, box, dig, .. } = small_archive()
+    Archive { curator, ann, box, dig, .. } = mill_lane()
     _ = add_box(curator, dig, "2")
     for group in [jars, report("Beakers", 7, -100, -1)] {
       _ = ann.send(Server.groups.add(box, group))
@@ -111,11 +112,11 @@ test "a box's ranges are drawn to one scale, and the lists add up its objects" {
 
     tab.visit("/boxes")
     expect table_rows(tab) == [
-      "Box 1 | Mill Lane | Mixed finds | Bay 4 | Examined | 2 | 67",
+      "Box 1 | Mill Lane | Pottery | Bay 4 | Examined | 2 | 67",
       "Box 2 | Mill Lane | Mixed finds | Bay 4 | Not examined | 0 | 0",
     ]
     tab.click(css("nav a", text: "Excavations"))
-    expect table_rows(tab) == ["Mill Lane | ML84 | Kent | 2 | 1 | 67"]
+    expect table_rows(tab) == ["Mill Lane | ML98 | East Kent | 2 | 1 | 67"]
   })
 }
 

@@ -37,11 +37,11 @@ test "a curator adds boxes one after another, edits one and removes it" with tes
 test "each excavation has its own boxes, and uses a label once" {
   play(() => {
     curator = signed_in("curator")
-    mill_lane = add_excavation(curator, "Mill Lane", "ML84")
-    _ = add_box(curator, mill_lane, "A1")
+    dig = add_excavation(curator, "Mill Lane", "ML84")
+    _ = add_box(curator, dig, "A1")
     _ = add_box(curator, add_excavation(curator, "Old Quay", "OQ91"), "A1")
-    expect curator.send(Server.boxes.list(mill_lane)).map(it => it.excavation) == ["Mill Lane"]
-    expect add_box(curator, mill_lane, "a1 ") fails e
+    expect curator.send(Server.boxes.list(dig)).map(it => it.excavation) == ["Mill Lane"]
+    expect add_box(curator, dig, "a1 ") fails e
       and e.message == "This excavation already has a box with that label."
   })
 }

@@ -3,16 +3,17 @@ import test_tabs { BrowserTab, css }
 import server/scenarios { wait }
 import ../share/finds { Report }
 import ../share/years { between }
-import ./groups { Archive, small_archive }
+import ./groups
 import ./main { play }
+import ./support/archives { Archive, mill_lane }
 import ./support/records { add_box, add_excavation, offer, report }
 import ./support/screens { table_rows }
 
 with scenarios, test_tabs
 
-// Box A is in Kent, and box B is in Essex. This also returns B's id.
+// Box A is in East Kent, and box B is in Essex. This also returns B's id.
 fn two_boxes(in_a: [Report], in_b: [Report]) -> (Archive, Text) {
-  archive = small_archive()
+  archive = mill_lane()
   Archive { curator, ann, dig, .. } = archive
   a = add_box(curator, dig, "A")
   b = add_box(curator, add_excavation(curator, "Quay", "Q1", "Essex"), "B")
@@ -168,7 +169,7 @@ fn expect_panel(tab: BrowserTab, lots: [Lot], first: Int, last: Int) {
 test "each peak's button explains all of the years that it names" (lots: Lots) {
   set_time_limit(2m)
   play(() => {
-    Archive { curator, ann, dig, .. } = small_archive()
+    Archive { curator, ann, dig, .. } = mill_lane()
     for i, lot in lots {
       group = report("Tiles", 10 * lot.width, 50 * lot.start + 1, 50 * (lot.start + lot.width))
       _ = ann.send(Server.groups.add(add_box(curator, dig, "L{i}"), group))

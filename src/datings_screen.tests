@@ -2,9 +2,10 @@
 import calls { Edit }
 import test_tabs { css, role }
 import server/scenarios { becomes_true, wait }
-import ./groups { Archive }
+import ./groups
 import ./main { play }
-import ./proposals { archive_with_jars }
+import ./proposals
+import ./support/archives { Archive, archive_with_jars }
 import ./support/records { decide_oldest, group_named, jars, offer, report }
 import ./support/screens { table_rows }
 

@@ -1,10 +1,10 @@
 import tasks
 import server/scenarios { TestClient, kill, start, stored_rows }
 import ../share/years { between }
-import ./groups { Archive }
 import ./main { play }
 import ./people
-import ./preview { NewFinds, mill_lane }
+import ./preview { NewFinds }
+import ./support/archives { Archive, mill_lane }
 import ./support/imports {
   anns_cells, anns_chart, anns_file, confirm_finds, file_of, import_finds, preview_finds,
   seven_slips, sheet_of, verdicts,
@@ -181,10 +181,10 @@ test "a second dating needs a reason, the same count, and a group that its autho
 
 test "a second dating is stopped if the dates that it showed beside its own have been replaced" {
   play(() => {
-    Archive { curator, ann, bo, box, .. } = mill_lane()
+    Archive { curator, ann, bo, di, box, .. } = mill_lane()
     import_finds(ann, anns_file)
     shown = preview_finds(bo, bos_file)
-    _ = offer(invited("di", :specialist).0, box, "Grey ware", 1, 50)
+    _ = offer(di, box, "Grey ware", 1, 50)
     is_accepted = each(true, false)
     decide_oldest(curator, is_accepted)
     expect (confirm_finds(bo, bos_file, shown) fails e and e.code == "preview_changed")

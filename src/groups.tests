@@ -4,30 +4,15 @@ import ../share/finds { Material }
 import ../share/years { between }
 import ./boxes
 import ./main { play }
-import ./support/records { add_box, add_excavation, group_named, groups_in, jars, report }
-import ./support/users { invited, signed_in }
+import ./support/archives { Archive, mill_lane }
+import ./support/records { add_box, group_named, groups_in, jars, report }
+import ./support/users { invited }
 
 with scenarios
 
-// A curator, two specialists, and one excavation with one empty box.
-pub data Archive { curator: TestClient, ann: TestClient, bo: TestClient, dig: Text, box: Text }
-
-pub fn small_archive() -> Archive {
-  curator = signed_in("curator")
-  dig = add_excavation(curator, "Mill Lane", "ML84")
-  box = add_box(curator, dig, "1")
-  Archive {
-    curator,
-    ann: invited("ann", :specialist).0,
-    bo: invited("bo", :specialist).0,
-    dig,
-    box,
-  }
-}
-
 test "only a specialist reports finds" {
   play(() => {
-    (box, (other, _)) = (small_archive().box, invited("cy", each(:reader, :curator)))
+    (box, (other, _)) = (mill_lane().box, invited("cy", each(:reader, :curator)))
     expect other.send(Server.groups.add(box, jars)) fails e
       and e.message == "Only a specialist can report or date finds."
   })
@@ -35,7 +20,7 @@ test "only a specialist reports finds" {
 
 test "each person is offered just what the server lets them do to a group" {
   play(() => {
-    Archive { curator, ann, bo, box, .. } = small_archive()
+    Archive { curator, ann, bo, box, .. } = mill_lane()
     id = ann.send(Server.groups.add(box, jars))
     (client, expected) = match each("ann", "bo", "curator", "reader") {
       "ann" => (ann, (true, false, true))
@@ -55,7 +40,7 @@ test "each person is offered just what the server lets them do to a group" {
 
 test "a dating may reach this year, but not the next" {
   play(() => {
-    Archive { ann, box, .. } = small_archive()
+    Archive { ann, box, .. } = mill_lane()
     (cans, too_late) = (report("Cans", 2, 1950, 2027), report("Cans", 2, 1950, 2028))
     expect ann.send(Server.groups.add(box, too_late)) fails e
       and e.message.contains("hasn't come yet")
@@ -67,7 +52,7 @@ test "a dating may reach this year, but not the next" {
 
 test "a call that's written by hand can't save a year zero, a backward range or no objects" {
   play(() => {
-    Archive { ann, box, .. } = small_archive()
+    Archive { ann, box, .. } = mill_lane()
     good = `{"box_id":"BOX","report":{"finds":{"description":"Jars","count":7},"dating":{"range":{"earliest":"5 BC","latest":"AD 5"}}}}`
     for (from, to) in [("5 BC", "0"), ("AD 5", "6 BC"), ("7", "0")] {
       expect ann.post("/_calls/groups/add", good.replace(from, to).replace("BOX", box)).status()
@@ -80,7 +65,7 @@ test "a call that's written by hand can't save a year zero, a backward range or 
 
 test "a box has one group for each material and description, however it's typed or edited" {
   play(() => {
-    Archive { curator, ann, dig, box, .. } = small_archive()
+    Archive { curator, ann, dig, box, .. } = mill_lane()
     (glass_jars, twin) = (report("Jars", 5, 1, 50, :glass), report(" JARS ", 5, 1, 50))
     _ = ann.send(Server.groups.add(box, jars))
     _ = ann.send(Server.groups.add(add_box(curator, dig, "2"), jars))
@@ -97,7 +82,7 @@ test "a box has one group for each material and description, however it's typed 
 
 test "two specialists report the same objects at once, and they're counted once" {
   play(() => {
-    Archive { ann, bo, box, .. } = small_archive()
+    Archive { ann, bo, box, .. } = mill_lane()
     specialists = [copy ann, bo]
     simulate(only: [], () => {
       replies = tasks.map_index(2, i => specialists[i].post_call(Server.groups.add(box, jars)))
@@ -110,7 +95,7 @@ test "two specialists report the same objects at once, and they're counted once"
 
 test "a report is saved once, even if it's sent again after the server is killed" {
   play(() => {
-    Archive { ann, box, .. } = small_archive()
+    Archive { ann, box, .. } = mill_lane()
     same_call = ann.with_header("idempotency-key", "k1")
     id = same_call.send(Server.groups.add(box, jars))
     kill()
@@ -122,7 +107,7 @@ test "a report is saved once, even if it's sent again after the server is killed
 
 test "a group is never left without its box" {
   play(() => {
-    Archive { curator, ann, box, .. } = small_archive()
+    Archive { curator, ann, box, .. } = mill_lane()
     removal = Server.boxes.remove(Seen.of(curator.send(Server.boxes.one(box))))
     _ = ann.send(Server.groups.add(box, jars))
     expect curator.send(removal) fails e and e.message.contains("still has finds")
@@ -136,7 +121,7 @@ test "a group is never left without its box" {
 
 test "a screen that's behind can't overwrite or remove a group that has been corrected" {
   play(() => {
-    Archive { curator, ann, box, .. } = small_archive()
+    Archive { curator, ann, box, .. } = mill_lane()
     id = ann.send(Server.groups.add(box, jars))
     removal = Server.groups.remove(Seen.of(group_named(curator, box, "Jars").record))
     _ = ann.send(Server.groups.correct(id, Edit.of(jars, report("Jars", 61, 1, 300, :glass))))

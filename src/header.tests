@@ -1,11 +1,9 @@
 // Follows the header's links, and measures it in a real browser.
 import test_tabs { css }
 import server/scenarios { checkpoint }
-import ./boxes
-import ./groups { Archive }
 import ./main { play }
-import ./proposals { archive_with_jars }
-import ./waiting { backlog }
+import ./support/archives { Archive, archive_with_jars }
+import ./support/backlog { backlog }
 import ./support/records { decide_oldest, offer }
 import ./support/users { invited }
 
@@ -39,7 +37,7 @@ test "everyone can open the chart from the header, by mouse or keyboard, at a de
   set_time_limit(5m)
   play(() => {
     world = backlog()
-    tab = each(copy world.cy, copy world.ann, invited("rae", :reader).0).open_tab("/")
+    tab = each(copy world.curator, copy world.ann, invited("rae", :reader).0).open_tab("/")
     tab.resize(each(1_280, 390), 800)
     link = css("header nav a", text: "Timeline")
     for address in ["/excavations", "/boxes", "/datings", "/boxes/{world.box}", "/account"] {
@@ -58,10 +56,9 @@ test "every screen's links have addresses, and each in the header leads to its s
   set_time_limit(5m)
   play(() => {
     world = backlog()
-    decide_oldest(world.cy, true)
-    dig = world.cy.send(Server.boxes.one(world.box)).excavation_id
+    decide_oldest(world.curator, true)
     (viewer, is_curator) =
-      each((copy world.cy, true), (copy world.ann, false), (invited("rae", :reader).0, false))
+      each((copy world.curator, true), (copy world.ann, false), (invited("rae", :reader).0, false))
     var links: List<(Text, Text)> = [
       (css(".brand"), "Timeline"),
       (css("header nav a", text: "Timeline"), "Timeline"),
@@ -77,7 +74,7 @@ test "every screen's links have addresses, and each in the header leads to its s
       "/",
       "/?material=coins",
       "/excavations",
-      "/excavations/{dig}",
+      "/excavations/{world.dig}",
       "/boxes",
       "/boxes/{world.box}",
       "/boxes/import/finds",

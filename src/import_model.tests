@@ -6,10 +6,10 @@ import server/scenarios { TestClient, stored_rows }
 import ../share/years { DateRange, between }
 import ./boxes
 import ./excavations
-import ./groups { Archive }
 import ./main { play }
-import ./preview { ShownPreview, mill_lane }
+import ./preview { ShownPreview }
 import ./proposals { Standing }
+import ./support/archives { Archive, mill_lane }
 import ./support/imports {
   confirm_boxes, confirm_finds, preview_boxes, preview_finds, sheet_of, verdicts,
 }

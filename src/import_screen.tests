@@ -2,10 +2,10 @@
 import test_tabs { BrowserTab, css }
 import server/scenarios { TestClient, becomes_true, wait }
 import ./boxes
-import ./groups { Archive }
+import ./groups
 import ./main { play }
 import ./people
-import ./preview { mill_lane }
+import ./support/archives { Archive, mill_lane }
 import ./support/imports {
   anns_cells, anns_chart, anns_file, four_boxes, import_finds, seven_slips, sheet_of, three_slips,
 }

@@ -1,6 +1,8 @@
-// Scenes run the real main on a simulated network, disk and clock. excavations.tests has examples.
+// Scenes run the real main on a simulated network, disk and clock. support/ has the helpers that
+// they share.
 import server/scenarios
-import ./support/users { invited, signed_in }  // so that stet eval has them
+import ./support/backlog { backlog }  // so that stet eval has it
+import ./support/users { invited }    // so that stet eval has it
 
 // Starts the server and runs a scene.
 pub fn play(scene: fn()) { play_on([], scene) }

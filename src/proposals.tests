@@ -2,44 +2,34 @@ import calls { Edit }
 import tasks
 import server/scenarios { TestClient }
 import ../share/years { DateRange, between }
-import ./groups { Archive, small_archive }
 import ./main { play }
 import ./people
+import ./support/archives { Archive, archive_with_jars, standings }
 import ./support/records {
-  all_waiting, decide_oldest, group_named, jars, offer, offered_in, oldest_question, report,
+  all_waiting, decide_oldest, group_named, jars, offer, oldest_question, report,
 }
 import ./support/users { invited }
 
 with scenarios
 
-// Ann has reported 60 jars of AD 1–300.
-pub fn archive_with_jars() -> Archive {
-  archive = small_archive()
-  _ = archive.ann.send(Server.groups.add(archive.box, jars))
-  archive
-}
-
 fn charted(client: TestClient, box: Str) -> DateRange {
   group_named(client, box, "Jars").summary.range
 }
 
-fn standings(client: TestClient, box: Str) -> List<Standing> {
-  offered_in(client, box).map(it => it.standing)
-}
-
 test "the dates in use are those that a curator accepted last" {
   play(() => {
-    Archive { curator, ann, bo, box, .. } = archive_with_jars()
+    archive = archive_with_jars()
+    Archive { curator, ann, bo, box, .. } = archive
     _ = offer(bo, box, "Jars", 1, 50)
     _ = offer(ann, box, "Jars", 51, 100)
     expect charted(ann, box) == between(1, 300)
     decide_oldest(curator, true)
-    expect charted(ann, box) == between(1, 50) and standings(ann, box) == [:accepted, :waiting]
+    expect charted(ann, box) == between(1, 50) and standings(archive) == [:accepted, :waiting]
     decide_oldest(curator, true)
     _ = offer(bo, box, "Jars", 1, 10)
     decide_oldest(curator, false)
     expect charted(ann, box) == between(51, 100)
-    expect standings(ann, box) == [:replaced, :accepted, :declined]
+    expect standings(archive) == [:replaced, :accepted, :declined]
     expect group_named(ann, box, "Jars").first.dating == jars.dating
   })
 }
@@ -152,11 +142,12 @@ test "two curators accept rival datings at once, and only one goes through" {
 
 test "an acceptance is saved whole or not at all, even if the server crashes" {
   play(() => {
-    Archive { curator, bo, box, .. } = archive_with_jars()
+    archive = archive_with_jars()
+    Archive { curator, bo, box, .. } = archive
     _ = offer(bo, box, "Jars", 1, 50)
     acceptance = Server.proposals.decide(oldest_question(curator), true, "")
     _ = simulate(() => curator.post_call(acceptance))
-    is_accepted = standings(bo, box) == [:accepted]
+    is_accepted = standings(archive) == [:accepted]
     expect charted(bo, box) == between(1, if is_accepted { 50 } else { 300 })
   })
 }

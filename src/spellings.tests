@@ -6,27 +6,32 @@ import server/scenarios { wait }
 import ../share/catalog { BoxDetails, ExcavationDetails }
 import ./boxes
 import ./excavations
-import ./groups { Archive, small_archive }
+import ./groups
 import ./main { play }
 import ./selection { Selection }
 import ./timeline
+import ./support/archives { Archive, mill_lane }
 import ./support/records { add_box, add_excavation, decide_oldest, jars, offer, report }
 
 with scenarios, test_tabs
 
 test "a stray space doesn't split a region" {
   play(() => {
-    Archive { curator, ann, .. } = small_archive()
-    for i, (region, count) in [("East Kent", 100), ("East  Kent", 300), ("East\u{a0}Kent", 50)] {
-      box = add_box(curator, add_excavation(curator, "Dig {i}", "D{i}", region), "1")
+    Archive { curator, ann, .. } = mill_lane()
+    for i, (space, count) in [(" ", 100), ("  ", 300), ("\u{a0}", 50)] {
+      box = add_box(
+        curator,
+        add_excavation(curator, "Dig {i}", "D{i}", "North{space}East Kent"),
+        "1",
+      )
       _ = ann.send(Server.groups.add(box, report("Jars", count, 1, 50)))
     }
 
     tab = ann.open_tab("/")
-    expect ann.send(Server.excavations.regions()) == ["East Kent", "Kent"]
+    expect ann.send(Server.excavations.regions()) == ["East Kent", "North East Kent"]
     expect tab.texts(css(".filters label:first-child option"))
-      == ["All regions", "East Kent", "Kent"]
-    tab.type("Region", "East Kent")
+      == ["All regions", "East Kent", "North East Kent"]
+    tab.type("Region", "North East Kent")
     wait(1s)
     expect tab.is_visible("AD 1–50: 450.0 objects (450.0 tight, 0.0 vague)")
     link = tab.attribute("Download the figures", "href") else panic("there's no link")
@@ -36,7 +41,7 @@ test "a stray space doesn't split a region" {
 
 test "a stray space doesn't let a group be reported twice" {
   play(() => {
-    Archive { ann, box, .. } = small_archive()
+    Archive { ann, box, .. } = mill_lane()
     _ = ann.send(Server.groups.add(box, report("Grey ware", 10, 1, 50)))
     again = report(each("Grey  ware", "Grey ware\u{200b}"), 10, 1, 50)
     expect ann.send(Server.groups.add(box, again)) fails e
@@ -79,13 +84,13 @@ const wordings: List<Text> = ["ab c", "a bc", "abc", "ab-c"]
 test "texts are the same just when their words are, wherever they're compared" (seed: u32) {
   set_time_limit(5m)
   play(() => {
-    Archive { curator, ann, dig, box, .. } = small_archive()
+    Archive { curator, ann, dig, box, .. } = mill_lane()
     var dice = random.new(seed), typed = List<Text>()
     for i in 0..10 {
       words = wordings[dice.below(wordings.size)]
       (text, is_repeat) = (mistyped(edit dice, words), typed.has(words))
       typed.push(words)
-      expect (add_excavation(curator, "Dig {i}", text) fails _) == is_repeat
+      expect (add_excavation(curator, "Dig {i}", text, "East Kent") fails _) == is_repeat
       expect (add_box(curator, dig, text) fails _) == is_repeat
       expect (ann.send(Server.groups.add(box, report(text, 1, 1, 50))) fails _) == is_repeat
 
@@ -96,7 +101,7 @@ test "texts are the same just when their words are, wherever they're compared" (
       expect ann.send(Server.timeline.show(wanted, none)).totals.boxes
         == typed.count(it => it == words)
 
-      // Kent is the other one.
+      // East Kent is the other one.
       expect ann.send(Server.excavations.regions()).size == Set.of(typed).size + 1
     }
   })
@@ -104,7 +109,7 @@ test "texts are the same just when their words are, wherever they're compared" (
 
 test "no new text is saved that has nothing to see in it" {
   play(() => {
-    Archive { curator, ann, dig, box, .. } = small_archive()
+    Archive { curator, ann, dig, box, .. } = mill_lane()
     blank = each("\u{ad}", " \u{ad}\u{200b}\u{a0}\u{2060}\u{feff}", "\u{ad}\u{200d}")
     details = curator.send(Server.excavations.one(dig)).details
     for new in [
@@ -133,13 +138,13 @@ test "no new text is saved that has nothing to see in it" {
 
 test "a form says which field is blank, and suggests a region however it's spaced" {
   play(() => {
-    Archive { curator, ann, box, .. } = small_archive()
-    _ = add_excavation(curator, "Quay", "Q1", "East\u{a0}Ke\u{ad}nt")
+    Archive { curator, ann, box, .. } = mill_lane()
+    _ = add_excavation(curator, "Quay", "Q1", "West\u{a0}Ke\u{ad}nt")
     office = curator.open_tab("/excavations")
     office.click("Add an excavation")
     office.type("Name", "Marsh Lock")
     office.type("Site code", "ML85")
-    office.type(css("dialog [role=combobox]"), "east  kent")
+    office.type(css("dialog [role=combobox]"), "west  kent")
     wait(1s)
     expect office.count(css("[role=option]")) == 1
     office.type(css("dialog [role=combobox]"), "\u{ad}")
@@ -158,7 +163,7 @@ test "a form says which field is blank, and suggests a region however it's space
 test "a table's search finds a text however either was typed" (seed: u32) {
   set_time_limit(2m)
   play(() => {
-    Archive { curator, ann, bo, .. } = small_archive()
+    Archive { curator, ann, bo, .. } = mill_lane()
     var dice = random.new(seed)
     texts =
       ["old quay", "oq 91", "west sussex", "xy 7", "grey ware"].map(it => mistyped(edit dice, it))

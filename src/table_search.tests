@@ -1,10 +1,9 @@
 // Scenes in which someone searches a table.
 import test_tabs { BrowserTab, css }
 import server/scenarios { wait }
-import ./boxes
 import ./groups
 import ./main { play }
-import ./waiting { backlog }
+import ./support/backlog { backlog }
 import ./support/records { add_box, add_excavation, decide_oldest, report }
 import ./support/screens { table_rows }
 
@@ -21,9 +20,8 @@ test "a box is found by its name, on Boxes and on its excavation's screen" {
   set_time_limit(2m)
   play(() => {
     world = backlog()
-    dig = world.cy.send(Server.boxes.one(world.box)).excavation_id
-    _ = add_box(world.cy, dig, "2")
-    tab = world.cy.open_tab("/boxes")
+    _ = add_box(world.curator, world.dig, "2")
+    tab = world.curator.open_tab("/boxes")
     for words in ["Box 2", "box 2", "2", "Mill Lane, box 2", "Mill Lane box 2", "mixed finds"] {
       expect search(tab, words) == ["Box 2"]
     }
@@ -31,10 +29,10 @@ test "a box is found by its name, on Boxes and on its excavation's screen" {
     expect search(tab, "Box 7").is_empty()
 
     // This screen's rows don't name the excavation, so its name doesn't find them all.
-    tab.visit("/excavations/{dig}")
+    tab.visit("/excavations/{world.dig}")
     expect search(tab, "Box 2") == ["Box 2"] and search(tab, "Mill").is_empty()
 
-    _ = add_box(world.cy, add_excavation(world.cy, "Mill Lane", "ML04"), "2")
+    _ = add_box(world.curator, add_excavation(world.curator, "Mill Lane", "ML04"), "2")
     tab.visit("/boxes")
     for words in ["Mill Lane (ML98), box 2", "Mill Lane (ML98) box 2"] {
       expect search(tab, words) == ["Box 2"] and tab.has_text(css("tbody"), "(ML98)")
@@ -48,13 +46,18 @@ test "in every table that has a search, whatever a cell shows finds its row" {
   set_time_limit(5m)
   play(() => {
     world = backlog()
-    dig = world.cy.send(Server.boxes.one(world.box)).excavation_id
-    _ = add_box(world.cy, add_excavation(world.cy, "Mill Lane", "ML04"), "A 2")
+    _ = add_box(world.curator, add_excavation(world.curator, "Mill Lane", "ML04"), "A 2")
     _ = world.ann.send(Server.groups.add(world.box, report("Tiles", 12_000, -2_500, 300)))
-    for is_accepted in [true, false, true] { decide_oldest(world.cy, is_accepted) }
+    for is_accepted in [true, false, true] { decide_oldest(world.curator, is_accepted) }
 
-    tab = world.cy.open_tab(
-      each(Text("/excavations"), "/excavations/{dig}", "/boxes", "/datings?show=decided", "/people")
+    tab = world.curator.open_tab(
+      each(
+        Text("/excavations"),
+        "/excavations/{world.dig}",
+        "/boxes",
+        "/datings?show=decided",
+        "/people",
+      )
     )
     var missed = List<Text>()
     for row in table_rows(tab) {

@@ -3,40 +3,13 @@ import server/scenarios { TestClient }
 import ../share/catalog { ExcavationDetails }
 import ../share/finds { Count, Dating, Finds }
 import ../share/years { between }
-import ./groups { Archive, small_archive }
+import ./groups
 import ./main { play }
-import ./proposals { archive_with_jars }
 import ./state { Excavation, Group, SignedDating, StoredBox }
-import ./support/records { add_box, add_excavation, decide_oldest, offer, report }
+import ./support/archives { Archive, archive_with_jars, mill_lane, worked_archive }
+import ./support/records { decide_oldest, offer, report }
 
 with scenarios
-
-// These were spread by hand. The figures in brackets are vague.
-//
-//                                50–1 BC   1–50   51–100   101–150   151–200   201–250   251–300
-//   Mill Lane 1, 60 jars                   (10)     (10)      (10)      (10)      (10)      (10)
-//   Mill Lane 1, 15 nails                   (5)      (5)       (5)
-//   Mill Lane 2, 50 coins             20     30
-//   Old Quay 7, 120 tiles                           (40)      (40)      (40)
-//   Old Quay 7, 9 bowls                                          9
-//   Old Quay 7, 2 beads                                                                       2
-pub fn worked_archive() -> Archive {
-  archive = archive_with_jars()
-  Archive { curator, ann, dig, box, .. } = archive
-  quay_box = add_box(curator, add_excavation(curator, "Old Quay", "OQ91", "Essex"), "7")
-  for (box_id, group) in [
-    (copy box, report("Nails", 15, 1, 150, :metal)),
-    (add_box(curator, dig, "2"), report("Denarii", 50, -20, 30, :coins)),
-    (copy quay_box, report("Tiles", 120, 51, 200, :building)),
-    (copy quay_box, report("Bowls", 9, 120, 140)),
-    (quay_box, report("Beads", 2, 300, 300, :glass)),
-  ] {
-    _ = ann.send(Server.groups.add(box_id, group))
-  }
-
-  _ = add_box(curator, dig, "3")
-  archive
-}
 
 fn only(period: Period) -> Span { Span { first: period, last: period } }
 
@@ -123,7 +96,7 @@ test "an accepted dating is charted even if it's wider than the first, and under
     for wanted in [
       Selection {},
       Selection { material: :pottery },
-      Selection { region: "Kent" },
+      Selection { region: "East Kent" },
       Selection { excavation_id: dig },
     ] {
       expect heights(bo, wanted) == List.filled(10, 6)
@@ -135,7 +108,7 @@ test "an accepted dating is charted even if it's wider than the first, and under
 
 test "a count that doesn't divide evenly still makes one flat peak" {
   play(() => {
-    Archive { ann, box, .. } = small_archive()
+    Archive { ann, box, .. } = mill_lane()
     _ = ann.send(Server.groups.add(box, report("Jars", 100, 1, 150)))
     expect ann.send(Server.timeline.show(Selection {}, none)).peaks
       == [Peak { range: between(1, 150), height: 33_333_333 }]

@@ -1,11 +1,11 @@
-// Reads the timeline's screen back, and compares it with the table above `worked_archive`.
+// Reads the timeline's screen back, and compares it with the table in support/archives.tests.
 import calls { Seen }
 import test_tabs { BrowserTab, css }
 import server/scenarios { becomes_true, wait }
 import ./excavations
-import ./groups { Archive, small_archive }
+import ./groups
 import ./main { play }
-import ./timeline { worked_archive }
+import ./support/archives { Archive, mill_lane, worked_archive }
 import ./support/records { add_box, add_excavation, decide_oldest, offer, report }
 import ./support/screens { table_rows }
 import ./support/users { invited }
@@ -103,7 +103,7 @@ test "an open chart flags a waiting dating, and moves once that's accepted" {
 
 test "an archive with no finds says how to begin" {
   play(() => {
-    expect small_archive().curator.open_tab("/").has_text(css(".empty"), "nothing to chart yet")
+    expect mill_lane().curator.open_tab("/").has_text(css(".empty"), "nothing to chart yet")
   })
 }
 
@@ -133,7 +133,7 @@ test "a long timeline can be zoomed, which leaves the totals alone" {
 
 test "a tie for the busiest is called one, and the gap between has nothing to blur" {
   play(() => {
-    Archive { ann, box, .. } = small_archive()
+    Archive { ann, box, .. } = mill_lane()
     for group in [report("Late", 5, 101, 150), report("Early", 5, 1, 50)] {
       _ = ann.send(Server.groups.add(box, group))
     }
@@ -146,7 +146,7 @@ test "a tie for the busiest is called one, and the gap between has nothing to bl
 
 test "the ten vaguest boxes come first" {
   play(() => {
-    Archive { curator, ann, dig, .. } = small_archive()
+    Archive { curator, ann, dig, .. } = mill_lane()
     for n in 2..=13 {
       _ = ann.send(Server.groups.add(add_box(curator, dig, "{n}"), report("Tiles", 4 * n, 1, 200)))
     }
@@ -175,7 +175,8 @@ test "whatever a link asks for, each filter shows what the chart is using" {
   set_time_limit(2m)
   play(() => {
     Archive { ann, dig, .. } = worked_archive()
-    (region, shown_region) = each(("", ""), ("KENT", "Kent"), ("Essex", "Essex"), ("Fife", "Fife"))
+    (region, shown_region) =
+      each(("", ""), ("EAST+KENT", "East Kent"), ("Essex", "Essex"), ("Fife", "Fife"))
     (excavation, tight) = (each("", copy dig, "gone"), each("100", "75"))
     tab = ann.open_tab("/?region={region}&excavation={excavation}&tight={tight}")
     expect ["Region", "Excavation", "Tight means within"].map(filter => tab.value(filter))
@@ -187,7 +188,7 @@ test "whatever a link asks for, each filter shows what the chart is using" {
 // Each half century has 6.576728499… of the tiles, which is on the edge of a millionth.
 test "a tie is called one even if its two bars round differently" {
   play(() => {
-    Archive { ann, box, .. } = small_archive()
+    Archive { ann, box, .. } = mill_lane()
     for group in [
       report("Tiles", 78, 1, 593), report("Early", 5, 1, 50), report("Late", 5, 301, 350),
     ] {

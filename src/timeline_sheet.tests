@@ -1,8 +1,8 @@
 import test_tabs { css }
 import server/scenarios { anonymous }
-import ./groups { Archive, small_archive }
+import ./groups
 import ./main { play }
-import ./timeline { worked_archive }
+import ./support/archives { Archive, mill_lane, worked_archive }
 import ./support/records { report }
 
 test "the sheet has the chart that's on the screen, unrounded" with scenarios, test_tabs {
@@ -12,7 +12,7 @@ test "the sheet has the chart that's on the screen, unrounded" with scenarios, t
       _ = ann.send(Server.groups.add(box, group))
     }
 
-    tab = ann.open_tab("/?region=Kent&material=glass&tight=50")
+    tab = ann.open_tab("/?region=East+Kent&material=glass&tight=50")
     link = tab.attribute("Download the figures", "href") else panic("there's no link")
 
     // The writer is free to put quotes round any cell.
@@ -32,7 +32,7 @@ test "the sheet has the chart that's on the screen, unrounded" with scenarios, t
 
 test "round dates are tight, and spread over both of their ends" with scenarios, test_tabs {
   play(() => {
-    Archive { ann, box, .. } = small_archive()
+    Archive { ann, box, .. } = mill_lane()
     _ = ann.send(Server.groups.add(box, report("Jars", 101, 100, 200)))
     tab = ann.open_tab("/")
     expect tab.count(css(".bar")) == 3

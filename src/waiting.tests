@@ -1,53 +1,16 @@
 import calls { Seen }
 import test_tabs { BrowserTab, css }
 import server/scenarios { TestClient, checkpoint, wait }
-import ./groups { Archive }
 import ./main { play }
 import ./people
-import ./preview { mill_lane }
+import ./support/archives { Archive, archive_with_lots }
+import ./support/backlog { backlog }
 import ./support/imports { import_finds, lots }
-import ./support/records { offer, report }
+import ./support/records { offer }
 import ./support/screens { author_choices, titles }
 import ./support/users { id_of, invited }
 
 with scenarios, test_tabs
-
-// Ann has reported 400 Grey ware, 100 Samian and 50 Denarii. Bo has datings waiting for the first
-// two, and Di for the first.
-pub data Backlog {
-  cy: TestClient,
-  ann: TestClient,
-  bo: TestClient,
-  di: TestClient,
-  bo_id: Text,
-  di_id: Text,
-  box: Text,
-}
-
-pub fn backlog() -> Backlog {
-  Archive { ann, bo, box, curator, .. } = mill_lane()
-  (di, di_id) = invited("di", :specialist)
-  for reported in [
-    report("Grey ware", 400, 1, 200),
-    report("Samian", 100, 1, 100),
-    report("Denarii", 50, -25, 25, material: :coins),
-  ] {
-    _ = ann.send(Server.groups.add(box, reported))
-  }
-
-  _ = offer(bo, box, "Grey ware", 51, 100)
-  _ = offer(bo, box, "Samian", 1, 50)
-  _ = offer(di, box, "Grey ware", 101, 150)
-  Backlog { cy: invited("cy", :curator).0, ann, bo, di, bo_id: id_of(curator, "bo"), di_id, box }
-}
-
-// Ann has reported the lots below `count`, and Bo has redated them all, from the highest down.
-pub fn archive_with_lots(count: Size) -> Archive {
-  (archive, numbers) = (mill_lane(), List.filled_by(count, n => Int(n)))
-  import_finds(archive.ann, lots(numbers, "1,200"))
-  import_finds(archive.bo, lots(numbers.reversed(), "51,100"))
-  archive
-}
 
 fn counting_down(from: Int, count: Size) -> List<Text> {
   List.filled_by(count, i => "Lot {from - i}")
@@ -83,14 +46,14 @@ test "Waiting shows the oldest first, and steps back when its last page is decid
 test "a curator's note is still there after a look at another page or author" {
   set_time_limit(2m)
   play(() => {
-    Archive { curator, bo, .. } = archive_with_lots(51)
+    Archive { curator, bo, di, .. } = archive_with_lots(51)
     tab = curator.open_tab("/datings")
     tab.type("Note on bo's dating of Lot 50", "I've seen the stamp.")
     tab.click("Next page")
     expect titles(tab) == ["Lot 0"]
     wait(1s)
     tab.click("Previous page")
-    import_finds(invited("di", :specialist).0, lots([7], "101,150"))
+    import_finds(di, lots([7], "101,150"))
     wait(15s)
     tab.type("Author", "di (1)")
     expect titles(tab) == ["Lot 7"]
@@ -122,11 +85,11 @@ test "a note goes back in its field after a reload or another screen" {
 test "anyone can narrow Waiting to one author, whatever has become of that author" {
   set_time_limit(2m)
   play(() => {
-    Backlog { cy, ann, bo_id, .. } = backlog()
-    viewer = each(copy cy, ann, invited("rae", :reader).0)
+    Archive { curator, ann, bo_id, .. } = backlog()
+    viewer = each(copy curator, ann, invited("rae", :reader).0)
     match each("specialist", "disabled", "reader") {
-      "disabled" => cy.send(Server.people.set_disabled(bo_id, true))
-      "reader" => cy.send(Server.people.set_role(bo_id, :reader))
+      "disabled" => curator.send(Server.people.set_disabled(bo_id, true))
+      "reader" => curator.send(Server.people.set_role(bo_id, :reader))
       else => {}
     }
 
@@ -144,7 +107,7 @@ test "anyone can narrow Waiting to one author, whatever has become of that autho
 
 test "two authors who share a name are listed apart" {
   play(() => {
-    Backlog { ann, box, .. } = backlog()
+    Archive { ann, box, .. } = backlog()
     spelling = each("bo", "B\u{ad}O")
     (namesake, _) = invited("other-bo", :specialist, shown_as: spelling)
     _ = offer(namesake, box, "Denarii", 1, 25)
@@ -158,8 +121,8 @@ test "two authors who share a name are listed apart" {
 test "one author's datings have pages of their own, which start from the first" {
   set_time_limit(2m)
   play(() => {
-    Archive { ann, .. } = archive_with_lots(60)
-    import_finds(invited("di", :specialist).0, lots(List.filled_by(51, n => Int(n)), "101,150"))
+    Archive { ann, di, .. } = archive_with_lots(60)
+    import_finds(di, lots(List.filled_by(51, n => Int(n)), "101,150"))
     tab = ann.open_tab("/datings?page=2")
     tab.type("Author", "di (51)")
     expect titles(tab) == counting_down(49, 50).reversed()
@@ -171,8 +134,8 @@ test "one author's datings have pages of their own, which start from the first" 
 
 test "a link to an author who has nothing waiting says so, and shows nobody else's" {
   play(() => {
-    Backlog { cy, ann, .. } = backlog()
-    tab = ann.open_tab("/datings?author={each(id_of(cy, "ann"), "nobody")}")
+    Archive { curator, ann, .. } = backlog()
+    tab = ann.open_tab("/datings?author={each(id_of(curator, "ann"), "nobody")}")
     expect titles(tab).is_empty() and tab.is_visible("That author has nothing waiting.")
     expect author_choices(tab)
       == ["Everyone (3)", "bo (2)", "di (1)", "Someone who has none waiting"]
