@@ -1,8 +1,9 @@
-import test_tabs { BrowserTab, open_tab }
+import test_tabs { BrowserTab, css, open_tab }
 import server/scenarios {
   Checkpoint, Reply, TestClient, anonymous, as_user, becomes_true, checkpoint, last_as_reply,
 }
 import ./main { play }
+import ./support/backlog { backlog }
 import ./support/users { invited, mailed_code, sign_in_by_form }
 
 fn post_join(name: Str, code: Text?) -> Reply {
@@ -47,5 +48,17 @@ test "nobody joins without the code that was mailed to their address" with scena
     refusal = if anyone_may_join { "That code is wrong" } else { "You need an invitation" }
     expect post_join("bo", code).contains(refusal)
     expect anonymous().send(Server.account.sign_in("bo@example.com", "a-password")) fails _
+  })
+}
+
+test "a visitor can only sign in, and a request to join is refused" with scenarios, test_tabs {
+  play(() => {
+    (_, tab) = (backlog(), open_tab("/"))
+    expect tab.is_visible("New here? Ask the archive's curator for an invitation.")
+    expect tab.texts(css(":is(button, a)")) == ["Sign in", "Forgot your password?"]
+
+    code = each<Text?>(none, "", "123456")
+    reply = anonymous().post_call(Server.account.join("Ed", "ed@example.com", "a-password", code))
+    expect reply.status() == 403 and reply.contains("You need an invitation to join.")
   })
 }

@@ -83,6 +83,21 @@ test "a curator declines all of Bo's, once the note is short enough" {
   })
 }
 
+test "Escape closes the question, and the next has none of its choice or its note" {
+  play(() => {
+    world = backlog()
+    tab = narrowed_to(world.curator, "bo (2)")
+    tab.click("Accept all")
+    tab.type(note_field, "Rim forms agree")
+    tab.press("escape")
+    expect tab.count(css("dialog")) == 0 and standings(world) == [:waiting, :waiting, :waiting]
+
+    tab.click("Decline all")
+    expect tab.texts(css("dialog h2")) == ["Decline all of bo's waiting datings?"]
+    expect tab.value(note_field) == ""
+  })
+}
+
 test "the buttons cover every page, from any page" {
   set_time_limit(2m)
   play(() => {

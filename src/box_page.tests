@@ -30,6 +30,21 @@ test "a box shows 50 groups at a time, and its address keeps the page" {
   })
 }
 
+test "an address whose page is 0, or isn't a number, shows the first, as it does on Waiting" {
+  set_time_limit(2m)
+  play(() => {
+    (world, numbers) = (backlog(), List.filled_by(48, n => Int(n)))
+    import_finds(world.ann, lots(numbers, "1,200"))
+    import_finds(world.bo, lots(numbers, "51,100"))
+    for page in ["0", "abc"] {
+      expect titles(world.curator.open_tab("/boxes/{world.box}?page={page}"))
+        == ["Grey ware", "Samian", "Denarii"] + lot_names(0, 47)
+      expect titles(world.curator.open_tab("/datings?page={page}"))
+        == ["Grey ware", "Samian", "Grey ware"] + lot_names(0, 47)
+    }
+  })
+}
+
 test "each group is on one page, in order and with all of its datings, and no other box's is" {
   set_time_limit(2m)
   play(() => {

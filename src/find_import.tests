@@ -1,15 +1,23 @@
+import calls { Edit }
 import tasks
 import server/scenarios { TestClient, kill, start, stored_rows }
+import ../share/finds { Finds }
 import ../share/years { between }
+import ./groups { GroupSummary }
 import ./main { play }
 import ./people
 import ./preview { NewFinds }
+import ./selection { Selection }
+import ./timeline
 import ./support/archives { Archive, mill_lane }
+import ./support/backlog { backlog }
 import ./support/imports {
   anns_cells, anns_chart, anns_file, confirm_finds, file_of, import_finds, preview_finds,
   seven_slips, sheet_of, verdicts,
 }
-import ./support/records { all_waiting, chart, decide_oldest, groups_in, jars, offer, report }
+import ./support/records {
+  all_waiting, chart, decide_oldest, group_named, groups_in, jars, offer, report,
+}
 import ./support/users { id_of, invited }
 
 with scenarios
@@ -160,6 +168,22 @@ test "other dates for a saved group wait for a curator, and are then already her
     decide_oldest(curator, is_accepted)
     expect chart(ann) == if is_accepted { [(-1, 25), (0, 25), (1, 1_200)] } else { anns_chart }
     expect_both_are_here(ann, bo)
+  })
+}
+
+// README.md gives this as a limit.
+test "once a group's description has been corrected, its old row is New" {
+  play(() => {
+    Archive { curator, ann, box, .. } = backlog()
+    GroupSummary { id, finds, .. } = group_named(curator, box, "Denarii").summary
+    renaming = Edit.of(finds, Finds { ..finds, description: "Silver denarii" })
+    _ = curator.send(Server.groups.amend(id, renaming))
+
+    row = "ML98,1,Denarii,Coins,50,25 BC,AD 25"
+    expect verdict_on(ann, row) == "2 New"
+    import_finds(ann, sheet_of([row]))
+    totals = ann.send(Server.timeline.show(Selection {}, none)).totals
+    expect (totals.objects, totals.groups) == (600, 4)
   })
 }
 

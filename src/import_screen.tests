@@ -6,29 +6,19 @@ import ./groups
 import ./main { play }
 import ./people
 import ./support/archives { Archive, mill_lane }
+import ./support/backlog { backlog }
 import ./support/imports {
   anns_cells, anns_chart, anns_file, four_boxes, import_finds, seven_slips, sheet_of, three_slips,
 }
 import ./support/records { chart, groups_in, report }
-import ./support/screens { table_rows }
+import ./support/screens { fill_report, open_import, paste_cells, table_rows }
 import ./support/users { id_of, invited }
 
 with scenarios, test_tabs
 
-fn open_import(client: TestClient, link: Str) -> BrowserTab {
-  tab = client.open_tab("/boxes")
-  tab.click(link)
-  tab
-}
-
 fn choose_file(tab: BrowserTab, bytes: [u8]) {
   tab.add_file("mine.csv", "text/csv", bytes)
   tab.type("Choose a CSV file", "mine.csv")
-}
-
-fn paste_cells(tab: BrowserTab, cells: Str) {
-  tab.type("Or paste the cells, with their headings", cells)
-  tab.click("Preview")
 }
 
 fn counts(tab: BrowserTab) -> Text { tab.texts(css(".stats :is(dt, dd)")).join(" ") }
@@ -125,6 +115,60 @@ test "every slip is listed before a good row, even from a later page" {
   })
 }
 
+// Returns the messages of a one-row sheet's problems, without the names of their columns.
+fn messages_for(client: TestClient, link: Str, cells: Str) -> List<Text> {
+  tab = open_import(client, link)
+  paste_cells(tab, cells)
+  tab.texts(css(".result p")).map(it => Text(it.cut_text(": ").1 else panic("it has a column")))
+}
+
+test "a preview of finds gives the report form's messages" {
+  set_time_limit(2m)
+  play(() => {
+    Archive { ann, box, .. } = backlog()
+    (description, reason) = ("x".repeat(101), "x".repeat(1_001))
+    tab = ann.open_tab("/boxes/{box}")
+    fill_report(tab, description, "100001", "100", "50")
+    tab.type("What the dates rest on (optional)", reason)
+    tab.click("Add to the box")
+    messages = tab.texts(css(".field-error"))
+    expect messages == [
+      "Describe the objects in up to 100 characters.",
+      "Enter a count from 1 to 100,000.",
+      "The latest date can't be before the earliest.",
+      "Keep this to 1,000 characters.",
+    ]
+
+    cells = sheet_of(["ML98,1,{description},Pottery,100001,100,50,{reason}"])
+    expect messages_for(ann, "Import finds", cells) == messages
+  })
+}
+
+test "a preview of boxes gives the messages of the forms for a box and an excavation" {
+  set_time_limit(2m)
+  play(() => {
+    Archive { curator, dig, .. } = mill_lane()
+    (tab, long) = (curator.open_tab("/excavations/{dig}"), "x".repeat(101))
+    tab.click("Add boxes")
+    for field in ["Label", "Contents (optional)"] { tab.type(field, long) }
+    tab.click("Add box")
+    var messages = tab.texts(css(".field-error"))
+    tab.click("Done")
+    tab.click("Edit excavation")
+    tab.type("Name", long)
+    tab.click("Save")
+    messages += tab.texts(css(".field-error"))
+    expect messages == [
+      "Enter from 1 to 30 characters.",
+      "Keep this to 100 characters.",
+      "Enter a name of up to 100 characters.",
+    ]
+
+    cells = "Site code,Box,Contents,Excavation\nML98,{long},{long},{long}"
+    expect messages_for(curator, "Import boxes", cells) == messages
+  })
+}
+
 test "a sheet that's refused says why, and another can be chosen" {
   play(() => {
     tab = open_import(mill_lane().ann, "Import finds")
@@ -182,6 +226,18 @@ test "pasted boxes that have ditto marks are refused, so no shelf ends up in Con
     paste_cells(tab, "Site code\tBox\tContents\tShelf\n{rows}")
     expect is_refused_at(tab, refused_row)
     expect invited("rae", :reader).0.send(Server.boxes.list(none)).map(it => it.label) == ["1"]
+  })
+}
+
+test "ditto marks that end one copied row and begin the next join them, which is a problem" {
+  play(() => {
+    tab = open_import(backlog().curator, "Import boxes")
+    cells = `Contents|Site code|Box|Shelf/Coins|ML98|2|"/"|ML98|3|Bay 1`
+    paste_cells(tab, cells.replace("|", "\t").replace("/", "\n"))
+    expect row_numbers(tab) == "2" and tab.texts(css(".result .badge")) == ["Problem"]
+    expect tab.has_text(css(".result"), "This row has more cells than there are headings.")
+    expect tab.is_visible("Nothing can be saved, since 1 row has a problem.")
+    expect not tab.is_visible("Confirm")
   })
 }
 

@@ -71,6 +71,14 @@ test "between tabs, the first quoted cell that has a tab refuses the sheet, wher
     == "Row {number} has a quoted cell with a tab in it. {ditto_advice}"
 }
 
+// README.md gives this as a limit.
+test "between tabs, a quoted line break is read, even if it joins two short rows unnoticed" {
+  text = `Contents|Site code|Box|Shelf|Weight|Notes/Coins|A|2|"/"|A|3`
+  sheet = read(:boxes, text.replace("|", "\t").replace("/", "\n"))
+  expect sheet.rows.map(it => (it.number, it.cell(:box), it.runs_past_headings))
+    == [(2, "2", false)]
+}
+
 test "a ditto mark that has no partner gets the same advice" {
   expect refusal(:boxes, "Site code\tBox\nA\t1\n\"\t2")
     == "Row 3 can't be read: a quote isn't closed. {ditto_advice}"

@@ -4,8 +4,10 @@ import server/scenarios { wait }
 import ./groups
 import ./main { play }
 import ./support/backlog { backlog }
+import ./support/imports { import_boxes }
 import ./support/records { add_box, add_excavation, decide_oldest, report }
 import ./support/screens { table_rows }
+import ./support/users { invited }
 
 with scenarios, test_tabs
 
@@ -37,6 +39,18 @@ test "a box is found by its name, on Boxes and on its excavation's screen" {
     for words in ["Mill Lane (ML98), box 2", "Mill Lane (ML98) box 2"] {
       expect search(tab, words) == ["Box 2"] and tab.has_text(css("tbody"), "(ML98)")
     }
+  })
+}
+
+test "each word may be found in any column, but never in a shelf by a reader" {
+  set_time_limit(2m)
+  play(() => {
+    curator = backlog().curator
+    import_boxes(curator, "Site code,Box,Shelf\nML98,2,Bay 1\nML98,12,Bay 1\nML98,3,Bay 2")
+    expect search(curator.open_tab("/boxes"), "Box 2") == ["Box 2", "Box 3", "Box 12"]
+
+    tab = invited("rae", :reader).0.open_tab("/boxes")
+    expect search(tab, "Box 2") == ["Box 2", "Box 12"] and search(tab, "Bay 2").is_empty()
   })
 }
 

@@ -1,5 +1,6 @@
 // Reads and fills in the parts of the screens that several files' scenes use.
 import test_tabs { BrowserTab, css }
+import server/scenarios { TestClient }
 
 // Returns each row of the screen's table, with " | " between its cells.
 pub fn table_rows(tab: BrowserTab) -> List<Text> {
@@ -20,4 +21,15 @@ pub fn fill_report(tab: BrowserTab, description: Str, count: Str, earliest: Str,
   tab.type("Count", count)
   tab.type("Earliest date", earliest)
   tab.type("Latest date", latest)
+}
+
+pub fn open_import(client: TestClient, link: Str) -> BrowserTab {
+  tab = client.open_tab("/boxes")
+  tab.click(link)
+  tab
+}
+
+pub fn paste_cells(tab: BrowserTab, cells: Str) {
+  tab.type("Or paste the cells, with their headings", cells)
+  tab.click("Preview")
 }
