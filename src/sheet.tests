@@ -1,4 +1,6 @@
+import csv
 import random
+import ./csv_rows { ditto_advice, separators }
 
 // Returns each row's number and cells, with "|" between them.
 fn rows_of(kind: SheetKind, text: Str) -> List<Text> {
