@@ -6,7 +6,7 @@ import ../share/sheet_layout { Column }
 import ../share/spelling { name_key }
 import ./access
 import ./preview { Difference, Preview, PreviewRow, Problem }
-import ./row_check { FirstRows, RowCheck, accepted, boxes_labeled, excavations_coded }
+import ./row_check { FirstRows, RowCheck, boxes_labeled, excavations_coded, valid }
 import ./sheet { Row, Sheet }
 import ./state { State }
 
@@ -56,13 +56,9 @@ fn outcome(db: State, user: User, row: Row, edit earlier: Earlier) -> Outcome {
   if saved.size > 1 { check.refuse(:box, row_check.labels_clash) }
   if not check.problems.is_empty() { return :problem(check.problems) }
 
-  typed = BoxDetails {
-    label: accepted(label),
-    contents: accepted(contents),
-    shelf: accepted(shelf),
-  }
+  typed = BoxDetails { label: valid(label), contents: valid(contents), shelf: valid(shelf) }
 
-  (id, box) = saved.first() else return :new(accepted(code), typed)
+  (id, box) = saved.first() else return :new(valid(code), typed)
   was = BoxDetails { label: box.label, contents: box.contents, shelf: access.shelf(db, user, id) }
   now = BoxDetails {
     ..was,

@@ -9,7 +9,7 @@ import ./access
 import ./groups { GroupSummary }
 import ./preview { Difference, NewFinds, Preview, PreviewRow, Problem }
 import ./proposals
-import ./row_check { FirstRows, RowCheck, accepted, boxes_labeled, excavations_coded }
+import ./row_check { FirstRows, RowCheck, boxes_labeled, excavations_coded, valid }
 import ./sheet { Row, Sheet }
 import ./state { Group, State }
 
@@ -46,20 +46,25 @@ fn outcome(db: State, user: User, now: Moment, row: Row, edit firsts: FirstRows)
     else => none
   }
 
-  is_here = saved is some((id, group)) and compare(db, user, id, group, count, range, edit check)
+  is_here = saved is some((id, group)) and range is some(dates) and has_dating(db, id, group, dates)
+  if saved is some((id, group)) {
+    if count is not none and count != group.finds.count {
+      refuse_recount(group, edit check)
+    } else if range is not none and not is_here {
+      check_offer(db, user, id, group, edit check)
+    }
+  }
+
+  // A row that's already here saves nothing, so its reason isn't read.
   reason = if is_here { none } else { check.value(:reason, reason_misfit, cell => Note.of(cell)) }
   if not check.problems.is_empty() { return :problem(check.problems) }
   if is_here { return :already_here }
 
-  dating = Dating { range: accepted(range), reason: accepted(reason) }
+  dating = Dating { range: valid(range), reason: valid(reason) }
   if saved is some((id, group)) { return :second_dating(GroupSummary(id, group), dating) }
-  finds = Finds {
-    description: accepted(description),
-    material: accepted(material),
-    count: accepted(count),
-  }
+  finds = Finds { description: valid(description), material: valid(material), count: valid(count) }
 
-  :new(accepted(box_id), Report { finds, dating })
+  :new(valid(box_id), Report { finds, dating })
 }
 
 // ## Values
@@ -123,34 +128,18 @@ fn find_group(
   none
 }
 
-// Compares a row with the group that it names, and returns whether its dates are already on record.
-fn compare(
-  db: State,
-  user: User,
-  id: Str,
-  group: Group,
-  count: Count?,
-  range: DateRange?,
-  edit check: RowCheck,
-) -> Bool {
-  is_recount = count is not none and count != group.finds.count
-  if is_recount {
-    check.refuse(
-      :count,
-      "The box already has this group, with a count of {group.finds.count.with_commas()}.",
-    )
-  }
-
-  dates = range else return false
+// Whether any dating on the group's record has these dates, whatever has become of it.
+fn has_dating(db: State, id: Str, group: Group, dates: DateRange) -> Bool {
   seconds = db.proposals.all_with_key(it => it.group, id).values()
-  if group.first.dating.range == dates or seconds.any(it => it.offered.dating.range == dates) {
-    return true
-  }
-
-  if not is_recount { check_offer(db, user, id, group, edit check) }
-  false
+  group.first.dating.range == dates or seconds.any(it => it.offered.dating.range == dates)
 }
 
+fn refuse_recount(group: Group, edit check: RowCheck) {
+  count = group.finds.count.with_commas()
+  check.refuse(:count, "The box already has this group, with a count of {count}.")
+}
+
+// Refuses a second dating that its form would refuse.
 fn check_offer(db: State, user: User, id: Str, group: Group, edit check: RowCheck) {
   dated = "The box already has this group, dated {group.charted_range().label()}."
   if access.group_refusal(db, user, id, group, :redate) is some(refusal) {

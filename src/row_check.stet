@@ -36,8 +36,8 @@ pub fn RowCheck.value<T: Owned>(
   value
 }
 
-// This is for a value from a row that has no problems.
-pub fn accepted<T>(take value: T?) -> T { value else panic("a value that's refused is a problem") }
+// Unwraps a value from a row that has no problems.
+pub fn valid<T>(take value: T?) -> T { value else panic("a value that's refused is a problem") }
 
 pub fn RowCheck.code(edit self, column: Column) -> Code? {
   @value(column, "Enter from 1 to 30 characters.", cell => Code.of(cell))
