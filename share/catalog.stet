@@ -1,5 +1,5 @@
 // What people type to describe the archive's holdings. A form shows the message that follows each
-// `where`, and the server refuses a call that doesn't meet it.
+// `where`, as does an import's preview, and the server refuses a call that doesn't meet it.
 
 pub type Name = Text
   where not it.is_blank() and it.char_count() <= 100, "Enter a name of up to 100 characters."

@@ -6,6 +6,7 @@ import ../share/sheet_layout { Column }
 import ../share/spelling { name_key }
 import ../share/years { DateRange, Year, read_with_comma }
 import ./access
+import ./form_messages
 import ./groups { GroupSummary }
 import ./preview { Difference, NewFinds, Preview, PreviewRow, Problem }
 import ./proposals
@@ -34,9 +35,9 @@ pub fn FindPlan.new(db: State, user: User, now: Moment, sheet: Sheet) -> FindPla
 fn outcome(db: State, user: User, now: Moment, row: Row, edit firsts: FirstRows) -> Outcome {
   var check = RowCheck(row)
   box_id = find_box(db, edit check)
-  description = check.value(:description, description_misfit, cell => Description.of(cell))
+  description = check.value(:description, form_messages.description, cell => Description.of(cell))
   material = check.value(:material, material_misfit, read_material)
-  count = check.value(:count, count_misfit, read_count)
+  count = check.value(:count, form_messages.count, read_count)
   range = read_range(edit check, now)
   is_repeat = check.repeats(edit firsts, [:site_code, :box, :description, :material], "group")
 
@@ -56,7 +57,7 @@ fn outcome(db: State, user: User, now: Moment, row: Row, edit firsts: FirstRows)
   }
 
   // A row that's already here saves nothing, so its reason isn't read.
-  reason = if is_here { none } else { check.value(:reason, reason_misfit, cell => Note.of(cell)) }
+  reason = if is_here { none } else { check.value(:reason, form_messages.note, it => Note.of(it)) }
   if not check.problems.is_empty() { return :problem(check.problems) }
   if is_here { return :already_here }
 
@@ -69,11 +70,7 @@ fn outcome(db: State, user: User, now: Moment, row: Row, edit firsts: FirstRows)
 
 // ## Values
 
-const description_misfit = "Describe the objects in up to 100 characters."
 const material_misfit = "Enter one of these: {Material.all.map(it => it.label).join(", ")}."
-const count_misfit = "Enter a count from 1 to 100,000."
-const reason_misfit = "Keep this to 1,000 characters."
-
 const material_keys = Material.all.map(it => name_key(it.label))
 
 fn read_material(cell: Str) -> Material? { Material.all[try material_keys.find(name_key(cell))] }
@@ -90,7 +87,7 @@ fn read_range(edit check: RowCheck, now: Moment) -> DateRange? {
 
   earliest = try first
   if earliest.number <= latest.number { return DateRange { earliest, latest } }
-  check.refuse(:latest, "The latest date can't be before the earliest.")
+  check.refuse(:latest, form_messages.date_range)
   none
 }
 

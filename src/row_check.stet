@@ -2,6 +2,7 @@
 import ../share/catalog { Code, Name, Phrase }
 import ../share/sheet_layout { Column }
 import ../share/spelling { name_key }
+import ./form_messages
 import ./preview { Problem }
 import ./sheet { Row }
 import ./state { Excavation, State, StoredBox }
@@ -40,15 +41,15 @@ pub fn RowCheck.value<T: Owned>(
 pub fn valid<T>(take value: T?) -> T { value else panic("a value that's refused is a problem") }
 
 pub fn RowCheck.code(edit self, column: Column) -> Code? {
-  @value(column, "Enter from 1 to 30 characters.", cell => Code.of(cell))
+  @value(column, form_messages.code, cell => Code.of(cell))
 }
 
 pub fn RowCheck.name(edit self, column: Column) -> Name? {
-  @value(column, "Enter a name of up to 100 characters.", cell => Name.of(cell))
+  @value(column, form_messages.name, cell => Name.of(cell))
 }
 
 pub fn RowCheck.phrase(edit self, column: Column) -> Phrase? {
-  @value(column, "Keep this to 100 characters.", cell => Phrase.of(cell))
+  @value(column, form_messages.phrase, cell => Phrase.of(cell))
 }
 
 // The number of the first row that named each thing, by the keys of the cells that name it.
