@@ -38,7 +38,6 @@
 .sign-in-again[open] { display: grid; gap: 1rem }
 .sign-in-again > .row { order: -1 }
 .sign-in-again::backdrop { background: var(--background) }
-fieldset[name=code] { display: contents }
 
 /* Tight evidence is solid and vague evidence is hatched, so they differ by more than color. */
 .tight, .vague { print-color-adjust: exact }

@@ -1,30 +1,8 @@
-import test_tabs { BrowserTab, css, open_tab }
-import server/scenarios {
-  Checkpoint, Reply, TestClient, anonymous, as_user, becomes_true, checkpoint, last_as_reply,
-}
+import test_tabs { css, open_tab }
+import server/scenarios { anonymous }
 import ./main { play }
 import ./support/backlog { backlog }
-import ./support/users { invited, mailed_code, sign_in_by_form }
-
-fn post_join(name: Str, code: Text?) -> Reply {
-  anonymous().post_call(Server.account.join(name, "{name}@example.com", "a-password", code))
-}
-
-pub fn join_by_form(tab: BrowserTab, name: Str) {
-  if not anyone_may_join {
-    _ = invited(name)
-    return sign_in_by_form(tab, name, "a-password")
-  }
-
-  tab.click("Create an account")
-  tab.type("Email", "{name}@example.com")
-  tab.type("Name", name)
-  tab.type("Password", "a-password")
-  since = checkpoint()
-  tab.click("Join")
-  tab.type("Code", mailed_code(name, since))
-  tab.click("Join")
-}
+import ./support/users { invited, sign_in_by_form }
 
 test "signing in takes the right password, which its owner can change" with scenarios, test_tabs {
   play(() => {
@@ -40,25 +18,16 @@ test "signing in takes the right password, which its owner can change" with scen
   })
 }
 
-test "nobody joins without the code that was mailed to their address" with scenarios {
-  play(() => {
-    since = checkpoint()
-    _ = post_join("ann", none)
-    code = if anyone_may_join { mailed_code("ann", since) } else { "" }
-    refusal = if anyone_may_join { "That code is wrong" } else { "You need an invitation" }
-    expect post_join("bo", code).contains(refusal)
-    expect anonymous().send(Server.account.sign_in("bo@example.com", "a-password")) fails _
-  })
-}
-
 test "a visitor can only sign in, and a request to join is refused" with scenarios, test_tabs {
   play(() => {
     (_, tab) = (backlog(), open_tab("/"))
     expect tab.is_visible("New here? Ask the archive's curator for an invitation.")
     expect tab.texts(css(":is(button, a)")) == ["Sign in", "Forgot your password?"]
 
-    code = each<Text?>(none, "", "123456")
-    reply = anonymous().post_call(Server.account.join("Ed", "ed@example.com", "a-password", code))
+    without_code = `{"name":"Ed","email":"ed@example.com","password":"a-password"}`
+    body = without_code.replace("\}", each("\}", `,"code":""}`, `,"code":"123456"}`))
+    reply = anonymous().post("/_calls/account/join", body)
     expect reply.status() == 403 and reply.contains("You need an invitation to join.")
+    expect anonymous().send(Server.account.sign_in("ed@example.com", "a-password")) fails _
   })
 }

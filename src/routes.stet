@@ -43,7 +43,6 @@ pub fn add(edit router: backend.Router) {
   waiting.add_routes(edit router)
   router.read("GET /timeline.csv", timeline_sheet.download)
   backend.add_sign_out(edit router, database)
-  router.background(() => account_mail.send_codes(database))
   router.background(() => account_mail.send_links(database))
 }
 

@@ -1,3 +1,0 @@
-// Whether people can create their own accounts. They would be readers. If not, a curator has to
-// invite each of them.
-pub const anyone_may_join = false
