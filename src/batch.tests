@@ -1,6 +1,5 @@
-import calls { Edit, Seen }
 import tasks
-import server/scenarios { TestClient, kill, start, stored_rows }
+import server/scenarios { kill, start, stored_rows }
 import ./main { play }
 import ./people
 import ./proposals { Standing }

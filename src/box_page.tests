@@ -1,8 +1,8 @@
 // A box's groups, a page at a time.
 import calls { Seen }
-import test_tabs { BrowserTab, css, in_row }
+import test_tabs { css, in_row }
 import server/scenarios
-import server/scenarios { TestClient, becomes_true, wait }
+import server/scenarios { becomes_true, wait }
 import ../share/years { between }
 import ./main { play }
 import ./support/archives { Archive, archive_with_lots }

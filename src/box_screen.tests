@@ -1,6 +1,6 @@
 // Scenes on a box's screen.
 import calls { Edit }
-import test_tabs { BrowserTab, css }
+import test_tabs { css }
 import server/scenarios { becomes_true, wait }
 import ../share/finds { Dating, Report }
 import ./groups

@@ -1,5 +1,5 @@
 import test_tabs { css }
-import server/scenarios { TestClient, stored_rows }
+import server/scenarios { stored_rows }
 import ./main { play }
 import ./roles { Role }
 import ./support/records { add_box, add_excavation }

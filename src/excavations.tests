@@ -1,5 +1,5 @@
-import test_tabs { BrowserTab, css }
-import server/scenarios { TestClient }
+import test_tabs { css }
+import server/scenarios
 import ./main { play }
 import ./selection { Selection }
 import ./timeline

@@ -1,6 +1,5 @@
 import tasks
-import server/scenarios { TestClient, kill, start }
-import ../share/finds { Material }
+import server/scenarios { kill, start }
 import ../share/years { between }
 import ./boxes
 import ./main { play }

@@ -1,6 +1,6 @@
 // Follows the header's links, and measures it in a real browser.
 import test_tabs { css }
-import server/scenarios { checkpoint }
+import server/scenarios
 import ./main { play }
 import ./support/archives { Archive, archive_with_jars }
 import ./support/backlog { backlog }

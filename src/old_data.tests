@@ -10,7 +10,7 @@ import test_tabs
 import server/scenarios { TestClient }
 import ../share/amounts { one_object }
 import ../share/catalog { BoxDetails, ExcavationDetails }
-import ../share/finds { Dating, Finds }
+import ../share/finds { Finds }
 import ../share/years { between }
 import ./boxes
 import ./excavations

@@ -1,4 +1,3 @@
-import calls { Seen }
 import server/scenarios { TestClient }
 import ../share/catalog { ExcavationDetails }
 import ../share/finds { Count, Dating, Finds }

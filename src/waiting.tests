@@ -1,6 +1,5 @@
-import calls { Seen }
-import test_tabs { BrowserTab, css }
-import server/scenarios { TestClient, checkpoint, wait }
+import test_tabs { css }
+import server/scenarios { wait }
 import ./main { play }
 import ./people
 import ./support/archives { Archive, archive_with_lots }

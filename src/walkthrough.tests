@@ -1,6 +1,6 @@
 // Follows README.md's worked example through the screens, from an empty server.
 import test_tabs { BrowserTab, css }
-import server/scenarios { TestClient, checkpoint, wait }
+import server/scenarios { TestClient, checkpoint }
 import ./main { play }
 import ./support/records { chart }
 import ./support/screens { open_import, paste_cells, table_rows }
