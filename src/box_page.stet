@@ -60,7 +60,7 @@ export query show(user: User, db: State, box_id: Text, wanted: Int, group_id: Te
     offered: offered_ids.map(id => proposals.shown(db, user, id)),
     scale: scale_of(db, box_id),
     number: page.number,
-    page_count: page.count,
+    page_count: page.page_count,
   }
 }
 

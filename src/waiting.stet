@@ -19,12 +19,8 @@ export query page(user: User, db: State, author_id: Text?, wanted: Int) -> Waiti
     none => db.proposals.all_by(it => it.waiting).keys()
   }
 
-  paging.Page { ids: on_page, number, count } = paging.page_of(ids, wanted)
-  WaitingPage {
-    datings: on_page.map(id => proposals.shown(db, user, id)),
-    number,
-    page_count: count,
-  }
+  paging.Page { ids: on_page, number, page_count } = paging.page_of(ids, wanted)
+  WaitingPage { datings: on_page.map(id => proposals.shown(db, user, id)), number, page_count }
 }
 
 // Lists one author's, oldest first.

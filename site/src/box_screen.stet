@@ -1,7 +1,6 @@
 // One box, and the groups of finds that have been reported from it.
 import calls
 import router
-import extra/data_table/pagination { Pagination }
 import ../../src/account
 import ../../src/box_page { BoxPage }
 import ../../src/boxes
@@ -10,6 +9,7 @@ import ./forms { confirm_removal }
 import ./group_card { GroupCard }
 import ./group_forms { ReportForm }
 import ./layout { Shell }
+import ./pager { Pager }
 
 // `group` is the id of one whose page is wanted, whichever that is by now.
 view BoxScreen(id: Text, edit page: Int = 1, edit group: Text? = none) at "/boxes/{id}" in Shell {
@@ -25,11 +25,6 @@ view BoxScreen(id: Text, edit page: Int = 1, edit group: Text? = none) at "/boxe
     restart on @shown, @group
 
     if @shown.groups.any(it => it.summary.id == @group) { (@page, @group) = (@shown.number, none) }
-  }
-
-  fn turn_to(number: Int) {
-    (@page, @group) = (number, none)
-    Window.scroll("html", 0, 0)
   }
 
   action remove() {
@@ -64,7 +59,7 @@ view BoxScreen(id: Text, edit page: Int = 1, edit group: Text? = none) at "/boxe
     }
   </header>
   <div class="workbench">
-    <GroupList shown={@shown} on.turn={turn_to(value)}/>
+    <GroupList shown={@shown} on.turn={(@page, @group) = (value, none)}/>
     if @me.may_examine { <ReportForm box_id={id} on.report={@group = value}/> }
   </div>
   if @is_editing {
@@ -83,13 +78,11 @@ view GroupList(shown: BoxPage, on.turn: Int) {
     } else {
       <p class="empty">"Nobody has reported on this box yet."</p>
     }
-    if shown.page_count > 1 {
-      <Pagination
-        page={shown.number}
-        page_count={shown.page_count}
-        label="Pages of groups"
-        on.change={on.turn(value)}
-      />
-    }
+    <Pager
+      number={shown.number}
+      page_count={shown.page_count}
+      label="Pages of groups"
+      on.turn={on.turn(value)}
+    />
   </div>
 }

@@ -1,7 +1,6 @@
 // The second datings that are waiting for a curator, and those that have been decided.
 import calls
 import locale
-import extra/data_table/pagination { Pagination }
 import widgets/tabs
 import ../../src/batch
 import ../../src/proposals { ShownProposal }
@@ -10,6 +9,7 @@ import ./batch_dialog { Asking, BatchDialog }
 import ./dating_views { DatingEntry, ProposalEntry }
 import ./decided_table { DecidedTable }
 import ./layout { Shell }
+import ./pager { Pager }
 
 const none_waiting = "That author has nothing waiting."
 
@@ -26,11 +26,6 @@ view DatingsScreen(
   live authors = await Server.waiting.authors()
   live shown = await Server.waiting.page(@author, @page)
   var asking: Asking? = none
-
-  fn turn_to(number: Int) {
-    @page = number
-    Window.scroll("html", 0, 0)
-  }
 
   fn narrow_to(author_id: Text?) { (@author, @page) = (author_id, 1) }
 
@@ -80,14 +75,12 @@ view DatingsScreen(
         <p class="empty">{none_waiting}</p>
       }
       <WaitingCards datings={@shown.datings}/>
-      if @shown.page_count > 1 {
-        <Pagination
-          page={@shown.number}
-          page_count={@shown.page_count}
-          label="Pages of waiting datings"
-          on.change={turn_to(value)}
-        />
-      }
+      <Pager
+        number={@shown.number}
+        page_count={@shown.page_count}
+        label="Pages of waiting datings"
+        on.turn={@page = value}
+      />
     </div>
   </tabs.Panel>
 
