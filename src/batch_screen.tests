@@ -182,6 +182,19 @@ test "on a slow connection, accepting Bo's doesn't turn into declining them" {
   })
 }
 
+test "a slow question opens even if the curator has turned to Decided" {
+  play(() => {
+    world = backlog()
+    tab = narrowed_to(world.curator, "bo (2)")
+    press_slowly(tab, "Accept", 3s)
+    tab.click("Decided")
+    expect becomes_true(5s, () => tab.is_visible("Accept 2 datings"))
+    confirm(tab)
+    expect standings(world) == [:accepted, :waiting, :accepted]
+    expect tab.address() == "/datings?show=decided"
+  })
+}
+
 data Press { choice: Text, verb: Text, question: Text, outcome: List<Standing> }
 
 // Every press that Cy can make, with its question, and the backlog's standings once it's confirmed.
