@@ -7,7 +7,7 @@ import server/backend { Tx, User }
 import ../share/catalog { Note }
 import ./access
 import ./groups { GroupSummary }
-import ./proposals { Question }
+import ./proposals { DecisionBasis }
 import ./state { Decision, State }
 import ./waiting
 
@@ -18,13 +18,13 @@ pub data Batch { author_id: Text, author: Text, datings: Int, objects: Int, fing
 export query ask(user: User, db: State, author_id: Text) -> Batch? {
   access.permit_batch(user, author_id)
   author = waiting.authors(user, db).first_where(it => it.id == author_id) else return none
-  questions = questions_for(db, author_id)
+  bases = bases_for(db, author_id)
   Batch {
     author_id,
     author: author.title,
-    datings: questions.size,
-    objects: questions.sum(it => it.group.finds.count),
-    fingerprint: fingerprint_of(questions),
+    datings: bases.size,
+    objects: bases.sum(it => it.group.finds.count),
+    fingerprint: fingerprint_of(bases),
   }
 }
 
@@ -53,14 +53,14 @@ export mutation decide(
   claim if succeeds { changes_only_dates(old db, db, decision) }
 
   access.permit_batch(user, author_id)
-  questions = questions_for(db, author_id)
-  if fingerprint_of(questions) != fingerprint {
+  bases = bases_for(db, author_id)
+  if fingerprint_of(bases) != fingerprint {
     fail calls.invalid("Those datings or their groups have changed, so none was decided.")
       .with_code("batch_changed")
   }
 
-  save(user, edit db, edit tx, questions, is_accepted, note)
-  questions.size
+  save(user, edit db, edit tx, bases, is_accepted, note)
+  bases.size
 }
 
 // Each is saved by the mutation that its own button would call, so it meets the same checks.
@@ -68,20 +68,20 @@ fn save(
   user: User,
   edit db: State,
   edit tx: Tx,
-  questions: [Question],
+  bases: [DecisionBasis],
   is_accepted: Bool,
   note: Note,
 ) {
   spec decision = Decision { is_accepted, curator_id: user.id, at: (old tx).now, note }
-  claim if succeeds { decides_just(old db, db, questions, decision) }
+  claim if succeeds { decides_just(old db, db, bases, decision) }
   claim if succeeds { changes_only_dates(old db, db, decision) }
   claim if succeeds { proposals.keeps_group_names(old db, db) }
   claim if succeeds { tx.user_id == old tx.user_id and tx.role == old tx.role }
 
   var group_ids = Set<Text>()
-  for done, question in questions {
+  for done, basis in bases {
     invariant tx.user_id == old tx.user_id and tx.role == old tx.role and tx.now == old tx.now
-    invariant every earlier in questions[..done] {
+    invariant every earlier in bases[..done] {
       (old db.proposals).row(earlier.id)?.group_id == earlier.group.id
         and group_ids.has(earlier.group.id)
     }
@@ -90,18 +90,18 @@ fn save(
       group_ids.has(id) or db.groups.row(id) == (old db.groups).row(id)
     }
 
-    invariant decides_just(old db, db, questions[..done], decision)
+    invariant decides_just(old db, db, bases[..done], decision)
     invariant changes_only_dates(old db, db, decision)
     invariant proposals.keeps_group_names(old db, db)
 
-    if group_ids.has(question.group.id) { panic("an author has one dating waiting for a group") }
-    group_ids.add(question.group.id)
-    proposals.decide(user, edit db, edit tx, Seen.of(question), is_accepted, note)
+    if group_ids.has(basis.group.id) { panic("an author has one dating waiting for a group") }
+    group_ids.add(basis.group.id)
+    proposals.decide(user, edit db, edit tx, Seen.of(basis), is_accepted, note)
   }
 }
 
 // These have all that the decisions depend on and nothing else, so no other change stops them.
-fn questions_for(db: State, author_id: Str) -> List<Question> {
+fn bases_for(db: State, author_id: Str) -> List<DecisionBasis> {
   claim every id: Text {
     waiting.is_waiting_by(db, id, author_id) == any it in result { it.id == id }
   }
@@ -109,12 +109,12 @@ fn questions_for(db: State, author_id: Str) -> List<Question> {
   waiting.ids_by(db, author_id).map(id => {
     proposal = db.proposals.get(id) else panic("it was just listed")
     group = db.groups.get(proposal.group_id) else panic("every second dating has its group")
-    Question { id, group: GroupSummary(proposal.group_id, group) }
+    DecisionBasis { id, group: GroupSummary(proposal.group_id, group) }
   })
 }
 
-fn fingerprint_of(questions: List<Question>) -> Text {
-  codec.hex(sha256.sha256(json.encode(questions)))
+fn fingerprint_of(bases: List<DecisionBasis>) -> Text {
+  codec.hex(sha256.sha256(json.encode(bases)))
 }
 
 // ## For proofs
@@ -122,12 +122,12 @@ fn fingerprint_of(questions: List<Question>) -> Text {
 spec fn decides_just(
   before: State,
   after: State,
-  questions: [Question],
+  bases: [DecisionBasis],
   decision: Decision,
 ) -> Bool {
-  (every question in questions { proposals.is_decided(before, after, question.id, decision) })
+  (every basis in bases { proposals.is_decided(before, after, basis.id, decision) })
     and every id: Text {
-      after.proposals.row(id) == before.proposals.row(id) or any it in questions { it.id == id }
+      after.proposals.row(id) == before.proposals.row(id) or any it in bases { it.id == id }
     }
 }
 

@@ -10,7 +10,7 @@ import ./excavations
 import ./groups { GroupRecord, GroupSummary }
 import ./main { play }
 import ./people
-import ./proposals { Question, Standing }
+import ./proposals { DecisionBasis, Standing }
 import ./roles { Role }
 import ./selection { Selection }
 import ./timeline { Chosen, ShownBar, Totals, VagueBox }
@@ -233,8 +233,11 @@ fn Lot.withdraw(edit self, edit dice: random.Rng, people: [Person]) {
 fn Lot.decide(edit self, edit dice: random.Rng, people: [Person]) {
   if @seconds.is_empty() { return }
   (second, is_accepted) = (pick(edit dice, @seconds), pick(edit dice, [true, true, false]))
-  call =
-    Server.proposals.decide(Seen.of(Question { id: second.id, group: @summary() }), is_accepted, "")
+  call = Server.proposals.decide(
+    Seen.of(DecisionBasis { id: second.id, group: @summary() }),
+    is_accepted,
+    "",
+  )
   person = turn_away(
     edit dice,
     people,

@@ -15,14 +15,14 @@ import ./state { AcceptedDating, Decision, Group, Proposal, SignedDating, State 
 pub type Standing = waiting | accepted | replaced | declined
 
 // All that a decision depends on. A proposal is never reworded, so its id stands for all of it.
-pub data Question { key id: Text, group: GroupSummary }
+pub data DecisionBasis { key id: Text, group: GroupSummary }
 
-pub Question is Json
+pub DecisionBasis is Json
 
 pub data ShownDecision { curator: Text, at: Moment, note: Text }
 
 pub data ShownProposal {
-  question: Question,
+  question: DecisionBasis,  // This is for the one dating, and isn't the question about a batch.
   box_id: Text,
   box_name: Text,
   charted: ShownDating,  // This is the dating that the chart uses for the group now.
@@ -48,7 +48,7 @@ pub fn shown(db: State, user: User, id: Str) -> ShownProposal {
   box = access.box(db, group.box_id)
   excavation = excavations.title(db, access.excavation(db, box.excavation_id).details)
   ShownProposal {
-    question: Question { id, group: GroupSummary(proposal.group_id, group) },
+    question: DecisionBasis { id, group: GroupSummary(proposal.group_id, group) },
     box_id: group.box_id,
     box_name: boxes.full_name(excavation, box.label),
     charted: ShownDating(db, charted_dating(db, user, group)),
@@ -129,7 +129,7 @@ export mutation decide(
   user: User,
   edit db: State,
   edit tx: Tx,
-  seen: Seen<Question>,
+  seen: Seen<DecisionBasis>,
   is_accepted: Bool,
   note: Note,
 ) {
@@ -153,7 +153,7 @@ export mutation decide(
   id = seen.value.id
   var proposal = access.proposal(db, user, id, :decide)
   var group = access.group(db, user, proposal.group_id, :read)
-  seen.check_unchanged(Question { id, group: GroupSummary(proposal.group_id, group) })
+  seen.check_unchanged(DecisionBasis { id, group: GroupSummary(proposal.group_id, group) })
   if is_accepted {
     group.accepted = AcceptedDating { proposal_id: id, range: proposal.offered.dating.range }
     db.groups.put(proposal.group_id, group)

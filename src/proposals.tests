@@ -6,7 +6,7 @@ import ./main { play }
 import ./people
 import ./support/archives { Archive, archive_with_jars, standings }
 import ./support/records {
-  all_waiting, decide_oldest, group_named, jars, offer, oldest_question, report,
+  all_waiting, decide_oldest, group_named, jars, offer, oldest_basis, report,
 }
 import ./support/users { invited }
 
@@ -94,7 +94,7 @@ test "only its author withdraws a second dating, and a decision is final" {
   play(() => {
     Archive { curator, ann, bo, box, .. } = archive_with_jars()
     withdrawal = Server.proposals.withdraw(offer(bo, box, "Jars", 1, 50))
-    too_late = Server.proposals.decide(oldest_question(curator), true, "")
+    too_late = Server.proposals.decide(oldest_basis(curator), true, "")
     for other in [ann, copy curator] {
       expect other.send(withdrawal) fails e and e.kind is :forbidden
     }
@@ -103,7 +103,7 @@ test "only its author withdraws a second dating, and a decision is final" {
     expect curator.send(too_late) fails e and e.message.contains("withdrawn")
 
     id = offer(bo, box, "Jars", 1, 60)
-    second_thoughts = Server.proposals.decide(oldest_question(curator), true, "")
+    second_thoughts = Server.proposals.decide(oldest_basis(curator), true, "")
     decide_oldest(curator, false)
     expect curator.send(second_thoughts) fails e and e.message.contains("already been decided")
     expect bo.send(Server.proposals.withdraw(id)) fails e
@@ -145,7 +145,7 @@ test "an acceptance is saved whole or not at all, even if the server crashes" {
     archive = archive_with_jars()
     Archive { curator, bo, box, .. } = archive
     _ = offer(bo, box, "Jars", 1, 50)
-    acceptance = Server.proposals.decide(oldest_question(curator), true, "")
+    acceptance = Server.proposals.decide(oldest_basis(curator), true, "")
     _ = simulate(() => curator.post_call(acceptance))
     is_accepted = standings(archive) == [:accepted]
     expect charted(bo, box) == between(1, if is_accepted { 50 } else { 300 })

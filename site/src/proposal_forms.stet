@@ -55,7 +55,7 @@ pub view DecisionForm(proposal: ShownProposal) {
   </form>
 }
 
-fn decide(seen: calls.Seen<proposals.Question>, is_accepted: Bool, note: Note) {
+fn decide(seen: calls.Seen<proposals.DecisionBasis>, is_accepted: Bool, note: Note) {
   await Server.proposals.decide(seen, is_accepted, note)
   toasts.show(
     if is_accepted {

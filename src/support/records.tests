@@ -10,7 +10,7 @@ import ../box_page { BoxPage }
 import ../boxes
 import ../excavations
 import ../groups { ShownGroup }
-import ../proposals { Question, ShownProposal }
+import ../proposals { DecisionBasis, ShownProposal }
 import ../selection { Selection }
 import ../timeline
 import ../waiting
@@ -96,12 +96,12 @@ pub fn all_waiting(client: TestClient) -> List<ShownProposal> {
   found
 }
 
-pub fn oldest_question(client: TestClient) -> Seen<Question> {
+pub fn oldest_basis(client: TestClient) -> Seen<DecisionBasis> {
   Seen.of(all_waiting(client)[0].question)
 }
 
 pub fn decide_oldest(curator: TestClient, is_accepted: Bool, note: Str = "") {
-  curator.send(Server.proposals.decide(oldest_question(curator), is_accepted, note))
+  curator.send(Server.proposals.decide(oldest_basis(curator), is_accepted, note))
 }
 
 // Returns what a curator is asked on pressing "Accept all" or "Decline all".
