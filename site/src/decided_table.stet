@@ -1,10 +1,10 @@
 // The record of the curators' decisions, newest first.
 import fields
-import extra/data_table { DataTable, Query, column }
+import extra/data_table { column }
 import ../../share/spelling { without_unseen }
 import ../../src/proposals { ShownProposal, Standing }
 import ./dating_views { StandingBadge, badge_text }
-import ./table_search { with_plain_search }
+import ./searchable_table { SearchableTable }
 
 data DecidedRow {
   id: Text,
@@ -27,8 +27,8 @@ fn DecidedRow.new(proposal: ShownProposal) -> DecidedRow {
     id: proposal.question.id,
     group_id: proposal.question.group.id,
     box_id: proposal.box_id,
-    box_name: without_unseen(proposal.box_name),
-    description: without_unseen(proposal.question.group.finds.description),
+    box_name: proposal.box_name,
+    description: proposal.question.group.finds.description,
     start: proposal.offered.dating.range.start(),
     dates: proposal.offered.dating.range.label(),
     author: proposal.offered.author,
@@ -41,7 +41,6 @@ fn DecidedRow.new(proposal: ShownProposal) -> DecidedRow {
 pub view DecidedTable() {
   live decided = Server.proposals.decided()
   live rows = @decided.map(listed => listed.map(proposal => DecidedRow(proposal)))
-  var query = Query {}
   live columns = [
     column("description", "Group", cell_class: "wrap"),
     column("box_name", "Box", cell_class: "wrap"),
@@ -50,25 +49,33 @@ pub view DecidedTable() {
     column("standing", "Outcome", filter: true, also_shows: ["badge"]),
     column("decided_at", "Decided"),
   ]
-  live table = data_table.table(
-    @rows,
-    row => row.id,
-    @columns,
-    @query,
-    default_sort: "-decided_at",
-    on.query: @query = with_plain_search(value),
-  )
 
-  <DataTable table={@table} label="Decided datings" empty="Nothing has been decided yet.">
-    view cell(row, field) {
+  <SearchableTable
+    rows={@rows}
+    id_of={row => row.id}
+    with_plain_names={with_plain_names}
+    columns={@columns}
+    default_sort="-decided_at"
+    label="Decided datings"
+    empty="Nothing has been decided yet."
+  >
+    view cell(row, field, text) {
       match field {
         "description" => <a class="row-link" href="/boxes/{row.box_id}?group={row.group_id}">
           {row.description}
         </a>
         "start" => "{row.dates}"
         "standing" => <StandingBadge standing={row.standing}/>
-        else => "{@table.cell_text(row, field)}"
+        else => "{text}"
       }
     }
-  </DataTable>
+  </SearchableTable>
+}
+
+fn with_plain_names(row: DecidedRow) -> DecidedRow {
+  DecidedRow {
+    ..row,
+    box_name: without_unseen(row.box_name),
+    description: without_unseen(row.description),
+  }
 }
