@@ -3,11 +3,11 @@
 import csv
 import json
 import random
-import time
 from concurrent.futures import ThreadPoolExecutor
 from fractions import Fraction
 
-from support.archive import sign_in, start_server, wait_for_log
+from support.archive import sign_in
+from support.server import running_server, timed
 
 EXCAVATIONS, BOXES_EACH, GROUPS_EACH = 20, 100, 5
 EMPTY_EXCAVATIONS = 2_000
@@ -66,9 +66,8 @@ def check(client, groups):
         exact = exact_height(groups, int(row["First year"]), int(row["Last year"]))
         assert abs(Fraction(row["Total"]) - exact) < Fraction(len(groups), 10**9), row
 
-    started = time.monotonic()
-    assert client.call("timeline/show", wanted={})["totals"]["objects"] == objects
-    print(f"A chart of {len(groups):,} groups took {time.monotonic() - started:.2f} s.")
+    with timed(f"A chart of {len(groups):,} groups"):
+        assert client.call("timeline/show", wanted={})["totals"]["objects"] == objects
     assert sum(box["objects"] for box in client.call("boxes/list")) == objects
 
 
@@ -86,25 +85,18 @@ def check_costs(curator, client):
         ("boxes/list", {"excavation_id": LONG_TEXT}, None),
         ("box_page/show", {"box_id": LONG_TEXT, "wanted": 1, "group_id": LONG_TEXT}, None),
     ]:
-        started = time.monotonic()
-        client.request("POST", f"/_calls/{name}", json.dumps(arguments), refusal)
-        seconds = time.monotonic() - started
-        assert seconds < 2, f"{name} took {seconds:.1f} s"
+        with timed(name, limit=2):
+            client.request("POST", f"/_calls/{name}", json.dumps(arguments), refusal)
 
 
 def main():
-    server = start_server()
-    try:
-        wait_for_log("listening")
+    with running_server():
         curator, specialist = sign_in()
         with ThreadPoolExecutor(10) as pool:
             filled = pool.map(lambda n: fill_excavation(curator, specialist, n), range(EXCAVATIONS))
             groups = [group for excavation in filled for group in excavation]
         check(specialist, groups)
         check_costs(curator, specialist)
-    finally:
-        server.terminate()
-        server.wait()
 
 
 main()

@@ -1,9 +1,8 @@
 #!/usr/bin/env python3
 """Reads every page of a box of 10,003 groups from the built server, and times each call."""
-import time
-
-from support.archive import invite_specialist, sign_in, start_server, wait_for_log
-from support.sheets import FINDS, import_sheet
+from support.archive import invite_specialist, sign_in
+from support.server import running_server, timed
+from support.sheets import import_finds, list_mill_lane
 
 LOTS = [f"Lot {n}" for n in range(1, 10_001)]
 FIRST_THREE = ["Grey ware", "Samian", "Denarii"]
@@ -12,21 +11,14 @@ FIRST_THREE = ["Grey ware", "Samian", "Denarii"]
 REASON = "x" * 450
 
 
-def import_finds(client, names, dates, verdict):
-    rows = [f"ML98,1,{name},Pottery,3,{dates},{REASON}" for name in names]
-    import_sheet(client, "find", "\n".join([FINDS, *rows]), {verdict: len(rows)})
-
-
-def timed(ask):
-    started = time.monotonic()
-    reply = ask()
-    assert time.monotonic() - started < 2
-    return reply
+def rows(names, dates):
+    return [f"{name},Pottery,3,{dates},{REASON}" for name in names]
 
 
 def check_pages(client, box):
     def show(wanted, group_id=None):
-        return timed(lambda: client.call("box_page/show", box_id=box, wanted=wanted, group_id=group_id))
+        with timed(f"Page {wanted}", limit=2):
+            return client.call("box_page/show", box_id=box, wanted=wanted, group_id=group_id)
 
     pages = [show(number) for number in range(1, 202)]
     assert [(page["number"], page["page_count"]) for page in pages] == [(n, 201) for n in range(1, 202)]
@@ -38,23 +30,19 @@ def check_pages(client, box):
     assert show(999) == show(1, pages[-1]["groups"][-1]["summary"]["id"]) == pages[-1]
 
     # The server draws the first screen of a visit.
-    assert timed(lambda: client.request("GET", f"/boxes/{box}")).count("<article") == 50
+    with timed("The box's screen", limit=2):
+        assert client.request("GET", f"/boxes/{box}").count("<article") == 50
 
 
 def main():
-    server = start_server()
-    try:
-        wait_for_log("listening")
+    with running_server():
         cy, ann = sign_in()
-        import_sheet(cy, "box", "Site code,Box,Excavation,Region\nML98,1,Mill Lane,Kent", {"new": 1})
-        import_finds(ann, FIRST_THREE, "1,200", "new")
-        import_finds(ann, LOTS, "1,200", "new")
-        import_finds(invite_specialist(cy, "bo"), LOTS, "51,100", "second_dating")
+        list_mill_lane(cy)
+        import_finds(ann, rows(FIRST_THREE, "1,200"), "new")
+        import_finds(ann, rows(LOTS, "1,200"), "new")
+        import_finds(invite_specialist(cy, "bo"), rows(LOTS, "51,100"), "second_dating")
         [box] = cy.call("boxes/list")
         check_pages(cy, box["id"])
-    finally:
-        server.terminate()
-        server.wait()
 
 
 main()

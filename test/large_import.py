@@ -1,9 +1,7 @@
 #!/usr/bin/env python3
 """Imports the largest sheets into the built server, times each call, and kills it as it saves."""
-import http.client
-import threading
-
-from support.archive import invite_specialist, sign_in, start_server, wait_for_log
+from support.archive import invite_specialist, sign_in
+from support.server import running_server
 from support.sheets import FINDS, import_sheet, upload, verdicts
 
 MAX_BYTES = 5_000_000
@@ -50,36 +48,24 @@ def check_odd_sheets(ann):
         assert verdicts(upload(ann, "find_import/preview", sheet)) == expected
 
 
-def check_kills(servers, ann):
-    """Each try starts from the same data, and kills the server a little later, until the save gets in."""
+def check_killed_import(server, ann):
     sheet = finds_sheet(10_000)
     fingerprint = upload(ann, "find_import/preview", sheet)["fingerprint"]
-    delay = 0.02
-    while objects(ann) == 0:
-        killer = threading.Timer(delay, servers[-1].kill)
-        killer.start()
-        try:
-            upload(ann, "find_import/confirm", sheet, fingerprint=fingerprint)
-            was_answered = True
-        except (OSError, http.client.HTTPException):
-            was_answered = False
-        killer.join()
-        servers[-1].wait()
-        servers.append(start_server())
-        wait_for_log("listening")
-        assert objects(ann) in ([30_000] if was_answered else [0, 30_000])
-        delay *= 1.3
+    server.check_kills(
+        save=lambda: upload(ann, "find_import/confirm", sheet, fingerprint=fingerprint),
+        outcome=lambda: objects(ann),
+        unsaved=0,
+        saved=30_000,
+    )
 
 
 def main():
-    servers = [start_server()]
-    try:
-        wait_for_log("listening")
+    with running_server() as server:
         cy, ann = sign_in()
         import_sheet(cy, "box", boxes_sheet(2_000, 20, "Bay 1"), {"new": 2_000})
         check_limits(ann)
         check_odd_sheets(ann)
-        check_kills(servers, ann)
+        check_killed_import(server, ann)
         import_sheet(ann, "find", finds_sheet(10_000), {"already_here": 10_000})
         assert objects(ann) == 30_000
 
@@ -92,9 +78,6 @@ def main():
 
         import_sheet(cy, "box", boxes_sheet(10_000, 10_000, "Bay 2"), {"new": 9_980, "changed": 20})
         import_sheet(cy, "box", boxes_sheet(10_000, 10_000, "Bay 3"), {"changed": 10_000})
-    finally:
-        servers[-1].terminate()
-        servers[-1].wait()
 
 
 main()

@@ -1,15 +1,10 @@
-"""Starts the built server, and calls it as a page would."""
+"""Signs in to the built server, and calls it as a page would."""
 import http.client
 import json
 import os
-import re
-import subprocess
-import time
 import uuid
-from pathlib import Path
 
-PASSWORD = "a-long-test-password"
-LOG = Path("server.log")
+from .server import CURATOR_EMAIL, LOG, PASSWORD, wait_for_log
 
 
 class Client:
@@ -36,14 +31,6 @@ class Client:
         return json.loads(self.request("POST", f"/_calls/{name}", json.dumps(arguments)) or "null")
 
 
-def wait_for_log(pattern, start=0):
-    for _ in range(600):
-        if found := re.search(pattern, LOG.read_text()[start:]):
-            return found
-        time.sleep(0.1)
-    raise TimeoutError(f"{pattern} isn't in the log:\n{LOG.read_text()}")
-
-
 def invite_specialist(curator, name):
     specialist, email, logged = Client(), f"{name}@example.com", len(LOG.read_text())
     curator.call("people/invite", name=name, email=email, role="specialist")
@@ -55,10 +42,5 @@ def invite_specialist(curator, name):
 
 def sign_in():
     curator = Client()
-    curator.call("account/sign_in", email="cy@example.com", password=PASSWORD)
+    curator.call("account/sign_in", email=CURATOR_EMAIL, password=PASSWORD)
     return curator, invite_specialist(curator, "ann")
-
-
-def start_server():
-    settings = {"PORT": os.environ["PORT"], "ADMIN_EMAIL": "cy@example.com", "ADMIN_PASSWORD": PASSWORD, "SMTP": "log"}
-    return subprocess.Popen([os.environ["PROGRAM"]], env=settings, stdout=LOG.open("w"), stderr=subprocess.STDOUT)

@@ -1,7 +1,8 @@
 """Imports sheets into the built server, and times each call."""
 import json
-import time
 from collections import Counter
+
+from .server import timed
 
 FINDS = "Site code,Box,Description,Material,Count,Earliest,Latest,Reason"
 
@@ -13,11 +14,8 @@ def upload(client, name, sheet, refusal=None, **arguments):
         '--cut\r\nContent-Disposition: form-data; name="file"; filename="sheet.csv"\r\n'
         f"Content-Type: text/csv\r\n\r\n{sheet}\r\n--cut--\r\n"
     ).encode()
-    started = time.monotonic()
-    reply = client.request("POST", f"/_calls/{name}", body, refusal, "multipart/form-data; boundary=cut")
-    seconds = time.monotonic() - started
-    print(f"{name} took {seconds:.2f} s for {len(sheet.encode()):,} bytes.")
-    assert seconds < 10
+    with timed(f"{name} of {len(sheet.encode()):,} bytes", limit=10):
+        reply = client.request("POST", f"/_calls/{name}", body, refusal, "multipart/form-data; boundary=cut")
     return json.loads(reply or "null")
 
 
@@ -29,3 +27,13 @@ def import_sheet(client, kind, sheet, expected):
     shown = upload(client, f"{kind}_import/preview", sheet)
     assert verdicts(shown) == expected, verdicts(shown)
     upload(client, f"{kind}_import/confirm", sheet, fingerprint=shown["fingerprint"])
+
+
+def list_mill_lane(curator):
+    """Lists Mill Lane (ML98) and its box 1."""
+    import_sheet(curator, "box", "Site code,Box,Excavation,Region\nML98,1,Mill Lane,Kent", {"new": 1})
+
+
+def import_finds(client, rows, verdict):
+    """Imports into that box. Each row begins at its description, and has to get `verdict`."""
+    import_sheet(client, "find", "\n".join([FINDS, *(f"ML98,1,{row}" for row in rows)]), {verdict: len(rows)})
