@@ -224,10 +224,11 @@ test "however presses and replies overlap, one press is asked about and carried 
     while made.size < 4 and tab.count(css("dialog")) == 0 {
       press = possible[dice.below(possible.size)]
       tab.type("Author", press.choice)
+      tab.set_network(:late_reply(300ms * (1 + dice.below(8))), only: "batch/ask")
 
-      // An earlier press's question may have opened meanwhile, and it covers the buttons.
+      // Both of those steps take time, in which an earlier press's question may cover the buttons.
       if tab.count(css("dialog")) > 0 { break }
-      press_slowly(tab, press.verb, 300ms * (1 + dice.below(8)))
+      tab.click("{press.verb} all")
       made.push(press)
       wait(100ms * dice.below(8))
     }
