@@ -26,8 +26,11 @@ pub fn sign_in_by_form(tab: BrowserTab, name: Str, password: Str) {
 // Returns someone who has accepted the first curator's invitation, and their account's id.
 pub fn invited(name: Str, role: Role = :reader, shown_as: Str? = none) -> (TestClient, Text) {
   curator = signed_in("curator")
-  accept(invite(curator, name, role, shown_as))
-  (signed_in(name), id_of(curator, name))
+
+  // access.tests' search replays these calls, and reaches fewer routes if the id is read last.
+  (code, id) = (invite(curator, name, role, shown_as), id_of(curator, name))
+  accept(code)
+  (signed_in(name), id)
 }
 
 // Leaves an invitation waiting, and returns its code. Others see them as `shown_as`, or else as
